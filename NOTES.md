@@ -1,0 +1,32 @@
+# Notes
+
+## Open questions
+- **What is a cleaning day?** Stays run from a check-in date to a check-out date, and each cleaning day is one empty night between them. With 2, a guest who leaves on June 10 can be followed on June 12. With 0, the next can arrive on the same day. None is kept before the first guest or after the last, since the brief says "between guests".
+- **Is the rent monthly?** It's taken to be, and in dollars. Each night costs its share of its own calendar month, so June 1 to September 1 is exactly three months' rent.
+- **Can an accepted stay be undone?** The brief doesn't say. Plans change, so either side may cancel up to the check-in day.
+- **Are one seeker's offers alternatives?** No. Each stands alone, so the suggestion may have several of them.
+
+## Rules that always hold
+Anyone who has signed in can be the *tenant* of their own rooms and a *seeker* of other people's.
+
+- The suggestion has the highest total of any set of offers that keeps the accepted stays and the cleaning gaps.
+- Accepted stays never overlap, and always have the cleaning days between them, even when they're accepted from an old screen or the room is edited later.
+- An accepted stay is always within the dates when the room is empty.
+- Seekers see which dates are taken, but never another person's price. Only an offer's seeker and the room's tenant see its price and note. Staff and admins don't.
+- Only its tenant can edit a room, see its suggestion, or accept or decline its offers.
+- Only its seeker can make, change or withdraw an offer, and nobody makes one for their own room.
+- A tenant never accepts a price other than the one that they saw, and an accepted price never changes.
+- A visitor who hasn't signed in sees no rooms, since a listing says when a home is empty.
+
+## Other rules
+- A room is empty for up to 366 nights, starting within two years, and needs 0 to 14 cleaning days. A rent or a price is from $1 to $1,000,000.
+- A date has passed once it's over everywhere on Earth, so nobody is refused a stay that begins today where they live. An offer whose check-in has passed can't be accepted, and isn't suggested.
+- An offer that an accepted stay rules out isn't declined. It comes back if that stay is canceled.
+- Of two offers with the same dates and price, the earlier is suggested.
+- A seeker isn't told whether their offer is in the suggestion, since that would give away the other prices.
+- A seeker can change a waiting offer's price and note. For other dates, they make another offer.
+- An offer that's declined, withdrawn or canceled stays that way.
+- One seeker can make 10 offers for one room, counting those that have ended. A room takes no more while 200 could still be accepted.
+- A tenant and a seeker see each other's email address only while they have an accepted stay.
+- A room that's taken off the board gets no new offers, but its tenant can still accept those that it has. Only they, its seekers and staff can open it. Staff can take any room off the board.
+- A room also leaves the board while it has no night left to offer.
