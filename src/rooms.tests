@@ -1,0 +1,70 @@
+import test_tabs { css }
+import server/scenarios { anonymous, kill, start }
+import ../share/span { day }
+import ./account { joined }
+import ./main { play }
+
+// The room that most scenes use. Its rent for the summer is $2,700.
+pub fn attic() -> RoomDetails {
+  RoomDetails {
+    title: "Sunny attic",
+    area: "Oakland",
+    description: "A desk and a skylight.",
+    leaving: day("06-01"),
+    returning: day("09-01"),
+    monthly_rent: 900,
+    cleaning_days: 2,
+  }
+}
+
+pub fn attic_between(leaving: Str, returning: Str) -> RoomDetails {
+  RoomDetails { ..attic(), leaving: day(leaving), returning: day(returning) }
+}
+
+test "a tenant posts a room, and is told of their mistakes first" with scenarios, test_tabs {
+  play(() => {
+    tab = joined("ann").open_tab("/my-rooms/new")
+    tab.type("Title", "Sunny attic")
+    tab.type("Neighborhood and city", "Oakland")
+    tab.type("Empty from", "2027-06-01")
+    tab.type("Back on", "2027-05-01")
+    tab.type("Monthly rent ($)", "0")
+    tab.click("Post my room")
+    expect tab.is_visible("Enter an amount from $1 to $1,000,000.")
+    tab.type("Monthly rent ($)", "900")
+    tab.click("Post my room")
+    expect tab.is_visible("Choose a day after you leave.")
+    tab.type("Back on", "2027-09-01")
+    tab.click("Post my room")
+    expect tab.texts(css("li")) == ["Sunny attic"]
+  })
+}
+
+test "a room's dates can't be past, years away or over a year long" with scenarios {
+  play(() => {
+    ann = joined("ann")
+    for (leaving, returning, reason) in [
+      ("02-27", "09-01", "already passed"),
+      ("2029-03-01", "2029-04-01", "next two years"),
+      ("06-01", "2028-06-02", "up to a year"),
+    ] {
+      expect ann.send(Server.rooms.post(attic_between(leaving, returning))) fails e
+        and e.message.contains(reason)
+    }
+
+    _ = ann.send(Server.rooms.post(attic_between("02-28", "2028-02-29")))
+    expect anonymous().send(Server.rooms.post(attic())) fails e and e.kind is :signed_out
+  })
+}
+
+test "a room is posted once, even if it's sent again after the server is killed" with scenarios {
+  play(() => {
+    ann = joined("ann")
+    same_call = ann.with_header("idempotency-key", "k1")
+    id = same_call.send(Server.rooms.post(attic()))
+    kill()
+    start([])
+    expect same_call.send(Server.rooms.post(attic())) == id
+    expect ann.send(Server.rooms.mine()).size == 1
+  })
+}
