@@ -14,5 +14,18 @@ pub fn Span.check_in(self) -> Date { Date.from_day_number(@start) }
 pub fn Span.check_out(self) -> Date { Date.from_day_number(@end) }
 pub fn Span.nights(self) -> Int { @end - @start }
 
+pub fn Span.covers(self, other: Span) -> Bool { @start <= other.start and other.end <= @end }
+
+// Whether the two have at least `gap` empty nights between them.
+pub fn Span.is_apart_from(self, other: Span, gap: u8) -> Bool {
+  // The rules and the code both rest on this function, so these say what it means in other words.
+  claim result == (max(@start, other.start) - min(@end, other.end) >= gap)
+  claim if result {
+    every night in @start..@end { not (other.start <= night < other.end) }
+  }
+
+  @end + gap <= other.start or other.end + gap <= @start
+}
+
 // A day hasn't passed until it's over in the last time zone, which is twelve hours behind UTC.
 pub fn today(now: Moment) -> DayNumber { time.date(now - 12h).day_number() }

@@ -2,10 +2,11 @@
 import calls
 import time { Date, DayNumber }
 import server/backend { Tx, User }
+import ../share/calendar { CleaningDays }
 import ../share/money { Price }
 import ../share/span { Span }
 import ./access
-import ./state { Area, CleaningDays, Description, Room, State, Title }
+import ./state { Area, Description, Room, State, Title }
 
 const max_nights = 366
 const max_days_ahead = 731

@@ -3,6 +3,7 @@
 import server/members
 import server/saved_state
 import server/store
+import ../share/calendar { CleaningDays }
 import ../share/money { Price }
 import ../share/span { Span }
 import ./roles { Role }
@@ -18,7 +19,6 @@ pub type Area = Text
   where not it.is_blank() and it.char_count() <= 80, "Say where it is, in up to 80 characters."
 
 pub type Description = Text where it.char_count() <= 2_000, "Keep this to 2,000 characters."
-pub type CleaningDays = Int where 0 <= it <= 14, "Choose from 0 to 14 days."
 
 pub data Room {
   tenant_id: Text,
