@@ -1,0 +1,163 @@
+// Finds the set of offers that brings in the most.
+//
+// This is weighted interval scheduling. It first works out, for each day in turn, the most that
+// guests who have left by then could bring in. Then it walks back from the last day, and picks the
+// offers that made that total.
+import ../share/calendar { Calendar }
+import ../share/span { Span }
+
+// What the planner needs to know of an offer.
+pub data Bid { id: Text, stay: Span, cents: u32 }
+
+// Whether a tenant could accept all of `set`: each is one of the bids and fits around the accepted
+// stays, and any two leave the cleaning days between them.
+pub spec fn can_accept_all(calendar: Calendar, bids: [Bid], set: [Bid]) -> Bool {
+  (every bid in set { bids.has(bid) and calendar.has_room_for(bid.stay) })
+    and are_apart(set, calendar.cleaning_days)
+}
+
+pub spec fn are_apart(set: [Bid], gap: u8) -> Bool {
+  every i, a in set {
+    every j, b in set { i == j or a.stay.is_apart_from(b.stay, gap) }
+  }
+}
+
+pub spec fn income(set: [Bid]) -> Int { set.sum(bid => Int(bid.cents)) }
+
+// Returns the best bids to add to the calendar's accepted stays, from the last guest to the first.
+// Of two bids that are alike, it takes the earlier in the list.
+pub fn suggest(calendar: Calendar, bids: [Bid]) -> List<Bid> {
+  claim can_accept_all(calendar, bids, result)
+  claim every rival: List<Bid> {
+    if can_accept_all(calendar, bids, rival) { income(rival) <= income(result) }
+  }
+
+  fitting = bids.filter(bid => calendar.has_room_for(bid.stay))
+  totals = best_totals(calendar, fitting)
+  prove every rival: List<Bid> {
+    if can_accept_all(calendar, bids, rival) { income(rival) <= totals[calendar.empty.nights()] }
+  } by {
+    no_set_beats_totals(calendar, totals, rival, calendar.empty.nights())
+  }
+
+  pick_bids(calendar, fitting, totals)
+}
+
+// From here on, days are counted from the one on which the tenant leaves.
+fn check_out_day(calendar: Calendar, bid: Bid) -> Int { bid.stay.end - calendar.empty.start }
+
+// The day by which the guest before this one has to have left.
+fn handover_day(calendar: Calendar, bid: Bid) -> Int {
+  max(0, bid.stay.start - calendar.cleaning_days - calendar.empty.start)
+}
+
+// The most that this bid and the guests before it could bring in.
+fn total_through(calendar: Calendar, totals: [Int], bid: Bid) -> Int {
+  totals[handover_day(calendar, bid)] + bid.cents
+}
+
+// Whether `bid` is the last guest in a best plan up to `day`.
+fn earns_total(calendar: Calendar, totals: [Int], bid: Bid, day: Int) -> Bool {
+  check_out_day(calendar, bid) == day and total_through(calendar, totals, bid) == totals[day]
+}
+
+// Returns, for each day, the most that guests who have left by then could bring in.
+fn best_totals(calendar: Calendar, bids: [Bid]) -> List<Int> {
+  proved require every bid in bids { calendar.empty.covers(bid.stay) }
+  claim result.size == calendar.empty.nights() + 1
+  claim is_ceiling(calendar, result, bids) and is_earned(calendar, result, bids)
+
+  var totals: List<Int> = [0]
+  for day in 1..=calendar.empty.nights() {
+    invariant totals.size == day
+    invariant is_ceiling(calendar, totals, bids) and is_earned(calendar, totals, bids)
+
+    totals.push(best_total_on(day, calendar, bids, totals))
+  }
+
+  totals
+}
+
+fn best_total_on(day: Int, calendar: Calendar, bids: [Bid], totals: [Int]) -> Int {
+  var best = totals[day - 1]
+  for bid in bids {
+    if check_out_day(calendar, bid) == day {
+      best = max(best, total_through(calendar, totals, bid))
+    }
+  }
+
+  best
+}
+
+fn pick_bids(calendar: Calendar, bids: [Bid], totals: [Int]) -> List<Bid> {
+  proved require every bid in bids { calendar.empty.covers(bid.stay) }
+  proved require totals.size == calendar.empty.nights() + 1 and is_earned(calendar, totals, bids)
+  claim every bid in result { bids.has(bid) }
+  claim are_apart(result, calendar.cleaning_days)
+  claim income(result) == totals[calendar.empty.nights()]
+
+  var picked = List<Bid>(), day = calendar.empty.nights()
+  while day > 0 {
+    invariant 0 <= day < totals.size
+    invariant income(picked) + totals[day] == totals[calendar.empty.nights()]
+    invariant every bid in picked { bids.has(bid) and day <= handover_day(calendar, bid) }
+    invariant are_apart(picked, calendar.cleaning_days)
+
+    if bids.first_where(bid => earns_total(calendar, totals, bid, day)) is some(last) {
+      picked.push(last)
+      day = handover_day(calendar, last)
+    } else {
+      day -= 1
+    }
+  }
+
+  picked
+}
+
+// ## Why no other set brings in more
+
+// The totals never fall, and no bid could raise one.
+spec fn is_ceiling(calendar: Calendar, totals: [Int], bids: [Bid]) -> Bool {
+  totals.first() == 0
+    and (every day in 1..totals.size { totals[day - 1] <= totals[day] })
+    and every bid in bids {
+      (from, to) = (handover_day(calendar, bid), check_out_day(calendar, bid))
+      from < to and if to < totals.size { totals[from] + bid.cents <= totals[to] }
+    }
+}
+
+// Whenever the totals rise, some bid accounts for it.
+spec fn is_earned(calendar: Calendar, totals: [Int], bids: [Bid]) -> Bool {
+  totals.first() == 0 and every day in 1..totals.size {
+    totals[day] == totals[day - 1] or any bid in bids {
+      from = handover_day(calendar, bid)
+      from < check_out_day(calendar, bid) == day and totals[from] + bid.cents == totals[day]
+    }
+  }
+}
+
+spec fn paid_by(day: Int, calendar: Calendar, bid: Bid) -> Int {
+  if check_out_day(calendar, bid) <= day { bid.cents } else { 0 }
+}
+
+// This is an induction on the day. If one of the set's guests leaves on it, then all the others who
+// have left did so by that guest's handover day.
+proof fn no_set_beats_totals(calendar: Calendar, totals: [Int], set: [Bid], day: Int) {
+  require 0 <= day < totals.size
+  require is_ceiling(calendar, totals, set) and are_apart(set, calendar.cleaning_days)
+  claim set.sum(bid => paid_by(day, calendar, bid)) <= totals[day]
+  decreases day
+
+  if set.find_where(bid => check_out_day(calendar, bid) == day) is some(last) {
+    handover = handover_day(calendar, set[last])
+    no_set_beats_totals(calendar, totals, set, handover)
+    sum_differs_at(
+      set,
+      last,
+      bid => paid_by(day, calendar, bid),
+      bid => paid_by(handover, calendar, bid),
+    )
+  } else if day > 0 {
+    no_set_beats_totals(calendar, totals, set, day - 1)
+  }
+}
