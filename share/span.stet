@@ -14,7 +14,11 @@ pub fn Span.check_in(self) -> Date { Date.from_day_number(@start) }
 pub fn Span.check_out(self) -> Date { Date.from_day_number(@end) }
 pub fn Span.nights(self) -> Int { @end - @start }
 
-pub fn Span.covers(self, other: Span) -> Bool { @start <= other.start and other.end <= @end }
+pub fn Span.covers(self, other: Span) -> Bool {
+  claim result == every night in other.start..other.end { @start <= night < @end }
+
+  @start <= other.start and other.end <= @end
+}
 
 // Whether the two have at least `gap` empty nights between them.
 pub fn Span.is_apart_from(self, other: Span, gap: u8) -> Bool {

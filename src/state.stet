@@ -1,12 +1,14 @@
 // What the server saves, and the rules that it follows. Rows are held in memory, and each change is
 // synced to a log on disk before the reply is sent.
 import server/members
+import server/private_rows { Private }
 import server/saved_state
 import server/store
 import ../share/calendar { CleaningDays }
 import ../share/money { Price }
 import ../share/span { Span }
 import ./roles { Role }
+import ./rules
 
 // A form shows the message that follows each `where`.
 pub type UserName = Text
@@ -36,13 +38,46 @@ pub RoomIndexes is store.Indexes<Text, Room> {
   fn add_keys(edit self, _id: Text, room: Room) { @tenant.add(room.tenant_id) }
 }
 
+pub type Status = waiting | accepted | declined | withdrawn | canceled
+
+// An offer's price is in its Terms, so code that works out taken dates never holds one.
+pub data Offer { room_id: Text, seeker_id: Text, stay: Span, status: Status = :waiting }
+
+pub data OfferIndexes {
+  room: store.Index<Text>,
+  seeker: store.Index<Text>,
+  accepted_in: store.Index<Text>,  // by room
+}
+
+pub OfferIndexes is store.Indexes<Text, Offer> {
+  fn add_keys(edit self, _id: Text, offer: Offer) {
+    @room.add(offer.room_id)
+    @seeker.add(offer.seeker_id)
+    if offer.status is :accepted { @accepted_in.add(offer.room_id) }
+  }
+}
+
+pub type Note = Text where it.char_count() <= 500, "Keep the note to 500 characters."
+
+// The part of an offer that only its seeker and the room's tenant may see.
+pub data Terms { price: Price, note: Note }
+
 pub type State {
   // By user id. Show these to others, and not email addresses.
   pub names: store.Table<Text, UserName> = store.Table(),
-  pub rooms: store.Table<Text, Room, store.InMemory, RoomIndexes> = store.Table(),  // by id
+  pub rooms: store.Table<Text, Room, store.InMemory, RoomIndexes> = store.Table(),     // by id
+  pub offers: store.Table<Text, Offer, store.InMemory, OfferIndexes> = store.Table(),  // by id
+
+  // By offer id. Each belongs to that offer's seeker.
+  pub terms: store.Table<Text, Private<Terms>> = store.Table(),
 }
 
 pub State is store.Tables
+
+// The dates of a room's accepted stays.
+pub fn State.taken_dates(self, room_id: Str) -> List<Span> {
+  @offers.all_with_key(it => it.accepted_in, room_id).values().map(offer => offer.stay)
+}
 
 pub const database = saved_state.Database<State>.new()
 
@@ -65,7 +100,7 @@ pub State is saved_state.Stored {
   // This runs after every change, whichever mutation, job or sign-up made it. If a rule is broken,
   // nothing is saved.
   fn rules(before: State, after: State, edit tx: saved_state.Tx) {
-    State { names, rooms } = after
+    State { names, rooms, offers, terms } = after
 
     only_own_name = names.all_changes(before.names, (member_id, _, _) => member_id == tx.user_id)
     tx.guard_rule(
@@ -77,5 +112,37 @@ pub State is saved_state.Stored {
       and rooms.all_new_values(before.rooms, room => room.tenant_id, id => id == tx.user_id)
     kept_rooms = tx.keeps_rule("only its tenant can post or edit a room", only_own_rooms)
     proved require kept_rooms
+
+    only_own_steps = offers.all_changes(before.offers, (_, was, offer) => {
+      rules.may_change_offer(after, tx.user_id, was, offer)
+    })
+
+    kept_offers =
+      tx.keeps_rule("only a seeker makes an offer, and only the tenant answers it", only_own_steps)
+    proved require kept_offers
+
+    only_own_terms = terms.all_changes(before.terms, (id, _, saved) => {
+      saved?.owner == tx.user_id
+        and offers.get(id) is some(offer)
+        and offer.seeker_id == tx.user_id
+        and offer.status is :waiting
+    })
+
+    kept_terms =
+      tx.keeps_rule("only its seeker changes a price, and only while it's waiting", only_own_terms)
+    proved require kept_terms
+
+    // No mutation makes stays clash, even without the guard in `invariants`.
+    if not tx.skips_proof {
+      proved require if rules.has_no_clashes(before) { rules.has_no_clashes(after) }
+    }
+  }
+
+  // These run after every change too, and on all the rows when a new release starts.
+  fn invariants(before: State, after: State, edit checks: saved_state.Checks) {
+    // Stays could be made to clash either by accepting one or by editing their room.
+    stays_fit = after.offers.all_changes(before.offers, (id, _, _) => rules.stay_fits(after, id))
+      and after.rooms.all_changes(before.rooms, (id, _, _) => rules.stays_fit_in(after, id))
+    checks.guard_rule("accepted stays keep to the room's dates and cleaning days", stays_fit)
   }
 }

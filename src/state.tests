@@ -3,10 +3,16 @@
 import ../share/span { dates }
 
 // Returns whether the rules let `user_id` make this edit, starting from a State in which Ann has
-// one room.
+// one room. She has accepted Bo's offer for it, Cy's would fit, and none of Di's would.
 fn is_allowed(user_id: Str, role: Int = 0, make_edit: fn(edit State)) -> Bool {
   var before = State {}
   before.rooms.insert("attic", room_of("ann"))
+  before.offers.insert("bo", offer_by("bo", :accepted, dates("06-01", "06-10")))
+  before.offers.insert("cy", offer_by("cy", :waiting))
+  before.offers.insert("overlaps", offer_by("di", :waiting, dates("06-09", "06-20")))
+  before.offers.insert("too close", offer_by("di", :waiting, dates("06-11", "06-20")))
+  before.offers.insert("too long", offer_by("di", :waiting, dates("08-20", "09-02")))
+  for id in ["bo", "cy"] { before.terms.insert(id, terms_of(id, 300)) }
   var after = copy before, tx = saved_state.fake_tx(user_id, Moment.epoch(), role)
   make_edit(edit after)
   saved_state.run_rules(before, after, edit tx)
@@ -25,6 +31,18 @@ fn room_of(tenant_id: Str) -> Room {
   }
 }
 
+fn offer_by(seeker_id: Str, status: Status, stay: Span = dates("06-12", "06-20")) -> Offer {
+  Offer { room_id: "attic", seeker_id, stay, status }
+}
+
+fn terms_of(seeker_id: Str, price: Price) -> Private<Terms> {
+  Private(seeker_id, Terms { price, note: "" })
+}
+
+fn force_status(edit db: State, id: Str, status: Status) {
+  _ = db.offers.update(id, offer => { offer.status = status })
+}
+
 test "only staff can set someone else's name" {
   expect is_allowed("ann", current => current.names.put("ann", "Ann"))
   expect not is_allowed("bo", current => current.names.put("ann", "Ann"))
@@ -37,4 +55,51 @@ test "only its tenant can post or edit a room" {
   expect not is_allowed("bo", db => db.rooms.put(each("attic", "new"), cheaper))
   expect not is_allowed("bo", db => db.rooms.put("attic", room_of("bo")))
   expect not is_allowed("bo", db => db.rooms.remove("attic"))
+}
+
+test "only its seeker makes an offer, and never for their own room" {
+  expect is_allowed("cy", db => db.offers.put("new", offer_by("cy", :waiting)))
+  expect not is_allowed("cy", db => db.offers.put("new", offer_by("cy", :accepted)))
+  expect not is_allowed("ann", db => db.offers.put("new", offer_by(each("ann", "cy"), :waiting)))
+}
+
+test "only the tenant answers an offer, and only its seeker withdraws it" {
+  user = each("ann", "bo", "cy")
+  expect is_allowed(user, db => force_status(edit db, "cy", each(:accepted, :declined)))
+    == (user == "ann")
+  expect is_allowed(user, db => force_status(edit db, "cy", :withdrawn)) == (user == "cy")
+  expect is_allowed(user, db => force_status(edit db, "bo", :canceled)) == (user != "cy")
+}
+
+test "an accepted stay can't be moved, reopened or removed" {
+  user = each("ann", "bo")
+  expect not is_allowed(user, db => db.offers.put("bo", offer_by("bo", :accepted)))
+  expect not is_allowed(
+    user,
+    db => force_status(edit db, "bo", each(:waiting, :withdrawn, :declined)),
+  )
+  expect not is_allowed(user, db => db.offers.remove("bo"))
+}
+
+test "only its seeker changes a price, and only while it's waiting" {
+  expect is_allowed("cy", db => db.terms.put("cy", terms_of("cy", 1)))
+  expect not is_allowed("ann", db => db.terms.put("cy", terms_of(each("ann", "cy"), 1)))
+  expect not is_allowed("bo", db => db.terms.put("bo", terms_of("bo", 1)))
+}
+
+test "a stay that doesn't fit can't be accepted" {
+  id = each("overlaps", "too close", "too long")
+  expect not is_allowed("ann", db => force_status(edit db, id, :accepted))
+}
+
+test "a room can't be changed so that its accepted stays no longer fit" {
+  later = Room { ..room_of("ann"), empty: dates("06-02", "09-01") }
+  expect not is_allowed("ann", db => db.rooms.put("attic", later))
+  expect not is_allowed("ann", db => db.rooms.remove("attic"))
+
+  cleaning_days: CleaningDays = each(2, 3)
+  expect (cleaning_days == 2) == is_allowed("ann", db => {
+    force_status(edit db, "cy", :accepted)
+    db.rooms.put("attic", Room { ..room_of("ann"), cleaning_days })
+  })
 }

@@ -1,0 +1,67 @@
+// The tests that `State.rules` and `State.invariants` put every change through.
+import ./state { Offer, State, Status }
+
+// Whether the user may turn the offer `was` into `now`. Either is none if the row isn't there.
+pub fn may_change_offer(db: State, user_id: Str, was: Offer?, now: Offer?) -> Bool {
+  offer = now else return false
+  room = db.rooms.get(offer.room_id) else return false
+  if was is some(earlier) and offer != (Offer { ..earlier, status: offer.status }) { return false }
+  may_step(
+    was?.status,
+    offer.status,
+    is_seeker: offer.seeker_id == user_id,
+    is_tenant: room.tenant_id == user_id,
+  )
+}
+
+table may_step(from: Status?, to: Status, is_seeker: Bool, is_tenant: Bool) -> Bool {
+  none            | :waiting               | true | false => true
+  some(:waiting)  | :withdrawn             | true | _     => true
+  some(:waiting)  | :accepted or :declined | _    | true  => true
+  some(:accepted) | :canceled              | true | _     => true
+  some(:accepted) | :canceled              | _    | true  => true
+  _               | _                      | _    | _     => false
+}
+
+// An accepted offer has to be within its room's dates, and apart from the other accepted ones.
+pub fn stay_fits(db: State, offer_id: Str) -> Bool {
+  claim result == is_clear(db, offer_id)
+
+  offer = db.offers.get(offer_id) else return true
+  if offer.status is not :accepted { return true }
+  room = db.rooms.get(offer.room_id) else return false
+  accepted = db.offers.all_with_key(it => it.accepted_in, offer.room_id).to_list()
+  room.empty.covers(offer.stay)
+    and accepted.all(
+      ((id, other)) => id == offer_id or offer.stay.is_apart_from(other.stay, room.cleaning_days)
+    )
+}
+
+pub fn stays_fit_in(db: State, room_id: Str) -> Bool {
+  claim result == every id: Text {
+    if accepted_offer(db, id) is some(offer) and offer.room_id == room_id { is_clear(db, id) }
+  }
+
+  db.offers.all_with_key(it => it.accepted_in, room_id).keys().all(id => stay_fits(db, id))
+}
+
+// What those tests add up to, for every room and every pair of stays.
+pub spec fn has_no_clashes(db: State) -> Bool {
+  every id: Text { is_clear(db, id) }
+}
+
+spec fn is_clear(db: State, id: Str) -> Bool {
+  offer = accepted_offer(db, id) else return true
+  room = db.rooms.row(offer.room_id) else return false
+  room.empty.covers(offer.stay) and every other_id: Text {
+    if other_id != id and accepted_offer(db, other_id) is some(other) {
+      other.room_id != offer.room_id or offer.stay.is_apart_from(other.stay, room.cleaning_days)
+    }
+  }
+}
+
+spec fn accepted_offer(db: State, id: Str) -> Offer? {
+  if db.offers.row(id) is some(offer) and offer.status is :accepted { offer } else { none }
+}
+
+pub proof fn a_new_server_has_no_clashes() { claim has_no_clashes(State {}) }
