@@ -14,6 +14,15 @@ pub fn Span.check_in(self) -> Date { Date.from_day_number(@start) }
 pub fn Span.check_out(self) -> Date { Date.from_day_number(@end) }
 pub fn Span.nights(self) -> Int { @end - @start }
 
+// Splits the span wherever a month begins.
+pub fn Span.months(self) -> List<Span> {
+  last_night = Date.from_day_number(@end - 1)
+  @check_in().year_month().through(last_night.year_month()).map(month => Span {
+    start: max(@start, month.first_day().day_number()),
+    end: min(@end, month.last_day().day_number() + 1),
+  })
+}
+
 pub fn Span.covers(self, other: Span) -> Bool {
   claim result == every night in other.start..other.end { @start <= night < @end }
 

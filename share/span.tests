@@ -17,3 +17,7 @@ test "a day passes once it's over everywhere" {
   expect today(noon - 1ms) == day("06-01").day_number()
   expect today(noon) == day("06-02").day_number()
 }
+
+test "a span splits into months, and checking out on the 1st adds none" {
+  expect dates("06-28", "08-01").months() == [dates("06-28", "07-01"), dates("07-01", "08-01")]
+}

@@ -2,11 +2,52 @@
 
 @palette { color: #0b6e75; gray: warm }
 
-:root { --radius: 12px; --font-heading: "Iowan Old Style", Georgia, "Liberation Serif", serif }
+:root {
+  --radius: 12px;
+  --font-heading: "Iowan Old Style", Georgia, "Liberation Serif", serif;
+  --sea: light-dark(#0b6e75, #17838b);
+  --sun: #f7c04a;
+  --on-sun: #3d2a00;
+  --coral: light-dark(#d4553a, #f08a72);
+  --sand: light-dark(#fff4dc, #2c2618);
+  --shallows: light-dark(#dcf1ef, #14302f);
+}
 
+h1 { font-size: clamp(1.6rem, 4vw, 2.2rem) }
+main { overflow-wrap: break-word }
+.brand { font-family: var(--font-heading); font-size: 1.15rem }
 .brand svg { color: #e89b0c }
-.pair { display: grid; grid-template-columns: repeat(auto-fit, minmax(9rem, 1fr)); gap: 1rem }
+.pair { display: grid; grid-template-columns: repeat(auto-fit, minmax(8.5rem, 1fr)); gap: 1rem }
 
+/* The board */
+.sunrise {
+  padding: clamp(1rem, 4vw, 2.5rem);
+  border-radius: calc(var(--radius) * 1.5);
+  background:
+    radial-gradient(circle at 96% 0, var(--sun) min(9vw, 6rem), transparent calc(min(9vw, 6rem) + 1px)),
+    linear-gradient(70deg, var(--shallows), var(--sand) 70%);
+}
+.search { display: flex; flex-wrap: wrap; gap: 0.75rem; max-width: 48rem }
+.search > * { flex: 1 1 8.5rem }
+.search > :first-child { flex: 2 1 17rem }
+.cards { display: grid; grid-template-columns: repeat(auto-fill, minmax(min(19rem, 100%), 1fr)); gap: 1rem; padding: 0 }
+.room-card { position: relative; display: grid; grid-template: 1fr / minmax(0, 1fr); gap: 0.9rem; margin: 0 }
+.room-card:hover { border-color: var(--primary) }
+.room-card h2 { margin-bottom: 0.5rem; font-size: 1.3rem }
+.room-card h2 a { color: inherit; text-decoration: none }
+.room-card h2 a::after { content: ""; position: absolute; inset: 0; z-index: 1 }
+.room-card p { display: flex; align-items: center; gap: 0.4rem }
+
+/* Drawings along the dates */
+.track { position: relative }
+.stretch { position: absolute; top: 0; bottom: 0; container-type: inline-size }
+.free-nights { height: 0.6rem; border-radius: 1rem; background: var(--border) }
+.free-nights .stretch { border-radius: 1rem; background: var(--sun) }
+.month-axis { height: 1.1rem; margin-top: 0.25rem; font-size: 0.75rem; color: var(--muted-foreground) }
+.month-axis .stretch { border-left: 1px solid var(--border); text-indent: 0.2rem }
+@container (width < 1.6rem) { .stretch > span { display: none } }
+
+/* Signing in */
 .sign-in { width: 100%; max-width: 24rem; margin-inline: auto }
 .signed-out { visibility: hidden }
 .sign-in-again { width: 26rem; border: 0; background: none; box-shadow: none }

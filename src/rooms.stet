@@ -1,11 +1,12 @@
 // What a tenant does with their own rooms.
 import calls
 import time { Date, DayNumber }
-import server/backend { Tx, User }
+import server/backend { Now, Tx, User }
 import ../share/calendar { CleaningDays }
 import ../share/money { Price }
 import ../share/span { Span }
 import ./access
+import ./board { Listing }
 import ./state { Area, Description, Room, State, Title }
 
 const max_nights = 366
@@ -22,8 +23,8 @@ pub data RoomDetails {
   cleaning_days: CleaningDays = 1,
 }
 
-export query mine(user: User, db: State) -> List<Text> {
-  access.own_rooms(db, user).map(((_, room)) => room.title)
+export query mine(user: User, db: State, now: Now) -> List<Listing> {
+  access.own_rooms(db, user).map(((id, room)) => board.listing_of(db, user, id, room, now))
 }
 
 // Returns the new room's id.

@@ -36,7 +36,7 @@ test "a tenant posts a room, and is told of their mistakes first" with scenarios
     expect tab.is_visible("Choose a day after you leave.")
     tab.type("Back on", "2027-09-01")
     tab.click("Post my room")
-    expect tab.texts(css("li")) == ["Sunny attic"]
+    expect tab.texts(css(".room-card h2")) == ["Sunny attic"]
   })
 }
 

@@ -4,7 +4,7 @@ import server/members
 import server/private_rows { Private }
 import server/saved_state
 import server/store
-import ../share/calendar { CleaningDays }
+import ../share/calendar { Calendar, CleaningDays }
 import ../share/money { Price }
 import ../share/span { Span }
 import ./roles { Role }
@@ -32,10 +32,13 @@ pub data Room {
   cleaning_days: CleaningDays,
 }
 
-pub data RoomIndexes { tenant: store.Index<Text> }
+pub data RoomIndexes { tenant: store.Index<Text>, end: store.Index<Int> }
 
 pub RoomIndexes is store.Indexes<Text, Room> {
-  fn add_keys(edit self, _id: Text, room: Room) { @tenant.add(room.tenant_id) }
+  fn add_keys(edit self, _id: Text, room: Room) {
+    @tenant.add(room.tenant_id)
+    @end.add(room.empty.end)
+  }
 }
 
 pub type Status = waiting | accepted | declined | withdrawn | canceled
@@ -74,9 +77,14 @@ pub type State {
 
 pub State is store.Tables
 
-// The dates of a room's accepted stays.
-pub fn State.taken_dates(self, room_id: Str) -> List<Span> {
-  @offers.all_with_key(it => it.accepted_in, room_id).values().map(offer => offer.stay)
+pub fn State.calendar_of(self, room_id: Str, room: Room, now: Moment) -> Calendar {
+  accepted = @offers.all_with_key(it => it.accepted_in, room_id).values()
+  Calendar {
+    empty: room.empty,
+    cleaning_days: room.cleaning_days,
+    taken: accepted.map(offer => offer.stay),
+    today: span.today(now),
+  }
 }
 
 pub const database = saved_state.Database<State>.new()

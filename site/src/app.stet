@@ -4,6 +4,7 @@ import calls { CallError }
 import site
 import ./layout { PlainLayout }
 import ./account_screen
+import ./board_screen
 import ./my_rooms_screen
 import ./people_screen
 import ./reset_screens
@@ -21,6 +22,6 @@ view ErrorPage(error: CallError) at else in PlainLayout {
     <SignInForm/>
   } else {
     <h1>{error.message}</h1>
-    <a href="/">"Back to the start"</a>
+    <a href="/">"Back to the board"</a>
   }
 }

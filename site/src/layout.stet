@@ -34,7 +34,10 @@ view Shell(children: view()) in Layout {
     <header>
       <a class="brand" href="/"><Icon name={icons.sun}/>"Fill My Empty Summer"</a>
       <nav>
-        <a href="/" aria-current={if @section == "my-rooms" { "page" }}>
+        <a href="/" aria-current={if @section == "rooms" { "page" }}>
+          <Icon name={icons.search}/>"Find a room"
+        </a>
+        <a href="/my-rooms" aria-current={if @section == "my-rooms" { "page" }}>
           <Icon name={icons.door_open}/>"My rooms"
         </a>
       </nav>

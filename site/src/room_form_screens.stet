@@ -18,7 +18,7 @@ view NewRoom() at "/my-rooms/new" in NarrowPage {
     key={1}
     on.submit={
       _ = await Server.rooms.post(form)
-      router.push("/")
+      router.push("/my-rooms")
     }
   >
     <RoomFields room={edit @draft}/>

@@ -1,0 +1,20 @@
+// How the screens write money and dates.
+import locale
+import ../../share/money { Dollars }
+import ../../share/span { Span }
+
+// Whole amounts go without their cents.
+pub fn dollars(amount: Dollars) -> Text {
+  locale.money(amount, "USD", decimals: if amount.units % 100 == 0 { 0 } else { 2 })
+}
+
+pub fn dates(span: Span) -> Text {
+  "{locale.date(span.check_in(), :month_and_day)} – {locale.date(span.check_out(), :month_and_day)}"
+}
+
+pub fn dates_with_year(span: Span) -> Text {
+  (from, to) = (span.check_in(), span.check_out())
+  "{locale.date(from, if from.year == to.year { :month_and_day } else { :medium })} – {locale.date(to)}"
+}
+
+pub fn nights(count: Int) -> Text { count.with_noun("night", "nights") }

@@ -1,0 +1,72 @@
+// Rooms as every user sees them. Nothing here reads a price.
+import text_search
+import time { Date, DayNumber }
+import server/backend { Now, User }
+import ../share/calendar { Calendar }
+import ../share/money { Price }
+import ../share/span { Span }
+import ./access
+import ./account
+import ./state { Room, State }
+
+const page_size = 12
+
+pub data Listing {
+  key id: Text,
+  title: Text,
+  area: Text,
+  description: Text,
+  tenant_name: Text,
+  monthly_rent: Price,
+  calendar: Calendar,
+  is_mine: Bool,
+}
+
+pub data Wanted { words: Text = "", check_in: Date? = none, check_out: Date? = none }
+pub data Found { listings: List<Listing>, total: Int, page: Size, page_count: Size }
+
+pub fn listing_of(db: State, user: User, id: Str, room: Room, now: Moment) -> Listing {
+  Listing {
+    id,
+    title: room.title,
+    area: room.area,
+    description: room.description,
+    tenant_name: account.name_of(db, room.tenant_id),
+    monthly_rent: room.monthly_rent,
+    calendar: db.calendar_of(id, room, now),
+    is_mine: access.is_tenant(user, room),
+  }
+}
+
+// Gives the rooms that match, with the soonest to be empty first. Pages count from 1.
+export query search(user: User, db: State, now: Now, wanted: Wanted, page: Int) -> Found {
+  var matching = access.board_rooms(db, span.today(now))
+  matching.retain(
+    ((id, room)) => has_words(room, wanted.words)
+      and has_nights(db.calendar_of(id, room, now), wanted)
+  )
+  matching.sort_by(((_, room)) => room.empty.start)
+
+  page_count = max(1, matching.size.ceil_div(page_size))
+  shown_page = page.clamp(1, page_count)
+  shown = matching[(shown_page - 1) * page_size..min(shown_page * page_size, matching.size)]
+  listings = shown.map(((id, room)) => listing_of(db, user, id, room, now))
+  Found { listings, total: matching.size, page: shown_page, page_count }
+}
+
+fn has_words(room: Room, words: Str) -> Bool {
+  if words.is_blank() { return true }
+  text = text_search.fold("{room.title} {room.area} {room.description}")
+  text_search.fold(words.first_bytes(200)).words().list().all(word => text.contains(word))
+}
+
+// With only one of the dates, any stay that begins or ends on it will do.
+fn has_nights(calendar: Calendar, wanted: Wanted) -> Bool {
+  match (wanted.check_in, wanted.check_out) {
+    (some(from), some(to)) => Span.between(from, to) is some(stay) and calendar.has_room_for(stay)
+    (some(from), none) =>
+      calendar.free_stretches().any(it => it.start <= from.day_number() < it.end)
+    (none, some(to)) => calendar.free_stretches().any(it => it.start < to.day_number() <= it.end)
+    (none, none) => not calendar.free_stretches().is_empty()
+  }
+}

@@ -1,0 +1,57 @@
+import test_tabs { css }
+import server/scenarios { anonymous, wait }
+import ./account { joined }
+import ./main { play }
+import ./rooms { attic, attic_between, RoomDetails }
+
+test "the board shows the soonest rooms first, and narrows them by words and dates"
+    with scenarios, test_tabs {
+  play(() => {
+    (ann, tab) = (joined("ann"), joined("bo").open_tab("/"))
+    expect tab.has_text(css("main"), "There are no rooms on the board yet.")
+    _ = ann.send(Server.rooms.post(attic()))
+    _ = ann.send(Server.rooms.post(RoomDetails {
+      ..attic_between("05-20", "06-10"),
+      title: "Loft",
+      area: "San José",
+    }))
+
+    tab.reload()
+    titles = css(".room-card h2")
+    expect tab.texts(titles) == ["Loft", "Sunny attic"]
+    expect tab.texts(css(".room-card .badge")) == ["21 nights free", "92 nights free"]
+    expect tab.is_visible("Jun 1 – Sep 1, 2027") and tab.texts(css(".rent"))[1] == "$900 a month"
+
+    tab.type("Where or what", "jose DESK")
+    expect tab.texts(titles) == ["Loft"]
+    tab.type("Where or what", "")
+    tab.type("Check-out", "2027-06-01")
+    expect tab.texts(titles) == ["Loft"]
+    tab.type("Check-in", "2027-06-10")
+    expect tab.is_visible("Choose a check-out day that's after the check-in.")
+    tab.type("Check-out", each("", "2027-06-11"))
+    expect tab.texts(titles) == ["Sunny attic"]
+  })
+}
+
+test "each room is on just one page" with scenarios {
+  play(() => {
+    ann = joined("ann")
+    ids = List.filled_by(13, _ => ann.send(Server.rooms.post(attic())))
+    pages = [-1, 99].map(page => ann.send(Server.board.search(Wanted {}, page)))
+    expect pages.map(found => found.page) == [1, 2]
+    expect pages.flat_map(found => found.listings.map(it => it.id)) == ids
+  })
+}
+
+test "a room leaves the board once its dates have passed, and a visitor never sees it"
+    with scenarios {
+  play(() => {
+    (ann, search) = (joined("ann"), Server.board.search(Wanted {}, 1))
+    _ = ann.send(Server.rooms.post(attic_between("02-28", "03-01")))
+    expect ann.send(search).total == 1
+    expect anonymous().send(search) fails e and e.kind is :signed_out
+    wait(3h)
+    expect ann.send(search).total == 0
+  })
+}
