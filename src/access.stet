@@ -1,7 +1,9 @@
 // Who may see and do what. Queries and mutations get their rows from these functions, and don't
 // test the user themselves.
+import calls
 import server/backend { User }
-import ./state { Room, State }
+import server/private_rows
+import ./state { Offer, Room, State, Terms }
 
 // ## Rooms
 
@@ -15,4 +17,48 @@ pub fn board_rooms(db: State, today: Int) -> List<(Text, Room)> {
 // The user's own rooms and their ids, newest first.
 pub fn own_rooms(db: State, user: User) -> List<(Text, Room)> {
   db.rooms.all_with_key(it => it.tenant, user.id).reversed().to_list()
+}
+
+pub fn room_to_read(db: State, _user: User, id: Str) -> Room {
+  db.rooms.get(id) else fail calls.not_found("That room isn't on the board.")
+}
+
+pub fn room_to_offer_for(db: State, user: User, id: Str) -> Room {
+  room = room_to_read(db, user, id)
+  if is_tenant(user, room) {
+    fail calls.forbidden("You can't make an offer for your own room.")
+  }
+
+  room
+}
+
+// ## Offers
+
+// Which side of an offer the user has to be on.
+pub type Side = seeker | tenant | either
+
+pub fn own_offer_ids(db: State, user: User) -> List<Text> {
+  db.offers.all_with_key(it => it.seeker, user.id).reversed().keys()
+}
+
+// Returns an offer and its room. Anyone who isn't on that side can't tell that it exists.
+pub fn offer(db: State, user: User, id: Str, side: Side) -> (Offer, Room) {
+  if db.offers.get(id) is some(found) and db.rooms.get(found.room_id) is some(room) {
+    if side is not :tenant and found.seeker_id == user.id { return (found, room) }
+    if side is not :seeker and is_tenant(user, room) { return (found, room) }
+  }
+
+  fail calls.not_found("That offer can't be found.")
+}
+
+// This is the only way to a saved price, as main.stet claims.
+pub fn terms(db: State, user: User, offer_id: Str) -> Terms {
+  claim if succeeds {
+    db.offers.row(offer_id) is some(found)
+      and (found.seeker_id == user.id or db.rooms.row(found.room_id)?.tenant_id == user.id)
+  }
+
+  (found, _) = offer(db, user, offer_id, :either)
+  stored = db.terms.get(offer_id) else panic("an offer is saved with its terms")
+  stored.read(private_rows.read_as(found.seeker_id)) else panic("terms belong to their seeker")
 }

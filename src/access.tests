@@ -1,8 +1,9 @@
 import server/access_test { Customer }
-import server/scenarios { anonymous }
+import server/scenarios { TestClient, anonymous }
 import server/two_worlds
 import ./account { joined, signed_in }
 import ./main { play }
+import ./offers { ann_and_attic, offered, offering }
 import ./people { invited }
 import ./rooms { attic, RoomDetails }
 
@@ -14,6 +15,7 @@ test "each route keeps users apart" with scenarios {
     :shared("/_calls/account/join"),
     :shared("/_calls/reset/*"),
     :shared("/_calls/board/*"),
+    :shared_input("/_calls/offers/make", "room_id"),
   ])
 }
 
@@ -32,6 +34,22 @@ test "only staff can tell what a member's email address is" with scenarios {
   })
 }
 
+// Bo's offer beats Cy's in one world and not in the other, so any hint of the suggestion would
+// show.
+test "nobody but the tenant can tell what a seeker has offered" with scenarios {
+  set_time_limit(5m)
+  two_worlds.run(play, worlds => {
+    ((_, room), bo, cy) = (ann_and_attic(), joined("bo"), joined("cy"))
+    _ = offered(cy, room, "06-05", "06-15", 400)
+    _ = worlds.secretly_either(
+      owner: bo,
+      outsiders: [cy, signed_in("admin"), anonymous()],
+      () => bo.post_call(offering(room, "06-01", "06-10", 300)),
+      () => bo.post_call(offering(room, "06-01", "06-10", 500)),
+    )
+  })
+}
+
 // List what a lower role may use after `except`, so that a route that's added later is refused too.
 const only_for_admins = """
   /_calls/people/* except /_calls/people/list /_calls/people/invite /_calls/people/withdraw
@@ -45,12 +63,19 @@ fn set_up_users(name: Str) -> Customer {
   expect signed_out.post("/_calls/sign_out", "").status() == 204
   ((clerk, _), (leaver, leaver_id)) =
     (invited("clerk-{name}", :staff), invited("left-{name}", :staff))
-  _ = user.send(Server.rooms.post(RoomDetails { ..attic(), title: "{name}'s attic" }))
+  friend = joined("friend-{name}")
+  post_and_offer(name, tenant: user, seeker: friend)
+  post_and_offer(name, tenant: friend, seeker: user)
   Customer {
-    people: [user],
-    staff: [copy admin, copy clerk],  // They may see every user's data.
+    people: [user, friend],
+    staff: [copy admin, copy clerk],
     staff_only: ["/_calls/people/*"],
     refused: [(signed_out, "/_calls/account/my_name"), (clerk, only_for_admins)],
     leavers: [(leaver, admin.new_call(Server.people.set_disabled(leaver_id, true)))],
   }
+}
+
+fn post_and_offer(name: Str, tenant: TestClient, seeker: TestClient) {
+  room = tenant.send(Server.rooms.post(RoomDetails { ..attic(), title: "{name}'s attic" }))
+  _ = seeker.send(offering(room, "06-01", "06-10", 300, note: "A note from {name}"))
 }

@@ -38,6 +38,10 @@ pub fn listing_of(db: State, user: User, id: Str, room: Room, now: Moment) -> Li
   }
 }
 
+export query listing(user: User, db: State, now: Now, id: Text) -> Listing {
+  listing_of(db, user, id, access.room_to_read(db, user, id), now)
+}
+
 // Gives the rooms that match, with the soonest to be empty first. Pages count from 1.
 export query search(user: User, db: State, now: Now, wanted: Wanted, page: Int) -> Found {
   var matching = access.board_rooms(db, span.today(now))

@@ -1,0 +1,93 @@
+// What a seeker does with their own offers. No answer or refusal here depends on anyone else's
+// price.
+import calls
+import time { Date }
+import server/backend { Now, Tx, User }
+import server/private_rows { Private }
+import ../share/calendar { Calendar, Obstacle }
+import ../share/money { Price }
+import ../share/span { Span }
+import ./access
+import ./account
+import ./state { Note, Offer, State, Status, Terms }
+
+const max_offers_per_seeker = 10
+const max_open_offers = 200
+
+// All that a decision about an offer rests on. The page sends it back as the person saw it.
+pub data Deal { key id: Text, stay: Span, price: Price, status: Status }
+
+// `obstacle` is what would stop the offer from being accepted now, if it's waiting.
+pub data OwnOffer {
+  deal: Deal,
+  note: Note,
+  room_id: Text,
+  room_title: Text,
+  tenant_name: Text,
+  obstacle: Obstacle?,
+}
+
+pub data NewOffer { check_in: Date, check_out: Date, price: Price, note: Note = "" }
+
+pub fn Deal.new(id: Str, offer: Offer, terms: Terms) -> Deal {
+  Deal { id, stay: offer.stay, price: terms.price, status: offer.status }
+}
+
+// Gives the newest first.
+export query mine(user: User, db: State, now: Now) -> List<OwnOffer> {
+  access.own_offer_ids(db, user).map(id => {
+    (offer, room) = access.offer(db, user, id, :seeker)
+    terms = access.terms(db, user, id)
+    calendar = db.calendar_of(offer.room_id, room, now)
+    OwnOffer {
+      deal: Deal(id, offer, terms),
+      note: terms.note,
+      room_id: offer.room_id,
+      room_title: room.title,
+      tenant_name: account.name_of(db, room.tenant_id),
+      obstacle: if offer.status is :waiting { calendar.obstacle_to(offer.stay) } else { none },
+    }
+  })
+}
+
+// Returns the new offer's id.
+export mutation make(
+  user: User,
+  edit db: State,
+  edit tx: Tx,
+  room_id: Text,
+  offer: NewOffer,
+) -> Text {
+  room = access.room_to_offer_for(db, user, room_id)
+  stay = Span.between(offer.check_in, offer.check_out)
+    else fail calls.invalid("Choose a day after the check-in.", field: "check_out")
+  calendar = db.calendar_of(room_id, room, tx.now)
+  if calendar.obstacle_to(stay) is some(obstacle) { fail calls.invalid(obstacle.explanation) }
+  check_limits(db.offers.all_with_key(it => it.room, room_id).values(), calendar, user.id, stay)
+
+  id = tx.new_id()
+  db.offers.insert(id, Offer { room_id, seeker_id: user.id, stay })
+  db.terms.insert(id, Private(user.id, Terms { price: offer.price, note: offer.note }))
+  id
+}
+
+// The limits keep one person from flooding a tenant, and a room's plan quick to work out.
+fn check_limits(earlier: [Offer], calendar: Calendar, seeker_id: Str, stay: Span) {
+  own = earlier.filter(offer => offer.seeker_id == seeker_id)
+  if own.any(offer => offer.status is :waiting and offer.stay == stay) {
+    fail calls.invalid("You already have an offer for those dates. Change its price instead.")
+  }
+
+  if own.size >= max_offers_per_seeker {
+    fail calls.invalid(
+      "You've made {max_offers_per_seeker} offers for this room, which is the most allowed."
+    )
+  }
+
+  open = earlier.count(offer => offer.status is :waiting and calendar.has_room_for(offer.stay))
+  if open >= max_open_offers {
+    fail calls.invalid(
+      "This room has all the offers it can take. Try again once some are answered."
+    )
+  }
+}
