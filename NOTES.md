@@ -3,7 +3,7 @@
 ## Open questions
 - **What is a cleaning day?** Stays run from a check-in date to a check-out date, and each cleaning day is one empty night between them. With 2, a guest who leaves on June 10 can be followed on June 12. With 0, the next can arrive on the same day. None is kept before the first guest or after the last, since the brief says "between guests".
 - **Is the rent monthly?** It's taken to be, and in dollars. Each night costs its share of its own calendar month, so June 1 to September 1 is exactly three months' rent.
-- **Can an accepted stay be undone?** The brief doesn't say. Plans change, so either side may cancel up to the check-in day.
+- **Can an accepted stay be undone?** The brief doesn't say. Plans change and guests fail to come, so either side may cancel until the stay is over. None of its price then counts toward the rent.
 - **Are one seeker's offers alternatives?** No. Each stands alone, so the suggestion may have several of them.
 
 ## Rules that always hold

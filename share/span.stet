@@ -13,6 +13,7 @@ pub fn Span.between(check_in: Date, check_out: Date) -> Span? {
 pub fn Span.check_in(self) -> Date { Date.from_day_number(@start) }
 pub fn Span.check_out(self) -> Date { Date.from_day_number(@end) }
 pub fn Span.nights(self) -> Int { @end - @start }
+pub fn Span.is_over(self, day: DayNumber) -> Bool { @end <= day }
 
 // Splits the span wherever a month begins.
 pub fn Span.months(self) -> List<Span> {

@@ -2,6 +2,7 @@ import server/access_test { Customer }
 import server/scenarios { TestClient, anonymous }
 import server/two_worlds
 import ./account { joined, signed_in }
+import ./decisions { accepting, canceling }
 import ./main { play }
 import ./offers { ann_and_attic, offered, offering }
 import ./people { invited }
@@ -78,4 +79,8 @@ fn set_up_users(name: Str) -> Customer {
 fn post_and_offer(name: Str, tenant: TestClient, seeker: TestClient) {
   room = tenant.send(Server.rooms.post(RoomDetails { ..attic(), title: "{name}'s attic" }))
   _ = seeker.send(offering(room, "06-01", "06-10", 300, note: "A note from {name}"))
+  tenant.send(accepting(offered(seeker, room, "07-01", "07-10", 300)))
+  canceled = offered(seeker, room, "08-01", "08-10", 300)
+  tenant.send(accepting(canceled))
+  seeker.send(canceling(canceled))
 }

@@ -33,6 +33,18 @@ pub fn Deal.new(id: Str, offer: Offer, terms: Terms) -> Deal {
   Deal { id, stay: offer.stay, price: terms.price, status: offer.status }
 }
 
+pub fn Deal.check_status(self, needed: Status) {
+  if @status != needed { fail calls.invalid(explain(@status)) }
+}
+
+table explain(status: Status) -> Str {
+  :waiting   => "That offer hasn't been accepted."
+  :accepted  => "That offer has already been accepted."
+  :declined  => "That offer has been declined."
+  :withdrawn => "That offer has been withdrawn."
+  :canceled  => "That stay has been canceled."
+}
+
 // Gives the newest first.
 export query mine(user: User, db: State, now: Now) -> List<OwnOffer> {
   access.own_offer_ids(db, user).map(id => {
