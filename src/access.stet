@@ -19,6 +19,11 @@ pub fn own_rooms(db: State, user: User) -> List<(Text, Room)> {
   db.rooms.all_with_key(it => it.tenant, user.id).reversed().to_list()
 }
 
+pub fn own_room(db: State, user: User, id: Str) -> Room {
+  if db.rooms.get(id) is some(room) and is_tenant(user, room) { return room }
+  fail calls.not_found("That isn't one of your rooms.")
+}
+
 pub fn room_to_read(db: State, _user: User, id: Str) -> Room {
   db.rooms.get(id) else fail calls.not_found("That room isn't on the board.")
 }
@@ -39,6 +44,13 @@ pub type Side = seeker | tenant | either
 
 pub fn own_offer_ids(db: State, user: User) -> List<Text> {
   db.offers.all_with_key(it => it.seeker, user.id).reversed().keys()
+}
+
+// The offers for one of the user's own rooms, oldest first, each with its id and its terms.
+pub fn offers_for(db: State, user: User, room_id: Str) -> List<(Text, Offer, Terms)> {
+  _ = own_room(db, user, room_id)
+  received = db.offers.all_with_key(it => it.room, room_id).to_list()
+  received.map(((id, found)) => (id, found, terms(db, user, id)))
 }
 
 // Returns an offer and its room. Anyone who isn't on that side can't tell that it exists.

@@ -7,6 +7,7 @@ import ./board
 import ./decisions
 import ./offers
 import ./people
+import ./plans
 import ./reset
 import ./rooms
 import ./state { database }
@@ -25,6 +26,7 @@ pub fn add(edit router: backend.Router) {
   decisions.add_routes(edit router)
   offers.add_routes(edit router)
   people.add_routes(edit router)
+  plans.add_routes(edit router)
   reset.add_routes(edit router)
   rooms.add_routes(edit router)
   backend.add_sign_out(edit router, database)
