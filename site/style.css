@@ -47,6 +47,15 @@ main { overflow-wrap: break-word }
 .month-axis .stretch { border-left: 1px solid var(--border); text-indent: 0.2rem }
 @container (width < 1.6rem) { .stretch > span { display: none } }
 
+/* A tenant's plan */
+.accepted { background: var(--sea); color: white }
+.suggested { background: var(--sun); color: var(--on-sun) }
+.shortfall { color: var(--coral) }
+.offers small { display: block; color: var(--muted-foreground); font-weight: normal }
+.guest, .note { overflow-wrap: anywhere }
+.note { white-space: pre-line }
+.answers { display: flex; gap: 0.4rem }
+
 /* Signing in */
 .sign-in { width: 100%; max-width: 24rem; margin-inline: auto }
 .signed-out { visibility: hidden }

@@ -36,7 +36,8 @@ test "a tenant posts a room, and is told of their mistakes first" with scenarios
     expect tab.is_visible("Choose a day after you leave.")
     tab.type("Back on", "2027-09-01")
     tab.click("Post my room")
-    expect tab.texts(css(".room-card h2")) == ["Sunny attic"]
+    expect tab.texts(css("h1")) == ["Sunny attic"]
+    expect tab.is_visible("Jun 1 – Sep 1, 2027 · 1 cleaning day between guests")
   })
 }
 

@@ -7,6 +7,7 @@ import ./account_screen
 import ./board_screen
 import ./my_rooms_screen
 import ./people_screen
+import ./plan_screen
 import ./reset_screens
 import ./room_form_screens
 import ./sign_in { SignInForm }

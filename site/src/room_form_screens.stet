@@ -17,8 +17,8 @@ view NewRoom() at "/my-rooms/new" in NarrowPage {
     edits={edit @draft}
     key={1}
     on.submit={
-      _ = await Server.rooms.post(form)
-      router.push("/my-rooms")
+      id = await Server.rooms.post(form)
+      router.push("/my-rooms/{id}")
     }
   >
     <RoomFields room={edit @draft}/>

@@ -8,6 +8,8 @@ pub fn dollars(amount: Dollars) -> Text {
   locale.money(amount, "USD", decimals: if amount.units % 100 == 0 { 0 } else { 2 })
 }
 
+pub fn dollars_and_cents(amount: Dollars) -> Text { locale.money(amount, "USD") }
+
 pub fn dates(span: Span) -> Text {
   "{locale.date(span.check_in(), :month_and_day)} – {locale.date(span.check_out(), :month_and_day)}"
 }
@@ -18,3 +20,8 @@ pub fn dates_with_year(span: Span) -> Text {
 }
 
 pub fn nights(count: Int) -> Text { count.with_noun("night", "nights") }
+
+pub fn cleaning(days: Int) -> Text {
+  if days == 0 { return "No cleaning days between guests" }
+  "{days.with_noun("cleaning day", "cleaning days")} between guests"
+}

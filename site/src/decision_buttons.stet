@@ -1,0 +1,98 @@
+// The buttons that decide an offer. Each asks first, and sends the offer as it was shown.
+import calls
+import widgets/dialog
+import widgets/toasts
+import ../../src/decisions
+import ../../src/offers { Deal }
+import ../../src/plans { Plan, PlannedOffer }
+import ./wording { dates, dollars }
+
+pub view AnswerButtons(offer: PlannedOffer, plan: Plan) {
+  live decision = calls.deciding_on(offer.deal)
+  live subject = "{offer.seeker_name}'s {dollars(offer.deal.price)} for {dates(offer.deal.stay)}"
+
+  <div class="answers">
+    if is_open(offer) {
+      <button
+        class="small"
+        class.primary={offer.standing is :suggested}
+        aria-label="Accept {@subject}"
+        on.click={
+          if await dialog.confirm(
+            "Accept {@subject}?",
+            detail: consequences(offer, plan),
+            accept: "Accept",
+          ) {
+            await Server.decisions.accept(@decision.seen)
+            toasts.show("{offer.seeker_name}'s stay is booked.", kind: :success)
+          }
+        }
+      >
+        "Accept"
+      </button>
+    }
+    <button
+      class="small ghost"
+      aria-label="Decline {@subject}"
+      on.click={
+        if await dialog.confirm(
+          "Decline {@subject}?",
+          detail: "This can't be undone.",
+          accept: "Decline",
+          is_destructive: true,
+        ) {
+          await Server.decisions.decline(@decision.seen)
+        }
+      }
+    >
+      "Decline"
+    </button>
+  </div>
+}
+
+fn is_open(offer: PlannedOffer) -> Bool { offer.standing is :suggested | :passed_over(_) }
+
+// Says what accepting the offer would do to the plan.
+fn consequences(offer: PlannedOffer, plan: Plan) -> Text {
+  best = plan.totals.accepted + plan.totals.suggested
+  effect = if offer.standing is :passed_over(cost) and cost > 0 {
+    "Your best possible total would fall from {dollars(best)} to {dollars(best - cost)}."
+  } else {
+    "Your best possible total stays at {dollars(best)}."
+  }
+
+  (deal, gap) = (offer.deal, plan.listing.calendar.cleaning_days)
+  clashes = plan.offers.count(other => {
+    other.deal.id != deal.id
+      and is_open(other)
+      and not other.deal.stay.is_apart_from(deal.stay, gap)
+  })
+
+  if clashes == 0 { return effect }
+  "{effect} This rules out {clashes.with_noun("other offer", "other offers")}."
+}
+
+// Either side of an accepted stay can use this.
+pub view CancelButton(deal: Deal, other_name: Str) {
+  live decision = calls.deciding_on(deal)
+  live subject = "stay with {other_name}, {dates(deal.stay)}"
+
+  <button
+    class="small ghost"
+    aria-label="Cancel {@subject}"
+    on.click={
+      detail = "{other_name} is counting on it, and this can't be undone."
+      if await dialog.confirm(
+        "Cancel the {@subject}?",
+        detail: detail,
+        accept: "Cancel the stay",
+        decline: "Keep it",
+        is_destructive: true,
+      ) {
+        await Server.decisions.cancel(@decision.seen)
+      }
+    }
+  >
+    "Cancel stay"
+  </button>
+}

@@ -1,0 +1,80 @@
+// The offers for a tenant's room.
+import fields
+import time { Date }
+import extra/data_table { column }
+import ../../share/money { Dollars }
+import ../../src/plans { Plan, PlannedOffer, Standing }
+import ./decision_buttons { AnswerButtons, CancelButton }
+import ./wording { dollars }
+
+// The other fields are what the columns sort by.
+data Row { offer: PlannedOffer, check_in: Date, per_night: Dollars }
+
+Row is fields.Fields
+
+fn Row.new(offer: PlannedOffer) -> Row {
+  deal = offer.deal
+  Row { offer, check_in: deal.stay.check_in(), per_night: money.per_night(deal.price, deal.stay) }
+}
+
+pub view OfferTable(plan: Plan) {
+  live columns = [
+    column("offer.seeker_name", "Guest", cell_class: "wrap"),
+    column("check_in", "Dates"),
+    column("offer.deal.price", "Price"),
+    column("per_night", "Per night"),
+    column("offer.standing", "Standing"),
+    column("answer", "Answer", has_data: false),
+  ]
+  live rows = plan.offers.map(offer => Row(offer))
+  live table = data_table.table(
+    @rows,
+    row => row.offer.deal.id,
+    @columns,
+    default_sort: "offer.standing,check_in",
+  )
+
+  <data_table.Table table={@table} label="Offers" class="offers">
+    view cell(row, field) { <Cell row={row} field={field} plan={plan}/> }
+  </data_table.Table>
+  if @rows.size > 25 { <data_table.Footer table={@table}/> }
+}
+
+view Cell(row: Row, field: Str, plan: Plan) {
+  live offer = row.offer
+  live deal = row.offer.deal
+
+  match field {
+    "offer.seeker_name" => <div>
+      <strong class="guest">{@offer.seeker_name}</strong>
+      if not @offer.note.is_blank() { <small class="note">{@offer.note}</small> }
+    </div>
+    "check_in" => <div>
+      <span class="dates">{wording.dates(@deal.stay)}</span>
+      <small>{wording.nights(@deal.stay.nights())}</small>
+    </div>
+    "offer.deal.price" => <strong class="price">{dollars(@deal.price)}</strong>
+    "per_night" => <span class="per-night">{wording.dollars_and_cents(row.per_night)}</span>
+    "offer.standing" => <StandingBadge standing={@offer.standing}/>
+    else => match @deal.status {
+      :waiting => <AnswerButtons offer={@offer} plan={plan}/>
+      :accepted if not @deal.stay.is_over(plan.listing.calendar.today) => <CancelButton
+        deal={@deal}
+        other_name={@offer.seeker_name}
+      />
+      :accepted => <span class="muted">"finished"</span>
+      else => <span class="muted">{@deal.status.name}</span>
+    }
+  }
+}
+
+view StandingBadge(standing: Standing) {
+  match standing {
+    :accepted => <span class="badge accepted">"Accepted"</span>
+    :suggested => <span class="badge suggested">"Suggested"</span>
+    :passed_over(cost) if cost == 0 => <span class="badge primary">"Just as good"</span>
+    :passed_over(cost) => <span class="badge">"{dollars(cost)} less in all"</span>
+    :ruled_out(obstacle) => <span class="badge danger">{obstacle.label}</span>
+    :ended => <span class="badge">"Ended"</span>
+  }
+}

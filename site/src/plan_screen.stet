@@ -1,0 +1,52 @@
+// A tenant's screen for one room: the suggestion, how far it pays the rent, and the offers.
+import icons { Icon }
+import ../../src/plans { Totals }
+import ./layout { WidePage }
+import ./offer_table { OfferTable }
+import ./wording { dollars }
+
+view PlanScreen(id: Text) at "/my-rooms/{id}" in WidePage {
+  live plan = await Server.plans.for_room(id)
+  live listing = @plan.listing
+
+  <title>{@listing.title}</title>
+  <header>
+    <hgroup>
+      <h1>{@listing.title}</h1>
+      calendar = @listing.calendar
+      <p>
+        "{wording.dates_with_year(calendar.empty)} · {wording.cleaning(calendar.cleaning_days)}"
+      </p>
+    </hgroup>
+    <div class="row">
+      <a class="button ghost" href="/rooms/{id}"><Icon name={icons.eye}/>"Listing"</a>
+    </div>
+  </header>
+  <Figures totals={@plan.totals}/>
+  <h2>"Offers"</h2>
+  if @plan.offers.is_empty() {
+    <p class="empty">"No offers yet. They'll show up here as they come."</p>
+  } else {
+    <OfferTable plan={@plan}/>
+  }
+}
+
+view Figures(totals: Totals) {
+  live best = totals.accepted + totals.suggested
+
+  <dl class="stats">
+    <div><dt>"Rent while you're away"</dt><dd>{dollars(totals.rent)}</dd></div>
+    <div><dt>"Accepted so far"</dt><dd>{dollars(totals.accepted)}</dd></div>
+    <div><dt>"Best possible total"</dt><dd>{dollars(@best)}</dd></div>
+    if @best > totals.rent {
+      <div>
+        <dt>"Left over after rent"</dt><dd class="success">{dollars(@best - totals.rent)}</dd>
+      </div>
+    } else {
+      <div>
+        <dt>"Rent still uncovered"</dt>
+        <dd class.shortfall={@best < totals.rent}>{dollars(totals.rent - @best)}</dd>
+      </div>
+    }
+  </dl>
+}

@@ -1,0 +1,113 @@
+// A tenant's screen for a room. The offers are those of `busy_summer`.
+import test_tabs { BrowserTab, css }
+import server/scenarios { becomes_true, wait }
+import ./decisions { accepting }
+import ./main { play }
+import ./offers { ann_and_attic, offered }
+import ./plans { Summer, busy_summer }
+
+with scenarios, test_tabs
+
+pub fn open_plan(summer: Summer) -> BrowserTab { summer.ann.open_tab("/my-rooms/{summer.room}") }
+
+// The rent, what's accepted, the best total, and what's uncovered or left over.
+fn figures(tab: BrowserTab) -> List<Text> { tab.texts(css(".stats dd")) }
+
+fn standings(tab: BrowserTab) -> List<Text> {
+  (guests, badges) = (tab.texts(css("td .guest")), tab.texts(css("td .badge")))
+  List.filled_by(guests.size, i => "{guests[i]}: {badges[i]}")
+}
+
+test "a room with no offers has all of its rent uncovered" {
+  play(() => {
+    (ann, room) = ann_and_attic()
+    tab = ann.open_tab("/my-rooms")
+    tab.click("Sunny attic")
+    expect tab.address() == "/my-rooms/{room}" and tab.has_text(css("main"), "No offers yet.")
+    expect figures(tab) == ["$2,700", "$0", "$0", "$2,700"]
+  })
+}
+
+test "the offers are listed with the suggested ones first" {
+  play(() => {
+    tab = open_plan(busy_summer())
+    expect figures(tab) == ["$2,700", "$0", "$2,450", "$250"]
+    expect standings(tab) == [
+      "Cy: Suggested",
+      "Di: Suggested",
+      "Ed: Suggested",
+      "Bo: $350 less in all",
+      "Flo: $450 less in all",
+    ]
+    expect tab.texts(css("td .price")) == ["$690", "$840", "$920", "$2,100", "$1,080"]
+    expect tab.texts(css("td .per-night")) == ["$30.00", "$20.00", "$40.00", "$22.83", "$27.00"]
+    expect tab.texts(css("td .dates"))[..2] == ["Jun 1 – Jun 24", "Jun 26 – Aug 7"]
+  })
+}
+
+test "a tenant is told what an offer will cost them, and the suggestion rebuilds around it" {
+  play(() => {
+    tab = open_plan(busy_summer())
+    tab.click("Accept Flo's $1,080 for Jun 25 – Aug 4")
+    expect tab.is_visible(
+      "Your best possible total would fall from $2,450 to $2,000. This rules out 3 other offers."
+    )
+    tab.click(css("dialog button", text: "Accept"))
+    expect figures(tab) == ["$2,700", "$1,080", "$2,000", "$700"]
+    expect standings(tab) == [
+      "Flo: Accepted",
+      "Ed: Suggested",
+      "Bo: Dates taken",
+      "Cy: No time to clean",
+      "Di: Dates taken",
+    ]
+    expect tab.count(css("td button", text: "Accept")) == 1
+
+    tab.click("Cancel stay with Flo, Jun 25 – Aug 4")
+    tab.click("Cancel the stay")
+    tab.click("Decline Di's $840 for Jun 26 – Aug 7")
+    tab.click(css("dialog button", text: "Decline"))
+    expect figures(tab) == ["$2,700", "$0", "$2,100", "$600"]
+  })
+}
+
+test "new offers show by themselves, and can tie or more than pay the rent" {
+  play(() => {
+    summer = busy_summer()
+    tab = open_plan(summer)
+    _ = offered(summer.seekers[0], summer.room, "08-09", "09-01", 920)
+    expect becomes_true(15s, () => standings(tab).has("Bo: Just as good"))
+    _ = offered(summer.seekers[0], summer.room, "08-10", "09-01", 1_200.50)
+    expect becomes_true(15s, () => tab.is_visible("Left over after rent"))
+    expect figures(tab) == ["$2,700", "$0", "$2,730.50", "$30.50"]
+  })
+}
+
+test "an old screen can't accept an offer that clashes with one accepted since" {
+  play(() => {
+    summer = busy_summer()
+    tab = open_plan(summer)
+    tab.click("Accept Bo's $2,100 for Jun 1 – Sep 1")
+    tab.set_network(:late_request(2s))
+    tab.click(css("dialog button", text: "Accept"))
+    summer.ann.send(accepting(summer.deals[1]))
+    expect becomes_true(
+      15s,
+      () => tab.has_text(css("body"), "That offer wasn't accepted. Some of those nights"),
+    )
+    expect becomes_true(15s, () => figures(tab)[1] == "$690")
+  })
+}
+
+test "an offer is accepted without a fuss, whatever the network does" {
+  play(() => {
+    tab = open_plan(busy_summer())
+    tab.click("Accept Cy's $690 for Jun 1 – Jun 24")
+    expect tab.has_text(css("dialog"), "stays at $2,450. This rules out 2 other offers.")
+    tab.set_network(each(:lost_request(1), :lost_reply(1), :repeat(5s)))
+    tab.click(css("dialog button", text: "Accept"))
+    wait(45s)
+    expect figures(tab) == ["$2,700", "$690", "$2,450", "$250"]
+    expect not tab.has_text(css("body"), "already been accepted")
+  })
+}
