@@ -16,7 +16,7 @@
 h1 { font-size: clamp(1.6rem, 4vw, 2.2rem) }
 main { overflow-wrap: break-word }
 .brand { font-family: var(--font-heading); font-size: 1.15rem }
-.brand svg { color: #e89b0c }
+.brand svg { color: var(--sun); background: var(--sea) }
 .pair { display: grid; grid-template-columns: repeat(auto-fit, minmax(8.5rem, 1fr)); gap: 1rem }
 
 /* The board */
@@ -36,7 +36,7 @@ main { overflow-wrap: break-word }
 .room-card h2 { margin-bottom: 0.5rem; font-size: 1.3rem }
 .room-card h2 a { color: inherit; text-decoration: none }
 .room-card h2 a::after { content: ""; position: absolute; inset: 0; z-index: 1 }
-.room-card p { display: flex; align-items: center; gap: 0.4rem }
+.room-card p { display: flex; align-items: center; gap: 0.4rem; margin: 0.2rem 0 0 }
 
 /* Drawings along the dates */
 .track { position: relative }
@@ -55,6 +55,33 @@ main { overflow-wrap: break-word }
 .guest, .note { overflow-wrap: anywhere }
 .note { white-space: pre-line }
 .answers { display: flex; gap: 0.4rem }
+
+/* Its charts */
+.charts { display: grid; grid-template-columns: minmax(0, 1fr); gap: 2rem; margin-block: 1.5rem 2rem }
+.charts figure { margin: 0; --gap: 0.75rem }
+.uncovered {
+  --stripe: color-mix(in srgb, var(--coral) 40%, transparent);
+  background: repeating-linear-gradient(135deg, var(--stripe) 0 1.5px, transparent 2px 6px)
+    color-mix(in srgb, var(--coral) 8%, transparent);
+}
+.legend { display: flex; flex-wrap: wrap; gap: 0.25rem 1.25rem; padding: 0; font-size: 0.875rem }
+.legend li { display: flex; align-items: center; gap: 0.4rem; margin: 0 }
+.legend i { width: 0.9rem; height: 0.9rem; border-radius: 4px }
+.rent-bar { position: relative; display: flex; height: 1.75rem; border-radius: 8px; overflow: hidden }
+.rent-bar > div { transition: width 0.3s }
+.rent-mark { position: absolute; inset-block: 0; width: 0.5rem; border-left: 2px dashed var(--on-sun) }
+.nightly { height: 10rem; border-bottom: 1px solid var(--muted-foreground) }
+.nightly .stretch { top: auto; min-height: 3px }
+.rent-line { z-index: 1; border-top: 2px dashed var(--coral); pointer-events: none }
+.offer-block { display: flex; align-items: center; overflow: hidden; font-size: 0.85rem; white-space: nowrap }
+.offer-block > span { max-width: 90%; overflow: hidden; text-overflow: ellipsis }
+.nightly .offer-block { flex-direction: column; justify-content: end; border-radius: 8px 8px 0 0; outline: 1px solid var(--card) }
+.nightly .offer-block > strong { margin-bottom: 0.3rem }
+.lanes { display: grid; gap: 0.3rem }
+.lane { height: 1.6rem }
+.lane .offer-block { justify-content: center; gap: 0.4rem; border: 1px solid var(--border); border-radius: 6px; background: var(--muted) }
+@container (width < 3rem) { .offer-block > * { display: none } }
+.too-low-to-label > * { display: none }
 
 /* Signing in */
 .sign-in { width: 100%; max-width: 24rem; margin-inline: auto }

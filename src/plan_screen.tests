@@ -8,7 +8,7 @@ import ./plans { Summer, busy_summer }
 
 with scenarios, test_tabs
 
-pub fn open_plan(summer: Summer) -> BrowserTab { summer.ann.open_tab("/my-rooms/{summer.room}") }
+fn open_plan(summer: Summer) -> BrowserTab { summer.ann.open_tab("/my-rooms/{summer.room}") }
 
 // The rent, what's accepted, the best total, and what's uncovered or left over.
 fn figures(tab: BrowserTab) -> List<Text> { tab.texts(css(".stats dd")) }
@@ -36,8 +36,8 @@ test "the offers are listed with the suggested ones first" {
       "Cy: Suggested",
       "Di: Suggested",
       "Ed: Suggested",
-      "Bo: $350 less in all",
-      "Flo: $450 less in all",
+      "Bo: Lowers total by $350",
+      "Flo: Lowers total by $450",
     ]
     expect tab.texts(css("td .price")) == ["$690", "$840", "$920", "$2,100", "$1,080"]
     expect tab.texts(css("td .per-night")) == ["$30.00", "$20.00", "$40.00", "$22.83", "$27.00"]

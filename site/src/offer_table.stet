@@ -73,7 +73,7 @@ view StandingBadge(standing: Standing) {
     :accepted => <span class="badge accepted">"Accepted"</span>
     :suggested => <span class="badge suggested">"Suggested"</span>
     :passed_over(cost) if cost == 0 => <span class="badge primary">"Just as good"</span>
-    :passed_over(cost) => <span class="badge">"{dollars(cost)} less in all"</span>
+    :passed_over(cost) => <span class="badge">"Lowers total by {dollars(cost)}"</span>
     :ruled_out(obstacle) => <span class="badge danger">{obstacle.label}</span>
     :ended => <span class="badge">"Ended"</span>
   }

@@ -3,6 +3,7 @@ import icons { Icon }
 import ../../src/plans { Totals }
 import ./layout { WidePage }
 import ./offer_table { OfferTable }
+import ./plan_charts { NightlyChart, RentBar }
 import ./wording { dollars }
 
 view PlanScreen(id: Text) at "/my-rooms/{id}" in WidePage {
@@ -23,10 +24,14 @@ view PlanScreen(id: Text) at "/my-rooms/{id}" in WidePage {
     </div>
   </header>
   <Figures totals={@plan.totals}/>
-  <h2>"Offers"</h2>
   if @plan.offers.is_empty() {
     <p class="empty">"No offers yet. They'll show up here as they come."</p>
   } else {
+    <div class="card charts"><RentBar totals={@plan.totals}/><NightlyChart plan={@plan}/></div>
+    <hgroup>
+      <h2>"Offers"</h2>
+      <p>"Accept them one at a time. The suggestion rebuilds around whatever you've accepted."</p>
+    </hgroup>
     <OfferTable plan={@plan}/>
   }
 }
