@@ -47,6 +47,24 @@ main { overflow-wrap: break-word }
 .month-axis .stretch { border-left: 1px solid var(--border); text-indent: 0.2rem }
 @container (width < 1.6rem) { .stretch > span { display: none } }
 
+/* A room's listing */
+.facts span { padding: 0.2rem 0.75rem; border-radius: 1rem; background: var(--card) }
+.room-columns { display: grid; grid-template-columns: minmax(0, 1fr); gap: 1rem; align-items: start }
+@media (min-width: 50rem) { .room-columns { grid-template-columns: minmax(0, 1fr) 23rem } }
+.months { display: grid; grid-template-columns: repeat(auto-fill, minmax(13rem, 1fr)); gap: 1.25rem }
+.days { display: grid; grid-template-columns: repeat(7, minmax(0, 1fr)); gap: 2px; margin-top: 0.4rem; text-align: center }
+.days small { font-size: 0.7rem; color: var(--muted-foreground) }
+.days button { justify-content: center; height: 2.1rem; padding: 0; border-radius: 6px; text-align: center; opacity: 1 }
+.days button:enabled:hover { box-shadow: inset 0 0 0 2px var(--sea) }
+.night-free { background: color-mix(in srgb, var(--sun) 32%, var(--card)) }
+.night-taken { background: var(--border); color: var(--muted-foreground); text-decoration: line-through }
+.night-cleaning { border: 1px dashed var(--muted-foreground); color: var(--muted-foreground) }
+.night-closed:disabled { color: color-mix(in srgb, var(--muted-foreground) 55%, transparent) }
+.night-free.is-between { background: color-mix(in srgb, var(--sea) 28%, var(--card)) }
+.days button[aria-pressed="true"] { background: var(--sea); color: white }
+.quote { padding: 0.6rem 0.8rem; border-radius: 8px; background: var(--shallows) }
+.quote p { margin: 0 }
+
 /* A tenant's plan */
 .accepted { background: var(--sea); color: white }
 .suggested { background: var(--sun); color: var(--on-sun) }

@@ -10,6 +10,7 @@ import ./people_screen
 import ./plan_screen
 import ./reset_screens
 import ./room_form_screens
+import ./room_screen
 import ./sign_in { SignInForm }
 
 // The page's settings, which an ordinary app leaves as they are.

@@ -1,4 +1,5 @@
 // The board, where seekers look for a room.
+import router
 import time { Date }
 import extra/data_table/pagination { Pagination }
 import ../../src/board { Wanted }
@@ -48,7 +49,7 @@ view Board(
   }
   <ul class="cards">
     for listing in @found.listings {
-      <RoomCard listing={listing} href="/rooms/{listing.id}">
+      <RoomCard listing={listing} href={router.with_current_query("/rooms/{listing.id}")}>
         if listing.is_mine { <span class="badge">"Yours"</span> }
       </RoomCard>
     }

@@ -30,16 +30,11 @@ pub view MonthAxis(axis: Span) {
 
 // A thin bar that shows which nights are free.
 pub view FreeNights(calendar: Calendar) {
-  live stretches = calendar.free_stretches()
-  live summary = if @stretches.is_empty() {
-    "none"
-  } else {
-    locale.list(@stretches.map(wording.dates))
-  }
-
-  <div role="img" aria-label="Free nights: {@summary}">
+  <div role="img" aria-label="Free dates: {wording.free_dates(calendar)}">
     <div class="track free-nights">
-      for free in @stretches key free.start { <Stretch span={free} axis={calendar.empty}/> }
+      for free in calendar.free_stretches() key free.start {
+        <Stretch span={free} axis={calendar.empty}/>
+      }
     </div>
     <MonthAxis axis={calendar.empty}/>
   </div>

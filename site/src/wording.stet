@@ -1,5 +1,6 @@
 // How the screens write money and dates.
 import locale
+import ../../share/calendar { Calendar }
 import ../../share/money { Dollars }
 import ../../share/span { Span }
 
@@ -17,6 +18,11 @@ pub fn dates(span: Span) -> Text {
 pub fn dates_with_year(span: Span) -> Text {
   (from, to) = (span.check_in(), span.check_out())
   "{locale.date(from, if from.year == to.year { :month_and_day } else { :medium })} – {locale.date(to)}"
+}
+
+pub fn free_dates(calendar: Calendar) -> Text {
+  stretches = calendar.free_stretches()
+  if stretches.is_empty() { "None left" } else { locale.list(stretches.map(dates)) }
 }
 
 pub fn nights(count: Int) -> Text { count.with_noun("night", "nights") }

@@ -1,0 +1,70 @@
+// The form in which a seeker makes an offer.
+import time { Date }
+import widgets/toasts
+import ../../share/money { Price, per_night, rent_for }
+import ../../share/span { Span }
+import ../../src/board { Listing }
+import ../../src/offers
+import ./layout { Field }
+import ./wording { dollars }
+
+pub view OfferForm(listing: Listing, edit check_in: Date?, edit check_out: Date?) {
+  var price: Price? = none
+  live stay = if @check_in is some(from) and @check_out is some(to) {
+    Span.between(from, to)
+  } else {
+    none
+  }
+
+  <form
+    class="card"
+    on.submit={
+      _ = await Server.offers.make(listing.id, form)
+      form.reset()
+      (@check_in, @check_out, @price) = (none, none, none)
+      toasts.show("Your offer has gone to {listing.tenant_name}.", kind: :success)
+    }
+  >
+    <h2>"Make an offer"</h2>
+    <div class="pair">
+      <Field label="Check-in" name="check_in" type="date" value={edit @check_in} required/>
+      <Field label="Check-out" name="check_out" type="date" value={edit @check_out} required/>
+    </div>
+    <Field label="Total price ($)" name="price" inputmode="decimal" value={edit @price} required/>
+    <div role="status" class="quote">
+      if @stay is some(stay) {
+        <Quote listing={listing} stay={stay} price={@price}/>
+      } else {
+        <p>"Pick a check-in and a check-out day on the calendar."</p>
+      }
+    </div>
+    <div>
+      <label>
+        "Note"
+        <textarea
+          name="note"
+          rows="2"
+          placeholder="Who are you, and what brings you here?"
+        ></textarea>
+      </label>
+    </div>
+    <button class="primary">"Send offer"</button>
+    <small class="muted">
+      "Only {listing.tenant_name} sees your price. If you make several offers, more than one may be accepted."
+    </small>
+  </form>
+}
+
+// Helps a seeker to judge their price, by what the same nights cost the tenant.
+view Quote(listing: Listing, stay: Span, price: Price?) {
+  if listing.calendar.obstacle_to(stay) is some(obstacle) {
+    <p class="danger">{obstacle.explanation}</p>
+  } else {
+    <p>
+      "The rent for {wording.nights(stay.nights())} is {dollars(rent_for(stay, listing.monthly_rent))}."
+    </p>
+    if price is some(total) {
+      <p>"You're offering {dollars(per_night(total, stay))} a night."</p>
+    }
+  }
+}

@@ -1,0 +1,50 @@
+// A room as seekers see it.
+import time { Date }
+import ../../src/board
+import ./layout { WidePage }
+import ./offer_form { OfferForm }
+import ./stay_picker { StayPicker }
+import ./wording
+
+// The dates are in the address, so that a search on the board can pass them on.
+view RoomScreen(
+  id: Text,
+  edit check_in: Date? = none,
+  edit check_out: Date? = none,
+) at "/rooms/{id}" in WidePage {
+  live listing = await Server.board.listing(id)
+  live calendar = @listing.calendar
+
+  <title>{@listing.title}</title>
+  <div class="sunrise stack">
+    <hgroup>
+      <h1>{@listing.title}</h1>
+      <p>"{@listing.area} · Posted by {@listing.tenant_name}"</p>
+    </hgroup>
+    if not @listing.description.is_blank() { <p class="note">{@listing.description}</p> }
+    <div class="row facts">
+      <span>"Empty {wording.dates_with_year(@calendar.empty)}"</span>
+      <span>"{wording.dollars(@listing.monthly_rent)} a month"</span>
+      <span>{wording.cleaning(@calendar.cleaning_days)}</span>
+    </div>
+  </div>
+  <div class="room-columns">
+    <div class="card stack">
+      <hgroup>
+        <h2>"Free dates"</h2>
+        <p class="free-dates">{wording.free_dates(@calendar)}</p>
+      </hgroup>
+      <StayPicker calendar={@calendar} check_in={edit @check_in} check_out={edit @check_out}/>
+    </div>
+    if @listing.is_mine {
+      <div class="card stack">
+        <p>"This is how seekers see your room."</p>
+        <a class="button primary" href="/my-rooms/{id}">"See your offers"</a>
+      </div>
+    } else if @calendar.free_stretches().is_empty() {
+      <p class="alert">"This room has no nights left."</p>
+    } else {
+      <OfferForm listing={@listing} check_in={edit @check_in} check_out={edit @check_out}/>
+    }
+  </div>
+}

@@ -1,0 +1,86 @@
+// A seeker's screen for a room.
+import test_tabs { css }
+import server/scenarios { becomes_true, wait }
+import ../share/span { dates }
+import ./account { joined }
+import ./decisions { accepting }
+import ./main { play }
+import ./offers { ann_and_attic, newest_deal }
+import ./plans { busy_summer }
+
+with scenarios, test_tabs
+
+test "a seeker sees the taken nights, but is sent nobody's price or name" {
+  play(() => {
+    summer = busy_summer()
+    summer.ann.send(accepting(summer.deals[4]))
+    tab = joined("Gus").open_tab("/")
+    expect tab.is_visible("48 nights free")
+    expect tab.attribute(css(".free-nights > :last-child"), "style")
+      == "left: 71.74%; width: 28.26%;"
+
+    tab.click("Sunny attic")
+    expect tab.texts(css(".free-dates")) == ["Jun 1 – Jun 23 and Aug 6 – Sep 1"]
+    expect tab.count(css(".days .night-taken")) == 40 and tab.is_disabled("June 25, 2027, taken")
+    expect tab.texts(css(".days .night-cleaning")) == ["23", "24", "4", "5"]
+    for secret in ["1080.00", "2100.00", `"Flo"`] {
+      expect not tab.received_text().contains(secret)
+    }
+
+    expect tab.received_text().contains("900.00")
+
+    // June 1 is a Tuesday, so it comes after two blanks.
+    expect tab.texts(css(".days small"))[2] == "Tue"
+    expect tab.name_of(css(".months > :first-child .days > :nth-child(10)")) == "June 1, 2027, free"
+  })
+}
+
+test "a seeker picks dates on the calendar, right up to the cleaning days" {
+  play(() => {
+    (summer, gus) = (busy_summer(), joined("Gus"))
+    summer.ann.send(accepting(summer.deals[4]))
+    tab = gus.open_tab("/rooms/{summer.room}")
+    tab.click("June 2, 2027, free")
+    tab.click("August 9, 2027, free")
+    expect tab.value("Check-in") == "2027-08-09" and tab.value("Check-out") == ""
+
+    tab.click("June 13, 2027, free")
+    tab.click("June 23, 2027, check-out only")
+    tab.type("Total price ($)", "275")
+    expect tab.texts(css(".quote p"))
+      == ["The rent for 10 nights is $300.", "You're offering $27.50 a night."]
+    tab.click("Send offer")
+    deal = newest_deal(gus)
+    expect deal.stay == dates("06-13", "06-23") and deal.price == 275
+    expect tab.value("Check-in") == "" and tab.value("Total price ($)") == ""
+  })
+}
+
+test "the dates of a search are filled in, and the offer is made once if its reply is lost" {
+  play(() => {
+    (_, bo) = (ann_and_attic(), joined("bo"))
+    tab = bo.open_tab("/?check_in=2027-07-01&check_out=2027-08-01")
+    tab.click("Sunny attic")
+    expect tab.is_visible("The rent for 31 nights is $900.")
+    tab.type("Total price ($)", "1,200")
+    expect tab.is_visible("You're offering $38.71 a night.")
+    tab.set_network(:lost_reply(1))
+    tab.click("Send offer")
+    wait(45s)
+    expect bo.send(Server.offers.mine()).size == 1 and newest_deal(bo).price == 1_200
+  })
+}
+
+test "a seeker is told if their nights are taken while the offer is on its way" {
+  play(() => {
+    (summer, gus) = (busy_summer(), joined("Gus"))
+    tab = gus.open_tab("/rooms/{summer.room}?check_in=2027-07-01&check_out=2027-07-05")
+    tab.type("Total price ($)", "150")
+    tab.set_network(:late_request(2s))
+    tab.click("Send offer")
+    summer.ann.send(accepting(summer.deals[4]))
+    expect becomes_true(15s, () => tab.count(css(".form-error")) == 1)
+    expect tab.has_text(css(".form-error"), "already taken")
+    expect gus.send(Server.offers.mine()).is_empty()
+  })
+}
