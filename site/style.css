@@ -65,6 +65,12 @@ main { overflow-wrap: break-word }
 .quote { padding: 0.6rem 0.8rem; border-radius: 8px; background: var(--shallows) }
 .quote p { margin: 0 }
 
+/* A seeker's offers */
+.offer-card { margin: 0; --gap: 0.6rem }
+.offer-card .price { font-family: var(--font-heading); font-size: 1.6rem }
+.offer-card p { margin: 0.2rem 0 0 }
+.offer-card .answers { margin-top: auto }
+
 /* A tenant's plan */
 .accepted { background: var(--sea); color: white }
 .suggested { background: var(--sun); color: var(--on-sun) }

@@ -4,7 +4,7 @@ import server/two_worlds
 import ./account { joined, signed_in }
 import ./decisions { accepting, canceling }
 import ./main { play }
-import ./offers { ann_and_attic, offered, offering }
+import ./offers { ann_and_attic, offered, offering, repricing }
 import ./people { invited }
 import ./rooms { attic, RoomDetails }
 
@@ -83,4 +83,5 @@ fn post_and_offer(name: Str, tenant: TestClient, seeker: TestClient) {
   canceled = offered(seeker, room, "08-01", "08-10", 300)
   tenant.send(accepting(canceled))
   seeker.send(canceling(canceled))
+  _ = seeker.send(repricing(offered(seeker, room, "08-20", "08-25", 100), 150))
 }

@@ -1,6 +1,6 @@
 // What a seeker does with their own offers. No answer or refusal here depends on anyone else's
 // price.
-import calls
+import calls { Edit }
 import time { Date }
 import server/backend { Now, Tx, User }
 import server/private_rows { Private }
@@ -25,9 +25,11 @@ pub data OwnOffer {
   room_title: Text,
   tenant_name: Text,
   obstacle: Obstacle?,
+  is_over: Bool,
 }
 
 pub data NewOffer { check_in: Date, check_out: Date, price: Price, note: Note = "" }
+pub data PriceAndNote { price: Price, note: Note }
 
 pub fn Deal.new(id: Str, offer: Offer, terms: Terms) -> Deal {
   Deal { id, stay: offer.stay, price: terms.price, status: offer.status }
@@ -58,6 +60,7 @@ export query mine(user: User, db: State, now: Now) -> List<OwnOffer> {
       room_title: room.title,
       tenant_name: account.name_of(db, room.tenant_id),
       obstacle: if offer.status is :waiting { calendar.obstacle_to(offer.stay) } else { none },
+      is_over: offer.stay.is_over(calendar.today),
     }
   })
 }
@@ -81,6 +84,20 @@ export mutation make(
   db.offers.insert(id, Offer { room_id, seeker_id: user.id, stay })
   db.terms.insert(id, Private(user.id, Terms { price: offer.price, note: offer.note }))
   id
+}
+
+export mutation revise(
+  user: User,
+  edit db: State,
+  id: Text,
+  change: Edit<PriceAndNote>,
+) -> PriceAndNote {
+  (offer, _) = access.offer(db, user, id, :seeker)
+  saved = access.terms(db, user, id)
+  Deal(id, offer, saved).check_status(:waiting)
+  revised = change.over(PriceAndNote { price: saved.price, note: saved.note })
+  db.terms.put(id, Private(user.id, Terms { price: revised.price, note: revised.note }))
+  revised
 }
 
 // The limits keep one person from flooding a tenant, and a room's plan quick to work out.

@@ -2,6 +2,7 @@ import calls { ExportCall }
 import server/scenarios { TestClient }
 import ../share/span { dates, day }
 import ./account { joined }
+import ./decisions { accepting }
 import ./main { play }
 import ./rooms { attic }
 
@@ -30,6 +31,11 @@ pub fn offered(
 ) -> Deal {
   _ = seeker.send(offering(room_id, check_in, check_out, price))
   newest_deal(seeker)
+}
+
+pub fn repricing(deal: Deal, price: Price) -> ExportCall<PriceAndNote> {
+  was = PriceAndNote { price: deal.price, note: "" }
+  Server.offers.revise(deal.id, Edit.of(was, PriceAndNote { price, note: "" }))
 }
 
 pub fn newest_deal(seeker: TestClient) -> Deal { copy seeker.send(Server.offers.mine())[0].deal }
@@ -81,4 +87,14 @@ test "a seeker gets ten offers for a room, and a room two hundred that are open"
   check_limits(List.filled(199, waiting), calendar, "bo", stay)
   expect check_limits(List.filled(200, waiting), calendar, "bo", stay) fails _
   check_limits(List.filled(200, waiting), Calendar { ..calendar, taken: [other] }, "bo", stay)
+}
+
+test "only its seeker can change a price, and not once it's accepted" with scenarios {
+  play(() => {
+    ((ann, room), bo) = (ann_and_attic(), joined("bo"))
+    deal = offered(bo, room, "06-01", "06-10", 300)
+    expect ann.send(repricing(deal, 900)) fails e and e.kind is :not_found
+    ann.send(accepting(deal))
+    expect bo.send(repricing(deal, 1)) fails e and e.message.contains("already been accepted")
+  })
 }

@@ -6,6 +6,7 @@ import ./layout { PlainLayout }
 import ./account_screen
 import ./board_screen
 import ./my_rooms_screen
+import ./own_offers
 import ./people_screen
 import ./plan_screen
 import ./reset_screens

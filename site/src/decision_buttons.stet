@@ -72,6 +72,28 @@ fn consequences(offer: PlannedOffer, plan: Plan) -> Text {
   "{effect} This rules out {clashes.with_noun("other offer", "other offers")}."
 }
 
+pub view WithdrawButton(deal: Deal) {
+  live decision = calls.deciding_on(deal)
+  live subject = "offer for {dates(deal.stay)}"
+
+  <button
+    class="small ghost"
+    aria-label="Withdraw {@subject}"
+    on.click={
+      if await dialog.confirm(
+        "Withdraw your {@subject}?",
+        accept: "Withdraw",
+        decline: "Keep it",
+        is_destructive: true,
+      ) {
+        await Server.decisions.withdraw(@decision.seen)
+      }
+    }
+  >
+    "Withdraw"
+  </button>
+}
+
 // Either side of an accepted stay can use this.
 pub view CancelButton(deal: Deal, other_name: Str) {
   live decision = calls.deciding_on(deal)

@@ -38,6 +38,9 @@ view Shell(children: view()) in Layout {
         <a href="/" aria-current={if @section == "rooms" { "page" }}>
           <Icon name={icons.search}/>"Find a room"
         </a>
+        <a href="/my-offers" aria-current={if @section == "my-offers" { "page" }}>
+          <Icon name={icons.luggage}/>"My offers"
+        </a>
         <a href="/my-rooms" aria-current={if @section == "my-rooms" { "page" }}>
           <Icon name={icons.door_open}/>"My rooms"
         </a>

@@ -3,7 +3,7 @@ import fields
 import time { Date }
 import extra/data_table { column }
 import ../../share/money { Dollars }
-import ../../src/plans { Plan, PlannedOffer, Standing }
+import ../../src/plans { Plan, PlannedOffer }
 import ./decision_buttons { AnswerButtons, CancelButton }
 import ./wording { dollars }
 
@@ -55,26 +55,25 @@ view Cell(row: Row, field: Str, plan: Plan) {
     </div>
     "offer.deal.price" => <strong class="price">{dollars(@deal.price)}</strong>
     "per_night" => <span class="per-night">{wording.dollars_and_cents(row.per_night)}</span>
-    "offer.standing" => <StandingBadge standing={@offer.standing}/>
+    "offer.standing" => <StandingBadge offer={@offer}/>
     else => match @deal.status {
       :waiting => <AnswerButtons offer={@offer} plan={plan}/>
       :accepted if not @deal.stay.is_over(plan.listing.calendar.today) => <CancelButton
         deal={@deal}
         other_name={@offer.seeker_name}
       />
-      :accepted => <span class="muted">"finished"</span>
-      else => <span class="muted">{@deal.status.name}</span>
+      else => <span class="muted">"–"</span>
     }
   }
 }
 
-view StandingBadge(standing: Standing) {
-  match standing {
+view StandingBadge(offer: PlannedOffer) {
+  match offer.standing {
     :accepted => <span class="badge accepted">"Accepted"</span>
     :suggested => <span class="badge suggested">"Suggested"</span>
     :passed_over(cost) if cost == 0 => <span class="badge primary">"Just as good"</span>
     :passed_over(cost) => <span class="badge">"Lowers total by {dollars(cost)}"</span>
     :ruled_out(obstacle) => <span class="badge danger">{obstacle.label}</span>
-    :ended => <span class="badge">"Ended"</span>
+    :ended => <span class="badge">{wording.status(offer.deal.status)}</span>
   }
 }

@@ -3,8 +3,10 @@ import time { Date }
 import ../../src/board
 import ./layout { WidePage }
 import ./offer_form { OfferForm }
+import ./own_offers { OfferList }
 import ./stay_picker { StayPicker }
 import ./wording
+import ../../src/offers
 
 // The dates are in the address, so that a search on the board can pass them on.
 view RoomScreen(
@@ -13,6 +15,7 @@ view RoomScreen(
   edit check_out: Date? = none,
 ) at "/rooms/{id}" in WidePage {
   live listing = await Server.board.listing(id)
+  live my_offers = await Server.offers.mine()
   live calendar = @listing.calendar
 
   <title>{@listing.title}</title>
@@ -47,4 +50,5 @@ view RoomScreen(
       <OfferForm listing={@listing} check_in={edit @check_in} check_out={edit @check_out}/>
     }
   </div>
+  <OfferList heading="Your offers for this room" list={@my_offers.filter(it => it.room_id == id)}/>
 }

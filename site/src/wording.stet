@@ -1,8 +1,9 @@
-// How the screens write money and dates.
+// How the screens write money, dates and the like.
 import locale
 import ../../share/calendar { Calendar }
 import ../../share/money { Dollars }
 import ../../share/span { Span }
+import ../../src/state { Status }
 
 // Whole amounts go without their cents.
 pub fn dollars(amount: Dollars) -> Text {
@@ -30,4 +31,12 @@ pub fn nights(count: Int) -> Text { count.with_noun("night", "nights") }
 pub fn cleaning(days: Int) -> Text {
   if days == 0 { return "No cleaning days between guests" }
   "{days.with_noun("cleaning day", "cleaning days")} between guests"
+}
+
+pub table status(of: Status) -> Str {
+  :waiting   => "Waiting"
+  :accepted  => "Accepted"
+  :declined  => "Declined"
+  :withdrawn => "Withdrawn"
+  :canceled  => "Canceled"
 }

@@ -1,0 +1,103 @@
+// A seeker's own offers, as a screen and as a list for a room's screen.
+import editing { Draft }
+import widgets/dialog
+import ../../src/offers { OwnOffer, PriceAndNote }
+import ./decision_buttons { CancelButton, WithdrawButton }
+import ./layout { Field, WidePage }
+import ./wording { dates, dollars }
+
+view MyOffers() at "/my-offers" in WidePage {
+  live mine = await Server.offers.mine()
+
+  <title>"My offers"</title>
+  <h1>"My offers"</h1>
+  if @mine.is_empty() {
+    <div class="empty">
+      <p>"You haven't made an offer yet."</p>
+      <a class="button primary" href="/">"Browse the board"</a>
+    </div>
+  }
+  <OfferList heading="Your stays" list={@mine.filter(it => it.deal.status is :accepted)}/>
+  <OfferList heading="Not answered yet" list={@mine.filter(it => it.deal.status is :waiting)}/>
+  <OfferList
+    heading="Ended"
+    list={@mine.filter(it => it.deal.status is :declined | :withdrawn | :canceled)}
+  />
+}
+
+pub view OfferList(heading: Str, list: List<OwnOffer>) {
+  if list.is_empty() { return }
+  <section>
+    <h2>{heading}</h2>
+    <ul class="cards">
+      for offer in list key offer.deal.id { <OfferCard offer={offer}/> }
+    </ul>
+  </section>
+}
+
+view OfferCard(offer: OwnOffer) {
+  live deal = offer.deal
+  var is_editing = false
+
+  <li class="card stack offer-card">
+    <div class="row">
+      <strong class="price">{dollars(@deal.price)}</strong>
+      <span
+        class="badge end"
+        class.accepted={@deal.status is :accepted}
+        class.danger={offer.obstacle is not none}
+      >
+        {offer.obstacle?.label else wording.status(@deal.status)}
+      </span>
+    </div>
+    <div>
+      <a href="/rooms/{offer.room_id}">{offer.room_title}</a>
+      <p class="dates">
+        "{wording.dates_with_year(@deal.stay)} · {wording.nights(@deal.stay.nights())}"
+      </p>
+      if not offer.note.is_blank() { <p class="note muted">{offer.note}</p> }
+    </div>
+    if @deal.status is :waiting {
+      <div class="answers">
+        if offer.obstacle is none {
+          <button
+            class="small"
+            aria-label="Change offer for {dates(@deal.stay)}"
+            on.click={@is_editing = true}
+          >
+            "Change offer"
+          </button>
+        }
+        <WithdrawButton deal={@deal}/>
+      </div>
+    } else if @deal.status is :accepted and not offer.is_over {
+      <div class="answers"><CancelButton deal={@deal} other_name={offer.tenant_name}/></div>
+    }
+    if @is_editing {
+      <OfferEditor offer={offer} on.close={@is_editing = false}/>
+    }
+  </li>
+}
+
+view OfferEditor(offer: OwnOffer, on.close) {
+  var draft = Draft.of(PriceAndNote { price: offer.deal.price, note: offer.note })
+
+  <dialog.Dialog aria-label="Change your offer" on.close={on.close()}>
+    <form
+      edits={edit @draft}
+      key={offer.deal.id}
+      on.submit={
+        await Server.offers.revise(offer.deal.id, form)
+        on.close()
+      }
+    >
+      <h2>"Your offer for {dates(offer.deal.stay)}"</h2>
+      <Field label="New total price ($)" inputmode="decimal" value={edit @draft.price} required/>
+      <div><label>"Your note" <textarea rows="3" value={edit @draft.note}></textarea></label></div>
+      <footer>
+        <button type="button" on.click={on.close()}>"Leave it"</button>
+        <button class="primary">"Save"</button>
+      </footer>
+    </form>
+  </dialog.Dialog>
+}

@@ -1,0 +1,63 @@
+// A seeker's list of their own offers.
+import test_tabs { css }
+import server/scenarios { wait }
+import ./decisions { accepting }
+import ./main { play }
+import ./offers { newest_deal, offered, repricing }
+import ./plans { busy_summer }
+import ./rooms { attic }
+
+with scenarios, test_tabs
+
+test "a seeker sees how each of their offers stands, and cancels a stay" {
+  play(() => {
+    summer = busy_summer()
+    cy = summer.seekers[1]
+    _ = offered(cy, summer.room, "06-20", "06-30", 280)
+    _ = offered(cy, summer.room, "08-30", "08-31", 45.50)
+    summer.ann.send(accepting(summer.deals[1]))
+    tab = cy.open_tab("/my-offers")
+    expect tab.texts(css(".offer-card .price")) == ["$690", "$45.50", "$280"]
+    expect tab.texts(css(".offer-card .badge")) == ["Accepted", "Waiting", "Dates taken"]
+    expect tab.texts(css(".dates"))[1] == "Aug 30 – Aug 31, 2027 · 1 night"
+
+    tab.click("Cancel stay with ann, Jun 1 – Jun 24")
+    tab.click("Cancel the stay")
+    expect tab.texts(css(".offer-card .badge")) == ["Waiting", "Waiting", "Canceled"]
+    expect summer.ann.open_tab("/my-offers").is_visible("You haven't made an offer yet.")
+  })
+}
+
+test "a seeker raises their price on the room's screen, and then withdraws" {
+  play(() => {
+    summer = busy_summer()
+    bo = summer.seekers[0]
+    _ = offered(bo, summer.ann.send(Server.rooms.post(attic())), "06-01", "06-05", 99)
+    tab = bo.open_tab("/rooms/{summer.room}")
+    tab.click("Change offer for Jun 1 – Sep 1")
+    tab.type("New total price ($)", "2500")
+    tab.click("Save")
+    expect tab.texts(css(".offer-card .price")) == ["$2,500"]
+    expect summer.ann.send(Server.plans.for_room(summer.room)).totals.suggested == 2_500
+
+    tab.click("Withdraw offer for Jun 1 – Sep 1")
+    tab.click(css("dialog button", text: "Withdraw"))
+    expect tab.texts(css(".offer-card .badge")) == ["Withdrawn"]
+    expect summer.ann.send(Server.plans.for_room(summer.room)).totals.suggested == 2_450
+  })
+}
+
+test "a price that drops while the tenant is deciding isn't accepted" {
+  play(() => {
+    summer = busy_summer()
+    tab = summer.ann.open_tab("/my-rooms/{summer.room}")
+    tab.click("Accept Cy's $690 for Jun 1 – Jun 24")
+    _ = summer.seekers[1].send(repricing(summer.deals[1], 5))
+
+    // The page may or may not have heard of the change by the time that she confirms.
+    wait(each(0s, 15s))
+    tab.click(css("dialog button", text: "Accept"))
+    expect tab.has_text(css("body"), "changed since")
+    expect newest_deal(summer.seekers[1]).status is :waiting
+  })
+}
