@@ -1,5 +1,5 @@
 // What a tenant does with their own rooms.
-import calls
+import calls { Edit }
 import time { Date, DayNumber }
 import server/backend { Now, Tx, User }
 import ../share/calendar { CleaningDays }
@@ -7,6 +7,7 @@ import ../share/money { Price }
 import ../share/span { Span }
 import ./access
 import ./board { Listing }
+import ./rules
 import ./state { Area, Description, Room, State, Title }
 
 const max_nights = 366
@@ -27,10 +28,14 @@ export query mine(user: User, db: State, now: Now) -> List<Listing> {
   access.own_rooms(db, user).map(((id, room)) => board.listing_of(db, user, id, room, now))
 }
 
+export query details(user: User, db: State, id: Text) -> RoomDetails {
+  details_of(access.own_room(db, user, id))
+}
+
 // Returns the new room's id.
-export mutation post(edit db: State, edit tx: Tx, details: RoomDetails) -> Text {
-  RoomDetails { title, area, description, monthly_rent, cleaning_days, .. } = details
-  empty = empty_dates(details, span.today(tx.now))
+export mutation post(edit db: State, edit tx: Tx, room: RoomDetails) -> Text {
+  RoomDetails { title, area, description, monthly_rent, cleaning_days, .. } = room
+  empty = empty_dates(room, span.today(tx.now), saved: none)
   id = tx.new_id()
   db.rooms.insert(id, Room {
     tenant_id: tx.user_id,
@@ -45,10 +50,43 @@ export mutation post(edit db: State, edit tx: Tx, details: RoomDetails) -> Text 
   id
 }
 
-fn empty_dates(details: RoomDetails, today: DayNumber) -> Span {
-  empty = Span.between(details.leaving, details.returning)
+export mutation update(
+  user: User,
+  edit db: State,
+  edit tx: Tx,
+  id: Text,
+  change: Edit<RoomDetails>,
+) -> RoomDetails {
+  saved = access.own_room(db, user, id)
+  edited = change.over(details_of(saved))
+  RoomDetails { title, area, description, monthly_rent, cleaning_days, .. } = edited
+  empty = empty_dates(edited, span.today(tx.now), saved: saved.empty)
+  if not db.calendar_of(id, saved, tx.now).taken.all(stay => empty.covers(stay)) {
+    fail calls.invalid("You've accepted a stay that's outside those dates.")
+  }
+
+  db.rooms.put(id, Room { ..saved, title, area, description, empty, monthly_rent, cleaning_days })
+  if not rules.stays_fit_in(db, id) {
+    fail calls.invalid(
+      "You've accepted stays that are closer together than that.",
+      field: "cleaning_days",
+    )
+  }
+
+  edited
+}
+
+fn details_of(room: Room) -> RoomDetails {
+  Room { title, area, description, empty, monthly_rent, cleaning_days, .. } = room
+  (leaving, returning) = (empty.check_in(), empty.check_out())
+  RoomDetails { title, area, description, leaving, returning, monthly_rent, cleaning_days }
+}
+
+// A tenant who has already left may keep the day that's saved.
+fn empty_dates(room: RoomDetails, today: DayNumber, saved: Span?) -> Span {
+  empty = Span.between(room.leaving, room.returning)
     else fail calls.invalid("Choose a day after you leave.", field: "returning")
-  if empty.start < today {
+  if empty.start < today and saved?.start != empty.start {
     fail calls.invalid("That day has already passed.", field: "leaving")
   }
 

@@ -1,8 +1,10 @@
 import test_tabs { css }
-import server/scenarios { anonymous, kill, start }
+import server/scenarios { anonymous, kill, start, wait }
 import ../share/span { day }
 import ./account { joined }
+import ./decisions { accepting }
 import ./main { play }
+import ./plans { busy_summer }
 
 // The room that most scenes use. Its rent for the summer is $2,700.
 pub fn attic() -> RoomDetails {
@@ -67,5 +69,41 @@ test "a room is posted once, even if it's sent again after the server is killed"
     start([])
     expect same_call.send(Server.rooms.post(attic())) == id
     expect ann.send(Server.rooms.mine()).size == 1
+  })
+}
+
+test "an edit changes the suggestion, but can't squeeze the accepted stays"
+    with scenarios, test_tabs {
+  play(() => {
+    summer = busy_summer()
+    for i in [1, 2] { summer.ann.send(accepting(summer.deals[i])) }
+    tab = summer.ann.open_tab("/my-rooms/{summer.room}")
+    tab.click("Edit")
+    tab.type("Cleaning days", "3")
+    tab.click("Save")
+    expect tab.is_visible("You've accepted stays that are closer together than that.")
+    tab.type("Cleaning days", "2")
+    tab.type("Back on", "2027-08-06")
+    tab.click("Save")
+    expect tab.is_visible("You've accepted a stay that's outside those dates.")
+
+    tab.type("Back on", "2027-08-07")
+    tab.type("Monthly rent ($)", "930")
+    tab.click("Save")
+    expect tab.texts(css(".stats dd")) == ["$2,040", "$1,530", "$1,530", "$510"]
+    expect summer.ann.send(accepting(summer.deals[3])) fails e and e.message.contains("isn't empty")
+  })
+}
+
+test "a tenant can edit after they've left, but not over a newer edit" with scenarios {
+  play(() => {
+    (ann, posted) = (joined("ann"), attic_between("02-28", "04-01"))
+    id = ann.send(Server.rooms.post(posted))
+    wait(3h)
+    longer = Server.rooms.update(id, Edit.of(posted, attic_between("02-28", "05-01")))
+    expect joined("bo").send(longer) fails e and e.kind is :not_found
+    _ = ann.send(longer)
+    stale = Server.rooms.update(id, Edit.of(posted, attic_between("02-28", "03-20")))
+    expect ann.send(stale) fails e and e.code == "changed_elsewhere"
   })
 }

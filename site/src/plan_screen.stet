@@ -21,6 +21,7 @@ view PlanScreen(id: Text) at "/my-rooms/{id}" in WidePage {
     </hgroup>
     <div class="row">
       <a class="button ghost" href="/rooms/{id}"><Icon name={icons.eye}/>"Listing"</a>
+      <a class="button ghost" href="/my-rooms/{id}/edit"><Icon name={icons.pencil}/>"Edit"</a>
     </div>
   </header>
   <Figures totals={@plan.totals}/>

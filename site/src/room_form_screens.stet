@@ -1,4 +1,4 @@
-// The form in which a tenant describes a room.
+// The forms in which a tenant posts a room and edits it.
 import editing { Draft }
 import router
 import ../../src/rooms { RoomDetails }
@@ -23,6 +23,29 @@ view NewRoom() at "/my-rooms/new" in NarrowPage {
   >
     <RoomFields room={edit @draft}/>
     <footer><button class="primary">"Post my room"</button></footer>
+  </form>
+}
+
+view EditRoom(id: Text) at "/my-rooms/{id}/edit" in NarrowPage {
+  live details = await Server.rooms.details(id)
+  var draft = Draft.of(@details)
+
+  <title>"Edit your room"</title>
+  <h1>"Edit your room"</h1>
+  <form
+    class="card"
+    edits={edit @draft}
+    key={id}
+    on.submit={
+      await Server.rooms.update(id, form)
+      router.push("/my-rooms/{id}")
+    }
+  >
+    <RoomFields room={edit @draft}/>
+    <footer>
+      <button type="button" on.click={router.push("/my-rooms/{id}")}>"Cancel"</button>
+      <button class="primary">"Save"</button>
+    </footer>
   </form>
 }
 
