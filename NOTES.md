@@ -28,5 +28,5 @@ Anyone who has signed in can be the *tenant* of their own rooms and a *seeker* o
 - An offer that's declined, withdrawn or canceled stays that way.
 - One seeker can make 10 offers for one room, counting those that have ended. A room takes no more while 200 could still be accepted.
 - A tenant and a seeker see each other's email address only while they have an accepted stay.
-- A room that's taken off the board gets no new offers, but its tenant can still accept those that it has. Only they, its seekers and staff can open it. Staff can take any room off the board.
+- A room that's taken off the board gets no new offers, but its tenant can still accept those that it has. Only they, its seekers and staff can open it. Staff can take any room off the board. Its tenant can put it back, unless their account is disabled.
 - A room also leaves the board while it has no night left to offer.

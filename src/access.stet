@@ -1,17 +1,24 @@
 // Who may see and do what. Queries and mutations get their rows from these functions, and don't
 // test the user themselves.
 import calls
-import server/backend { User }
+import server/backend { Staff, User }
 import server/private_rows
+import ./roles { Role }
 import ./state { Offer, Room, State, Terms }
 
 // ## Rooms
 
 pub fn is_tenant(user: User, room: Room) -> Bool { room.tenant_id == user.id }
 
+pub fn may_take_down(user: User, room: Room) -> Bool {
+  is_staff(user) and room.is_listed and not is_tenant(user, room)
+}
+
+fn is_staff(user: User) -> Bool { user.role >= Role.staff.rank() }
+
 // The rooms that any user may find, with their ids.
 pub fn board_rooms(db: State, today: Int) -> List<(Text, Room)> {
-  db.rooms.all_by(it => it.end).after(today).to_list()
+  db.rooms.all_by(it => it.end).after(today).to_list().filter(((_, room)) => room.is_listed)
 }
 
 // The user's own rooms and their ids, newest first.
@@ -24,8 +31,19 @@ pub fn own_room(db: State, user: User, id: Str) -> Room {
   fail calls.not_found("That isn't one of your rooms.")
 }
 
-pub fn room_to_read(db: State, _user: User, id: Str) -> Room {
-  db.rooms.get(id) else fail calls.not_found("That room isn't on the board.")
+const off_the_board = "That room isn't on the board."
+
+// A room that's off the board stays open to the people who have had to do with it.
+pub fn room_to_read(db: State, user: User, id: Str) -> Room {
+  room = db.rooms.get(id) else fail calls.not_found(off_the_board)
+  if room.is_listed or is_tenant(user, room) or is_staff(user) { return room }
+  own_offers = db.offers.all_with_key(it => it.seeker, user.id).values()
+  if not own_offers.any(it => it.room_id == id) { fail calls.not_found(off_the_board) }
+  room
+}
+
+pub fn room_to_take_down(db: State, _staff: Staff, id: Str) -> Room {
+  db.rooms.get(id) else fail calls.not_found(off_the_board)
 }
 
 pub fn room_to_offer_for(db: State, user: User, id: Str) -> Room {
@@ -34,6 +52,7 @@ pub fn room_to_offer_for(db: State, user: User, id: Str) -> Room {
     fail calls.forbidden("You can't make an offer for your own room.")
   }
 
+  if not room.is_listed { fail calls.invalid("This room is no longer taking offers.") }
   room
 }
 

@@ -19,7 +19,9 @@ pub data Listing {
   tenant_name: Text,
   monthly_rent: Price,
   calendar: Calendar,
+  is_listed: Bool,
   is_mine: Bool,
+  may_take_down: Bool,
 }
 
 pub data Wanted { words: Text = "", check_in: Date? = none, check_out: Date? = none }
@@ -34,7 +36,9 @@ pub fn listing_of(db: State, user: User, id: Str, room: Room, now: Moment) -> Li
     tenant_name: account.name_of(db, room.tenant_id),
     monthly_rent: room.monthly_rent,
     calendar: db.calendar_of(id, room, now),
+    is_listed: room.is_listed,
     is_mine: access.is_tenant(user, room),
+    may_take_down: access.may_take_down(user, room),
   }
 }
 

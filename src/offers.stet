@@ -113,7 +113,7 @@ fn check_limits(earlier: [Offer], calendar: Calendar, seeker_id: Str, stay: Span
     )
   }
 
-  open = earlier.count(offer => offer.status is :waiting and calendar.has_room_for(offer.stay))
+  open = earlier.count(offer => offer.is_open(calendar))
   if open >= max_open_offers {
     fail calls.invalid(
       "This room has all the offers it can take. Try again once some are answered."

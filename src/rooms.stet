@@ -1,7 +1,7 @@
-// What a tenant does with their own rooms.
+// Posting rooms, editing them, and taking them off the board.
 import calls { Edit }
 import time { Date, DayNumber }
-import server/backend { Now, Tx, User }
+import server/backend { Now, Staff, Tx, User }
 import ../share/calendar { CleaningDays }
 import ../share/money { Price }
 import ../share/span { Span }
@@ -24,8 +24,16 @@ pub data RoomDetails {
   cleaning_days: CleaningDays = 1,
 }
 
-export query mine(user: User, db: State, now: Now) -> List<Listing> {
-  access.own_rooms(db, user).map(((id, room)) => board.listing_of(db, user, id, room, now))
+// `open_offers` counts those that the tenant could accept now.
+pub data OwnRoom { listing: Listing, open_offers: Int }
+
+export query mine(user: User, db: State, now: Now) -> List<OwnRoom> {
+  access.own_rooms(db, user).map(((id, room)) => {
+    listing = board.listing_of(db, user, id, room, now)
+    open_offers =
+      access.offers_for(db, user, id).count(((_, offer, _)) => offer.is_open(listing.calendar))
+    OwnRoom { listing, open_offers }
+  })
 }
 
 export query details(user: User, db: State, id: Text) -> RoomDetails {
@@ -74,6 +82,17 @@ export mutation update(
   }
 
   edited
+}
+
+export mutation set_listed(user: User, edit db: State, id: Text, is_listed: Bool) {
+  room = access.own_room(db, user, id)
+  db.rooms.put(id, Room { ..room, is_listed })
+}
+
+// This is for spam, and for the rooms of someone whose account has been disabled.
+export mutation take_down(staff: Staff, edit db: State, id: Text) {
+  room = access.room_to_take_down(db, staff, id)
+  db.rooms.put(id, Room { ..room, is_listed: false })
 }
 
 fn details_of(room: Room) -> RoomDetails {

@@ -4,6 +4,8 @@ import ../share/span { day }
 import ./account { joined }
 import ./decisions { accepting }
 import ./main { play }
+import ./offers { ann_and_attic, offering }
+import ./people { invited }
 import ./plans { busy_summer }
 
 // The room that most scenes use. Its rent for the summer is $2,700.
@@ -105,5 +107,38 @@ test "a tenant can edit after they've left, but not over a newer edit" with scen
     _ = ann.send(longer)
     stale = Server.rooms.update(id, Edit.of(posted, attic_between("02-28", "03-20")))
     expect ann.send(stale) fails e and e.code == "changed_elsewhere"
+  })
+}
+
+test "a room that's off the board keeps its offers, but gets no more" with scenarios, test_tabs {
+  play(() => {
+    (summer, gus) = (busy_summer(), joined("Gus"))
+    (room, bo) = (summer.room, summer.seekers[0])
+    tab = summer.ann.open_tab("/my-rooms/{room}")
+    tab.click("Take off the board")
+    expect not gus.open_tab("/").is_visible("Sunny attic")
+    expect gus.open_tab("/rooms/{room}").is_visible("That room isn't on the board.")
+    expect bo.open_tab("/rooms/{room}").has_text(css("main"), "isn't taking offers")
+    expect bo.send(offering(room, "07-01", "07-05", 99)) fails e and e.message.contains("no longer")
+    expect bo.send(Server.rooms.set_listed(room, true)) fails e and e.kind is :not_found
+
+    // Cy's stay rules out Bo's and Flo's.
+    summer.ann.send(accepting(summer.deals[1]))
+    expect summer.ann.open_tab("/my-rooms").texts(css(".badge"))
+      == ["67 nights free", "2 open offers", "Off the board"]
+    tab.click("Put back on the board")
+    expect gus.open_tab("/").is_visible("Sunny attic")
+  })
+}
+
+test "only staff can take someone else's room off the board" with scenarios, test_tabs {
+  play(() => {
+    ((_, room), bo, (clerk, _)) = (ann_and_attic(), joined("bo"), invited("clerk", :staff))
+    expect not bo.open_tab("/rooms/{room}").is_visible("Take off the board")
+    expect bo.send(Server.rooms.take_down(room)) fails e and e.kind is :forbidden
+    tab = clerk.open_tab("/rooms/{room}")
+    tab.click("Take off the board")
+    tab.click("Take it off")
+    expect not bo.open_tab("/").is_visible("Sunny attic")
   })
 }

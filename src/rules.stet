@@ -1,7 +1,16 @@
 // The tests that `State.rules` and `State.invariants` put every change through.
-import ./state { Offer, State, Status }
+import ./state { Offer, Room, State, Status }
 
-// Whether the user may turn the offer `was` into `now`. Either is none if the row isn't there.
+// Whether the user may turn the room `was` into `now`. Either is none if the row isn't there. All
+// that staff can do to someone else's room is take it off the board.
+pub fn may_change_room(user_id: Str, is_staff: Bool, was: Room?, now: Room?) -> Bool {
+  room = now else return false
+  earlier = was else return room.tenant_id == user_id
+  (earlier.tenant_id == user_id and room.tenant_id == user_id)
+    or (is_staff and room == (Room { ..earlier, is_listed: false }))
+}
+
+// The same for an offer, of which only the status can ever change.
 pub fn may_change_offer(db: State, user_id: Str, was: Offer?, now: Offer?) -> Bool {
   offer = now else return false
   room = db.rooms.get(offer.room_id) else return false

@@ -30,6 +30,7 @@ pub data Room {
   empty: Span,
   monthly_rent: Price,
   cleaning_days: CleaningDays,
+  is_listed: Bool = true,
 }
 
 pub data RoomIndexes { tenant: store.Index<Text>, end: store.Index<Int> }
@@ -45,6 +46,11 @@ pub type Status = waiting | accepted | declined | withdrawn | canceled
 
 // An offer's price is in its Terms, so code that works out taken dates never holds one.
 pub data Offer { room_id: Text, seeker_id: Text, stay: Span, status: Status = :waiting }
+
+// Whether the tenant could accept it now.
+pub fn Offer.is_open(self, calendar: Calendar) -> Bool {
+  @status is :waiting and calendar.has_room_for(@stay)
+}
 
 pub data OfferIndexes {
   room: store.Index<Text>,
@@ -116,8 +122,10 @@ pub State is saved_state.Stored {
       only_own_name or tx.role >= Role.staff.rank(),
     )
 
-    only_own_rooms = rooms.all_old_rows(before.rooms, room => room.tenant_id == tx.user_id)
-      and rooms.all_new_values(before.rooms, room => room.tenant_id, id => id == tx.user_id)
+    only_own_rooms = rooms.all_changes(before.rooms, (_, was, room) => {
+      rules.may_change_room(tx.user_id, is_staff: tx.role >= Role.staff.rank(), was, room)
+    })
+
     kept_rooms = tx.keeps_rule("only its tenant can post or edit a room", only_own_rooms)
     proved require kept_rooms
 

@@ -57,6 +57,16 @@ test "only its tenant can post or edit a room" {
   expect not is_allowed("bo", db => db.rooms.remove("attic"))
 }
 
+test "staff can take a room off the board, and do nothing else to it" {
+  (staff, unlisted) = (Role.staff.rank(), Room { ..room_of("ann"), is_listed: false })
+  expect is_allowed("bo", staff, db => db.rooms.put("attic", unlisted))
+  expect not is_allowed("bo", db => db.rooms.put("attic", unlisted))
+  expect not is_allowed("bo", staff, db => db.rooms.put("attic", Room {
+    ..unlisted,
+    tenant_id: "bo",
+  }))
+}
+
 test "only its seeker makes an offer, and never for their own room" {
   expect is_allowed("cy", db => db.offers.put("new", offer_by("cy", :waiting)))
   expect not is_allowed("cy", db => db.offers.put("new", offer_by("cy", :accepted)))

@@ -1,6 +1,7 @@
 // A tenant's screen for one room: the suggestion, how far it pays the rent, and the offers.
 import icons { Icon }
 import ../../src/plans { Totals }
+import ../../src/rooms
 import ./layout { WidePage }
 import ./offer_table { OfferTable }
 import ./plan_charts { NightlyChart, RentBar }
@@ -22,8 +23,15 @@ view PlanScreen(id: Text) at "/my-rooms/{id}" in WidePage {
     <div class="row">
       <a class="button ghost" href="/rooms/{id}"><Icon name={icons.eye}/>"Listing"</a>
       <a class="button ghost" href="/my-rooms/{id}/edit"><Icon name={icons.pencil}/>"Edit"</a>
+      <button class="ghost" on.click={await Server.rooms.set_listed(id, not @listing.is_listed)}>
+        <Icon name={if @listing.is_listed { icons.pin_off } else { icons.pin }}/>
+        if @listing.is_listed { "Take off the board" } else { "Put back on the board" }
+      </button>
     </div>
   </header>
+  if not @listing.is_listed {
+    <p class="alert">"This room is off the board. You can still accept the offers that it has."</p>
+  }
   <Figures totals={@plan.totals}/>
   if @plan.offers.is_empty() {
     <p class="empty">"No offers yet. They'll show up here as they come."</p>

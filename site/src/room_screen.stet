@@ -1,6 +1,8 @@
 // A room as seekers see it.
 import time { Date }
+import widgets/dialog
 import ../../src/board
+import ../../src/rooms
 import ./layout { WidePage }
 import ./offer_form { OfferForm }
 import ./own_offers { OfferList }
@@ -29,6 +31,7 @@ view RoomScreen(
       <span>"Empty {wording.dates_with_year(@calendar.empty)}"</span>
       <span>"{wording.dollars(@listing.monthly_rent)} a month"</span>
       <span>{wording.cleaning(@calendar.cleaning_days)}</span>
+      if @listing.may_take_down { <TakeDownButton room_id={id}/> }
     </div>
   </div>
   <div class="room-columns">
@@ -44,6 +47,8 @@ view RoomScreen(
         <p>"This is how seekers see your room."</p>
         <a class="button primary" href="/my-rooms/{id}">"See your offers"</a>
       </div>
+    } else if not @listing.is_listed {
+      <p class="alert">"This room is off the board, and isn't taking offers."</p>
     } else if @calendar.free_stretches().is_empty() {
       <p class="alert">"This room has no nights left."</p>
     } else {
@@ -51,4 +56,22 @@ view RoomScreen(
     }
   </div>
   <OfferList heading="Your offers for this room" list={@my_offers.filter(it => it.room_id == id)}/>
+}
+
+view TakeDownButton(room_id: Text) {
+  <button
+    class="small danger end"
+    on.click={
+      if await dialog.confirm(
+        "Take this room off the board?",
+        detail: "Only its tenant can put it back.",
+        accept: "Take it off",
+        is_destructive: true,
+      ) {
+        await Server.rooms.take_down(room_id)
+      }
+    }
+  >
+    "Take off the board"
+  </button>
 }
