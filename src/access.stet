@@ -82,6 +82,13 @@ pub fn offer(db: State, user: User, id: Str, side: Side) -> (Offer, Room) {
   fail calls.not_found("That offer can't be found.")
 }
 
+// The other person in an offer, whom the user may contact only if it's accepted.
+pub fn partner_in_stay(db: State, user: User, offer_id: Str) -> Text? {
+  (found, room) = offer(db, user, offer_id, :either)
+  if found.status is not :accepted { return none }
+  if is_tenant(user, room) { found.seeker_id } else { room.tenant_id }
+}
+
 // This is the only way to a saved price, as main.stet claims.
 pub fn terms(db: State, user: User, offer_id: Str) -> Terms {
   claim if succeeds {

@@ -4,6 +4,7 @@ import time { Date }
 import extra/data_table { column }
 import ../../share/money { Dollars }
 import ../../src/plans { Plan, PlannedOffer }
+import ./contact_link { ContactLink }
 import ./decision_buttons { AnswerButtons, CancelButton }
 import ./wording { dollars }
 
@@ -47,6 +48,7 @@ view Cell(row: Row, field: Str, plan: Plan) {
   match field {
     "offer.seeker_name" => <div>
       <strong class="guest">{@offer.seeker_name}</strong>
+      if @deal.status is :accepted { <small><ContactLink offer_id={@deal.id}/></small> }
       if not @offer.note.is_blank() { <small class="note">{@offer.note}</small> }
     </div>
     "check_in" => <div>

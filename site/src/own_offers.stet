@@ -2,6 +2,7 @@
 import editing { Draft }
 import widgets/dialog
 import ../../src/offers { OwnOffer, PriceAndNote }
+import ./contact_link { ContactLink }
 import ./decision_buttons { CancelButton, WithdrawButton }
 import ./layout { Field, WidePage }
 import ./wording { dates, dollars }
@@ -57,6 +58,12 @@ view OfferCard(offer: OwnOffer) {
       </p>
       if not offer.note.is_blank() { <p class="note muted">{offer.note}</p> }
     </div>
+    if @deal.status is :accepted {
+      <p>
+        "Settle the keys and the payment with {offer.tenant_name}: "
+        <ContactLink offer_id={@deal.id}/>
+      </p>
+    }
     if @deal.status is :waiting {
       <div class="answers">
         if offer.obstacle is none {

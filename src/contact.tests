@@ -1,0 +1,24 @@
+import test_tabs { css }
+import server/scenarios
+import ./account { joined }
+import ./decisions { accepting, canceling }
+import ./main { play }
+import ./offers { ann_and_attic, offered }
+
+test "a tenant and a seeker see each other's address only while they have a stay"
+    with scenarios, test_tabs {
+  play(() => {
+    ((ann, room), bo) = (ann_and_attic(), joined("bo"))
+    deal = offered(bo, room, "06-01", "06-10", 300)
+    asking = Server.contact.email(deal.id)
+    expect ann.send(asking) is none and bo.send(asking) is none
+
+    ann.send(accepting(deal))
+    expect ann.open_tab("/my-rooms/{room}").texts(css(".contact")) == ["bo@example.com"]
+    expect bo.open_tab("/my-offers").attribute(css(".contact"), "href") == "mailto:ann@example.com"
+    expect joined("cy").send(asking) fails e and e.kind is :not_found
+
+    bo.send(canceling(deal))
+    expect bo.send(asking) is none
+  })
+}
