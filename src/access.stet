@@ -86,7 +86,11 @@ pub fn offer(db: State, user: User, id: Str, side: Side) -> (Offer, Room) {
 pub fn partner_in_stay(db: State, user: User, offer_id: Str) -> Text? {
   (found, room) = offer(db, user, offer_id, :either)
   if found.status is not :accepted { return none }
-  if is_tenant(user, room) { found.seeker_id } else { room.tenant_id }
+  other_side(user, found, room)
+}
+
+pub fn other_side(user: User, of: Offer, room: Room) -> Text {
+  if is_tenant(user, room) { of.seeker_id } else { room.tenant_id }
 }
 
 // This is the only way to a saved price, as main.stet claims.

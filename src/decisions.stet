@@ -4,6 +4,7 @@ import calls { Seen }
 import server/backend { Tx, User }
 import ../share/span
 import ./access
+import ./offer_mail
 import ./offers { Deal }
 import ./state { Offer, State, Status }
 
@@ -16,13 +17,15 @@ export mutation accept(user: User, edit db: State, edit tx: Tx, seen: Seen<Deal>
   }
 
   db.offers.put(id, Offer { ..offer, status: :accepted })
+  offer_mail.tell(edit tx, offer.seeker_id, :accepted, id)
 }
 
-export mutation decline(user: User, edit db: State, seen: Seen<Deal>) {
+export mutation decline(user: User, edit db: State, edit tx: Tx, seen: Seen<Deal>) {
   id = seen.value.id
   (offer, _) = access.offer(db, user, id, :tenant)
   check_still(:waiting, seen, Deal(id, offer, access.terms(db, user, id)))
   db.offers.put(id, Offer { ..offer, status: :declined })
+  offer_mail.tell(edit tx, offer.seeker_id, :declined, id)
 }
 
 export mutation withdraw(user: User, edit db: State, seen: Seen<Deal>) {
@@ -34,13 +37,14 @@ export mutation withdraw(user: User, edit db: State, seen: Seen<Deal>) {
 
 export mutation cancel(user: User, edit db: State, edit tx: Tx, seen: Seen<Deal>) {
   id = seen.value.id
-  (offer, _) = access.offer(db, user, id, :either)
+  (offer, room) = access.offer(db, user, id, :either)
   check_still(:accepted, seen, Deal(id, offer, access.terms(db, user, id)))
   if offer.stay.is_over(span.today(tx.now)) {
     fail calls.invalid("That stay is over, so it can't be canceled.")
   }
 
   db.offers.put(id, Offer { ..offer, status: :canceled })
+  offer_mail.tell(edit tx, access.other_side(user, offer, room), :canceled, id)
 }
 
 fn check_still(needed: Status, seen: Seen<Deal>, saved: Deal) {

@@ -9,6 +9,7 @@ import ../share/money { Price }
 import ../share/span { Span }
 import ./access
 import ./account
+import ./offer_mail
 import ./state { Note, Offer, State, Status, Terms }
 
 const max_offers_per_seeker = 10
@@ -83,6 +84,7 @@ export mutation make(
   id = tx.new_id()
   db.offers.insert(id, Offer { room_id, seeker_id: user.id, stay })
   db.terms.insert(id, Private(user.id, Terms { price: offer.price, note: offer.note }))
+  offer_mail.tell(edit tx, room.tenant_id, :offered, id)
   id
 }
 

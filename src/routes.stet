@@ -6,6 +6,7 @@ import ./account_mail
 import ./board
 import ./contact
 import ./decisions
+import ./offer_mail
 import ./offers
 import ./people
 import ./plans
@@ -34,6 +35,7 @@ pub fn add(edit router: backend.Router) {
   backend.add_sign_out(edit router, database)
   router.background(() => account_mail.send_codes(database))
   router.background(() => account_mail.send_links(database))
+  router.background(() => offer_mail.send_notices())
 }
 
 // Says who sent each request.

@@ -1,0 +1,44 @@
+import server/scenarios { checkpoint, last_as_reply, wait }
+import ./account { joined }
+import ./decisions { accepting, canceling, declining }
+import ./main { play }
+import ./offers { ann_and_attic, newest_deal, offered }
+
+with scenarios
+
+// Takes the step, and returns the text of its one email, which has to go to `name`.
+fn mail_to(name: Str, step: fn()) -> Text {
+  wait(10s)
+  since = checkpoint()
+  step()
+  wait(10s)
+  expect since.outgoing_calls("MAIL ann@example.com").size
+      + since.outgoing_calls("MAIL bo@example.com").size
+    == 1
+  copy last_as_reply(since.outgoing_calls("MAIL {name}@example.com")).body
+}
+
+test "a tenant is mailed an offer's dates but not its price, and the seeker the answer" {
+  play(() => {
+    ((ann, room), bo) = (ann_and_attic(), joined("bo"))
+    text = mail_to("ann", () => { _ = offered(bo, room, "06-01", "06-10", 300) })
+    expect text.lines().filter(line => not line.is_empty()) == [
+      "You have a new offer.",
+      "Sunny attic",
+      "June 1, 2027 to June 10, 2027",
+      "https://app.example/my-rooms/{room}",
+    ]
+    expect mail_to("bo", () => ann.send(declining(newest_deal(bo)))).contains("was declined")
+  })
+}
+
+test "whoever cancels a stay, the other is mailed" {
+  play(() => {
+    ((ann, room), bo) = (ann_and_attic(), joined("bo"))
+    for (canceler, other) in [(copy ann, "bo"), (copy bo, "ann")] {
+      deal = offered(bo, room, "06-01", "06-10", 300)
+      expect mail_to("bo", () => ann.send(accepting(deal))).contains("was accepted")
+      expect mail_to(other, () => canceler.send(canceling(deal))).contains("was canceled")
+    }
+  })
+}
