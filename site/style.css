@@ -15,6 +15,7 @@
 
 h1 { font-size: clamp(1.6rem, 4vw, 2.2rem) }
 main { overflow-wrap: break-word }
+main > section { margin-top: 1.75rem; padding-top: 0; border-top: 0 }
 .brand { font-family: var(--font-heading); font-size: 1.15rem }
 .brand svg { color: var(--sun); background: var(--sea) }
 .pair { display: grid; grid-template-columns: repeat(auto-fit, minmax(8.5rem, 1fr)); gap: 1rem }
@@ -108,6 +109,17 @@ main { overflow-wrap: break-word }
 .too-low-to-label > * { display: none }
 
 /* Signing in */
+.welcome { display: grid; gap: 2rem; align-content: center; align-items: center; max-width: 68rem; min-height: 100dvh; margin-inline: auto; padding: 1rem }
+@media (min-width: 50rem) { .welcome { grid-template-columns: 1fr 24rem } }
+.welcome .sunrise { --gap: 1.5rem; font-size: 1.05rem }
+.welcome h1 { font-size: clamp(1.8rem, 4vw, 2.7rem) }
+.welcome ul { display: grid; gap: 0.6rem; padding: 0 }
+.welcome li { display: flex; align-items: center; gap: 0.6rem }
+.welcome li svg { flex: none; color: var(--primary-text) }
+.sample-plan { display: grid; grid-template-columns: 3fr 5fr 3fr; gap: 0.6rem; align-items: end; border-bottom: 2px solid var(--sea) }
+.sample-plan div { display: grid; place-content: center; height: 6rem; border-radius: 8px 8px 0 0; text-align: center }
+.sample-plan div:nth-child(2) { height: 4.5rem }
+.sample-plan div:nth-child(3) { height: 8rem }
 .sign-in { width: 100%; max-width: 24rem; margin-inline: auto }
 .signed-out { visibility: hidden }
 .sign-in-again { width: 26rem; border: 0; background: none; box-shadow: none }

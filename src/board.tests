@@ -1,6 +1,6 @@
-import test_tabs { css }
+import test_tabs { css, open_tab }
 import server/scenarios { anonymous, wait }
-import ./account { joined }
+import ./account { join_by_form, joined }
 import ./main { play }
 import ./rooms { attic, attic_between, RoomDetails }
 
@@ -53,5 +53,15 @@ test "a room leaves the board once its dates have passed, and a visitor never se
     expect anonymous().send(search) fails e and e.kind is :signed_out
     wait(3h)
     expect ann.send(search).total == 0
+  })
+}
+
+test "a visitor who follows a link to a room sees it once they've joined"
+    with scenarios, test_tabs {
+  play(() => {
+    tab = open_tab("/rooms/{joined("ann").send(Server.rooms.post(attic()))}")
+    expect tab.texts(css("h1")) == ["Fill My Empty Summer"]
+    join_by_form(tab, "bo")
+    expect tab.texts(css("h1")) == ["Sunny attic"]
   })
 }
