@@ -84,6 +84,16 @@ pub type State {
 pub State is store.Tables
 
 pub fn State.calendar_of(self, room_id: Str, room: Room, now: Moment) -> Calendar {
+  // The taken dates are those of this room's accepted stays, and no others.
+  claim every stay: Span {
+    result.taken.has(stay) == any id: Text {
+      @offers.row(id) is some(offer)
+        and offer.room_id == room_id
+        and offer.status is :accepted
+        and offer.stay == stay
+    }
+  }
+
   accepted = @offers.all_with_key(it => it.accepted_in, room_id).values()
   Calendar {
     empty: room.empty,
