@@ -1,8 +1,9 @@
 import server/access_test { Customer }
+import server/request_search
 import server/scenarios { TestClient, anonymous }
 import server/two_worlds
 import ./account { joined, signed_in }
-import ./decisions { accepting, canceling }
+import ./decisions { accepting, canceling, declining, withdrawing }
 import ./main { play }
 import ./offers { ann_and_attic, offered, offering, repricing }
 import ./people { invited }
@@ -51,6 +52,11 @@ test "nobody but the tenant can tell what a seeker has offered" with scenarios {
   })
 }
 
+test "no request breaks a rule or panics" (seed: request_search.Seed) with scenarios {
+  set_time_limit(10m)
+  request_search.run(play, seed, set_up_users)
+}
+
 // List what a lower role may use after `except`, so that a route that's added later is refused too.
 const only_for_admins = """
   /_calls/people/* except /_calls/people/list /_calls/people/invite /_calls/people/withdraw
@@ -76,6 +82,7 @@ fn set_up_users(name: Str) -> Customer {
   }
 }
 
+// This takes an offer through each of its steps, so that the tests have a request to copy for each.
 fn post_and_offer(name: Str, tenant: TestClient, seeker: TestClient) {
   room = tenant.send(Server.rooms.post(RoomDetails { ..attic(), title: "{name}'s attic" }))
   _ = seeker.send(offering(room, "06-01", "06-10", 300, note: "A note from {name}"))
@@ -83,5 +90,7 @@ fn post_and_offer(name: Str, tenant: TestClient, seeker: TestClient) {
   canceled = offered(seeker, room, "08-01", "08-10", 300)
   tenant.send(accepting(canceled))
   seeker.send(canceling(canceled))
+  tenant.send(declining(offered(seeker, room, "06-05", "06-15", 300)))
+  seeker.send(withdrawing(offered(seeker, room, "06-05", "06-15", 300)))
   _ = seeker.send(repricing(offered(seeker, room, "08-20", "08-25", 100), 150))
 }
