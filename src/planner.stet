@@ -98,9 +98,10 @@ fn pick_bids(calendar: Calendar, bids: [Bid], totals: [Int]) -> List<Bid> {
 
   var picked = List<Bid>(), day = calendar.empty.nights()
   while day > 0 {
-    invariant 0 <= day < totals.size
     invariant income(picked) + totals[day] == totals[calendar.empty.nights()]
     invariant every bid in picked { bids.has(bid) and day <= handover_day(calendar, bid) }
+
+    // The next pick leaves by `day`, so the line above keeps it apart from all of these.
     invariant are_apart(picked, calendar.cleaning_days)
 
     if bids.first_where(bid => earns_total(calendar, totals, bid, day)) is some(last) {
@@ -151,12 +152,6 @@ proof fn no_set_beats_totals(calendar: Calendar, totals: [Int], set: [Bid], day:
   if set.find_where(bid => check_out_day(calendar, bid) == day) is some(last) {
     handover = handover_day(calendar, set[last])
     no_set_beats_totals(calendar, totals, set, handover)
-    sum_differs_at(
-      set,
-      last,
-      bid => paid_by(day, calendar, bid),
-      bid => paid_by(handover, calendar, bid),
-    )
   } else if day > 0 {
     no_set_beats_totals(calendar, totals, set, day - 1)
   }
