@@ -1,11 +1,12 @@
 // A seeker's list of their own offers.
 import test_tabs { css }
 import server/scenarios { wait }
+import ./account { joined }
 import ./decisions { accepting }
 import ./main { play }
 import ./offers { newest_deal, offered, repricing }
 import ./plans { busy_summer }
-import ./rooms { attic }
+import ./rooms { attic, attic_between }
 
 with scenarios, test_tabs
 
@@ -59,5 +60,17 @@ test "a price that drops while the tenant is deciding isn't accepted" {
     tab.click(css("dialog button", text: "Accept"))
     expect tab.has_text(css("body"), "changed since")
     expect newest_deal(summer.seekers[1]).status is :waiting
+  })
+}
+
+test "a stay that's over still counts, and neither side is offered a way to cancel it" {
+  play(() => {
+    (ann, bo) = (joined("ann"), joined("bo"))
+    room = ann.send(Server.rooms.post(attic_between("02-28", "04-01")))
+    ann.send(accepting(offered(bo, room, "02-28", "03-01", 30)))
+    wait(3h)
+    (plan, stays) = (ann.open_tab("/my-rooms/{room}"), bo.open_tab("/my-offers"))
+    expect plan.is_visible("$30 accepted") and not plan.has_text(css("main"), "Cancel stay")
+    expect stays.is_visible("Accepted") and not stays.has_text(css("main"), "Cancel stay")
   })
 }

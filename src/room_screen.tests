@@ -84,3 +84,13 @@ test "a seeker is told if their nights are taken while the offer is on its way" 
     expect gus.send(Server.offers.mine()).is_empty()
   })
 }
+
+test "a seeker can check out on the day that the tenant is back, even in a new month" {
+  play(() => {
+    tab = joined("bo").open_tab("/rooms/{ann_and_attic().1}")
+    expect tab.is_disabled("September 1, 2027, not available")
+    tab.click("August 1, 2027, free")
+    tab.click("September 1, 2027, check-out only")
+    expect tab.is_visible("The rent for 31 nights is $900.")
+  })
+}
