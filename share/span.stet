@@ -42,4 +42,11 @@ pub fn Span.is_apart_from(self, other: Span, gap: u8) -> Bool {
 }
 
 // A day hasn't passed until it's over in the last time zone, which is twelve hours behind UTC.
-pub fn today(now: Moment) -> DayNumber { time.date(now - 12h).day_number() }
+pub fn today(now: Moment) -> DayNumber {
+  spec hours = now.ms().floor_div(3_600_000)  // since day 0 began in UTC
+  claim every day: DayNumber {
+    if day * 24 + 12 <= hours < (day + 1) * 24 + 12 { result == day }
+  }
+
+  time.date(now - 12h).day_number()
+}

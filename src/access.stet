@@ -100,6 +100,8 @@ pub fn terms(db: State, user: User, offer_id: Str) -> Terms {
       and (found.seeker_id == user.id or db.rooms.row(found.room_id)?.tenant_id == user.id)
   }
 
+  claim if succeeds { db.saved_terms(offer_id) == result }
+
   (found, _) = offer(db, user, offer_id, :either)
   stored = db.terms.get(offer_id) else panic("an offer is saved with its terms")
   stored.read(private_rows.read_as(found.seeker_id)) else panic("terms belong to their seeker")

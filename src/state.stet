@@ -84,6 +84,9 @@ pub type State {
 pub State is store.Tables
 
 pub fn State.calendar_of(self, room_id: Str, room: Room, now: Moment) -> Calendar {
+  claim result.empty == room.empty and result.cleaning_days == room.cleaning_days
+  claim result.today == span.today(now)
+
   // The taken dates are those of this room's accepted stays, and no others.
   claim every stay: Span {
     result.taken.has(stay) == any id: Text {
@@ -101,6 +104,12 @@ pub fn State.calendar_of(self, room_id: Str, room: Room, now: Moment) -> Calenda
     taken: accepted.map(offer => offer.stay),
     today: span.today(now),
   }
+}
+
+// An offer's price and note, for claims to speak of. Code has to ask `access.terms`.
+pub spec fn State.saved_terms(self, offer_id: Str) -> Terms? {
+  stored = try @terms.row(offer_id)
+  stored.read(private_rows.read_as(stored.owner))
 }
 
 pub const database = saved_state.Database<State>.new()
