@@ -4,7 +4,7 @@ import server/scenarios { wait }
 import ../share/span { dates }
 import ./account { joined, signed_in }
 import ./main { play }
-import ./offers { ann_and_attic, newest_deal, offered, offering }
+import ./offers { ann_and_attic, newest_deal, offered, offering, repricing }
 import ./rooms { attic_between }
 
 with scenarios
@@ -74,6 +74,32 @@ test "if an offer is accepted and withdrawn at once, whoever is second is refuse
 
       status = newest_deal(bo).status
       expect has_worked == [status is :accepted, status is :withdrawn] and status is not :waiting
+    })
+  })
+}
+
+test "if an offer is accepted and repriced at once, the tenant never gets the new price" {
+  play(() => {
+    ((ann, room), bo) = (ann_and_attic(), joined("bo"))
+    deal = offered(bo, room, "06-01", "06-10", 300)
+    simulate(only: [], () => {
+      has_worked = tasks.map_index(2, i => {
+        reply = if i == 0 {
+          ann.post_call(accepting(deal))
+        } else {
+          bo.post_call(repricing(deal, 5))
+        }
+
+        reply.status() == 200
+      })
+
+      expect has_worked[0] != has_worked[1]
+      expect newest_deal(bo)
+        == if has_worked[0] {
+          Deal { ..deal, status: :accepted }
+        } else {
+          Deal { ..deal, price: 5 }
+        }
     })
   })
 }

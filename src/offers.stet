@@ -36,6 +36,12 @@ pub fn Deal.new(id: Str, offer: Offer, terms: Terms) -> Deal {
   Deal { id, stay: offer.stay, price: terms.price, status: offer.status }
 }
 
+// What's saved under an offer's id, for claims to compare a Deal with.
+pub spec fn saved_deal(db: State, id: Str) -> Deal? {
+  (offer, terms) = (try db.offers.row(id), try db.saved_terms(id))
+  Deal { id, stay: offer.stay, price: terms.price, status: offer.status }
+}
+
 pub fn Deal.check_status(self, needed: Status) {
   if @status != needed { fail calls.invalid(explain(@status)) }
 }

@@ -106,6 +106,16 @@ pub fn State.calendar_of(self, room_id: Str, room: Room, now: Moment) -> Calenda
   }
 }
 
+// Whether a stay fits in a room, in terms of the saved rows alone.
+pub spec fn State.is_free(self, room_id: Str, stay: Span, today: Int) -> Bool {
+  room = @rooms.row(room_id) else return false
+  room.empty.covers(stay) and today <= stay.start and every id: Text {
+    if @offers.row(id) is some(other) and other.room_id == room_id and other.status is :accepted {
+      stay.is_apart_from(other.stay, room.cleaning_days)
+    }
+  }
+}
+
 // An offer's price and note, for claims to speak of. Code has to ask `access.terms`.
 pub spec fn State.saved_terms(self, offer_id: Str) -> Terms? {
   stored = try @terms.row(offer_id)
