@@ -6,6 +6,11 @@ pub data Span { start: DayNumber, end: DayNumber } where start < end
 
 // Returns none unless there's at least one night between the dates.
 pub fn Span.between(check_in: Date, check_out: Date) -> Span? {
+  claim (result is none) == (check_out <= check_in)
+  claim if result is some(span) {
+    span.check_in() == check_in and span.check_out() == check_out
+  }
+
   (start, end) = (check_in.day_number(), check_out.day_number())
   if start < end { Span { start, end } } else { none }
 }

@@ -80,12 +80,26 @@ export mutation make(
   room_id: Text,
   offer: NewOffer,
 ) -> Text {
+  claim succeeds == may_offer(old db, user, old tx.now, room_id, offer)
+  claim if succeeds {
+    (old db).offers.row(result) is none
+      and Span.between(offer.check_in, offer.check_out) is some(wanted)
+      and db.offers.row(result)
+        == Offer { room_id, seeker_id: user.id, stay: wanted, status: :waiting }
+      and db.saved_terms(result) == Terms { price: offer.price, note: offer.note }
+  }
+
+  claim if succeeds {
+    db.offers.differs_only_at(old db.offers, result)
+      and db.terms.differs_only_at(old db.terms, result)
+  }
+
   room = access.room_to_offer_for(db, user, room_id)
   stay = Span.between(offer.check_in, offer.check_out)
     else fail calls.invalid("Choose a day after the check-in.", field: "check_out")
   calendar = db.calendar_of(room_id, room, tx.now)
   if calendar.obstacle_to(stay) is some(obstacle) { fail calls.invalid(obstacle.explanation) }
-  check_limits(db.offers.all_with_key(it => it.room, room_id).values(), calendar, user.id, stay)
+  check_limits(offers_in(db, room_id), calendar, user.id, stay)
 
   id = tx.new_id()
   db.offers.insert(id, Offer { room_id, seeker_id: user.id, stay })
@@ -100,6 +114,17 @@ export mutation revise(
   id: Text,
   change: Edit<PriceAndNote>,
 ) -> PriceAndNote {
+  claim if succeeds {
+    (old db).saved_terms(id) is some(was)
+      and result == change.over(PriceAndNote { price: was.price, note: was.note })
+      and db.saved_terms(id) == Terms { price: result.price, note: result.note }
+  }
+
+  claim if succeeds {
+    db.terms.differs_only_at(old db.terms, id)
+      and identical(db, State { ..old db, terms: db.terms })
+  }
+
   (offer, _) = access.offer(db, user, id, :seeker)
   saved = access.terms(db, user, id)
   Deal(id, offer, saved).check_status(:waiting)
@@ -108,8 +133,18 @@ export mutation revise(
   revised
 }
 
+fn offers_in(db: State, room_id: Str) -> List<Offer> {
+  claim every offer: Offer {
+    result.has(offer) == (offer.room_id == room_id and any id: Text { db.offers.row(id) == offer })
+  }
+
+  db.offers.all_with_key(it => it.room, room_id).values()
+}
+
 // The limits keep one person from flooding a tenant, and a room's plan quick to work out.
 fn check_limits(earlier: [Offer], calendar: Calendar, seeker_id: Str, stay: Span) {
+  claim succeeds == is_within_limits(earlier, calendar, seeker_id, stay)
+
   own = earlier.filter(offer => offer.seeker_id == seeker_id)
   if own.any(offer => offer.status is :waiting and offer.stay == stay) {
     fail calls.invalid("You already have an offer for those dates. Change its price instead.")
@@ -127,4 +162,24 @@ fn check_limits(earlier: [Offer], calendar: Calendar, seeker_id: Str, stay: Span
       "This room has all the offers it can take. Try again once some are answered."
     )
   }
+}
+
+// ## What the claims mean
+
+spec fn may_offer(db: State, user: User, now: Moment, room_id: Str, offer: NewOffer) -> Bool {
+  room = db.rooms.row(room_id) else return false
+  stay = Span.between(offer.check_in, offer.check_out) else return false
+  room.is_listed
+    and room.tenant_id != user.id
+    and db.is_free(room_id, stay, span.today(now))
+    and is_within_limits(offers_in(db, room_id), db.calendar_of(room_id, room, now), user.id, stay)
+}
+
+// The numbers are from NOTES.md, and not from the constants that they check.
+spec fn is_within_limits(earlier: [Offer], calendar: Calendar, seeker_id: Str, stay: Span) -> Bool {
+  earlier.count(it => it.seeker_id == seeker_id) < 10
+    and earlier.count(it => it.status is :waiting and calendar.has_room_for(it.stay)) < 200
+    and not any it in earlier {
+      it.seeker_id == seeker_id and it.status is :waiting and it.stay == stay
+    }
 }
