@@ -4,6 +4,7 @@ import calls
 import server/backend { Staff, User }
 import server/private_rows
 import ./roles { Role }
+import ./rules
 import ./state { Offer, Room, State, Terms }
 
 // ## Rooms
@@ -105,4 +106,12 @@ pub fn terms(db: State, user: User, offer_id: Str) -> Terms {
   (found, _) = offer(db, user, offer_id, :either)
   stored = db.terms.get(offer_id) else panic("an offer is saved with its terms")
   stored.read(private_rows.read_as(found.seeker_id)) else panic("terms belong to their seeker")
+}
+
+// Neither of those panics is reached, since every mutation keeps `has_all_terms` true.
+pub fn reading_terms_is_safe(db: State, user: User, offer_id: Str) {
+  proved require rules.has_all_terms(db)
+  claim never panics
+
+  _ = terms(db, user, offer_id)
 }

@@ -12,6 +12,14 @@ pub fn may_change_room(user_id: Str, is_staff: Bool, was: Room?, now: Room?) -> 
 
 // The same for an offer, of which only the status can ever change.
 pub fn may_change_offer(db: State, user_id: Str, was: Offer?, now: Offer?) -> Bool {
+  // Whatever the table below says, nobody but the tenant lets a guest in, and a stay that has been
+  // accepted can't go back to waiting, where its price could change.
+  claim if result and now is some(after) and after.status is :accepted {
+    was?.status == some(:waiting) and db.rooms.row(after.room_id)?.tenant_id == user_id
+  }
+
+  claim if result and was is not none { now?.status != some(:waiting) }
+
   offer = now else return false
   room = db.rooms.get(offer.room_id) else return false
   if was is some(earlier) and offer != (Offer { ..earlier, status: offer.status }) { return false }
@@ -74,3 +82,15 @@ spec fn accepted_offer(db: State, id: Str) -> Offer? {
 }
 
 pub proof fn a_new_server_has_no_clashes() { claim has_no_clashes(State {}) }
+
+pub fn has_terms(db: State, offer_id: Str) -> Bool {
+  db.terms.get(offer_id)?.owner == db.offers.get(offer_id)?.seeker_id
+}
+
+pub spec fn has_all_terms(db: State) -> Bool {
+  every id: Text {
+    if db.offers.row(id) is some(offer) { db.terms.row(id)?.owner == offer.seeker_id }
+  }
+}
+
+pub proof fn a_new_server_has_all_terms() { claim has_all_terms(State {}) }

@@ -177,9 +177,10 @@ pub State is saved_state.Stored {
       tx.keeps_rule("only its seeker changes a price, and only while it's waiting", only_own_terms)
     proved require kept_terms
 
-    // No mutation makes stays clash, even without the guard in `invariants`.
+    // No mutation makes stays clash or leaves out a price, even without the guards in `invariants`.
     if not tx.skips_proof {
       proved require if rules.has_no_clashes(before) { rules.has_no_clashes(after) }
+      proved require if rules.has_all_terms(before) { rules.has_all_terms(after) }
     }
   }
 
@@ -189,5 +190,10 @@ pub State is saved_state.Stored {
     stays_fit = after.offers.all_changes(before.offers, (id, _, _) => rules.stay_fits(after, id))
       and after.rooms.all_changes(before.rooms, (id, _, _) => rules.stays_fit_in(after, id))
     checks.guard_rule("accepted stays keep to the room's dates and cleaning days", stays_fit)
+
+    // Without its terms, an offer would break its room's plan and its seeker's list for good.
+    have_terms = after.offers.all_changes(before.offers, (id, _, _) => rules.has_terms(after, id))
+      and after.terms.all_changes(before.terms, (id, _, _) => rules.has_terms(after, id))
+    checks.guard_rule("every offer has terms, which belong to its seeker", have_terms)
   }
 }

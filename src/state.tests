@@ -2,9 +2,9 @@
 // would notice if a rule were weakened or removed.
 import ../share/span { dates }
 
-// Returns whether the rules let `user_id` make this edit, starting from a State in which Ann has
-// one room. She has accepted Bo's offer for it, Cy's would fit, and none of Di's would.
-fn is_allowed(user_id: Str, role: Int = 0, make_edit: fn(edit State)) -> Bool {
+// Returns the rule that stops `user_id` from making this edit, starting from a State in which Ann
+// has one room. She has accepted Bo's offer for it, Cy's would fit, and none of Di's would.
+fn rule_against(user_id: Str, role: Int = 0, make_edit: fn(edit State)) -> Text? {
   var before = State {}
   before.rooms.insert("attic", room_of("ann"))
   before.offers.insert("bo", offer_by("bo", :accepted, dates("06-01", "06-10")))
@@ -12,11 +12,18 @@ fn is_allowed(user_id: Str, role: Int = 0, make_edit: fn(edit State)) -> Bool {
   before.offers.insert("overlaps", offer_by("di", :waiting, dates("06-09", "06-20")))
   before.offers.insert("too close", offer_by("di", :waiting, dates("06-11", "06-20")))
   before.offers.insert("too long", offer_by("di", :waiting, dates("08-20", "09-02")))
-  for id in ["bo", "cy"] { before.terms.insert(id, terms_of(id, 300)) }
+  for (id, offer) in before.offers.all().to_list() {
+    before.terms.insert(id, terms_of(offer.seeker_id, 300))
+  }
+
   var after = copy before, tx = saved_state.fake_tx(user_id, Moment.epoch(), role)
   make_edit(edit after)
   saved_state.run_rules(before, after, edit tx)
-  tx.broken_rule is none  // It's an Error, whose text() is the rule's message, or else its name.
+  tx.broken_rule.map(rule => "{rule}")
+}
+
+fn is_allowed(user_id: Str, role: Int = 0, make_edit: fn(edit State)) -> Bool {
+  rule_against(user_id, role, make_edit) is none
 }
 
 fn room_of(tenant_id: Str) -> Room {
@@ -37,6 +44,11 @@ fn offer_by(seeker_id: Str, status: Status, stay: Span = dates("06-12", "06-20")
 
 fn terms_of(seeker_id: Str, price: Price) -> Private<Terms> {
   Private(seeker_id, Terms { price, note: "" })
+}
+
+fn add_offer(edit db: State, offer: Offer) {
+  db.offers.put("new", offer)
+  db.terms.put("new", terms_of(offer.seeker_id, 300))
 }
 
 fn force_status(edit db: State, id: Str, status: Status) {
@@ -68,9 +80,29 @@ test "staff can take a room off the board, and do nothing else to it" {
 }
 
 test "only its seeker makes an offer, and never for their own room" {
-  expect is_allowed("cy", db => db.offers.put("new", offer_by("cy", :waiting)))
-  expect not is_allowed("cy", db => db.offers.put("new", offer_by("cy", :accepted)))
-  expect not is_allowed("ann", db => db.offers.put("new", offer_by(each("ann", "cy"), :waiting)))
+  rule = "only a seeker makes an offer, and only the tenant answers it"
+  expect is_allowed("cy", db => add_offer(edit db, offer_by("cy", :waiting)))
+  expect rule_against("cy", db => add_offer(edit db, offer_by("cy", :accepted))) == rule
+  expect rule_against("ann", db => add_offer(edit db, offer_by(each("ann", "cy"), :waiting)))
+    == rule
+}
+
+test "an offer can't be saved without its terms, or lose them" {
+  expect rule_against("cy", db => db.offers.put("new", offer_by("cy", :waiting)))
+    == "every offer has terms, which belong to its seeker"
+  expect not is_allowed("cy", db => db.terms.remove("cy"))
+}
+
+test "an offer that has ended stays that way" {
+  (ended, status) = (each(Status.declined, :withdrawn, :canceled), each(Status.all))
+  var db = State {}
+  db.rooms.insert("attic", room_of("ann"))
+  expect not rules.may_change_offer(
+    db,
+    each("ann", "cy"),
+    offer_by("cy", ended),
+    offer_by("cy", status),
+  )
 }
 
 test "only the tenant answers an offer, and only its seeker withdraws it" {
