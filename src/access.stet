@@ -68,6 +68,23 @@ pub fn own_offer_ids(db: State, user: User) -> List<Text> {
 
 // The offers for one of the user's own rooms, oldest first, each with its id and its terms.
 pub fn offers_for(db: State, user: User, room_id: Str) -> List<(Text, Offer, Terms)> {
+  claim succeeds == (db.rooms.row(room_id)?.tenant_id == user.id)
+  claim if succeeds {
+    every (id, found, saved) in result {
+      found.room_id == room_id and db.offers.row(id) == found and db.saved_terms(id) == saved
+    }
+  }
+
+  claim if succeeds {
+    every id: Text {
+      if db.offers.row(id)?.room_id == room_id {
+        any it in result { it.0 == id }
+      }
+    }
+  }
+
+  claim if succeeds { result.all_distinct(it => it.0) }
+
   _ = own_room(db, user, room_id)
   received = db.offers.all_with_key(it => it.room, room_id).to_list()
   received.map(((id, found)) => (id, found, terms(db, user, id)))

@@ -43,6 +43,38 @@ pub fn suggest(calendar: Calendar, bids: [Bid]) -> List<Bid> {
   pick_bids(calendar, fitting, totals)
 }
 
+// Returns the best bids that include `chosen`.
+pub fn suggest_with(chosen: Bid, calendar: Calendar, bids: [Bid]) -> List<Bid> {
+  proved require bids.has(chosen) and calendar.has_room_for(chosen.stay)
+  claim result.has(chosen) and can_accept_all(calendar, bids, result)
+  claim every rival: List<Bid> {
+    if rival.has(chosen) and can_accept_all(calendar, bids, rival) {
+      income(rival) <= income(result)
+    }
+  }
+
+  around_it = Calendar { ..calendar, taken: calendar.taken + [chosen.stay] }
+  prove every stay: Span {
+    around_it.has_room_for(stay)
+      == (calendar.has_room_for(stay) and stay.is_apart_from(chosen.stay, calendar.cleaning_days))
+  }
+
+  others = suggest(around_it, bids)
+  prove every rival: List<Bid> {
+    if rival.has(chosen) and can_accept_all(calendar, bids, rival) {
+      income(rival) <= income(others) + chosen.cents
+    }
+  } by {
+    if rival.find(chosen) is some(at) {
+      prove can_accept_all(around_it, bids, rival.without(at))
+      prove income(rival.without(at)) == income(rival) - chosen.cents
+      prove income(rival.without(at)) <= income(others)
+    }
+  }
+
+  others + [chosen]
+}
+
 // From here on, days are counted from the one on which the tenant leaves.
 fn check_out_day(calendar: Calendar, bid: Bid) -> Int { bid.stay.end - calendar.empty.start }
 

@@ -1,4 +1,6 @@
 // What a tenant is shown about a room: its offers, the suggestion, and how far that pays the rent.
+part proofs/plans
+
 import server/backend { Now, User }
 import ../share/calendar { Calendar, Obstacle }
 import ../share/money { Dollars }
@@ -7,7 +9,7 @@ import ./account
 import ./board { Listing }
 import ./offers { Deal }
 import ./planner { Bid }
-import ./state { State }
+import ./state { Offer, State, Status, Terms }
 
 // Where an offer stands. One that's passed over has how much the best total would fall if it were
 // accepted anyway.
@@ -22,23 +24,30 @@ pub data Totals { rent: Dollars, accepted: Dollars, suggested: Dollars }
 pub data Plan { listing: Listing, offers: List<PlannedOffer>, totals: Totals }
 
 export query for_room(user: User, db: State, now: Now, id: Text) -> Plan {
-  room = access.own_room(db, user, id)
-  listing = board.listing_of(db, user, id, room, now)
-  received = access.offers_for(db, user, id)
-  deals = received.map(((offer_id, offer, terms)) => Deal(offer_id, offer, terms))
-  standings = standings_of(deals, listing.calendar)
-
-  var planned = List<PlannedOffer>()
-  for i, (_, offer, terms) in received {
-    seeker_name = account.name_of(db, offer.seeker_id)
-    planned.push(PlannedOffer {
-      deal: deals[i],
-      seeker_name,
-      note: terms.note,
-      standing: standings[i],
-    })
+  claim succeeds == (db.rooms.row(id)?.tenant_id == user.id)
+  claim if succeeds { lists_each_offer_once(result.offers, db, id) }
+  claim if succeeds {
+    db.rooms.row(id) is some(saved) and result.listing.calendar == db.calendar_of(id, saved, now)
   }
 
+  claim if succeeds { has_true_standings(result.offers, result.listing.calendar) }
+  claim if succeeds {
+    db.rooms.row(id) is some(saved)
+      and result.totals.rent == money.rent_for(saved.empty, saved.monthly_rent)
+      and result.totals.accepted.units == planner.income(with_status(result.offers, :accepted))
+      and result.totals.suggested.units == planner.income(marked_suggested(result.offers))
+  }
+
+  // A tenant is never told that leaving the suggestion would pay more.
+  claim if succeeds {
+    every it in result.offers {
+      if it.standing is :passed_over(cost) { cost >= 0 }
+    }
+  }
+
+  room = access.own_room(db, user, id)
+  listing = board.listing_of(db, user, id, room, now)
+  planned = plan_offers(db, access.offers_for(db, user, id), listing.calendar)
   totals = Totals {
     rent: money.rent_for(room.empty, room.monthly_rent),
     accepted: planned.filter(it => it.standing is :accepted).sum(it => it.deal.price),
@@ -48,22 +57,136 @@ export query for_room(user: User, db: State, now: Now, id: Text) -> Plan {
   Plan { listing, offers: planned, totals }
 }
 
-fn standings_of(deals: [Deal], calendar: Calendar) -> List<Standing> {
-  bids = deals
-    .filter(deal => deal.status is :waiting)
-    .map(deal => Bid { id: deal.id, stay: deal.stay, cents: u32(deal.price.units) })
+fn plan_offers(
+  db: State,
+  received: [(Text, Offer, Terms)],
+  calendar: Calendar,
+) -> List<PlannedOffer> {
+  proved require received.all_distinct(it => it.0)
+  claim result.size == received.size
+  claim every i, (id, offer, terms) in received {
+    result[i].deal == Deal(id, offer, terms) and result[i].note == terms.note
+  }
+
+  claim has_true_standings(result, calendar)
+
+  deals = received.map(((id, offer, terms)) => Deal(id, offer, terms))
+  bids = deals.filter(deal => deal.status is :waiting).map(bid_of)
   best = planner.suggest(calendar, bids)
-  deals.map(deal => standing_of(deal, calendar, bids, best))
+  planned = received.map(((id, offer, terms)) => {
+    deal = Deal(id, offer, terms)
+    standing = standing_of(deal, calendar, bids, best)
+    PlannedOffer {
+      deal,
+      seeker_name: account.name_of(db, offer.seeker_id),
+      note: terms.note,
+      standing,
+    }
+  })
+
+  prove planned.map(it => it.deal) == deals
+  prove with_status(planned, :waiting) == bids
+  prove every it in planned {
+    is_true_standing(it.standing, it.deal, calendar, bids, planner.income(best))
+  }
+
+  prove every it in planned { (it.standing is :suggested) == best.has(as_bid(it.deal)) }
+  prove every bid in best {
+    any it in planned { as_bid(it.deal) == bid }
+  }
+
+  prove planned.all_distinct(it => it.deal.id)
+  proof marks_are_the_best_set(planned, best, calendar.cleaning_days)
+  planned
+}
+
+fn bid_of(deal: Deal) -> Bid {
+  Bid { id: deal.id, stay: deal.stay, cents: u32(deal.price.units) }
 }
 
 fn standing_of(deal: Deal, calendar: Calendar, bids: [Bid], best: [Bid]) -> Standing {
+  proved require if deal.status is :waiting { bids.has(as_bid(deal)) }
+  claim is_true_standing(result, deal, calendar, bids, planner.income(best))
+  claim (result is :suggested)
+    == (deal.status is :waiting
+      and calendar.has_room_for(deal.stay)
+      and any bid in best { bid.id == deal.id })
+
   if deal.status is :accepted { return :accepted }
   if deal.status is not :waiting { return :ended }
   if calendar.obstacle_to(deal.stay) is some(obstacle) { return :ruled_out(obstacle) }
   if best.any(bid => bid.id == deal.id) { return :suggested }
-
-  around_it = planner.suggest(Calendar { ..calendar, taken: calendar.taken + [deal.stay] }, bids)
-  :passed_over(total(best) - total(around_it) - deal.price)
+  :passed_over(total(best) - total(planner.suggest_with(bid_of(deal), calendar, bids)))
 }
 
 fn total(bids: [Bid]) -> Dollars { Dollars.units(bids.sum(bid => Int(bid.cents))) }
+
+// ## What the claims mean
+
+spec fn lists_each_offer_once(planned: [PlannedOffer], db: State, room_id: Str) -> Bool {
+  planned.all_distinct(it => it.deal.id)
+    and (every id: Text {
+      (db.offers.row(id)?.room_id == room_id) == any it in planned { it.deal.id == id }
+    })
+    and every it in planned {
+      offers.saved_deal(db, it.deal.id) == it.deal and db.saved_terms(it.deal.id)?.note == it.note
+    }
+}
+
+// The offers that are marked as suggested can all be accepted, and no other set brings in more.
+spec fn has_true_standings(planned: [PlannedOffer], calendar: Calendar) -> Bool {
+  (waiting, marked) = (with_status(planned, :waiting), marked_suggested(planned))
+  planner.can_accept_all(calendar, waiting, marked)
+    and (every rival: List<Bid> {
+      if planner.can_accept_all(calendar, waiting, rival) {
+        planner.income(rival) <= planner.income(marked)
+      }
+    })
+    and every it in planned {
+      is_true_standing(it.standing, it.deal, calendar, waiting, planner.income(marked))
+    }
+}
+
+spec fn is_true_standing(
+  standing: Standing,
+  deal: Deal,
+  calendar: Calendar,
+  waiting: [Bid],
+  best_cents: Int,
+) -> Bool {
+  match standing {
+    :accepted => deal.status is :accepted
+    :ended => deal.status is :declined | :withdrawn | :canceled
+    :ruled_out(obstacle) => deal.status is :waiting and calendar.obstacle_to(deal.stay) == obstacle
+    :suggested => deal.status is :waiting
+    :passed_over(cost) => deal.status is :waiting
+      and is_most_with(as_bid(deal), calendar, waiting, best_cents - cost.units)
+  }
+}
+
+// Some set that includes `chosen` brings in `cents`, and none brings in more.
+spec fn is_most_with(chosen: Bid, calendar: Calendar, waiting: [Bid], cents: Int) -> Bool {
+  (any set: List<Bid> {
+    set.has(chosen)
+      and planner.can_accept_all(calendar, waiting, set)
+      and planner.income(set) == cents
+  })
+    and every set: List<Bid> {
+      if set.has(chosen) and planner.can_accept_all(calendar, waiting, set) {
+        planner.income(set) <= cents
+      }
+    }
+}
+
+spec fn with_status(planned: [PlannedOffer], status: Status) -> [Bid] {
+  planned.map(it => it.deal).filter(deal => deal.status == status).map(as_bid)
+}
+
+spec fn marked_suggested(planned: [PlannedOffer]) -> [Bid] {
+  planned.filter(it => it.standing is :suggested).map(it => as_bid(it.deal))
+}
+
+// This is kept apart from `bid_of`, which it checks.
+spec fn as_bid(deal: Deal) -> Bid {
+  Bid { id: deal.id, stay: deal.stay, cents: u32(deal.price.units) }
+}

@@ -1,0 +1,30 @@
+// Why the offers that a plan marks are as good as the planner's set, which is in another order.
+part of plans
+
+proof fn marks_are_the_best_set(planned: [PlannedOffer], best: [Bid], gap: u8) {
+  require planned.all_distinct(it => it.deal.id) and planner.are_apart(best, gap)
+  require every it in planned { (it.standing is :suggested) == best.has(as_bid(it.deal)) }
+  require every bid in best {
+    any it in planned { as_bid(it.deal) == bid }
+  }
+
+  claim every bid in marked_suggested(planned) { best.has(bid) }
+  claim planner.are_apart(marked_suggested(planned), gap)
+  claim planner.income(marked_suggested(planned)) == planner.income(best)
+
+  marked = marked_suggested(planned)
+  prove marked.all_distinct(it => it)
+  prove best.all_distinct(it => it)
+  prove every bid in marked { best.has(bid) }
+  prove every bid in best { marked.has(bid) }
+  same_income(marked, best)
+}
+
+proof fn same_income(a: [Bid], b: [Bid]) {
+  require a.all_distinct(it => it) and b.all_distinct(it => it)
+  require (every bid in a { b.has(bid) }) and every bid in b { a.has(bid) }
+  claim planner.income(a) == planner.income(b)
+  decreases a.size
+
+  if a.first() is some(first) and b.find(first) is some(at) { same_income(a[1..], b.without(at)) }
+}
