@@ -1,5 +1,7 @@
 // A run of nights, such as a guest's stay or a tenant's time away.
-import time { Date, DayNumber }
+part proofs/span
+
+import time { Date, DayNumber, YearMonth }
 
 // `start` is the day of check-in, and `end` the day of check-out, whose night isn't included.
 pub data Span { start: DayNumber, end: DayNumber } where start < end
@@ -22,11 +24,44 @@ pub fn Span.is_over(self, day: DayNumber) -> Bool { @end <= day }
 
 // Splits the span wherever a month begins.
 pub fn Span.months(self) -> List<Span> {
+  // The parts have each night once, and only the first of a month begins a new one.
+  claim result.first()?.start == @start and result.last()?.end == @end
+  claim every i in 1..result.size {
+    result[i].start == result[i - 1].end and result[i].check_in().day == 1
+  }
+
+  claim every part in result { part.is_within_a_month() }
+
   last_night = Date.from_day_number(@end - 1)
-  @check_in().year_month().through(last_night.year_month()).map(month => Span {
+  touched = @check_in().year_month().through(last_night.year_month())
+  proof months_adjoin_between(@check_in(), last_night, touched)
+  touched.map(month => @part_in(month))
+}
+
+fn Span.part_in(self, month: YearMonth) -> Span {
+  claim result.start == max(@start, start_of(month)) and result.end == min(@end, end_of(month))
+  claim result.is_within_a_month()
+  claim if result.start == start_of(month) { result.check_in().day == 1 }
+
+  proof date_is_in_its_month(month.last_day())
+  proof day_of_month(month, max(@start, start_of(month)))
+  Span {
     start: max(@start, month.first_day().day_number()),
     end: min(@end, month.last_day().day_number() + 1),
-  })
+  }
+}
+
+pub spec fn Span.is_within_a_month(self) -> Bool {
+  first = time.date_of_epoch_day(@start)
+  first.day + @nights() - 1 <= time.month_length(first.year, first.month)
+}
+
+pub proof fn Span.is_a_whole_month(self) {
+  require @is_within_a_month() and @check_in().day == 1 and @check_out().day == 1
+  claim @nights() == time.month_length(@check_in().year, @check_in().month)
+
+  date_is_in_its_month(@check_in())
+  day_of_month(@check_in().year_month(), @end)
 }
 
 pub fn Span.covers(self, other: Span) -> Bool {
