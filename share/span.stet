@@ -34,6 +34,11 @@ pub fn Span.months(self) -> List<Span> {
 
   last_night = Date.from_day_number(@end - 1)
   touched = @check_in().year_month().through(last_night.year_month())
+
+  // `through` counts up by one month at a time.
+  prove touched.size == number_of(last_night.year_month()) - number_of(@check_in().year_month()) + 1
+    and touched.size > 0
+  prove every i, month in touched { number_of(month) == number_of(@check_in().year_month()) + i }
   proof months_adjoin_between(@check_in(), last_night, touched)
   touched.map(month => @part_in(month))
 }

@@ -38,8 +38,8 @@ const off_the_board = "That room isn't on the board."
 pub fn room_to_read(db: State, user: User, id: Str) -> Room {
   room = db.rooms.get(id) else fail calls.not_found(off_the_board)
   if room.is_listed or is_tenant(user, room) or is_staff(user) { return room }
-  own_offers = db.offers.all_with_key(it => it.seeker, user.id).values()
-  if not own_offers.any(it => it.room_id == id) { fail calls.not_found(off_the_board) }
+  made = db.offers.all_with_key(it => it.seeker, user.id).values()
+  if not made.any(it => it.room_id == id) { fail calls.not_found(off_the_board) }
   room
 }
 
@@ -62,8 +62,15 @@ pub fn room_to_offer_for(db: State, user: User, id: Str) -> Room {
 // Which side of an offer the user has to be on.
 pub type Side = seeker | tenant | either
 
-pub fn own_offer_ids(db: State, user: User) -> List<Text> {
-  db.offers.all_with_key(it => it.seeker, user.id).reversed().keys()
+// The offers that the user has made, newest first, each with its id, its room and its terms.
+pub fn own_offers(db: State, user: User) -> List<(Text, Offer, Room, Terms)> {
+  claim succeeds
+
+  made = db.offers.all_with_key(it => it.seeker, user.id).reversed().to_list()
+  made.map(((id, found)) => {
+    room = db.rooms.get(found.room_id) else panic("rooms are never removed")
+    (id, found, room, terms(db, user, id))
+  })
 }
 
 // The offers for one of the user's own rooms, oldest first, each with its id and its terms.

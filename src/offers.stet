@@ -10,7 +10,7 @@ import ../share/span { Span }
 import ./access
 import ./account
 import ./offer_mail
-import ./state { Note, Offer, State, Status, Terms }
+import ./state { Note, Offer, Room, State, Status, Terms }
 
 const max_offers_per_seeker = 10
 const max_open_offers = 200
@@ -56,20 +56,29 @@ table explain(status: Status) -> Str {
 
 // Gives the newest first.
 export query mine(user: User, db: State, now: Now) -> List<OwnOffer> {
-  access.own_offer_ids(db, user).map(id => {
-    (offer, room) = access.offer(db, user, id, :seeker)
-    terms = access.terms(db, user, id)
-    calendar = db.calendar_of(offer.room_id, room, now)
-    OwnOffer {
-      deal: Deal(id, offer, terms),
-      note: terms.note,
-      room_id: offer.room_id,
-      room_title: room.title,
-      tenant_name: account.name_of(db, room.tenant_id),
-      obstacle: if offer.status is :waiting { calendar.obstacle_to(offer.stay) } else { none },
-      is_over: offer.stay.is_over(calendar.today),
-    }
-  })
+  claim succeeds and every id: Text {
+    (db.offers.row(id)?.seeker_id == user.id) == any it in result { it.deal.id == id }
+  }
+
+  claim succeeds and every it in result {
+    saved_deal(db, it.deal.id) == it.deal and db.saved_terms(it.deal.id)?.note == it.note
+  }
+
+  access.own_offers(db, user)
+    .map(((id, offer, room, terms)) => own_offer(db, now, id, offer, room, terms))
+}
+
+fn own_offer(db: State, now: Moment, id: Str, offer: Offer, room: Room, terms: Terms) -> OwnOffer {
+  calendar = db.calendar_of(offer.room_id, room, now)
+  OwnOffer {
+    deal: Deal(id, offer, terms),
+    note: terms.note,
+    room_id: offer.room_id,
+    room_title: room.title,
+    tenant_name: account.name_of(db, room.tenant_id),
+    obstacle: if offer.status is :waiting { calendar.obstacle_to(offer.stay) } else { none },
+    is_over: offer.stay.is_over(calendar.today),
+  }
 }
 
 // Returns the new offer's id.
@@ -92,6 +101,7 @@ export mutation make(
   claim if succeeds {
     db.offers.differs_only_at(old db.offers, result)
       and db.terms.differs_only_at(old db.terms, result)
+      and identical(db, State { ..old db, offers: db.offers, terms: db.terms })
   }
 
   room = access.room_to_offer_for(db, user, room_id)
@@ -99,7 +109,7 @@ export mutation make(
     else fail calls.invalid("Choose a day after the check-in.", field: "check_out")
   calendar = db.calendar_of(room_id, room, tx.now)
   if calendar.obstacle_to(stay) is some(obstacle) { fail calls.invalid(obstacle.explanation) }
-  check_limits(offers_in(db, room_id), calendar, user.id, stay)
+  check_limits(db.offers_in(room_id), calendar, user.id, stay)
 
   id = tx.new_id()
   db.offers.insert(id, Offer { room_id, seeker_id: user.id, stay })
@@ -133,14 +143,6 @@ export mutation revise(
   revised
 }
 
-fn offers_in(db: State, room_id: Str) -> List<Offer> {
-  claim every offer: Offer {
-    result.has(offer) == (offer.room_id == room_id and any id: Text { db.offers.row(id) == offer })
-  }
-
-  db.offers.all_with_key(it => it.room, room_id).values()
-}
-
 // The limits keep one person from flooding a tenant, and a room's plan quick to work out.
 fn check_limits(earlier: [Offer], calendar: Calendar, seeker_id: Str, stay: Span) {
   claim succeeds == is_within_limits(earlier, calendar, seeker_id, stay)
@@ -172,7 +174,7 @@ spec fn may_offer(db: State, user: User, now: Moment, room_id: Str, offer: NewOf
   room.is_listed
     and room.tenant_id != user.id
     and db.is_free(room_id, stay, span.today(now))
-    and is_within_limits(offers_in(db, room_id), db.calendar_of(room_id, room, now), user.id, stay)
+    and is_within_limits(db.offers_in(room_id), db.calendar_of(room_id, room, now), user.id, stay)
 }
 
 // The numbers are from NOTES.md, and not from the constants that they check.

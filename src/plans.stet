@@ -48,6 +48,8 @@ export query for_room(user: User, db: State, now: Now, id: Text) -> Plan {
   room = access.own_room(db, user, id)
   listing = board.listing_of(db, user, id, room, now)
   planned = plan_offers(db, access.offers_for(db, user, id), listing.calendar)
+  prove every it in planned { (it.standing is :accepted) == (it.deal.status is :accepted) }
+  proof accepted_total(planned)
   totals = Totals {
     rent: money.rent_for(room.empty, room.monthly_rent),
     accepted: planned.filter(it => it.standing is :accepted).sum(it => it.deal.price),

@@ -30,8 +30,7 @@ pub data OwnRoom { listing: Listing, open_offers: Int }
 export query mine(user: User, db: State, now: Now) -> List<OwnRoom> {
   access.own_rooms(db, user).map(((id, room)) => {
     listing = board.listing_of(db, user, id, room, now)
-    open_offers =
-      access.offers_for(db, user, id).count(((_, offer, _)) => offer.is_open(listing.calendar))
+    open_offers = db.offers_in(id).count(offer => offer.is_open(listing.calendar))
     OwnRoom { listing, open_offers }
   })
 }

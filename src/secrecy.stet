@@ -1,7 +1,14 @@
-// A proof that what the board shows doesn't depend on anyone's price. Nothing calls this.
-import server/backend { Now, User }
+// Proofs that what a user is told doesn't depend on anyone else's price or note. Each asks once,
+// changes an offer's terms, and asks again. Nothing calls them.
+import calls { Edit, Seen }
+import server/backend { Now, Tx, User }
 import server/private_rows { Private }
+import ./access
 import ./board { Wanted }
+import ./decisions
+import ./offers { Deal, NewOffer, PriceAndNote }
+import ./plans
+import ./rooms
 import ./state { State, Terms }
 
 // A refusal could give a price away too, so those are compared as well.
@@ -30,4 +37,146 @@ pub fn board_hides_prices(
   found_after = answer_of(() => board.search(user, db, now, wanted, page))
   listing_after = answer_of(() => board.listing(user, db, now, room_id))
   proof_only(identical(found, found_after) and identical(listing, listing_after))
+}
+
+// Other terms that an offer might have had.
+pub data Secret { offer_id: Text, other: Private<Terms> }
+
+// This doesn't ask access.stet, or a mistake there would change the rule along with the code.
+fn may_know(db: State, user: User, secret: Secret) -> Bool {
+  offer = db.offers.get(secret.offer_id) else return true
+  offer.seeker_id == user.id or db.rooms.get(offer.room_id)?.tenant_id == user.id
+}
+
+pub fn own_offers_hide_prices(
+  edit db: State,
+  user: User,
+  now: Now,
+  secret: Secret,
+) -> ProofOnly<Bool> fails nothing {
+  claim result
+
+  if may_know(db, user, secret) { return proof_only(true) }
+  rows = answer_of(() => access.own_offers(db, user))
+  listed = answer_of(() => offers.mine(user, db, now))
+  db.terms.put(secret.offer_id, secret.other)
+  rows_after = answer_of(() => access.own_offers(db, user))
+  prove identical(rows, rows_after)  // The reply is built from these.
+  listed_after = answer_of(() => offers.mine(user, db, now))
+  proof if listed is :replied(was) and listed_after is :replied(same) and rows is :replied(made) {
+    prove was.size == made.size and same.size == made.size
+    prove every i in 0..made.size { was[i].obstacle == same[i].obstacle }
+    prove every i in 0..made.size { identical(was[i], same[i]) }
+  }
+
+  proof_only(identical(listed, listed_after))
+}
+
+pub fn own_rooms_hide_prices(
+  edit db: State,
+  user: User,
+  now: Now,
+  secret: Secret,
+) -> ProofOnly<Bool> fails nothing {
+  claim result
+
+  listed = answer_of(() => rooms.mine(user, db, now))
+  db.terms.put(secret.offer_id, secret.other)
+  listed_after = answer_of(() => rooms.mine(user, db, now))
+  proof_only(identical(listed, listed_after))
+}
+
+pub fn plans_hide_prices(
+  edit db: State,
+  user: User,
+  now: Now,
+  room_id: Text,
+  secret: Secret,
+) -> ProofOnly<Bool> fails nothing {
+  claim result
+
+  if may_know(db, user, secret) { return proof_only(true) }
+  rows = answer_of(() => access.offers_for(db, user, room_id))
+  plan = answer_of(() => plans.for_room(user, db, now, room_id))
+  db.terms.put(secret.offer_id, secret.other)
+  rows_after = answer_of(() => access.offers_for(db, user, room_id))
+  prove identical(rows, rows_after)  // The reply is built from these.
+  plan_after = answer_of(() => plans.for_room(user, db, now, room_id))
+  proof_only(identical(plan, plan_after))
+}
+
+// ## Refusals
+// Nobody can find a price by guessing at it, or by seeing which of their offers are refused. That
+// these mutations copy no price elsewhere is among their own claims.
+
+pub fn offering_hides_prices(
+  edit db: State,
+  edit tx: Tx,
+  user: User,
+  room_id: Text,
+  offer: NewOffer,
+  secret: Secret,
+) -> ProofOnly<Bool> fails nothing {
+  claim result
+
+  var db_copy = copy db, tx_copy = copy tx
+
+  // allow(lost-edit): both runs have to start from the same rows.
+  answer = answer_of(() => {
+    _ = offers.make(user, edit db_copy, edit tx_copy, room_id, offer)
+  })
+
+  db.terms.put(secret.offer_id, secret.other)
+  answer_after = answer_of(() => { _ = offers.make(user, edit db, edit tx, room_id, offer) })
+  proof_only(identical(answer, answer_after))
+}
+
+pub fn revising_hides_prices(
+  edit db: State,
+  user: User,
+  id: Text,
+  change: Edit<PriceAndNote>,
+  secret: Secret,
+) -> ProofOnly<Bool> fails nothing {
+  claim result
+
+  if may_know(db, user, secret) { return proof_only(true) }
+  var db_copy = copy db
+
+  // allow(lost-edit): both runs have to start from the same rows.
+  answer = answer_of(() => offers.revise(user, edit db_copy, id, change))
+  db.terms.put(secret.offer_id, secret.other)
+  answer_after = answer_of(() => offers.revise(user, edit db, id, change))
+  proof_only(identical(answer, answer_after))
+}
+
+pub type Decision = accept | decline | withdraw | cancel
+
+fn decide(user: User, edit db: State, edit tx: Tx, decision: Decision, seen: Seen<Deal>) {
+  match decision {
+    :accept => decisions.accept(user, edit db, edit tx, seen)
+    :decline => decisions.decline(user, edit db, edit tx, seen)
+    :withdraw => decisions.withdraw(user, edit db, seen)
+    :cancel => decisions.cancel(user, edit db, edit tx, seen)
+  }
+}
+
+pub fn deciding_hides_prices(
+  edit db: State,
+  edit tx: Tx,
+  user: User,
+  decision: Decision,
+  seen: Seen<Deal>,
+  secret: Secret,
+) -> ProofOnly<Bool> fails nothing {
+  claim result
+
+  if may_know(db, user, secret) { return proof_only(true) }
+  var db_copy = copy db, tx_copy = copy tx
+
+  // allow(lost-edit): both runs have to start from the same rows.
+  answer = answer_of(() => decide(user, edit db_copy, edit tx_copy, decision, seen))
+  db.terms.put(secret.offer_id, secret.other)
+  answer_after = answer_of(() => decide(user, edit db, edit tx, decision, seen))
+  proof_only(identical(answer, answer_after))
 }

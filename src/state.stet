@@ -83,6 +83,14 @@ pub type State {
 
 pub State is store.Tables
 
+pub fn State.offers_in(self, room_id: Str) -> List<Offer> {
+  claim every offer: Offer {
+    result.has(offer) == (offer.room_id == room_id and any id: Text { @offers.row(id) == offer })
+  }
+
+  @offers.all_with_key(it => it.room, room_id).values()
+}
+
 pub fn State.calendar_of(self, room_id: Str, room: Room, now: Moment) -> Calendar {
   claim result.empty == room.empty and result.cleaning_days == room.cleaning_days
   claim result.today == span.today(now)

@@ -28,3 +28,9 @@ proof fn same_income(a: [Bid], b: [Bid]) {
 
   if a.first() is some(first) and b.find(first) is some(at) { same_income(a[1..], b.without(at)) }
 }
+
+proof fn accepted_total(planned: [PlannedOffer]) {
+  require every it in planned { (it.standing is :accepted) == (it.deal.status is :accepted) }
+  claim planned.filter(it => it.standing is :accepted).sum(it => it.deal.price.units)
+    == planner.income(with_status(planned, :accepted))
+}
