@@ -33,9 +33,9 @@ pub fn offered(
   newest_deal(seeker)
 }
 
-pub fn repricing(deal: Deal, price: Price) -> ExportCall<PriceAndNote> {
+pub fn repricing(deal: Deal, price: Price, note: Str = "") -> ExportCall<PriceAndNote> {
   was = PriceAndNote { price: deal.price, note: "" }
-  Server.offers.revise(deal.id, Edit.of(was, PriceAndNote { price, note: "" }))
+  Server.offers.revise(deal.id, Edit.of(was, PriceAndNote { price, note }))
 }
 
 pub fn newest_deal(seeker: TestClient) -> Deal { copy seeker.send(Server.offers.mine())[0].deal }
