@@ -19,6 +19,8 @@ fn is_staff(user: User) -> Bool { user.role >= Role.staff.rank() }
 
 // The rooms that any user may find, with their ids.
 pub fn board_rooms(db: State, today: Int) -> List<(Text, Room)> {
+  claim every (id, room) in result { db.rooms.row(id) == room and room.is_listed }
+
   db.rooms.all_by(it => it.end).after(today).to_list().filter(((_, room)) => room.is_listed)
 }
 
@@ -36,6 +38,18 @@ const off_the_board = "That room isn't on the board."
 
 // A room that's off the board stays open to the people who have had to do with it.
 pub fn room_to_read(db: State, user: User, id: Str) -> Room {
+  spec has_offered = any offer_id: Text {
+    db.offers.row(offer_id) is some(it) and it.seeker_id == user.id and it.room_id == id
+  }
+
+  claim succeeds
+    == (db.rooms.row(id) is some(saved)
+      and (saved.is_listed
+        or saved.tenant_id == user.id
+        or user.role >= Role.staff.rank()
+        or has_offered))
+  claim if succeeds { db.rooms.row(id) == result }
+
   room = db.rooms.get(id) else fail calls.not_found(off_the_board)
   if room.is_listed or is_tenant(user, room) or is_staff(user) { return room }
   made = db.offers.all_with_key(it => it.seeker, user.id).values()
@@ -109,6 +123,15 @@ pub fn offer(db: State, user: User, id: Str, side: Side) -> (Offer, Room) {
 
 // The other person in an offer, whom the user may contact only if it's accepted.
 pub fn partner_in_stay(db: State, user: User, offer_id: Str) -> Text? {
+  claim every other_id: Text {
+    (succeeds and result == other_id)
+      == (db.offers.row(offer_id) is some(stay)
+        and stay.status is :accepted
+        and db.rooms.row(stay.room_id) is some(host)
+        and ((stay.seeker_id == user.id and host.tenant_id == other_id)
+          or (host.tenant_id == user.id and stay.seeker_id == other_id)))
+  }
+
   (found, room) = offer(db, user, offer_id, :either)
   if found.status is not :accepted { return none }
   other_side(user, found, room)

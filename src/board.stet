@@ -43,6 +43,10 @@ pub fn listing_of(db: State, user: User, id: Str, room: Room, now: Moment) -> Li
 }
 
 export query listing(user: User, db: State, now: Now, id: Text) -> Listing {
+  claim if succeeds {
+    db.rooms.row(id) is some(room) and result.calendar == db.calendar_of(id, room, now)
+  }
+
   listing_of(db, user, id, access.room_to_read(db, user, id), now)
 }
 

@@ -3,6 +3,7 @@ import server/scenarios { anonymous, wait }
 import ./account { join_by_form, joined }
 import ./main { play }
 import ./rooms { attic, attic_between, RoomDetails }
+import ./plans
 
 test "the board shows the soonest rooms first, and narrows them by words and dates"
     with scenarios, test_tabs {
@@ -53,6 +54,15 @@ test "a room leaves the board once its dates have passed, and a visitor never se
     expect anonymous().send(search) fails e and e.kind is :signed_out
     wait(3h)
     expect ann.send(search).total == 0
+  })
+}
+
+test "a visitor is told nothing of a room, even with its id" with scenarios {
+  play(() => {
+    room = joined("ann").send(Server.rooms.post(attic()))
+    expect anonymous().send(Server.board.listing(room)) fails e and e.kind is :signed_out
+    expect anonymous().send(Server.rooms.details(room)) fails e and e.kind is :signed_out
+    expect anonymous().send(Server.plans.for_room(room)) fails e and e.kind is :signed_out
   })
 }
 

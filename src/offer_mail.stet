@@ -5,6 +5,7 @@ import smtp
 import zone
 import server/jobs { Queue }
 import server/mail
+import server/private_rows
 import server/saved_state { Tx }
 import ./mail_settings { Mailer }
 import ./state { database, State }
@@ -35,6 +36,8 @@ pub fn tell(edit tx: Tx, recipient_id: Str, news: News, offer_id: Str) {
 // Runs until the server stops. Without the settings for mail, the notices are dropped, and
 // account_mail.stet logs why.
 pub fn send_notices() {
+  claim never uses private_rows.read_as  // so it can't look up a price or a note
+
   settings = some((mail_settings.mailer(), mail_settings.site_url())) catch _ { none }
   Notices {}.run_calls(database, :one_peer, job => {
     if settings is some((mailer, site_url)) { send(mailer, site_url, job.value) }

@@ -42,3 +42,19 @@ test "whoever cancels a stay, the other is mailed" {
     }
   })
 }
+
+test "the mail about an answer has the room and the dates, and nothing else" {
+  play(() => {
+    ((ann, room), bo) = (ann_and_attic(), joined("bo"))
+    [kept, refused] =
+      ["06-01", "06-02"].map(from => offered(bo, room, from, "06-10", 300)) else never
+    for (call, opening, dates) in [
+      (declining(refused), "Your offer was declined.", "June 2, 2027 to June 10, 2027"),
+      (accepting(kept), "Your offer was accepted.", "June 1, 2027 to June 10, 2027"),
+      (canceling(kept), "A stay was canceled.", "June 1, 2027 to June 10, 2027"),
+    ] {
+      expect mail_to("bo", () => ann.send(call)).lines().filter(line => not line.is_empty())
+        == [opening, "Sunny attic", dates, "https://app.example/my-offers"]
+    }
+  })
+}

@@ -65,6 +65,16 @@ test "an offer drops out of the suggestion when its check-in passes" with scenar
   })
 }
 
+test "of two offers that are alike, the earlier is suggested, and the other costs nothing"
+    with scenarios {
+  play(() => {
+    ((ann, room), seekers) = (ann_and_attic(), ["cy", "bo"].map(name => joined(name)))
+    deals = seekers.map(seeker => offered(seeker, room, "06-01", "06-10", 300))
+    expect ann.send(Server.plans.for_room(room)).offers.map(it => (it.deal, it.standing))
+      == [(deals[0], Standing.suggested), (deals[1], :passed_over(0))]
+  })
+}
+
 test "only its tenant sees a room's plan" with scenarios {
   play(() => {
     summer = busy_summer()

@@ -41,6 +41,13 @@ export query details(user: User, db: State, id: Text) -> RoomDetails {
 
 // Returns the new room's id.
 export mutation post(edit db: State, edit tx: Tx, room: RoomDetails) -> Text {
+  spec days_ahead = room.leaving.day_number() - span.today(old tx.now)
+  spec nights = room.returning.day_number() - room.leaving.day_number()
+  claim succeeds == (0 <= days_ahead <= 731 and 1 <= nights <= 366)
+  claim if succeeds {
+    db.rooms.row(result) is some(posted) and is_as_typed(posted, room) and posted.is_listed
+  }
+
   RoomDetails { title, area, description, monthly_rent, cleaning_days, .. } = room
   empty = empty_dates(room, span.today(tx.now), saved: none)
   id = tx.new_id()
@@ -64,6 +71,11 @@ export mutation update(
   id: Text,
   change: Edit<RoomDetails>,
 ) -> RoomDetails {
+  claim if succeeds { db.rooms.row(id) is some(room) and is_as_typed(room, result) }
+  claim if succeeds {
+    (old db).rooms.row(id) is some(was) and result == change.over(details_of(was))
+  }
+
   saved = access.own_room(db, user, id)
   edited = change.over(details_of(saved))
   RoomDetails { title, area, description, monthly_rent, cleaning_days, .. } = edited
@@ -117,4 +129,12 @@ fn empty_dates(room: RoomDetails, today: DayNumber, saved: Span?) -> Span {
   }
 
   empty
+}
+
+// Whether the room has all that the tenant typed which a plan rests on.
+spec fn is_as_typed(room: Room, typed: RoomDetails) -> Bool {
+  room.empty.check_in() == typed.leaving
+    and room.empty.check_out() == typed.returning
+    and room.cleaning_days == typed.cleaning_days
+    and room.monthly_rent == typed.monthly_rent
 }
