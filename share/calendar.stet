@@ -71,16 +71,10 @@ pub fn Calendar.free_stretches(self) -> List<Span> {
       prove @has_room_for(Span { start: stay.start, end: day })
     }
 
-    spec earlier = stretches
     if stretches.last()?.end == day {
       stretches[stretches.size - 1].end = night.end
     } else {
       stretches.push(night)
-    }
-
-    prove every i, free in earlier { stretches[i].covers(free) }
-    prove every stay: Span {
-      if stay.end == day + 1 and @has_room_for(stay) { stretches[stretches.size - 1].covers(stay) }
     }
   }
 

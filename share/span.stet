@@ -38,7 +38,6 @@ pub fn Span.months(self) -> List<Span> {
   // `through` counts up by one month at a time.
   prove touched.size == number_of(last_night.year_month()) - number_of(@check_in().year_month()) + 1
     and touched.size > 0
-  prove every i, month in touched { number_of(month) == number_of(@check_in().year_month()) + i }
   proof months_adjoin_between(@check_in(), last_night, touched)
   touched.map(month => @part_in(month))
 }
@@ -48,8 +47,6 @@ fn Span.part_in(self, month: YearMonth) -> Span {
   claim result.is_within_a_month()
   claim if result.start == start_of(month) { result.check_in().day == 1 }
 
-  proof date_is_in_its_month(month.last_day())
-  proof day_of_month(month, max(@start, start_of(month)))
   Span {
     start: max(@start, month.first_day().day_number()),
     end: min(@end, month.last_day().day_number() + 1),
@@ -65,7 +62,6 @@ pub proof fn Span.is_a_whole_month(self) {
   require @is_within_a_month() and @check_in().day == 1 and @check_out().day == 1
   claim @nights() == time.month_length(@check_in().year, @check_in().month)
 
-  date_is_in_its_month(@check_in())
   day_of_month(@check_in().year_month(), @end)
 }
 

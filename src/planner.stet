@@ -54,22 +54,15 @@ pub fn suggest_with(chosen: Bid, calendar: Calendar, bids: [Bid]) -> List<Bid> {
   }
 
   around_it = Calendar { ..calendar, taken: calendar.taken + [chosen.stay] }
-  prove every stay: Span {
-    around_it.has_room_for(stay)
-      == (calendar.has_room_for(stay) and stay.is_apart_from(chosen.stay, calendar.cleaning_days))
-  }
-
   others = suggest(around_it, bids)
+
+  // The rest of a rival fits around `chosen` too, so it can't beat `others`.
   prove every rival: List<Bid> {
     if rival.has(chosen) and can_accept_all(calendar, bids, rival) {
       income(rival) <= income(others) + chosen.cents
     }
   } by {
-    if rival.find(chosen) is some(at) {
-      prove can_accept_all(around_it, bids, rival.without(at))
-      prove income(rival.without(at)) == income(rival) - chosen.cents
-      prove income(rival.without(at)) <= income(others)
-    }
+    if rival.find(chosen) is some(at) { prove can_accept_all(around_it, bids, rival.without(at)) }
   }
 
   others + [chosen]

@@ -86,6 +86,7 @@ fn plan_offers(
     }
   })
 
+  // The planner was given just the waiting offers, and just the ones that it picked are marked.
   prove planned.map(it => it.deal) == deals
   prove with_status(planned, :waiting) == bids
   prove every it in planned {

@@ -22,16 +22,7 @@ proof fn day_of_month(month: YearMonth, day: Int) {
   if start_of(month) <= day < end_of(month) {
     same = Date { year: month.year, month: month.month, day: day - start_of(month) + 1 }
     date_is_in_its_month(same)
-    time.epoch_day_round_trip(same)
   }
-}
-
-proof fn months_are_in_order(a: YearMonth, b: YearMonth) {
-  require number_of(a) <= number_of(b)
-  claim start_of(a) <= start_of(b) and end_of(a) <= end_of(b)
-
-  date_is_in_its_month(a.last_day())
-  time.epoch_day_is_monotonic(a.last_day(), b.first_day())
 }
 
 proof fn months_adjoin(month: YearMonth, next: YearMonth) {
@@ -51,15 +42,6 @@ proof fn months_adjoin_between(first: Date, last: Date, months: [YearMonth]) {
   }
 
   claim every i in 1..months.size { start_of(months[i]) == end_of(months[i - 1]) }
-
-  date_is_in_its_month(first)
-  date_is_in_its_month(last)
-  prove every month in months {
-    start_of(month) <= time.epoch_day(last) and time.epoch_day(first) < end_of(month)
-  } by {
-    months_are_in_order(first.year_month(), month)
-    months_are_in_order(month, last.year_month())
-  }
 
   prove every i in 1..months.size { start_of(months[i]) == end_of(months[i - 1]) } by {
     months_adjoin(months[i - 1], months[i])

@@ -12,12 +12,7 @@ proof fn marks_are_the_best_set(planned: [PlannedOffer], best: [Bid], gap: u8) {
   claim planner.are_apart(marked_suggested(planned), gap)
   claim planner.income(marked_suggested(planned)) == planner.income(best)
 
-  marked = marked_suggested(planned)
-  prove marked.all_distinct(it => it)
-  prove best.all_distinct(it => it)
-  prove every bid in marked { best.has(bid) }
-  prove every bid in best { marked.has(bid) }
-  same_income(marked, best)
+  same_income(marked_suggested(planned), best)
 }
 
 proof fn same_income(a: [Bid], b: [Bid]) {
