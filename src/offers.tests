@@ -2,7 +2,7 @@ import calls { ExportCall }
 import server/scenarios { TestClient }
 import ../share/span { dates, day }
 import ./account { joined }
-import ./decisions { accepting }
+import ./decisions { accepting, withdrawing }
 import ./main { play }
 import ./rooms { attic }
 
@@ -87,6 +87,19 @@ test "a seeker gets ten offers for a room, and a room two hundred that are open"
   check_limits(List.filled(199, waiting), calendar, "bo", stay)
   expect check_limits(List.filled(200, waiting), calendar, "bo", stay) fails _
   check_limits(List.filled(200, waiting), Calendar { ..calendar, taken: [other] }, "bo", stay)
+}
+
+test "offers that have ended count toward a seeker's ten, but only for that room" with scenarios {
+  play(() => {
+    ((ann, room), bo) = (ann_and_attic(), joined("bo"))
+    for _ in 0..10 {
+      bo.send(withdrawing(offered(bo, room, "06-01", "06-10", 300)))
+    }
+
+    expect bo.send(offering(room, "06-01", "06-10", 300)) fails e
+      and e.message.contains("the most allowed")
+    expect bo.send(offering(ann.send(Server.rooms.post(attic())), "06-01", "06-10", 300)) succeeds
+  })
 }
 
 test "only its seeker can change a price, and not once it's accepted" with scenarios {
