@@ -16,10 +16,13 @@ Anyone who has signed in can be the *tenant* of their own rooms and a *seeker* o
 - Only its tenant can edit a room, see its suggestion, or accept or decline its offers.
 - Only its seeker can make, change or withdraw an offer, and nobody makes one for their own room.
 - A tenant never accepts a price other than the one that they saw, and an accepted price never changes.
+- A waiting offer that fits can be accepted.
+- Every offer has a price, which its seeker set.
 - A visitor who hasn't signed in sees no rooms, since a listing says when a home is empty.
 
 ## Other rules
 - A room is empty for up to 366 nights, starting within two years, and needs 0 to 14 cleaning days. A rent or a price is from $1 to $1,000,000.
+- The rent for part of a month is rounded to the nearest cent, separately for each month.
 - A date has passed once it's over everywhere on Earth, so nobody is refused a stay that begins today where they live. An offer whose check-in has passed can't be accepted, and isn't suggested.
 - An offer that an accepted stay rules out isn't declined. It comes back if that stay is canceled.
 - Of two offers with the same dates and price, the earlier is suggested.
