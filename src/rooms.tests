@@ -142,3 +142,22 @@ test "only staff can take someone else's room off the board" with scenarios, tes
     expect not bo.open_tab("/").is_visible("Sunny attic")
   })
 }
+
+test "one account can't flood the board, by posting or by giving old rooms new dates"
+    with scenarios {
+  play(() => {
+    (ann, short) = (joined("ann"), attic_between("02-28", "03-01"))
+    first = ann.send(Server.rooms.post(short))
+    others = List.filled_by(19, _ => ann.send(Server.rooms.post(attic())))
+    ann.send(Server.rooms.set_listed(others[0], false))
+    expect ann.send(Server.rooms.post(attic())) fails e and e.message.contains("20 rooms")
+    expect joined("bo").send(Server.rooms.post(attic())) succeeds
+
+    wait(3h)  // The first room's dates are now over.
+    expect ann.send(Server.rooms.post(attic())) succeeds
+    expect ann.send(Server.rooms.update(first, Edit.of(short, attic()))) fails e
+      and e.message.contains("20 rooms")
+    later = attic_between("09-01", "10-01")
+    expect ann.send(Server.rooms.update(others[0], Edit.of(attic(), later))) succeeds
+  })
+}
