@@ -43,7 +43,8 @@ export query details(user: User, db: State, id: Text) -> RoomDetails {
 export mutation post(edit db: State, edit tx: Tx, room: RoomDetails) -> Text {
   spec days_ahead = room.leaving.day_number() - span.today(old tx.now)
   spec nights = room.returning.day_number() - room.leaving.day_number()
-  claim succeeds == (0 <= days_ahead <= 731 and 1 <= nights <= 366)
+  spec current = (old db).current_room_count(old tx.user_id, old tx.now)
+  claim succeeds == (0 <= days_ahead <= 731 and 1 <= nights <= 366 and current < 20)
   claim if succeeds {
     db.rooms.row(result) is some(posted) and is_as_typed(posted, room) and posted.is_listed
   }

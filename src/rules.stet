@@ -10,7 +10,17 @@ pub fn may_change_room(user_id: Str, is_staff: Bool, was: Room?, now: Room?) -> 
     or (is_staff and room == (Room { ..earlier, is_listed: false }))
 }
 
-// The same for an offer, of which only the status can ever change.
+// Every search reads all the current rooms, so one account mustn't be able to add many.
+pub const max_current_rooms = 20
+
+// A tenant who was over the limit before it was set can still edit the rooms that they have.
+pub fn keeps_room_limit(after: State, time: Moment, was: Room?, now: Room?) -> Bool {
+  room = now else return true
+  is_added = room.is_current(time) and was?.is_current(time) != true
+  not is_added or after.current_room_count(room.tenant_id, time) <= max_current_rooms
+}
+
+// Like `may_change_room`, for an offer, of which only the status can ever change.
 pub fn may_change_offer(db: State, user_id: Str, was: Offer?, now: Offer?) -> Bool {
   // Whatever the table below says, nobody but the tenant lets a guest in, and a stay that has been
   // accepted can't go back to waiting, where its price could change.

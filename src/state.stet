@@ -33,6 +33,8 @@ pub data Room {
   is_listed: Bool = true,
 }
 
+pub fn Room.is_current(self, now: Moment) -> Bool { not @empty.is_over(span.today(now)) }
+
 pub data RoomIndexes { tenant: store.Index<Text>, end: store.Index<Int> }
 
 pub RoomIndexes is store.Indexes<Text, Room> {
@@ -82,6 +84,12 @@ pub type State {
 }
 
 pub State is store.Tables
+
+// How many of a tenant's rooms have dates that aren't over, whether or not they're on the board.
+pub fn State.current_room_count(self, tenant_id: Str, now: Moment) -> Int {
+  own = @rooms.all_with_key(it => it.tenant, tenant_id).values()
+  own.count(room => room.is_current(now))
+}
 
 pub fn State.offers_in(self, room_id: Str) -> List<Offer> {
   claim every offer: Offer {
@@ -165,6 +173,12 @@ pub State is saved_state.Stored {
 
     kept_rooms = tx.keeps_rule("only its tenant can post or edit a room", only_own_rooms)
     proved require kept_rooms
+
+    few_rooms = rooms.all_changes(before.rooms, (_, was, room) => {
+      rules.keeps_room_limit(after, tx.now, was, room)
+    })
+
+    tx.guard_rule("no tenant goes over the limit on current rooms", few_rooms)
 
     only_own_steps = offers.all_changes(before.offers, (_, was, offer) => {
       rules.may_change_offer(after, tx.user_id, was, offer)

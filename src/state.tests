@@ -79,6 +79,21 @@ test "staff can take a room off the board, and do nothing else to it" {
   }))
 }
 
+test "no change takes a tenant past twenty current rooms" {
+  (user, added, is_listed) = (each("ann", "bo"), each(19..=21), each(true, false))
+  total = added + if user == "ann" { 1 } else { 0 }
+  expect (total <= 20) == is_allowed(user, db => {
+    for i in 0..added { db.rooms.put("new {i}", Room { ..room_of(user), is_listed }) }
+  })
+}
+
+test "a tenant who already has too many rooms can still edit them" {
+  var db = State {}
+  for i in 0..25 { db.rooms.put("{i}", room_of("ann")) }
+  unlisted = Room { ..room_of("ann"), is_listed: false }
+  expect rules.keeps_room_limit(db, Moment.epoch(), room_of("ann"), unlisted)
+}
+
 test "only its seeker makes an offer, and never for their own room" {
   rule = "only a seeker makes an offer, and only the tenant answers it"
   expect is_allowed("cy", db => add_offer(edit db, offer_by("cy", :waiting)))
