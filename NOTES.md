@@ -22,6 +22,7 @@ Anyone who has signed in can be the *tenant* of their own rooms and a *seeker* o
 
 ## Other rules
 - A room is empty for up to 366 nights, starting within two years, and needs 0 to 14 cleaning days. A rent or a price is from $1 to $1,000,000.
+- A tenant can have 20 rooms whose dates aren't over, counting those that are off the board. One who already has more can still edit them.
 - The rent for part of a month is rounded to the nearest cent, separately for each month.
 - A date has passed once it's over everywhere on Earth, so nobody is refused a stay that begins today where they live. An offer whose check-in has passed can't be accepted, and isn't suggested.
 - An offer that an accepted stay rules out isn't declined. It comes back if that stay is canceled.

@@ -51,6 +51,7 @@ export mutation post(edit db: State, edit tx: Tx, room: RoomDetails) -> Text {
 
   RoomDetails { title, area, description, monthly_rent, cleaning_days, .. } = room
   empty = empty_dates(room, span.today(tx.now), saved: none)
+  check_room_limit(db, tx.user_id, tx.now)
   id = tx.new_id()
   db.rooms.insert(id, Room {
     tenant_id: tx.user_id,
@@ -81,6 +82,10 @@ export mutation update(
   edited = change.over(details_of(saved))
   RoomDetails { title, area, description, monthly_rent, cleaning_days, .. } = edited
   empty = empty_dates(edited, span.today(tx.now), saved: saved.empty)
+  if not saved.is_current(tx.now) and not empty.is_over(span.today(tx.now)) {
+    check_room_limit(db, user.id, tx.now)
+  }
+
   if not db.calendar_of(id, saved, tx.now).taken.all(stay => empty.covers(stay)) {
     fail calls.invalid("You've accepted a stay that's outside those dates.")
   }
@@ -111,6 +116,14 @@ fn details_of(room: Room) -> RoomDetails {
   Room { title, area, description, empty, monthly_rent, cleaning_days, .. } = room
   (leaving, returning) = (empty.check_in(), empty.check_out())
   RoomDetails { title, area, description, leaving, returning, monthly_rent, cleaning_days }
+}
+
+fn check_room_limit(db: State, tenant_id: Str, now: Moment) {
+  if db.current_room_count(tenant_id, now) >= rules.max_current_rooms {
+    fail calls.invalid(
+      "You can have {rules.max_current_rooms} rooms at a time. Edit one, or wait until its dates are over."
+    )
+  }
 }
 
 // A tenant who has already left may keep the day that's saved.
