@@ -89,6 +89,19 @@ test "a seeker gets ten offers for a room, and a room two hundred that are open"
   check_limits(List.filled(200, waiting), Calendar { ..calendar, taken: [other] }, "bo", stay)
 }
 
+test "a room stops at five hundred waiting offers, since those that are ruled out can come back" {
+  (stay, other) = (dates("08-01", "08-10"), dates("07-01", "07-10"))
+  summer = Calendar { empty: dates("06-01", "09-01"), cleaning_days: 0, taken: [], today: 0 }
+  calendar = each(Calendar { ..summer, taken: [other] }, Calendar { ..summer, empty: stay })
+  waiting = Offer { room_id: "attic", seeker_id: "cy", stay: other }
+  check_limits(List.filled(499, waiting), calendar, "bo", stay)
+  expect check_limits(List.filled(500, waiting), calendar, "bo", stay) fails _
+
+  // These can't come back.
+  check_limits(List.filled(500, Offer { ..waiting, status: :declined }), calendar, "bo", stay)
+  check_limits(List.filled(500, waiting), Calendar { ..summer, today: other.start + 1 }, "bo", stay)
+}
+
 test "offers that have ended count toward a seeker's ten, but only for that room" with scenarios {
   play(() => {
     ((ann, room), bo) = (ann_and_attic(), joined("bo"))
