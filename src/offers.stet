@@ -147,6 +147,11 @@ export mutation revise(
 fn check_limits(earlier: [Offer], calendar: Calendar, seeker_id: Str, stay: Span) {
   claim succeeds == is_within_limits(earlier, calendar, seeker_id, stay)
 
+  // Whatever is canceled or edited later, a plan has at most 500 offers to weigh, with this one.
+  claim every later: Calendar {
+    if succeeds and later.today >= calendar.today { earlier.count(it => it.is_open(later)) < 500 }
+  }
+
   own = earlier.filter(offer => offer.seeker_id == seeker_id)
   if own.any(offer => offer.status is :waiting and offer.stay == stay) {
     fail calls.invalid("You already have an offer for those dates. Change its price instead.")
