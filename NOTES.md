@@ -30,7 +30,7 @@ Anyone who has signed in can be the *tenant* of their own rooms and a *seeker* o
 - A seeker isn't told whether their offer is in the suggestion, since that would give away the other prices.
 - A seeker can change a waiting offer's price and note. For other dates, they make another offer.
 - An offer that's declined, withdrawn or canceled stays that way.
-- One seeker can make 10 offers for one room, counting those that have ended. A room takes no more while 200 could still be accepted.
+- One seeker can make 10 offers for one room, counting those that have ended. A room takes no more while 200 could be accepted now, or while 500 are waiting whose check-in hasn't passed, counting those that are ruled out.
 - A tenant and a seeker see each other's email address only while they have an accepted stay.
 - A room that's taken off the board gets no new offers, but its tenant can still accept those that it has. Only they, its seekers and staff can open it. Staff can take any room off the board. Its tenant can put it back, unless their account is disabled.
 - A room also leaves the board while it has no night left to offer.

@@ -26,7 +26,7 @@ Every write is checked against the rules on who may change what, that accepted s
 ## What's only tested
 Everything else, including every screen and chart, the order of each list, keeping visitors out, and what the mail says. Whose email address a person may see is proved, but looking it up is only tested. The scenes cover old screens, races, lost replies, crashes and dates that have passed.
 
-src/secrecy.tests plays the whole server twice, with a different price and note on offers that are waiting, repriced, accepted, declined, withdrawn and canceled, and compares all that outsiders are sent. It doesn't reach the route that sets a forgotten password. test/busiest_room.sh runs a year-long room with 200 offers through the built server.
+src/secrecy.tests plays the whole server twice, with a different price and note on offers that are waiting, repriced, accepted, declined, withdrawn and canceled, and compares all that outsiders are sent. It doesn't reach the route that sets a forgotten password. test/busiest_room.sh runs a year-long room with 500 offers through the built server.
 
 ## Finding your way
 Start at src/state.stet for the data, src/access.stet for who may do what, and src/planner.stet for the suggestion. The page starts in site/src/app.stet, and share/ has the sums on dates and money that both sides use. src/proofs/ and share/proofs/ have lemmas, and `stet prove` keeps its slower proofs in proofs/found/.

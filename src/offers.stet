@@ -14,6 +14,7 @@ import ./state { Note, Offer, Room, State, Status, Terms }
 
 const max_offers_per_seeker = 10
 const max_open_offers = 200
+const max_waiting_offers = 500
 
 // All that a decision about an offer rests on. The page sends it back as the person saw it.
 pub data Deal { key id: Text, stay: Span, price: Price, status: Status }
@@ -164,7 +165,8 @@ fn check_limits(earlier: [Offer], calendar: Calendar, seeker_id: Str, stay: Span
   }
 
   open = earlier.count(offer => offer.is_open(calendar))
-  if open >= max_open_offers {
+  waiting = earlier.count(offer => offer.status is :waiting and offer.stay.start >= calendar.today)
+  if open >= max_open_offers or waiting >= max_waiting_offers {
     fail calls.invalid(
       "This room has all the offers it can take. Try again once some are answered."
     )
@@ -186,6 +188,7 @@ spec fn may_offer(db: State, user: User, now: Moment, room_id: Str, offer: NewOf
 spec fn is_within_limits(earlier: [Offer], calendar: Calendar, seeker_id: Str, stay: Span) -> Bool {
   earlier.count(it => it.seeker_id == seeker_id) < 10
     and earlier.count(it => it.status is :waiting and calendar.has_room_for(it.stay)) < 200
+    and earlier.count(it => it.status is :waiting and calendar.today <= it.stay.start) < 500
     and not any it in earlier {
       it.seeker_id == seeker_id and it.status is :waiting and it.stay == stay
     }

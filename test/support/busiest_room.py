@@ -1,4 +1,4 @@
-"""Posts a room for 366 nights, makes 200 offers, and checks the plan before and after a crash."""
+"""Posts a room for 366 nights, makes 500 offers, and checks the plan before and after a crash."""
 import datetime, json, os, random, re, socket, subprocess, sys, tempfile, time
 import urllib.request
 
@@ -69,15 +69,24 @@ def best_total(offers):
     return max(total for _, total in chains)
 
 
-def make_offers(server, room):
+def set_leaving(tenant, room, day):
+    was = tenant.call("rooms/details", id=room)
+    tenant.call("rooms/update", id=room, change=dict(was=was, now=dict(was, leaving=date(day))))
+
+
+def make_offers(server, tenant, room):
+    """A room stops at 200 open offers, so the tenant rules each 200 out by leaving later."""
     chance, offers = random.Random(1), []
-    for number in range(20):
+    for number in range(50):
         seeker = Person(server, f"seeker{number}")
-        for start in chance.sample(range(366), 10):
+        leaving = number // 20 * 122
+        set_leaving(tenant, room, leaving)
+        for start in chance.sample(range(leaving, leaving + 122), 10):
             end, price = min(366, start + chance.randint(1, 40)), chance.randint(1, 1_000_000)
             offer = dict(check_in=date(start), check_out=date(end), price=price, note="n" * 500)
             seeker.call("offers/make", room_id=room, offer=offer)
             offers.append((start, end, price))
+    set_leaving(tenant, room, 0)
     return offers
 
 
@@ -89,11 +98,11 @@ with tempfile.TemporaryDirectory() as folder:
             title="Attic", area="Oakland", description="", leaving=date(0), returning=date(366),
             monthly_rent=1_000_000, cleaning_days=CLEANING_DAYS,
         ))
-        offers = make_offers(server, room)
+        offers = make_offers(server, ann, room)
         began = time.monotonic()
         plan = ann.call("plans/for_room", id=room)
         print(f"The plan took {time.monotonic() - began:.3f} s.")
-        assert len(plan["offers"]) == 200
+        assert len(plan["offers"]) == 500
         assert plan["totals"]["suggested"] == best_total(offers), plan["totals"]
     with server:
         assert ann.call("plans/for_room", id=room)["offers"] == plan["offers"]
