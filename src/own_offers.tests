@@ -63,6 +63,25 @@ test "a price that drops while the tenant is deciding isn't accepted" {
   })
 }
 
+test "a note that changes while the tenant is deciding isn't accepted unread" {
+  play(() => {
+    summer = busy_summer()
+    tab = summer.ann.open_tab("/my-rooms/{summer.room}")
+    tab.click("Accept Cy's $690 for Jun 1 – Jun 24")
+    _ = summer.seekers[1].send(repricing(summer.deals[1], 690, note: "Six of us, and a dog."))
+    wait(each(0s, 15s))
+    tab.click(css("dialog button", text: "Accept"))
+    expect newest_deal(summer.seekers[1]).status is :waiting
+    expect tab.has_text(css("body"), "changed since")
+
+    wait(15s)
+    expect tab.is_visible("Six of us, and a dog.")
+    tab.click("Accept Cy's $690 for Jun 1 – Jun 24")
+    tab.click(css("dialog button", text: "Accept"))
+    expect newest_deal(summer.seekers[1]).status is :accepted
+  })
+}
+
 test "a stay that's over still counts, and neither side is offered a way to cancel it" {
   play(() => {
     (ann, bo) = (joined("ann"), joined("bo"))
