@@ -37,6 +37,11 @@ pub fn Deal.new(id: Str, offer: Offer, terms: Terms) -> Deal {
   Deal { id, stay: offer.stay, price: terms.price, status: offer.status }
 }
 
+// Whatever a seeker can change is in the Deal, so a decision that missed the change is refused.
+pub proof fn a_deal_has_all_the_terms(id: Str, offer: Offer, seen: Terms, saved: Terms) {
+  claim if Deal(id, offer, seen) == Deal(id, offer, saved) { seen == saved }
+}
+
 // What's saved under an offer's id, for claims to compare a Deal with.
 pub spec fn saved_deal(db: State, id: Str) -> Deal? {
   (offer, terms) = (try db.offers.row(id), try db.saved_terms(id))
