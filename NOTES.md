@@ -15,7 +15,7 @@ Anyone who has signed in can be the *tenant* of their own rooms and a *seeker* o
 - Seekers see which dates are taken, but never another person's price. Only an offer's seeker and the room's tenant see its price and note. Staff and admins don't.
 - Only its tenant can edit a room, see its suggestion, or accept or decline its offers.
 - Only its seeker can make, change or withdraw an offer, and nobody makes one for their own room.
-- A tenant never accepts a price other than the one that they saw, and an accepted price never changes.
+- A tenant never accepts a price or a note other than the one that they saw, and neither changes once it's accepted.
 - A waiting offer that fits can be accepted.
 - Every offer has a price, which its seeker set.
 - A visitor who hasn't signed in sees no rooms, since a listing says when a home is empty.

@@ -6,7 +6,7 @@ import ../share/span
 import ./access
 import ./offer_mail
 import ./offers { Deal }
-import ./state { Offer, State, Status }
+import ./state { Offer, State, Status, Terms }
 
 export mutation accept(user: User, edit db: State, edit tx: Tx, seen: Seen<Deal>) {
   // An offer is accepted just when it's as its tenant saw it, and fits.
@@ -16,8 +16,10 @@ export mutation accept(user: User, edit db: State, edit tx: Tx, seen: Seen<Deal>
       and fits(old db, seen.value, span.today(old tx.now)))
   claim if succeeds { only_sets_status(old db, db, seen.value.id, :accepted) }
 
-  // So a tenant is never left with a price that they didn't see.
-  claim if succeeds { db.saved_terms(seen.value.id)?.price == seen.value.price }
+  // So a tenant is never left with a price or a note that they didn't see.
+  claim if succeeds {
+    db.saved_terms(seen.value.id) == Terms { price: seen.value.price, note: seen.value.note }
+  }
 
   id = seen.value.id
   (offer, room) = access.offer(db, user, id, :tenant)

@@ -17,12 +17,11 @@ const max_open_offers = 200
 const max_waiting_offers = 500
 
 // All that a decision about an offer rests on. The page sends it back as the person saw it.
-pub data Deal { key id: Text, stay: Span, price: Price, status: Status }
+pub data Deal { key id: Text, stay: Span, price: Price, note: Note, status: Status }
 
 // `obstacle` is what would stop the offer from being accepted now, if it's waiting.
 pub data OwnOffer {
   deal: Deal,
-  note: Note,
   room_id: Text,
   room_title: Text,
   tenant_name: Text,
@@ -34,7 +33,7 @@ pub data NewOffer { check_in: Date, check_out: Date, price: Price, note: Note = 
 pub data PriceAndNote { price: Price, note: Note }
 
 pub fn Deal.new(id: Str, offer: Offer, terms: Terms) -> Deal {
-  Deal { id, stay: offer.stay, price: terms.price, status: offer.status }
+  Deal { id, stay: offer.stay, price: terms.price, note: terms.note, status: offer.status }
 }
 
 // Whatever a seeker can change is in the Deal, so a decision that missed the change is refused.
@@ -45,7 +44,7 @@ pub proof fn a_deal_has_all_the_terms(id: Str, offer: Offer, seen: Terms, saved:
 // What's saved under an offer's id, for claims to compare a Deal with.
 pub spec fn saved_deal(db: State, id: Str) -> Deal? {
   (offer, terms) = (try db.offers.row(id), try db.saved_terms(id))
-  Deal { id, stay: offer.stay, price: terms.price, status: offer.status }
+  Deal { id, stay: offer.stay, price: terms.price, note: terms.note, status: offer.status }
 }
 
 pub fn Deal.check_status(self, needed: Status) {
@@ -66,9 +65,7 @@ export query mine(user: User, db: State, now: Now) -> List<OwnOffer> {
     (db.offers.row(id)?.seeker_id == user.id) == any it in result { it.deal.id == id }
   }
 
-  claim succeeds and every it in result {
-    saved_deal(db, it.deal.id) == it.deal and db.saved_terms(it.deal.id)?.note == it.note
-  }
+  claim succeeds and every it in result { saved_deal(db, it.deal.id) == it.deal }
 
   access.own_offers(db, user)
     .map(((id, offer, room, terms)) => own_offer(db, now, id, offer, room, terms))
@@ -78,7 +75,6 @@ fn own_offer(db: State, now: Moment, id: Str, offer: Offer, room: Room, terms: T
   calendar = db.calendar_of(offer.room_id, room, now)
   OwnOffer {
     deal: Deal(id, offer, terms),
-    note: terms.note,
     room_id: offer.room_id,
     room_title: room.title,
     tenant_name: account.name_of(db, room.tenant_id),

@@ -15,7 +15,7 @@ import ./state { Offer, State, Status, Terms }
 // accepted anyway.
 pub type Standing = accepted | suggested | passed_over(cost: Dollars) | ruled_out(Obstacle) | ended
 
-pub data PlannedOffer { deal: Deal, seeker_name: Text, note: Text, standing: Standing }
+pub data PlannedOffer { deal: Deal, seeker_name: Text, standing: Standing }
 
 // `rent` is for all of the empty dates. `accepted` and `suggested` are what those offers bring in.
 pub data Totals { rent: Dollars, accepted: Dollars, suggested: Dollars }
@@ -66,10 +66,7 @@ fn plan_offers(
 ) -> List<PlannedOffer> {
   proved require received.all_distinct(it => it.0)
   claim result.size == received.size
-  claim every i, (id, offer, terms) in received {
-    result[i].deal == Deal(id, offer, terms) and result[i].note == terms.note
-  }
-
+  claim every i, (id, offer, terms) in received { result[i].deal == Deal(id, offer, terms) }
   claim has_true_standings(result, calendar)
 
   deals = received.map(((id, offer, terms)) => Deal(id, offer, terms))
@@ -78,12 +75,7 @@ fn plan_offers(
   planned = received.map(((id, offer, terms)) => {
     deal = Deal(id, offer, terms)
     standing = standing_of(deal, calendar, bids, best)
-    PlannedOffer {
-      deal,
-      seeker_name: account.name_of(db, offer.seeker_id),
-      note: terms.note,
-      standing,
-    }
+    PlannedOffer { deal, seeker_name: account.name_of(db, offer.seeker_id), standing }
   })
 
   // The planner was given just the waiting offers, and just the ones that it picked are marked.
@@ -131,9 +123,7 @@ spec fn lists_each_offer_once(planned: [PlannedOffer], db: State, room_id: Str) 
     and (every id: Text {
       (db.offers.row(id)?.room_id == room_id) == any it in planned { it.deal.id == id }
     })
-    and every it in planned {
-      offers.saved_deal(db, it.deal.id) == it.deal and db.saved_terms(it.deal.id)?.note == it.note
-    }
+    and every it in planned { offers.saved_deal(db, it.deal.id) == it.deal }
 }
 
 // The offers that are marked as suggested can all be accepted, and no other set brings in more.

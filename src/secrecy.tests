@@ -56,7 +56,7 @@ test "no stage of an offer gives away its price or its note, even to a right gue
     )
 
     for secret in bo.send(Server.offers.mine()) {
-      guess = Deal { ..secret.deal, price: 300 }
+      guess = Deal { ..secret.deal, price: 300, note: "" }
       for outsider in [copy cy, copy admin] {
         _ = outsider.post_call(repricing(guess, 1))
         for call in [accepting(guess), declining(guess), withdrawing(guess), canceling(guess)] {

@@ -49,7 +49,7 @@ view Cell(row: Row, field: Str, plan: Plan) {
     "offer.seeker_name" => <div>
       <strong class="guest">{@offer.seeker_name}</strong>
       if @deal.status is :accepted { <small><ContactLink offer_id={@deal.id}/></small> }
-      if not @offer.note.is_blank() { <small class="note">{@offer.note}</small> }
+      if not @deal.note.is_blank() { <small class="note">{@deal.note}</small> }
     </div>
     "check_in" => <div>
       <span class="dates">{wording.dates(@deal.stay)}</span>

@@ -56,7 +56,7 @@ view OfferCard(offer: OwnOffer) {
       <p class="dates">
         "{wording.dates_with_year(@deal.stay)} · {wording.nights(@deal.stay.nights())}"
       </p>
-      if not offer.note.is_blank() { <p class="note muted">{offer.note}</p> }
+      if not @deal.note.is_blank() { <p class="note muted">{@deal.note}</p> }
     </div>
     if @deal.status is :accepted {
       <p>
@@ -87,7 +87,7 @@ view OfferCard(offer: OwnOffer) {
 }
 
 view OfferEditor(offer: OwnOffer, on.close) {
-  var draft = Draft.of(PriceAndNote { price: offer.deal.price, note: offer.note })
+  var draft = Draft.of(PriceAndNote { price: offer.deal.price, note: offer.deal.note })
 
   <dialog.Dialog aria-label="Change your offer" on.close={on.close()}>
     <form
