@@ -3,7 +3,7 @@ import test_tabs { BrowserTab, css }
 import server/scenarios { becomes_true, wait }
 import ./decisions { accepting }
 import ./main { play }
-import ./offers { ann_and_attic, offered }
+import ./offers { ann_and_attic, offered, repricing }
 import ./plans { Summer, busy_summer }
 
 with scenarios, test_tabs
@@ -109,5 +109,20 @@ test "an offer is accepted without a fuss, whatever the network does" {
     wait(45s)
     expect figures(tab) == ["$2,700", "$690", "$2,450", "$250"]
     expect not tab.has_text(css("body"), "already been accepted")
+  })
+}
+
+test "a tenant is asked again if a better offer comes while they're deciding" {
+  play(() => {
+    summer = busy_summer()
+    tab = open_plan(summer)
+    tab.click("Accept Cy's $690 for Jun 1 – Jun 24")
+    _ = summer.seekers[0].send(repricing(summer.deals[0], 5_000))
+    wait(15s)
+    tab.click(css("dialog button", text: "Accept"))
+    expect figures(tab)[1] == "$0"
+    expect tab.has_text(css("dialog"), "would fall from $5,000 to $2,450.")
+    tab.click(css("dialog button", text: "Cancel"))
+    expect figures(tab) == ["$2,700", "$0", "$5,000", "$2,300"]
   })
 }
