@@ -1,10 +1,12 @@
 // A tenant's screen for a room. The offers are those of `busy_summer`.
+import calls { Edit }
 import test_tabs { BrowserTab, css }
 import server/scenarios { becomes_true, wait }
-import ./decisions { accepting }
+import ./decisions { accepting, withdrawing }
 import ./main { play }
 import ./offers { ann_and_attic, offered, repricing }
 import ./plans { Summer, busy_summer }
+import ./rooms { attic, RoomDetails }
 
 with scenarios, test_tabs
 
@@ -124,5 +126,35 @@ test "a tenant is asked again if a better offer comes while they're deciding" {
     expect tab.has_text(css("dialog"), "would fall from $5,000 to $2,450.")
     tab.click(css("dialog button", text: "Cancel"))
     expect figures(tab) == ["$2,700", "$0", "$5,000", "$2,300"]
+  })
+}
+
+type Meanwhile = raised | offered | withdrawn | accepted | edited
+
+test "whatever happens while a tenant decides, they get the total that they last agreed to" {
+  play(() => {
+    summer = busy_summer()
+    Summer { ann, room, seekers, deals } = summer
+    tab = open_plan(summer)
+    tab.click("Accept Ed's $920 for Aug 9 – Sep 1")
+    match each(Meanwhile.all) {
+      :raised => _ = seekers[1].send(repricing(deals[1], 700))
+      :offered => _ = offered(seekers[0], room, "06-01", "08-01", 2_000)
+      :withdrawn => seekers[2].send(withdrawing(deals[2]))
+      :accepted => ann.send(accepting(deals[4]))
+      :edited => {
+        slower = RoomDetails { ..attic(), cleaning_days: 3 }
+        _ = ann.send(Server.rooms.update(room, Edit.of(attic(), slower)))
+      }
+    }
+
+    wait(15s)
+    var agreed = ""
+    while tab.count(css("dialog")) > 0 {
+      agreed = copy tab.texts(css("dialog"))[0]
+      tab.click(css("dialog button", text: "Accept"))
+    }
+
+    expect standings(tab).has("Ed: Accepted") and agreed.contains(" {figures(tab)[2]}.")
   })
 }
