@@ -2,9 +2,10 @@
 import calls { Edit }
 import test_tabs { BrowserTab, css }
 import server/scenarios { becomes_true, wait }
+import ../share/money { Price }
 import ./decisions { accepting, withdrawing }
 import ./main { play }
-import ./offers { ann_and_attic, offered, repricing }
+import ./offers { ann_and_attic, newest_deal, offered, repricing }
 import ./plans { Summer, busy_summer }
 import ./rooms { attic, RoomDetails }
 
@@ -156,5 +157,21 @@ test "whatever happens while a tenant decides, they get the total that they last
     }
 
     expect standings(tab).has("Ed: Accepted") and agreed.contains(" {figures(tab)[2]}.")
+  })
+}
+
+test "a seeker who keeps changing their price can't stop the tenant from accepting another" {
+  play(() => {
+    summer = busy_summer()
+    (tab, bo) = (open_plan(summer), summer.seekers[0])
+    tab.click("Accept Cy's $690 for Jun 1 – Jun 24")
+    prices: List<Price> = [5_000, 5_001]
+    for price in prices {
+      _ = bo.send(repricing(newest_deal(bo), price))
+      wait(15s)
+      tab.click(css("dialog button", text: "Accept"))
+    }
+
+    expect standings(tab).has("Cy: Accepted")
   })
 }

@@ -10,6 +10,33 @@ import ./wording { dates, dollars }
 pub view AnswerButtons(offer: PlannedOffer, plan: Plan) {
   live decision = calls.deciding_on(offer.deal)
   live subject = "{offer.seeker_name}'s {dollars(offer.deal.price)} for {dates(offer.deal.stay)}"
+  live outcome = consequences(offer, plan)
+
+  // A handler keeps the parameters that it began with, so only a var can tell it of a newer plan.
+  var latest_deal = offer.deal
+  var latest_outcome = @outcome
+
+  task follow_plan {
+    restart on offer.deal, @outcome
+
+    (@latest_deal, @latest_outcome) = (offer.deal, @outcome)
+  }
+
+  // Other offers can change while the question is open. It's asked again only once, or a seeker who
+  // kept changing their price could stop the tenant from accepting anyone.
+  fn agrees_to_accept() -> Bool {
+    if not await dialog.confirm("Accept {@subject}?", detail: @outcome, accept: "Accept") {
+      return false
+    }
+
+    // A change to this offer itself gets it refused, so there's nothing to ask then.
+    if @latest_outcome == @outcome or @latest_deal != offer.deal { return true }
+    await dialog.confirm(
+      "Your plan has just changed. Still accept {@subject}?",
+      detail: @latest_outcome,
+      accept: "Accept",
+    )
+  }
 
   <div class="answers">
     if is_open(offer) {
@@ -18,11 +45,7 @@ pub view AnswerButtons(offer: PlannedOffer, plan: Plan) {
         class.primary={offer.standing is :suggested}
         aria-label="Accept {@subject}"
         on.click={
-          if await dialog.confirm(
-            "Accept {@subject}?",
-            detail: consequences(offer, plan),
-            accept: "Accept",
-          ) {
+          if await agrees_to_accept() {
             await Server.decisions.accept(@decision.seen)
             toasts.show("{offer.seeker_name}'s stay is booked.", kind: :success)
           }
