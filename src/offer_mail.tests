@@ -1,4 +1,4 @@
-import server/scenarios { checkpoint, last_as_reply, wait }
+import server/scenarios { checkpoint, last_as_reply, set_peer, wait }
 import ./account { joined }
 import ./decisions { accepting, canceling, declining }
 import ./main { play }
@@ -56,5 +56,23 @@ test "the mail about an answer has the room and the dates, and nothing else" {
       expect mail_to("bo", () => ann.send(call)).lines().filter(line => not line.is_empty())
         == [opening, "Sunny attic", dates, "https://app.example/my-offers"]
     }
+  })
+}
+
+test "a guest isn't told of an acceptance after they've been told that it's canceled" {
+  play(() => {
+    ((ann, room), bo) = (ann_and_attic(), joined("bo"))
+    deal = offered(bo, room, "06-01", "06-10", 300)
+    wait(10s)
+    set_peer("smtp", :down)
+    ann.send(accepting(deal))
+    wait(10m)
+
+    since = checkpoint()
+    set_peer("smtp", :ok)
+    ann.send(canceling(deal))
+    wait(30m)
+    expect last_as_reply(since.outgoing_calls("MAIL bo@example.com")).header("subject")
+      == "A stay was canceled"
   })
 }
