@@ -1,8 +1,9 @@
 import server/scenarios { checkpoint, last_as_reply, set_peer, wait }
 import ./account { joined }
-import ./decisions { accepting, canceling, declining }
+import ./decisions { accepting, canceling, declining, withdrawing }
 import ./main { play }
 import ./offers { ann_and_attic, newest_deal, offered }
+import ./state
 
 with scenarios
 
@@ -74,5 +75,30 @@ test "a guest isn't told of an acceptance after they've been told that it's canc
     wait(30m)
     expect last_as_reply(since.outgoing_calls("MAIL bo@example.com")).header("subject")
       == "A stay was canceled"
+  })
+}
+
+test "however far an offer gets while mail is down, only how it now stands is sent" {
+  play(() => {
+    ((ann, room), bo) = (ann_and_attic(), joined("bo"))
+    set_peer("smtp", :down)
+    (deal, status) = (offered(bo, room, "06-01", "06-10", 300), each(state.Status.all))
+    if status is :accepted | :canceled { ann.send(accepting(deal)) }
+    if status is :canceled { ann.send(canceling(deal)) }
+    if status is :declined { ann.send(declining(deal)) }
+    if status is :withdrawn { bo.send(withdrawing(deal)) }
+    wait(1m)
+
+    since = checkpoint()
+    set_peer("smtp", :ok)
+    wait(15m)
+    sent = since.outgoing_calls("MAIL").map(call => Text(last_as_reply([call]).header("subject")))
+    expect sent.join(", ") == match status {
+      :waiting => "You have a new offer"
+      :accepted => "Your offer was accepted"
+      :declined => "Your offer was declined"
+      :withdrawn => ""
+      :canceled => "A stay was canceled"
+    }
   })
 }
