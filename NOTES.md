@@ -35,4 +35,4 @@ Anyone who has signed in can be the *tenant* of their own rooms and a *seeker* o
 - A tenant and a seeker see each other's email address only while they have an accepted stay.
 - A room that's taken off the board gets no new offers, but its tenant can still accept those that it has. Only they, its seekers and staff can open it. Staff can take any room off the board. Its tenant can put it back, unless their account is disabled.
 - A room also leaves the board while it has no night left to offer.
-- A tenant is emailed about each new offer, a seeker about each answer, and either about a stay that the other cancels. No email has a price in it. A change of price or a withdrawal sends none.
+- A tenant is emailed about each new offer, a seeker about each answer, and either about a stay that the other cancels. No email has a price in it. A change of price or a withdrawal sends none. One that's been held up is dropped if its offer has moved on since.

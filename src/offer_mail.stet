@@ -8,13 +8,21 @@ import server/mail
 import server/private_rows
 import server/saved_state { Tx }
 import ./mail_settings { Mailer }
-import ./state { database, State }
+import ./state { database, Offer, State, Status }
 
 pub table News | subject: Str {
   offered      | "You have a new offer"
   accepted     | "Your offer was accepted"
   declined     | "Your offer was declined"
   canceled     | "A stay was canceled"
+}
+
+// News is true for as long as its offer has this status.
+table News.status(self) -> Status {
+  :offered  => :waiting
+  :accepted => :accepted
+  :declined => :declined
+  :canceled => :canceled
 }
 
 data Notice { news: News, offer_id: Text, recipient_id: Text }
@@ -46,6 +54,10 @@ pub fn send_notices() {
 
 // If this fails, it's called again later.
 fn send(mailer: Mailer, site_url: Href, notice: Notice) {
+  // Retries come in any order, so old news could arrive last and be believed.
+  offer = database.state().offers.get(notice.offer_id) else panic("offers are never removed")
+  if offer.status != notice.news.status() { return }
+
   recipient = database.members().get(notice.recipient_id) else return
   if recipient.disabled { return }
   address = smtp.Address.parse_international(recipient.name)
@@ -54,14 +66,13 @@ fn send(mailer: Mailer, site_url: Href, notice: Notice) {
     sender: smtp.Mailbox { name: "Fill My Empty Summer", address: mailer.sender },
     to: [smtp.Mailbox { name: "", address }],
     subject: notice.news.subject,
-    text: text_of(database.state(), site_url, notice),
+    text: text_of(database.state(), site_url, notice, offer),
   }
 
   with mail.Transport = mailer.relay { jobs.require_sent(mail.try_send("", message)) }
 }
 
-fn text_of(db: State, site_url: Href, notice: Notice) -> Text {
-  offer = db.offers.get(notice.offer_id) else panic("offers are never removed")
+fn text_of(db: State, site_url: Href, notice: Notice, offer: Offer) -> Text {
   room = db.rooms.get(offer.room_id) else panic("rooms are never removed")
   link: Href = if notice.recipient_id == room.tenant_id {
     "{site_url}/my-rooms/{offer.room_id}"
