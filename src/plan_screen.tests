@@ -3,11 +3,12 @@ import calls { Edit }
 import test_tabs { BrowserTab, css }
 import server/scenarios { becomes_true, wait }
 import ../share/money { Price }
+import ./account { joined }
 import ./decisions { accepting, withdrawing }
 import ./main { play }
 import ./offers { ann_and_attic, newest_deal, offered, repricing }
 import ./plans { Summer, busy_summer }
-import ./rooms { attic, RoomDetails }
+import ./rooms { attic, attic_between, RoomDetails }
 
 with scenarios, test_tabs
 
@@ -173,5 +174,16 @@ test "a seeker who keeps changing their price can't stop the tenant from accepti
     }
 
     expect standings(tab).has("Cy: Accepted")
+  })
+}
+
+test "an offer for a whole year doesn't read as one night" {
+  play(() => {
+    (ann, bo) = (joined("ann"), joined("Bo"))
+    room = ann.send(Server.rooms.post(attic_between("2028-06-01", "2029-06-02")))
+    _ = offered(bo, room, "2028-06-01", "2029-06-02", 60)
+    tab = ann.open_tab("/my-rooms/{room}")
+    tab.click(css("td button", text: "Accept"))
+    expect tab.has_text(css("dialog"), "Accept Bo's $60 for Jun 1, 2028 – Jun 2, 2029?")
   })
 }
