@@ -12,7 +12,9 @@ pub fn dollars(amount: Dollars) -> Text {
 
 pub fn dollars_and_cents(amount: Dollars) -> Text { locale.money(amount, "USD") }
 
+// This gives the years only if they differ, where a year-long stay could pass for one night.
 pub fn dates(span: Span) -> Text {
+  if span.check_in().year != span.check_out().year { return dates_with_year(span) }
   "{locale.date(span.check_in(), :month_and_day)} – {locale.date(span.check_out(), :month_and_day)}"
 }
 
