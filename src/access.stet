@@ -37,17 +37,17 @@ pub fn own_room(db: State, user: User, id: Str) -> Room {
 const off_the_board = "That room isn't on the board."
 
 // A room that's off the board stays open to the people who have had to do with it.
-pub fn room_to_read(db: State, user: User, id: Str) -> Room {
-  spec has_offered = any offer_id: Text {
+pub spec fn may_read_room(db: State, user: User, id: Str) -> Bool {
+  room = db.rooms.row(id) else return false
+  has_offered = any offer_id: Text {
     db.offers.row(offer_id) is some(it) and it.seeker_id == user.id and it.room_id == id
   }
 
-  claim succeeds
-    == (db.rooms.row(id) is some(saved)
-      and (saved.is_listed
-        or saved.tenant_id == user.id
-        or user.role >= Role.staff.rank()
-        or has_offered))
+  room.is_listed or room.tenant_id == user.id or user.role >= Role.staff.rank() or has_offered
+}
+
+pub fn room_to_read(db: State, user: User, id: Str) -> Room {
+  claim succeeds == may_read_room(db, user, id)
   claim if succeeds { db.rooms.row(id) == result }
 
   room = db.rooms.get(id) else fail calls.not_found(off_the_board)

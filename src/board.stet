@@ -43,6 +43,7 @@ pub fn listing_of(db: State, user: User, id: Str, room: Room, now: Moment) -> Li
 }
 
 export query listing(user: User, db: State, now: Now, id: Text) -> Listing {
+  claim succeeds == access.may_read_room(db, user, id)
   claim if succeeds {
     db.rooms.row(id) is some(room) and result.calendar == db.calendar_of(id, room, now)
   }
@@ -52,6 +53,12 @@ export query listing(user: User, db: State, now: Now, id: Text) -> Listing {
 
 // Gives the rooms that match, with the soonest to be empty first. Pages count from 1.
 export query search(user: User, db: State, now: Now, wanted: Wanted, page: Int) -> Found {
+  claim succeeds and every it in result.listings {
+    db.rooms.row(it.id) is some(saved)
+      and saved.is_listed
+      and it.calendar == db.calendar_of(it.id, saved, now)
+  }
+
   var matching = access.board_rooms(db, span.today(now))
   matching.retain(
     ((id, room)) => has_words(room, wanted.words)

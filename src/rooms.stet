@@ -28,6 +28,8 @@ pub data RoomDetails {
 pub data OwnRoom { listing: Listing, open_offers: Int }
 
 export query mine(user: User, db: State, now: Now) -> List<OwnRoom> {
+  claim succeeds and every it in result { db.rooms.row(it.listing.id)?.tenant_id == user.id }
+
   access.own_rooms(db, user).map(((id, room)) => {
     listing = board.listing_of(db, user, id, room, now)
     open_offers = db.offers_in(id).count(offer => offer.is_open(listing.calendar))
@@ -36,6 +38,8 @@ export query mine(user: User, db: State, now: Now) -> List<OwnRoom> {
 }
 
 export query details(user: User, db: State, id: Text) -> RoomDetails {
+  claim succeeds == (db.rooms.row(id)?.tenant_id == user.id)
+
   details_of(access.own_room(db, user, id))
 }
 
