@@ -53,6 +53,10 @@ export mutation post(edit db: State, edit tx: Tx, room: RoomDetails) -> Text {
     db.rooms.row(result) is some(posted) and is_as_typed(posted, room) and posted.is_listed
   }
 
+  claim if succeeds {
+    (old db).rooms.row(result) is none and only_changes_room(old db, db, result)
+  }
+
   RoomDetails { title, area, description, monthly_rent, cleaning_days, .. } = room
   empty = empty_dates(room, span.today(tx.now), saved: none)
   check_room_limit(db, tx.user_id, tx.now)
@@ -82,6 +86,12 @@ export mutation update(
     (old db).rooms.row(id) is some(was) and result == change.over(details_of(was))
   }
 
+  claim if succeeds {
+    db.rooms.row(id)?.is_listed == (old db).rooms.row(id)?.is_listed
+  }
+
+  claim if succeeds { only_changes_room(old db, db, id) }
+
   saved = access.own_room(db, user, id)
   edited = change.over(details_of(saved))
   RoomDetails { title, area, description, monthly_rent, cleaning_days, .. } = edited
@@ -106,12 +116,18 @@ export mutation update(
 }
 
 export mutation set_listed(user: User, edit db: State, id: Text, is_listed: Bool) {
+  claim succeeds == ((old db).rooms.row(id)?.tenant_id == user.id)
+  claim if succeeds { only_sets_listed(old db, db, id, is_listed) }
+
   room = access.own_room(db, user, id)
   db.rooms.put(id, Room { ..room, is_listed })
 }
 
 // This is for spam, and for the rooms of someone whose account has been disabled.
 export mutation take_down(staff: Staff, edit db: State, id: Text) {
+  claim succeeds == ((old db).rooms.row(id) is not none)
+  claim if succeeds { only_sets_listed(old db, db, id, false) }
+
   room = access.room_to_take_down(db, staff, id)
   db.rooms.put(id, Room { ..room, is_listed: false })
 }
@@ -149,9 +165,24 @@ fn empty_dates(room: RoomDetails, today: DayNumber, saved: Span?) -> Span {
   empty
 }
 
-// Whether the room has all that the tenant typed which a plan rests on.
+// ## What the claims mean
+// A tenant's calls may read prices, so these leave no field that one could be copied to.
+
+spec fn only_changes_room(before: State, after: State, id: Str) -> Bool {
+  after.rooms.differs_only_at(before.rooms, id)
+    and identical(after, State { ..before, rooms: after.rooms })
+}
+
+spec fn only_sets_listed(before: State, after: State, id: Str, is_listed: Bool) -> Bool {
+  room = before.rooms.row(id) else return false
+  after.rooms.row(id) == Room { ..room, is_listed } and only_changes_room(before, after, id)
+}
+
 spec fn is_as_typed(room: Room, typed: RoomDetails) -> Bool {
-  room.empty.check_in() == typed.leaving
+  room.title == typed.title
+    and room.area == typed.area
+    and room.description == typed.description
+    and room.empty.check_in() == typed.leaving
     and room.empty.check_out() == typed.returning
     and room.cleaning_days == typed.cleaning_days
     and room.monthly_rent == typed.monthly_rent
