@@ -8,6 +8,7 @@ import ./account { joined, signed_in }
 import ./decisions { accepting, canceling, declining, withdrawing }
 import ./main { play }
 import ./offers { ann_and_attic, newest_deal, offered, offering, repricing }
+import ./people { invited }
 import ./rooms { attic }
 
 // Leaves Bo with an offer at each stage, all with this price and note. The oldest is accepted, and
@@ -65,6 +66,7 @@ test "no stage of an offer gives away its price or its note, even to a right gue
       }
     }
 
+    _ = invited("di")  // This has a visitor set a password, with a code that works.
     _ = cy.post_call(Server.board.search(Wanted { words: "parrot" }, 1))
     _ = cy.post_call(offering(room, "07-01", "07-10", 400))
     _ = cy.send(repricing(offered(cy, room, "06-01", "06-10", 400), 450))
