@@ -1,15 +1,10 @@
 # Notes
 
 ## Open questions
-- **What is a cleaning day?** Stays run from a check-in date to a check-out date, and each cleaning day is one empty night between them. With 2, a guest who leaves on June 10 can be followed on June 12. With 0, the next can arrive on the same day. None is kept before the first guest or after the last, since the brief says "between guests".
-- **Is the rent monthly?** It's taken to be, and in dollars. Each night costs its share of its own calendar month, so June 1 to September 1 is exactly three months' rent.
 - **Can an accepted stay be undone?** The brief doesn't say. Plans change and guests fail to come, so either side may cancel until the stay is over. None of its price then counts toward the rent. So a guest who hasn't paid can cancel on their last night, and the tenant no longer sees their address. Canceling could instead stop at check-in.
-- **Are one seeker's offers alternatives?** No. Each stands alone, so the suggestion may have several of them.
 - **Should disabling an account end its rooms and offers?** It doesn't. Its rooms go on taking offers that nobody can answer, until staff take each one down, and its offers are still suggested and can be accepted. Disabling could take the rooms off the board and end the waiting offers.
 - **Should a take-down last?** A tenant can put their room straight back, so staff have to disable a spammer too. It could need staff to undo it.
 - **May a room change once a stay is accepted?** Its title, area and description can, so an attic in Oakland can become a tent in Fresno, and the guest isn't told. They could be emailed, or those fields could be fixed.
-- **Should one person be able to have many accounts?** Every limit is for one account, and ann+1@ and ann+2@ count as two. With 20 accounts, someone can fill a room with $1 offers, which shuts out real ones until the tenant declines some. With about 2,000 they can post enough rooms to make every search fail. Joining could need an invitation (share/joining.stet).
-- **Are 20 rooms at a time enough for one tenant?** The brief sets no limit, but without one a single account can bring the board down.
 - **Which rent is "still uncovered"?** It's what would be left if the whole suggestion were accepted, so it can be $0 before anything is. It could count only the accepted stays.
 
 ## Rules that always hold
@@ -27,6 +22,10 @@ Anyone who has signed in can be the *tenant* of their own rooms and a *seeker* o
 - A visitor who hasn't signed in sees no rooms, since a listing says when a home is empty.
 
 ## Other rules
+- Stays run from a check-in date to a check-out date, and a cleaning day is one empty night between two guests. With 2, a guest who leaves on June 10 can be followed on June 12. None is kept before the first guest or after the last.
+- Rent is monthly, in dollars. Each night costs its share of its own calendar month, so June 1 to September 1 is exactly three months' rent.
+- A canceled stay counts for nothing toward the rent.
+- One seeker's offers each stand alone, so the suggestion may have several of them.
 - A room is empty for up to 366 nights, starting within two years, and needs 0 to 14 cleaning days. A rent or a price is from $1 to $1,000,000.
 - A tenant can have 20 rooms whose dates aren't over, counting those that are off the board. One who already has more can still edit them.
 - The rent for part of a month is rounded to the nearest cent, separately for each month.

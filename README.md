@@ -8,6 +8,8 @@ A sublet board. A tenant posts the dates when their room will be empty, its rent
 
 To try it, join as two people in two browsers. Anyone can join, with a code that's mailed to them. Staff can invite and disable members, and take a room off the board. Admins also give roles, and can demote or disable each other.
 
+Every limit is for one account, and ann+1@ and ann+2@ count as two. So someone with many accounts can crowd a room or the board, until staff disable them.
+
 ## What's proved
 - **The suggestion brings in the most.** The plan that a tenant is sent has each of the room's offers once, at its saved price. Those marked as suggested keep to the room's dates, the accepted stays and the cleaning gaps, none has a check-in that has passed, and no other such set of waiting offers has a higher total (src/plans.stet and src/planner.stet). Which of two equal sets is chosen is only tested.
 - **The plan's figures are right.** Its totals add up the accepted offers and the suggested ones. Each "lowers total by" is exactly how far the best set with that offer falls short. The rent is each calendar month's share, to the nearest cent, so whole months cost exactly the monthly rent (share/money.stet). The sums that the page does with these, such as the rent still uncovered, are only tested.
