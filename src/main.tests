@@ -1,5 +1,6 @@
 // Scenes run the real main on a simulated network, disk and clock.
 import server/scenarios
+import ../share/span { day }
 import ./account { joined }  // so that stet eval has it
 
 // Starts the server and runs a scene. Put any settings that the server needs here, as in "LIMIT=5".
@@ -13,4 +14,12 @@ pub fn play(scene: fn()) {
   ]
 
   scenarios.run(main, settings: settings, scene)
+}
+
+// Sets the server's clock to a time in UTC. A session lasts 30 days, so people may have to sign in
+// again.
+pub fn skip_to(date: Str, time: Duration) {
+  scenarios.move_clock(
+    Duration.from_ms((day(date).start_of_day() + time).ms() - scenarios.checkpoint().at)
+  )
 }

@@ -1,11 +1,11 @@
 // A seeker's list of their own offers.
 import test_tabs { css }
 import server/scenarios { wait }
-import ./account { joined }
-import ./decisions { accepting }
-import ./main { play }
+import ./account { joined, signed_in }
+import ./decisions { accepting, canceling }
+import ./main { play, skip_to }
 import ./offers { newest_deal, offered, repricing }
-import ./plans { busy_summer }
+import ./plans { Summer, busy_summer, quiet_summer }
 import ./rooms { attic, attic_between }
 
 with scenarios, test_tabs
@@ -91,5 +91,35 @@ test "a stay that's over still counts, and neither side is offered a way to canc
     (plan, stays) = (ann.open_tab("/my-rooms/{room}"), bo.open_tab("/my-offers"))
     expect plan.is_visible("$30 accepted") and not plan.has_text(css("main"), "Cancel stay")
     expect stays.is_visible("Accepted") and not stays.has_text(css("main"), "Cancel stay")
+  })
+}
+
+test "a guest can cancel until the day before check-in has passed" {
+  play(() => {
+    Summer { ann, deals, .. } = quiet_summer()
+    ann.send(accepting(deals[1]))
+    skip_to("06-01", 11h + 59m)
+    tab = signed_in("bo").open_tab("/my-offers")
+    tab.click("Cancel stay with ann, Jun 1 – Jul 1")
+    tab.click("Cancel the stay")
+    expect tab.texts(css(".offer-card .badge")) == ["Canceled"]
+  })
+}
+
+test "once a guest could have moved in, only the tenant can cancel" {
+  play(() => {
+    Summer { ann, room, deals, .. } = quiet_summer()
+    ann.send(accepting(deals[1]))
+    skip_to(each("06-01", "06-30"), 12h)
+    bo = signed_in("bo")
+    expect bo.send(canceling(deals[1])) fails e and e.message.contains("Contact the tenant")
+    stays = bo.open_tab("/my-offers")
+    expect stays.is_visible("Accepted") and not stays.has_text(css("main"), "Cancel stay")
+
+    plan = signed_in("ann").open_tab("/my-rooms/{room}")
+    expect plan.is_visible("$800 accepted") and plan.texts(css(".contact")) == ["bo@example.com"]
+    plan.click("Cancel stay with bo, Jun 1 – Jul 1")
+    plan.click("Cancel the stay")
+    expect newest_deal(bo).status is :canceled
   })
 }

@@ -3,7 +3,7 @@ import ./account { joined, signed_in }
 import ./decisions { accepting, canceling, declining }
 import ./main { play }
 import ./offers { ann_and_attic, offered }
-import ./rooms { attic_between }
+import ./rooms { attic, attic_between, RoomDetails }
 
 pub data Summer { ann: TestClient, room: Text, seekers: List<TestClient>, deals: List<Deal> }
 
@@ -18,6 +18,18 @@ pub fn busy_summer() -> Summer {
     offered(seekers[2], room, "06-26", "08-07", 840),
     offered(seekers[3], room, "08-09", "09-01", 920),
     offered(seekers[4], room, "06-25", "08-04", 1_080),
+  ]
+
+  Summer { ann, room, seekers, deals }
+}
+
+// Ann's attic, with one cleaning day. Al offers $5,000 for all of it, and Bo $800 for June.
+pub fn quiet_summer() -> Summer {
+  (ann, seekers) = (joined("ann"), ["al", "bo"].map(name => joined(name)))
+  room = ann.send(Server.rooms.post(RoomDetails { ..attic(), title: "Attic", cleaning_days: 1 }))
+  deals: List<Deal> = [
+    offered(seekers[0], room, "06-01", "09-01", 5_000),
+    offered(seekers[1], room, "06-01", "07-01", 800),
   ]
 
   Summer { ann, room, seekers, deals }
