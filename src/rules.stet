@@ -1,4 +1,5 @@
 // The tests that `State.rules` and `State.invariants` put every change through.
+import ../share/span
 import ./state { Offer, Room, State, Status }
 
 // Whether the user may turn the room `was` into `now`. Either is none if the row isn't there. All
@@ -48,6 +49,13 @@ table may_step(from: Status?, to: Status, is_seeker: Bool, is_tenant: Bool) -> B
   some(:accepted) | :canceled              | true | _     => true
   some(:accepted) | :canceled              | _    | true  => true
   _               | _                      | _    | _     => false
+}
+
+// Whether the user may still touch this offer at all. Once its guest could have moved in, a stay is
+// in the tenant's hands.
+pub fn is_in_time(db: State, user_id: Str, time: Moment, offer: Offer) -> Bool {
+  has_begun = offer.status is :accepted and offer.stay.start <= span.today(time)
+  not has_begun or db.rooms.get(offer.room_id)?.tenant_id == user_id
 }
 
 // An accepted offer has to be within its room's dates, and apart from the other accepted ones.

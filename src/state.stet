@@ -188,6 +188,13 @@ pub State is saved_state.Stored {
       tx.keeps_rule("only a seeker makes an offer, and only the tenant answers it", only_own_steps)
     proved require kept_offers
 
+    in_time = offers.all_old_rows(before.offers, was => {
+      rules.is_in_time(before, tx.user_id, tx.now, was)
+    })
+
+    kept_stays = tx.keeps_rule("only the tenant ends a stay that has begun", in_time)
+    proved require kept_stays
+
     only_own_terms = terms.all_changes(before.terms, (id, _, saved) => {
       saved?.owner == tx.user_id
         and offers.get(id) is some(offer)

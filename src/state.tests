@@ -1,10 +1,15 @@
 // These tests break each rule in `State.rules` on purpose. The mutations never do, so nothing else
 // would notice if a rule were weakened or removed.
-import ../share/span { dates }
+import ../share/span { dates, day }
 
 // Returns the rule that stops `user_id` from making this edit, starting from a State in which Ann
 // has one room. She has accepted Bo's offer for it, Cy's would fit, and none of Di's would.
-fn rule_against(user_id: Str, role: Int = 0, make_edit: fn(edit State)) -> Text? {
+fn rule_against(
+  user_id: Str,
+  role: Int = 0,
+  now: Moment = Moment.epoch(),
+  make_edit: fn(edit State),
+) -> Text? {
   var before = State {}
   before.rooms.insert("attic", room_of("ann"))
   before.offers.insert("bo", offer_by("bo", :accepted, dates("06-01", "06-10")))
@@ -16,7 +21,7 @@ fn rule_against(user_id: Str, role: Int = 0, make_edit: fn(edit State)) -> Text?
     before.terms.insert(id, terms_of(offer.seeker_id, 300))
   }
 
-  var after = copy before, tx = saved_state.fake_tx(user_id, Moment.epoch(), role)
+  var after = copy before, tx = saved_state.fake_tx(user_id, now, role)
   make_edit(edit after)
   saved_state.run_rules(before, after, edit tx)
   tx.broken_rule.map(rule => "{rule}")
@@ -126,6 +131,14 @@ test "only the tenant answers an offer, and only its seeker withdraws it" {
     == (user == "ann")
   expect is_allowed(user, db => force_status(edit db, "cy", :withdrawn)) == (user == "cy")
   expect is_allowed(user, db => force_status(edit db, "bo", :canceled)) == (user != "cy")
+}
+
+test "once the day before check-in has passed, only the tenant ends a stay" {
+  (noon, role) = (day("06-01").start_of_day() + 12h, each(Role.all).rank())
+  expect rule_against("bo", role, noon - 1ms, db => force_status(edit db, "bo", :canceled)) is none
+  expect rule_against("ann", role, noon, db => force_status(edit db, "bo", :canceled)) is none
+  expect rule_against("bo", role, noon, db => force_status(edit db, "bo", :canceled))
+    == "only the tenant ends a stay that has begun"
 }
 
 test "an accepted stay can't be moved, reopened or removed" {
