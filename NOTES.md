@@ -1,7 +1,6 @@
 # Notes
 
 ## Open questions
-- **Can an accepted stay be undone?** The brief doesn't say. Plans change and guests fail to come, so either side may cancel until the stay is over. None of its price then counts toward the rent. So a guest who hasn't paid can cancel on their last night, and the tenant no longer sees their address. Canceling could instead stop at check-in.
 - **Should disabling an account end its rooms and offers?** It doesn't. Its rooms go on taking offers that nobody can answer, until staff take each one down, and its offers are still suggested and can be accepted. Disabling could take the rooms off the board and end the waiting offers.
 - **Should a take-down last?** A tenant can put their room straight back, so staff have to disable a spammer too. It could need staff to undo it.
 - **May a room change once a stay is accepted?** Its title, area and description can, so an attic in Oakland can become a tent in Fresno, and the guest isn't told. They could be emailed, or those fields could be fixed.
@@ -17,6 +16,7 @@ Anyone who has signed in can be the *tenant* of their own rooms and a *seeker* o
 - Only its tenant can edit a room, see its suggestion, or accept or decline its offers.
 - Only its seeker can make, change or withdraw an offer, and nobody makes one for their own room.
 - A tenant never accepts a price or a note other than the one that they saw, and neither changes once it's accepted.
+- Once the day before check-in has passed, nothing that a guest does ends their stay.
 - A waiting offer that fits can be accepted.
 - Every offer has a price, which its seeker set.
 - A visitor who hasn't signed in sees no rooms, since a listing says when a home is empty.
@@ -24,7 +24,7 @@ Anyone who has signed in can be the *tenant* of their own rooms and a *seeker* o
 ## Other rules
 - Stays run from a check-in date to a check-out date, and a cleaning day is one empty night between two guests. With 2, a guest who leaves on June 10 can be followed on June 12. None is kept before the first guest or after the last.
 - Rent is monthly, in dollars. Each night costs its share of its own calendar month, so June 1 to September 1 is exactly three months' rent.
-- A canceled stay counts for nothing toward the rent.
+- A guest can cancel until the day before check-in has passed, so not at all if they're accepted on the day. A tenant can cancel until the stay is over. A canceled stay counts for nothing toward the rent.
 - One seeker's offers each stand alone, so the suggestion may have several of them.
 - A room is empty for up to 366 nights, starting within two years, and needs 0 to 14 cleaning days. A rent or a price is from $1 to $1,000,000.
 - A tenant can have 20 rooms whose dates aren't over, counting those that are off the board. One who already has more can still edit them.

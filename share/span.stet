@@ -20,6 +20,7 @@ pub fn Span.between(check_in: Date, check_out: Date) -> Span? {
 pub fn Span.check_in(self) -> Date { Date.from_day_number(@start) }
 pub fn Span.check_out(self) -> Date { Date.from_day_number(@end) }
 pub fn Span.nights(self) -> Int { @end - @start }
+pub fn Span.has_begun(self, day: DayNumber) -> Bool { @start <= day }
 pub fn Span.is_over(self, day: DayNumber) -> Bool { @end <= day }
 
 // Splits the span wherever a month begins.

@@ -56,16 +56,22 @@ export mutation withdraw(user: User, edit db: State, seen: Seen<Deal>) {
 }
 
 export mutation cancel(user: User, edit db: State, edit tx: Tx, seen: Seen<Deal>) {
+  spec day = span.today(old tx.now)
   claim succeeds
-    == ((is_tenant_in(old db, user, seen.value) or is_seeker_in(old db, user, seen.value))
-      and is_still(:accepted, old db, seen.value)
-      and span.today(old tx.now) < seen.value.stay.end)
+    == (is_still(:accepted, old db, seen.value)
+      and ((is_tenant_in(old db, user, seen.value) and day < seen.value.stay.end)
+        or (is_seeker_in(old db, user, seen.value) and day < seen.value.stay.start)))
   claim if succeeds { only_sets_status(old db, db, seen.value.id, :canceled) }
 
   id = seen.value.id
   (offer, room) = access.offer(db, user, id, :either)
   check_still(:accepted, seen, Deal(id, offer, access.terms(db, user, id)))
-  if offer.stay.is_over(span.today(tx.now)) {
+  today = span.today(tx.now)
+  if offer.stay.has_begun(today) and not access.is_tenant(user, room) {
+    fail calls.invalid("It's too late for you to cancel that stay. Contact the tenant.")
+  }
+
+  if offer.stay.is_over(today) {
     fail calls.invalid("That stay is over, so it can't be canceled.")
   }
 

@@ -169,6 +169,7 @@ test "once its day has passed, a stay can't be offered, accepted or canceled" {
     wait(3h)
     expect ann.send(accepting(long)) fails e and e.message.contains("already passed")
     expect bo.send(offering(room, "02-28", "03-05", 90)) fails e and e.message.contains("passed")
-    expect bo.send(canceling(short)) fails e and e.message.contains("That stay is over")
+    expect ann.send(canceling(short)) fails e and e.message.contains("That stay is over")
+    expect bo.send(canceling(short)) fails e and e.message.contains("Contact the tenant")
   })
 }

@@ -26,7 +26,7 @@ pub data OwnOffer {
   room_title: Text,
   tenant_name: Text,
   obstacle: Obstacle?,
-  is_over: Bool,
+  may_cancel: Bool,
 }
 
 pub data NewOffer { check_in: Date, check_out: Date, price: Price, note: Note = "" }
@@ -79,7 +79,7 @@ fn own_offer(db: State, now: Moment, id: Str, offer: Offer, room: Room, terms: T
     room_title: room.title,
     tenant_name: account.name_of(db, room.tenant_id),
     obstacle: if offer.status is :waiting { calendar.obstacle_to(offer.stay) } else { none },
-    is_over: offer.stay.is_over(calendar.today),
+    may_cancel: offer.status is :accepted and not offer.stay.has_begun(calendar.today),
   }
 }
 

@@ -123,3 +123,22 @@ test "once a guest could have moved in, only the tenant can cancel" {
     expect newest_deal(bo).status is :canceled
   })
 }
+
+test "a guest whose screen is from the day before is told to contact the tenant" {
+  play(() => {
+    (ann, bo) = (joined("ann"), joined("bo"))
+    room = ann.send(Server.rooms.post(attic_between("03-01", "04-01")))
+    tab = bo.open_tab("/rooms/{room}")
+    expect tab.has_text(css("form"), "you can cancel until the end of the day before check-in")
+    ann.send(accepting(offered(bo, room, "03-01", "03-09", 300)))
+    tab.reload()
+    tab.click("Cancel stay with ann, Mar 1 – Mar 9")
+    skip_to("03-01", 12h)
+    tab.click("Cancel the stay")
+    expect tab.has_text(
+      css("body"),
+      "It's too late for you to cancel that stay. Contact the tenant.",
+    )
+    expect newest_deal(bo).status is :accepted
+  })
+}

@@ -48,6 +48,9 @@ pub view OfferForm(listing: Listing, edit check_in: Date?, edit check_out: Date?
         ></textarea>
       </label>
     </div>
+    <small>
+      "If it's accepted, you can cancel until the end of the day before check-in. After that, only {listing.tenant_name} can."
+    </small>
     <button class="primary">"Send offer"</button>
     <small class="muted">
       "Only {listing.tenant_name} sees your price. If you make several offers, more than one may be accepted."

@@ -77,7 +77,7 @@ view OfferCard(offer: OwnOffer) {
         }
         <WithdrawButton deal={@deal}/>
       </div>
-    } else if @deal.status is :accepted and not offer.is_over {
+    } else if offer.may_cancel {
       <div class="answers"><CancelButton deal={@deal} other_name={offer.tenant_name}/></div>
     }
     if @is_editing {
