@@ -1,7 +1,8 @@
 import test_tabs { css }
 import server/scenarios { anonymous, kill, start, wait }
 import ../share/span { day }
-import ./account { joined }
+import ./account { joined, signed_in }
+import ./board { Wanted }
 import ./decisions { accepting }
 import ./main { play }
 import ./offers { ann_and_attic, offering }
@@ -140,6 +141,23 @@ test "only staff can take someone else's room off the board" with scenarios, tes
     tab.click("Take off the board")
     tab.click("Take it off")
     expect not bo.open_tab("/").is_visible("Sunny attic")
+  })
+}
+
+test "a tenant can't put back a room that staff took down, even after editing it" with scenarios {
+  play(() => {
+    (ann, room) = ann_and_attic()
+    signed_in("admin").send(Server.rooms.take_down(room))
+    if each(false, true) {
+      _ = ann.send(Server.rooms.update(room, Edit.of(attic(), attic_between("06-02", "09-05"))))
+      ann.send(Server.rooms.set_listed(room, false))
+      kill()
+      start([])
+    }
+
+    expect ann.send(Server.rooms.set_listed(room, true)) fails e
+      and e.message.contains("Staff took this room down")
+    expect ann.send(Server.board.search(Wanted {}, 1)).total == 0
   })
 }
 
