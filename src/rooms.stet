@@ -88,6 +88,7 @@ export mutation update(
 
   claim if succeeds {
     db.rooms.row(id)?.is_listed == (old db).rooms.row(id)?.is_listed
+      and db.rooms.row(id)?.is_taken_down == (old db).rooms.row(id)?.is_taken_down
   }
 
   claim if succeeds { only_changes_room(old db, db, id) }
@@ -116,8 +117,10 @@ export mutation update(
 }
 
 export mutation set_listed(user: User, edit db: State, id: Text, is_listed: Bool) {
-  claim succeeds == ((old db).rooms.row(id)?.tenant_id == user.id)
-  claim if succeeds { only_sets_listed(old db, db, id, is_listed) }
+  spec is_taken_down = (old db).rooms.row(id)?.is_taken_down == true
+  claim succeeds
+    == ((old db).rooms.row(id)?.tenant_id == user.id and not (is_listed and is_taken_down))
+  claim if succeeds { only_places(old db, db, id, is_listed, is_taken_down) }
 
   room = access.own_room(db, user, id)
   db.rooms.put(id, Room { ..room, is_listed })
@@ -126,10 +129,10 @@ export mutation set_listed(user: User, edit db: State, id: Text, is_listed: Bool
 // This is for spam, and for the rooms of someone whose account has been disabled.
 export mutation take_down(staff: Staff, edit db: State, id: Text) {
   claim succeeds == ((old db).rooms.row(id) is not none)
-  claim if succeeds { only_sets_listed(old db, db, id, false) }
+  claim if succeeds { only_places(old db, db, id, is_listed: false, is_taken_down: true) }
 
   room = access.room_to_take_down(db, staff, id)
-  db.rooms.put(id, Room { ..room, is_listed: false })
+  db.rooms.put(id, Room { ..room, is_listed: false, is_taken_down: true })
 }
 
 fn details_of(room: Room) -> RoomDetails {
@@ -173,9 +176,9 @@ spec fn only_changes_room(before: State, after: State, id: Str) -> Bool {
     and identical(after, State { ..before, rooms: after.rooms })
 }
 
-spec fn only_sets_listed(before: State, after: State, id: Str, is_listed: Bool) -> Bool {
+spec fn only_places(before: State, after: State, id: Str, is_listed: Bool, is_taken_down: Bool) -> Bool {
   room = before.rooms.row(id) else return false
-  after.rooms.row(id) == Room { ..room, is_listed } and only_changes_room(before, after, id)
+  after.rooms.row(id) == Room { ..room, is_listed, is_taken_down } and only_changes_room(before, after, id)
 }
 
 spec fn is_as_typed(room: Room, typed: RoomDetails) -> Bool {

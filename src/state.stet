@@ -31,7 +31,8 @@ pub data Room {
   monthly_rent: Price,
   cleaning_days: CleaningDays,
   is_listed: Bool = true,
-}
+  is_taken_down: Bool = false,  // by staff
+} where not (is_listed and is_taken_down)
 
 pub fn Room.is_current(self, now: Moment) -> Bool { not @empty.is_over(span.today(now)) }
 
@@ -173,6 +174,15 @@ pub State is saved_state.Stored {
 
     kept_rooms = tx.keeps_rule("only its tenant can post or edit a room", only_own_rooms)
     proved require kept_rooms
+
+    stays_down = rooms.all_changes(before.rooms, (_, was, room) => {
+      is_lifted = was?.is_taken_down == true and room?.is_taken_down != true
+      not is_lifted or (tx.role >= Role.staff.rank() and was?.tenant_id != tx.user_id)
+    })
+
+    kept_down =
+      tx.keeps_rule("only staff lift a take-down, and never on their own room", stays_down)
+    proved require kept_down
 
     few_rooms = rooms.all_changes(before.rooms, (_, was, room) => {
       rules.keeps_room_limit(after, tx.now, was, room)

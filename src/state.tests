@@ -4,6 +4,7 @@ import ../share/span { dates, day }
 
 // Returns the rule that stops `user_id` from making this edit, starting from a State in which Ann
 // has one room. She has accepted Bo's offer for it, Cy's would fit, and none of Di's would.
+// Staff have taken down Ed's room.
 fn rule_against(
   user_id: Str,
   role: Int = 0,
@@ -12,6 +13,7 @@ fn rule_against(
 ) -> Text? {
   var before = State {}
   before.rooms.insert("attic", room_of("ann"))
+  before.rooms.insert("tent", taken_down("ed"))
   before.offers.insert("bo", offer_by("bo", :accepted, dates("06-01", "06-10")))
   before.offers.insert("cy", offer_by("cy", :waiting))
   before.offers.insert("overlaps", offer_by("di", :waiting, dates("06-09", "06-20")))
@@ -41,6 +43,10 @@ fn room_of(tenant_id: Str) -> Room {
     monthly_rent: 900,
     cleaning_days: 2,
   }
+}
+
+fn taken_down(tenant_id: Str) -> Room {
+  Room { ..room_of(tenant_id), is_listed: false, is_taken_down: true }
 }
 
 fn offer_by(seeker_id: Str, status: Status, stay: Span = dates("06-12", "06-20")) -> Offer {
@@ -74,14 +80,18 @@ test "only its tenant can post or edit a room" {
   expect not is_allowed("bo", db => db.rooms.remove("attic"))
 }
 
-test "staff can take a room off the board, and do nothing else to it" {
-  (staff, unlisted) = (Role.staff.rank(), Room { ..room_of("ann"), is_listed: false })
-  expect is_allowed("bo", staff, db => db.rooms.put("attic", unlisted))
-  expect not is_allowed("bo", db => db.rooms.put("attic", unlisted))
-  expect not is_allowed("bo", staff, db => db.rooms.put("attic", Room {
-    ..unlisted,
-    tenant_id: "bo",
-  }))
+test "staff can take a room down, but not edit it" {
+  staff = Role.staff.rank()
+  expect is_allowed("bo", staff, db => db.rooms.put("attic", taken_down("ann")))
+  expect not is_allowed("bo", db => db.rooms.put("attic", taken_down("ann")))
+  expect not is_allowed("bo", staff, db => db.rooms.put("attic", taken_down("bo")))
+}
+
+test "a tenant can't end a take-down, even if they're staff" {
+  lifted = Room { ..room_of("ed"), is_listed: each(true, false) }
+  expect rule_against("ed", each(Role.all).rank(), db => db.rooms.put("tent", lifted))
+    == "only staff lift a take-down, and never on their own room"
+  expect is_allowed("ed", db => db.rooms.put("tent", Room { ..taken_down("ed"), monthly_rent: 1 }))
 }
 
 test "no change takes a tenant past twenty current rooms" {
