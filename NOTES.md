@@ -2,7 +2,6 @@
 
 ## Open questions
 - **Should disabling an account end its rooms and offers?** It doesn't. Its rooms go on taking offers that nobody can answer, until staff take each one down, and its offers are still suggested and can be accepted. Disabling could take the rooms off the board and end the waiting offers.
-- **Should a take-down last?** A tenant can put their room straight back, so staff have to disable a spammer too. It could need staff to undo it.
 - **May a room change once a stay is accepted?** Its title, area and description can, so an attic in Oakland can become a tent in Fresno, and the guest isn't told. They could be emailed, or those fields could be fixed.
 - **Which rent is "still uncovered"?** It's what would be left if the whole suggestion were accepted, so it can be $0 before anything is. It could count only the accepted stays.
 
@@ -17,6 +16,7 @@ Anyone who has signed in can be the *tenant* of their own rooms and a *seeker* o
 - Only its seeker can make, change or withdraw an offer, and nobody makes one for their own room.
 - A tenant never accepts a price or a note other than the one that they saw, and neither changes once it's accepted.
 - Once the day before check-in has passed, nothing that a guest does ends their stay.
+- Nothing that its tenant does puts a taken-down room back on the board. So a tenant who is staff can't lift their own take-down.
 - A waiting offer that fits can be accepted.
 - Every offer has a price, which its seeker set.
 - A visitor who hasn't signed in sees no rooms, since a listing says when a home is empty.
@@ -38,6 +38,7 @@ Anyone who has signed in can be the *tenant* of their own rooms and a *seeker* o
 - An offer that's declined, withdrawn or canceled stays that way.
 - One seeker can make 10 offers for one room, counting those that have ended. A room takes no more while 200 could be accepted now, or while 500 are waiting whose check-in hasn't passed, counting those that are ruled out.
 - A tenant and a seeker see each other's email address only while they have an accepted stay.
-- A room that's taken off the board gets no new offers, but its tenant can still accept those that it has. Only they, its seekers and staff can open it. Staff can take any room off the board. Its tenant can put it back, unless their account is disabled.
+- A room that's taken off the board gets no new offers, but its tenant can still accept those that it has. Only they, its seekers and staff can open it.
+- Staff can take down any room, even one that's already off the board, and that lasts until staff lift it. Meanwhile its plan and its waiting offers say so, and in all else it's like any room that's off the board. Lifting leaves it off until its tenant puts it back. A room that was off the board before take-downs were saved counts as taken off by its tenant.
 - A room also leaves the board while it has no night left to offer.
 - A tenant is emailed about each new offer, a seeker about each answer, and either about a stay that the other cancels. No email has a price in it. A change of price or a withdrawal sends none. One that's been held up is dropped if its offer has moved on since.

@@ -12,7 +12,11 @@ import ./state { Offer, Room, State, Terms }
 pub fn is_tenant(user: User, room: Room) -> Bool { room.tenant_id == user.id }
 
 pub fn may_take_down(user: User, room: Room) -> Bool {
-  is_staff(user) and room.is_listed and not is_tenant(user, room)
+  is_staff(user) and not room.is_taken_down and not is_tenant(user, room)
+}
+
+pub fn may_lift(user: User, room: Room) -> Bool {
+  is_staff(user) and room.is_taken_down and not is_tenant(user, room)
 }
 
 fn is_staff(user: User) -> Bool { user.role >= Role.staff.rank() }
@@ -59,6 +63,15 @@ pub fn room_to_read(db: State, user: User, id: Str) -> Room {
 
 pub fn room_to_take_down(db: State, _staff: Staff, id: Str) -> Room {
   db.rooms.get(id) else fail calls.not_found(off_the_board)
+}
+
+pub fn room_to_lift(db: State, staff: Staff, user_id: Str, id: Str) -> Room {
+  room = room_to_take_down(db, staff, id)
+  if room.tenant_id == user_id {
+    fail calls.forbidden("Only other staff can lift a take-down of your own room.")
+  }
+
+  room
 }
 
 pub fn room_to_offer_for(db: State, user: User, id: Str) -> Room {

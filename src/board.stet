@@ -20,8 +20,10 @@ pub data Listing {
   monthly_rent: Price,
   calendar: Calendar,
   is_listed: Bool,
+  is_taken_down: Bool,
   is_mine: Bool,
   may_take_down: Bool,
+  may_lift: Bool,
 }
 
 pub data Wanted { words: Text = "", check_in: Date? = none, check_out: Date? = none }
@@ -37,8 +39,10 @@ pub fn listing_of(db: State, user: User, id: Str, room: Room, now: Moment) -> Li
     monthly_rent: room.monthly_rent,
     calendar: db.calendar_of(id, room, now),
     is_listed: room.is_listed,
+    is_taken_down: room.is_taken_down,
     is_mine: access.is_tenant(user, room),
     may_take_down: access.may_take_down(user, room),
+    may_lift: access.may_lift(user, room),
   }
 }
 

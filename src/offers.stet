@@ -24,6 +24,7 @@ pub data OwnOffer {
   deal: Deal,
   room_id: Text,
   room_title: Text,
+  is_room_taken_down: Bool,
   tenant_name: Text,
   obstacle: Obstacle?,
   may_cancel: Bool,
@@ -77,6 +78,7 @@ fn own_offer(db: State, now: Moment, id: Str, offer: Offer, room: Room, terms: T
     deal: Deal(id, offer, terms),
     room_id: offer.room_id,
     room_title: room.title,
+    is_room_taken_down: room.is_taken_down,
     tenant_name: account.name_of(db, room.tenant_id),
     obstacle: if offer.status is :waiting { calendar.obstacle_to(offer.stay) } else { none },
     may_cancel: offer.status is :accepted and not offer.stay.has_begun(calendar.today),

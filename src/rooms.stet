@@ -123,16 +123,36 @@ export mutation set_listed(user: User, edit db: State, id: Text, is_listed: Bool
   claim if succeeds { only_places(old db, db, id, is_listed, is_taken_down) }
 
   room = access.own_room(db, user, id)
+  if is_listed and room.is_taken_down {
+    fail calls.forbidden(
+      "Staff took this room down, so you can't put it back until they lift that."
+    )
+  }
+
   db.rooms.put(id, Room { ..room, is_listed })
 }
 
 // This is for spam, and for the rooms of someone whose account has been disabled.
 export mutation take_down(staff: Staff, edit db: State, id: Text) {
   claim succeeds == ((old db).rooms.row(id) is not none)
-  claim if succeeds { only_places(old db, db, id, is_listed: false, is_taken_down: true) }
+  claim if succeeds {
+    only_places(old db, db, id, is_listed: false, is_taken_down: true)
+  }
 
   room = access.room_to_take_down(db, staff, id)
   db.rooms.put(id, Room { ..room, is_listed: false, is_taken_down: true })
+}
+
+// The room stays off the board until its tenant puts it back.
+export mutation lift_take_down(staff: Staff, edit db: State, edit tx: Tx, id: Text) {
+  spec was_listed = (old db).rooms.row(id)?.is_listed == true
+  claim succeeds == ((old db).rooms.row(id) is some(was) and was.tenant_id != old tx.user_id)
+  claim if succeeds {
+    only_places(old db, db, id, was_listed, is_taken_down: false)
+  }
+
+  room = access.room_to_lift(db, staff, tx.user_id, id)
+  db.rooms.put(id, Room { ..room, is_taken_down: false })
 }
 
 fn details_of(room: Room) -> RoomDetails {
@@ -176,9 +196,16 @@ spec fn only_changes_room(before: State, after: State, id: Str) -> Bool {
     and identical(after, State { ..before, rooms: after.rooms })
 }
 
-spec fn only_places(before: State, after: State, id: Str, is_listed: Bool, is_taken_down: Bool) -> Bool {
+spec fn only_places(
+  before: State,
+  after: State,
+  id: Str,
+  is_listed: Bool,
+  is_taken_down: Bool,
+) -> Bool {
   room = before.rooms.row(id) else return false
-  after.rooms.row(id) == Room { ..room, is_listed, is_taken_down } and only_changes_room(before, after, id)
+  after.rooms.row(id) == Room { ..room, is_listed, is_taken_down }
+    and only_changes_room(before, after, id)
 }
 
 spec fn is_as_typed(room: Room, typed: RoomDetails) -> Bool {

@@ -7,7 +7,8 @@ import ./decisions { accepting }
 import ./main { play }
 import ./offers { ann_and_attic, offering }
 import ./people { invited }
-import ./plans { busy_summer }
+import ./plans { Summer, busy_summer, quiet_summer }
+import ./roles
 
 // The room that most scenes use. Its rent for the summer is $2,700.
 pub fn attic() -> RoomDetails {
@@ -135,11 +136,11 @@ test "a room that's off the board keeps its offers, but gets no more" with scena
 test "only staff can take someone else's room off the board" with scenarios, test_tabs {
   play(() => {
     ((_, room), bo, (clerk, _)) = (ann_and_attic(), joined("bo"), invited("clerk", :staff))
-    expect not bo.open_tab("/rooms/{room}").is_visible("Take off the board")
+    expect not bo.open_tab("/rooms/{room}").is_visible("Take down")
     expect bo.send(Server.rooms.take_down(room)) fails e and e.kind is :forbidden
     tab = clerk.open_tab("/rooms/{room}")
-    tab.click("Take off the board")
-    tab.click("Take it off")
+    tab.click("Take down")
+    tab.click("Take it down")
     expect not bo.open_tab("/").is_visible("Sunny attic")
   })
 }
@@ -158,6 +159,52 @@ test "a tenant can't put back a room that staff took down, even after editing it
     expect ann.send(Server.rooms.set_listed(room, true)) fails e
       and e.message.contains("Staff took this room down")
     expect ann.send(Server.board.search(Wanted {}, 1)).total == 0
+  })
+}
+
+test "a take-down shows on the plan and on waiting offers, and ends when staff lift it"
+    with scenarios, test_tabs {
+  play(() => {
+    Summer { ann, room, seekers, deals } = quiet_summer()
+    if each(false, true) { ann.send(Server.rooms.set_listed(room, false)) }
+    (admin, search) = (signed_in("admin"), Server.board.search(Wanted {}, 1))
+    office = admin.open_tab("/rooms/{room}")
+    expect not office.is_visible("Lift take-down")
+    office.click("Take down")
+    office.click("Take it down")
+    expect not office.is_visible("Take down")
+
+    ann.send(accepting(deals[1]))  // This rules out Al's offer, which is still waiting.
+    (plan, waiting) = (ann.open_tab("/my-rooms/{room}"), seekers[0].open_tab("/rooms/{room}"))
+    notice = "Staff took this room down"
+    expect plan.has_text(css("main"), notice) and not plan.is_visible("Put back on the board")
+    expect waiting.has_text(css(".offer-card"), notice) and not waiting.is_visible("Lift take-down")
+    expect not seekers[1].open_tab("/my-offers").has_text(css(".offer-card"), notice)
+    expect ann.open_tab("/my-rooms").is_visible("Taken down by staff")
+    expect joined("cy").send(Server.board.listing(room)) fails e and e.kind is :not_found
+
+    office.click("Lift take-down")
+    office.click("Lift it")
+    expect ann.send(search).total == 0
+    for tab in [copy plan, copy waiting] {
+      tab.reload()
+      expect not tab.has_text(css("main"), notice)
+    }
+
+    plan.click("Put back on the board")
+    expect ann.send(search).total == 1
+    admin.send(Server.rooms.lift_take_down(room))  // as from an old screen
+    expect ann.send(search).total == 1
+  })
+}
+
+test "a tenant can't lift their own take-down, whatever their role" with scenarios, test_tabs {
+  play(() => {
+    (ann, _) = invited("ann", each(roles.Role.all))
+    room = ann.send(Server.rooms.post(attic()))
+    signed_in("admin").send(Server.rooms.take_down(room))
+    expect ann.send(Server.rooms.lift_take_down(room)) fails e and e.kind is :forbidden
+    expect not ann.open_tab("/rooms/{room}").is_visible("Lift take-down")
   })
 }
 

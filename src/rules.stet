@@ -3,12 +3,13 @@ import ../share/span
 import ./state { Offer, Room, State, Status }
 
 // Whether the user may turn the room `was` into `now`. Either is none if the row isn't there. All
-// that staff can do to someone else's room is take it down.
+// that staff can do to someone else's room is take it down, or lift that.
 pub fn may_change_room(user_id: Str, is_staff: Bool, was: Room?, now: Room?) -> Bool {
   room = now else return false
   earlier = was else return room.tenant_id == user_id
   (earlier.tenant_id == user_id and room.tenant_id == user_id)
     or (is_staff and room == (Room { ..earlier, is_listed: false, is_taken_down: true }))
+    or (is_staff and room == (Room { ..earlier, is_taken_down: false }))
 }
 
 // Every search reads all the current rooms, so one account mustn't be able to add many.

@@ -87,6 +87,13 @@ test "staff can take a room down, but not edit it" {
   expect not is_allowed("bo", staff, db => db.rooms.put("attic", taken_down("bo")))
 }
 
+test "staff can lift a take-down, but not put the room back" {
+  (staff, lifted) = (Role.staff.rank(), Room { ..room_of("ed"), is_listed: false })
+  expect is_allowed("bo", staff, db => db.rooms.put("tent", lifted))
+  expect not is_allowed("bo", db => db.rooms.put("tent", lifted))
+  expect not is_allowed("bo", staff, db => db.rooms.put("tent", room_of("ed")))
+}
+
 test "a tenant can't end a take-down, even if they're staff" {
   lifted = Room { ..room_of("ed"), is_listed: each(true, false) }
   expect rule_against("ed", each(Role.all).rank(), db => db.rooms.put("tent", lifted))

@@ -22,7 +22,11 @@ view MyRooms() at "/my-rooms" in WidePage {
             {room.open_offers.with_noun("open offer", "open offers")}
           </span>
         }
-        if not room.listing.is_listed { <span class="badge">"Off the board"</span> }
+        if room.listing.is_taken_down {
+          <span class="badge warning">"Taken down by staff"</span>
+        } else if not room.listing.is_listed {
+          <span class="badge">"Off the board"</span>
+        }
       </RoomCard>
     }
   </ul>

@@ -65,6 +65,7 @@ view OfferCard(offer: OwnOffer) {
       </p>
     }
     if @deal.status is :waiting {
+      if offer.is_room_taken_down { <p class="alert warning">"Staff took this room down."</p> }
       <div class="answers">
         if offer.obstacle is none {
           <button

@@ -23,13 +23,19 @@ view PlanScreen(id: Text) at "/my-rooms/{id}" in WidePage {
     <div class="row">
       <a class="button ghost" href="/rooms/{id}"><Icon name={icons.eye}/>"Listing"</a>
       <a class="button ghost" href="/my-rooms/{id}/edit"><Icon name={icons.pencil}/>"Edit"</a>
-      <button class="ghost" on.click={await Server.rooms.set_listed(id, not @listing.is_listed)}>
-        <Icon name={if @listing.is_listed { icons.pin_off } else { icons.pin }}/>
-        if @listing.is_listed { "Take off the board" } else { "Put back on the board" }
-      </button>
+      if not @listing.is_taken_down {
+        <button class="ghost" on.click={await Server.rooms.set_listed(id, not @listing.is_listed)}>
+          <Icon name={if @listing.is_listed { icons.pin_off } else { icons.pin }}/>
+          if @listing.is_listed { "Take off the board" } else { "Put back on the board" }
+        </button>
+      }
     </div>
   </header>
-  if not @listing.is_listed {
+  if @listing.is_taken_down {
+    <p class="alert warning">
+      "Staff took this room down, so you can't put it back until they lift that. You can still accept the offers that it has."
+    </p>
+  } else if not @listing.is_listed {
     <p class="alert">"This room is off the board. You can still accept the offers that it has."</p>
   }
   <Figures totals={@plan.totals}/>

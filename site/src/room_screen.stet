@@ -32,6 +32,7 @@ view RoomScreen(
       <span>"{wording.dollars(@listing.monthly_rent)} a month"</span>
       <span>{wording.cleaning(@calendar.cleaning_days)}</span>
       if @listing.may_take_down { <TakeDownButton room_id={id}/> }
+      if @listing.may_lift { <LiftButton room_id={id}/> }
     </div>
   </div>
   <div class="room-columns">
@@ -47,6 +48,8 @@ view RoomScreen(
         <p>"This is how seekers see your room."</p>
         <a class="button primary" href="/my-rooms/{id}">"See your offers"</a>
       </div>
+    } else if @listing.is_taken_down {
+      <p class="alert warning">"Staff took this room down, so it isn't taking offers."</p>
     } else if not @listing.is_listed {
       <p class="alert">"This room is off the board, and isn't taking offers."</p>
     } else if @calendar.free_stretches().is_empty() {
@@ -63,15 +66,32 @@ view TakeDownButton(room_id: Text) {
     class="small danger end"
     on.click={
       if await dialog.confirm(
-        "Take this room off the board?",
-        detail: "Only its tenant can put it back.",
-        accept: "Take it off",
+        "Take this room down?",
+        detail: "Its tenant can't put it back on the board until staff lift the take-down.",
+        accept: "Take it down",
         is_destructive: true,
       ) {
         await Server.rooms.take_down(room_id)
       }
     }
   >
-    "Take off the board"
+    "Take down"
+  </button>
+}
+
+view LiftButton(room_id: Text) {
+  <button
+    class="small end"
+    on.click={
+      if await dialog.confirm(
+        "Lift the take-down?",
+        detail: "The room stays off the board until its tenant puts it back.",
+        accept: "Lift it",
+      ) {
+        await Server.rooms.lift_take_down(room_id)
+      }
+    }
+  >
+    "Lift take-down"
   </button>
 }
