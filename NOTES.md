@@ -39,6 +39,6 @@ Anyone who has signed in can be the *tenant* of their own rooms and a *seeker* o
 - One seeker can make 10 offers for one room, counting those that have ended. A room takes no more while 200 could be accepted now, or while 500 are waiting whose check-in hasn't passed, counting those that are ruled out.
 - A tenant and a seeker see each other's email address only while they have an accepted stay.
 - A room that's taken off the board gets no new offers, but its tenant can still accept those that it has. Only they, its seekers and staff can open it.
-- Staff can take down any room, even one that's already off the board, and that lasts until staff lift it. Meanwhile its plan and its waiting offers say so, and in all else it's like any room that's off the board. Lifting leaves it off until its tenant puts it back. A room that was off the board before take-downs were saved counts as taken off by its tenant.
+- Staff can take down any room, even one that's already off the board, and that lasts until staff lift it. Meanwhile its plan and its waiting offers say so, and in all else it's like any room that's off the board. Staff find it in a list by title, which their account screen links to. Lifting leaves it off until its tenant puts it back. A room that was off the board before take-downs were saved counts as taken off by its tenant.
 - A room also leaves the board while it has no night left to offer.
 - A tenant is emailed about each new offer, a seeker about each answer, and either about a stay that the other cancels. No email has a price in it. A change of price or a withdrawal sends none. One that's been held up is dropped if its offer has moved on since.

@@ -28,6 +28,11 @@ pub fn board_rooms(db: State, today: Int) -> List<(Text, Room)> {
   db.rooms.all_by(it => it.end).after(today).to_list().filter(((_, room)) => room.is_listed)
 }
 
+// The ids of the rooms that are taken down, in the order of their titles.
+pub fn taken_down_rooms(db: State, _staff: Staff) -> List<Text> {
+  db.rooms.all_by(it => it.taken_down).keys()
+}
+
 // The user's own rooms and their ids, newest first.
 pub fn own_rooms(db: State, user: User) -> List<(Text, Room)> {
   db.rooms.all_with_key(it => it.tenant, user.id).reversed().to_list()

@@ -1,7 +1,7 @@
 // Rooms as every user sees them. Nothing here reads a price.
 import text_search
 import time { Date, DayNumber }
-import server/backend { Now, User }
+import server/backend { Now, Staff, User }
 import ../share/calendar { Calendar }
 import ../share/money { Price }
 import ../share/span { Span }
@@ -70,11 +70,23 @@ export query search(user: User, db: State, now: Now, wanted: Wanted, page: Int) 
   )
   matching.sort_by(((_, room)) => room.empty.start)
 
+  page_of(matching, page, ((id, room)) => listing_of(db, user, id, room, now))
+}
+
+export query taken_down(staff: Staff, db: State, now: Now, page: Int) -> Found {
+  claim succeeds and every it in result.listings { db.rooms.row(it.id)?.is_taken_down == true }
+
+  user = User.of_staff(staff)
+  page_of(access.taken_down_rooms(db, staff), page, id => {
+    listing_of(db, user, id, db.rooms.get(id) else panic("it was just listed"), now)
+  })
+}
+
+fn page_of<T>(matching: [T], page: Int, to_listing: fn(T) -> Listing) -> Found {
   page_count = max(1, matching.size.ceil_div(page_size))
   shown_page = page.clamp(1, page_count)
   shown = matching[(shown_page - 1) * page_size..min(shown_page * page_size, matching.size)]
-  listings = shown.map(((id, room)) => listing_of(db, user, id, room, now))
-  Found { listings, total: matching.size, page: shown_page, page_count }
+  Found { listings: shown.map(to_listing), total: matching.size, page: shown_page, page_count }
 }
 
 fn has_words(room: Room, words: Str) -> Bool {

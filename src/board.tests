@@ -1,6 +1,6 @@
 import test_tabs { css, open_tab }
 import server/scenarios { anonymous, wait }
-import ./account { join_by_form, joined }
+import ./account { join_by_form, joined, signed_in }
 import ./main { play }
 import ./rooms { attic, attic_between, RoomDetails }
 import ./plans
@@ -73,5 +73,37 @@ test "a visitor who follows a link to a room sees it once they've joined"
     expect tab.texts(css("h1")) == ["Fill My Empty Summer"]
     join_by_form(tab, "bo")
     expect tab.texts(css("h1")) == ["Sunny attic"]
+  })
+}
+
+test "staff find each taken-down room by its title, until they lift it" with scenarios, test_tabs {
+  play(() => {
+    (ann, admin) = (joined("ann"), signed_in("admin"))
+    tab = admin.open_tab("/account")
+    tab.click("Taken-down rooms")
+    expect tab.is_visible("No room is taken down.")
+
+    _ = ann.send(Server.rooms.post(attic()))
+    ann.send(Server.rooms.set_listed(ann.send(Server.rooms.post(attic())), false))
+    for title in "M l K j I h G f E d C b A".words() {
+      admin.send(Server.rooms.take_down(ann.send(Server.rooms.post(RoomDetails {
+        ..attic(),
+        title,
+      }))))
+    }
+
+    tab.reload()
+    titles = css(".list a")
+    expect tab.texts(titles).join(" ") == "A b C d E f G h I j K l"
+    tab.click("Next page")
+    expect tab.texts(css(".list small")) == ["Oakland · Jun 1 – Sep 1, 2027 · Posted by ann"]
+    tab.click("M")
+    tab.click("Lift take-down")
+    tab.click("Lift it")
+    tab.visit("/taken-down?page=2")
+    expect tab.texts(titles).join(" ") == "A b C d E f G h I j K l"
+
+    expect ann.send(Server.board.taken_down(1)) fails e and e.kind is :forbidden
+    expect not ann.open_tab("/account").is_visible("Taken-down rooms")
   })
 }

@@ -1,7 +1,7 @@
 // Proofs that what a user is told doesn't depend on anyone else's price or note. Each asks once,
 // changes an offer's terms, and asks again. Nothing calls them.
 import calls { Edit, Seen }
-import server/backend { Now, Tx, User }
+import server/backend { Now, Staff, Tx, User }
 import server/private_rows { Private }
 import ./access
 import ./board { Wanted }
@@ -83,6 +83,21 @@ pub fn own_rooms_hide_prices(
   listed = answer_of(() => rooms.mine(user, db, now))
   db.terms.put(secret.offer_id, secret.other)
   listed_after = answer_of(() => rooms.mine(user, db, now))
+  proof_only(identical(listed, listed_after))
+}
+
+pub fn taken_down_rooms_hide_prices(
+  edit db: State,
+  staff: Staff,
+  now: Now,
+  page: Int,
+  secret: Secret,
+) -> ProofOnly<Bool> fails nothing {
+  claim result
+
+  listed = answer_of(() => board.taken_down(staff, db, now, page))
+  db.terms.put(secret.offer_id, secret.other)
+  listed_after = answer_of(() => board.taken_down(staff, db, now, page))
   proof_only(identical(listed, listed_after))
 }
 

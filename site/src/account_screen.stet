@@ -9,7 +9,10 @@ view AccountScreen() at "/account" in NarrowPage {
   <title>"Your account"</title>
   <nav class="row">
     <a href="/">"Back"</a>
-    if @is_staff { <a href="/people">"People"</a> }
+    if @is_staff {
+      <a href="/people">"People"</a>
+      <a href="/taken-down">"Taken-down rooms"</a>
+    }
   </nav>
   <h1>"Your account"</h1>
   <form

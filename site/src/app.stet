@@ -12,6 +12,7 @@ import ./plan_screen
 import ./reset_screens
 import ./room_form_screens
 import ./room_screen
+import ./taken_down_screen
 import ./welcome { Welcome }
 
 // The page's settings, which an ordinary app leaves as they are.
