@@ -35,11 +35,11 @@ pub fn quiet_summer() -> Summer {
   Summer { ann, room, seekers, deals }
 }
 
-fn Summer.standings(self) -> List<Standing> {
+pub fn Summer.standings(self) -> List<Standing> {
   @ann.send(Server.plans.for_room(@room)).offers.map(it => it.standing)
 }
 
-fn Summer.totals(self) -> Totals { @ann.send(Server.plans.for_room(@room)).totals }
+pub fn Summer.totals(self) -> Totals { @ann.send(Server.plans.for_room(@room)).totals }
 
 test "the suggestion rebuilds around each answer, and lasts through a restart" with scenarios {
   play(() => {
