@@ -76,7 +76,10 @@ fn set_up_users(name: Str) -> Customer {
   Customer {
     people: [user, friend],
     staff: [copy admin, copy clerk],
-    staff_only: ["/_calls/people/*", "/_calls/board/taken_down", "/_calls/rooms/take_down", "/_calls/rooms/lift_take_down"],
+    staff_only: [
+      "/_calls/people/*", "/_calls/board/taken_down", "/_calls/rooms/take_down",
+      "/_calls/rooms/lift_take_down",
+    ],
     refused: [(signed_out, "/_calls/account/my_name"), (clerk, only_for_admins)],
     leavers: [(leaver, admin.new_call(Server.people.set_disabled(leaver_id, true)))],
   }
