@@ -1,7 +1,6 @@
 # Notes
 
 ## Open questions
-- **Should disabling an account end its rooms and offers?** It doesn't. Its rooms go on taking offers that nobody can answer, until staff take each one down, and its offers are still suggested and can be accepted. Disabling could take the rooms off the board and end the waiting offers.
 - **May a room change once a stay is accepted?** Its title, area and description can, so an attic in Oakland can become a tent in Fresno, and the guest isn't told. They could be emailed, or those fields could be fixed.
 - **Which rent is "still uncovered"?** It's what would be left if the whole suggestion were accepted, so it can be $0 before anything is. It could count only the accepted stays.
 
@@ -13,7 +12,8 @@ Anyone who has signed in can be the *tenant* of their own rooms and a *seeker* o
 - An accepted stay is always within the dates when the room is empty.
 - Seekers see which dates are taken, but never another person's price. Only an offer's seeker and the room's tenant see its price and note. Staff and admins don't.
 - Only its tenant can edit a room, see its suggestion, or accept or decline its offers.
-- Only its seeker can make, change or withdraw an offer, and nobody makes one for their own room.
+- Only its seeker can make, change or withdraw an offer, and nobody makes one for their own room. The one exception is that disabling an account withdraws its waiting offers.
+- Being staff never lets anyone accept, decline, cancel or reprice an offer, or learn its price or note.
 - A tenant never accepts a price or a note other than the one that they saw, and neither changes once it's accepted.
 - Once the day before check-in has passed, nothing that a guest does ends their stay.
 - Nothing that its tenant does puts a taken-down room back on the board. So a tenant who is staff can't lift their own take-down.
@@ -40,5 +40,6 @@ Anyone who has signed in can be the *tenant* of their own rooms and a *seeker* o
 - A tenant and a seeker see each other's email address only while they have an accepted stay.
 - A room that's taken off the board gets no new offers, but its tenant can still accept those that it has. Only they, its seekers and staff can open it.
 - Staff can take down any room, even one that's already off the board, and that lasts until staff lift it. Meanwhile its plan and its waiting offers say so, and in all else it's like any room that's off the board. Staff find it in a list by title, which their account screen links to. Lifting leaves it off until its tenant puts it back. A room that was off the board before take-downs were saved counts as taken off by its tenant.
+- Disabling an account, in the same change, takes down all its rooms and withdraws all its waiting offers, counting those that are ruled out. Staff are told so first. Accepted stays are untouched, and so are other people's offers for those rooms. Enabling it brings nothing back. A refused attempt changes nothing, and an account that's already disabled is left as it is.
 - A room also leaves the board while it has no night left to offer.
 - A tenant is emailed about each new offer, a seeker about each answer, and either about a stay that the other cancels. No email has a price in it. A change of price or a withdrawal sends none. One that's been held up is dropped if its offer has moved on since.

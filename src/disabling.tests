@@ -1,4 +1,5 @@
 // What disabling an account does to its rooms and offers. The offers are those of `quiet_summer`.
+import tasks
 import test_tabs { css }
 import server/scenarios
 import ./account { joined, signed_in }
@@ -6,9 +7,9 @@ import ./board { Wanted }
 import ./decisions { accepting, canceling }
 import ./main { play }
 import ./offers { newest_deal, offered, offering }
-import ./people { id_of }
+import ./people { id_of, invited }
 import ./plans { Summer, Totals, quiet_summer }
-import ./rooms
+import ./rooms { attic }
 
 with scenarios, test_tabs
 
@@ -63,5 +64,77 @@ test "a disabled tenant's room is taken down, and other people's offers for it s
     set_disabled("ann", false)
     expect signed_in("ann").send(Server.rooms.set_listed(room, true)) fails e
       and e.message.contains("Staff took this room down")
+  })
+}
+
+test "staff are told what disabling does before they confirm, and are sent no price or note" {
+  play(() => {
+    summer = quiet_summer()
+    _ = summer.seekers[0].send(
+      offering(summer.room, "07-05", "07-09", 99, note: "I have a parrot.")
+    )
+    office = signed_in("admin").open_tab("/people")
+    office.click("Disable al@example.com")
+    expect office.has_text(
+      css("dialog"),
+      "takes down all their rooms and withdraws all their waiting offers",
+    )
+    office.click("Cancel")
+    expect newest_deal(summer.seekers[0]).status is :waiting
+
+    office.click("Disable al@example.com")
+    office.click("Disable the account")
+    office.click("Enable al@example.com")
+    expect signed_in("al").send(Server.offers.mine()).map(it => it.deal.status)
+      == [:withdrawn, :withdrawn]
+    expect not ["5000.00", "parrot"].any(secret => office.received_text().contains(secret))
+  })
+}
+
+test "a refused attempt to disable changes nothing" {
+  play(() => {
+    (summer, (clerk, clerk_id)) = (quiet_summer(), invited("clerk", :staff))
+    room = clerk.send(Server.rooms.post(attic()))
+    deal = offered(clerk, summer.room, "07-05", "07-09", 99)
+    for caller in [copy summer.ann, copy clerk, invited("equal", :staff).0] {
+      expect caller.send(Server.people.set_disabled(clerk_id, true)) fails e
+        and e.kind is :forbidden
+    }
+
+    expect newest_deal(clerk) == deal and clerk.send(Server.board.listing(room)).is_listed
+  })
+}
+
+test "an account that's already disabled is left as it is" {
+  play(() => {
+    (room, admin) = (quiet_summer().room, signed_in("admin"))
+    set_disabled("ann", true)
+    admin.send(Server.rooms.lift_take_down(room))
+    set_disabled("ann", true)
+    expect not admin.send(Server.board.listing(room)).is_taken_down
+  })
+}
+
+test "nothing that's sent just as its account is disabled is left trading" {
+  play(() => {
+    (summer, admin) = (quiet_summer(), signed_in("admin"))
+    al_id = id_of(admin, "al")
+
+    // A slow body comes long after its sender was found to be signed in.
+    al = each(copy summer.seekers[0], summer.seekers[0].with_slow_body(3s))
+    racing = [
+      admin.new_call(Server.people.set_disabled(al_id, true)),
+      al.new_call(offering(summer.room, "07-05", "07-09", 99)),
+      al.new_call(Server.rooms.post(attic())),
+      summer.ann.new_call(accepting(summer.deals[0])),
+    ]
+    simulate(only: [], () => {
+      has_worked = tasks.map_index(racing.size, i => racing[i].send().status() == 200)
+      plan = summer.ann.send(Server.plans.for_room(summer.room))
+      statuses = plan.offers.filter(it => it.seeker_name == "al").map(it => it.deal.status)
+      expect has_worked[0] and not statuses.has(:waiting)
+      expect has_worked[3] == (statuses[0] is :accepted)
+      expect admin.send(Server.board.search(Wanted { words: "sunny" }, 1)).total == 0
+    })
   })
 }

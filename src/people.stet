@@ -7,6 +7,7 @@
 import server/backend { After, Staff, Tx }
 import server/members
 import server/password_reset
+import server/private_rows
 import ./account
 import ./account { UserName }
 import ./account_mail
@@ -79,7 +80,8 @@ export mutation set_role(staff: Staff, edit _db: State, edit tx: Tx, id: Text, r
   members.set_role(edit tx, id, role.rank(), members.as_staff(staff), database)
 }
 
-// For someone who has left. They're signed out and can't sign in, and their rows stay.
+// A disabled member is signed out and can't sign in. Their rooms are taken down and their waiting
+// offers withdrawn, and enabling them brings none of those back.
 export mutation set_disabled(
   staff: Staff,
   edit db: State,
@@ -88,36 +90,89 @@ export mutation set_disabled(
   is_disabled: Bool,
 ) {
   claim if succeeds and is_disabled and (old tx).members.get(id)?.disabled != true {
-    only_ends_trading(old db, db, id)
+    takes_down_just(id, old db, db)
+      and withdraws_just(id, old db, db)
+      and identical(db, State { ..old db, rooms: db.rooms, offers: db.offers })
   } else {
     identical(db, old db)
   }
 
+  claim never uses private_rows.read_as  // so it can't look up a price or a note
+
   if is_disabled {
+    was_disabled = tx.members.get(id)?.disabled == true
     members.disable(edit tx, id, members.as_staff(staff), database)
+    if was_disabled { return }
+
+    // The rule on withdrawing rests on this, and a proof can't see what `disable` does.
+    if tx.members.get(id)?.disabled != true { panic("they've just been disabled") }
+    take_down_rooms(edit db, id)
+    withdraw_offers(edit db, id)
   } else {
     members.enable(edit tx, id, members.as_staff(staff), database)
   }
 }
 
+fn take_down_rooms(edit db: State, tenant_id: Str) {
+  claim takes_down_just(tenant_id, old db, db)
+  claim identical(db, State { ..old db, rooms: db.rooms })
+
+  ids = db.rooms.all_with_key(it => it.tenant, tenant_id).keys()
+  for done, id in ids {
+    invariant every key: Text {
+      if ids[..done].has(key) and (old db).rooms.row(key) is some(was) {
+        db.rooms.row(key) == Room { ..was, is_listed: false, is_taken_down: true }
+      } else {
+        db.rooms.row(key) == (old db).rooms.row(key)
+      }
+    }
+
+    room = db.rooms.get(id) else panic("it was just listed")
+    db.rooms.put(id, Room { ..room, is_listed: false, is_taken_down: true })
+  }
+}
+
+fn withdraw_offers(edit db: State, seeker_id: Str) {
+  claim withdraws_just(seeker_id, old db, db)
+  claim identical(db, State { ..old db, offers: db.offers })
+
+  ids = db.offers.all_with_key(it => it.seeker, seeker_id).keys()
+  for done, id in ids {
+    invariant every key: Text {
+      if ids[..done].has(key) and (old db).offers.row(key) is some(was) and was.status is :waiting {
+        db.offers.row(key) == Offer { ..was, status: :withdrawn }
+      } else {
+        db.offers.row(key) == (old db).offers.row(key)
+      }
+    }
+
+    offer = db.offers.get(id) else panic("it was just listed")
+    if offer.status is :waiting { db.offers.put(id, Offer { ..offer, status: :withdrawn }) }
+  }
+}
+
 // ## What the claims mean
 
-// All of the member's rooms are taken down, all their waiting offers are withdrawn, and every other
-// row is as it was.
-spec fn only_ends_trading(before: State, after: State, member_id: Str) -> Bool {
-  (every id: Text {
-    if before.rooms.row(id) is some(room) and room.tenant_id == member_id {
-      after.rooms.row(id) == Room { ..room, is_listed: false, is_taken_down: true }
+// All of the tenant's rooms are taken down, and every other room is as it was.
+spec fn takes_down_just(tenant_id: Str, before: State, after: State) -> Bool {
+  every id: Text {
+    if before.rooms.row(id) is some(was) and was.tenant_id == tenant_id {
+      after.rooms.row(id) == Room { ..was, is_listed: false, is_taken_down: true }
     } else {
       after.rooms.row(id) == before.rooms.row(id)
     }
-  })
-    and (every id: Text {
-      if before.offers.row(id) is some(it) and it.seeker_id == member_id and it.status is :waiting {
-        after.offers.row(id) == Offer { ..it, status: :withdrawn }
-      } else {
-        after.offers.row(id) == before.offers.row(id)
-      }
-    })
-    and identical(after, State { ..before, rooms: after.rooms, offers: after.offers })
+  }
+}
+
+// All of the seeker's waiting offers are withdrawn, and every other offer is as it was.
+spec fn withdraws_just(seeker_id: Str, before: State, after: State) -> Bool {
+  every id: Text {
+    if before.offers.row(id) is some(was)
+        and was.seeker_id == seeker_id
+        and was.status is :waiting {
+      after.offers.row(id) == Offer { ..was, status: :withdrawn }
+    } else {
+      after.offers.row(id) == before.offers.row(id)
+    }
+  }
 }

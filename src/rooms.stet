@@ -132,7 +132,7 @@ export mutation set_listed(user: User, edit db: State, id: Text, is_listed: Bool
   db.rooms.put(id, Room { ..room, is_listed })
 }
 
-// This is for spam, and for the rooms of someone whose account has been disabled.
+// This is for spam. It lasts until staff lift it.
 export mutation take_down(staff: Staff, edit db: State, id: Text) {
   claim succeeds == ((old db).rooms.row(id) is not none)
   claim if succeeds {

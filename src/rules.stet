@@ -23,7 +23,14 @@ pub fn keeps_room_limit(after: State, time: Moment, was: Room?, now: Room?) -> B
 }
 
 // Like `may_change_room`, for an offer, of which only the status can ever change.
-pub fn may_change_offer(db: State, user_id: Str, was: Offer?, now: Offer?) -> Bool {
+// `is_disabling` says that the user is staff, and that the seeker's account is now disabled.
+pub fn may_change_offer(
+  db: State,
+  user_id: Str,
+  is_disabling: Bool,
+  was: Offer?,
+  now: Offer?,
+) -> Bool {
   // Whatever the table below says, nobody but the tenant lets a guest in, and a stay that has been
   // accepted can't go back to waiting, where its price could change.
   claim if result and now is some(after) and after.status is :accepted {
@@ -32,9 +39,15 @@ pub fn may_change_offer(db: State, user_id: Str, was: Offer?, now: Offer?) -> Bo
 
   claim if result and was is not none { now?.status != some(:waiting) }
 
+  // Being staff never lets anyone make, accept, decline or cancel an offer.
+  claim if result and now is some(after) and after.status is not :withdrawn {
+    after.seeker_id == user_id or db.rooms.row(after.room_id)?.tenant_id == user_id
+  }
+
   offer = now else return false
-  room = db.rooms.get(offer.room_id) else return false
   if was is some(earlier) and offer != (Offer { ..earlier, status: offer.status }) { return false }
+  if is_disabling and was?.status == some(:waiting) and offer.status is :withdrawn { return true }
+  room = db.rooms.get(offer.room_id) else return false
   may_step(
     was?.status,
     offer.status,

@@ -196,7 +196,10 @@ pub State is saved_state.Stored {
     tx.guard_rule("no tenant goes over the limit on current rooms", few_rooms)
 
     only_own_steps = offers.all_changes(before.offers, (_, was, offer) => {
-      rules.may_change_offer(after, tx.user_id, was, offer)
+      is_disabling = tx.role >= Role.staff.rank()
+        and offer is some(it)
+        and tx.members.get(it.seeker_id)?.disabled == true
+      rules.may_change_offer(after, tx.user_id, is_disabling, was, offer)
     })
 
     kept_offers =

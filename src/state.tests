@@ -137,6 +137,7 @@ test "an offer that has ended stays that way" {
   expect not rules.may_change_offer(
     db,
     each("ann", "cy"),
+    each(true, false),
     offer_by("cy", ended),
     offer_by("cy", status),
   )
@@ -148,6 +149,21 @@ test "only the tenant answers an offer, and only its seeker withdraws it" {
     == (user == "ann")
   expect is_allowed(user, db => force_status(edit db, "cy", :withdrawn)) == (user == "cy")
   expect is_allowed(user, db => force_status(edit db, "bo", :canceled)) == (user != "cy")
+}
+
+test "staff can't touch an offer or its price while its seeker's account is enabled" {
+  (role, id) = (each(Role.staff, :admin).rank(), each("bo", "cy"))
+  status = each(Status.all.filter(it => it != if id == "bo" { :accepted } else { :waiting }))
+  expect not is_allowed("clerk", role, db => force_status(edit db, id, status))
+  expect not is_allowed("clerk", role, db => db.terms.put(id, terms_of(id, 1)))
+}
+
+test "all that disabling may do to an offer is withdraw it while it's waiting" {
+  (from, to) = (each(Status.all), each(Status.all))
+  var db = State {}
+  db.rooms.insert("attic", room_of("ann"))
+  expect rules.may_change_offer(db, "clerk", true, offer_by("cy", from), offer_by("cy", to))
+    == (from is :waiting and to is :withdrawn)
 }
 
 test "once the day before check-in has passed, only the tenant ends a stay" {

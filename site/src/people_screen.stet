@@ -1,4 +1,5 @@
 // The staff's list of accounts. For anyone else the query is refused, and they get the error page.
+import widgets/dialog
 import ../../src/account
 import ../../src/people { Person }
 import ../../src/roles { Role }
@@ -60,7 +61,11 @@ view PersonRow(person: Person, is_admin: Bool) {
       verb = if person.is_disabled { "Enable" } else { "Disable" }
       <button
         aria-label="{verb} {person.email}"
-        on.click={await Server.people.set_disabled(person.id, not person.is_disabled)}
+        on.click={
+          if person.is_disabled or await agrees_to_disable(person) {
+            await Server.people.set_disabled(person.id, not person.is_disabled)
+          }
+        }
       >
         {verb}
       </button>
@@ -74,4 +79,13 @@ view PersonRow(person: Person, is_admin: Bool) {
       }
     }
   </li>
+}
+
+fn agrees_to_disable(person: Person) -> Bool {
+  await dialog.confirm(
+    "Disable {person.email}?",
+    detail: "This also takes down all their rooms and withdraws all their waiting offers. Accepted stays are kept. Enabling the account again brings nothing back.",
+    accept: "Disable the account",
+    is_destructive: true,
+  )
 }
