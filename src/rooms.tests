@@ -4,7 +4,7 @@ import ../share/span { day }
 import ./account { joined, signed_in }
 import ./board { Wanted }
 import ./decisions { accepting }
-import ./main { play }
+import ./main { play, skip_to }
 import ./offers { ann_and_attic, offering }
 import ./people { invited }
 import ./plans { Summer, busy_summer, quiet_summer }
@@ -96,6 +96,32 @@ test "an edit changes the suggestion, but can't squeeze the accepted stays"
     tab.click("Save")
     expect tab.texts(css(".stats dd")) == ["$2,040", "$1,530", "$1,530", "$510"]
     expect summer.ann.send(accepting(summer.deals[3])) fails e and e.message.contains("isn't empty")
+  })
+}
+
+test "a booked room keeps its title and area until the stay is over" with scenarios, test_tabs {
+  play(() => {
+    Summer { ann, room, deals, .. } = quiet_summer()
+    (posted, tab) = (ann.send(Server.rooms.details(room)), ann.open_tab("/my-rooms/{room}/edit"))
+    ann.send(accepting(deals[1]))
+    wait(each(0s, 15s))  // The form may or may not have heard of that.
+    tab.type("Neighborhood and city", "Fresno")
+    tab.type("Monthly rent ($)", "950")
+    tab.click("Save")
+    expect ann.send(Server.rooms.details(room)) == posted
+    expect tab.has_text(css("form"), "A guest has booked this room, so this has to stay “Oakland”.")
+
+    tab.type("Neighborhood and city", "Oakland")
+    tab.click("Save")
+    dearer = RoomDetails { ..posted, monthly_rent: 950 }
+    expect ann.send(Server.rooms.details(room)) == dearer
+
+    other = each(RoomDetails { ..dearer, area: "Fresno" }, RoomDetails { ..dearer, title: "Tent" })
+    changing = Server.rooms.update(room, Edit.of(dearer, other))
+    skip_to("07-01", 11h + 59m)
+    expect signed_in("ann").send(changing) fails e and e.message.contains("has booked")
+    skip_to("07-01", 12h)
+    expect signed_in("ann").send(changing) == other
   })
 }
 
