@@ -12,6 +12,14 @@ pub fn may_change_room(user_id: Str, is_staff: Bool, was: Room?, now: Room?) -> 
     or (is_staff and room == (Room { ..earlier, is_taken_down: false }))
 }
 
+// A guest gets the room that they booked: its title and area change only once every stay is over.
+pub fn keeps_booked_room(db: State, time: Moment, id: Str, was: Room?, now: Room?) -> Bool {
+  is_same = was?.title == now?.title and was?.area == now?.area
+  if was is none or is_same { return true }
+  accepted = db.offers.all_with_key(it => it.accepted_in, id).values()
+  accepted.all(offer => offer.stay.end <= span.today(time))
+}
+
 // Every search reads all the current rooms, so one account mustn't be able to add many.
 pub const max_current_rooms = 20
 

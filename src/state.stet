@@ -189,6 +189,13 @@ pub State is saved_state.Stored {
       tx.keeps_rule("only staff lift a take-down, and never on their own room", stays_down)
     proved require kept_down
 
+    as_booked = rooms.all_changes(before.rooms, (id, was, room) => {
+      rules.keeps_booked_room(after, tx.now, id, was, room)
+    })
+
+    kept_booked = tx.keeps_rule("a booked room keeps its title and area", as_booked)
+    proved require kept_booked
+
     few_rooms = rooms.all_changes(before.rooms, (_, was, room) => {
       rules.keeps_room_limit(after, tx.now, was, room)
     })

@@ -101,6 +101,18 @@ test "a tenant can't end a take-down, even if they're staff" {
   expect is_allowed("ed", db => db.rooms.put("tent", Room { ..taken_down("ed"), monthly_rent: 1 }))
 }
 
+test "a room's title and area are fixed until its accepted stays are over or canceled" {
+  other = each(Room { ..room_of("ann"), title: "Tent" }, Room { ..room_of("ann"), area: "Fresno" })
+  noon = day("06-10").start_of_day() + 12h
+  expect rule_against("ann", 0, noon - 1ms, db => db.rooms.put("attic", other))
+    == "a booked room keeps its title and area"
+  expect rule_against("ann", 0, noon, db => db.rooms.put("attic", other)) is none
+  expect is_allowed("ann", db => {
+    force_status(edit db, "bo", :canceled)
+    db.rooms.put("attic", other)
+  })
+}
+
 test "no change takes a tenant past twenty current rooms" {
   (user, added, is_listed) = (each("ann", "bo"), each(19..=21), each(true, false))
   total = added + if user == "ann" { 1 } else { 0 }
