@@ -1,7 +1,6 @@
 # Notes
 
 ## Open questions
-- **May a room change once a stay is accepted?** Its title, area and description can, so an attic in Oakland can become a tent in Fresno, and the guest isn't told. They could be emailed, or those fields could be fixed.
 - **Which rent is "still uncovered"?** It's what would be left if the whole suggestion were accepted, so it can be $0 before anything is. It could count only the accepted stays.
 
 ## Rules that always hold
@@ -17,6 +16,7 @@ Anyone who has signed in can be the *tenant* of their own rooms and a *seeker* o
 - A tenant never accepts a price or a note other than the one that they saw, and neither changes once it's accepted.
 - Once the day before check-in has passed, nothing that a guest does ends their stay.
 - Nothing that its tenant does puts a taken-down room back on the board. So a tenant who is staff can't lift their own take-down.
+- While a room has an accepted stay that isn't over, its title and area don't change. An edit that changes either is refused whole.
 - A waiting offer that fits can be accepted.
 - Every offer has a price, which its seeker set.
 - A visitor who hasn't signed in sees no rooms, since a listing says when a home is empty.

@@ -41,6 +41,9 @@ pub fn Calendar.obstacle_to(self, stay: Span) -> Obstacle? {
 
 pub fn Calendar.has_room_for(self, stay: Span) -> Bool { @obstacle_to(stay) is none }
 
+// Whether there's an accepted stay that isn't over.
+pub fn Calendar.is_booked(self) -> Bool { @taken.any(stay => not stay.is_over(@today)) }
+
 // The longest stays that fit, in order. Any stay that fits is within one of them.
 pub fn Calendar.free_stretches(self) -> List<Span> {
   claim every stay: Span {

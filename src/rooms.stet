@@ -101,7 +101,13 @@ export mutation update(
     check_room_limit(db, user.id, tx.now)
   }
 
-  if not db.calendar_of(id, saved, tx.now).taken.all(stay => empty.covers(stay)) {
+  calendar = db.calendar_of(id, saved, tx.now)
+  if calendar.is_booked() {
+    if title != saved.title { fail calls.invalid(must_stay(saved.title), field: "title") }
+    if area != saved.area { fail calls.invalid(must_stay(saved.area), field: "area") }
+  }
+
+  if not calendar.taken.all(stay => empty.covers(stay)) {
     fail calls.invalid("You've accepted a stay that's outside those dates.")
   }
 
@@ -159,6 +165,10 @@ fn details_of(room: Room) -> RoomDetails {
   Room { title, area, description, empty, monthly_rent, cleaning_days, .. } = room
   (leaving, returning) = (empty.check_in(), empty.check_out())
   RoomDetails { title, area, description, leaving, returning, monthly_rent, cleaning_days }
+}
+
+fn must_stay(saved: Str) -> Text {
+  "A guest has booked this room, so this has to stay “{saved}”."
 }
 
 fn check_room_limit(db: State, tenant_id: Str, now: Moment) {

@@ -1,5 +1,5 @@
 import test_tabs { css }
-import server/scenarios { anonymous, kill, start, wait }
+import server/scenarios { anonymous, becomes_true, kill, start, wait }
 import ../share/span { day }
 import ./account { joined, signed_in }
 import ./board { Wanted }
@@ -103,6 +103,8 @@ test "a booked room keeps its title and area until the stay is over" with scenar
   play(() => {
     Summer { ann, room, deals, .. } = quiet_summer()
     (posted, tab) = (ann.send(Server.rooms.details(room)), ann.open_tab("/my-rooms/{room}/edit"))
+    why = "those can't change until every accepted stay is over"
+    expect not tab.has_text(css("form"), why)
     ann.send(accepting(deals[1]))
     wait(each(0s, 15s))  // The form may or may not have heard of that.
     tab.type("Neighborhood and city", "Fresno")
@@ -110,6 +112,7 @@ test "a booked room keeps its title and area until the stay is over" with scenar
     tab.click("Save")
     expect ann.send(Server.rooms.details(room)) == posted
     expect tab.has_text(css("form"), "A guest has booked this room, so this has to stay “Oakland”.")
+    expect becomes_true(15s, () => tab.has_text(css("form"), why))
 
     tab.type("Neighborhood and city", "Oakland")
     tab.click("Save")
@@ -122,6 +125,7 @@ test "a booked room keeps its title and area until the stay is over" with scenar
     expect signed_in("ann").send(changing) fails e and e.message.contains("has booked")
     skip_to("07-01", 12h)
     expect signed_in("ann").send(changing) == other
+    expect not signed_in("ann").open_tab("/my-rooms/{room}/edit").has_text(css("form"), why)
   })
 }
 

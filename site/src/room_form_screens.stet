@@ -1,6 +1,7 @@
 // The forms in which a tenant posts a room and edits it.
 import editing { Draft }
 import router
+import ../../src/board
 import ../../src/rooms { RoomDetails }
 import ./layout { Field, NarrowPage }
 
@@ -28,6 +29,7 @@ view NewRoom() at "/my-rooms/new" in NarrowPage {
 
 view EditRoom(id: Text) at "/my-rooms/{id}/edit" in NarrowPage {
   live details = await Server.rooms.details(id)
+  live listing = await Server.board.listing(id)
   var draft = Draft.of(@details)
 
   <title>"Edit your room"</title>
@@ -41,6 +43,11 @@ view EditRoom(id: Text) at "/my-rooms/{id}/edit" in NarrowPage {
       router.push("/my-rooms/{id}")
     }
   >
+    if @listing.calendar.is_booked() {
+      <p class="alert">
+        "Your guests booked this room by its title and neighborhood, so those can't change until every accepted stay is over."
+      </p>
+    }
     <RoomFields room={edit @draft}/>
     <footer>
       <button type="button" on.click={router.push("/my-rooms/{id}")}>"Cancel"</button>
