@@ -7,7 +7,7 @@ import ./account { joined }
 import ./decisions { accepting, withdrawing }
 import ./main { play }
 import ./offers { ann_and_attic, newest_deal, offered, repricing }
-import ./plans { Summer, busy_summer }
+import ./plans { Summer, busy_summer, quiet_summer }
 import ./rooms { attic, attic_between, RoomDetails }
 
 with scenarios, test_tabs
@@ -185,5 +185,25 @@ test "an offer for a whole year doesn't read as one night" {
     tab = ann.open_tab("/my-rooms/{room}")
     tab.click(css("td button", text: "Accept"))
     expect tab.has_text(css("dialog"), "Accept Bo's $60 for Jun 1, 2028 – Jun 2, 2029?")
+  })
+}
+
+// The figure that has this label, or none if it isn't shown.
+fn figure(tab: BrowserTab, label: Str) -> Text? {
+  copy figures(tab)[try tab.texts(css(".stats dt")).find(label)]
+}
+
+test "an offer that's only suggested doesn't count as paying the rent" {
+  play(() => {
+    summer = quiet_summer()
+    tab = open_plan(summer)
+    expect figure(tab, "Uncovered by accepted stays") == "$2,700"
+    expect figure(tab, "Left over with the best plan") == "$2,300"
+
+    summer.ann.send(accepting(summer.deals[1]))
+    _ = offered(joined("cy"), summer.room, "07-02", "08-01", 1_000)
+    tab.reload()
+    expect figure(tab, "Uncovered by accepted stays") == "$1,900"
+    expect figure(tab, "Uncovered with the best plan") == "$900"
   })
 }
