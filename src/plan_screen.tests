@@ -207,3 +207,25 @@ test "an offer that's only suggested doesn't count as paying the rent" {
     expect figure(tab, "Uncovered with the best plan") == "$900"
   })
 }
+
+test "each figure is right, whichever side of the rent the two totals fall" {
+  // The accepted and the waiting price, and then the three figures that can follow from them.
+  rows: List<(Price, Price, Text, Text?, Text?)> = [
+    (1_000, 1_699.99, "$1,700", "$0.01", none),
+    (1_000, 1_700, "$1,700", "$0", none),
+    (1_000, 1_700.01, "$1,700", none, "$0.01"),
+    (2_699.99, 1, "$0.01", none, "$0.99"),
+    (2_700, 1, "$0", none, "$1"),
+    (2_700.01, 1, "$0", none, "$1.01"),
+  ]
+  (accepted, waiting, uncovered_now, uncovered_at_best, left_over) = each(rows)
+  play(() => {
+    ((ann, room), bo) = (ann_and_attic(), joined("bo"))
+    ann.send(accepting(offered(bo, room, "06-01", "07-01", accepted)))
+    _ = offered(bo, room, "08-01", "09-01", waiting)
+    tab = ann.open_tab("/my-rooms/{room}")
+    expect figure(tab, "Uncovered by accepted stays") == uncovered_now
+    expect figure(tab, "Uncovered with the best plan") == uncovered_at_best
+    expect figure(tab, "Left over with the best plan") == left_over
+  })
+}
