@@ -1,7 +1,6 @@
 # Notes
 
 ## Open questions
-- **Which rent is "still uncovered"?** It's what would be left if the whole suggestion were accepted, so it can be $0 before anything is. It could count only the accepted stays.
 
 ## Rules that always hold
 Anyone who has signed in can be the *tenant* of their own rooms and a *seeker* of other people's.
@@ -25,6 +24,7 @@ Anyone who has signed in can be the *tenant* of their own rooms and a *seeker* o
 - Stays run from a check-in date to a check-out date, and a cleaning day is one empty night between two guests. With 2, a guest who leaves on June 10 can be followed on June 12. None is kept before the first guest or after the last.
 - Rent is monthly, in dollars. Each night costs its share of its own calendar month, so June 1 to September 1 is exactly three months' rent.
 - A guest can cancel until the day before check-in has passed, so not at all if they're accepted on the day. A tenant can cancel until the stay is over. A canceled stay counts for nothing toward the rent.
+- A plan shows the rent that the accepted stays leave uncovered, which is never below $0. Beside it is the rent that the best plan would leave, or else what it would have left over.
 - One seeker's offers each stand alone, so the suggestion may have several of them.
 - A room is empty for up to 366 nights, starting within two years, and needs 0 to 14 cleaning days. A rent or a price is from $1 to $1,000,000.
 - A tenant can have 20 rooms whose dates aren't over, counting those that are off the board. One who already has more can still edit them.

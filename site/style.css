@@ -75,6 +75,7 @@ main > section { margin-top: 1.75rem; padding-top: 0; border-top: 0 }
 /* A tenant's plan */
 .accepted { background: var(--sea); color: white }
 .suggested { background: var(--sun); color: var(--on-sun) }
+@media (max-width: 30rem) { .stats > :first-child { grid-column: 1 / -1 } }
 .shortfall { color: var(--coral) }
 .offers small { display: block; color: var(--muted-foreground); font-weight: normal }
 .guest, .note { overflow-wrap: anywhere }

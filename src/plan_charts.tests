@@ -26,7 +26,8 @@ test "the bar splits the rent into accepted, suggested and uncovered" {
     summer.ann.send(accepting(summer.deals[1]))
     tab = summer.ann.open_tab("/my-rooms/{summer.room}")
     expect tab.is_visible("The best plan covers 90% of your rent")
-    expect tab.texts(css(".legend li")) == ["$690 accepted", "$1,760 suggested", "$250 uncovered"]
+    expect tab.texts(css(".legend li"))
+      == ["$690 accepted", "$1,760 suggested", "$250 uncovered with the best plan"]
     expect rent_bar(tab) == ["width: 25.56%;", "width: 65.19%;", "width: 9.26%;"]
 
     // This takes the best total to $3,000.

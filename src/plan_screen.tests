@@ -14,7 +14,7 @@ with scenarios, test_tabs
 
 fn open_plan(summer: Summer) -> BrowserTab { summer.ann.open_tab("/my-rooms/{summer.room}") }
 
-// The rent, what's accepted, the best total, and what's uncovered or left over.
+// The rent, then what's accepted and what that leaves, then the best total and what that would.
 fn figures(tab: BrowserTab) -> List<Text> { tab.texts(css(".stats dd")) }
 
 fn standings(tab: BrowserTab) -> List<Text> {
@@ -28,14 +28,14 @@ test "a room with no offers has all of its rent uncovered" {
     tab = ann.open_tab("/my-rooms")
     tab.click("Sunny attic")
     expect tab.address() == "/my-rooms/{room}" and tab.has_text(css("main"), "No offers yet.")
-    expect figures(tab) == ["$2,700", "$0", "$0", "$2,700"]
+    expect figures(tab) == ["$2,700", "$0", "$2,700", "$0", "$2,700"]
   })
 }
 
 test "the offers are listed with the suggested ones first" {
   play(() => {
     tab = open_plan(busy_summer())
-    expect figures(tab) == ["$2,700", "$0", "$2,450", "$250"]
+    expect figures(tab) == ["$2,700", "$0", "$2,700", "$2,450", "$250"]
     expect standings(tab) == [
       "Cy: Suggested",
       "Di: Suggested",
@@ -57,7 +57,7 @@ test "a tenant is told what an offer will cost them, and the suggestion rebuilds
       "Your best possible total would fall from $2,450 to $2,000. This rules out 3 other offers."
     )
     tab.click(css("dialog button", text: "Accept"))
-    expect figures(tab) == ["$2,700", "$1,080", "$2,000", "$700"]
+    expect figures(tab) == ["$2,700", "$1,080", "$1,620", "$2,000", "$700"]
     expect standings(tab) == [
       "Flo: Accepted",
       "Ed: Suggested",
@@ -71,7 +71,7 @@ test "a tenant is told what an offer will cost them, and the suggestion rebuilds
     tab.click("Cancel the stay")
     tab.click("Decline Di's $840 for Jun 26 – Aug 7")
     tab.click(css("dialog button", text: "Decline"))
-    expect figures(tab) == ["$2,700", "$0", "$2,100", "$600"]
+    expect figures(tab) == ["$2,700", "$0", "$2,700", "$2,100", "$600"]
   })
 }
 
@@ -82,8 +82,8 @@ test "new offers show by themselves, and can tie or more than pay the rent" {
     _ = offered(summer.seekers[0], summer.room, "08-09", "09-01", 920)
     expect becomes_true(15s, () => standings(tab).has("Bo: Just as good"))
     _ = offered(summer.seekers[0], summer.room, "08-10", "09-01", 1_200.50)
-    expect becomes_true(15s, () => tab.is_visible("Left over after rent"))
-    expect figures(tab) == ["$2,700", "$0", "$2,730.50", "$30.50"]
+    expect becomes_true(15s, () => tab.is_visible("Left over with the best plan"))
+    expect figures(tab) == ["$2,700", "$0", "$2,700", "$2,730.50", "$30.50"]
   })
 }
 
@@ -111,7 +111,7 @@ test "an offer is accepted without a fuss, whatever the network does" {
     tab.set_network(each(:lost_request(1), :lost_reply(1), :repeat(5s)))
     tab.click(css("dialog button", text: "Accept"))
     wait(45s)
-    expect figures(tab) == ["$2,700", "$690", "$2,450", "$250"]
+    expect figures(tab) == ["$2,700", "$690", "$2,010", "$2,450", "$250"]
     expect not tab.has_text(css("body"), "already been accepted")
   })
 }
@@ -127,7 +127,7 @@ test "a tenant is asked again if a better offer comes while they're deciding" {
     expect figures(tab)[1] == "$0"
     expect tab.has_text(css("dialog"), "would fall from $5,000 to $2,450.")
     tab.click(css("dialog button", text: "Cancel"))
-    expect figures(tab) == ["$2,700", "$0", "$5,000", "$2,300"]
+    expect figures(tab) == ["$2,700", "$0", "$2,700", "$5,000", "$2,300"]
   })
 }
 
@@ -157,7 +157,7 @@ test "whatever happens while a tenant decides, they get the total that they last
       tab.click(css("dialog button", text: "Accept"))
     }
 
-    expect standings(tab).has("Ed: Accepted") and agreed.contains(" {figures(tab)[2]}.")
+    expect standings(tab).has("Ed: Accepted") and agreed.contains(" {figures(tab)[3]}.")
   })
 }
 

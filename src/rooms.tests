@@ -94,7 +94,7 @@ test "an edit changes the suggestion, but can't squeeze the accepted stays"
     tab.type("Back on", "2027-08-07")
     tab.type("Monthly rent ($)", "930")
     tab.click("Save")
-    expect tab.texts(css(".stats dd")) == ["$2,040", "$1,530", "$1,530", "$510"]
+    expect tab.texts(css(".stats dd")) == ["$2,040", "$1,530", "$510", "$1,530", "$510"]
     expect summer.ann.send(accepting(summer.deals[3])) fails e and e.message.contains("isn't empty")
   })
 }

@@ -28,7 +28,7 @@ pub view RentBar(totals: Totals) {
     <ul class="legend">
       <li><i class="accepted"></i>"{dollars(totals.accepted)} accepted"</li>
       <li><i class="suggested"></i>"{dollars(totals.suggested)} suggested"</li>
-      <li><i class="uncovered"></i>"{dollars(@whole - @best)} uncovered"</li>
+      <li><i class="uncovered"></i>"{dollars(@whole - @best)} uncovered with the best plan"</li>
     </ul>
   </figure>
 }

@@ -1,5 +1,6 @@
 // A tenant's screen for one room: the suggestion, how far it pays the rent, and the offers.
 import icons { Icon }
+import ../../share/money { Dollars }
 import ../../src/plans { Totals }
 import ../../src/rooms
 import ./layout { WidePage }
@@ -57,16 +58,21 @@ view Figures(totals: Totals) {
   <dl class="stats">
     <div><dt>"Rent while you're away"</dt><dd>{dollars(totals.rent)}</dd></div>
     <div><dt>"Accepted so far"</dt><dd>{dollars(totals.accepted)}</dd></div>
+    <Uncovered label="Uncovered by accepted stays" rent={totals.rent} paid={totals.accepted}/>
     <div><dt>"Best possible total"</dt><dd>{dollars(@best)}</dd></div>
     if @best > totals.rent {
       <div>
-        <dt>"Left over after rent"</dt><dd class="success">{dollars(@best - totals.rent)}</dd>
+        <dt>"Left over with the best plan"</dt>
+        <dd class="success">{dollars(@best - totals.rent)}</dd>
       </div>
     } else {
-      <div>
-        <dt>"Rent still uncovered"</dt>
-        <dd class.shortfall={@best < totals.rent}>{dollars(totals.rent - @best)}</dd>
-      </div>
+      <Uncovered label="Uncovered with the best plan" rent={totals.rent} paid={@best}/>
     }
   </dl>
+}
+
+view Uncovered(label: Str, rent: Dollars, paid: Dollars) {
+  <div>
+    <dt>{label}</dt><dd class.shortfall={paid < rent}>{dollars(rent - min(paid, rent))}</dd>
+  </div>
 }
