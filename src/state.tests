@@ -113,6 +113,14 @@ test "a room's title and area are fixed until its accepted stays are over or can
   })
 }
 
+test "the index that a search walks has no room that's off the board" {
+  var db = State {}
+  db.rooms.insert("listed", room_of("ann"))
+  db.rooms.insert("unlisted", Room { ..room_of("ann"), is_listed: false })
+  db.rooms.insert("taken down", taken_down("ann"))
+  expect db.rooms.all_by(it => it.end).keys() == ["listed"]
+}
+
 test "no change takes a tenant past twenty current rooms" {
   (user, added, is_listed) = (each("ann", "bo"), each(19..=21), each(true, false))
   total = added + if user == "ann" { 1 } else { 0 }
