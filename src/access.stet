@@ -25,7 +25,7 @@ fn is_staff(user: User) -> Bool { user.role >= Role.staff.rank() }
 pub fn board_rooms(db: State, today: Int) -> List<(Text, Room)> {
   claim every (id, room) in result { db.rooms.row(id) == room and room.is_listed }
 
-  db.rooms.all_by(it => it.end).after(today).to_list().filter(((_, room)) => room.is_listed)
+  db.rooms.all_by(it => it.end).after(today).to_list()
 }
 
 // The ids of the rooms that are taken down, in the order of their titles.

@@ -20,7 +20,7 @@ pub fn keeps_booked_room(db: State, time: Moment, id: Str, was: Room?, now: Room
   accepted.all(offer => offer.stay.end <= span.today(time))
 }
 
-// Every search reads all the current rooms, so one account mustn't be able to add many.
+// Every search reads all the rooms on the board, so one account mustn't be able to add many.
 pub const max_current_rooms = 20
 
 // A tenant who was over the limit before it was set can still edit the rooms that they have.

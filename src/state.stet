@@ -38,14 +38,14 @@ pub fn Room.is_current(self, now: Moment) -> Bool { not @empty.is_over(span.toda
 
 pub data RoomIndexes {
   tenant: store.Index<Text>,
-  end: store.Index<Int>,
+  end: store.Index<Int>,          // of those on the board
   taken_down: store.Index<Text>,  // by title
 }
 
 pub RoomIndexes is store.Indexes<Text, Room> {
   fn add_keys(edit self, _id: Text, room: Room) {
     @tenant.add(room.tenant_id)
-    @end.add(room.empty.end)
+    if room.is_listed { @end.add(room.empty.end) }
     if room.is_taken_down { @taken_down.add(room.title.lower_ascii()) }
   }
 }
