@@ -73,6 +73,10 @@ fn set_up_users(name: Str) -> Customer {
   friend = joined("friend-{name}")
   post_and_offer(name, tenant: user, seeker: friend)
   post_and_offer(name, tenant: friend, seeker: user)
+  shed = user.send(Server.rooms.post(RoomDetails { ..attic(), title: "{name}'s shed" }))
+  clerk.send(Server.rooms.take_down(shed))
+  clerk.send(Server.rooms.lift_take_down(shed))
+  clerk.send(Server.rooms.take_down(shed))
   Customer {
     people: [user, friend],
     staff: [copy admin, copy clerk],
