@@ -1,6 +1,9 @@
 # Notes
 
 ## Open questions
+- **May a tenant post a taken-down room afresh?** They can, since a take-down is of one listing, and nothing tells that another is the same room. Staff then have to disable them.
+- **Should waiting offers fix a room's title and area too?** Only an accepted stay does. So a tenant can turn an attic into a tent, and then accept an offer that was made for the attic. If that's on the day of check-in, its guest can't cancel. Such an edit could instead decline the waiting offers.
+- **Who ends a stay whose tenant is disabled?** Once the day before check-in has passed, nobody can, until the tenant is enabled. Nor is its guest told. They still have the tenant's address.
 
 ## Rules that always hold
 Anyone who has signed in can be the *tenant* of their own rooms and a *seeker* of other people's.
