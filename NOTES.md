@@ -1,26 +1,30 @@
 # Notes
 
 ## Open questions
-- **May a tenant post a taken-down room afresh?** They can, since a take-down is of one listing, and nothing tells that another is the same room. Staff then have to disable them.
-- **Should waiting offers fix a room's title and area too?** Only an accepted stay does. So a tenant can turn an attic into a tent, and then accept an offer that was made for the attic. If that's on the day of check-in, its guest can't cancel. Such an edit could instead decline the waiting offers.
-- **Who ends a stay whose tenant is disabled?** Once the day before check-in has passed, nobody can, until the tenant is enabled. Nor is its guest told. They still have the tenant's address.
+- **Should a seeker be told when a counter ends without their answer?** They aren't. One that's taken back, or whose tenant is disabled, just leaves their screen, so they may follow a mail's link and find only their own offer.
+- **Should a counter run out?** It doesn't. One that stopped fitting comes back when a stay is canceled, however much later, and its seeker can then book it until its check-in has passed. The tenant has to take it back to prevent that.
 
 ## Rules that always hold
 Anyone who has signed in can be the *tenant* of their own rooms and a *seeker* of other people's.
 
 - The suggestion has the highest total of any set of offers that keeps the accepted stays and the cleaning gaps.
-- Accepted stays never overlap, and always have the cleaning days between them, even when they're accepted from an old screen or the room is edited later.
+- Accepted stays never overlap, and always have the cleaning days between them, whichever side accepts, even when they're accepted from an old screen or the room is edited later.
 - An accepted stay is always within the dates when the room is empty.
 - Seekers see which dates are taken, but never another person's price. Only an offer's seeker and the room's tenant see its price and note. Staff and admins don't.
-- Only its tenant can edit a room, see its suggestion, or accept or decline its offers.
+- Only the tenant and that seeker learn of a counter, or of its price or note. Others, including staff, see only the dates that it takes once it's accepted.
+- Only its tenant can edit a room, see its suggestion and tips, or accept, decline or counter its offers. Only an offer's seeker can accept its counter or turn it down.
+- Every accepted stay has exactly the dates and price that one side proposed and the other saw and accepted, even from an old screen. Nobody can play both parts.
+- An offer has at most one open counter, and five in all. A counter holds no nights and counts in no total.
+- A counter ends for good when it's answered, replaced or taken back, when its offer is accepted, declined or withdrawn, when the seeker changes the price or note, or when either account is disabled.
 - Only its seeker can make, change or withdraw an offer, and nobody makes one for their own room. The one exception is that disabling an account withdraws its waiting offers.
-- Being staff never lets anyone accept, decline, cancel or reprice an offer, or learn its price or note.
+- Being staff never lets anyone accept, decline, counter, cancel or reprice an offer, or learn its price or note.
 - A tenant never accepts a price or a note other than the one that they saw, and neither changes once it's accepted.
 - Once the day before check-in has passed, nothing that a guest does ends their stay.
 - Nothing that its tenant does puts a taken-down room back on the board. So a tenant who is staff can't lift their own take-down.
 - While a room has an accepted stay that isn't over, its title and area don't change. An edit that changes either is refused whole.
-- A waiting offer that fits can be accepted.
-- Every offer has a price, which its seeker set.
+- While a room has a waiting offer, its area doesn't change. An edit that changes it is refused whole.
+- A waiting offer that fits can be accepted as it was made, even while it has a counter.
+- Every offer has a price, which its seeker set or accepted in a counter.
 - A visitor who hasn't signed in sees no rooms, since a listing says when a home is empty.
 
 ## Other rules
@@ -37,12 +41,18 @@ Anyone who has signed in can be the *tenant* of their own rooms and a *seeker* o
 - If what an acceptance would do to the plan changes while the tenant is being asked, they're asked once more, with the new figures.
 - Of two offers with the same dates and price, the earlier is suggested.
 - A seeker isn't told whether their offer is in the suggestion, since that would give away the other prices.
-- A seeker can change a waiting offer's price and note. For other dates, they make another offer.
+- A seeker can change a waiting offer's price and note. For other dates, they make another offer. A save that changes neither leaves its counter open.
+- A tenant can counter any waiting offer, even one that's ruled out or whose room is off the board or taken down. The counter has to fit when it's sent, and to differ from the offer in its dates or price. It's refused if the offer has changed since the tenant saw it.
+- Every counter that's sent counts toward an offer's five, however it ends. A new one replaces the open one even if they're alike, and an old screen can then answer neither.
+- An open counter that doesn't fit says why, and can't be accepted until it fits again. It can still be turned down or taken back. One that has ended isn't shown.
+- A stay that comes from a counter has the seeker's note, and not the tenant's. Before accepting, the seeker is told the time until which they can cancel, or that it's too late to.
+- A tip trims up to three days from either end of a waiting offer, or from both, and shrinks its price in proportion, to the nearest cent with halves up. It's the trim that raises the best total most, then the one with more nights, then the earlier. There's none that couldn't be sent, so none under $1, and none for an offer that has an open counter or has had five. Each tip's gain is for that tip alone, so gains don't add up.
+- Any waiting offer fixes its room's area, even one that's ruled out or whose check-in has passed, since it can still be countered. The tenant can decline it.
 - An offer that's declined, withdrawn or canceled stays that way.
 - One seeker can make 10 offers for one room, counting those that have ended. A room takes no more while 200 could be accepted now, or while 500 are waiting whose check-in hasn't passed, counting those that are ruled out.
 - A tenant and a seeker see each other's email address only while they have an accepted stay.
 - A room that's taken off the board gets no new offers, but its tenant can still accept those that it has. Only they, its seekers and staff can open it.
 - Staff can take down any room, even one that's already off the board, and that lasts until staff lift it. Meanwhile its plan and its waiting offers say so, and in all else it's like any room that's off the board. Staff find it in a list by title, which their account screen links to. Lifting leaves it off until its tenant puts it back. A room that was off the board before take-downs were saved counts as taken off by its tenant.
-- Disabling an account, in the same change, takes down all its rooms and withdraws all its waiting offers, counting those that are ruled out. Staff are told so first. Accepted stays are untouched, and so are other people's offers for those rooms. Enabling it brings nothing back. A refused attempt changes nothing, and an account that's already disabled is left as it is.
+- Disabling an account, in the same change, takes down all its rooms, ends its counters and withdraws all its waiting offers, counting those that are ruled out. Staff are told so first. Accepted stays are untouched, and so are other people's offers for those rooms. Enabling it brings nothing back. A refused attempt changes nothing, and an account that's already disabled is left as it is.
 - A room also leaves the board while it has no night left to offer.
-- A tenant is emailed about each new offer, a seeker about each answer, and either about a stay that the other cancels. No email has a price in it. A change of price or a withdrawal sends none. One that's been held up is dropped if its offer has moved on since.
+- A tenant is emailed about each new offer, a seeker about each answer, and either about a stay that the other cancels. A seeker is also emailed about each counter, and the tenant about each answer to one, with the counter's dates. No email has a price or a note in it. A change of price, a withdrawal or taking a counter back sends none. One that's been held up is dropped if its offer or its counter has moved on since.
