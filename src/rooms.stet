@@ -107,6 +107,13 @@ export mutation update(
     if area != saved.area { fail calls.invalid(must_stay(saved.area), field: "area") }
   }
 
+  if area != saved.area and db.has_waiting_offer(id) {
+    fail calls.invalid(
+      "This has to stay “{saved.area}” while the room has an offer waiting.",
+      field: "area",
+    )
+  }
+
   if not calendar.taken.all(stay => empty.covers(stay)) {
     fail calls.invalid("You've accepted a stay that's outside those dates.")
   }

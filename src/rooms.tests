@@ -3,7 +3,7 @@ import server/scenarios { anonymous, becomes_true, kill, start, wait }
 import ../share/span { day }
 import ./account { joined, signed_in }
 import ./board { Wanted }
-import ./decisions { accepting }
+import ./decisions { accepting, declining }
 import ./main { play, skip_to }
 import ./offers { ann_and_attic, offering }
 import ./people { invited }
@@ -106,6 +106,7 @@ test "a booked room keeps its title and area until the stay is over" with scenar
     why = "those can't change until every accepted stay is over"
     expect not tab.has_text(css("form"), why)
     ann.send(accepting(deals[1]))
+    ann.send(declining(deals[0]))
     wait(each(0s, 15s))  // The form may or may not have heard of that.
     tab.type("Neighborhood and city", "Fresno")
     tab.type("Monthly rent ($)", "950")
@@ -126,6 +127,38 @@ test "a booked room keeps its title and area until the stay is over" with scenar
     skip_to("07-01", 12h)
     expect signed_in("ann").send(changing) == other
     expect not signed_in("ann").open_tab("/my-rooms/{room}/edit").has_text(css("form"), why)
+  })
+}
+
+test "a room keeps its area, but not its title, until no offer is waiting"
+    with scenarios, test_tabs {
+  play(() => {
+    Summer { ann, room, deals, .. } = busy_summer()
+    tab = ann.open_tab("/my-rooms/{room}/edit")
+    tab.type("Neighborhood and city", "Fresno")
+    tab.type("Monthly rent ($)", "950")
+    tab.click("Save")
+    expect tab.is_visible("This has to stay “Oakland” while the room has an offer waiting.")
+    expect ann.send(Server.rooms.details(room)) == attic()
+
+    loft = RoomDetails { ..attic(), title: "Loft" }
+    expect ann.send(Server.rooms.update(room, Edit.of(attic(), loft))) == loft
+    moving = Server.rooms.update(room, Edit.of(loft, RoomDetails { ..loft, area: "Fresno" }))
+    for deal in deals {
+      expect ann.send(moving) fails e and e.message.contains("an offer waiting")
+      ann.send(declining(deal))
+    }
+
+    expect ann.send(moving).area == "Fresno"
+  })
+}
+
+test "a waiting offer fixes the area even once its check-in has passed" with scenarios {
+  play(() => {
+    room = busy_summer().room
+    skip_to("08-20", 0s)
+    moving = Server.rooms.update(room, Edit.of(attic(), RoomDetails { ..attic(), area: "Fresno" }))
+    expect signed_in("ann").send(moving) fails e and e.message.contains("an offer waiting")
   })
 }
 

@@ -105,6 +105,15 @@ pub fn State.offers_in(self, room_id: Str) -> List<Offer> {
   @offers.all_with_key(it => it.room, room_id).values()
 }
 
+// This counts those that are ruled out, since they can come back or be countered.
+pub fn State.has_waiting_offer(self, room_id: Str) -> Bool {
+  claim result == any id: Text {
+    @offers.row(id) is some(offer) and offer.room_id == room_id and offer.status is :waiting
+  }
+
+  @offers_in(room_id).any(offer => offer.status is :waiting)
+}
+
 pub fn State.calendar_of(self, room_id: Str, room: Room, now: Moment) -> Calendar {
   claim result.empty == room.empty and result.cleaning_days == room.cleaning_days
   claim result.today == span.today(now)
@@ -195,6 +204,13 @@ pub State is saved_state.Stored {
 
     kept_booked = tx.keeps_rule("a booked room keeps its title and area", as_booked)
     proved require kept_booked
+
+    as_offered = rooms.all_changes(before.rooms, (id, was, room) => {
+      was is none or was?.area == room?.area or not after.has_waiting_offer(id)
+    })
+
+    kept_area = tx.keeps_rule("a room with a waiting offer keeps its area", as_offered)
+    proved require kept_area
 
     few_rooms = rooms.all_changes(before.rooms, (_, was, room) => {
       rules.keeps_room_limit(after, tx.now, was, room)

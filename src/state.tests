@@ -66,6 +66,11 @@ fn force_status(edit db: State, id: Str, status: Status) {
   _ = db.offers.update(id, offer => { offer.status = status })
 }
 
+fn decline_all_and_put(edit db: State, attic: Room) {
+  for id in ["cy", "overlaps", "too close", "too long"] { force_status(edit db, id, :declined) }
+  db.rooms.put("attic", attic)
+}
+
 test "only staff can set someone else's name" {
   expect is_allowed("ann", current => current.names.put("ann", "Ann"))
   expect not is_allowed("bo", current => current.names.put("ann", "Ann"))
@@ -104,13 +109,22 @@ test "a tenant can't end a take-down, even if they're staff" {
 test "a room's title and area are fixed until its accepted stays are over or canceled" {
   other = each(Room { ..room_of("ann"), title: "Tent" }, Room { ..room_of("ann"), area: "Fresno" })
   noon = day("06-10").start_of_day() + 12h
-  expect rule_against("ann", 0, noon - 1ms, db => db.rooms.put("attic", other))
+  expect rule_against("ann", 0, noon - 1ms, db => decline_all_and_put(edit db, other))
     == "a booked room keeps its title and area"
-  expect rule_against("ann", 0, noon, db => db.rooms.put("attic", other)) is none
+  expect rule_against("ann", 0, noon, db => decline_all_and_put(edit db, other)) is none
   expect is_allowed("ann", db => {
     force_status(edit db, "bo", :canceled)
-    db.rooms.put("attic", other)
+    decline_all_and_put(edit db, other)
   })
+}
+
+test "a waiting offer fixes a room's area, but not its title" {
+  later = day("07-01").start_of_day()
+  (moved, renamed) =
+    (Room { ..room_of("ann"), area: "Fresno" }, Room { ..room_of("ann"), title: "Tent" })
+  expect rule_against("ann", 0, later, db => db.rooms.put("attic", moved))
+    == "a room with a waiting offer keeps its area"
+  expect rule_against("ann", 0, later, db => db.rooms.put("attic", renamed)) is none
 }
 
 test "the index that a search walks has no room that's off the board" {
