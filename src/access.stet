@@ -3,6 +3,7 @@
 import calls
 import server/backend { Staff, User }
 import server/private_rows
+import ./counters { Proposal }
 import ./roles { Role }
 import ./rules
 import ./state { Offer, Room, State, Terms }
@@ -159,7 +160,7 @@ pub fn other_side(user: User, of: Offer, room: Room) -> Text {
   if is_tenant(user, room) { of.seeker_id } else { room.tenant_id }
 }
 
-// This is the only way to a saved price, as main.stet claims.
+// This and `proposal` are the only ways to a saved price, as main.stet claims.
 pub fn terms(db: State, user: User, offer_id: Str) -> Terms {
   claim if succeeds {
     db.offers.row(offer_id) is some(found)
@@ -179,4 +180,21 @@ pub fn reading_terms_is_safe(db: State, user: User, offer_id: Str) {
   claim never panics
 
   _ = terms(db, user, offer_id)
+}
+
+// ## Counters
+
+// An offer's open counter. To anyone but its seeker and the room's tenant, there never is one.
+pub fn proposal(db: State, user: User, offer_id: Str) -> Proposal? {
+  spec is_party = db.offers.row(offer_id) is some(it)
+    and db.rooms.row(it.room_id) is some(room)
+    and (it.seeker_id == user.id or room.tenant_id == user.id)
+  claim result == if is_party { counters.saved_proposal(db, offer_id) } else { none }
+
+  counter = try db.open_counter(offer_id)
+  (found, _) = offer(db, user, offer_id, :either) catch _ { return none }
+  reader = private_rows.read_as(found.seeker_id)
+  (some(asked), some(note)) = (counter.terms.read(reader), counter.tenant_note.read(reader))
+    else panic("a counter belongs to its offer's seeker")
+  Proposal { offer_id, number: counter.number, stay: counter.stay, price: asked.price, note }
 }

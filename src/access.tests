@@ -3,6 +3,7 @@ import server/request_search
 import server/scenarios { TestClient, anonymous }
 import server/two_worlds
 import ./account { joined, signed_in }
+import ./counters { countering, proposal_to, taking_back }
 import ./decisions { accepting, canceling, declining, withdrawing }
 import ./main { play }
 import ./offers { ann_and_attic, offered, offering, repricing }
@@ -100,4 +101,7 @@ fn post_and_offer(name: Str, tenant: TestClient, seeker: TestClient) {
   tenant.send(declining(offered(seeker, room, "06-05", "06-15", 300)))
   seeker.send(withdrawing(offered(seeker, room, "06-05", "06-15", 300)))
   _ = seeker.send(repricing(offered(seeker, room, "08-20", "08-25", 100), 150))
+  counter = countering(offered(seeker, room, "07-15", "07-20", 100), "07-16", "07-20", 120)
+  tenant.send(counter)
+  tenant.send(taking_back(proposal_to(seeker)))
 }

@@ -79,7 +79,7 @@ export mutation cancel(user: User, edit db: State, edit tx: Tx, seen: Seen<Deal>
   offer_mail.tell(edit tx, access.other_side(user, offer, room), :canceled, id)
 }
 
-fn check_still(needed: Status, seen: Seen<Deal>, saved: Deal) {
+pub fn check_still(needed: Status, seen: Seen<Deal>, saved: Deal) {
   saved.check_status(needed)
   seen.check_unchanged(
     saved,
@@ -100,7 +100,7 @@ spec fn is_seeker_in(db: State, user: User, deal: Deal) -> Bool {
     and db.rooms.row(offer.room_id) is not none
 }
 
-spec fn is_still(status: Status, db: State, deal: Deal) -> Bool {
+pub spec fn is_still(status: Status, db: State, deal: Deal) -> Bool {
   offers.saved_deal(db, deal.id) == deal and deal.status == status
 }
 

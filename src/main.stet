@@ -18,8 +18,8 @@ import ./routes
 import ./secrecy  // so that it's proved
 import ./state { database }
 
-// Only access.terms can look inside an offer's price and note.
-claim never uses private_rows.read_as except [access.terms]
+// Only these can look inside the price and note of an offer, and of a counter.
+claim never uses private_rows.read_as except [access.terms, access.proposal]
 
 fn main() {
   system.private_file_modes()  // so that this machine's other users can't read what it saves

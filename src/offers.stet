@@ -9,6 +9,7 @@ import ../share/money { Price }
 import ../share/span { Span }
 import ./access
 import ./account
+import ./counters { OpenCounter }
 import ./offer_mail
 import ./state { Note, Offer, Room, State, Status, Terms }
 
@@ -28,6 +29,7 @@ pub data OwnOffer {
   tenant_name: Text,
   obstacle: Obstacle?,
   may_cancel: Bool,
+  counter: OpenCounter?,
 }
 
 pub data NewOffer { check_in: Date, check_out: Date, price: Price, note: Note = "" }
@@ -67,12 +69,15 @@ export query mine(user: User, db: State, now: Now) -> List<OwnOffer> {
   }
 
   claim succeeds and every it in result { saved_deal(db, it.deal.id) == it.deal }
+  claim succeeds and every it in result {
+    it.counter?.proposal == counters.saved_proposal(db, it.deal.id)
+  }
 
   access.own_offers(db, user)
-    .map(((id, offer, room, terms)) => own_offer(db, now, id, offer, room, terms))
+    .map(((id, offer, room, terms)) => own_offer(db, user, now, id, offer, room, terms))
 }
 
-fn own_offer(db: State, now: Moment, id: Str, offer: Offer, room: Room, terms: Terms) -> OwnOffer {
+fn own_offer(db: State, user: User, now: Moment, id: Str, offer: Offer, room: Room, terms: Terms) -> OwnOffer {
   calendar = db.calendar_of(offer.room_id, room, now)
   OwnOffer {
     deal: Deal(id, offer, terms),
@@ -82,6 +87,7 @@ fn own_offer(db: State, now: Moment, id: Str, offer: Offer, room: Room, terms: T
     tenant_name: account.name_of(db, room.tenant_id),
     obstacle: if offer.status is :waiting { calendar.obstacle_to(offer.stay) } else { none },
     may_cancel: offer.status is :accepted and not offer.stay.has_begun(calendar.today),
+    counter: access.proposal(db, user, id).map(proposal => OpenCounter(proposal, calendar)),
   }
 }
 

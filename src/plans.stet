@@ -7,6 +7,7 @@ import ../share/money { Dollars }
 import ./access
 import ./account
 import ./board { Listing }
+import ./counters { OpenCounter }
 import ./offers { Deal }
 import ./planner { Bid }
 import ./state { Offer, State, Status, Terms }
@@ -15,7 +16,7 @@ import ./state { Offer, State, Status, Terms }
 // accepted anyway.
 pub type Standing = accepted | suggested | passed_over(cost: Dollars) | ruled_out(Obstacle) | ended
 
-pub data PlannedOffer { deal: Deal, seeker_name: Text, standing: Standing }
+pub data PlannedOffer { deal: Deal, seeker_name: Text, standing: Standing, counter: OpenCounter?, counters_left: Int }
 
 // `rent` is for all of the empty dates. `accepted` and `suggested` are what those offers bring in.
 pub data Totals { rent: Dollars, accepted: Dollars, suggested: Dollars }
@@ -47,7 +48,7 @@ export query for_room(user: User, db: State, now: Now, id: Text) -> Plan {
 
   room = access.own_room(db, user, id)
   listing = board.listing_of(db, user, id, room, now)
-  planned = plan_offers(db, access.offers_for(db, user, id), listing.calendar)
+  planned = plan_offers(db, user, access.offers_for(db, user, id), listing.calendar)
   prove every it in planned { (it.standing is :accepted) == (it.deal.status is :accepted) }
   proof accepted_total(planned)
   totals = Totals {
@@ -61,6 +62,7 @@ export query for_room(user: User, db: State, now: Now, id: Text) -> Plan {
 
 fn plan_offers(
   db: State,
+  user: User,
   received: [(Text, Offer, Terms)],
   calendar: Calendar,
 ) -> List<PlannedOffer> {
@@ -75,7 +77,9 @@ fn plan_offers(
   planned = received.map(((id, offer, terms)) => {
     deal = Deal(id, offer, terms)
     standing = standing_of(deal, calendar, bids, best)
-    PlannedOffer { deal, seeker_name: account.name_of(db, offer.seeker_id), standing }
+    counter = access.proposal(db, user, id).map(proposal => OpenCounter(proposal, calendar))
+    counters_left = state.max_counters - db.counters_sent(id)
+    PlannedOffer { deal, seeker_name: account.name_of(db, offer.seeker_id), standing, counter, counters_left }
   })
 
   // The planner was given just the waiting offers, and just the ones that it picked are marked.

@@ -5,6 +5,7 @@ import ./account
 import ./account_mail
 import ./board
 import ./contact
+import ./counters
 import ./decisions
 import ./offer_mail
 import ./offers
@@ -26,6 +27,7 @@ pub fn add(edit router: backend.Router) {
   account.add_routes(edit router)
   board.add_routes(edit router)
   contact.add_routes(edit router)
+  counters.add_routes(edit router)
   decisions.add_routes(edit router)
   offers.add_routes(edit router)
   people.add_routes(edit router)

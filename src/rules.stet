@@ -1,6 +1,6 @@
 // The tests that `State.rules` and `State.invariants` put every change through.
 import ../share/span
-import ./state { Offer, Room, State, Status }
+import ./state { Counter, Offer, Room, State, Status }
 
 // Whether the user may turn the room `was` into `now`. Either is none if the row isn't there. All
 // that staff can do to someone else's room is take it down, or lift that.
@@ -71,6 +71,25 @@ table may_step(from: Status?, to: Status, is_seeker: Bool, is_tenant: Bool) -> B
   some(:accepted) | :canceled              | true | _     => true
   some(:accepted) | :canceled              | _    | true  => true
   _               | _                      | _    | _     => false
+}
+
+// Whether the user may make `now` an offer's latest counter. One that has been sent can only end,
+// and the next has to have the next number, so a number always stands for the same proposal.
+pub fn may_change_counter(before: State, user_id: Str, offer_id: Str, now: Counter?) -> Bool {
+  counter = now else return false
+  offer = before.offers.get(offer_id) else return false
+  is_seeker = offer.seeker_id == user_id
+  is_tenant = before.rooms.get(offer.room_id)?.tenant_id == user_id
+  was_open = before.open_counter(offer_id) == (Counter { ..counter, status: :sent })
+  match counter.status {
+    :sent => is_tenant
+      and offer.status is :waiting
+      and counter.number == before.counters_sent(offer_id) + 1
+      and counter.terms.owner == offer.seeker_id
+      and counter.tenant_note.owner == offer.seeker_id
+    :turned_down => was_open and is_seeker
+    :called_off => was_open and is_tenant
+  }
 }
 
 // Whether the user may still touch this offer at all. Once its guest could have moved in, a stay is

@@ -79,6 +79,23 @@ pub type Note = Text where it.char_count() <= 500, "Keep the note to 500 charact
 // The part of an offer that only its seeker and the room's tenant may see.
 pub data Terms { price: Price, note: Note }
 
+pub const max_counters = 5
+
+pub type CounterNumber = Int where 1 <= it <= max_counters
+
+// A counter also ends when its offer stops waiting, so ask `State.open_counter` whether it's open.
+pub type CounterStatus = sent | turned_down | called_off
+
+// What a tenant would take in place of an offer. `terms` are those that the stay would have, so
+// their note is the seeker's. That lets a rule compare them with the stay's without reading either.
+pub data Counter {
+  number: CounterNumber,
+  stay: Span,
+  terms: Private<Terms>,
+  tenant_note: Private<Note>,
+  status: CounterStatus = :sent,
+}
+
 pub type State {
   // By user id. Show these to others, and not email addresses.
   pub names: store.Table<Text, UserName> = store.Table(),
@@ -87,6 +104,9 @@ pub type State {
 
   // By offer id. Each belongs to that offer's seeker.
   pub terms: store.Table<Text, Private<Terms>> = store.Table(),
+
+  // Each offer's latest counter, by offer id. Its private parts belong to the seeker too.
+  pub counters: store.Table<Text, Counter> = store.Table(),
 }
 
 pub State is store.Tables
@@ -113,6 +133,15 @@ pub fn State.has_waiting_offer(self, room_id: Str) -> Bool {
 
   @offers_in(room_id).any(offer => offer.status is :waiting)
 }
+
+// The counter that an offer's seeker could answer now, whether or not it fits.
+pub fn State.open_counter(self, offer_id: Str) -> Counter? {
+  counter = try @counters.get(offer_id)
+  if counter.status is not :sent or @offers.get(offer_id)?.status != some(:waiting) { return none }
+  counter
+}
+
+pub fn State.counters_sent(self, offer_id: Str) -> Int { @counters.get(offer_id)?.number else 0 }
 
 pub fn State.calendar_of(self, room_id: Str, room: Room, now: Moment) -> Calendar {
   claim result.empty == room.empty and result.cleaning_days == room.cleaning_days
@@ -174,7 +203,7 @@ pub State is saved_state.Stored {
   // This runs after every change, whichever mutation, job or sign-up made it. If a rule is broken,
   // nothing is saved.
   fn rules(before: State, after: State, edit tx: saved_state.Tx) {
-    State { names, rooms, offers, terms } = after
+    State { names, rooms, offers, terms, counters } = after
 
     only_own_name = names.all_changes(before.names, (member_id, _, _) => member_id == tx.user_id)
     tx.guard_rule(
@@ -246,6 +275,14 @@ pub State is saved_state.Stored {
     kept_terms =
       tx.keeps_rule("only its seeker changes a price, and only while it's waiting", only_own_terms)
     proved require kept_terms
+
+    only_own_counters = counters.all_changes(before.counters, (id, _, counter) => {
+      rules.may_change_counter(before, tx.user_id, id, counter)
+    })
+
+    kept_counters =
+      tx.keeps_rule("only the tenant counters, and only the seeker answers", only_own_counters)
+    proved require kept_counters
 
     // No mutation makes stays clash or leaves out a price, even without the guards in `invariants`.
     if not tx.skips_proof {

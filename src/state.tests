@@ -4,7 +4,7 @@ import ../share/span { dates, day }
 
 // Returns the rule that stops `user_id` from making this edit, starting from a State in which Ann
 // has one room. She has accepted Bo's offer for it, Cy's would fit, and none of Di's would.
-// Staff have taken down Ed's room.
+// One of Di's has an open counter, and one had a counter. Staff have taken down Ed's room.
 fn rule_against(
   user_id: Str,
   role: Int = 0,
@@ -23,6 +23,8 @@ fn rule_against(
     before.terms.insert(id, terms_of(offer.seeker_id, 300))
   }
 
+  before.counters.insert("overlaps", counter_to("di", 1))
+  before.counters.insert("too close", Counter { ..counter_to("di", 1), status: :called_off })
   var after = copy before, tx = saved_state.fake_tx(user_id, now, role)
   make_edit(edit after)
   saved_state.run_rules(before, after, edit tx)
@@ -55,6 +57,15 @@ fn offer_by(seeker_id: Str, status: Status, stay: Span = dates("06-12", "06-20")
 
 fn terms_of(seeker_id: Str, price: Price) -> Private<Terms> {
   Private(seeker_id, Terms { price, note: "" })
+}
+
+fn counter_to(seeker_id: Str, number: CounterNumber) -> Counter {
+  Counter {
+    number,
+    stay: dates("07-01", "07-10"),
+    terms: terms_of(seeker_id, 400),
+    tenant_note: Private(seeker_id, ""),
+  }
 }
 
 fn add_offer(edit db: State, offer: Offer) {
@@ -239,4 +250,22 @@ test "a room can't be changed so that its accepted stays no longer fit" {
     force_status(edit db, "cy", :accepted)
     db.rooms.put("attic", Room { ..room_of("ann"), cleaning_days })
   })
+}
+
+test "only the tenant sends a counter, to a waiting offer, and with the next number" {
+  (user, role) = (each("ann", "cy", "di"), each(Role.all).rank())
+  number: CounterNumber = each(1, 2, 3)
+  expect is_allowed(user, role, db => db.counters.put("cy", counter_to("cy", number)))
+    == (user == "ann" and number == 1)
+  expect is_allowed(user, role, db => db.counters.put("too close", counter_to("di", number)))
+    == (user == "ann" and number == 2)
+  expect not is_allowed(user, role, db => db.counters.put("bo", counter_to("bo", number)))
+  expect not is_allowed(user, role, db => db.counters.put("cy", counter_to("ann", number)))
+}
+
+test "a counter that has been sent can't be edited or removed" {
+  (user, status) = (each("ann", "di"), each(CounterStatus.all))
+  cheaper = Counter { ..counter_to("di", 1), terms: terms_of("di", 1), status }
+  expect not is_allowed(user, db => db.counters.put("overlaps", cheaper))
+  expect not is_allowed(user, db => db.counters.remove("overlaps"))
 }

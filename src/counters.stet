@@ -1,0 +1,131 @@
+// Counter-offers. A tenant proposes other dates or another price for a waiting offer, and its
+// seeker answers. Each step takes what the person saw, since their screen may be out of date.
+import calls { Seen }
+import server/backend { Tx, User }
+import server/private_rows { Private }
+import ../share/calendar { Calendar, Obstacle }
+import ../share/money { Price }
+import ../share/span { Span }
+import ./access
+import ./decisions
+import ./offers { Deal, NewOffer }
+import ./state { Counter, CounterStatus, Note, Offer, State, Terms, max_counters }
+
+// All that an answer to a counter rests on. `number` tells it from an earlier one that was alike.
+pub data Proposal { offer_id: Text, number: Int, stay: Span, price: Price, note: Note }
+
+// `obstacle` is what would stop it from being accepted now.
+pub data OpenCounter { proposal: Proposal, obstacle: Obstacle? }
+
+pub fn OpenCounter.new(proposal: Proposal, calendar: Calendar) -> OpenCounter {
+  OpenCounter { proposal, obstacle: calendar.obstacle_to(proposal.stay) }
+}
+
+// This replaces any counter that the offer has.
+export mutation send(user: User, edit db: State, edit tx: Tx, seen: Seen<Deal>, counter: NewOffer) {
+  claim succeeds == may_counter(old db, user, old tx.now, seen.value, counter)
+  claim if succeeds {
+    saved_proposal(db, seen.value.id) is some(it)
+      and it.number == (old db).counters_sent(seen.value.id) + 1
+      and Span.between(counter.check_in, counter.check_out) == it.stay
+      and it.price == counter.price
+      and it.note == counter.note
+  }
+
+  // So it holds no nights, counts in no total, and leaves the offer as it was made.
+  claim if succeeds { only_changes_counter(old db, db, seen.value.id) }
+
+  id = seen.value.id
+  (offer, room) = access.offer(db, user, id, :tenant)
+  offered = access.terms(db, user, id)
+  decisions.check_still(:waiting, seen, Deal(id, offer, offered))
+  sent = db.counters_sent(id)
+  if sent >= max_counters {
+    fail calls.invalid(
+      "You've countered this offer {max_counters} times, which is the most allowed."
+    )
+  }
+
+  stay = Span.between(counter.check_in, counter.check_out)
+    else fail calls.invalid("Choose a day after the check-in.", field: "check_out")
+  if db.calendar_of(offer.room_id, room, tx.now).obstacle_to(stay) is some(obstacle) {
+    fail calls.invalid(obstacle.explanation)
+  }
+
+  if stay == offer.stay and counter.price == offered.price {
+    fail calls.invalid("That's just what was offered. Change the dates or the price, or accept it.")
+  }
+
+  db.counters.put(id, Counter {
+    number: sent + 1,
+    stay,
+    terms: Private(offer.seeker_id, Terms { price: counter.price, note: offered.note }),
+    tenant_note: Private(offer.seeker_id, counter.note),
+  })
+}
+
+export mutation take_back(user: User, edit db: State, seen: Seen<Proposal>) {
+  claim succeeds
+    == (tenant_of(old db, seen.value.offer_id) == user.id and is_open(old db, seen.value))
+  claim if succeeds {
+    only_ends_counter(old db, db, seen.value.offer_id, :called_off)
+  }
+
+  id = seen.value.offer_id
+  (offer, _) = access.offer(db, user, id, :tenant)
+  db.counters.put(id, Counter { ..still_open(db, user, offer, seen), status: :called_off })
+}
+
+// Returns the saved counter, if it's open and is the one that was seen.
+fn still_open(db: State, user: User, offer: Offer, seen: Seen<Proposal>) -> Counter {
+  id = seen.value.offer_id
+  Deal(id, offer, access.terms(db, user, id)).check_status(:waiting)
+  proposal = access.proposal(db, user, id) else fail calls.invalid("That counter-offer has ended.")
+  seen.check_unchanged(
+    proposal,
+    message: "That counter-offer has been replaced. Take another look.",
+  )
+  db.counters.get(id) else panic("it was just read")
+}
+
+// ## What the claims mean
+
+// An offer's open counter, in terms of the saved rows alone.
+pub spec fn saved_proposal(db: State, offer_id: Str) -> Proposal? {
+  (offer, counter) = (try db.offers.row(offer_id), try db.counters.row(offer_id))
+  if offer.status is not :waiting or counter.status is not :sent { return none }
+  terms = try counter.terms.read(private_rows.read_as(counter.terms.owner))
+  note = try counter.tenant_note.read(private_rows.read_as(counter.tenant_note.owner))
+  Proposal { offer_id, number: counter.number, stay: counter.stay, price: terms.price, note }
+}
+
+spec fn is_open(db: State, proposal: Proposal) -> Bool {
+  saved_proposal(db, proposal.offer_id) == proposal
+}
+
+spec fn tenant_of(db: State, offer_id: Str) -> Text? {
+  offer = try db.offers.row(offer_id)
+  db.rooms.row(offer.room_id)?.tenant_id
+}
+
+// The five is from NOTES.md, and not from the constant that it checks.
+spec fn may_counter(db: State, user: User, now: Moment, deal: Deal, counter: NewOffer) -> Bool {
+  offer = db.offers.row(deal.id) else return false
+  stay = Span.between(counter.check_in, counter.check_out) else return false
+  tenant_of(db, deal.id) == user.id
+    and decisions.is_still(:waiting, db, deal)
+    and db.counters_sent(deal.id) < 5
+    and db.is_free(offer.room_id, stay, span.today(now))
+    and (stay != deal.stay or counter.price != deal.price)
+}
+
+spec fn only_changes_counter(before: State, after: State, id: Str) -> Bool {
+  after.counters.differs_only_at(before.counters, id)
+    and identical(after, State { ..before, counters: after.counters })
+}
+
+spec fn only_ends_counter(before: State, after: State, id: Str, status: CounterStatus) -> Bool {
+  counter = before.counters.row(id) else return false
+  after.counters.row(id) == Counter { ..counter, status }
+    and only_changes_counter(before, after, id)
+}
