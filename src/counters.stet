@@ -76,6 +76,13 @@ export mutation take_back(user: User, edit db: State, seen: Seen<Proposal>) {
   db.counters.put(id, Counter { ..still_open(db, user, offer, seen), status: :called_off })
 }
 
+// Ends an offer's open counter, if it has one.
+pub fn call_off(edit db: State, offer_id: Str) {
+  if db.open_counter(offer_id) is some(counter) {
+    db.counters.put(offer_id, Counter { ..counter, status: :called_off })
+  }
+}
+
 // Returns the saved counter, if it's open and is the one that was seen.
 fn still_open(db: State, user: User, offer: Offer, seen: Seen<Proposal>) -> Counter {
   id = seen.value.offer_id
@@ -103,7 +110,7 @@ spec fn is_open(db: State, proposal: Proposal) -> Bool {
   saved_proposal(db, proposal.offer_id) == proposal
 }
 
-spec fn tenant_of(db: State, offer_id: Str) -> Text? {
+pub spec fn tenant_of(db: State, offer_id: Str) -> Text? {
   offer = try db.offers.row(offer_id)
   db.rooms.row(offer.room_id)?.tenant_id
 }

@@ -3,9 +3,10 @@ import calls { ExportCall }
 import server/scenarios { TestClient }
 import ../share/span { dates, day }
 import ./account { signed_in }
-import ./decisions { accepting, declining }
+import ./decisions { accepting, canceling, declining, withdrawing }
 import ./main { play }
 import ./offers { newest_deal, repricing }
+import ./people { id_of }
 import ./plans { Summer, busy_summer }
 import ./rooms
 
@@ -131,5 +132,68 @@ test "only the tenant sends a counter or takes it back" {
         expect other.send(call) fails e and e.kind is :not_found
       }
     }
+  })
+}
+
+fn disable_and_enable(name: Str) {
+  admin = signed_in("admin")
+  for is_disabled in [true, false] {
+    admin.send(Server.people.set_disabled(id_of(admin, name), is_disabled))
+  }
+}
+
+pub type Ending =
+  | taken_back
+  | accepted
+  | canceled
+  | declined
+  | withdrawn
+  | repriced
+  | note_restored
+  | tenant_disabled
+  | seeker_disabled
+
+// Ends the counter to Flo's offer without her answering it.
+pub fn end_counter(summer: Summer, ending: Ending) {
+  (ann, flo, deal) = (summer.ann, summer.seekers[4], summer.deals[4])
+  match ending {
+    :taken_back => ann.send(taking_back(proposal_to(flo)))
+    :accepted => ann.send(accepting(deal))
+    :canceled => {
+      ann.send(accepting(deal))
+      ann.send(canceling(deal))
+    }
+    :declined => ann.send(declining(deal))
+    :withdrawn => flo.send(withdrawing(deal))
+    :repriced => _ = flo.send(repricing(deal, 1_081))
+    :note_restored => {
+      noted = flo.send(repricing(deal, 1_080, note: "With my parrot."))
+      _ = flo.send(Server.offers.revise(deal.id, calls.Edit.of(noted, offers.PriceAndNote {
+        price: 1_080,
+        note: "",
+      })))
+    }
+    :tenant_disabled => disable_and_enable("ann")
+    :seeker_disabled => disable_and_enable("Flo")
+  }
+}
+
+test "a counter ends with its offer, with a change to that, or with either account" {
+  play(() => {
+    (summer, ending) = (busy_summer(), each(Ending.all))
+    (to_bo, _) = (countered(summer, 0, "06-01", "09-01", 2_700), countered_flo(summer))
+    end_counter(summer, ending)
+    expect counter_to(signed_in("Flo")) is none
+    expect signed_in("ann").send(Server.plans.for_room(summer.room)).offers[4].counter is none
+    expect (counter_to(summer.seekers[0])?.proposal == to_bo) == (ending is not :tenant_disabled)
+  })
+}
+
+test "saving an offer just as it was leaves its counter open" {
+  play(() => {
+    summer = busy_summer()
+    proposal = countered_flo(summer)
+    _ = summer.seekers[4].send(repricing(summer.deals[4], 1_080))
+    expect proposal_to(summer.seekers[4]) == proposal
   })
 }

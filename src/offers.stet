@@ -11,7 +11,7 @@ import ./access
 import ./account
 import ./counters { OpenCounter }
 import ./offer_mail
-import ./state { Note, Offer, Room, State, Status, Terms }
+import ./state { Counter, Note, Offer, Room, State, Status, Terms }
 
 const max_offers_per_seeker = 10
 const max_open_offers = 200
@@ -142,7 +142,17 @@ export mutation revise(
 
   claim if succeeds {
     db.terms.differs_only_at(old db.terms, id)
-      and identical(db, State { ..old db, terms: db.terms })
+      and db.counters.differs_only_at(old db.counters, id)
+      and identical(db, State { ..old db, terms: db.terms, counters: db.counters })
+  }
+
+  // Its counter ends just if something changed.
+  claim if succeeds {
+    if db.saved_terms(id) != (old db).saved_terms(id) and (old db).open_counter(id) is some(was) {
+      db.counters.row(id) == Counter { ..was, status: :called_off }
+    } else {
+      db.counters.row(id) == (old db).counters.row(id)
+    }
   }
 
   (offer, _) = access.offer(db, user, id, :seeker)
@@ -150,6 +160,7 @@ export mutation revise(
   Deal(id, offer, saved).check_status(:waiting)
   revised = change.over(PriceAndNote { price: saved.price, note: saved.note })
   db.terms.put(id, Private(user.id, Terms { price: revised.price, note: revised.note }))
+  if revised.price != saved.price or revised.note != saved.note { counters.call_off(edit db, id) }
   revised
 }
 

@@ -11,9 +11,10 @@ import server/private_rows
 import ./account
 import ./account { UserName }
 import ./account_mail
+import ./counters
 import ./roles
 import ./roles { Role }
-import ./state { database, Offer, Room, State }
+import ./state { database, Counter, Offer, Room, State }
 
 // If the role went to whoever joined first, a stranger could take over a new server. If no admin
 // can sign in, a new ADMIN_EMAIL adds another, who can then disable the old ones.
@@ -80,8 +81,8 @@ export mutation set_role(staff: Staff, edit _db: State, edit tx: Tx, id: Text, r
   members.set_role(edit tx, id, role.rank(), members.as_staff(staff), database)
 }
 
-// A disabled member is signed out and can't sign in. Their rooms are taken down and their waiting
-// offers withdrawn, and enabling them brings none of those back.
+// A disabled member is signed out and can't sign in. Their rooms are taken down, their counters
+// ended and their waiting offers withdrawn, and enabling them brings none of those back.
 export mutation set_disabled(
   staff: Staff,
   edit db: State,
@@ -92,9 +93,19 @@ export mutation set_disabled(
   claim if succeeds and is_disabled and (old tx).members.get(id)?.disabled != true {
     takes_down_just(id, old db, db)
       and withdraws_just(id, old db, db)
-      and identical(db, State { ..old db, rooms: db.rooms, offers: db.offers })
+      and calls_off_just(id, old db, db)
+      and identical(db, State { ..old db, rooms: db.rooms, offers: db.offers, counters: db.counters })
   } else {
     identical(db, old db)
+  }
+
+  // No counter is left that they could accept, or that could book a guest into a room of theirs.
+  claim if succeeds and is_disabled and (old tx).members.get(id)?.disabled != true {
+    every key: Text {
+      if db.offers.row(key)?.seeker_id == id or counters.tenant_of(db, key) == id {
+        counters.saved_proposal(db, key) is none
+      }
+    }
   }
 
   claim never uses private_rows.read_as  // so it can't look up a price or a note
@@ -106,10 +117,31 @@ export mutation set_disabled(
 
     // The rule on withdrawing rests on this, and a proof can't see what `disable` does.
     if tx.members.get(id)?.disabled != true { panic("they've just been disabled") }
+    call_off_counters(edit db, id)
     take_down_rooms(edit db, id)
     withdraw_offers(edit db, id)
   } else {
     members.enable(edit tx, id, members.as_staff(staff), database)
+  }
+}
+
+// Those that were sent to them end with their offers.
+fn call_off_counters(edit db: State, tenant_id: Str) {
+  claim calls_off_just(tenant_id, old db, db)
+  claim identical(db, State { ..old db, counters: db.counters })
+
+  room_ids = db.rooms.all_with_key(it => it.tenant, tenant_id).keys()
+  ids = room_ids.flat_map(room_id => db.offers.all_with_key(it => it.room, room_id).keys())
+  for done, id in ids {
+    invariant every key: Text {
+      if ids[..done].has(key) and (old db).open_counter(key) is some(was) {
+        db.counters.row(key) == Counter { ..was, status: :called_off }
+      } else {
+        db.counters.row(key) == (old db).counters.row(key)
+      }
+    }
+
+    counters.call_off(edit db, id)
   }
 }
 
@@ -152,6 +184,17 @@ fn withdraw_offers(edit db: State, seeker_id: Str) {
 }
 
 // ## What the claims mean
+
+// All of the tenant's open counters are called off, and every other counter is as it was.
+spec fn calls_off_just(tenant_id: Str, before: State, after: State) -> Bool {
+  every id: Text {
+    if counters.tenant_of(before, id) == tenant_id and before.open_counter(id) is some(was) {
+      after.counters.row(id) == Counter { ..was, status: :called_off }
+    } else {
+      after.counters.row(id) == before.counters.row(id)
+    }
+  }
+}
 
 // All of the tenant's rooms are taken down, and every other room is as it was.
 spec fn takes_down_just(tenant_id: Str, before: State, after: State) -> Bool {

@@ -75,11 +75,12 @@ table may_step(from: Status?, to: Status, is_seeker: Bool, is_tenant: Bool) -> B
 
 // Whether the user may make `now` an offer's latest counter. One that has been sent can only end,
 // and the next has to have the next number, so a number always stands for the same proposal.
-pub fn may_change_counter(before: State, user_id: Str, offer_id: Str, now: Counter?) -> Bool {
+// `is_disabling` says that the user is staff, and that the tenant's account is now disabled.
+pub fn may_change_counter(before: State, user_id: Str, is_disabling: Bool, offer_id: Str, now: Counter?) -> Bool {
   counter = now else return false
   offer = before.offers.get(offer_id) else return false
   is_seeker = offer.seeker_id == user_id
-  is_tenant = before.rooms.get(offer.room_id)?.tenant_id == user_id
+  is_tenant = before.tenant_of(offer_id) == user_id
   was_open = before.open_counter(offer_id) == (Counter { ..counter, status: :sent })
   match counter.status {
     :sent => is_tenant
@@ -88,7 +89,7 @@ pub fn may_change_counter(before: State, user_id: Str, offer_id: Str, now: Count
       and counter.terms.owner == offer.seeker_id
       and counter.tenant_note.owner == offer.seeker_id
     :turned_down => was_open and is_seeker
-    :called_off => was_open and is_tenant
+    :called_off => was_open and (is_tenant or is_seeker or is_disabling)
   }
 }
 

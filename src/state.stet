@@ -134,6 +134,12 @@ pub fn State.has_waiting_offer(self, room_id: Str) -> Bool {
   @offers_in(room_id).any(offer => offer.status is :waiting)
 }
 
+// The tenant of the room that an offer is for.
+pub fn State.tenant_of(self, offer_id: Str) -> Text? {
+  offer = try @offers.get(offer_id)
+  @rooms.get(offer.room_id)?.tenant_id
+}
+
 // The counter that an offer's seeker could answer now, whether or not it fits.
 pub fn State.open_counter(self, offer_id: Str) -> Counter? {
   counter = try @counters.get(offer_id)
@@ -277,12 +283,22 @@ pub State is saved_state.Stored {
     proved require kept_terms
 
     only_own_counters = counters.all_changes(before.counters, (id, _, counter) => {
-      rules.may_change_counter(before, tx.user_id, id, counter)
+      is_disabling = tx.role >= Role.staff.rank()
+        and before.tenant_of(id) is some(tenant_id)
+        and tx.members.get(tenant_id)?.disabled == true
+      rules.may_change_counter(before, tx.user_id, is_disabling, id, counter)
     })
 
     kept_counters =
       tx.keeps_rule("only the tenant counters, and only the seeker answers", only_own_counters)
     proved require kept_counters
+
+    none_stale = terms.all_changes(before.terms, (id, was, _) => {
+      was is none or after.open_counter(id) is none
+    })
+
+    kept_fresh = tx.keeps_rule("a counter ends when its offer's price or note changes", none_stale)
+    proved require kept_fresh
 
     // No mutation makes stays clash or leaves out a price, even without the guards in `invariants`.
     if not tx.skips_proof {

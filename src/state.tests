@@ -269,3 +269,14 @@ test "a counter that has been sent can't be edited or removed" {
   expect not is_allowed(user, db => db.counters.put("overlaps", cheaper))
   expect not is_allowed(user, db => db.counters.remove("overlaps"))
 }
+
+test "either side can call a counter off, but staff can't while its tenant is enabled" {
+  (user, role) = (each("ann", "di", "clerk"), each(Role.all).rank())
+  called_off = Counter { ..counter_to("di", 1), status: :called_off }
+  expect is_allowed(user, role, db => db.counters.put("overlaps", called_off)) == (user != "clerk")
+}
+
+test "a price can't change under an open counter" {
+  expect rule_against("di", db => db.terms.put("overlaps", terms_of("di", 1)))
+    == "a counter ends when its offer's price or note changes"
+}
