@@ -198,3 +198,10 @@ pub fn proposal(db: State, user: User, offer_id: Str) -> Proposal? {
     else panic("a counter belongs to its offer's seeker")
   Proposal { offer_id, number: counter.number, stay: counter.stay, price: asked.price, note }
 }
+
+// Nobody can make an offer for their own room, but this holds even if a saved row says they did.
+pub fn countered_offer(db: State, user: User, id: Str) -> (Offer, Room) {
+  (found, room) = offer(db, user, id, :seeker)
+  if is_tenant(user, room) { fail calls.forbidden("You can't answer your own counter-offer.") }
+  (found, room)
+}

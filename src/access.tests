@@ -3,7 +3,7 @@ import server/request_search
 import server/scenarios { TestClient, anonymous }
 import server/two_worlds
 import ./account { joined, signed_in }
-import ./counters { countering, proposal_to, taking_back }
+import ./counters { agreeing, countering, proposal_to, taking_back, turning_down }
 import ./decisions { accepting, canceling, declining, withdrawing }
 import ./main { play }
 import ./offers { ann_and_attic, offered, offering, repricing }
@@ -104,4 +104,10 @@ fn post_and_offer(name: Str, tenant: TestClient, seeker: TestClient) {
   counter = countering(offered(seeker, room, "07-15", "07-20", 100), "07-16", "07-20", 120)
   tenant.send(counter)
   tenant.send(taking_back(proposal_to(seeker)))
+  tenant.send(counter)
+  seeker.send(turning_down(proposal_to(seeker)))
+  tenant.send(counter)
+  seeker.send(agreeing(proposal_to(seeker)))
+  waiting = offered(seeker, room, "07-25", "07-28", 100)
+  tenant.send(countering(waiting, "07-25", "07-28", 120, note: "A counter from {name}"))
 }

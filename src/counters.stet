@@ -76,6 +76,49 @@ export mutation take_back(user: User, edit db: State, seen: Seen<Proposal>) {
   db.counters.put(id, Counter { ..still_open(db, user, offer, seen), status: :called_off })
 }
 
+export mutation accept(user: User, edit db: State, edit tx: Tx, seen: Seen<Proposal>) {
+  // A counter is accepted just when it's open, is as its seeker saw it, and fits.
+  claim succeeds
+    == (may_answer(old db, user, seen.value)
+      and (old db).offers.row(seen.value.offer_id) is some(was)
+      and (old db).is_free(was.room_id, seen.value.stay, span.today(old tx.now)))
+
+  // So a seeker is never left with dates or a price that they didn't see, or with another's note.
+  claim if succeeds {
+    offers.saved_deal(old db, seen.value.offer_id) is some(was)
+      and offers.saved_deal(db, seen.value.offer_id)
+        == Deal { ..was, stay: seen.value.stay, price: seen.value.price, status: :accepted }
+  }
+
+  claim if succeeds {
+    db.offers.differs_only_at(old db.offers, seen.value.offer_id)
+      and db.terms.differs_only_at(old db.terms, seen.value.offer_id)
+      and identical(db, State { ..old db, offers: db.offers, terms: db.terms })
+  }
+
+  id = seen.value.offer_id
+  (offer, room) = access.countered_offer(db, user, id)
+  counter = still_open(db, user, offer, seen)
+  if db.calendar_of(offer.room_id, room, tx.now).obstacle_to(counter.stay) is some(obstacle) {
+    fail calls.invalid("That counter-offer wasn't accepted. {obstacle.explanation}")
+  }
+
+  agreed = Private(user.id, Terms { ..access.terms(db, user, id), price: seen.value.price })
+  if agreed != counter.terms { panic("a counter ends when its offer's note changes") }
+  db.offers.put(id, Offer { ..offer, stay: counter.stay, status: :accepted })
+  db.terms.put(id, agreed)
+}
+
+// This leaves the offer waiting.
+export mutation turn_down(user: User, edit db: State, seen: Seen<Proposal>) {
+  claim succeeds == may_answer(old db, user, seen.value)
+  claim if succeeds { only_ends_counter(old db, db, seen.value.offer_id, :turned_down) }
+
+  id = seen.value.offer_id
+  (offer, _) = access.countered_offer(db, user, id)
+  db.counters.put(id, Counter { ..still_open(db, user, offer, seen), status: :turned_down })
+}
+
 // Ends an offer's open counter, if it has one.
 pub fn call_off(edit db: State, offer_id: Str) {
   if db.open_counter(offer_id) is some(counter) {
@@ -113,6 +156,13 @@ spec fn is_open(db: State, proposal: Proposal) -> Bool {
 pub spec fn tenant_of(db: State, offer_id: Str) -> Text? {
   offer = try db.offers.row(offer_id)
   db.rooms.row(offer.room_id)?.tenant_id
+}
+
+spec fn may_answer(db: State, user: User, proposal: Proposal) -> Bool {
+  db.offers.row(proposal.offer_id)?.seeker_id == user.id
+    and tenant_of(db, proposal.offer_id) is some(tenant_id)
+    and tenant_id != user.id
+    and is_open(db, proposal)
 }
 
 // The five is from NOTES.md, and not from the constant that it checks.

@@ -27,6 +27,12 @@ pub fn taking_back(proposal: Proposal) -> ExportCall<()> {
   Server.counters.take_back(Seen.of(proposal))
 }
 
+pub fn agreeing(proposal: Proposal) -> ExportCall<()> { Server.counters.accept(Seen.of(proposal)) }
+
+pub fn turning_down(proposal: Proposal) -> ExportCall<()> {
+  Server.counters.turn_down(Seen.of(proposal))
+}
+
 // The counter to the seeker's newest offer.
 pub fn counter_to(seeker: TestClient) -> OpenCounter? {
   copy seeker.send(Server.offers.mine())[0].counter

@@ -30,7 +30,7 @@ pub fn keeps_room_limit(after: State, time: Moment, was: Room?, now: Room?) -> B
   not is_added or after.current_room_count(room.tenant_id, time) <= max_current_rooms
 }
 
-// Like `may_change_room`, for an offer, of which only the status can ever change.
+// Like `may_change_room`, for an offer's status. `takes_counter` is the only other change.
 // `is_disabling` says that the user is staff, and that the seeker's account is now disabled.
 pub fn may_change_offer(
   db: State,
@@ -39,7 +39,7 @@ pub fn may_change_offer(
   was: Offer?,
   now: Offer?,
 ) -> Bool {
-  // Whatever the table below says, nobody but the tenant lets a guest in, and a stay that has been
+  // Whatever the table below says, nobody but the tenant accepts an offer, and a stay that has been
   // accepted can't go back to waiting, where its price could change.
   claim if result and now is some(after) and after.status is :accepted {
     was?.status == some(:waiting) and db.rooms.row(after.room_id)?.tenant_id == user_id
@@ -71,6 +71,17 @@ table may_step(from: Status?, to: Status, is_seeker: Bool, is_tenant: Bool) -> B
   some(:accepted) | :canceled              | true | _     => true
   some(:accepted) | :canceled              | _    | true  => true
   _               | _                      | _    | _     => false
+}
+
+// Whether the user is an offer's seeker, and has made it a stay with just the dates and terms of its
+// open counter.
+pub fn takes_counter(before: State, after: State, user_id: Str, offer_id: Str) -> Bool {
+  counter = before.open_counter(offer_id) else return false
+  was = before.offers.get(offer_id) else return false
+  was.seeker_id == user_id
+    and before.tenant_of(offer_id) != user_id
+    and after.offers.get(offer_id) == (Offer { ..was, stay: counter.stay, status: :accepted })
+    and after.terms.get(offer_id) == counter.terms
 }
 
 // Whether the user may make `now` an offer's latest counter. One that has been sent can only end,

@@ -253,15 +253,18 @@ pub State is saved_state.Stored {
 
     tx.guard_rule("no tenant goes over the limit on current rooms", few_rooms)
 
-    only_own_steps = offers.all_changes(before.offers, (_, was, offer) => {
+    only_own_steps = offers.all_changes(before.offers, (id, was, offer) => {
       is_disabling = tx.role >= Role.staff.rank()
         and offer is some(it)
         and tx.members.get(it.seeker_id)?.disabled == true
       rules.may_change_offer(after, tx.user_id, is_disabling, was, offer)
+        or rules.takes_counter(before, after, tx.user_id, id)
     })
 
-    kept_offers =
-      tx.keeps_rule("only a seeker makes an offer, and only the tenant answers it", only_own_steps)
+    kept_offers = tx.keeps_rule(
+      "only a seeker makes an offer, and each side accepts only what the other proposed",
+      only_own_steps,
+    )
     proved require kept_offers
 
     in_time = offers.all_old_rows(before.offers, was => {
@@ -272,6 +275,7 @@ pub State is saved_state.Stored {
     proved require kept_stays
 
     only_own_terms = terms.all_changes(before.terms, (id, _, saved) => {
+      if rules.takes_counter(before, after, tx.user_id, id) { return true }
       saved?.owner == tx.user_id
         and offers.get(id) is some(offer)
         and offer.seeker_id == tx.user_id

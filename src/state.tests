@@ -162,7 +162,7 @@ test "a tenant who already has too many rooms can still edit them" {
 }
 
 test "only its seeker makes an offer, and never for their own room" {
-  rule = "only a seeker makes an offer, and only the tenant answers it"
+  rule = "only a seeker makes an offer, and each side accepts only what the other proposed"
   expect is_allowed("cy", db => add_offer(edit db, offer_by("cy", :waiting)))
   expect rule_against("cy", db => add_offer(edit db, offer_by("cy", :accepted))) == rule
   expect rule_against("ann", db => add_offer(edit db, offer_by(each("ann", "cy"), :waiting)))
@@ -279,4 +279,23 @@ test "either side can call a counter off, but staff can't while its tenant is en
 test "a price can't change under an open counter" {
   expect rule_against("di", db => db.terms.put("overlaps", terms_of("di", 1)))
     == "a counter ends when its offer's price or note changes"
+}
+
+fn book(edit db: State, id: Str, stay: Span = dates("07-01", "07-10"), price: Price = 400) {
+  db.offers.put(id, offer_by("di", :accepted, stay))
+  db.terms.put(id, terms_of("di", price))
+}
+
+test "only its seeker answers a counter, and only while it's open" {
+  (user, role, id) =
+    (each("ann", "di", "clerk"), each(Role.all).rank(), each("overlaps", "too close"))
+  may_answer = user == "di" and id == "overlaps"
+  turned_down = Counter { ..counter_to("di", 1), status: :turned_down }
+  expect is_allowed(user, role, db => db.counters.put(id, turned_down)) == may_answer
+  expect is_allowed(user, role, db => book(edit db, id)) == may_answer
+}
+
+test "a seeker can't take a counter's dates without its price, or its price without its dates" {
+  expect not is_allowed("di", db => book(edit db, "overlaps", price: each(300, 399.99)))
+  expect not is_allowed("di", db => book(edit db, "overlaps", stay: dates("07-01", "07-11")))
 }
