@@ -8,6 +8,7 @@ import ../share/money { Price }
 import ../share/span { Span }
 import ./access
 import ./decisions
+import ./offer_mail
 import ./offers { Deal, NewOffer }
 import ./state { Counter, CounterStatus, Note, Offer, State, Terms, max_counters }
 
@@ -62,6 +63,7 @@ export mutation send(user: User, edit db: State, edit tx: Tx, seen: Seen<Deal>, 
     terms: Private(offer.seeker_id, Terms { price: counter.price, note: offered.note }),
     tenant_note: Private(offer.seeker_id, counter.note),
   })
+  offer_mail.tell(edit tx, offer.seeker_id, :countered, id, counter_number: sent + 1)
 }
 
 export mutation take_back(user: User, edit db: State, seen: Seen<Proposal>) {
@@ -107,16 +109,18 @@ export mutation accept(user: User, edit db: State, edit tx: Tx, seen: Seen<Propo
   if agreed != counter.terms { panic("a counter ends when its offer's note changes") }
   db.offers.put(id, Offer { ..offer, stay: counter.stay, status: :accepted })
   db.terms.put(id, agreed)
+  offer_mail.tell(edit tx, room.tenant_id, :counter_accepted, id)
 }
 
 // This leaves the offer waiting.
-export mutation turn_down(user: User, edit db: State, seen: Seen<Proposal>) {
+export mutation turn_down(user: User, edit db: State, edit tx: Tx, seen: Seen<Proposal>) {
   claim succeeds == may_answer(old db, user, seen.value)
   claim if succeeds { only_ends_counter(old db, db, seen.value.offer_id, :turned_down) }
 
   id = seen.value.offer_id
-  (offer, _) = access.countered_offer(db, user, id)
+  (offer, room) = access.countered_offer(db, user, id)
   db.counters.put(id, Counter { ..still_open(db, user, offer, seen), status: :turned_down })
+  offer_mail.tell(edit tx, room.tenant_id, :counter_turned_down, id, counter_number: seen.value.number)
 }
 
 // Ends an offer's open counter, if it has one.

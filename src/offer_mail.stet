@@ -1,4 +1,5 @@
-// Tells people by email when they get an offer or an answer. No email has a price in it.
+// Tells people by email when they get an offer, a counter or an answer. No email has a price or a
+// note in it.
 import error
 import json { Json }
 import smtp
@@ -7,25 +8,36 @@ import server/jobs { Queue }
 import server/mail
 import server/private_rows
 import server/saved_state { Tx }
+import ../share/span { Span }
 import ./mail_settings { Mailer }
-import ./state { database, Offer, State, Status }
+import ./state { database, CounterStatus, Offer, State, Status }
 
-pub table News | subject: Str {
-  offered      | "You have a new offer"
-  accepted     | "Your offer was accepted"
-  declined     | "Your offer was declined"
-  canceled     | "A stay was canceled"
+pub table News        | subject: Str {
+  offered             | "You have a new offer"
+  accepted            | "Your offer was accepted"
+  declined            | "Your offer was declined"
+  canceled            | "A stay was canceled"
+  countered           | "You have a counter-offer"
+  counter_accepted    | "Your counter-offer was accepted"
+  counter_turned_down | "Your counter-offer was turned down"
 }
 
 // News is true for as long as its offer has this status.
 table News.status(self) -> Status {
-  :offered  => :waiting
-  :accepted => :accepted
-  :declined => :declined
-  :canceled => :canceled
+  :offered or :countered or :counter_turned_down => :waiting
+  :accepted or :counter_accepted                 => :accepted
+  :declined                                      => :declined
+  :canceled                                      => :canceled
 }
 
-data Notice { news: News, offer_id: Text, recipient_id: Text }
+// Some also needs its counter to be the offer's latest, with this status.
+table News.counter_status(self) -> CounterStatus? {
+  :countered           => :sent
+  :counter_turned_down => :turned_down
+  else                 => none
+}
+
+data Notice { news: News, offer_id: Text, recipient_id: Text, counter_number: Int? = none }
 
 Notice is Json { is_saved = true }
 
@@ -37,8 +49,14 @@ Notices is jobs.Queue {
 }
 
 // The email goes only if this change is saved.
-pub fn tell(edit tx: Tx, recipient_id: Str, news: News, offer_id: Str) {
-  Notices {}.add(edit tx, recipient_id, Notice { news, offer_id, recipient_id })
+pub fn tell(
+  edit tx: Tx,
+  recipient_id: Str,
+  news: News,
+  offer_id: Str,
+  counter_number: Int? = none,
+) {
+  Notices {}.add(edit tx, recipient_id, Notice { news, offer_id, recipient_id, counter_number })
 }
 
 // Runs until the server stops. Without the settings for mail, the notices are dropped, and
@@ -56,7 +74,7 @@ pub fn send_notices() {
 fn send(mailer: Mailer, site_url: Href, notice: Notice) {
   // Retries come in any order, so old news could arrive last and be believed.
   offer = database.state().offers.get(notice.offer_id) else panic("offers are never removed")
-  if offer.status != notice.news.status() { return }
+  stay = current_stay(database.state(), notice, offer) else return
 
   recipient = database.members().get(notice.recipient_id) else return
   if recipient.disabled { return }
@@ -66,13 +84,25 @@ fn send(mailer: Mailer, site_url: Href, notice: Notice) {
     sender: smtp.Mailbox { name: "Fill My Empty Summer", address: mailer.sender },
     to: [smtp.Mailbox { name: "", address }],
     subject: notice.news.subject,
-    text: text_of(database.state(), site_url, notice, offer),
+    text: text_of(database.state(), site_url, notice, offer, stay),
   }
 
   with mail.Transport = mailer.relay { jobs.require_sent(mail.try_send("", message)) }
 }
 
-fn text_of(db: State, site_url: Href, notice: Notice, offer: Offer) -> Text {
+// The dates that the notice is about, or none if it's no longer true.
+fn current_stay(db: State, notice: Notice, offer: Offer) -> Span? {
+  if offer.status != notice.news.status() { return none }
+  status = notice.news.counter_status() else return offer.stay
+  counter = db.counters.get(notice.offer_id) else panic("counters are never removed")
+  if counter.number == notice.counter_number and counter.status == status {
+    counter.stay
+  } else {
+    none
+  }
+}
+
+fn text_of(db: State, site_url: Href, notice: Notice, offer: Offer, stay: Span) -> Text {
   room = db.rooms.get(offer.room_id) else panic("rooms are never removed")
   link: Href = if notice.recipient_id == room.tenant_id {
     "{site_url}/my-rooms/{offer.room_id}"
@@ -80,7 +110,7 @@ fn text_of(db: State, site_url: Href, notice: Notice, offer: Offer) -> Text {
     "{site_url}/my-offers"
   }
 
-  days = [offer.stay.check_in(), offer.stay.check_out()]
+  days = [stay.check_in(), stay.check_out()]
   dates = days.map(day => zone.format("%B %-d, %Y", day.start_of_day())).join(" to ")
   "{notice.news.subject}.\n\n{room.title}\n{dates}\n\n{link}\n"
 }

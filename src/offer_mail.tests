@@ -1,5 +1,6 @@
 import server/scenarios { checkpoint, last_as_reply, set_peer, wait }
 import ./account { joined }
+import ./counters { agreeing, countering, proposal_to, taking_back, turning_down }
 import ./decisions { accepting, canceling, declining, withdrawing }
 import ./main { play }
 import ./offers { ann_and_attic, newest_deal, offered }
@@ -100,5 +101,61 @@ test "however far an offer gets while mail is down, only how it now stands is se
       :withdrawn => ""
       :canceled => "A stay was canceled"
     }
+  })
+}
+
+test "the mail about a counter or its answer has the counter's dates, and no price or note" {
+  play(() => {
+    ((ann, room), bo) = (ann_and_attic(), joined("bo"))
+    deal = offered(bo, room, "06-01", "06-10", 300)
+    dates = "June 3, 2027 to June 12, 2027"
+    for answer in ["turned down", "accepted"] {
+      to_bo = mail_to("bo", () => ann.send(countering(deal, "06-03", "06-12", 450, note: "Later?")))
+      expect to_bo.lines().filter(line => not line.is_empty())
+        == ["You have a counter-offer.", "Sunny attic", dates, "https://app.example/my-offers"]
+
+      proposal = proposal_to(bo)
+      call = if answer == "accepted" { agreeing(proposal) } else { turning_down(proposal) }
+      expect mail_to("ann", () => bo.send(call)).lines().filter(line => not line.is_empty()) == [
+        "Your counter-offer was {answer}.",
+        "Sunny attic",
+        dates,
+        "https://app.example/my-rooms/{room}",
+      ]
+    }
+  })
+}
+
+table Outcome | subjects: Str {
+  replaced    | "You have a counter-offer"
+  taken_back  | ""
+  withdrawn   | ""
+  turned_down | "Your counter-offer was turned down"
+  sent_again  | "You have a counter-offer"
+  accepted    | "Your counter-offer was accepted"
+  canceled    | "A stay was canceled"
+}
+
+test "however far a counter gets while mail is down, only how it now stands is sent" {
+  play(() => {
+    ((ann, room), bo, outcome) = (ann_and_attic(), joined("bo"), each(Outcome.all))
+    deal = offered(bo, room, "06-01", "06-10", 300)
+    wait(10s)
+    set_peer("smtp", :down)
+    counter = countering(deal, "06-03", "06-12", 450)
+    ann.send(counter)
+    if outcome is :taken_back { ann.send(taking_back(proposal_to(bo))) }
+    if outcome is :withdrawn { bo.send(withdrawing(deal)) }
+    if outcome is :turned_down | :sent_again { bo.send(turning_down(proposal_to(bo))) }
+    if outcome is :replaced | :sent_again { ann.send(counter) }
+    if outcome is :accepted | :canceled { bo.send(agreeing(proposal_to(bo))) }
+    if outcome is :canceled { bo.send(canceling(newest_deal(bo))) }
+    wait(1m)
+
+    since = checkpoint()
+    set_peer("smtp", :ok)
+    wait(15m)
+    sent = since.outgoing_calls("MAIL").map(call => Text(last_as_reply([call]).header("subject")))
+    expect sent.join(", ") == outcome.subjects
   })
 }
