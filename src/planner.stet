@@ -68,17 +68,68 @@ pub fn suggest_with(chosen: Bid, calendar: Calendar, bids: [Bid]) -> List<Bid> {
   others + [chosen]
 }
 
+// The most that the bids could bring in around any one stay, for weighing thousands of stays
+// without planning again for each. `from_end` has the totals for the summer run backward.
+pub type Outlook { from_start: List<Int>, from_end: List<Int> }
+
+pub fn Outlook.new(calendar: Calendar, bids: [Bid]) -> Outlook {
+  claim result.is_true_of(calendar, bids)
+
+  fitting = bids.filter(bid => calendar.has_room_for(bid.stay))
+  Outlook {
+    from_start: best_totals(calendar, fitting),
+    from_end: best_totals(calendar, fitting.map(bid => bid.mirrored(calendar))),
+  }
+}
+
+// The stay keeps the guests before it apart from those after it, so each side is planned alone.
+pub fn Outlook.cents_around(self, calendar: Calendar, stay: Span) -> Int {
+  @from_start[handover_day(calendar, stay)]
+    + @from_end[handover_day(calendar, mirror(calendar, stay))]
+}
+
+pub spec fn Outlook.is_true_of(self, calendar: Calendar, bids: [Bid]) -> Bool {
+  every stay: Span {
+    if calendar.has_room_for(stay) {
+      is_most_around(stay, calendar, bids, @cents_around(calendar, stay))
+    }
+  }
+}
+
+// Some set that could be accepted as well as `stay` brings in `cents`, and none brings in more.
+pub spec fn is_most_around(stay: Span, calendar: Calendar, bids: [Bid], cents: Int) -> Bool {
+  (any set: [Bid] {
+    fits_around(stay, calendar, bids, set) and income(set) == cents
+  })
+    and every set: List<Bid> {
+      if fits_around(stay, calendar, bids, set) { income(set) <= cents }
+    }
+}
+
+pub spec fn fits_around(stay: Span, calendar: Calendar, bids: [Bid], set: [Bid]) -> Bool {
+  can_accept_all(calendar, bids, set)
+    and every bid in set { bid.stay.is_apart_from(stay, calendar.cleaning_days) }
+}
+
+// The stay that's as far from the end of the empty dates as this one is from their start.
+fn mirror(calendar: Calendar, stay: Span) -> Span {
+  ends = calendar.empty.start + calendar.empty.end
+  Span { start: ends - stay.end, end: ends - stay.start }
+}
+
+fn Bid.mirrored(self, calendar: Calendar) -> Bid { Bid { ..self, stay: mirror(calendar, @stay) } }
+
 // From here on, days are counted from the one on which the tenant leaves.
 fn check_out_day(calendar: Calendar, bid: Bid) -> Int { bid.stay.end - calendar.empty.start }
 
 // The day by which the guest before this one has to have left.
-fn handover_day(calendar: Calendar, bid: Bid) -> Int {
-  max(0, bid.stay.start - calendar.cleaning_days - calendar.empty.start)
+fn handover_day(calendar: Calendar, stay: Span) -> Int {
+  max(0, stay.start - calendar.cleaning_days - calendar.empty.start)
 }
 
 // The most that this bid and the guests before it could bring in.
 fn total_through(calendar: Calendar, totals: [Int], bid: Bid) -> Int {
-  totals[handover_day(calendar, bid)] + bid.cents
+  totals[handover_day(calendar, bid.stay)] + bid.cents
 }
 
 // Whether `bid` is the last guest in a best plan up to `day`.
@@ -124,14 +175,14 @@ fn pick_bids(calendar: Calendar, bids: [Bid], totals: [Int]) -> List<Bid> {
   var picked = List<Bid>(), day = calendar.empty.nights()
   while day > 0 {
     invariant income(picked) + totals[day] == totals[calendar.empty.nights()]
-    invariant every bid in picked { bids.has(bid) and day <= handover_day(calendar, bid) }
+    invariant every bid in picked { bids.has(bid) and day <= handover_day(calendar, bid.stay) }
 
     // The next pick leaves by `day`, so the line above keeps it apart from all of these.
     invariant are_apart(picked, calendar.cleaning_days)
 
     if bids.first_where(bid => earns_total(calendar, totals, bid, day)) is some(last) {
       picked.push(last)
-      day = handover_day(calendar, last)
+      day = handover_day(calendar, last.stay)
     } else {
       day -= 1
     }
@@ -147,7 +198,7 @@ spec fn is_ceiling(calendar: Calendar, totals: [Int], bids: [Bid]) -> Bool {
   totals.first() == 0
     and (every day in 1..totals.size { totals[day - 1] <= totals[day] })
     and every bid in bids {
-      (from, to) = (handover_day(calendar, bid), check_out_day(calendar, bid))
+      (from, to) = (handover_day(calendar, bid.stay), check_out_day(calendar, bid))
       from < to and if to < totals.size { totals[from] + bid.cents <= totals[to] }
     }
 }
@@ -156,7 +207,7 @@ spec fn is_ceiling(calendar: Calendar, totals: [Int], bids: [Bid]) -> Bool {
 spec fn is_earned(calendar: Calendar, totals: [Int], bids: [Bid]) -> Bool {
   totals.first() == 0 and every day in 1..totals.size {
     totals[day] == totals[day - 1] or any bid in bids {
-      from = handover_day(calendar, bid)
+      from = handover_day(calendar, bid.stay)
       from < check_out_day(calendar, bid) == day and totals[from] + bid.cents == totals[day]
     }
   }
@@ -175,7 +226,7 @@ proof fn no_set_beats_totals(calendar: Calendar, totals: [Int], set: [Bid], day:
   decreases day
 
   if set.find_where(bid => check_out_day(calendar, bid) == day) is some(last) {
-    handover = handover_day(calendar, set[last])
+    handover = handover_day(calendar, set[last].stay)
     no_set_beats_totals(calendar, totals, set, handover)
   } else if day > 0 {
     no_set_beats_totals(calendar, totals, set, day - 1)

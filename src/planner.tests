@@ -45,6 +45,11 @@ test "of two offers that are alike, the earlier is suggested" {
 
 data DrawnBid { start: u8, nights: u8, cents: u8 }
 
+fn DrawnBid.bid(self, calendar: Calendar) -> Bid {
+  start = calendar.empty.start - 1 + @start % 32
+  Bid { id: "", stay: Span { start, end: start + 1 + @nights % 8 }, cents: @cents }
+}
+
 // This tries every subset, and marks nights off one at a time, so it shares no logic with the code.
 fn best_by_trying_all(bids: [Bid], blocked: Set<Int>, calendar: Calendar) -> Int {
   bid = bids.first() else return 0
@@ -62,13 +67,24 @@ fn best_by_trying_all(bids: [Bid], blocked: Set<Int>, calendar: Calendar) -> Int
 test "the suggestion brings in as much as trying every set does" (drawn: [DrawnBid; 12], gap: u8) {
   accepted = dates("06-19", "06-21")
   calendar = june(gap % 4, taken: [accepted])
-  bids = drawn.map(it => {
-    start = calendar.empty.start - 1 + it.start % 32
-    Bid { id: "", stay: Span { start, end: start + 1 + it.nights % 8 }, cents: it.cents }
-  })
+  bids = drawn.map(it => it.bid(calendar))
 
   var blocked = Set<Int>()
   for night in accepted.start..accepted.end + calendar.cleaning_days { blocked.add(night) }
   expect suggest(calendar, bids).sum(bid => Int(bid.cents))
     == best_by_trying_all(bids, blocked, calendar)
+}
+
+test "an outlook agrees with planning again around each stay" (drawn: [DrawnBid; 12], gap: u8) {
+  calendar = june(gap % 4, taken: [dates("06-19", "06-21")])
+  bids = drawn.map(it => it.bid(calendar))
+  outlook = Outlook(calendar, bids)
+  for start in calendar.empty.start..calendar.empty.end {
+    for nights in [1, 5] {
+      stay = Span { start, end: start + nights }
+      if not calendar.has_room_for(stay) { continue }
+      around_it = suggest(Calendar { ..calendar, taken: calendar.taken + [stay] }, bids)
+      expect outlook.cents_around(calendar, stay) == around_it.sum(bid => Int(bid.cents))
+    }
+  }
 }
