@@ -202,6 +202,9 @@ pub fn proposal(db: State, user: User, offer_id: Str) -> Proposal? {
 // Nobody can make an offer for their own room, but this holds even if a saved row says they did.
 pub fn countered_offer(db: State, user: User, id: Str) -> (Offer, Room) {
   (found, room) = offer(db, user, id, :seeker)
-  if is_tenant(user, room) { fail calls.forbidden("You can't answer your own counter-offer.") }
+  if is_tenant(user, room) {
+    fail calls.forbidden("You can't answer your own counter-offer.")
+  }
+
   (found, room)
 }

@@ -63,6 +63,7 @@ export mutation send(user: User, edit db: State, edit tx: Tx, seen: Seen<Deal>, 
     terms: Private(offer.seeker_id, Terms { price: counter.price, note: offered.note }),
     tenant_note: Private(offer.seeker_id, counter.note),
   })
+
   offer_mail.tell(edit tx, offer.seeker_id, :countered, id, counter_number: sent + 1)
 }
 
@@ -115,12 +116,20 @@ export mutation accept(user: User, edit db: State, edit tx: Tx, seen: Seen<Propo
 // This leaves the offer waiting.
 export mutation turn_down(user: User, edit db: State, edit tx: Tx, seen: Seen<Proposal>) {
   claim succeeds == may_answer(old db, user, seen.value)
-  claim if succeeds { only_ends_counter(old db, db, seen.value.offer_id, :turned_down) }
+  claim if succeeds {
+    only_ends_counter(old db, db, seen.value.offer_id, :turned_down)
+  }
 
   id = seen.value.offer_id
   (offer, room) = access.countered_offer(db, user, id)
   db.counters.put(id, Counter { ..still_open(db, user, offer, seen), status: :turned_down })
-  offer_mail.tell(edit tx, room.tenant_id, :counter_turned_down, id, counter_number: seen.value.number)
+  offer_mail.tell(
+    edit tx,
+    room.tenant_id,
+    :counter_turned_down,
+    id,
+    counter_number: seen.value.number,
+  )
 }
 
 // Ends an offer's open counter, if it has one.

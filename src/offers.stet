@@ -77,7 +77,15 @@ export query mine(user: User, db: State, now: Now) -> List<OwnOffer> {
     .map(((id, offer, room, terms)) => own_offer(db, user, now, id, offer, room, terms))
 }
 
-fn own_offer(db: State, user: User, now: Moment, id: Str, offer: Offer, room: Room, terms: Terms) -> OwnOffer {
+fn own_offer(
+  db: State,
+  user: User,
+  now: Moment,
+  id: Str,
+  offer: Offer,
+  room: Room,
+  terms: Terms,
+) -> OwnOffer {
   calendar = db.calendar_of(offer.room_id, room, now)
   OwnOffer {
     deal: Deal(id, offer, terms),

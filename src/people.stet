@@ -94,7 +94,12 @@ export mutation set_disabled(
     takes_down_just(id, old db, db)
       and withdraws_just(id, old db, db)
       and calls_off_just(id, old db, db)
-      and identical(db, State { ..old db, rooms: db.rooms, offers: db.offers, counters: db.counters })
+      and identical(db, State {
+        ..old db,
+        rooms: db.rooms,
+        offers: db.offers,
+        counters: db.counters,
+      })
   } else {
     identical(db, old db)
   }

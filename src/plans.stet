@@ -9,14 +9,22 @@ import ./account
 import ./board { Listing }
 import ./counters { OpenCounter }
 import ./offers { Deal }
-import ./planner { Bid }
+import ./planner { Bid, Outlook }
 import ./state { Offer, State, Status, Terms }
+import ./tips { Tip }
 
 // Where an offer stands. One that's passed over has how much the best total would fall if it were
 // accepted anyway.
 pub type Standing = accepted | suggested | passed_over(cost: Dollars) | ruled_out(Obstacle) | ended
 
-pub data PlannedOffer { deal: Deal, seeker_name: Text, standing: Standing, counter: OpenCounter?, counters_left: Int }
+pub data PlannedOffer {
+  deal: Deal,
+  seeker_name: Text,
+  standing: Standing,
+  counter: OpenCounter?,
+  counters_left: Int,
+  tip: Tip?,
+}
 
 // `rent` is for all of the empty dates. `accepted` and `suggested` are what those offers bring in.
 pub data Totals { rent: Dollars, accepted: Dollars, suggested: Dollars }
@@ -38,6 +46,14 @@ export query for_room(user: User, db: State, now: Now, id: Text) -> Plan {
       and result.totals.accepted.units == planner.income(with_status(result.offers, :accepted))
       and result.totals.suggested.units == planner.income(marked_suggested(result.offers))
   }
+
+  claim if succeeds {
+    every it in result.offers {
+      it.counter?.proposal == counters.saved_proposal(db, it.deal.id)
+    }
+  }
+
+  claim if succeeds { has_true_tips(result.offers, db, result.listing.calendar) }
 
   // A tenant is never told that leaving the suggestion would pay more.
   claim if succeeds {
@@ -70,16 +86,27 @@ fn plan_offers(
   claim result.size == received.size
   claim every i, (id, offer, terms) in received { result[i].deal == Deal(id, offer, terms) }
   claim has_true_standings(result, calendar)
+  claim has_true_tips(result, db, calendar)
 
   deals = received.map(((id, offer, terms)) => Deal(id, offer, terms))
   bids = deals.filter(deal => deal.status is :waiting).map(bid_of)
   best = planner.suggest(calendar, bids)
+  (outlook, suggested) = (Outlook(calendar, bids), total(best))
   planned = received.map(((id, offer, terms)) => {
     deal = Deal(id, offer, terms)
     standing = standing_of(deal, calendar, bids, best)
     counter = access.proposal(db, user, id).map(proposal => OpenCounter(proposal, calendar))
     counters_left = state.max_counters - db.counters_sent(id)
-    PlannedOffer { deal, seeker_name: account.name_of(db, offer.seeker_id), standing, counter, counters_left }
+    may_have_tip = deal.status is :waiting and counter is none and counters_left > 0
+    tip = if may_have_tip { tips.best_for(deal, calendar, outlook, suggested) } else { none }
+    PlannedOffer {
+      deal,
+      seeker_name: account.name_of(db, offer.seeker_id),
+      standing,
+      counter,
+      counters_left,
+      tip,
+    }
   })
 
   // The planner was given just the waiting offers, and just the ones that it picked are marked.
@@ -173,6 +200,20 @@ spec fn is_most_with(chosen: Bid, calendar: Calendar, waiting: [Bid], cents: Int
         planner.income(set) <= cents
       }
     }
+}
+
+// Each offer that could be countered afresh has its best tip, by an outlook that's true.
+spec fn has_true_tips(planned: [PlannedOffer], db: State, calendar: Calendar) -> Bool {
+  suggested = planner.income(marked_suggested(planned))
+  any outlook: Outlook {
+    outlook.is_true_of(calendar, with_status(planned, :waiting)) and every it in planned {
+      if it.deal.status is :waiting and it.counter is none and db.counters_sent(it.deal.id) < 5 {
+        tips.is_best(it.tip, it.deal, calendar, outlook, suggested)
+      } else {
+        it.tip is none
+      }
+    }
+  }
 }
 
 spec fn with_status(planned: [PlannedOffer], status: Status) -> [Bid] {

@@ -73,8 +73,8 @@ table may_step(from: Status?, to: Status, is_seeker: Bool, is_tenant: Bool) -> B
   _               | _                      | _    | _     => false
 }
 
-// Whether the user is an offer's seeker, and has made it a stay with just the dates and terms of its
-// open counter.
+// Whether the user is an offer's seeker, and has made it a stay with just the dates and terms of
+// its open counter.
 pub fn takes_counter(before: State, after: State, user_id: Str, offer_id: Str) -> Bool {
   counter = before.open_counter(offer_id) else return false
   was = before.offers.get(offer_id) else return false
@@ -87,7 +87,13 @@ pub fn takes_counter(before: State, after: State, user_id: Str, offer_id: Str) -
 // Whether the user may make `now` an offer's latest counter. One that has been sent can only end,
 // and the next has to have the next number, so a number always stands for the same proposal.
 // `is_disabling` says that the user is staff, and that the tenant's account is now disabled.
-pub fn may_change_counter(before: State, user_id: Str, is_disabling: Bool, offer_id: Str, now: Counter?) -> Bool {
+pub fn may_change_counter(
+  before: State,
+  user_id: Str,
+  is_disabling: Bool,
+  offer_id: Str,
+  now: Counter?,
+) -> Bool {
   counter = now else return false
   offer = before.offers.get(offer_id) else return false
   is_seeker = offer.seeker_id == user_id
