@@ -23,6 +23,9 @@ pub fn Span.nights(self) -> Int { @end - @start }
 pub fn Span.has_begun(self, day: DayNumber) -> Bool { @start <= day }
 pub fn Span.is_over(self, day: DayNumber) -> Bool { @end <= day }
 
+// The moment from which `has_begun` is true of today, and so a guest can't cancel.
+pub fn Span.begins_at(self) -> Moment { @check_in().start_of_day() + 12h }
+
 // Splits the span wherever a month begins.
 pub fn Span.months(self) -> List<Span> {
   // The parts have each night once, and only the first of a month begins a new one.

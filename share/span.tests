@@ -21,3 +21,9 @@ test "a day passes once it's over everywhere" {
 test "a span splits into months, and checking out on the 1st adds none" {
   expect dates("06-28", "08-01").months() == [dates("06-28", "07-01"), dates("07-01", "08-01")]
 }
+
+test "a stay begins at the moment when its check-in becomes today" {
+  stay = dates("06-02", "06-05")
+  expect stay.has_begun(today(stay.begins_at()))
+    and not stay.has_begun(today(stay.begins_at() - 1ms))
+}

@@ -82,7 +82,12 @@ main > section { margin-top: 1.75rem; padding-top: 0; border-top: 0 }
 .note { white-space: pre-line }
 .answers { display: flex; gap: 0.4rem }
 
-/* Its charts */
+/* Counter-offers */
+.counter { display: grid; gap: 0.3rem; padding: 0.6rem 0.8rem; border-radius: 8px; background: var(--shallows); text-align: start; white-space: normal }
+.counter :is(p, ul, li) { margin: 0; font-size: 0.875rem }
+.counter ul { padding-inline-start: 1.1rem; list-style: disc }
+
+/* A plan's charts */
 .charts { display: grid; grid-template-columns: minmax(0, 1fr); gap: 2rem; margin-block: 1.5rem 2rem }
 .charts figure { margin: 0; --gap: 0.75rem }
 .uncovered {

@@ -3,6 +3,8 @@ import editing { Draft }
 import widgets/dialog
 import ../../src/offers { OwnOffer, PriceAndNote }
 import ./contact_link { ContactLink }
+import ./counter_buttons { CounterAnswerButtons }
+import ./counter_notice { CounterNotice }
 import ./decision_buttons { CancelButton, WithdrawButton }
 import ./layout { Field, WidePage }
 import ./wording { dates, dollars }
@@ -66,6 +68,15 @@ view OfferCard(offer: OwnOffer) {
     }
     if @deal.status is :waiting {
       if offer.is_room_taken_down { <p class="alert warning">"Staff took this room down."</p> }
+      if offer.counter is some(counter) {
+        <CounterNotice
+          heading="Counter-offer from {offer.tenant_name}"
+          counter={counter}
+          deal={@deal}
+        >
+          <CounterAnswerButtons counter={counter} tenant_name={offer.tenant_name}/>
+        </CounterNotice>
+      }
       <div class="answers">
         if offer.obstacle is none {
           <button
@@ -102,6 +113,11 @@ view OfferEditor(offer: OwnOffer, on.close) {
       <h2>"Your offer for {dates(offer.deal.stay)}"</h2>
       <Field label="New total price ($)" inputmode="decimal" value={edit @draft.price} required/>
       <div><label>"Your note" <textarea rows="3" value={edit @draft.note}></textarea></label></div>
+      if offer.counter is not none {
+        <p class="alert">
+          "Changing the price or the note ends {offer.tenant_name}'s counter-offer."
+        </p>
+      }
       <footer>
         <button type="button" on.click={on.close()}>"Leave it"</button>
         <button class="primary">"Save"</button>

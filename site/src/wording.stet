@@ -23,6 +23,8 @@ pub fn dates_with_year(span: Span) -> Text {
   "{locale.date(from, if from.year == to.year { :month_and_day } else { :medium })} – {locale.date(to)}"
 }
 
+pub fn price_and_dates(price: Dollars, stay: Span) -> Text { "{dollars(price)} for {dates(stay)}" }
+
 pub fn free_dates(calendar: Calendar) -> Text {
   stretches = calendar.free_stretches()
   if stretches.is_empty() { "None left" } else { locale.list(stretches.map(dates)) }

@@ -1,0 +1,60 @@
+// The buttons that decide a counter. Each asks first, and sends the counter that it asked about.
+import calls { Seen }
+import locale
+import widgets/dialog
+import widgets/toasts
+import ../../share/span { Span }
+import ../../src/counters { OpenCounter }
+import ./wording
+
+pub view CounterAnswerButtons(counter: OpenCounter, tenant_name: Str) {
+  live subject =
+    "counter-offer of {wording.price_and_dates(counter.proposal.price, counter.proposal.stay)}"
+
+  if counter.obstacle is none {
+    <button
+      class="small primary"
+      aria-label="Accept {@subject}"
+      on.click={
+        seen = Seen.of(counter.proposal)
+        detail = cancel_terms(counter.proposal.stay, tenant_name, Clock.now())
+        if await dialog.confirm(
+          "Accept the {@subject}?",
+          detail: detail,
+          accept: "Accept and book",
+        ) {
+          await Server.counters.accept(seen)
+          toasts.show("Your stay is booked.", kind: :success)
+        }
+      }
+    >
+      "Accept"
+    </button>
+  }
+  <button
+    class="small"
+    aria-label="Turn down {@subject}"
+    on.click={
+      seen = Seen.of(counter.proposal)
+      if await dialog.confirm(
+        "Turn down the {@subject}?",
+        detail: "Your own offer keeps waiting.",
+        accept: "Turn it down",
+        decline: "Keep it",
+      ) {
+        await Server.counters.turn_down(seen)
+      }
+    }
+  >
+    "Turn down"
+  </button>
+}
+
+fn cancel_terms(stay: Span, tenant_name: Str, now: Moment) -> Text {
+  deadline = "{locale.date_time(stay.begins_at())}, your time"
+  if now < stay.begins_at() {
+    "You can cancel until {deadline}. After that, only {tenant_name} can."
+  } else {
+    "You won't be able to cancel, since the time for that ended on {deadline}. Only {tenant_name} can."
+  }
+}

@@ -1,0 +1,127 @@
+// Counters on each side's screen. The offers are those of `busy_summer`.
+import calls { Edit }
+import test_tabs { css }
+import server/scenarios { becomes_true, wait }
+import ./account { joined }
+import ./counters { countered, countered_flo, countering, taking_back }
+import ./main { play }
+import ./offers { newest_deal, offered }
+import ./plans { busy_summer }
+import ./rooms { attic, attic_between }
+
+with scenarios, test_tabs
+
+test "a seeker sees a counter beside their offer, is told until when they can cancel, and accepts" {
+  play(() => {
+    summer = busy_summer()
+    tab = summer.seekers[3].open_tab(each("/my-offers", "/rooms/{summer.room}"))
+    summer.ann.send(countering(summer.deals[3], "06-01", "06-24", 1_000, note: "How about June?"))
+    expect becomes_true(15s, () => tab.is_visible("Counter-offer from ann"))
+    expect tab.texts(css(".offer-card strong")) == ["$920", "$1,000 for Jun 1 – Jun 24"]
+    expect tab.is_visible("How about June?")
+
+    tab.click("Accept counter-offer of $1,000 for Jun 1 – Jun 24")
+    expect tab.is_visible(
+      "You can cancel until Jun 1, 2027, 12:00 PM, your time. After that, only ann can."
+    )
+    tab.set_network(each(:ok, :lost_reply(1)))
+    tab.click("Accept and book")
+    expect becomes_true(45s, () => tab.is_visible("Your stay is booked."))
+    expect tab.texts(css(".offer-card strong")) == ["$1,000"]
+    expect tab.texts(css(".offer-card .dates")) == ["Jun 1 – Jun 24, 2027 · 23 nights"]
+    expect becomes_true(15s, () => tab.is_visible("ann@example.com"))
+  })
+}
+
+test "a counter lists just how it differs from its offer" {
+  play(() => {
+    summer = busy_summer()
+    for (call, differences) in [
+      (
+        countering(summer.deals[4], "06-26", "08-04", 1_053),
+        "Check-in 1 day later; 39 nights instead of 40; $27 less",
+      ),
+      (countering(summer.deals[4], "06-25", "08-04", 1_080.50), "Same dates; $0.50 more"),
+      (
+        countering(summer.deals[4], "06-23", "08-02", 1_080),
+        "Check-in 2 days earlier; Check-out 2 days earlier; Same price",
+      ),
+    ] {
+      summer.ann.send(call)
+      expect summer.seekers[4].open_tab("/my-offers").texts(css(".counter li")).join("; ")
+        == differences
+    }
+  })
+}
+
+test "a seeker is warned if a counter begins too soon for them to cancel" {
+  play(() => {
+    (ann, bo) = (joined("ann"), joined("bo"))
+    room = ann.send(Server.rooms.post(attic_between("02-28", "04-01")))
+    ann.send(countering(offered(bo, room, "03-10", "03-20", 300), "03-01", "03-11", 300))
+    tab = bo.open_tab("/my-offers")
+    wait(3h)
+    tab.click("Accept counter-offer of $300 for Mar 1 – Mar 11")
+    expect tab.has_text(css("dialog"), "You won't be able to cancel")
+  })
+}
+
+test "a seeker turns a counter down, or is warned that a change ends it, and their offer waits" {
+  play(() => {
+    summer = busy_summer()
+    _ = countered(summer, 0, "06-01", "09-01", 2_600)
+    tab = summer.seekers[0].open_tab("/my-offers")
+    if each(true, false) {
+      tab.click("Turn down counter-offer of $2,600 for Jun 1 – Sep 1")
+      tab.click("Turn it down")
+    } else {
+      tab.click("Change offer for Jun 1 – Sep 1")
+      expect tab.is_visible("Changing the price or the note ends ann's counter-offer.")
+      tab.type("Your note", "That's all I have.")
+      tab.click("Save")
+    }
+
+    expect tab.texts(css(".offer-card strong")) == ["$2,100"]
+    expect tab.texts(css(".offer-card .badge")) == ["Waiting"]
+  })
+}
+
+test "a counter that's replaced or taken back while the seeker is deciding isn't accepted" {
+  play(() => {
+    (summer, is_replaced) = (busy_summer(), each(true, false))
+    proposal = countered(summer, 0, "06-01", "09-01", 2_700)
+    tab = summer.seekers[0].open_tab("/my-offers")
+    tab.click("Accept counter-offer of $2,700 for Jun 1 – Sep 1")
+    summer.ann.send(
+      if is_replaced {
+        countering(summer.deals[0], "06-01", "09-01", 9_000)
+      } else {
+        taking_back(proposal)
+      }
+    )
+    has_heard = each(false, true)
+    if has_heard { wait(15s) }
+    if has_heard and not is_replaced {
+      expect tab.has_text(css("body"), "This page changed before you could answer")
+    } else {
+      tab.click("Accept and book")
+      expect tab.has_text(css("body"), if is_replaced { "has been replaced" } else { "has ended" })
+    }
+
+    expect newest_deal(summer.seekers[0]) == summer.deals[0]
+  })
+}
+
+test "a counter says why it doesn't fit, and can be accepted only once it does" {
+  play(() => {
+    (summer, shorter) = (busy_summer(), attic_between("06-01", "08-01"))
+    _ = countered_flo(summer)
+    _ = summer.ann.send(Server.rooms.update(summer.room, Edit.of(attic(), shorter)))
+    tab = summer.seekers[4].open_tab("/my-offers")
+    why = "This doesn't fit now. The room isn't empty for all of those dates."
+    accept = "Accept counter-offer of $1,053 for Jun 26 – Aug 4"
+    expect tab.is_visible(why) and not tab.is_visible(accept)
+    _ = summer.ann.send(Server.rooms.update(summer.room, Edit.of(shorter, attic())))
+    expect becomes_true(15s, () => tab.is_visible(accept) and not tab.is_visible(why))
+  })
+}
