@@ -1,4 +1,4 @@
-// Counters on each side's screen. The offers are those of `busy_summer`.
+// Counters on a seeker's screens. The offers are those of `busy_summer`.
 import calls { Edit }
 import test_tabs { css }
 import server/scenarios { becomes_true, wait }
@@ -101,13 +101,15 @@ test "a counter that's replaced or taken back while the seeker is deciding isn't
     )
     has_heard = each(false, true)
     if has_heard { wait(15s) }
-    if has_heard and not is_replaced {
-      expect tab.has_text(css("body"), "This page changed before you could answer")
-    } else {
-      tab.click("Accept and book")
-      expect tab.has_text(css("body"), if is_replaced { "has been replaced" } else { "has ended" })
+    if is_replaced or not has_heard { tab.click("Accept and book") }
+    why = match (is_replaced, has_heard) {
+      (true, false) => "That counter-offer has been replaced."
+      (true, true) => "That wasn't saved, because this has changed since you opened it."
+      (false, false) => "That counter-offer has ended."
+      (false, true) => "This page changed before you could answer"
     }
 
+    expect tab.has_text(css("body"), why)
     expect newest_deal(summer.seekers[0]) == summer.deals[0]
   })
 }

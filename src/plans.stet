@@ -4,6 +4,7 @@ part proofs/plans
 import server/backend { Now, User }
 import ../share/calendar { Calendar, Obstacle }
 import ../share/money { Dollars }
+import ../share/span { Span }
 import ./access
 import ./account
 import ./board { Listing }
@@ -74,6 +75,32 @@ export query for_room(user: User, db: State, now: Now, id: Text) -> Plan {
   }
 
   Plan { listing, offers: planned, totals }
+}
+
+// What the best total would be if a counter for `stay` were accepted, apart from that counter's own
+// price. It's none if the stay doesn't fit.
+export query total_around(user: User, db: State, now: Now, offer_id: Text, stay: Span) -> Dollars? {
+  claim succeeds == (counters.tenant_of(db, offer_id) == user.id)
+
+  (countered, room) = access.offer(db, user, offer_id, :tenant)
+  received = access.offers_for(db, user, countered.room_id)
+  others =
+    received.map(((id, offer, terms)) => Deal(id, offer, terms)).filter(it => it.id != offer_id)
+  best_total_around(stay, db.calendar_of(countered.room_id, room, now), others)
+}
+
+fn best_total_around(stay: Span, calendar: Calendar, deals: [Deal]) -> Dollars? {
+  spec waiting = deals.filter(it => it.status is :waiting).map(as_bid)
+  spec accepted = deals.filter(it => it.status is :accepted).sum(it => it.price.units)
+  claim (result is not none) == calendar.has_room_for(stay)
+  claim if result is some(best) {
+    planner.is_most_around(stay, calendar, waiting, best.units - accepted)
+  }
+
+  if not calendar.has_room_for(stay) { return none }
+  outlook = Outlook(calendar, deals.filter(deal => deal.status is :waiting).map(bid_of))
+  deals.filter(deal => deal.status is :accepted).sum(deal => deal.price)
+    + Dollars.units(outlook.cents_around(calendar, stay))
 }
 
 fn plan_offers(

@@ -1,13 +1,14 @@
-// The buttons that decide a counter. Each asks first, and sends the counter that it asked about.
-import calls { Seen }
+// The buttons that decide a counter. Each asks first, and sends the counter as it was shown.
+import calls
 import locale
 import widgets/dialog
 import widgets/toasts
 import ../../share/span { Span }
-import ../../src/counters { OpenCounter }
+import ../../src/counters { OpenCounter, Proposal }
 import ./wording
 
 pub view CounterAnswerButtons(counter: OpenCounter, tenant_name: Str) {
+  live decision = calls.deciding_on(counter.proposal)
   live subject =
     "counter-offer of {wording.price_and_dates(counter.proposal.price, counter.proposal.stay)}"
 
@@ -16,14 +17,13 @@ pub view CounterAnswerButtons(counter: OpenCounter, tenant_name: Str) {
       class="small primary"
       aria-label="Accept {@subject}"
       on.click={
-        seen = Seen.of(counter.proposal)
         detail = cancel_terms(counter.proposal.stay, tenant_name, Clock.now())
         if await dialog.confirm(
           "Accept the {@subject}?",
           detail: detail,
           accept: "Accept and book",
         ) {
-          await Server.counters.accept(seen)
+          await Server.counters.accept(@decision.seen)
           toasts.show("Your stay is booked.", kind: :success)
         }
       }
@@ -35,14 +35,13 @@ pub view CounterAnswerButtons(counter: OpenCounter, tenant_name: Str) {
     class="small"
     aria-label="Turn down {@subject}"
     on.click={
-      seen = Seen.of(counter.proposal)
       if await dialog.confirm(
         "Turn down the {@subject}?",
         detail: "Your own offer keeps waiting.",
         accept: "Turn it down",
         decline: "Keep it",
       ) {
-        await Server.counters.turn_down(seen)
+        await Server.counters.turn_down(@decision.seen)
       }
     }
   >
@@ -57,4 +56,27 @@ fn cancel_terms(stay: Span, tenant_name: Str, now: Moment) -> Text {
   } else {
     "You won't be able to cancel, since the time for that ended on {deadline}. Only {tenant_name} can."
   }
+}
+
+pub view TakeBackButton(proposal: Proposal, seeker_name: Str) {
+  live decision = calls.deciding_on(proposal)
+  live subject =
+    "counter-offer to {seeker_name} of {wording.price_and_dates(proposal.price, proposal.stay)}"
+
+  <button
+    class="small"
+    aria-label="Take back {@subject}"
+    on.click={
+      if await dialog.confirm(
+        "Take back your {@subject}?",
+        detail: "Their own offer keeps waiting.",
+        accept: "Take it back",
+        decline: "Keep it",
+      ) {
+        await Server.counters.take_back(@decision.seen)
+      }
+    }
+  >
+    "Take back"
+  </button>
 }

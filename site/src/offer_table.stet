@@ -2,9 +2,13 @@
 import fields
 import time { Date }
 import extra/data_table { column }
-import ../../share/money { Dollars }
+import ../../share/money { Dollars, Price }
+import ../../share/span { Span }
 import ../../src/plans { Plan, PlannedOffer }
 import ./contact_link { ContactLink }
+import ./counter_buttons { TakeBackButton }
+import ./counter_form { CounterDraft, CounterForm }
+import ./counter_notice { CounterNotice }
 import ./decision_buttons { AnswerButtons, CancelButton }
 import ./wording { dollars }
 
@@ -19,6 +23,8 @@ fn Row.new(offer: PlannedOffer) -> Row {
 }
 
 pub view OfferTable(plan: Plan) {
+  // The form is drawn outside the table, so that it stays if its row moves to another page.
+  var countering: CounterDraft? = none
   live columns = [
     column("offer.seeker_name", "Guest", cell_class: "wrap"),
     column("check_in", "Dates"),
@@ -26,6 +32,7 @@ pub view OfferTable(plan: Plan) {
     column("per_night", "Per night"),
     column("offer.standing", "Standing"),
     column("answer", "Answer", has_data: false),
+    column("counter", "Counter-offer", cell_class: "countering", has_data: false),
   ]
   live rows = plan.offers.map(offer => Row(offer))
   live table = data_table.table(
@@ -36,12 +43,18 @@ pub view OfferTable(plan: Plan) {
   )
 
   <data_table.Table table={@table} label="Offers" class="offers">
-    view cell(row, field) { <Cell row={row} field={field} plan={plan}/> }
+    view cell(row, field) {
+      <Cell row={row} field={field} plan={plan} on.counter={@countering = value}/>
+    }
   </data_table.Table>
   if @rows.size > 25 { <data_table.Footer table={@table}/> }
+  if @countering is some(draft)
+      and plan.offers.first_where(it => it.deal.id == draft.offer_id) is some(offer) {
+    <CounterForm offer={offer} plan={plan} draft={draft} on.close={@countering = none}/>
+  }
 }
 
-view Cell(row: Row, field: Str, plan: Plan) {
+view Cell(row: Row, field: Str, plan: Plan, on.counter: CounterDraft) {
   live offer = row.offer
   live deal = row.offer.deal
 
@@ -58,6 +71,9 @@ view Cell(row: Row, field: Str, plan: Plan) {
     "offer.deal.price" => <strong class="price">{dollars(@deal.price)}</strong>
     "per_night" => <span class="per-night">{wording.dollars_and_cents(row.per_night)}</span>
     "offer.standing" => <StandingBadge offer={@offer}/>
+    "counter" => if @deal.status is :waiting {
+      <Countering offer={@offer} on.counter={on.counter(value)}/>
+    }
     else => match @deal.status {
       :waiting => <AnswerButtons offer={@offer} plan={plan}/>
       :accepted if not @deal.stay.is_over(plan.listing.calendar.today) => <CancelButton
@@ -66,6 +82,40 @@ view Cell(row: Row, field: Str, plan: Plan) {
       />
       else => <span class="muted">"–"</span>
     }
+  }
+}
+
+view Countering(offer: PlannedOffer, on.counter: CounterDraft) {
+  live deal = offer.deal
+  live subject = "{offer.seeker_name}'s {wording.price_and_dates(@deal.price, @deal.stay)}"
+
+  fn open_form(stay: Span, price: Price) {
+    on.counter(CounterDraft { offer_id: @deal.id, stay, price })
+  }
+
+  if offer.counter is some(counter) {
+    <CounterNotice heading="Your counter-offer" counter={counter} deal={@deal}>
+      if offer.counters_left > 0 {
+        <button
+          class="small"
+          aria-label="Replace counter-offer to {@subject}"
+          on.click={open_form(counter.proposal.stay, counter.proposal.price)}
+        >
+          "Replace"
+        </button>
+      }
+      <TakeBackButton proposal={counter.proposal} seeker_name={offer.seeker_name}/>
+    </CounterNotice>
+  } else if offer.counters_left == 0 {
+    <small>"No counter-offers left"</small>
+  } else {
+    <button
+      class="small"
+      aria-label="Counter {@subject}"
+      on.click={open_form(@deal.stay, @deal.price)}
+    >
+      "Counter"
+    </button>
   }
 }
 

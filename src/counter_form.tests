@@ -1,0 +1,124 @@
+// A tenant's counters, on their screen for a room. The offers are those of `busy_summer`.
+import test_tabs { BrowserTab, css }
+import server/scenarios { becomes_true, wait }
+import ./counters { agreeing, counter_to, countered, proposal_to }
+import ./decisions { accepting }
+import ./main { play }
+import ./offers { repricing }
+import ./plans { Summer, busy_summer }
+
+with scenarios, test_tabs
+
+fn open_plan(summer: Summer) -> BrowserTab { summer.ann.open_tab("/my-rooms/{summer.room}") }
+
+fn previewed(tab: BrowserTab) -> List<Text> { tab.texts(css("dialog .quote strong")) }
+
+// What's accepted, and the best possible total.
+fn totals(tab: BrowserTab) -> List<Text> {
+  figures = tab.texts(css(".stats dd"))
+  [figures[1], figures[3]]
+}
+
+test "a tenant is shown what a counter would bring in without its offer's own dates" {
+  play(() => {
+    summer = busy_summer()
+    tab = open_plan(summer)
+    tab.click("Counter Ed's $920 for Aug 9 – Sep 1")
+    expect previewed(tab) == ["$2,450"]
+    tab.type("Check-in", "2027-06-01")
+    tab.type("Check-out", "2027-06-24")
+    tab.type("Total price ($)", "1000")
+    tab.type("Note (optional)", "How about June?")
+    expect becomes_true(5s, () => previewed(tab) == ["$1,840"])
+    expect tab.has_text(css("dialog"), "Ed can book this without asking you again.")
+    tab.click("Send counter-offer")
+    expect tab.texts(css(".counter strong")) == ["$1,000 for Jun 1 – Jun 24"]
+    expect tab.is_visible("How about June?") and totals(tab) == ["$0", "$2,450"]
+
+    summer.seekers[3].send(agreeing(proposal_to(summer.seekers[3])))
+    expect becomes_true(15s, () => totals(tab) == ["$1,000", "$1,840"])
+    expect tab.count(css(".counter")) == 0
+  })
+}
+
+test "the form's total counts accepted stays, and follows the other offers" {
+  play(() => {
+    summer = busy_summer()
+    summer.ann.send(accepting(summer.deals[1]))
+    tab = open_plan(summer)
+    tab.click("Counter Bo's $2,100 for Jun 1 – Sep 1")
+    expect tab.has_text(css("dialog .quote"), "already taken")
+    tab.type("Check-in", "2027-06-26")
+    tab.type("Check-out", "2027-08-07")
+    expect becomes_true(5s, () => previewed(tab) == ["$3,710"])
+    _ = summer.seekers[3].send(repricing(summer.deals[3], 1_000))
+    expect becomes_true(15s, () => previewed(tab) == ["$3,790"])
+  })
+}
+
+test "a counter can't be sent before its total is shown" {
+  play(() => {
+    tab = open_plan(busy_summer())
+    tab.click("Counter Ed's $920 for Aug 9 – Sep 1")
+    tab.set_network(:offline)
+    tab.type("Check-in", "2027-06-01")
+    expect previewed(tab).is_empty() and tab.is_disabled("Send counter-offer")
+    tab.set_network(:ok)
+    expect becomes_true(15s, () => previewed(tab) == ["$920"])
+  })
+}
+
+test "a tenant is told of their mistakes in a counter" {
+  play(() => {
+    summer = busy_summer()
+    tab = open_plan(summer)
+    tab.click("Counter Cy's $690 for Jun 1 – Jun 24")
+    tab.click("Send counter-offer")
+    expect tab.has_text(css("dialog"), "That's just what was offered.")
+    for (field, wrong, right, reason) in [
+      ("Total price ($)", "0.99", "700", "Enter an amount from $1 to $1,000,000."),
+      ("Check-out", "2027-09-02", "2027-06-24", "The room isn't empty for all of those dates."),
+      ("Note (optional)", "n".repeat(501), "", "Keep the note to 500 characters."),
+    ] {
+      tab.type(field, wrong)
+      wait(1s)
+      tab.click("Send counter-offer")
+      expect tab.has_text(css("dialog"), reason) and counter_to(summer.seekers[1]) is none
+      tab.type(field, right)
+    }
+  })
+}
+
+test "a counter isn't sent on a note that changed while the form was open, until that's shown" {
+  play(() => {
+    summer = busy_summer()
+    (tab, bo) = (open_plan(summer), summer.seekers[0])
+    tab.click("Counter Bo's $2,100 for Jun 1 – Sep 1")
+    tab.type("Total price ($)", "2700")
+    _ = bo.send(repricing(summer.deals[0], 2_100, note: "With my parrot."))
+    wait(each(0s, 15s))
+    tab.click("Send counter-offer")
+    expect counter_to(bo) is none
+    expect becomes_true(15s, () => tab.has_text(css("dialog"), "With my parrot."))
+    tab.click("Send counter-offer")
+    expect proposal_to(bo).price == 2_700
+  })
+}
+
+test "a tenant replaces a counter with their last, and takes that back" {
+  play(() => {
+    summer = busy_summer()
+    for _ in 0..4 { _ = countered(summer, 0, "06-01", "09-01", 2_700) }
+    (tab, replace) = (open_plan(summer), "Replace counter-offer to Bo's $2,100 for Jun 1 – Sep 1")
+    tab.click(replace)
+    expect tab.has_text(css("dialog"), "You can counter this offer 1 more time.")
+    tab.type("Total price ($)", "2600")
+    tab.click("Send counter-offer")
+    expect tab.texts(css(".counter li")) == ["Same dates", "$500 more"]
+      and not tab.is_visible(replace)
+
+    tab.click("Take back counter-offer to Bo of $2,600 for Jun 1 – Sep 1")
+    tab.click("Take it back")
+    expect tab.is_visible("No counter-offers left") and counter_to(summer.seekers[0]) is none
+  })
+}
