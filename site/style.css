@@ -78,13 +78,18 @@ main > section { margin-top: 1.75rem; padding-top: 0; border-top: 0 }
 @media (max-width: 30rem) { .stats > :first-child { grid-column: 1 / -1 } }
 .shortfall { color: var(--coral) }
 .offers small { display: block; color: var(--muted-foreground); font-weight: normal }
+/* Until there's room for every column, this keeps the table narrow enough to be drawn as cards. */
+@media (max-width: 70rem) { .offers { max-width: 32rem } }
 .guest, .note { overflow-wrap: anywhere }
 .note { white-space: pre-line }
 .answers { display: flex; gap: 0.4rem }
 
 /* Counter-offers */
-.counter { display: grid; gap: 0.3rem; padding: 0.6rem 0.8rem; border-radius: 8px; background: var(--shallows); text-align: start; white-space: normal }
-.counter :is(p, ul, li) { margin: 0; font-size: 0.875rem }
+.counter, .tip { display: grid; gap: 0.3rem; padding: 0.6rem 0.8rem; border-radius: 8px; background: var(--shallows); text-align: start; white-space: normal }
+.tip { margin-bottom: 0.4rem; background: var(--sand) }
+:is(.counter, .tip) :is(p, ul, li) { margin: 0; font-size: 0.875rem }
+:is(.counter, .tip) button:not(.primary) { background: var(--card) }
+.countering :is(.counter, .tip) { min-width: 13rem }
 .counter ul { padding-inline-start: 1.1rem; list-style: disc }
 
 /* A plan's charts */

@@ -1,11 +1,13 @@
 // A tenant's counters, on their screen for a room. The offers are those of `busy_summer`.
 import test_tabs { BrowserTab, css }
 import server/scenarios { becomes_true, wait }
+import ../share/span { dates }
 import ./counters { agreeing, counter_to, countered, proposal_to }
 import ./decisions { accepting }
 import ./main { play }
 import ./offers { repricing }
 import ./plans { Summer, busy_summer }
+import ./board
 
 with scenarios, test_tabs
 
@@ -120,5 +122,54 @@ test "a tenant replaces a counter with their last, and takes that back" {
     tab.click("Take back counter-offer to Bo of $2,600 for Jun 1 – Sep 1")
     tab.click("Take it back")
     expect tab.is_visible("No counter-offers left") and counter_to(summer.seekers[0]) is none
+  })
+}
+
+test "a tenant sends a tip, which no other seeker notices until it's accepted" {
+  play(() => {
+    summer = busy_summer()
+    (tab, di) = (open_plan(summer), summer.seekers[2])
+    expect tab.texts(css(".tip strong")) == ["$660 for Jun 1 – Jun 23", "$1,053 for Jun 26 – Aug 4"]
+    expect tab.texts(css(".tip p"))
+      == ["Would add $210 to your best total", "Would add $213 to your best total"]
+
+    seen_by_di = di.open_tab("/rooms/{summer.room}").screen()
+    tab.click("Use tip to ask Flo $1,053 for Jun 26 – Aug 4")
+    expect previewed(tab) == ["$2,663"]
+    tab.click("Send counter-offer")
+    expect totals(tab) == ["$0", "$2,450"] and tab.count(css(".tip")) == 1
+    expect di.open_tab("/rooms/{summer.room}").screen() == seen_by_di
+
+    flo = summer.seekers[4].open_tab("/my-offers")
+    flo.click("Accept counter-offer of $1,053 for Jun 26 – Aug 4")
+    flo.click("Accept and book")
+    expect becomes_true(15s, () => totals(tab) == ["$1,053", "$2,663"])
+    expect summer.standings()
+      == [:ruled_out(:taken), :suggested, :ruled_out(:taken), :suggested, :accepted]
+    expect tab.count(css(".tip")) == 0
+    expect becomes_true(
+      15s,
+      () => tab.is_visible("Flo@example.com") and flo.is_visible("ann@example.com"),
+    )
+    expect di.send(Server.board.listing(summer.room)).calendar.taken == [dates("06-26", "08-04")]
+  })
+}
+
+test "a tip fills in the form, whatever was typed there and left before" {
+  play(() => {
+    tab = open_plan(busy_summer())
+    tab.click(
+      each("Counter Flo's $1,080 for Jun 25 – Aug 4", "Counter Bo's $2,100 for Jun 1 – Sep 1")
+    )
+    tab.type("Total price ($)", "5000")
+    tab.type("Note (optional)", "Pay more.")
+    match each(0..3) {
+      0 => tab.click("Leave it")
+      1 => tab.press("escape")
+      else => tab.reload()
+    }
+
+    tab.click("Use tip to ask Flo $1,053 for Jun 26 – Aug 4")
+    expect previewed(tab) == ["$2,663"] and tab.value("Note (optional)") == ""
   })
 }

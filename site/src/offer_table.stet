@@ -13,13 +13,18 @@ import ./decision_buttons { AnswerButtons, CancelButton }
 import ./wording { dollars }
 
 // The other fields are what the columns sort by.
-data Row { offer: PlannedOffer, check_in: Date, per_night: Dollars }
+data Row { offer: PlannedOffer, check_in: Date, per_night: Dollars, tip_gain: Dollars }
 
 Row is fields.Fields
 
 fn Row.new(offer: PlannedOffer) -> Row {
   deal = offer.deal
-  Row { offer, check_in: deal.stay.check_in(), per_night: money.per_night(deal.price, deal.stay) }
+  Row {
+    offer,
+    check_in: deal.stay.check_in(),
+    per_night: money.per_night(deal.price, deal.stay),
+    tip_gain: offer.tip?.gain else 0,
+  }
 }
 
 pub view OfferTable(plan: Plan) {
@@ -32,7 +37,7 @@ pub view OfferTable(plan: Plan) {
     column("per_night", "Per night"),
     column("offer.standing", "Standing"),
     column("answer", "Answer", has_data: false),
-    column("counter", "Counter-offer", cell_class: "countering", has_data: false),
+    column("tip_gain", "Counter-offer", cell_class: "countering"),
   ]
   live rows = plan.offers.map(offer => Row(offer))
   live table = data_table.table(
@@ -42,7 +47,7 @@ pub view OfferTable(plan: Plan) {
     default_sort: "offer.standing,check_in",
   )
 
-  <data_table.Table table={@table} label="Offers" class="offers">
+  <data_table.Table table={@table} label="Offers" class="offers in-pane">
     view cell(row, field) {
       <Cell row={row} field={field} plan={plan} on.counter={@countering = value}/>
     }
@@ -71,8 +76,10 @@ view Cell(row: Row, field: Str, plan: Plan, on.counter: CounterDraft) {
     "offer.deal.price" => <strong class="price">{dollars(@deal.price)}</strong>
     "per_night" => <span class="per-night">{wording.dollars_and_cents(row.per_night)}</span>
     "offer.standing" => <StandingBadge offer={@offer}/>
-    "counter" => if @deal.status is :waiting {
+    "tip_gain" => if @deal.status is :waiting {
       <Countering offer={@offer} on.counter={on.counter(value)}/>
+    } else {
+      <span class="muted">"–"</span>
     }
     else => match @deal.status {
       :waiting => <AnswerButtons offer={@offer} plan={plan}/>
@@ -109,6 +116,23 @@ view Countering(offer: PlannedOffer, on.counter: CounterDraft) {
   } else if offer.counters_left == 0 {
     <small>"No counter-offers left"</small>
   } else {
+    if offer.tip is some(tip) {
+      asked = wording.price_and_dates(tip.price, tip.stay)
+      <div class="tip">
+        <small>"Tip"</small>
+        <strong>{asked}</strong>
+        <p>"Would add {dollars(tip.gain)} to your best total"</p>
+        <div class="answers">
+          <button
+            class="small"
+            aria-label="Use tip to ask {offer.seeker_name} {asked}"
+            on.click={open_form(tip.stay, tip.price)}
+          >
+            "Use tip"
+          </button>
+        </div>
+      </div>
+    }
     <button
       class="small"
       aria-label="Counter {@subject}"
