@@ -4,7 +4,9 @@
 import server/scenarios { Reply, TestClient, anonymous }
 import server/two_worlds
 import ../share/money { Price }
+import ../share/span { dates }
 import ./account { joined, signed_in }
+import ./counters { agreeing, countering, proposal_to, taking_back, turning_down }
 import ./decisions { accepting, canceling, declining, withdrawing }
 import ./main { play }
 import ./offers { ann_and_attic, newest_deal, offered, offering, repricing }
@@ -32,6 +34,10 @@ fn offer_at_each_stage(
 
   _ = bo.send(offering(room, "08-01", "08-08", price, note: note))
   bo.send(withdrawing(newest_deal(bo)))
+
+  _ = bo.send(offering(room, "08-01", "08-07", price, note: note))
+  ann.send(countering(newest_deal(bo), "06-20", "06-25", price, note: note))
+  bo.send(agreeing(proposal_to(bo)))
 
   _ = bo.send(repricing(offered(bo, room, "08-20", "08-30", 350), price, note: note))
   bo.post_call(offering(room, "06-01", "06-10", price, note: note))
@@ -71,6 +77,57 @@ test "no stage of an offer gives away its price or its note, even to a right gue
     _ = cy.post_call(offering(room, "07-01", "07-10", 400))
     _ = cy.send(repricing(offered(cy, room, "06-01", "06-10", 400), 450))
     ann.send(accepting(offered(cy, room, "07-20", "07-25", 400)))
-    _ = offered(bo, cy.send(Server.rooms.post(attic())), "06-01", "06-10", 200)
+    ann.send(countering(offered(cy, room, "06-02", "06-09", 400), "06-01", "06-10", 400))
+    cy.send(turning_down(proposal_to(cy)))
+    to_cy = offered(bo, cy.send(Server.rooms.post(attic())), "06-01", "06-10", 200)
+    for outsider in [copy cy, copy admin, anonymous()] {
+      _ = outsider.post_call(Server.plans.total_around(to_cy.id, dates("08-15", "08-16")))
+    }
+  })
+}
+
+// Leaves Bo's newest offer with its third counter open, on the dates that Cy wants.
+fn counter_thrice(ann: TestClient, bo: TestClient) -> Reply {
+  counter = countering(newest_deal(bo), "07-01", "07-10", 500, note: "How about July?")
+  ann.send(counter)
+  ann.send(taking_back(proposal_to(bo)))
+  ann.send(counter)
+  bo.send(turning_down(proposal_to(bo)))
+  ann.post_call(counter)
+}
+
+test "nobody else can tell that an offer has been countered, even by a right guess" with scenarios {
+  set_time_limit(10m)
+  two_worlds.run(play, worlds => {
+    ((ann, room), bo, cy, admin) = (ann_and_attic(), joined("bo"), joined("cy"), signed_in("admin"))
+    (rival, deal) =
+      (offered(cy, room, "07-01", "07-10", 400), offered(bo, room, "06-01", "06-10", 300))
+    _ = worlds.secretly(
+      owner: ann,
+      outsiders: [copy cy, copy admin, anonymous()],
+      () => counter_thrice(ann, bo),
+    )
+
+    stay = dates("07-01", "07-10")
+    guess = counters.Proposal {
+      offer_id: deal.id,
+      number: 3,
+      stay,
+      price: 500,
+      note: "How about July?",
+    }
+
+    for outsider in [copy cy, copy admin, anonymous()] {
+      for id in [rival.id, deal.id] { _ = outsider.post_call(Server.plans.total_around(id, stay)) }
+      _ = outsider.post_call(countering(deal, "07-01", "07-10", 1))
+      for call in [agreeing(guess), turning_down(guess), taking_back(guess)] {
+        _ = outsider.post_call(call)
+      }
+    }
+
+    _ = invited("di")
+    _ = cy.post_call(offering(room, "07-02", "07-10", 400))
+    ann.send(countering(newest_deal(cy), "07-01", "07-10", 450))
+    cy.send(agreeing(proposal_to(cy)))
   })
 }
