@@ -3,7 +3,7 @@
 import calls
 import server/backend { Staff, User }
 import server/private_rows
-import ./counters { Proposal }
+import ./counters { Countered, Proposal }
 import ./roles { Role }
 import ./rules
 import ./state { Offer, Room, State, Terms }
@@ -95,22 +95,30 @@ pub fn room_to_offer_for(db: State, user: User, id: Str) -> Room {
 // Which side of an offer the user has to be on.
 pub type Side = seeker | tenant | either
 
-// The offers that the user has made, newest first, each with its id, its room and its terms.
-pub fn own_offers(db: State, user: User) -> List<(Text, Offer, Room, Terms)> {
+// The offers that the user has made, newest first, each with its id, room, terms and counter.
+pub fn own_offers(db: State, user: User) -> List<(Text, Offer, Room, Terms, Proposal?)> {
+  spec rows = db.offers.all_with_key(it => it.seeker, user.id).reversed().to_list()
   claim succeeds
+  claim succeeds and result.size == rows.size and every i, (id, found, room, _, _) in result {
+    rows[i] == (id, found) and db.rooms.row(found.room_id) == room
+  }
+
+  claim succeeds and every (id, _, _, saved, open) in result {
+    db.saved_terms(id) == saved and counters.saved_proposal(db, id) == open
+  }
 
   made = db.offers.all_with_key(it => it.seeker, user.id).reversed().to_list()
   made.map(((id, found)) => {
     room = db.rooms.get(found.room_id) else panic("rooms are never removed")
-    (id, found, room, terms(db, user, id))
+    (id, found, room, terms(db, user, id), proposal(db, user, id))
   })
 }
 
-// The offers for one of the user's own rooms, oldest first, each with its id and its terms.
-pub fn offers_for(db: State, user: User, room_id: Str) -> List<(Text, Offer, Terms)> {
+// The offers for one of the user's own rooms, oldest first, each with its id, terms and counters.
+pub fn offers_for(db: State, user: User, room_id: Str) -> List<(Text, Offer, Terms, Countered)> {
   claim succeeds == (db.rooms.row(room_id)?.tenant_id == user.id)
   claim if succeeds {
-    every (id, found, saved) in result {
+    every (id, found, saved, _) in result {
       found.room_id == room_id and db.offers.row(id) == found and db.saved_terms(id) == saved
     }
   }
@@ -123,11 +131,20 @@ pub fn offers_for(db: State, user: User, room_id: Str) -> List<(Text, Offer, Ter
     }
   }
 
+  claim if succeeds {
+    every (id, _, _, countered) in result {
+      countered.open == counters.saved_proposal(db, id) and countered.times == db.counters_sent(id)
+    }
+  }
+
   claim if succeeds { result.all_distinct(it => it.0) }
 
   _ = own_room(db, user, room_id)
   received = db.offers.all_with_key(it => it.room, room_id).to_list()
-  received.map(((id, found)) => (id, found, terms(db, user, id)))
+  received.map(((id, found)) => {
+    countered = Countered { open: proposal(db, user, id), times: db.counters_sent(id) }
+    (id, found, terms(db, user, id), countered)
+  })
 }
 
 // Returns an offer and its room. Anyone who isn't on that side can't tell that it exists.

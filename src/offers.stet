@@ -9,7 +9,7 @@ import ../share/money { Price }
 import ../share/span { Span }
 import ./access
 import ./account
-import ./counters { OpenCounter }
+import ./counters { OpenCounter, Proposal }
 import ./offer_mail
 import ./state { Counter, Note, Offer, Room, State, Status, Terms }
 
@@ -73,18 +73,19 @@ export query mine(user: User, db: State, now: Now) -> List<OwnOffer> {
     it.counter?.proposal == counters.saved_proposal(db, it.deal.id)
   }
 
-  access.own_offers(db, user)
-    .map(((id, offer, room, terms)) => own_offer(db, user, now, id, offer, room, terms))
+  access.own_offers(db, user).map(
+    ((id, offer, room, terms, proposal)) => own_offer(db, now, id, offer, room, terms, proposal)
+  )
 }
 
 fn own_offer(
   db: State,
-  user: User,
   now: Moment,
   id: Str,
   offer: Offer,
   room: Room,
   terms: Terms,
+  proposal: Proposal?,
 ) -> OwnOffer {
   calendar = db.calendar_of(offer.room_id, room, now)
   OwnOffer {
@@ -95,7 +96,7 @@ fn own_offer(
     tenant_name: account.name_of(db, room.tenant_id),
     obstacle: if offer.status is :waiting { calendar.obstacle_to(offer.stay) } else { none },
     may_cancel: offer.status is :accepted and not offer.stay.has_begun(calendar.today),
-    counter: access.proposal(db, user, id).map(proposal => OpenCounter(proposal, calendar)),
+    counter: proposal.map(it => OpenCounter(it, calendar)),
   }
 }
 

@@ -135,8 +135,7 @@ fn call_off_counters(edit db: State, tenant_id: Str) {
   claim calls_off_just(tenant_id, old db, db)
   claim identical(db, State { ..old db, counters: db.counters })
 
-  room_ids = db.rooms.all_with_key(it => it.tenant, tenant_id).keys()
-  ids = room_ids.flat_map(room_id => db.offers.all_with_key(it => it.room, room_id).keys())
+  ids = offers_received(db, tenant_id)
   for done, id in ids {
     invariant every key: Text {
       if ids[..done].has(key) and (old db).open_counter(key) is some(was) {
@@ -148,6 +147,22 @@ fn call_off_counters(edit db: State, tenant_id: Str) {
 
     counters.call_off(edit db, id)
   }
+}
+
+fn offers_received(db: State, tenant_id: Str) -> List<Text> {
+  claim every id: Text { result.has(id) == (counters.tenant_of(db, id) == tenant_id) }
+
+  room_ids = db.rooms.all_with_key(it => it.tenant, tenant_id).keys()
+  var ids = List<Text>()
+  for done, room_id in room_ids {
+    invariant every id: Text {
+      ids.has(id) == (db.offers.row(id) is some(offer) and room_ids[..done].has(offer.room_id))
+    }
+
+    ids.append(db.offers.all_with_key(it => it.room, room_id).keys())
+  }
+
+  ids
 }
 
 fn take_down_rooms(edit db: State, tenant_id: Str) {

@@ -3,6 +3,8 @@
 // This is weighted interval scheduling. It first works out, for each day in turn, the most that
 // guests who have left by then could bring in. Then it walks back from the last day, and picks the
 // offers that made that total.
+part proofs/planner
+
 import ../share/calendar { Calendar }
 import ../share/span { Span }
 
@@ -76,37 +78,89 @@ pub fn Outlook.new(calendar: Calendar, bids: [Bid]) -> Outlook {
   claim result.is_true_of(calendar, bids)
 
   fitting = bids.filter(bid => calendar.has_room_for(bid.stay))
-  Outlook {
+  backward = fitting.map(bid => bid.mirrored(calendar))
+  outlook = Outlook {
     from_start: best_totals(calendar, fitting),
-    from_end: best_totals(calendar, fitting.map(bid => bid.mirrored(calendar))),
+    from_end: best_totals(calendar, backward),
   }
+
+  prove every bid in backward {
+    calendar.empty.covers(bid.stay) and fitting.has(bid.mirrored(calendar))
+  }
+
+  // Some set brings in that much, and none brings in more.
+  prove every stay: Span {
+    if calendar.has_room_for(stay) {
+      can_earn_around(stay, calendar, bids, outlook.both_sides(calendar, stay))
+    }
+  } by {
+    (first, last) = (handover_day(calendar, stay), days_after(calendar, stay))
+    earners_make_the_total(calendar, fitting, outlook.from_start, first)
+    earners_make_the_total(calendar, backward, outlook.from_end, last)
+    before = earners(calendar, fitting, outlook.from_start, first)
+    after = earners(calendar, backward, outlook.from_end, last)
+    both_sides_can_be_earned(calendar, bids, stay, before, after)
+  }
+
+  prove every stay: Span {
+    every set: List<Bid> {
+      if calendar.has_room_for(stay) and fits_around(stay, calendar, bids, set) {
+        income(set) <= outlook.both_sides(calendar, stay)
+      }
+    }
+  } by {
+    prove every bid in set { fitting.has(bid) and backward.has(bid.mirrored(calendar)) }
+    no_set_beats_both_sides(calendar, outlook, stay, set)
+  }
+
+  outlook
 }
 
 // The stay keeps the guests before it apart from those after it, so each side is planned alone.
 pub fn Outlook.cents_around(self, calendar: Calendar, stay: Span) -> Int {
+  claim result == @both_sides(calendar, stay)
+
   @from_start[handover_day(calendar, stay)]
     + @from_end[handover_day(calendar, mirror(calendar, stay))]
 }
 
+// `cents_around` for claims, which go over every outlook, even one that's too short.
+pub spec fn Outlook.both_sides(self, calendar: Calendar, stay: Span) -> Int {
+  (@from_start.get(handover_day(calendar, stay)) else 0)
+    + (@from_end.get(days_after(calendar, stay)) else 0)
+}
+
+// How many nights are left for other guests after this one and the cleaning.
+spec fn days_after(calendar: Calendar, stay: Span) -> Int {
+  max(0, calendar.empty.end - calendar.cleaning_days - stay.end)
+}
+
 pub spec fn Outlook.is_true_of(self, calendar: Calendar, bids: [Bid]) -> Bool {
+  opaque
   every stay: Span {
     if calendar.has_room_for(stay) {
-      is_most_around(stay, calendar, bids, @cents_around(calendar, stay))
+      is_most_around(stay, calendar, bids, @both_sides(calendar, stay))
     }
   }
 }
 
 // Some set that could be accepted as well as `stay` brings in `cents`, and none brings in more.
 pub spec fn is_most_around(stay: Span, calendar: Calendar, bids: [Bid], cents: Int) -> Bool {
-  (any set: [Bid] {
-    fits_around(stay, calendar, bids, set) and income(set) == cents
-  })
-    and every set: List<Bid> {
-      if fits_around(stay, calendar, bids, set) { income(set) <= cents }
-    }
+  can_earn_around(stay, calendar, bids, cents) and every set: List<Bid> {
+    if fits_around(stay, calendar, bids, set) { income(set) <= cents }
+  }
 }
 
-pub spec fn fits_around(stay: Span, calendar: Calendar, bids: [Bid], set: [Bid]) -> Bool {
+// An `any` over this covers sets of every size, so a proof needn't bound the one that it builds.
+spec data AnySet { set: [Bid] }
+
+spec fn can_earn_around(stay: Span, calendar: Calendar, bids: [Bid], cents: Int) -> Bool {
+  any it: AnySet {
+    fits_around(stay, calendar, bids, it.set) and income(it.set) == cents
+  }
+}
+
+spec fn fits_around(stay: Span, calendar: Calendar, bids: [Bid], set: [Bid]) -> Bool {
   can_accept_all(calendar, bids, set)
     and every bid in set { bid.stay.is_apart_from(stay, calendar.cleaning_days) }
 }

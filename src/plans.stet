@@ -8,7 +8,7 @@ import ../share/span { Span }
 import ./access
 import ./account
 import ./board { Listing }
-import ./counters { OpenCounter }
+import ./counters { Countered, OpenCounter }
 import ./offers { Deal }
 import ./planner { Bid, Outlook }
 import ./state { Offer, State, Status, Terms }
@@ -51,10 +51,11 @@ export query for_room(user: User, db: State, now: Now, id: Text) -> Plan {
   claim if succeeds {
     every it in result.offers {
       it.counter?.proposal == counters.saved_proposal(db, it.deal.id)
+        and it.counters_left == 5 - db.counters_sent(it.deal.id)
     }
   }
 
-  claim if succeeds { has_true_tips(result.offers, db, result.listing.calendar) }
+  claim if succeeds { has_true_tips(result.offers, result.listing.calendar) }
 
   // A tenant is never told that leaving the suggestion would pay more.
   claim if succeeds {
@@ -65,7 +66,7 @@ export query for_room(user: User, db: State, now: Now, id: Text) -> Plan {
 
   room = access.own_room(db, user, id)
   listing = board.listing_of(db, user, id, room, now)
-  planned = plan_offers(db, user, access.offers_for(db, user, id), listing.calendar)
+  planned = plan_offers(db, access.offers_for(db, user, id), listing.calendar)
   prove every it in planned { (it.standing is :accepted) == (it.deal.status is :accepted) }
   proof accepted_total(planned)
   totals = Totals {
@@ -85,7 +86,7 @@ export query total_around(user: User, db: State, now: Now, offer_id: Text, stay:
   (countered, room) = access.offer(db, user, offer_id, :tenant)
   received = access.offers_for(db, user, countered.room_id)
   others =
-    received.map(((id, offer, terms)) => Deal(id, offer, terms)).filter(it => it.id != offer_id)
+    received.map(((id, offer, terms, _)) => Deal(id, offer, terms)).filter(it => it.id != offer_id)
   best_total_around(stay, db.calendar_of(countered.room_id, room, now), others)
 }
 
@@ -105,25 +106,28 @@ fn best_total_around(stay: Span, calendar: Calendar, deals: [Deal]) -> Dollars? 
 
 fn plan_offers(
   db: State,
-  user: User,
-  received: [(Text, Offer, Terms)],
+  received: [(Text, Offer, Terms, Countered)],
   calendar: Calendar,
 ) -> List<PlannedOffer> {
   proved require received.all_distinct(it => it.0)
   claim result.size == received.size
-  claim every i, (id, offer, terms) in received { result[i].deal == Deal(id, offer, terms) }
-  claim has_true_standings(result, calendar)
-  claim has_true_tips(result, db, calendar)
+  claim every i, (id, offer, terms, _) in received { result[i].deal == Deal(id, offer, terms) }
+  claim every i, (_, _, _, countered) in received {
+    result[i].counter?.proposal == countered.open and result[i].counters_left == 5 - countered.times
+  }
 
-  deals = received.map(((id, offer, terms)) => Deal(id, offer, terms))
+  claim has_true_standings(result, calendar)
+  claim has_true_tips(result, calendar)
+
+  deals = received.map(((id, offer, terms, _)) => Deal(id, offer, terms))
   bids = deals.filter(deal => deal.status is :waiting).map(bid_of)
   best = planner.suggest(calendar, bids)
   (outlook, suggested) = (Outlook(calendar, bids), total(best))
-  planned = received.map(((id, offer, terms)) => {
+  planned = received.map(((id, offer, terms, countered)) => {
     deal = Deal(id, offer, terms)
     standing = standing_of(deal, calendar, bids, best)
-    counter = access.proposal(db, user, id).map(proposal => OpenCounter(proposal, calendar))
-    counters_left = state.max_counters - db.counters_sent(id)
+    counter = countered.open.map(proposal => OpenCounter(proposal, calendar))
+    counters_left = state.max_counters - countered.times
     may_have_tip = deal.status is :waiting and counter is none and counters_left > 0
     tip = if may_have_tip { tips.best_for(deal, calendar, outlook, suggested) } else { none }
     PlannedOffer {
@@ -150,6 +154,8 @@ fn plan_offers(
 
   prove planned.all_distinct(it => it.deal.id)
   proof marks_are_the_best_set(planned, best, calendar.cleaning_days)
+  prove every it in planned { has_true_tip(it, calendar, outlook, planner.income(best)) }
+  proof tips_are_true(planned, calendar, outlook)
   planned
 }
 
@@ -230,16 +236,25 @@ spec fn is_most_with(chosen: Bid, calendar: Calendar, waiting: [Bid], cents: Int
 }
 
 // Each offer that could be countered afresh has its best tip, by an outlook that's true.
-spec fn has_true_tips(planned: [PlannedOffer], db: State, calendar: Calendar) -> Bool {
+spec fn has_true_tips(planned: [PlannedOffer], calendar: Calendar) -> Bool {
+  opaque
   suggested = planner.income(marked_suggested(planned))
   any outlook: Outlook {
-    outlook.is_true_of(calendar, with_status(planned, :waiting)) and every it in planned {
-      if it.deal.status is :waiting and it.counter is none and db.counters_sent(it.deal.id) < 5 {
-        tips.is_best(it.tip, it.deal, calendar, outlook, suggested)
-      } else {
-        it.tip is none
-      }
-    }
+    outlook.is_true_of(calendar, with_status(planned, :waiting))
+      and every it in planned { has_true_tip(it, calendar, outlook, suggested) }
+  }
+}
+
+spec fn has_true_tip(
+  it: PlannedOffer,
+  calendar: Calendar,
+  outlook: Outlook,
+  suggested: Int,
+) -> Bool {
+  if it.deal.status is :waiting and it.counter is none and it.counters_left > 0 {
+    tips.is_best(it.tip, it.deal, calendar, outlook, suggested)
+  } else {
+    it.tip is none
   }
 }
 

@@ -1,15 +1,17 @@
-// Proofs that what a user is told doesn't depend on anyone else's price or note. Each asks once,
-// changes an offer's terms, and asks again. Nothing calls them.
+// Proofs that what a user is told doesn't depend on anyone else's price, note or counter. Each asks
+// once, changes an offer's terms and its counter, and asks again. Nothing calls them.
 import calls { Edit, Seen }
 import server/backend { Now, Staff, Tx, User }
 import server/private_rows { Private }
+import ../share/span { Span }
 import ./access
 import ./board { Wanted }
+import ./counters { Proposal }
 import ./decisions
 import ./offers { Deal, NewOffer, PriceAndNote }
 import ./plans
 import ./rooms
-import ./state { State, Terms }
+import ./state { Counter, State, Terms }
 
 // A refusal could give a price away too, so those are compared as well.
 type Answer<T, E> = replied(T) | refused(E)
@@ -18,7 +20,19 @@ fn answer_of<T, E>(ask: fn() -> T fails E) -> Answer<T, E> {
   :replied(ask() catch refusal { return :refused(refusal) })
 }
 
-// Giving any offer another price and note changes neither the board nor a room's listing.
+// Other terms that an offer might have had, and another counter or none.
+pub data Secret { offer_id: Text, other: Private<Terms>, counter: Counter? }
+
+fn Secret.put_in(self, edit db: State) {
+  db.terms.put(@offer_id, @other)
+  if @counter is some(counter) {
+    db.counters.put(@offer_id, counter)
+  } else {
+    db.counters.remove(@offer_id)
+  }
+}
+
+// Giving any offer another price, note or counter changes neither the board nor a room's listing.
 pub fn board_hides_prices(
   edit db: State,
   user: User,
@@ -26,21 +40,17 @@ pub fn board_hides_prices(
   room_id: Text,
   wanted: Wanted,
   page: Int,
-  offer_id: Str,
-  other: Private<Terms>,
+  secret: Secret,
 ) -> ProofOnly<Bool> fails nothing {
   claim result
 
   found = answer_of(() => board.search(user, db, now, wanted, page))
   listing = answer_of(() => board.listing(user, db, now, room_id))
-  db.terms.put(offer_id, other)
+  secret.put_in(edit db)
   found_after = answer_of(() => board.search(user, db, now, wanted, page))
   listing_after = answer_of(() => board.listing(user, db, now, room_id))
   proof_only(identical(found, found_after) and identical(listing, listing_after))
 }
-
-// Other terms that an offer might have had.
-pub data Secret { offer_id: Text, other: Private<Terms> }
 
 // This doesn't ask access.stet, or a mistake there would change the rule along with the code.
 fn may_know(db: State, user: User, secret: Secret) -> Bool {
@@ -59,7 +69,7 @@ pub fn own_offers_hide_prices(
   if may_know(db, user, secret) { return proof_only(true) }
   rows = answer_of(() => access.own_offers(db, user))
   listed = answer_of(() => offers.mine(user, db, now))
-  db.terms.put(secret.offer_id, secret.other)
+  secret.put_in(edit db)
   rows_after = answer_of(() => access.own_offers(db, user))
   prove identical(rows, rows_after)  // The reply is built from these.
   listed_after = answer_of(() => offers.mine(user, db, now))
@@ -81,7 +91,7 @@ pub fn own_rooms_hide_prices(
   claim result
 
   listed = answer_of(() => rooms.mine(user, db, now))
-  db.terms.put(secret.offer_id, secret.other)
+  secret.put_in(edit db)
   listed_after = answer_of(() => rooms.mine(user, db, now))
   proof_only(identical(listed, listed_after))
 }
@@ -96,7 +106,7 @@ pub fn taken_down_rooms_hide_prices(
   claim result
 
   listed = answer_of(() => board.taken_down(staff, db, now, page))
-  db.terms.put(secret.offer_id, secret.other)
+  secret.put_in(edit db)
   listed_after = answer_of(() => board.taken_down(staff, db, now, page))
   proof_only(identical(listed, listed_after))
 }
@@ -113,11 +123,32 @@ pub fn plans_hide_prices(
   if may_know(db, user, secret) { return proof_only(true) }
   rows = answer_of(() => access.offers_for(db, user, room_id))
   plan = answer_of(() => plans.for_room(user, db, now, room_id))
-  db.terms.put(secret.offer_id, secret.other)
+  secret.put_in(edit db)
   rows_after = answer_of(() => access.offers_for(db, user, room_id))
   prove identical(rows, rows_after)  // The reply is built from these.
   plan_after = answer_of(() => plans.for_room(user, db, now, room_id))
   proof_only(identical(plan, plan_after))
+}
+
+pub fn previews_hide_prices(
+  edit db: State,
+  user: User,
+  now: Now,
+  offer_id: Text,
+  stay: Span,
+  secret: Secret,
+) -> ProofOnly<Bool> fails nothing {
+  claim result
+
+  if may_know(db, user, secret) { return proof_only(true) }
+  room_id = db.offers.get(offer_id)?.room_id else ""
+  rows = answer_of(() => access.offers_for(db, user, room_id))
+  total = answer_of(() => plans.total_around(user, db, now, offer_id, stay))
+  secret.put_in(edit db)
+  rows_after = answer_of(() => access.offers_for(db, user, room_id))
+  prove identical(rows, rows_after)  // The reply is built from these.
+  total_after = answer_of(() => plans.total_around(user, db, now, offer_id, stay))
+  proof_only(identical(total, total_after))
 }
 
 // ## Refusals
@@ -141,7 +172,7 @@ pub fn offering_hides_prices(
     _ = offers.make(user, edit db_copy, edit tx_copy, room_id, offer)
   })
 
-  db.terms.put(secret.offer_id, secret.other)
+  secret.put_in(edit db)
   answer_after = answer_of(() => { _ = offers.make(user, edit db, edit tx, room_id, offer) })
   proof_only(identical(answer, answer_after))
 }
@@ -160,7 +191,7 @@ pub fn revising_hides_prices(
 
   // allow(lost-edit): both runs have to start from the same rows.
   answer = answer_of(() => offers.revise(user, edit db_copy, id, change))
-  db.terms.put(secret.offer_id, secret.other)
+  secret.put_in(edit db)
   answer_after = answer_of(() => offers.revise(user, edit db, id, change))
   proof_only(identical(answer, answer_after))
 }
@@ -191,7 +222,58 @@ pub fn deciding_hides_prices(
 
   // allow(lost-edit): both runs have to start from the same rows.
   answer = answer_of(() => decide(user, edit db_copy, edit tx_copy, decision, seen))
-  db.terms.put(secret.offer_id, secret.other)
+  secret.put_in(edit db)
   answer_after = answer_of(() => decide(user, edit db, edit tx, decision, seen))
+  proof_only(identical(answer, answer_after))
+}
+
+pub fn countering_hides_prices(
+  edit db: State,
+  edit tx: Tx,
+  user: User,
+  seen: Seen<Deal>,
+  counter: NewOffer,
+  secret: Secret,
+) -> ProofOnly<Bool> fails nothing {
+  claim result
+
+  if may_know(db, user, secret) { return proof_only(true) }
+  var db_copy = copy db, tx_copy = copy tx
+
+  // allow(lost-edit): both runs have to start from the same rows.
+  answer = answer_of(() => counters.send(user, edit db_copy, edit tx_copy, seen, counter))
+  secret.put_in(edit db)
+  answer_after = answer_of(() => counters.send(user, edit db, edit tx, seen, counter))
+  proof_only(identical(answer, answer_after))
+}
+
+pub type Settlement = take_back | accept | turn_down
+
+fn settle(user: User, edit db: State, edit tx: Tx, how: Settlement, seen: Seen<Proposal>) {
+  match how {
+    :take_back => counters.take_back(user, edit db, seen)
+    :accept => counters.accept(user, edit db, edit tx, seen)
+    :turn_down => counters.turn_down(user, edit db, edit tx, seen)
+  }
+}
+
+pub fn settling_hides_prices(
+  edit db: State,
+  edit tx: Tx,
+  user: User,
+  how: Settlement,
+  seen: Seen<Proposal>,
+  secret: Secret,
+) -> ProofOnly<Bool> fails nothing {
+  claim result
+
+  if may_know(db, user, secret) { return proof_only(true) }
+  var db_copy = copy db, tx_copy = copy tx
+
+  // allow(lost-edit): both runs have to start from the same rows.
+  answer = answer_of(() => settle(user, edit db_copy, edit tx_copy, how, seen))
+  secret.put_in(edit db)
+  answer_after = answer_of(() => settle(user, edit db, edit tx, how, seen))
+  prove identical(answer, answer_after) by { cases how }
   proof_only(identical(answer, answer_after))
 }

@@ -16,7 +16,16 @@ pub fn best_for(deal: Deal, calendar: Calendar, outlook: Outlook, suggested: Dol
   claim is_best(result, deal, calendar, outlook, suggested.units)
 
   var best: Tip? = none
-  for stay in trims(deal.stay) {
+  stays = trims(deal.stay)
+  for done, stay in stays {
+    invariant if best is some(it) {
+      is_worth_sending(it, deal, calendar, outlook, suggested.units)
+    }
+
+    invariant every other in stays[..done] {
+      not is_better(other, best, deal, calendar, outlook, suggested.units)
+    }
+
     if not calendar.has_room_for(stay) { continue }
     price = Price.of(shrunk_price(deal, stay)) else continue
     gain = price + Dollars.units(outlook.cents_around(calendar, stay)) - suggested
@@ -64,24 +73,37 @@ pub spec fn is_best(
   outlook: Outlook,
   suggested: Int,
 ) -> Bool {
-  tip = found else return every stay: Span {
-    if could_send(stay, deal, calendar) { total_with(stay, deal, calendar, outlook) <= suggested }
-  }
+  opaque
+  (if found is some(tip) { is_worth_sending(tip, deal, calendar, outlook, suggested) })
+    and every other: Span {
+      not is_better(other, found, deal, calendar, outlook, suggested)
+    }
+}
 
-  total = total_with(tip.stay, deal, calendar, outlook)
+spec fn is_worth_sending(
+  tip: Tip,
+  deal: Deal,
+  calendar: Calendar,
+  outlook: Outlook,
+  suggested: Int,
+) -> Bool {
   could_send(tip.stay, deal, calendar)
     and tip.price.units == shrunk_cents(deal, tip.stay)
-    and tip.gain.units == total - suggested > 0
-    and every other: Span {
-      if could_send(other, deal, calendar) {
-        rival = total_with(other, deal, calendar, outlook)
-        rival < total
-          or (rival == total and other.nights() < tip.stay.nights())
-          or (rival == total
-            and other.nights() == tip.stay.nights()
-            and other.start >= tip.stay.start)
-      }
-    }
+    and tip.gain.units == total_with(tip.stay, deal, calendar, outlook) - suggested > 0
+}
+
+spec fn is_better(
+  stay: Span,
+  found: Tip?,
+  deal: Deal,
+  calendar: Calendar,
+  outlook: Outlook,
+  suggested: Int,
+) -> Bool {
+  if not could_send(stay, deal, calendar) { return false }
+  gain = total_with(stay, deal, calendar, outlook) - suggested
+  tip = found else return gain > 0
+  (gain, stay.nights(), -stay.start) > (tip.gain.units, tip.stay.nights(), -tip.stay.start)
 }
 
 // The three is from NOTES.md, and not from the constant that it checks.
@@ -100,5 +122,5 @@ spec fn could_send(stay: Span, deal: Deal, calendar: Calendar) -> Bool {
 }
 
 spec fn total_with(stay: Span, deal: Deal, calendar: Calendar, outlook: Outlook) -> Int {
-  shrunk_cents(deal, stay) + outlook.cents_around(calendar, stay)
+  shrunk_cents(deal, stay) + outlook.both_sides(calendar, stay)
 }

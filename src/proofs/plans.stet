@@ -29,3 +29,12 @@ proof fn accepted_total(planned: [PlannedOffer]) {
   claim planned.filter(it => it.standing is :accepted).sum(it => it.deal.price.units)
     == planner.income(with_status(planned, :accepted))
 }
+
+proof fn tips_are_true(planned: [PlannedOffer], calendar: Calendar, outlook: Outlook) {
+  require outlook.is_true_of(calendar, with_status(planned, :waiting))
+  require every it in planned {
+    has_true_tip(it, calendar, outlook, planner.income(marked_suggested(planned)))
+  }
+
+  claim has_true_tips(planned, calendar)
+}
