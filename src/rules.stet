@@ -1,5 +1,6 @@
 // The tests that `State.rules` and `State.invariants` put every change through.
 import ../share/span
+import ./counters
 import ./state { Counter, Offer, Room, State, Status }
 
 // Whether the user may turn the room `was` into `now`. Either is none if the row isn't there. All
@@ -171,3 +172,31 @@ pub spec fn has_all_terms(db: State) -> Bool {
 }
 
 pub proof fn a_new_server_has_all_terms() { claim has_all_terms(State {}) }
+
+// A stay is either the seeker's offer as it stood, which the tenant took, or the tenant's open
+// counter, which the seeker took. From then on its dates and terms are fixed.
+pub spec fn books_only_what_was_agreed(before: State, after: State, user_id: Str) -> Bool {
+  every id: Text {
+    if accepted_offer(after, id) is some(booked) { was_agreed(before, after, user_id, id, booked) }
+  }
+}
+
+spec fn was_agreed(before: State, after: State, user_id: Str, id: Str, booked: Offer) -> Bool {
+  was = before.offers.row(id) else return false
+  is_as_it_was = booked.stay == was.stay and after.saved_terms(id) == before.saved_terms(id)
+  if was.status is :accepted { return is_as_it_was }
+  if counters.tenant_of(before, id) == user_id { return was.status is :waiting and is_as_it_was }
+  was.seeker_id == user_id
+    and counters.saved_proposal(before, id) is some(proposal)
+    and booked.stay == proposal.stay
+    and after.saved_terms(id)?.price == proposal.price
+}
+
+// A counter that's open either was already, just as it is, or has only now been sent.
+pub spec fn reopens_no_counter(before: State, after: State) -> Bool {
+  every id: Text {
+    if before.offers.row(id) is not none and counters.saved_proposal(after, id) is some(open) {
+      counters.saved_proposal(before, id) == open or open.number > before.counters_sent(id)
+    }
+  }
+}

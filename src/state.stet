@@ -309,6 +309,12 @@ pub State is saved_state.Stored {
       proved require if rules.has_no_clashes(before) { rules.has_no_clashes(after) }
       proved require if rules.has_all_terms(before) { rules.has_all_terms(after) }
     }
+
+    // Whatever the rules above allow, nobody is held to something that they didn't agree to.
+    if not tx.skips_proof {
+      proved require rules.books_only_what_was_agreed(before, after, tx.user_id)
+      proved require rules.reopens_no_counter(before, after)
+    }
   }
 
   // These run after every change too, and on all the rows when a new release starts.
