@@ -4,6 +4,7 @@ import test_tabs { css }
 import server/scenarios
 import ./account { joined, signed_in }
 import ./board { Wanted }
+import ./counters { agreeing, counter_to, countered, countering }
 import ./decisions { accepting, canceling }
 import ./main { play }
 import ./offers { newest_deal, offered, offering }
@@ -135,6 +136,23 @@ test "nothing that's sent just as its account is disabled is left trading" {
       expect has_worked[0] and not statuses.has(:waiting)
       expect has_worked[3] == (statuses[0] is :accepted)
       expect admin.send(Server.board.search(Wanted { words: "sunny" }, 1)).total == 0
+    })
+  })
+}
+
+test "no counter that's sent or accepted just as its tenant is disabled is left open" {
+  play(() => {
+    (summer, admin) = (quiet_summer(), signed_in("admin"))
+    ann = each(copy summer.ann, summer.ann.with_slow_body(3s))
+    racing = [
+      admin.new_call(Server.people.set_disabled(id_of(admin, "ann"), true)),
+      ann.new_call(countering(summer.deals[0], "07-05", "09-01", 3_000)),
+      summer.seekers[1].new_call(agreeing(countered(summer, 1, "06-01", "07-01", 900))),
+    ]
+    simulate(only: [], () => {
+      has_worked = tasks.map_index(racing.size, i => racing[i].send().status() == 200)
+      expect has_worked[0] and summer.seekers.all(seeker => counter_to(seeker) is none)
+      expect has_worked[2] == (newest_deal(summer.seekers[1]).status is :accepted)
     })
   })
 }

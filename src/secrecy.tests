@@ -73,7 +73,6 @@ test "no stage of an offer gives away its price or its note, even to a right gue
     }
 
     _ = invited("di")  // This has a visitor set a password, with a code that works.
-    _ = cy.post_call(Server.board.search(Wanted { words: "parrot" }, 1))
     _ = cy.post_call(offering(room, "07-01", "07-10", 400))
     _ = cy.send(repricing(offered(cy, room, "06-01", "06-10", 400), 450))
     ann.send(accepting(offered(cy, room, "07-20", "07-25", 400)))
@@ -81,6 +80,7 @@ test "no stage of an offer gives away its price or its note, even to a right gue
     cy.send(turning_down(proposal_to(cy)))
     to_cy = offered(bo, cy.send(Server.rooms.post(attic())), "06-01", "06-10", 200)
     for outsider in [copy cy, copy admin, anonymous()] {
+      _ = outsider.post_call(Server.board.search(Wanted { words: "parrot" }, 1))
       _ = outsider.post_call(Server.plans.total_around(to_cy.id, dates("08-15", "08-16")))
     }
   })
