@@ -6,9 +6,10 @@ import ./account { joined, signed_in }
 import ./counters { agreeing, countering, proposal_to, taking_back, turning_down }
 import ./decisions { accepting, canceling, declining, withdrawing }
 import ./main { play }
-import ./offers { ann_and_attic, offered, offering, repricing }
+import ./offers { ann_and_attic, newest_deal, offered, offering, repricing }
 import ./people { invited }
 import ./rooms { attic, RoomDetails }
+import ./plans
 
 // This fails if a user can see or change what's another's, or use what's only for staff. It finds
 // each export by itself. What the app is meant to share is listed here.
@@ -73,7 +74,10 @@ fn set_up_users(name: Str) -> Customer {
     (invited("clerk-{name}", :staff), invited("left-{name}", :staff))
   friend = joined("friend-{name}")
   post_and_offer(name, tenant: user, seeker: friend)
-  post_and_offer(name, tenant: friend, seeker: user)
+
+  // Each is a tenant and a seeker. Every step in both directions would triple the search's time.
+  loft = friend.send(Server.rooms.post(RoomDetails { ..attic(), title: "{name}'s loft" }))
+  _ = user.send(offering(loft, "06-01", "06-10", 300, note: "A note from {name}"))
   shed = user.send(Server.rooms.post(RoomDetails { ..attic(), title: "{name}'s shed" }))
   clerk.send(Server.rooms.take_down(shed))
   clerk.send(Server.rooms.lift_take_down(shed))
@@ -94,20 +98,19 @@ fn set_up_users(name: Str) -> Customer {
 fn post_and_offer(name: Str, tenant: TestClient, seeker: TestClient) {
   room = tenant.send(Server.rooms.post(RoomDetails { ..attic(), title: "{name}'s attic" }))
   _ = seeker.send(offering(room, "06-01", "06-10", 300, note: "A note from {name}"))
+  waiting = newest_deal(seeker)
+  _ = tenant.send(Server.plans.total_around(waiting.id, waiting.stay))
+  tenant.send(countering(waiting, "06-02", "06-10", 320, note: "A counter from {name}"))
   tenant.send(accepting(offered(seeker, room, "07-01", "07-10", 300)))
-  canceled = offered(seeker, room, "08-01", "08-10", 300)
-  tenant.send(accepting(canceled))
-  seeker.send(canceling(canceled))
-  tenant.send(declining(offered(seeker, room, "06-05", "06-15", 300)))
-  seeker.send(withdrawing(offered(seeker, room, "06-05", "06-15", 300)))
-  _ = seeker.send(repricing(offered(seeker, room, "08-20", "08-25", 100), 150))
-  counter = countering(offered(seeker, room, "07-15", "07-20", 100), "07-16", "07-20", 120)
+  counter = countering(offered(seeker, room, "08-01", "08-10", 300), "08-02", "08-10", 320)
   tenant.send(counter)
   tenant.send(taking_back(proposal_to(seeker)))
   tenant.send(counter)
   seeker.send(turning_down(proposal_to(seeker)))
   tenant.send(counter)
   seeker.send(agreeing(proposal_to(seeker)))
-  waiting = offered(seeker, room, "07-25", "07-28", 100)
-  tenant.send(countering(waiting, "07-25", "07-28", 120, note: "A counter from {name}"))
+  seeker.send(canceling(newest_deal(seeker)))
+  tenant.send(declining(offered(seeker, room, "06-05", "06-15", 300)))
+  seeker.send(withdrawing(offered(seeker, room, "06-05", "06-15", 300)))
+  _ = seeker.send(repricing(offered(seeker, room, "08-20", "08-25", 100), 150))
 }
