@@ -216,6 +216,14 @@ pub fn proposal(db: State, user: User, offer_id: Str) -> Proposal? {
   Proposal { offer_id, number: counter.number, stay: counter.stay, price: asked.price, note }
 }
 
+// That panic isn't reached, since every mutation keeps `has_readable_counters` true.
+pub fn reading_a_counter_is_safe(db: State, user: User, offer_id: Str) {
+  proved require rules.has_readable_counters(db)
+  claim never panics
+
+  _ = proposal(db, user, offer_id)
+}
+
 // Nobody can make an offer for their own room, but this holds even if a saved row says they did.
 pub fn countered_offer(db: State, user: User, id: Str) -> (Offer, Room) {
   (found, room) = offer(db, user, id, :seeker)

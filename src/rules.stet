@@ -173,6 +173,17 @@ pub spec fn has_all_terms(db: State) -> Bool {
 
 pub proof fn a_new_server_has_all_terms() { claim has_all_terms(State {}) }
 
+pub spec fn has_readable_counters(db: State) -> Bool {
+  every id: Text {
+    if db.counters.row(id) is some(counter) {
+      db.offers.row(id)?.seeker_id == counter.terms.owner
+        and counter.terms.owner == counter.tenant_note.owner
+    }
+  }
+}
+
+pub proof fn a_new_server_has_readable_counters() { claim has_readable_counters(State {}) }
+
 // A stay is either the seeker's offer as it stood, which the tenant took, or the tenant's open
 // counter, which the seeker took. From then on its dates and terms are fixed.
 pub spec fn books_only_what_was_agreed(before: State, after: State, user_id: Str) -> Bool {

@@ -308,6 +308,7 @@ pub State is saved_state.Stored {
     if not tx.skips_proof {
       proved require if rules.has_no_clashes(before) { rules.has_no_clashes(after) }
       proved require if rules.has_all_terms(before) { rules.has_all_terms(after) }
+      proved require if rules.has_readable_counters(before) { rules.has_readable_counters(after) }
     }
 
     // Whatever the rules above allow, nobody is held to something that they didn't agree to.
