@@ -1,8 +1,7 @@
 # Notes
 
 ## Open questions
-- **Should a seeker be told when a counter ends without their answer?** They aren't. One that's taken back, or whose tenant is disabled, just leaves their screen, so they may follow a mail's link and find only their own offer.
-- **Should a counter run out?** It doesn't. One that stopped fitting comes back when a stay is canceled, however much later, and its seeker can then book it until its check-in has passed. The tenant has to take it back to prevent that.
+None.
 
 ## Rules that always hold
 Anyone who has signed in can be the *tenant* of their own rooms and a *seeker* of other people's.
@@ -12,12 +11,13 @@ Anyone who has signed in can be the *tenant* of their own rooms and a *seeker* o
 - An accepted stay is always within the dates when the room is empty.
 - Seekers see which dates are taken, but never another person's price. Only an offer's seeker and the room's tenant see its price and note. Staff and admins don't.
 - Only the tenant and that seeker learn of a counter, or of its price or note. Others, including staff, see only the dates that it takes once it's accepted.
-- Only its tenant can edit a room, see its suggestion and tips, or accept, decline or counter its offers. Only an offer's seeker can accept its counter or turn it down.
+- Only its tenant can edit a room, see its suggestion and tips, accept, decline or counter its offers, or undo a decline. Only an offer's seeker can accept its counter or turn it down.
 - Every accepted stay has exactly the dates and price that one side proposed and the other saw and accepted, even from an old screen. Nobody can play both parts.
 - An offer has at most one open counter, and five in all. A counter holds no nights and counts in no total.
-- A counter ends for good when it's answered, replaced or taken back, when its offer is accepted, declined or withdrawn, when the seeker changes the price or note, or when either account is disabled.
+- A counter ends for good when it's answered, replaced or taken back, when its offer is accepted, declined or withdrawn, when the seeker changes the price or note, or when either account is disabled. Undoing the decline doesn't bring it back.
 - Only its seeker can make, change or withdraw an offer, and nobody makes one for their own room. The one exception is that disabling an account withdraws its waiting offers.
-- Being staff never lets anyone accept, decline, counter, cancel or reprice an offer, or learn its price or note.
+- Being staff never lets anyone accept, decline, counter, cancel or reprice an offer, undo its decline, or learn its price or note.
+- An undo never books a stay, and never changes an offer's dates, price or note.
 - A tenant never accepts a price or a note other than the one that they saw, and neither changes once it's accepted.
 - Once the day before check-in has passed, nothing that a guest does ends their stay.
 - Nothing that its tenant does puts a taken-down room back on the board. So a tenant who is staff can't lift their own take-down.
@@ -45,14 +45,19 @@ Anyone who has signed in can be the *tenant* of their own rooms and a *seeker* o
 - A tenant can counter any waiting offer, even one that's ruled out or whose room is off the board or taken down. The counter has to fit when it's sent, and to differ from the offer in its dates or price. It's refused if the offer has changed since the tenant saw it.
 - Every counter that's sent counts toward an offer's five, however it ends. A new one replaces the open one even if they're alike, and an old screen can then answer neither.
 - An open counter that doesn't fit says why, and can't be accepted until it fits again. It can still be turned down or taken back. One that has ended isn't shown.
+- A counter never runs out. One that stopped fitting comes back when a stay is canceled, however much later, unless the tenant has taken it back.
+- A seeker isn't told when a counter is taken back or its tenant is disabled. It just leaves their screen.
 - A stay that comes from a counter has the seeker's note, and not the tenant's. Before accepting, the seeker is told the time until which they can cancel, or that it's too late to.
 - A tip trims up to three days from either end of a waiting offer, or from both, and shrinks its price in proportion, to the nearest cent with halves up. It's the trim that raises the best total most, then the one with more nights, then the earlier. There's none that couldn't be sent, so none under $1, and none for an offer that has an open counter or has had five. Each tip's gain is for that tip alone, so gains don't add up.
 - Any waiting offer fixes its room's area, even one that's ruled out or whose check-in has passed, since it can still be countered. The tenant can decline it.
-- An offer that's declined, withdrawn or canceled stays that way.
+- An offer that's withdrawn or canceled stays that way. So does one that's declined, unless the tenant undoes that in under 24 hours. A decline from before there were undos is final.
+- An undo makes the offer wait again, in its old place in ties, even if it's now ruled out or its room is off the board or taken down. The counters that it has had still count toward its five.
+- An undo is refused, with the reason, if the offer has had one, if the room's area isn't what it was at the decline, if the seeker is disabled or has a waiting offer for the same dates in that room, or if the room is at its limit of 200 or 500, even for an offer that would come back ruled out. A seeker's limit of 10 doesn't apply, since the offer already counts. A refusal doesn't use up the undo, so it works once the cause has gone, as when the seeker is enabled again.
+- A declined offer has an Undo button, and the time when that runs out, for as long as its 24 hours last. One that's declined a second time has no button, and says why. The tenant is told which it will be before they decline.
 - One seeker can make 10 offers for one room, counting those that have ended. A room takes no more while 200 could be accepted now, or while 500 are waiting whose check-in hasn't passed, counting those that are ruled out.
 - A tenant and a seeker see each other's email address only while they have an accepted stay.
 - A room that's taken off the board gets no new offers, but its tenant can still accept those that it has. Only they, its seekers and staff can open it.
 - Staff can take down any room, even one that's already off the board, and that lasts until staff lift it. Meanwhile its plan and its waiting offers say so, and in all else it's like any room that's off the board. Staff find it in a list by title, which their account screen links to. Lifting leaves it off until its tenant puts it back. A room that was off the board before take-downs were saved counts as taken off by its tenant.
 - Disabling an account, in the same change, takes down all its rooms, ends its counters and withdraws all its waiting offers, counting those that are ruled out. Staff are told so first. Accepted stays are untouched, and so are other people's offers for those rooms. Enabling it brings nothing back. A refused attempt changes nothing, and an account that's already disabled is left as it is.
 - A room also leaves the board while it has no night left to offer.
-- A tenant is emailed about each new offer, a seeker about each answer, and either about a stay that the other cancels. A seeker is also emailed about each counter, and the tenant about each answer to one, with the counter's dates. No email has a price or a note in it. A change of price, a withdrawal or taking a counter back sends none. One that's been held up is dropped if its offer or its counter has moved on since.
+- A tenant is emailed about each new offer, a seeker about each answer, and either about a stay that the other cancels. A seeker is also emailed about each counter, and the tenant about each answer to one, with the counter's dates. A seeker is emailed when an undo makes their offer wait again. No email has a price or a note in it. A change of price, a withdrawal or taking a counter back sends none. One that's been held up is dropped if its offer or its counter has moved on since, even if an undo has brought the offer back.
