@@ -1,12 +1,13 @@
-// Accepting, declining, withdrawing and canceling. Each takes the offer as the person saw it, since
-// their screen may be out of date.
+// Accepting, declining, undoing a decline, withdrawing and canceling. Each takes the offer as the
+// person saw it, since their screen may be out of date.
 import calls { Seen }
 import server/backend { Tx, User }
 import ../share/span
 import ./access
+import ./counters
 import ./offer_mail
 import ./offers { Deal }
-import ./state { Offer, State, Status, Terms }
+import ./state { Counter, Decline, Offer, State, Status, Terms }
 
 export mutation accept(user: User, edit db: State, edit tx: Tx, seen: Seen<Deal>) {
   // An offer is accepted just when it's as its tenant saw it, and fits.
@@ -35,14 +36,65 @@ export mutation accept(user: User, edit db: State, edit tx: Tx, seen: Seen<Deal>
 export mutation decline(user: User, edit db: State, edit tx: Tx, seen: Seen<Deal>) {
   claim succeeds
     == (is_tenant_in(old db, user, seen.value) and is_still(:waiting, old db, seen.value))
-  claim if succeeds { only_sets_status(old db, db, seen.value.id, :declined) }
+  claim if succeeds { only_declines(old db, db, seen.value.id, old tx.now) }
 
   id = seen.value.id
-  (offer, _) = access.offer(db, user, id, :tenant)
+  (offer, room) = access.offer(db, user, id, :tenant)
   check_still(:waiting, seen, Deal(id, offer, access.terms(db, user, id)))
   db.offers.put(id, Offer { ..offer, status: :declined })
+  if not db.declines.has(id) {
+    db.declines.insert(id, Decline { at: tx.now, area: room.area })
+  }
+
   offer_mail.tell(edit tx, offer.seeker_id, :declined, id)
 }
+
+// The offer needn't fit, since one that doesn't is just ruled out.
+export mutation undo_decline(user: User, edit db: State, edit tx: Tx, seen: Seen<Deal>) {
+  claim succeeds
+    == (is_tenant_in(old db, user, seen.value)
+      and is_still(:declined, old db, seen.value)
+      and may_wait_again(old db, old tx, seen.value.id))
+  claim if succeeds { only_undoes(old db, db, seen.value.id) }
+
+  // So it books nothing, and the offer has the dates, price and note that it had.
+  claim if succeeds {
+    offers.saved_deal(db, seen.value.id) == Deal { ..seen.value, status: :waiting }
+  }
+
+  id = seen.value.id
+  (offer, room) = access.offer(db, user, id, :tenant)
+  check_still(:declined, seen, Deal(id, offer, access.terms(db, user, id)))
+  declined = db.declines.get(id) else fail calls.invalid(too_late)
+  if declined.is_undone {
+    fail calls.invalid("That offer has already had its one undo.")
+  }
+
+  if tx.now >= declined.undo_ends() { fail calls.invalid(too_late) }
+  if room.area != declined.area {
+    fail calls.invalid(
+      "That offer was for a room in “{declined.area}”. You can't undo the decline while the area is different."
+    )
+  }
+
+  if tx.members.get(offer.seeker_id)?.disabled == true {
+    fail calls.invalid("That seeker's account is disabled, so their offer can't come back.")
+  }
+
+  received = db.offers_in(offer.room_id)
+  if offers.has_offer_waiting(received, offer.seeker_id, offer.stay) {
+    fail calls.invalid("That seeker has another offer waiting for the same dates.")
+  }
+
+  offers.check_room_takes_more(received, db.calendar_of(offer.room_id, room, tx.now))
+  db.offers.put(id, Offer { ..offer, status: :waiting })
+  db.declines.put(id, Decline { ..declined, is_undone: true })
+
+  // A counter that the decline ended would otherwise be open again.
+  counters.call_off(edit db, id)
+}
+
+const too_late = "It's too late to undo that decline."
 
 export mutation withdraw(user: User, edit db: State, seen: Seen<Deal>) {
   claim succeeds
@@ -114,4 +166,45 @@ spec fn only_sets_status(before: State, after: State, id: Str, status: Status) -
   after.offers.row(id) == Offer { ..offer, status }
     and after.offers.differs_only_at(before.offers, id)
     and identical(after, State { ..before, offers: after.offers })
+}
+
+// Only an offer's first decline is recorded, so a second can't earn it another undo.
+spec fn only_declines(before: State, after: State, id: Str, now: Moment) -> Bool {
+  offer = before.offers.row(id) else return false
+  room = before.rooms.row(offer.room_id) else return false
+  first = before.declines.row(id) else Decline { at: now, area: room.area, is_undone: false }
+  after.declines.row(id) == first
+    and after.declines.differs_only_at(before.declines, id)
+    and only_sets_status(State { ..before, declines: after.declines }, after, id, :declined)
+}
+
+// The 24 hours are from NOTES.md, and not from the constant that they check.
+spec fn may_wait_again(db: State, tx: Tx, id: Str) -> Bool {
+  (some(offer), some(declined)) = (db.offers.row(id), db.declines.row(id)) else return false
+  room = db.rooms.row(offer.room_id) else return false
+  tx.now < declined.at + 24h
+    and not declined.is_undone
+    and room.area == declined.area
+    and tx.members.get(offer.seeker_id)?.disabled != true
+    and not (any other_id: Text {
+      db.offers.row(other_id) == Offer { ..offer, status: :waiting }
+    })
+    and offers.takes_more(db.offers_in(offer.room_id), db.calendar_of(offer.room_id, room, tx.now))
+}
+
+// The offer waits, its undo is spent, and a counter that it had is over but still counts.
+spec fn only_undoes(before: State, after: State, id: Str) -> Bool {
+  declined = before.declines.row(id) else return false
+  is_counter_over = if before.counters.row(id) is some(was) and was.status is :sent {
+    after.counters.row(id) == Counter { ..was, status: :called_off }
+  } else {
+    after.counters.row(id) == before.counters.row(id)
+  }
+
+  rest = State { ..before, declines: after.declines, counters: after.counters }
+  after.declines.row(id) == Decline { ..declined, is_undone: true }
+    and after.declines.differs_only_at(before.declines, id)
+    and is_counter_over
+    and after.counters.differs_only_at(before.counters, id)
+    and only_sets_status(rest, after, id, :waiting)
 }

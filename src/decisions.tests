@@ -13,6 +13,10 @@ pub fn accepting(deal: Deal) -> ExportCall<()> { Server.decisions.accept(Seen.of
 pub fn declining(deal: Deal) -> ExportCall<()> { Server.decisions.decline(Seen.of(deal)) }
 pub fn withdrawing(deal: Deal) -> ExportCall<()> { Server.decisions.withdraw(Seen.of(deal)) }
 
+pub fn undoing(deal: Deal) -> ExportCall<()> {
+  Server.decisions.undo_decline(Seen.of(Deal { ..deal, status: :declined }))
+}
+
 pub fn canceling(deal: Deal) -> ExportCall<()> {
   Server.decisions.cancel(Seen.of(Deal { ..deal, status: :accepted }))
 }

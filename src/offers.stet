@@ -51,15 +51,16 @@ pub spec fn saved_deal(db: State, id: Str) -> Deal? {
 }
 
 pub fn Deal.check_status(self, needed: Status) {
-  if @status != needed { fail calls.invalid(explain(@status)) }
+  if @status != needed { fail calls.invalid(explain(@status, needed)) }
 }
 
-table explain(status: Status) -> Str {
-  :waiting   => "That offer hasn't been accepted."
-  :accepted  => "That offer has already been accepted."
-  :declined  => "That offer has been declined."
-  :withdrawn => "That offer has been withdrawn."
-  :canceled  => "That stay has been canceled."
+table explain(status: Status, needed: Status) -> Str {
+  :waiting   | :declined => "That offer is already waiting."
+  :waiting   | _         => "That offer hasn't been accepted."
+  :accepted  | _         => "That offer has already been accepted."
+  :declined  | _         => "That offer has been declined."
+  :withdrawn | _         => "That offer has been withdrawn."
+  :canceled  | _         => "That stay has been canceled."
 }
 
 // Gives the newest first.
@@ -182,15 +183,31 @@ fn check_limits(earlier: [Offer], calendar: Calendar, seeker_id: Str, stay: Span
     if succeeds and later.today >= calendar.today { earlier.count(it => it.is_open(later)) < 500 }
   }
 
-  own = earlier.filter(offer => offer.seeker_id == seeker_id)
-  if own.any(offer => offer.status is :waiting and offer.stay == stay) {
+  if has_offer_waiting(earlier, seeker_id, stay) {
     fail calls.invalid("You already have an offer for those dates. Change its price instead.")
   }
 
-  if own.size >= max_offers_per_seeker {
+  if earlier.count(offer => offer.seeker_id == seeker_id) >= max_offers_per_seeker {
     fail calls.invalid(
       "You've made {max_offers_per_seeker} offers for this room, which is the most allowed."
     )
+  }
+
+  check_room_takes_more(earlier, calendar)
+}
+
+pub fn has_offer_waiting(earlier: [Offer], seeker_id: Str, stay: Span) -> Bool {
+  earlier.any(
+    offer => offer.seeker_id == seeker_id and offer.status is :waiting and offer.stay == stay
+  )
+}
+
+pub fn check_room_takes_more(earlier: [Offer], calendar: Calendar) {
+  claim succeeds == takes_more(earlier, calendar)
+
+  // Whatever is canceled or edited later, a plan has at most 500 offers to weigh, with one more.
+  claim every later: Calendar {
+    if succeeds and later.today >= calendar.today { earlier.count(it => it.is_open(later)) < 500 }
   }
 
   open = earlier.count(offer => offer.is_open(calendar))
@@ -216,9 +233,13 @@ spec fn may_offer(db: State, user: User, now: Moment, room_id: Str, offer: NewOf
 // The numbers are from NOTES.md, and not from the constants that they check.
 spec fn is_within_limits(earlier: [Offer], calendar: Calendar, seeker_id: Str, stay: Span) -> Bool {
   earlier.count(it => it.seeker_id == seeker_id) < 10
-    and earlier.count(it => it.status is :waiting and calendar.has_room_for(it.stay)) < 200
-    and earlier.count(it => it.status is :waiting and calendar.today <= it.stay.start) < 500
+    and takes_more(earlier, calendar)
     and not any it in earlier {
       it.seeker_id == seeker_id and it.status is :waiting and it.stay == stay
     }
+}
+
+pub spec fn takes_more(earlier: [Offer], calendar: Calendar) -> Bool {
+  earlier.count(it => it.status is :waiting and calendar.has_room_for(it.stay)) < 200
+    and earlier.count(it => it.status is :waiting and calendar.today <= it.stay.start) < 500
 }

@@ -1,7 +1,7 @@
 // The tests that `State.rules` and `State.invariants` put every change through.
 import ../share/span
 import ./counters
-import ./state { Counter, Offer, Room, State, Status }
+import ./state { Counter, Decline, Offer, Room, State, Status }
 
 // Whether the user may turn the room `was` into `now`. Either is none if the row isn't there. All
 // that staff can do to someone else's room is take it down, or lift that.
@@ -31,8 +31,9 @@ pub fn keeps_room_limit(after: State, time: Moment, was: Room?, now: Room?) -> B
   not is_added or after.current_room_count(room.tenant_id, time) <= max_current_rooms
 }
 
-// Like `may_change_room`, for an offer's status. `takes_counter` is the only other change.
-// `is_disabling` says that the user is staff, and that the seeker's account is now disabled.
+// Like `may_change_room`, for an offer's status. `takes_counter` and `undoes_decline` are the only
+// other changes. `is_disabling` says that the user is staff, and that the seeker's account is now
+// disabled.
 pub fn may_change_offer(
   db: State,
   user_id: Str,
@@ -85,6 +86,39 @@ pub fn takes_counter(before: State, after: State, user_id: Str, offer_id: Str) -
     and after.terms.get(offer_id) == counter.terms
 }
 
+// Whether an offer has just been declined for the first time, and that's saved with the true time
+// and area.
+pub fn records_decline(before: State, after: State, time: Moment, offer_id: Str) -> Bool {
+  was = before.offers.get(offer_id) else return false
+  room = before.rooms.get(was.room_id) else return false
+  was.status is :waiting
+    and after.offers.get(offer_id)?.status == some(:declined)
+    and not before.declines.has(offer_id)
+    and after.declines.get(offer_id) == (Decline { at: time, area: room.area })
+}
+
+// Whether the user is the tenant, and has used a declined offer's one undo, in time and in the same
+// area, to have it wait again just as it was.
+pub fn undoes_decline(
+  before: State,
+  after: State,
+  user_id: Str,
+  time: Moment,
+  offer_id: Str,
+) -> Bool {
+  was = before.offers.get(offer_id) else return false
+  decline = before.declines.get(offer_id) else return false
+  was.status is :declined
+    and before.tenant_of(offer_id) == user_id
+    and not decline.is_undone
+    and time < decline.undo_ends()
+    and after.rooms.get(was.room_id)?.area == decline.area
+    and after.offers.get(offer_id) == (Offer { ..was, status: :waiting })
+    and after.terms.get(offer_id) == before.terms.get(offer_id)
+    and after.declines.get(offer_id) == (Decline { ..decline, is_undone: true })
+    and after.open_counter(offer_id) is none
+}
+
 // Whether the user may make `now` an offer's latest counter. One that has been sent can only end,
 // and the next has to have the next number, so a number always stands for the same proposal.
 // `is_disabling` says that the user is staff, and that the tenant's account is now disabled.
@@ -99,7 +133,8 @@ pub fn may_change_counter(
   offer = before.offers.get(offer_id) else return false
   is_seeker = offer.seeker_id == user_id
   is_tenant = before.tenant_of(offer_id) == user_id
-  was_open = before.open_counter(offer_id) == (Counter { ..counter, status: :sent })
+  was_sent = before.counters.get(offer_id) == (Counter { ..counter, status: :sent })
+  was_open = was_sent and offer.status is :waiting
   match counter.status {
     :sent => is_tenant
       and offer.status is :waiting
@@ -107,7 +142,8 @@ pub fn may_change_counter(
       and counter.terms.owner == offer.seeker_id
       and counter.tenant_note.owner == offer.seeker_id
     :turned_down => was_open and is_seeker
-    :called_off => was_open and (is_tenant or is_seeker or is_disabling)
+    :called_off => (was_open and (is_tenant or is_seeker or is_disabling))
+      or (was_sent and offer.status is :declined and is_tenant)  // so that an undo can't reopen it
   }
 }
 

@@ -96,6 +96,14 @@ pub data Counter {
   status: CounterStatus = :sent,
 }
 
+pub const undo_window = 24h
+
+// An offer's first decline, which is the only one that can be undone. `area` is what its room's was
+// then.
+pub data Decline { at: Moment, area: Area, is_undone: Bool = false }
+
+pub fn Decline.undo_ends(self) -> Moment { @at + undo_window }
+
 pub type State {
   // By user id. Show these to others, and not email addresses.
   pub names: store.Table<Text, UserName> = store.Table(),
@@ -107,6 +115,9 @@ pub type State {
 
   // Each offer's latest counter, by offer id. Its private parts belong to the seeker too.
   pub counters: store.Table<Text, Counter> = store.Table(),
+
+  // By offer id. An offer that was declined before there were undos has none.
+  pub declines: store.Table<Text, Decline> = store.Table(),
 }
 
 pub State is store.Tables
@@ -148,6 +159,10 @@ pub fn State.open_counter(self, offer_id: Str) -> Counter? {
 }
 
 pub fn State.counters_sent(self, offer_id: Str) -> Int { @counters.get(offer_id)?.number else 0 }
+
+pub fn State.has_had_undo(self, offer_id: Str) -> Bool {
+  @declines.get(offer_id)?.is_undone == true
+}
 
 pub fn State.calendar_of(self, room_id: Str, room: Room, now: Moment) -> Calendar {
   claim result.empty == room.empty and result.cleaning_days == room.cleaning_days
@@ -209,7 +224,7 @@ pub State is saved_state.Stored {
   // This runs after every change, whichever mutation, job or sign-up made it. If a rule is broken,
   // nothing is saved.
   fn rules(before: State, after: State, edit tx: saved_state.Tx) {
-    State { names, rooms, offers, terms, counters } = after
+    State { names, rooms, offers, terms, counters, declines } = after
 
     only_own_name = names.all_changes(before.names, (member_id, _, _) => member_id == tx.user_id)
     tx.guard_rule(
@@ -259,6 +274,7 @@ pub State is saved_state.Stored {
         and tx.members.get(it.seeker_id)?.disabled == true
       rules.may_change_offer(after, tx.user_id, is_disabling, was, offer)
         or rules.takes_counter(before, after, tx.user_id, id)
+        or rules.undoes_decline(before, after, tx.user_id, tx.now, id)
     })
 
     kept_offers = tx.keeps_rule(
@@ -266,6 +282,15 @@ pub State is saved_state.Stored {
       only_own_steps,
     )
     proved require kept_offers
+
+    true_declines = declines.all_changes(before.declines, (id, _, _) => {
+      rules.records_decline(before, after, tx.now, id)
+        or rules.undoes_decline(before, after, tx.user_id, tx.now, id)
+    })
+
+    kept_declines =
+      tx.keeps_rule("a decline is saved as it happens, and only its undo changes it", true_declines)
+    proved require kept_declines
 
     in_time = offers.all_old_rows(before.offers, was => {
       rules.is_in_time(before, tx.user_id, tx.now, was)

@@ -5,6 +5,7 @@ import ../share/span { dates, day }
 // Returns the rule that stops `user_id` from making this edit, starting from a State in which Ann
 // has one room. She has accepted Bo's offer for it, Cy's would fit, and none of Di's would.
 // One of Di's has an open counter, and one had a counter. Staff have taken down Ed's room.
+// Ann has declined three of Flo's: one just now, one twice, and one before there were undos.
 fn rule_against(
   user_id: Str,
   role: Int = 0,
@@ -19,12 +20,19 @@ fn rule_against(
   before.offers.insert("overlaps", offer_by("di", :waiting, dates("06-09", "06-20")))
   before.offers.insert("too close", offer_by("di", :waiting, dates("06-11", "06-20")))
   before.offers.insert("too long", offer_by("di", :waiting, dates("08-20", "09-02")))
+  for id in ["declined", "twice", "long ago"] {
+    before.offers.insert(id, offer_by("flo", :declined))
+  }
+
+  before.declines.insert("declined", first_decline())
+  before.declines.insert("twice", Decline { ..first_decline(), is_undone: true })
   for (id, offer) in before.offers.all().to_list() {
     before.terms.insert(id, terms_of(offer.seeker_id, 300))
   }
 
   before.counters.insert("overlaps", counter_to("di", 1))
   before.counters.insert("too close", Counter { ..counter_to("di", 1), status: :called_off })
+  before.counters.insert("declined", counter_to("flo", 1))
   var after = copy before, tx = saved_state.fake_tx(user_id, now, role)
   make_edit(edit after)
   saved_state.run_rules(before, after, edit tx)
@@ -67,6 +75,8 @@ fn counter_to(seeker_id: Str, number: CounterNumber) -> Counter {
     tenant_note: Private(seeker_id, ""),
   }
 }
+
+fn first_decline() -> Decline { Decline { at: Moment.epoch(), area: "Oakland" } }
 
 fn add_offer(edit db: State, offer: Offer) {
   db.offers.put("new", offer)
@@ -175,7 +185,7 @@ test "an offer can't be saved without its terms, or lose them" {
   expect not is_allowed("cy", db => db.terms.remove("cy"))
 }
 
-test "an offer that has ended stays that way" {
+test "an offer that has ended stays that way, apart from an undo" {
   (ended, status) = (each(Status.declined, :withdrawn, :canceled), each(Status.all))
   var db = State {}
   db.rooms.insert("attic", room_of("ann"))
@@ -298,4 +308,61 @@ test "only its seeker answers a counter, and only while it's open" {
 test "a seeker can't take a counter's dates without its price, or its price without its dates" {
   expect not is_allowed("di", db => book(edit db, "overlaps", price: each(300, 399.99)))
   expect not is_allowed("di", db => book(edit db, "overlaps", stay: dates("07-01", "07-11")))
+}
+
+fn undo(edit db: State, id: Str = "declined") {
+  force_status(edit db, id, :waiting)
+  db.declines.put(id, Decline { ..first_decline(), is_undone: true })
+  _ = db.counters.update(id, counter => { counter.status = :called_off })
+}
+
+test "only the tenant undoes a decline, and only a first one that was recorded" {
+  (user, role) = (each("ann", "flo", "clerk"), each(Role.all).rank())
+  id = each("declined", "twice", "long ago", "bo")
+  expect is_allowed(user, role, db => undo(edit db, id)) == (user == "ann" and id == "declined")
+}
+
+test "a decline can be undone for less than 24 hours, and not in another area" {
+  expect rule_against("ann", 0, Moment.epoch() + 24h - 1ms, db => undo(edit db)) is none
+  expect rule_against("ann", 0, Moment.epoch() + 24h, db => undo(edit db)) is not none
+
+  area: Area = each("Oakland", "Fresno")
+  var before = State {}
+  before.rooms.insert("attic", Room { ..room_of("ann"), area })
+  before.offers.insert("declined", offer_by("flo", :declined))
+  before.declines.insert("declined", first_decline())
+  var after = copy before
+  undo(edit after)
+  expect rules.undoes_decline(before, after, "ann", Moment.epoch(), "declined")
+    == (area == "Oakland")
+}
+
+type Slip = booked | moved | repriced | unspent | counter_reopened
+
+test "an undo can't book or change the offer, go unspent or reopen a counter" {
+  slip = each(Slip.all)
+  expect not is_allowed("ann", db => {
+    undo(edit db)
+    match slip {
+      :booked => force_status(edit db, "declined", :accepted)
+      :moved => db.offers.put("declined", offer_by("flo", :waiting, dates("06-12", "06-21")))
+      :repriced => db.terms.put("declined", terms_of("flo", 301))
+      :unspent => db.declines.put("declined", first_decline())
+      :counter_reopened => db.counters.put("declined", counter_to("flo", 1))
+    }
+  })
+}
+
+test "a decline is recorded only as it happens, and that can't be renewed or removed" {
+  rule = "a decline is saved as it happens, and only its undo changes it"
+  later = Decline { ..first_decline(), at: Moment.epoch() + 1h }
+  record = each(first_decline(), later, Decline { ..first_decline(), area: "Fresno" })
+  expect (record == first_decline()) == is_allowed("ann", db => {
+    force_status(edit db, "cy", :declined)
+    db.declines.put("cy", record)
+  })
+
+  id = each("cy", "declined", "twice", "long ago")
+  expect rule_against("ann", 0, later.at, db => db.declines.put(id, later)) == rule
+  expect rule_against("ann", db => db.declines.remove("twice")) == rule
 }
