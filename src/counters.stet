@@ -67,7 +67,7 @@ export mutation send(user: User, edit db: State, edit tx: Tx, seen: Seen<Deal>, 
     tenant_note: Private(offer.seeker_id, counter.note),
   })
 
-  offer_mail.tell(edit tx, offer.seeker_id, :countered, id, counter_number: sent + 1)
+  offer_mail.tell(db, edit tx, offer.seeker_id, :countered, id, counter_number: sent + 1)
 }
 
 export mutation take_back(user: User, edit db: State, seen: Seen<Proposal>) {
@@ -113,7 +113,7 @@ export mutation accept(user: User, edit db: State, edit tx: Tx, seen: Seen<Propo
   if agreed != counter.terms { panic("a counter ends when its offer's note changes") }
   db.offers.put(id, Offer { ..offer, stay: counter.stay, status: :accepted })
   db.terms.put(id, agreed)
-  offer_mail.tell(edit tx, room.tenant_id, :counter_accepted, id)
+  offer_mail.tell(db, edit tx, room.tenant_id, :counter_accepted, id)
 }
 
 // This leaves the offer waiting.
@@ -127,6 +127,7 @@ export mutation turn_down(user: User, edit db: State, edit tx: Tx, seen: Seen<Pr
   (offer, room) = access.countered_offer(db, user, id)
   db.counters.put(id, Counter { ..still_open(db, user, offer, seen), status: :turned_down })
   offer_mail.tell(
+    db,
     edit tx,
     room.tenant_id,
     :counter_turned_down,

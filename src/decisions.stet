@@ -30,7 +30,7 @@ export mutation accept(user: User, edit db: State, edit tx: Tx, seen: Seen<Deal>
   }
 
   db.offers.put(id, Offer { ..offer, status: :accepted })
-  offer_mail.tell(edit tx, offer.seeker_id, :accepted, id)
+  offer_mail.tell(db, edit tx, offer.seeker_id, :accepted, id)
 }
 
 export mutation decline(user: User, edit db: State, edit tx: Tx, seen: Seen<Deal>) {
@@ -46,7 +46,7 @@ export mutation decline(user: User, edit db: State, edit tx: Tx, seen: Seen<Deal
     db.declines.insert(id, Decline { at: tx.now, area: room.area })
   }
 
-  offer_mail.tell(edit tx, offer.seeker_id, :declined, id)
+  offer_mail.tell(db, edit tx, offer.seeker_id, :declined, id)
 }
 
 // The offer needn't fit, since one that doesn't is just ruled out.
@@ -92,6 +92,7 @@ export mutation undo_decline(user: User, edit db: State, edit tx: Tx, seen: Seen
 
   // A counter that the decline ended would otherwise be open again.
   counters.call_off(edit db, id)
+  offer_mail.tell(db, edit tx, offer.seeker_id, :waiting_again, id)
 }
 
 const too_late = "It's too late to undo that decline."
@@ -128,7 +129,7 @@ export mutation cancel(user: User, edit db: State, edit tx: Tx, seen: Seen<Deal>
   }
 
   db.offers.put(id, Offer { ..offer, status: :canceled })
-  offer_mail.tell(edit tx, access.other_side(user, offer, room), :canceled, id)
+  offer_mail.tell(db, edit tx, access.other_side(user, offer, room), :canceled, id)
 }
 
 pub fn check_still(needed: Status, seen: Seen<Deal>, saved: Deal) {

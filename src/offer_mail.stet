@@ -1,5 +1,5 @@
-// Tells people by email when they get an offer, a counter or an answer. No email has a price or a
-// note in it.
+// Tells people by email when they get an offer, a counter or an answer, or a decline is undone. No
+// email has a price or a note in it.
 import error
 import json { Json }
 import smtp
@@ -16,6 +16,7 @@ pub table News        | subject: Str {
   offered             | "You have a new offer"
   accepted            | "Your offer was accepted"
   declined            | "Your offer was declined"
+  waiting_again       | "Your offer is waiting again"
   canceled            | "A stay was canceled"
   countered           | "You have a counter-offer"
   counter_accepted    | "Your counter-offer was accepted"
@@ -24,10 +25,10 @@ pub table News        | subject: Str {
 
 // News is true for as long as its offer has this status.
 table News.status(self) -> Status {
-  :offered or :countered or :counter_turned_down => :waiting
-  :accepted or :counter_accepted                 => :accepted
-  :declined                                      => :declined
-  :canceled                                      => :canceled
+  :offered or :waiting_again or :countered or :counter_turned_down => :waiting
+  :accepted or :counter_accepted => :accepted
+  :declined                      => :declined
+  :canceled                      => :canceled
 }
 
 // Some also needs its counter to be the offer's latest, with this status.
@@ -37,7 +38,14 @@ table News.counter_status(self) -> CounterStatus? {
   else                 => none
 }
 
-data Notice { news: News, offer_id: Text, recipient_id: Text, counter_number: Int? = none }
+// An undo lets an offer have the same status twice, and `is_after_undo` tells the two apart.
+data Notice {
+  news: News,
+  offer_id: Text,
+  recipient_id: Text,
+  counter_number: Int? = none,
+  is_after_undo: Bool = false,
+}
 
 Notice is Json { is_saved = true }
 
@@ -48,15 +56,23 @@ Notices is jobs.Queue {
   Value = Notice
 }
 
-// The email goes only if this change is saved.
+// Call this once `db` has the change. The email goes only if that's saved.
 pub fn tell(
+  db: State,
   edit tx: Tx,
   recipient_id: Str,
   news: News,
   offer_id: Str,
   counter_number: Int? = none,
 ) {
-  Notices {}.add(edit tx, recipient_id, Notice { news, offer_id, recipient_id, counter_number })
+  is_after_undo = db.has_had_undo(offer_id)
+  Notices {}.add(edit tx, recipient_id, Notice {
+    news,
+    offer_id,
+    recipient_id,
+    counter_number,
+    is_after_undo,
+  })
 }
 
 // Runs until the server stops. Without the settings for mail, the notices are dropped, and
@@ -93,6 +109,7 @@ fn send(mailer: Mailer, site_url: Href, notice: Notice) {
 // The dates that the notice is about, or none if it's no longer true.
 fn current_stay(db: State, notice: Notice, offer: Offer) -> Span? {
   if offer.status != notice.news.status() { return none }
+  if db.has_had_undo(notice.offer_id) != notice.is_after_undo { return none }
   status = notice.news.counter_status() else return offer.stay
   counter = db.counters.get(notice.offer_id) else panic("counters are never removed")
   if counter.number == notice.counter_number and counter.status == status {

@@ -1,9 +1,9 @@
 import server/scenarios { checkpoint, last_as_reply, set_peer, wait }
 import ./account { joined }
 import ./counters { agreeing, countering, proposal_to, taking_back, turning_down }
-import ./decisions { accepting, canceling, declining, withdrawing }
+import ./decisions { accepting, canceling, declining, undoing, withdrawing }
 import ./main { play }
-import ./offers { ann_and_attic, newest_deal, offered }
+import ./offers { ann_and_attic, newest_deal, offered, offering }
 import ./state
 
 with scenarios
@@ -157,5 +157,55 @@ test "however far a counter gets while mail is down, only how it now stands is s
     wait(15m)
     sent = since.outgoing_calls("MAIL").map(call => Text(last_as_reply([call]).header("subject")))
     expect sent.join(", ") == outcome.subjects
+  })
+}
+
+test "the mail about an undo has the room and the dates, and no price or note" {
+  play(() => {
+    ((ann, room), bo) = (ann_and_attic(), joined("bo"))
+    _ = bo.send(offering(room, "08-09", "09-01", 920, note: "With my parrot."))
+    deal = newest_deal(bo)
+    ann.send(declining(deal))
+    expect mail_to("bo", () => ann.send(undoing(deal))).lines().filter(line => not line.is_empty())
+      == [
+        "Your offer is waiting again.",
+        "Sunny attic",
+        "August 9, 2027 to September 1, 2027",
+        "https://app.example/my-offers",
+      ]
+  })
+}
+
+table AfterUndo | subjects: Str {
+  waiting       | "Your offer is waiting again"
+  declined      | "Your offer was declined"
+  accepted      | "Your offer was accepted"
+  withdrawn     | ""
+  countered     | "You have a counter-offer, Your offer is waiting again"
+}
+
+test "mail that's held up from before an undo is dropped, even if the offer stands as it did" {
+  play(() => {
+    ((ann, room), bo, outcome) = (ann_and_attic(), joined("bo"), each(AfterUndo.all))
+    set_peer("smtp", :down)
+    deal = offered(bo, room, "06-01", "06-10", 300)
+    counter = countering(deal, "06-03", "06-12", 450)
+    ann.send(counter)
+    if each(false, true) { bo.send(turning_down(proposal_to(bo))) }
+
+    // Retries are far apart by now, so none comes while the offer is declined.
+    wait(10m)
+    for call in [declining(deal), undoing(deal)] { ann.send(call) }
+    if outcome is :declined { ann.send(declining(deal)) }
+    if outcome is :accepted { ann.send(accepting(deal)) }
+    if outcome is :withdrawn { bo.send(withdrawing(deal)) }
+    if outcome is :countered { ann.send(counter) }
+    wait(1m)
+
+    since = checkpoint()
+    set_peer("smtp", :ok)
+    wait(30m)
+    sent = since.outgoing_calls("MAIL").map(call => Text(last_as_reply([call]).header("subject")))
+    expect sent.sorted().join(", ") == outcome.subjects
   })
 }

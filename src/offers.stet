@@ -134,7 +134,7 @@ export mutation make(
   id = tx.new_id()
   db.offers.insert(id, Offer { room_id, seeker_id: user.id, stay })
   db.terms.insert(id, Private(user.id, Terms { price: offer.price, note: offer.note }))
-  offer_mail.tell(edit tx, room.tenant_id, :offered, id)
+  offer_mail.tell(db, edit tx, room.tenant_id, :offered, id)
   id
 }
 
