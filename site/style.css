@@ -83,6 +83,7 @@ main > section { margin-top: 1.75rem; padding-top: 0; border-top: 0 }
 .guest, .note { overflow-wrap: anywhere }
 .note { white-space: pre-line }
 .answers { display: flex; gap: 0.4rem }
+.undo small { margin-top: 0.25rem }
 
 /* Counter-offers */
 .counter, .tip { display: grid; gap: 0.3rem; padding: 0.6rem 0.8rem; border-radius: 8px; background: var(--shallows); text-align: start; white-space: normal }

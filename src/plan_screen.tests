@@ -12,12 +12,12 @@ import ./rooms { attic, attic_between, RoomDetails }
 
 with scenarios, test_tabs
 
-fn open_plan(summer: Summer) -> BrowserTab { summer.ann.open_tab("/my-rooms/{summer.room}") }
+pub fn open_plan(summer: Summer) -> BrowserTab { summer.ann.open_tab("/my-rooms/{summer.room}") }
 
 // The rent, then what's accepted and what that leaves, then the best total and what that would.
-fn figures(tab: BrowserTab) -> List<Text> { tab.texts(css(".stats dd")) }
+pub fn figures(tab: BrowserTab) -> List<Text> { tab.texts(css(".stats dd")) }
 
-fn standings(tab: BrowserTab) -> List<Text> {
+pub fn standings(tab: BrowserTab) -> List<Text> {
   (guests, badges) = (tab.texts(css("td .guest")), tab.texts(css("td .badge")))
   List.filled_by(guests.size, i => "{guests[i]}: {badges[i]}")
 }

@@ -18,6 +18,7 @@ import ./tips { Tip }
 // accepted anyway.
 pub type Standing = accepted | suggested | passed_over(cost: Dollars) | ruled_out(Obstacle) | ended
 
+// `undo_until` is when the time to undo its decline runs out, for as long as there's any left.
 pub data PlannedOffer {
   deal: Deal,
   seeker_name: Text,
@@ -25,6 +26,8 @@ pub data PlannedOffer {
   counter: OpenCounter?,
   counters_left: Int,
   tip: Tip?,
+  undo_until: Moment?,
+  has_had_undo: Bool,
 }
 
 // `rent` is for all of the empty dates. `accepted` and `suggested` are what those offers bring in.
@@ -56,6 +59,9 @@ export query for_room(user: User, db: State, now: Now, id: Text) -> Plan {
   }
 
   claim if succeeds { has_true_tips(result.offers, result.listing.calendar) }
+  claim if succeeds {
+    every it in result.offers { has_true_undo(it, db, now) }
+  }
 
   // A tenant is never told that leaving the suggestion would pay more.
   claim if succeeds {
@@ -66,7 +72,7 @@ export query for_room(user: User, db: State, now: Now, id: Text) -> Plan {
 
   room = access.own_room(db, user, id)
   listing = board.listing_of(db, user, id, room, now)
-  planned = plan_offers(db, access.offers_for(db, user, id), listing.calendar)
+  planned = plan_offers(db, access.offers_for(db, user, id), listing.calendar, now)
   prove every it in planned { (it.standing is :accepted) == (it.deal.status is :accepted) }
   proof accepted_total(planned)
   totals = Totals {
@@ -108,6 +114,7 @@ fn plan_offers(
   db: State,
   received: [(Text, Offer, Terms, Countered)],
   calendar: Calendar,
+  now: Moment,
 ) -> List<PlannedOffer> {
   proved require received.all_distinct(it => it.0)
   claim result.size == received.size
@@ -118,6 +125,7 @@ fn plan_offers(
 
   claim has_true_standings(result, calendar)
   claim has_true_tips(result, calendar)
+  claim every it in result { has_true_undo(it, db, now) }
 
   deals = received.map(((id, offer, terms, _)) => Deal(id, offer, terms))
   bids = deals.filter(deal => deal.status is :waiting).map(bid_of)
@@ -137,6 +145,8 @@ fn plan_offers(
       counter,
       counters_left,
       tip,
+      undo_until: undo_until(db, id, offer, now),
+      has_had_undo: db.has_had_undo(id),
     }
   })
 
@@ -157,6 +167,13 @@ fn plan_offers(
   prove every it in planned { has_true_tip(it, calendar, outlook, planner.income(best)) }
   proof tips_are_true(planned, calendar, outlook)
   planned
+}
+
+// An undo may still be refused, for a reason that can go away in that time.
+fn undo_until(db: State, id: Str, offer: Offer, now: Moment) -> Moment? {
+  if offer.status is not :declined { return none }
+  declined = try db.declines.get(id)
+  if declined.is_undone or now >= declined.undo_ends() { none } else { declined.undo_ends() }
 }
 
 fn bid_of(deal: Deal) -> Bid {
@@ -256,6 +273,15 @@ spec fn has_true_tip(
   } else {
     it.tip is none
   }
+}
+
+// The 24 hours are from NOTES.md, and not from the constant that they check.
+spec fn has_true_undo(it: PlannedOffer, db: State, now: Moment) -> Bool {
+  declined = db.declines.row(it.deal.id) else return it.undo_until is none and not it.has_had_undo
+  ends = declined.at + 24h
+  is_offered = it.deal.status is :declined and not declined.is_undone and now < ends
+  it.has_had_undo == declined.is_undone
+    and it.undo_until == if is_offered { some(ends) } else { none }
 }
 
 spec fn with_status(planned: [PlannedOffer], status: Status) -> [Bid] {

@@ -1,5 +1,7 @@
-// The buttons that decide an offer. Each asks first, and sends the offer as it was shown.
+// The buttons that decide an offer. Each sends the offer as it was shown, and all but Undo ask
+// first.
 import calls
+import locale
 import widgets/dialog
 import widgets/toasts
 import ../../src/decisions
@@ -9,7 +11,7 @@ import ./wording { dates, dollars }
 
 pub view AnswerButtons(offer: PlannedOffer, plan: Plan) {
   live decision = calls.deciding_on(offer.deal)
-  live subject = "{offer.seeker_name}'s {dollars(offer.deal.price)} for {dates(offer.deal.stay)}"
+  live subject = subject_of(offer)
   live outcome = consequences(offer, plan)
 
   // A handler keeps the parameters that it began with, so only a var can tell it of a newer plan.
@@ -60,7 +62,7 @@ pub view AnswerButtons(offer: PlannedOffer, plan: Plan) {
       on.click={
         if await dialog.confirm(
           "Decline {@subject}?",
-          detail: "This can't be undone.",
+          detail: undo_terms(offer),
           accept: "Decline",
           is_destructive: true,
         ) {
@@ -70,6 +72,36 @@ pub view AnswerButtons(offer: PlannedOffer, plan: Plan) {
     >
       "Decline"
     </button>
+  </div>
+}
+
+fn subject_of(offer: PlannedOffer) -> Text {
+  "{offer.seeker_name}'s {dollars(offer.deal.price)} for {dates(offer.deal.stay)}"
+}
+
+fn undo_terms(offer: PlannedOffer) -> Str {
+  if offer.has_had_undo {
+    return "This can't be undone, since the offer has had its one undo."
+  }
+
+  "You'll have 24 hours to undo this. An offer gets only one undo."
+}
+
+pub view UndoButton(offer: PlannedOffer, until: Moment) {
+  live decision = calls.deciding_on(offer.deal)
+
+  <div class="undo">
+    <button
+      class="small"
+      aria-label="Undo declining {subject_of(offer)}"
+      on.click={
+        await Server.decisions.undo_decline(@decision.seen)
+        toasts.show("{offer.seeker_name}'s offer is waiting again.", kind: :success)
+      }
+    >
+      "Undo"
+    </button>
+    <small>"Until {locale.date_time(until)}"</small>
   </div>
 }
 

@@ -9,7 +9,7 @@ import ./contact_link { ContactLink }
 import ./counter_buttons { TakeBackButton }
 import ./counter_form { CounterDraft, CounterForm }
 import ./counter_notice { CounterNotice }
-import ./decision_buttons { AnswerButtons, CancelButton }
+import ./decision_buttons { AnswerButtons, CancelButton, UndoButton }
 import ./wording { dollars }
 
 // The other fields are what the columns sort by.
@@ -87,6 +87,8 @@ view Cell(row: Row, field: Str, plan: Plan, on.counter: CounterDraft) {
         deal={@deal}
         other_name={@offer.seeker_name}
       />
+      :declined if @offer.undo_until is some(until) => <UndoButton offer={@offer} until={until}/>
+      :declined if @offer.has_had_undo => <small>"No undo left"</small>
       else => <span class="muted">"–"</span>
     }
   }

@@ -1,0 +1,96 @@
+// The Undo button. The offers are those of `busy_summer`.
+import test_tabs { BrowserTab, css }
+import server/scenarios { becomes_true, wait }
+import ./decisions { declining, undoing, withdrawing }
+import ./main { play, skip_to }
+import ./offers { offered }
+import ./plan_screen { figures, open_plan, standings }
+import ./plans { busy_summer }
+
+with scenarios, test_tabs
+
+const decline_ed = "Decline Ed's $920 for Aug 9 – Sep 1"
+const undo_ed = "Undo declining Ed's $920 for Aug 9 – Sep 1"
+
+fn undo_count(tab: BrowserTab) -> Int { tab.count(css("td button", text: "Undo")) }
+
+test "a tenant declines an offer, undoes that and accepts it, and its seeker sees it waiting" {
+  play(() => {
+    summer = busy_summer()
+    skip_to("03-01", 10h)
+    tab = open_plan(summer)
+    expect undo_count(tab) == 0
+    tab.click(decline_ed)
+    expect tab.has_text(css("dialog"), "You'll have 24 hours to undo this.")
+    tab.click(css("dialog button", text: "Decline"))
+    expect figures(tab) == ["$2,700", "$0", "$2,700", "$2,100", "$600"]
+    expect tab.texts(css(".undo small")) == ["Until Mar 2, 2027, 10:00 AM"]
+
+    tab.click(undo_ed)
+    expect figures(tab) == ["$2,700", "$0", "$2,700", "$2,450", "$250"]
+    expect standings(tab).has("Ed: Suggested") and undo_count(tab) == 0
+    eds = summer.seekers[3].open_tab("/my-offers")
+    expect eds.texts(css(".offer-card :is(.price, .badge)")) == ["$920", "Waiting"]
+
+    tab.click("Accept Ed's $920 for Aug 9 – Sep 1")
+    tab.click(css("dialog button", text: "Accept"))
+    expect figures(tab)[1] == "$920"
+  })
+}
+
+test "the button leaves an open screen when its time runs out, and a withdrawal has none" {
+  play(() => {
+    summer = busy_summer()
+    skip_to("03-01", 10h)
+    summer.ann.send(declining(summer.deals[3]))
+    summer.seekers[1].send(withdrawing(summer.deals[1]))
+    skip_to("03-02", 9h + 59m)
+    tab = open_plan(summer)
+    expect tab.is_visible(undo_ed) and undo_count(tab) == 1
+    wait(65s)
+    expect standings(tab).has("Ed: Declined") and undo_count(tab) == 0
+  })
+}
+
+test "a tenant is warned that a second decline is final, and then gets no button" {
+  play(() => {
+    summer = busy_summer()
+    for call in [declining(summer.deals[3]), undoing(summer.deals[3])] { summer.ann.send(call) }
+    tab = open_plan(summer)
+    tab.click(decline_ed)
+    expect tab.has_text(
+      css("dialog"),
+      "This can't be undone, since the offer has had its one undo.",
+    )
+    tab.click(css("dialog button", text: "Decline"))
+    expect tab.is_visible("No undo left") and undo_count(tab) == 0
+  })
+}
+
+test "a refused undo says why, and the button works once the cause has gone" {
+  play(() => {
+    summer = busy_summer()
+    summer.ann.send(declining(summer.deals[3]))
+    higher = offered(summer.seekers[3], summer.room, "08-09", "09-01", 950)
+    tab = open_plan(summer)
+    tab.click(undo_ed)
+    expect tab.has_text(css("body"), "That seeker has another offer waiting for the same dates.")
+
+    summer.seekers[3].send(withdrawing(higher))
+    expect becomes_true(15s, () => standings(tab).has("Ed: Withdrawn"))
+    tab.click(undo_ed)
+    expect figures(tab)[3] == "$2,450"
+  })
+}
+
+test "a decline is undone without a fuss, whatever the network does" {
+  play(() => {
+    summer = busy_summer()
+    summer.ann.send(declining(summer.deals[3]))
+    tab = open_plan(summer)
+    tab.set_network(each(:lost_request(1), :lost_reply(1), :repeat(5s)))
+    tab.click(undo_ed)
+    wait(45s)
+    expect figures(tab)[3] == "$2,450" and not tab.has_text(css("body"), "already waiting")
+  })
+}
