@@ -75,6 +75,8 @@ main > section { margin-top: 1.75rem; padding-top: 0; border-top: 0 }
 /* A tenant's plan */
 .accepted { background: var(--sea); color: white }
 .suggested { background: var(--sun); color: var(--on-sun) }
+/* Figures that are side by side share their rows, so they stay level if one label wraps. */
+.stats > div { display: grid; grid-row: span 2; grid-template-rows: subgrid; row-gap: 0 }
 @media (max-width: 30rem) { .stats > :first-child { grid-column: 1 / -1 } }
 .shortfall { color: var(--coral) }
 .offers small { display: block; color: var(--muted-foreground); font-weight: normal }
