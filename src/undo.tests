@@ -1,11 +1,12 @@
 // Undoing a decline. The offers are those of `busy_summer`.
 import calls { Edit }
+import tasks
 import server/scenarios { kill, start }
 import ./account { joined, signed_in }
 import ./counters { agreeing, counter_to, countered_flo }
 import ./decisions { accepting, canceling, declining, undoing, withdrawing }
 import ./main { play, skip_to }
-import ./offers { Deal, newest_deal, offered, offering }
+import ./offers { Deal, ann_and_attic, newest_deal, offered, offering }
 import ./people { id_of, invited }
 import ./plans { Summer, Totals, busy_summer }
 import ./rooms { attic, attic_between, RoomDetails }
@@ -188,5 +189,46 @@ test "an undo doesn't bring back a counter, which still counts toward the five" 
     expect counter_to(flo) is none
     expect flo.send(agreeing(proposal)) fails e and e.message == "That counter-offer has ended."
     expect countered_flo(summer).number == 2
+  })
+}
+
+type Rival = same_undo | same_dates | moving | disabling
+
+test "if an undo races with something that would stop it, no offer is left waiting wrongly" {
+  play(() => {
+    ((ann, room), bo, admin) = (ann_and_attic(), joined("bo"), signed_in("admin"))
+    (deal, rival) = (offered(bo, room, "06-01", "06-10", 300), each(Rival.all))
+    ann.send(declining(deal))
+    moved = RoomDetails { ..attic(), area: "Fresno" }
+    other_call = match rival {
+      :same_undo => ann.new_call(undoing(deal))
+      :same_dates => bo.new_call(offering(room, "06-01", "06-10", 350))
+      :moving => ann.new_call(Server.rooms.update(room, Edit.of(attic(), moved)))
+      :disabling => admin.new_call(Server.people.set_disabled(id_of(admin, "bo"), true))
+    }
+
+    racing = [ann.new_call(undoing(deal)), other_call]
+    simulate(only: [], () => {
+      has_worked = tasks.map_index(2, i => racing[i].send().status() == 200)
+      plan = ann.send(Server.plans.for_room(room))
+      waiting = plan.offers.count(it => it.deal.status is :waiting)
+      expect if rival is :disabling { has_worked[1] } else { has_worked[0] != has_worked[1] }
+      expect waiting == if rival is :disabling or plan.listing.area == "Fresno" { 0 } else { 1 }
+    })
+  })
+}
+
+test "an undo is saved whole and once, even if the server crashes or its disk fails" {
+  set_time_limit(5m)
+  play(() => {
+    ((ann, room), bo) = (ann_and_attic(), joined("bo"))
+    deal = offered(bo, room, "06-01", "06-10", 300)
+    ann.send(declining(deal))
+    same_call = ann.with_header("idempotency-key", "k1")
+    _ = simulate(() => same_call.post_call(undoing(deal)))
+    same_call.send(undoing(deal))
+    expect newest_deal(bo) == deal
+    ann.send(declining(deal))
+    expect ann.send(undoing(deal)) fails e and e.message.contains("already had its one undo")
   })
 }

@@ -1,5 +1,7 @@
-"""Posts a room for 366 nights, makes 500 offers, counters each, and checks the plan around a crash."""
+"""Posts a room for 366 nights, makes 500 offers, counters each, and checks the plan around a crash.
+Then it undoes declines at each of the room's limits."""
 import functools, random, tempfile, time
+import urllib.error
 from built_server import Person, Server, date
 
 CLEANING_DAYS = 1
@@ -61,6 +63,35 @@ def make_offers(server, tenant, room):
     return offers
 
 
+def is_undone(tenant, deal):
+    """The only refusal that's expected is for the room's limits."""
+    try:
+        tenant.call("decisions/undo_decline", seen=dict(deal, status="declined"))
+        return True
+    except urllib.error.HTTPError as refusal:
+        assert b"all the offers it can take" in refusal.read()
+        return False
+
+
+def undo_at_the_limits(server, tenant, room, deals):
+    """The first 200 offers are ruled out if the tenant leaves on day 122, and 400 on day 244."""
+    set_leaving(tenant, room, 244)
+    tenant.call("decisions/decline", seen=deals[0])
+    latecomer = Person(server, "latecomer")
+    latecomer.call("offers/make", room_id=room, offer=dict(check_in=date(300), check_out=date(301), price=1))
+    assert not is_undone(tenant, deals[0])  # 500 are waiting.
+    latecomer.call("decisions/withdraw", seen=latecomer.call("offers/mine")[0]["deal"])
+    began = time.monotonic()
+    assert is_undone(tenant, deals[0])
+    print(f"The undo took {time.monotonic() - began:.3f} s.")
+
+    set_leaving(tenant, room, 122)
+    for deal in [deals[1], *deals[399:]]:
+        tenant.call("decisions/decline", seen=deal)
+    assert is_undone(tenant, deals[399])  # It's the 200th that could be accepted.
+    assert not is_undone(tenant, deals[400]) and not is_undone(tenant, deals[1])
+
+
 with tempfile.TemporaryDirectory() as folder:
     server = Server(folder)
     with server:
@@ -83,3 +114,4 @@ with tempfile.TemporaryDirectory() as folder:
         assert plan["totals"]["suggested"] == best_total(offers), plan["totals"]
     with server:
         assert ann.call("plans/for_room", id=room)["offers"] == plan["offers"]
+        undo_at_the_limits(server, ann, room, [it["deal"] for it in plan["offers"]])
