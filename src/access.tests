@@ -4,7 +4,7 @@ import server/scenarios { TestClient, anonymous }
 import server/two_worlds
 import ./account { joined, signed_in }
 import ./counters { agreeing, countering, proposal_to, taking_back, turning_down }
-import ./decisions { accepting, canceling, declining, withdrawing }
+import ./decisions { accepting, canceling, declining, undoing, withdrawing }
 import ./main { play }
 import ./offers { ann_and_attic, newest_deal, offered, offering, repricing }
 import ./people { invited }
@@ -54,9 +54,11 @@ test "nobody but the tenant can tell what a seeker has offered" with scenarios {
   })
 }
 
-test "no request breaks a rule or panics" (seed: request_search.Seed) with scenarios {
-  set_time_limit(10m)
-  request_search.run(play, seed, set_up_users)
+// Each seed spends minutes finding a request for every route, and only seconds on its usual 750. So
+// this sends as many as all 128 seeds would, from just eight.
+test "no request breaks a rule or panics" with scenarios {
+  set_time_limit(30m)
+  request_search.run(play, u8(each(0..8)), set_up_users, requests: 12_000)
 }
 
 // List what a lower role may use after `except`, so that a route that's added later is refused too.
@@ -74,10 +76,7 @@ fn set_up_users(name: Str) -> Customer {
     (invited("clerk-{name}", :staff), invited("left-{name}", :staff))
   friend = joined("friend-{name}")
   post_and_offer(name, tenant: user, seeker: friend)
-
-  // Each is a tenant and a seeker. Every step in both directions would triple the search's time.
-  loft = friend.send(Server.rooms.post(RoomDetails { ..attic(), title: "{name}'s loft" }))
-  _ = user.send(offering(loft, "06-01", "06-10", 300, note: "A note from {name}"))
+  post_and_offer(name, tenant: friend, seeker: user)
   shed = user.send(Server.rooms.post(RoomDetails { ..attic(), title: "{name}'s shed" }))
   clerk.send(Server.rooms.take_down(shed))
   clerk.send(Server.rooms.lift_take_down(shed))
@@ -102,6 +101,15 @@ fn post_and_offer(name: Str, tenant: TestClient, seeker: TestClient) {
   _ = tenant.send(Server.plans.total_around(waiting.id, waiting.stay))
   tenant.send(countering(waiting, "06-02", "06-10", 320, note: "A counter from {name}"))
   tenant.send(accepting(offered(seeker, room, "07-01", "07-10", 300)))
+  canceled = offered(seeker, room, "08-01", "08-10", 300)
+  tenant.send(accepting(canceled))
+  seeker.send(canceling(canceled))
+  tenant.send(declining(offered(seeker, room, "06-05", "06-15", 300)))
+  seeker.send(withdrawing(offered(seeker, room, "06-05", "06-15", 300)))
+  undone = offered(seeker, room, "08-20", "08-25", 100)
+  tenant.send(declining(undone))
+  tenant.send(undoing(undone))
+  _ = seeker.send(repricing(undone, 150))
   counter = countering(offered(seeker, room, "08-01", "08-10", 300), "08-02", "08-10", 320)
   tenant.send(counter)
   tenant.send(taking_back(proposal_to(seeker)))
@@ -110,7 +118,4 @@ fn post_and_offer(name: Str, tenant: TestClient, seeker: TestClient) {
   tenant.send(counter)
   seeker.send(agreeing(proposal_to(seeker)))
   seeker.send(canceling(newest_deal(seeker)))
-  tenant.send(declining(offered(seeker, room, "06-05", "06-15", 300)))
-  seeker.send(withdrawing(offered(seeker, room, "06-05", "06-15", 300)))
-  _ = seeker.send(repricing(offered(seeker, room, "08-20", "08-25", 100), 150))
 }
