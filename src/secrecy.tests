@@ -7,7 +7,7 @@ import ../share/money { Price }
 import ../share/span { dates }
 import ./account { joined, signed_in }
 import ./counters { agreeing, countering, proposal_to, taking_back, turning_down }
-import ./decisions { accepting, canceling, declining, withdrawing }
+import ./decisions { accepting, canceling, declining, undoing, withdrawing }
 import ./main { play }
 import ./offers { ann_and_attic, newest_deal, offered, offering, repricing }
 import ./people { invited }
@@ -31,6 +31,10 @@ fn offer_at_each_stage(
 
   _ = bo.send(offering(room, "08-01", "08-09", price, note: note))
   ann.send(declining(newest_deal(bo)))
+
+  _ = bo.send(offering(room, "08-02", "08-09", price, note: note))
+  ann.send(declining(newest_deal(bo)))
+  ann.send(undoing(newest_deal(bo)))
 
   _ = bo.send(offering(room, "08-01", "08-08", price, note: note))
   bo.send(withdrawing(newest_deal(bo)))
@@ -66,7 +70,13 @@ test "no stage of an offer gives away its price or its note, even to a right gue
       guess = Deal { ..secret.deal, price: 300, note: "" }
       for outsider in [copy cy, copy admin] {
         _ = outsider.post_call(repricing(guess, 1))
-        for call in [accepting(guess), declining(guess), withdrawing(guess), canceling(guess)] {
+        for call in [
+          accepting(guess),
+          declining(guess),
+          undoing(guess),
+          withdrawing(guess),
+          canceling(guess),
+        ] {
           _ = outsider.post_call(call)
         }
       }
