@@ -247,3 +247,39 @@ pub spec fn reopens_no_counter(before: State, after: State) -> Bool {
     }
   }
 }
+
+// An offer that has ended keeps its dates, price and note, and is never booked in that change. Only
+// its tenant brings one back, only from a decline, and only once.
+pub spec fn revives_only_by_undo(before: State, after: State, user_id: Str, time: Moment) -> Bool {
+  every id: Text {
+    if before.offers.row(id) is some(was) and was.status is :declined | :withdrawn | :canceled {
+      after.saved_terms(id) == before.saved_terms(id)
+        and (after.offers.row(id) == was or was_undone(before, after, user_id, time, id, was))
+    }
+  }
+    and every id: Text {
+      if before.declines.row(id) is some(first) {
+        after.declines.row(id) == first
+          or after.declines.row(id) == Decline { ..first, is_undone: true }
+      }
+    }
+}
+
+// The 24 hours are from NOTES.md, and not from the constant that they check.
+spec fn was_undone(
+  before: State,
+  after: State,
+  user_id: Str,
+  time: Moment,
+  id: Str,
+  was: Offer,
+) -> Bool {
+  first = before.declines.row(id) else return false
+  was.status is :declined
+    and counters.tenant_of(before, id) == user_id
+    and after.offers.row(id) == Offer { ..was, status: :waiting }
+    and time < first.at + 24h
+    and after.rooms.row(was.room_id)?.area == first.area
+    and not first.is_undone
+    and after.declines.row(id)?.is_undone == true
+}

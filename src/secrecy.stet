@@ -227,6 +227,25 @@ pub fn deciding_hides_prices(
   proof_only(identical(answer, answer_after))
 }
 
+pub fn undoing_hides_prices(
+  edit db: State,
+  edit tx: Tx,
+  user: User,
+  seen: Seen<Deal>,
+  secret: Secret,
+) -> ProofOnly<Bool> fails nothing {
+  claim result
+
+  if may_know(db, user, secret) { return proof_only(true) }
+  var db_copy = copy db, tx_copy = copy tx
+
+  // allow(lost-edit): both runs have to start from the same rows.
+  answer = answer_of(() => decisions.undo_decline(user, edit db_copy, edit tx_copy, seen))
+  secret.put_in(edit db)
+  answer_after = answer_of(() => decisions.undo_decline(user, edit db, edit tx, seen))
+  proof_only(identical(answer, answer_after))
+}
+
 pub fn countering_hides_prices(
   edit db: State,
   edit tx: Tx,
