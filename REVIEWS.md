@@ -30,3 +30,35 @@ Each of these was tried, and may be what you want.
 - In scenes: prices typed in nine ways, a counter form whose offer changes, typing left in a form for another room, offer or person, and joining with an address that has been invited.
 
 Not tried: a real mail relay, or backups.
+
+## 2027-01-08, of 94e1673
+This looked where the review above didn't: mail, accounts, long tables, odd names, and the data folder. It found two more small bugs, both seen in Chromium against the built server. Neither saves a wrong stay or shows anyone's price. The code hasn't changed, so the two above are still open. The room is the same as above.
+
+### Bugs, worst first
+**1. With over 25 offers, another seeker can close the tenant's Accept question, again and again.**
+- Input: the room has 24 offers of $300 for 30 nights, one starting on each day from June 1. Ed offers $920 for August 9 to September 1, and is suggested. Bo offers $900 for August 5 to September 1. The tenant presses Accept on Ed's. While that question is open, Bo raises his price to $950.
+- Right answer: "Your plan has just changed. Still accept Ed's $920…? Your best possible total would fall from $1,250 to $1,220." NOTES.md says "they're asked once more, with the new figures", and that's what happens with one $300 offer fewer.
+- What it did: the question closed, with "This page changed before you could answer", and Ed's offer was no longer on that page of the table. Nothing was accepted. Bo went back to $900 and did it again, with the same result. src/plan_screen.tests has the rule that "a seeker who keeps changing their price can't stop the tenant from accepting another".
+
+**2. A seeker's name can reverse the price and dates in the tenant's question.**
+- Input: a seeker joins as "Eve" followed by U+202E, the invisible right-to-left override, which the Join form takes. She offers $109 for August 9 to September 1, and the tenant presses Accept.
+- Right answer: "Accept Eve's $109 for Aug 9 – Sep 1?", or else the name is refused. This is where the tenant checks what they're agreeing to, so a name shouldn't change how the rest reads.
+- What it did: it showed "Accept Eve?1 peS – 9 guA rof 901$ s'". It's plainly garbled, and the table behind it had the right price, so it's unlikely to fool anyone.
+
+### For the owner to decide
+Each of these was tried, and may be what you want.
+- **Should a guest be warned when staff disable their tenant?** Bo has an accepted stay in Ann's room, and staff disable Ann, as they would a fraud. Bo gets no mail, and My offers still says only "Accepted" and "Settle the keys and the payment with ann", with her address. A waiting offer says "Staff took this room down", so the person who's about to pay is the one who isn't told there. Nor is a tenant told that their guest is disabled.
+- **Should a missing mail setting lose mail for good?** "Your offer was accepted" was waiting for the relay when the server was restarted without SITE_URL. It started, and the mail never came, even after a restart with the setting back. With the setting kept, it came. The warning at the start says only that nobody can join, be invited or reset a password.
+- **Should a counter give its year?** Bo offers for June 1 to 24, 2027. The tenant moves the room to 2028, and counters with the same days of that year. Bo's card says "Jun 1 – Jun 24, 2027", and he's asked "Accept the counter-offer of $690 for Jun 1 – Jun 24?" His only hints are the lines such as "Check-in 366 days later", and the date until which he can cancel. The tenant's table marks his "Jun 1 – Jun 24" as "Outside the dates", in a room for "Jun 1 – Sep 1, 2028".
+- **Should an account that the first release disabled stop trading?** NOTES.md leaves it as it is. After the upgrade its room was still on the board, and its waiting offer was suggested and could be accepted.
+
+### What was tried, and held
+- Mail, through a stand-in SMTP relay: one that's busy, hangs, wants a login, is over its quota or defers an address, and a kill with mail waiting. The mail came once the relay was well, about five minutes later at worst. One bad address held up no other. Also titles with line breaks, a lone dot and emoji, addresses with accents or a plus, and a server in another time zone.
+- Accounts: inviting an address that's taken, staff acting on an invited admin, and joining or resetting as someone who's disabled. A session that ended with a counter half typed kept it. Back after signing out showed nothing private.
+- In Chromium: typing dates and searches key by key on a slow network, editing a room from two places, double clicks on roles and on posting, sorting the offers, and prices in seven languages. An open plan caught up after a restart.
+- Data: the first release's opens, and its waiting mail is sent. A journal that's cut short or changed, a second server on the same folder, and going back to a release without counters are each refused, with the reason.
+- Size: with 3,000 year-long rooms, a search took 0.03 s, and its pages had each room once. A plan with 366 accepted stays of $1,000,000 added up.
+
+Only a matter of looks: an area of 80 letters with no space makes the board scroll sideways, and so do figures over $10,000,000 on a phone's plan.
+
+Not tried: a relay with TLS, or backups, since this copy of Stet lacks the tool that `stet deploy` needs to write out/backup.
