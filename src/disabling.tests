@@ -14,7 +14,7 @@ import ./rooms { attic }
 
 with scenarios, test_tabs
 
-fn set_disabled(name: Str, is_disabled: Bool) {
+pub fn set_disabled(name: Str, is_disabled: Bool) {
   admin = signed_in("admin")
   admin.send(Server.people.set_disabled(id_of(admin, name), is_disabled))
 }
