@@ -1,12 +1,14 @@
-// What one side of a stay is told when staff disable the other. The offers are those of
-// `busy_summer`.
+// What one side of a stay is told when staff disable the other.
 import test_tabs { css }
-import server/scenarios { Checkpoint, becomes_true, checkpoint, last_as_reply, wait }
+import server/scenarios { Checkpoint, becomes_true, checkpoint, last_as_reply, set_peer, wait }
+import ./account { joined, signed_in }
 import ./decisions { accepting, canceling }
 import ./disabling { set_disabled }
-import ./main { play }
+import ./main { play, skip_to }
+import ./offers { Deal, newest_deal, offering }
 import ./plan_screen { figures, open_plan }
 import ./plans { Summer, busy_summer }
+import ./rooms { attic_between }
 
 with scenarios, test_tabs
 
@@ -66,4 +68,118 @@ test "a tenant is warned once of a disabled guest, and not of one who had cancel
       == ["Cy", "cy@example.com", "Accepted"]
     expect figures(tab)[1] == "$690"
   })
+}
+
+// ## Any run of disabling, enabling, canceling and trouble with mail
+
+type Person = ann | bo | cy
+
+// It's March 3. The first stay is over, the second has begun, and the last was never accepted.
+table Stay | tenant: Person | guest: Person | from: Str | to: Str | dates: Str {
+  over     | :ann           | :bo           | "03-01"   | "03-03" | "March 1, 2027 to March 3, 2027"
+  begun    | :ann           | :cy           | "03-01"   | "03-04" | "March 1, 2027 to March 4, 2027"
+  june     | :ann           | :bo           | "06-01"   | "06-10" | "June 1, 2027 to June 10, 2027"
+  july     | :ann           | :bo           | "07-01"   | "07-10" | "July 1, 2027 to July 10, 2027"
+  swapped  | :bo            | :ann          | "08-01"   | "08-10" | "August 1, 2027 to August 10, 2027"
+  unbooked | :bo            | :cy           | "08-15"   | "08-20" | "August 15, 2027 to August 20, 2027"
+}
+
+fn Stay.other_than(self, person: Person) -> Person? {
+  if person == @tenant { @guest } else if person == @guest { @tenant } else { none }
+}
+
+type Step = disable(Person) | enable(Person) | cancel(Stay) | mail_comes_back
+
+// Gives each stay a room of its own, and returns that room's id and the offer.
+fn book_each_stay() -> List<(Text, Deal)> {
+  people = Person.all.map(person => joined(person.name))
+  booked = Stay.all.map(stay => {
+    (tenant, guest) = (people[Int(stay.tenant)], people[Int(stay.guest)])
+    room = tenant.send(Server.rooms.post(attic_between("03-01", "09-01")))
+    _ = guest.send(offering(room, stay.from, stay.to, 777, note: "With my parrot."))
+    deal = newest_deal(guest)
+    if stay is not :unbooked { tenant.send(accepting(deal)) }
+    (room, deal)
+  })
+
+  wait(15s)
+  skip_to("03-03", 13h)
+  booked
+}
+
+// Lets the mail through, which has to be just the warnings that are due to those who can sign in.
+fn expect_mail(due: [(Person, Stay)], disabled: [Person]) {
+  since = checkpoint()
+  set_peer("smtp", :ok)
+  wait(15m)
+  set_peer("smtp", :down, optional: true)
+  for person in Person.all {
+    mail = mail_since(since, person.name)
+    expect not mail.any(text => text.contains("$") or text.contains("parrot"))
+    warnings = mail.filter(text => text.contains("disabled"))
+    expected = due.filter(((to, _)) => to == person and not disabled.has(to))
+    expect warnings.map(text => Text(text.split_text(" | ").list()[2])).sorted()
+      == expected.map(((_, stay)) => Text(stay.dates)).sorted()
+    expect warnings.count(text => text.contains("Hold any payment"))
+      == expected.count(((to, stay)) => to == stay.guest)
+  }
+}
+
+fn play_steps(steps: [Step]) {
+  play(() => {
+    booked = book_each_stay()
+    set_peer("smtp", :down, optional: true)
+    var accepted = Stay.all.filter(stay => stay is not :unbooked)
+    var disabled = List<Person>(), due = List<(Person, Stay)>()
+    for step in steps {
+      match step {
+        :disable(person) => {
+          set_disabled(person.name, true)
+          if disabled.has(person) { continue }
+          disabled.push(person)
+          for stay in accepted {
+            if stay is not :over and stay.other_than(person) is some(to) { due.push((to, stay)) }
+          }
+        }
+        :enable(person) => {
+          set_disabled(person.name, false)
+          disabled.retain(it => it != person)
+          due.retain(((to, stay)) => stay.other_than(to) != person)
+        }
+        :cancel(stay) => {
+          if stay is :over or not accepted.has(stay) or disabled.has(stay.tenant) { continue }
+          signed_in(stay.tenant.name).send(canceling(booked[Int(stay)].1))
+          accepted.retain(it => it != stay)
+          due.retain(it => it.1 != stay)
+        }
+        :mail_comes_back => {
+          expect_mail(due, disabled)
+          due.clear()
+        }
+      }
+    }
+
+    expect_mail(due, disabled)
+    for person in Person.all.filter(it => not disabled.has(it)) {
+      tab = signed_in(person.name).open_tab("/my-offers")
+      for stay in Stay.all {
+        other = stay.other_than(person) else continue
+        room = booked[Int(stay)].0
+        tab.visit(if person == stay.guest { "/rooms/{room}" } else { "/my-rooms/{room}" })
+        is_warned = accepted.has(stay) and disabled.has(other)
+        expect tab.has_text(css("main"), "Staff have disabled {other.name}'s account.") == is_warned
+        expect tab.has_text(css("main"), "Settle")
+          == (person == stay.guest and accepted.has(stay) and not is_warned)
+      }
+    }
+  })
+}
+
+test "just the other side of each stay is warned, and only while it's true" (steps: [Step; 6]) {
+  set_time_limit(10m)
+  play_steps(steps)
+}
+
+test "a warning that's held up doesn't come back when the account is disabled again" {
+  play_steps([:disable(:ann), :enable(:ann), :disable(:ann)])
 }
