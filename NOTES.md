@@ -25,6 +25,7 @@ Anyone who has signed in can be the *tenant* of their own rooms and a *seeker* o
 - While a room has a waiting offer, its area doesn't change. An edit that changes it is refused whole.
 - A waiting offer that fits can be accepted as it was made, even while it has a counter.
 - Every offer has a price, which its seeker set or accepted in a counter.
+- Only the other side of an accepted stay is warned that an account is disabled, on screen or by mail.
 - A visitor who hasn't signed in sees no rooms, since a listing says when a home is empty.
 
 ## Other rules
@@ -59,5 +60,7 @@ Anyone who has signed in can be the *tenant* of their own rooms and a *seeker* o
 - A room that's taken off the board gets no new offers, but its tenant can still accept those that it has. Only they, its seekers and staff can open it.
 - Staff can take down any room, even one that's already off the board, and that lasts until staff lift it. Meanwhile its plan and its waiting offers say so, and in all else it's like any room that's off the board. Staff find it in a list by title, which their account screen links to. Lifting leaves it off until its tenant puts it back. A room that was off the board before take-downs were saved counts as taken off by its tenant.
 - Disabling an account, in the same change, takes down all its rooms, ends its counters and withdraws all its waiting offers, counting those that are ruled out. Staff are told so first. Accepted stays are untouched, and so are other people's offers for those rooms. Enabling it brings nothing back. A refused attempt changes nothing, and an account that's already disabled is left as it is.
+- While one side of an accepted stay is disabled, the other sees a warning beside that stay, even if it's over. A guest's tells them to hold any payment, in place of telling them to settle it. The address still shows.
+- Disabling an account emails the other side once for each accepted stay that isn't over, with the room and the dates, and tells a guest to hold any payment. That mail is dropped if the account is enabled or the stay canceled before it goes, even if the account is then disabled again, which sends its own. None goes to someone who's disabled too, or for an account that was disabled before there were warnings.
 - A room also leaves the board while it has no night left to offer.
 - A tenant is emailed about each new offer, a seeker about each answer, and either about a stay that the other cancels. A seeker is also emailed about each counter, and the tenant about each answer to one, with the counter's dates. A seeker is emailed when an undo makes their offer wait again. No email has a price or a note in it. A change of price, a withdrawal or taking a counter back sends none. One that's been held up is dropped if its offer or its counter has moved on since, even if an undo has brought the offer back.

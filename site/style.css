@@ -85,6 +85,7 @@ main > section { margin-top: 1.75rem; padding-top: 0; border-top: 0 }
 .guest, .note { overflow-wrap: anywhere }
 .note { white-space: pre-line }
 .answers { display: flex; gap: 0.4rem }
+.offers .alert { margin: 0.4rem 0 0; padding: 0.4rem 0.6rem; font-size: 0.875rem; font-weight: normal; overflow-wrap: anywhere }
 .undo small { margin-top: 0.25rem }
 
 /* Counter-offers */

@@ -10,7 +10,7 @@ test "a tenant and a seeker see each other's address only while they have a stay
   play(() => {
     ((ann, room), bo) = (ann_and_attic(), joined("bo"))
     deal = offered(bo, room, "06-01", "06-10", 300)
-    asking = Server.contact.email(deal.id)
+    asking = Server.contact.partner(deal.id)
     expect ann.send(asking) is none and bo.send(asking) is none
 
     ann.send(accepting(deal))

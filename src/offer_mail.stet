@@ -1,5 +1,5 @@
-// Tells people by email when they get an offer, a counter or an answer, or a decline is undone. No
-// email has a price or a note in it.
+// Tells people by email when they get an offer, a counter or an answer, a decline is undone, or the
+// other side of their stay is disabled. No email has a price or a note in it.
 import error
 import json { Json }
 import smtp
@@ -21,12 +21,14 @@ pub table News        | subject: Str {
   countered           | "You have a counter-offer"
   counter_accepted    | "Your counter-offer was accepted"
   counter_turned_down | "Your counter-offer was turned down"
+  tenant_disabled     | "Your tenant's account was disabled"
+  guest_disabled      | "Your guest's account was disabled"
 }
 
 // News is true for as long as its offer has this status.
 table News.status(self) -> Status {
   :offered or :waiting_again or :countered or :counter_turned_down => :waiting
-  :accepted or :counter_accepted => :accepted
+  :accepted or :counter_accepted or :tenant_disabled or :guest_disabled => :accepted
   :declined                      => :declined
   :canceled                      => :canceled
 }
@@ -74,6 +76,21 @@ pub fn tell(
     is_after_undo,
   })
 }
+
+// Tells one side of a stay that the other has just been disabled.
+pub fn warn(db: State, edit tx: Tx, recipient_id: Str, disabled_id: Str, offer_id: Str) {
+  news: News = if db.tenant_of(offer_id) == disabled_id { :tenant_disabled } else { :guest_disabled }
+  is_after_undo = db.has_had_undo(offer_id)
+  Notices {}.add(edit tx, warnings_of(disabled_id), Notice { news, offer_id, recipient_id, is_after_undo })
+}
+
+// Checking the account as each one is sent wouldn't do, since it may have been disabled again.
+pub fn drop_warnings(edit tx: Tx, enabled_id: Str) {
+  Notices {}.remove_for(edit tx, warnings_of(enabled_id))
+}
+
+// The owner of those jobs. Any other's is its recipient.
+fn warnings_of(account_id: Str) -> Text { "warnings of {account_id}" }
 
 // Runs until the server stops. Without the settings for mail, the notices are dropped, and
 // account_mail.stet logs why.
@@ -129,5 +146,6 @@ fn text_of(db: State, site_url: Href, notice: Notice, offer: Offer, stay: Span) 
 
   days = [stay.check_in(), stay.check_out()]
   dates = days.map(day => zone.format("%B %-d, %Y", day.start_of_day())).join(" to ")
-  "{notice.news.subject}.\n\n{room.title}\n{dates}\n\n{link}\n"
+  advice = if notice.news is :tenant_disabled { "Hold any payment for this stay.\n\n" } else { "" }
+  "{notice.news.subject}.\n\n{room.title}\n{dates}\n\n{advice}{link}\n"
 }

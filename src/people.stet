@@ -4,14 +4,17 @@
 //
 // Nothing here sets a password or an address, since whoever can do that can sign in as anyone, and
 // read what's private to them. People choose their own passwords, by a link that's mailed to them.
+import time { DayNumber }
 import server/backend { After, Staff, Tx }
 import server/members
 import server/password_reset
 import server/private_rows
+import ../share/span
 import ./account
 import ./account { UserName }
 import ./account_mail
 import ./counters
+import ./offer_mail
 import ./roles
 import ./roles { Role }
 import ./state { database, Counter, Offer, Room, State }
@@ -82,7 +85,8 @@ export mutation set_role(staff: Staff, edit _db: State, edit tx: Tx, id: Text, r
 }
 
 // A disabled member is signed out and can't sign in. Their rooms are taken down, their counters
-// ended and their waiting offers withdrawn, and enabling them brings none of those back.
+// ended and their waiting offers withdrawn, and enabling them brings none of those back. Their stays
+// are kept, and the other side of each is warned.
 export mutation set_disabled(
   staff: Staff,
   edit db: State,
@@ -119,6 +123,9 @@ export mutation set_disabled(
     was_disabled = tx.members.get(id)?.disabled == true
     members.disable(edit tx, id, members.as_staff(staff), database)
     if was_disabled { return }
+    for (offer_id, partner_id) in partners_of(db, id, span.today(tx.now)) {
+      offer_mail.warn(db, edit tx, partner_id, id, offer_id)
+    }
 
     // The rule on withdrawing rests on this, and a proof can't see what `disable` does.
     if tx.members.get(id)?.disabled != true { panic("they've just been disabled") }
@@ -127,7 +134,30 @@ export mutation set_disabled(
     withdraw_offers(edit db, id)
   } else {
     members.enable(edit tx, id, members.as_staff(staff), database)
+    offer_mail.drop_warnings(edit tx, id)
   }
+}
+
+// Each of their accepted stays that isn't over, as its offer's id and the other side's.
+fn partners_of(db: State, id: Str, today: DayNumber) -> List<(Text, Text)> {
+  claim every offer_id: Text {
+    every other_id: Text {
+      result.has((offer_id, other_id))
+        == (db.offers.row(offer_id) is some(offer)
+          and offer.status is :accepted
+          and today < offer.stay.end
+          and db.rooms.row(offer.room_id) is some(room)
+          and ((room.tenant_id == id and offer.seeker_id == other_id)
+            or (offer.seeker_id == id and room.tenant_id == other_id)))
+    }
+  }
+
+  made = db.offers.all_with_key(it => it.seeker, id).keys()
+  (offers_received(db, id) + made).filter_map(offer_id => {
+    (offer, tenant_id) = (try db.offers.get(offer_id), try db.tenant_of(offer_id))
+    if offer.status is not :accepted or offer.stay.is_over(today) { return none }
+    (offer_id, if tenant_id == id { offer.seeker_id } else { tenant_id })
+  })
 }
 
 // Those that were sent to them end with their offers.

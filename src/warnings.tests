@@ -1,6 +1,8 @@
 // What one side of a stay is told when staff disable the other.
 import test_tabs { css }
-import server/scenarios { Checkpoint, becomes_true, checkpoint, last_as_reply, set_peer, wait }
+import server/scenarios {
+  Checkpoint, becomes_true, checkpoint, kill, last_as_reply, set_peer, start, wait,
+}
 import ./account { joined, signed_in }
 import ./decisions { accepting, canceling }
 import ./disabling { set_disabled }
@@ -35,7 +37,7 @@ test "a guest is told to hold their payment for as long as their tenant is disab
     expect not tab.has_text(css("main"), "Settle")
     expect tab.texts(css(".offer-card :is(.badge, .warning, .contact)"))
       == ["Accepted", hold_payment, "ann@example.com"]
-    expect mail_since(since, "cy") == [
+    expect mail_since(since, "Cy") == [
       "Your tenant's account was disabled. | Sunny attic | June 1, 2027 to June 24, 2027 | Hold any payment for this stay. | https://app.example/my-offers",
     ]
     expect since.outgoing_calls("MAIL").size == 1
@@ -65,7 +67,7 @@ test "a tenant is warned once of a disabled guest, and not of one who had cancel
     tab = open_plan(summer)
     expect tab.texts(css("td .warning")) == ["Staff have disabled Cy's account."]
     expect tab.texts(css("tr:has(.warning) :is(.guest, .contact, .badge)"))
-      == ["Cy", "cy@example.com", "Accepted"]
+      == ["Cy", "Cy@example.com", "Accepted"]
     expect figures(tab)[1] == "$690"
   })
 }
@@ -88,7 +90,7 @@ fn Stay.other_than(self, person: Person) -> Person? {
   if person == @tenant { @guest } else if person == @guest { @tenant } else { none }
 }
 
-type Step = disable(Person) | enable(Person) | cancel(Stay) | mail_comes_back
+type Step = disable(Person) | enable(Person) | cancel(Stay) | mail_comes_back | restart
 
 // Gives each stay a room of its own, and returns that room's id and the offer.
 fn book_each_stay() -> List<(Text, Deal)> {
@@ -142,6 +144,12 @@ fn play_steps(steps: [Step]) {
           }
         }
         :enable(person) => {
+          // Any mail to someone who's disabled is dropped when it's next tried, so let that happen.
+          if disabled.has(person) and due.any(((to, _)) => to == person) {
+            expect_mail(due, disabled)
+            due.clear()
+          }
+
           set_disabled(person.name, false)
           disabled.retain(it => it != person)
           due.retain(((to, stay)) => stay.other_than(to) != person)
@@ -155,6 +163,10 @@ fn play_steps(steps: [Step]) {
         :mail_comes_back => {
           expect_mail(due, disabled)
           due.clear()
+        }
+        :restart => {
+          kill()
+          start([])
         }
       }
     }
@@ -182,4 +194,11 @@ test "just the other side of each stay is warned, and only while it's true" (ste
 
 test "a warning that's held up doesn't come back when the account is disabled again" {
   play_steps([:disable(:ann), :enable(:ann), :disable(:ann)])
+}
+
+test "a warning that's held up lasts through a restart, and is dropped only with its own cause" {
+  play_steps([
+    :disable(:bo), :disable(:cy), :restart, :cancel(:june), :enable(:ann), :mail_comes_back,
+    :enable(:bo), :disable(:ann), :enable(:cy),
+  ])
 }

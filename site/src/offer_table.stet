@@ -5,7 +5,7 @@ import extra/data_table { column }
 import ../../share/money { Dollars, Price }
 import ../../share/span { Span }
 import ../../src/plans { Plan, PlannedOffer }
-import ./contact_link { ContactLink }
+import ./contact_details { GuestContact }
 import ./counter_buttons { TakeBackButton }
 import ./counter_form { CounterDraft, CounterForm }
 import ./counter_notice { CounterNotice }
@@ -66,7 +66,7 @@ view Cell(row: Row, field: Str, plan: Plan, on.counter: CounterDraft) {
   match field {
     "offer.seeker_name" => <div>
       <strong class="guest">{@offer.seeker_name}</strong>
-      if @deal.status is :accepted { <small><ContactLink offer_id={@deal.id}/></small> }
+      if @deal.status is :accepted { <GuestContact offer_id={@deal.id} name={@offer.seeker_name}/> }
       if not @deal.note.is_blank() { <small class="note">{@deal.note}</small> }
     </div>
     "check_in" => <div>

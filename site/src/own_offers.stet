@@ -2,7 +2,7 @@
 import editing { Draft }
 import widgets/dialog
 import ../../src/offers { OwnOffer, PriceAndNote }
-import ./contact_link { ContactLink }
+import ./contact_details { TenantContact }
 import ./counter_buttons { CounterAnswerButtons }
 import ./counter_notice { CounterNotice }
 import ./decision_buttons { CancelButton, WithdrawButton }
@@ -61,10 +61,7 @@ view OfferCard(offer: OwnOffer) {
       if not @deal.note.is_blank() { <p class="note muted">{@deal.note}</p> }
     </div>
     if @deal.status is :accepted {
-      <p>
-        "Settle the keys and the payment with {offer.tenant_name}: "
-        <ContactLink offer_id={@deal.id}/>
-      </p>
+      <TenantContact offer_id={@deal.id} name={offer.tenant_name}/>
     }
     if @deal.status is :waiting {
       if offer.is_room_taken_down { <p class="alert warning">"Staff took this room down."</p> }

@@ -84,7 +84,7 @@ view PersonRow(person: Person, is_admin: Bool) {
 fn agrees_to_disable(person: Person) -> Bool {
   await dialog.confirm(
     "Disable {person.email}?",
-    detail: "This also takes down all their rooms and withdraws all their waiting offers. Any counter-offer from them or to them ends. Accepted stays are kept. Enabling the account again brings nothing back.",
+    detail: "This also takes down all their rooms and withdraws all their waiting offers. Any counter-offer from them or to them ends. Accepted stays are kept, and the other side of each is warned. Enabling the account again brings nothing back.",
     accept: "Disable the account",
     is_destructive: true,
   )
