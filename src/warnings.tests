@@ -17,7 +17,7 @@ with scenarios, test_tabs
 const hold_payment = "Staff have disabled ann's account. Hold any payment for this stay."
 
 // The text of each mail that `name` has been sent, with its lines joined.
-fn mail_since(since: Checkpoint, name: Str) -> List<Text> {
+pub fn mail_since(since: Checkpoint, name: Str) -> List<Text> {
   since.outgoing_calls("MAIL {name}@example.com").map(call => {
     last_as_reply([call]).body.lines().filter(line => not line.is_empty()).join(" | ")
   })

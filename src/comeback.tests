@@ -1,0 +1,89 @@
+// A declined offer that can still come back, as its seeker sees it. The offers are those of
+// `busy_summer`.
+import test_tabs { BrowserTab, css, open_blank_tab }
+import server/scenarios { checkpoint, kill, start, wait }
+import ./account { signed_in }
+import ./decisions { accepting, declining, undoing, withdrawing }
+import ./main { play, skip_to }
+import ./offers { newest_deal }
+import ./plan_screen { standings }
+import ./plans { Summer, busy_summer }
+import ./warnings { mail_since }
+
+with scenarios, test_tabs
+
+// How the offer stands, what its card says of that, and its buttons.
+fn card(tab: BrowserTab) -> List<Text> { tab.texts(css(".offer-card :is(.badge, .alert, button)")) }
+
+fn comeback_until(time: Str) -> Text {
+  "ann can undo this until {time}, your time, so your offer can come back and be accepted. Withdraw it if you no longer want it."
+}
+
+test "a declined seeker is told that their offer can come back, and withdraws it for good" {
+  play(() => {
+    Summer { room, deals, .. } = busy_summer()
+    wait(15s)
+    skip_to("05-31", 19h)
+    signed_in("Bo").open_tab("/").close()
+    (ann, tab) = (signed_in("ann"), open_blank_tab(browser: "Bo"))
+    tab.set_time_zone("America/Los_Angeles")
+    skip_to("05-31", 20h)
+    since = checkpoint()
+    ann.send(declining(deals[0]))
+    tab.visit("/my-offers")
+    expect card(tab) == ["Declined", comeback_until("Jun 1, 2027, 1:00 PM"), "Withdraw"]
+
+    wait(15s)
+    tab.click("Withdraw offer for Jun 1 – Sep 1")
+    tab.click(css("dialog button", text: "Withdraw"))
+    wait(15s)
+    expect card(tab) == ["Withdrawn"] and since.outgoing_calls("MAIL").size == 1
+    expect mail_since(since, "Bo") == [
+      "Your offer was declined. | Sunny attic | June 1, 2027 to September 1, 2027 | The tenant can undo this until 20:00 UTC on June 1, 2027, so your offer can come back and be accepted. Withdraw it if you no longer want it. | https://app.example/my-offers",
+    ]
+
+    skip_to("06-01", 13h)
+    plan = ann.open_tab("/my-rooms/{room}")
+    expect standings(plan).has("Bo: Withdrawn") and plan.count(css("button", text: "Undo")) == 0
+    for call in [undoing(deals[0]), accepting(deals[0])] {
+      expect ann.send(call) fails e and e.message == "That offer has been withdrawn."
+    }
+  })
+}
+
+test "a declined offer can be withdrawn for 24 hours, through a restart" {
+  play(() => {
+    Summer { ann, seekers, deals, .. } = busy_summer()
+
+    // Ed's is first, so that it's saved at 10:00 to the millisecond.
+    skip_to("03-01", 10h)
+    for i in [3, 1] { ann.send(declining(deals[i])) }
+    kill()
+    start([])
+    skip_to("03-02", 9h + 59m)
+    seekers[1].send(withdrawing(newest_deal(seekers[1])))
+    expect newest_deal(seekers[1]).status is :withdrawn
+    (tab, declined) = (seekers[3].open_tab("/my-offers"), newest_deal(seekers[3]))
+    expect card(tab) == ["Declined", comeback_until("Mar 2, 2027, 10:00 AM"), "Withdraw"]
+
+    skip_to("03-02", 10h)
+    expect seekers[3].send(withdrawing(declined)) fails e
+      and e.message == "That offer has been declined."
+    wait(5s)
+    expect card(tab) == ["Declined"]
+  })
+}
+
+test "a second decline says nothing of coming back, and can't be withdrawn" {
+  play(() => {
+    Summer { ann, seekers, deals, .. } = busy_summer()
+    since = checkpoint()
+    for call in [declining(deals[2]), undoing(deals[2]), declining(deals[2])] { ann.send(call) }
+    wait(15s)
+    expect card(seekers[2].open_tab("/my-offers")) == ["Declined"]
+    expect mail_since(since, "Di").last()
+      == "Your offer was declined. | Sunny attic | June 26, 2027 to August 7, 2027 | https://app.example/my-offers"
+    expect seekers[2].send(withdrawing(newest_deal(seekers[2]))) fails e
+      and e.message == "That offer has been declined."
+  })
+}
