@@ -1,11 +1,11 @@
 // A declined offer that can still come back, as its seeker sees it. The offers are those of
 // `busy_summer`.
 import test_tabs { BrowserTab, css, open_blank_tab }
-import server/scenarios { checkpoint, kill, start, wait }
-import ./account { signed_in }
+import server/scenarios { checkpoint, kill, move_clock, set_peer, start, wait }
+import ./account { joined, signed_in }
 import ./decisions { accepting, declining, undoing, withdrawing }
 import ./main { play, skip_to }
-import ./offers { newest_deal }
+import ./offers { ann_and_attic, newest_deal, offered }
 import ./plan_screen { standings }
 import ./plans { Summer, busy_summer }
 import ./warnings { mail_since }
@@ -85,5 +85,40 @@ test "a second decline says nothing of coming back, and can't be withdrawn" {
       == "Your offer was declined. | Sunny attic | June 26, 2027 to August 7, 2027 | https://app.example/my-offers"
     expect seekers[2].send(withdrawing(newest_deal(seekers[2]))) fails e
       and e.message == "That offer has been declined."
+  })
+}
+
+type Step = decline | undo | half_a_day
+
+test "a seeker's screen and mail say that an offer can come back just when it can" (
+  steps: [Step; 4],
+) {
+  set_time_limit(10m)
+  play(() => {
+    ((ann, room), bo) = (ann_and_attic(), joined("bo"))
+    deal = offered(bo, room, "06-01", "06-10", 300)
+    set_peer("smtp", :down, optional: true)
+    ann.send(declining(deal))
+    for step in steps {
+      match step {
+        :decline => _ = ann.post_call(declining(deal))
+        :undo => _ = ann.post_call(undoing(deal))
+        :half_a_day => move_clock(12h)
+      }
+    }
+
+    since = checkpoint()
+    set_peer("smtp", :ok)
+    wait(15m)
+    (shown, mail) = (card(bo.open_tab("/my-offers")), mail_since(since, "bo"))
+    is_declined = newest_deal(bo).status is :declined
+
+    // The tenant does all that they can to book it.
+    can_come_back = ann.post_call(undoing(deal)).status() == 200
+    can_be_booked = ann.post_call(accepting(deal)).status() == 200
+    expect shown.has("Withdraw") == can_be_booked
+    expect shown.any(text => text.contains("can come back")) == can_come_back
+    expect mail.filter(text => text.contains("declined")).map(text => text.contains("come back"))
+      == if is_declined { [can_come_back] } else { [] }
   })
 }

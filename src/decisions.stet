@@ -97,10 +97,18 @@ export mutation undo_decline(user: User, edit db: State, edit tx: Tx, seen: Seen
 
 const too_late = "It's too late to undo that decline."
 
-export mutation withdraw(user: User, edit db: State, seen: Seen<Deal>) {
+export mutation withdraw(user: User, edit db: State, edit tx: Tx, seen: Seen<Deal>) {
   claim succeeds
     == (is_seeker_in(old db, user, seen.value) and is_still(:waiting, old db, seen.value))
   claim if succeeds { only_sets_status(old db, db, seen.value.id, :withdrawn) }
+
+  // A seeker can get out of any offer that its tenant could still book, whether their screen has it
+  // as waiting or as declined.
+  claim if is_seeker_in(old db, user, seen.value) {
+    is_waiting = is_still(:waiting, old db, Deal { ..seen.value, status: :waiting })
+    is_declined = is_still(:declined, old db, Deal { ..seen.value, status: :declined })
+    if is_waiting or (is_declined and may_wait_again(old db, old tx, seen.value.id)) { succeeds }
+  }
 
   id = seen.value.id
   (offer, _) = access.offer(db, user, id, :seeker)

@@ -202,7 +202,7 @@ fn decide(user: User, edit db: State, edit tx: Tx, decision: Decision, seen: See
   match decision {
     :accept => decisions.accept(user, edit db, edit tx, seen)
     :decline => decisions.decline(user, edit db, edit tx, seen)
-    :withdraw => decisions.withdraw(user, edit db, seen)
+    :withdraw => decisions.withdraw(user, edit db, edit tx, seen)
     :cancel => decisions.cancel(user, edit db, edit tx, seen)
   }
 }

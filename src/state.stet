@@ -339,6 +339,7 @@ pub State is saved_state.Stored {
     // Whatever the rules above allow, nobody is held to something that they didn't agree to.
     if not tx.skips_proof {
       proved require rules.books_only_what_was_agreed(before, after, tx.user_id)
+      proved require rules.keeps_withdrawals(before, after)
       proved require rules.reopens_no_counter(before, after)
       proved require rules.revives_only_by_undo(before, after, tx.user_id, tx.now)
     }
