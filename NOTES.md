@@ -18,6 +18,7 @@ Anyone who has signed in can be the *tenant* of their own rooms and a *seeker* o
 - Only its seeker can make, change or withdraw an offer, and nobody makes one for their own room. The one exception is that disabling an account withdraws its waiting offers.
 - Being staff never lets anyone accept, decline, counter, cancel or reprice an offer, undo its decline, or learn its price or note.
 - An undo never books a stay, and never changes an offer's dates, price or note.
+- Once a seeker's withdrawal has gone through, that offer is never booked.
 - A tenant never accepts a price or a note other than the one that they saw, and neither changes once it's accepted.
 - Once the day before check-in has passed, nothing that a guest does ends their stay.
 - Nothing that its tenant does puts a taken-down room back on the board. So a tenant who is staff can't lift their own take-down.
@@ -51,7 +52,9 @@ Anyone who has signed in can be the *tenant* of their own rooms and a *seeker* o
 - A stay that comes from a counter has the seeker's note, and not the tenant's. Before accepting, the seeker is told the time until which they can cancel, or that it's too late to.
 - A tip trims up to three days from either end of a waiting offer, or from both, and shrinks its price in proportion, to the nearest cent with halves up. It's the trim that raises the best total most, then the one with more nights, then the earlier. There's none that couldn't be sent, so none under $1, and none for an offer that has an open counter or has had five. Each tip's gain is for that tip alone, so gains don't add up.
 - Any waiting offer fixes its room's area, even one that's ruled out or whose check-in has passed, since it can still be countered. The tenant can decline it.
-- An offer that's withdrawn or canceled stays that way. So does one that's declined, unless the tenant undoes that in under 24 hours. A decline from before there were undos is final.
+- An offer that's withdrawn or canceled stays that way. So does one that's declined, unless in under 24 hours the tenant undoes that or its seeker withdraws it. A decline from before there were undos is final.
+- While a decline has its undo left and its 24 hours last, its seeker is told that the offer can come back, and until when: on screen in their own time, and in the mail about the decline in UTC. For that time they can withdraw it, even while something else would stop an undo. A decline that's final says nothing of this, and nor does its mail if that's held up until then.
+- A withdrawal goes through even if the offer has been declined or brought back since the seeker saw it, unless that decline is final.
 - An undo makes the offer wait again, in its old place in ties, even if it's now ruled out or its room is off the board or taken down. The counters that it has had still count toward its five.
 - An undo is refused, with the reason, if the offer has had one, if the room's area isn't what it was at the decline, if the seeker is disabled or has a waiting offer for the same dates in that room, or if the room is at its limit of 200 or 500, even for an offer that would come back ruled out. A seeker's limit of 10 doesn't apply, since the offer already counts. A refusal doesn't use up the undo, so it works once the cause has gone, as when the seeker is enabled again.
 - A declined offer has an Undo button, and the time when that runs out, for as long as its 24 hours last. One that's declined a second time has no button, and says why. The tenant is told which it will be before they decline.

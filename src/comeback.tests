@@ -1,5 +1,6 @@
 // A declined offer that can still come back, as its seeker sees it. The offers are those of
 // `busy_summer`.
+import tasks
 import test_tabs { BrowserTab, css, open_blank_tab }
 import server/scenarios { checkpoint, kill, move_clock, set_peer, start, wait }
 import ./account { joined, signed_in }
@@ -85,6 +86,53 @@ test "a second decline says nothing of coming back, and can't be withdrawn" {
       == "Your offer was declined. | Sunny attic | June 26, 2027 to August 7, 2027 | https://app.example/my-offers"
     expect seekers[2].send(withdrawing(newest_deal(seekers[2]))) fails e
       and e.message == "That offer has been declined."
+  })
+}
+
+test "a withdrawal goes through from a screen that has missed a decline or its undo" {
+  play(() => {
+    (Summer { ann, room, seekers, deals }, was_declined) = (busy_summer(), each(true, false))
+    if was_declined { ann.send(declining(deals[0])) }
+    tab = seekers[0].open_tab("/rooms/{room}")
+    tab.click("Withdraw offer for Jun 1 – Sep 1")
+    ann.send(if was_declined { undoing(deals[0]) } else { declining(deals[0]) })
+    wait(each(0s, 15s))
+    tab.click(css("dialog button", text: "Withdraw"))
+    expect card(tab) == ["Withdrawn"]
+  })
+}
+
+test "if a withdrawal races with an undo and an acceptance, just one side gets its way" {
+  play(() => {
+    ((ann, room), bo) = (ann_and_attic(), joined("bo"))
+    deal = offered(bo, room, "06-01", "06-10", 300)
+    ann.send(declining(deal))
+    racing = [
+      ann.new_call(undoing(deal)),
+      ann.new_call(accepting(deal)),
+      bo.new_call(withdrawing(newest_deal(bo))),
+    ]
+    simulate(only: [], () => {
+      has_worked = tasks.map_index(racing.size, i => racing[i].send().status() == 200)
+      expect has_worked[1] != has_worked[2]
+      expect newest_deal(bo).status == if has_worked[2] { :withdrawn } else { :accepted }
+    })
+  })
+}
+
+test "the mail about a decline that's held up until it's final says nothing of coming back" {
+  play(() => {
+    Summer { ann, deals, .. } = busy_summer()
+    set_peer("smtp", :down)
+    ann.send(declining(deals[1]))
+    wait(1m)
+    move_clock(24h)
+    since = checkpoint()
+    set_peer("smtp", :ok)
+    wait(15m)
+    expect mail_since(since, "Cy") == [
+      "Your offer was declined. | Sunny attic | June 1, 2027 to June 24, 2027 | https://app.example/my-offers",
+    ]
   })
 }
 

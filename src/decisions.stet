@@ -97,9 +97,15 @@ export mutation undo_decline(user: User, edit db: State, edit tx: Tx, seen: Seen
 
 const too_late = "It's too late to undo that decline."
 
+// The status that the seeker saw doesn't count, so neither a decline nor its undo gets in their
+// way.
 export mutation withdraw(user: User, edit db: State, edit tx: Tx, seen: Seen<Deal>) {
   claim succeeds
-    == (is_seeker_in(old db, user, seen.value) and is_still(:waiting, old db, seen.value))
+    == (is_seeker_in(old db, user, seen.value)
+      and offers.saved_deal(old db, seen.value.id) is some(saved)
+      and seen.value == Deal { ..saved, status: seen.value.status }
+      and (saved.status is :waiting
+        or (old db).can_come_back_until(seen.value.id, old tx.now) is not none))
   claim if succeeds { only_sets_status(old db, db, seen.value.id, :withdrawn) }
 
   // A seeker can get out of any offer that its tenant could still book, whether their screen has it
@@ -112,7 +118,9 @@ export mutation withdraw(user: User, edit db: State, edit tx: Tx, seen: Seen<Dea
 
   id = seen.value.id
   (offer, _) = access.offer(db, user, id, :seeker)
-  check_still(:waiting, seen, Deal(id, offer, access.terms(db, user, id)))
+  deal = Deal(id, offer, access.terms(db, user, id))
+  if db.undo_until(id, tx.now) is none { deal.check_status(:waiting) }
+  seen.check_unchanged(Deal { ..deal, status: seen.value.status }, message: has_changed)
   db.offers.put(id, Offer { ..offer, status: :withdrawn })
 }
 
@@ -142,11 +150,10 @@ export mutation cancel(user: User, edit db: State, edit tx: Tx, seen: Seen<Deal>
 
 pub fn check_still(needed: Status, seen: Seen<Deal>, saved: Deal) {
   saved.check_status(needed)
-  seen.check_unchanged(
-    saved,
-    message: "That offer has changed since you saw it. Take another look.",
-  )
+  seen.check_unchanged(saved, message: has_changed)
 }
+
+const has_changed = "That offer has changed since you saw it. Take another look."
 
 // ## What the claims mean
 // These read the saved rows themselves, so that a slip in access.stet or a calendar can't hide.

@@ -29,8 +29,8 @@ pub table News        | subject: Str {
 table News.status(self) -> Status {
   :offered or :waiting_again or :countered or :counter_turned_down => :waiting
   :accepted or :counter_accepted or :tenant_disabled or :guest_disabled => :accepted
-  :declined                      => :declined
-  :canceled                      => :canceled
+  :declined => :declined
+  :canceled => :canceled
 }
 
 // Some also needs its counter to be the offer's latest, with this status.
@@ -79,9 +79,19 @@ pub fn tell(
 
 // Tells one side of a stay that the other has just been disabled.
 pub fn warn(db: State, edit tx: Tx, recipient_id: Str, disabled_id: Str, offer_id: Str) {
-  news: News = if db.tenant_of(offer_id) == disabled_id { :tenant_disabled } else { :guest_disabled }
+  news: News = if db.tenant_of(offer_id) == disabled_id {
+    :tenant_disabled
+  } else {
+    :guest_disabled
+  }
+
   is_after_undo = db.has_had_undo(offer_id)
-  Notices {}.add(edit tx, warnings_of(disabled_id), Notice { news, offer_id, recipient_id, is_after_undo })
+  Notices {}.add(edit tx, warnings_of(disabled_id), Notice {
+    news,
+    offer_id,
+    recipient_id,
+    is_after_undo,
+  })
 }
 
 // Checking the account as each one is sent wouldn't do, since it may have been disabled again.
@@ -146,6 +156,18 @@ fn text_of(db: State, site_url: Href, notice: Notice, offer: Offer, stay: Span) 
 
   days = [stay.check_in(), stay.check_out()]
   dates = days.map(day => zone.format("%B %-d, %Y", day.start_of_day())).join(" to ")
-  advice = if notice.news is :tenant_disabled { "Hold any payment for this stay.\n\n" } else { "" }
+  advice = advice_on(db, notice, Clock.now()).map(it => "{it}\n\n") else ""
   "{notice.news.subject}.\n\n{room.title}\n{dates}\n\n{advice}{link}\n"
+}
+
+// This is worked out as the mail goes, since a decline may have become final while it was held up.
+fn advice_on(db: State, notice: Notice, now: Moment) -> Text? {
+  match notice.news {
+    :tenant_disabled => "Hold any payment for this stay."
+    :declined => {
+      until = zone.format("%H:%M UTC on %B %-d, %Y", try db.undo_until(notice.offer_id, now))
+      "The tenant can undo this until {until}, so your offer can come back and be accepted. Withdraw it if you no longer want it."
+    }
+    else => none
+  }
 }

@@ -50,6 +50,9 @@ test "the mail about an answer has the room and the dates, and nothing else" {
     ((ann, room), bo) = (ann_and_attic(), joined("bo"))
     [kept, refused] =
       ["06-01", "06-02"].map(from => offered(bo, room, from, "06-10", 300)) else never
+
+    // A decline that can still be undone says so too, as comeback.tests shows.
+    for call in [declining(refused), undoing(refused)] { ann.send(call) }
     for (call, opening, dates) in [
       (declining(refused), "Your offer was declined.", "June 2, 2027 to June 10, 2027"),
       (accepting(kept), "Your offer was accepted.", "June 1, 2027 to June 10, 2027"),

@@ -20,7 +20,8 @@ const max_waiting_offers = 500
 // All that a decision about an offer rests on. The page sends it back as the person saw it.
 pub data Deal { key id: Text, stay: Span, price: Price, note: Note, status: Status }
 
-// `obstacle` is what would stop the offer from being accepted now, if it's waiting.
+// `obstacle` is what would stop the offer from being accepted now, if it's waiting. `undo_until`
+// is when a decline becomes final, for as long as the offer can come back.
 pub data OwnOffer {
   deal: Deal,
   room_id: Text,
@@ -30,6 +31,7 @@ pub data OwnOffer {
   obstacle: Obstacle?,
   may_cancel: Bool,
   counter: OpenCounter?,
+  undo_until: Moment?,
 }
 
 pub data NewOffer { check_in: Date, check_out: Date, price: Price, note: Note = "" }
@@ -74,6 +76,10 @@ export query mine(user: User, db: State, now: Now) -> List<OwnOffer> {
     it.counter?.proposal == counters.saved_proposal(db, it.deal.id)
   }
 
+  claim succeeds and every it in result {
+    it.undo_until == db.can_come_back_until(it.deal.id, now)
+  }
+
   access.own_offers(db, user).map(
     ((id, offer, room, terms, proposal)) => own_offer(db, now, id, offer, room, terms, proposal)
   )
@@ -98,6 +104,7 @@ fn own_offer(
     obstacle: if offer.status is :waiting { calendar.obstacle_to(offer.stay) } else { none },
     may_cancel: offer.status is :accepted and not offer.stay.has_begun(calendar.today),
     counter: proposal.map(it => OpenCounter(it, calendar)),
+    undo_until: db.undo_until(id, now),
   }
 }
 

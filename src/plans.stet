@@ -117,6 +117,7 @@ fn plan_offers(
   now: Moment,
 ) -> List<PlannedOffer> {
   proved require received.all_distinct(it => it.0)
+  proved require every (id, offer, _, _) in received { db.offers.row(id) == offer }
   claim result.size == received.size
   claim every i, (id, offer, terms, _) in received { result[i].deal == Deal(id, offer, terms) }
   claim every i, (_, _, _, countered) in received {
@@ -145,7 +146,7 @@ fn plan_offers(
       counter,
       counters_left,
       tip,
-      undo_until: undo_until(db, id, offer, now),
+      undo_until: db.undo_until(id, now),
       has_had_undo: db.has_had_undo(id),
     }
   })
@@ -167,13 +168,6 @@ fn plan_offers(
   prove every it in planned { has_true_tip(it, calendar, outlook, planner.income(best)) }
   proof tips_are_true(planned, calendar, outlook)
   planned
-}
-
-// An undo may still be refused, for a reason that can go away in that time.
-fn undo_until(db: State, id: Str, offer: Offer, now: Moment) -> Moment? {
-  if offer.status is not :declined { return none }
-  declined = try db.declines.get(id)
-  if declined.is_undone or now >= declined.undo_ends() { none } else { declined.undo_ends() }
 }
 
 fn bid_of(deal: Deal) -> Bid {

@@ -31,9 +31,9 @@ pub fn keeps_room_limit(after: State, time: Moment, was: Room?, now: Room?) -> B
   not is_added or after.current_room_count(room.tenant_id, time) <= max_current_rooms
 }
 
-// Like `may_change_room`, for an offer's status. `takes_counter` and `undoes_decline` are the only
-// other changes. `is_disabling` says that the user is staff, and that the seeker's account is now
-// disabled.
+// Like `may_change_room`, for an offer's status. `takes_counter`, `undoes_decline` and
+// `withdraws_declined` are the only other changes. `is_disabling` says that the user is staff, and
+// that the seeker's account is now disabled.
 pub fn may_change_offer(
   db: State,
   user_id: Str,
@@ -117,6 +117,20 @@ pub fn undoes_decline(
     and after.terms.get(offer_id) == before.terms.get(offer_id)
     and after.declines.get(offer_id) == (Decline { ..decline, is_undone: true })
     and after.open_counter(offer_id) is none
+}
+
+// Whether the user is the seeker, and has withdrawn a declined offer that could still come back.
+pub fn withdraws_declined(
+  before: State,
+  after: State,
+  user_id: Str,
+  time: Moment,
+  offer_id: Str,
+) -> Bool {
+  was = before.offers.get(offer_id) else return false
+  was.seeker_id == user_id
+    and before.undo_until(offer_id, time) is not none
+    and after.offers.get(offer_id) == (Offer { ..was, status: :withdrawn })
 }
 
 // Whether the user may make `now` an offer's latest counter. One that has been sent can only end,
@@ -256,12 +270,17 @@ pub spec fn keeps_withdrawals(before: State, after: State) -> Bool {
 }
 
 // An offer that has ended keeps its dates, price and note, and is never booked in that change. Only
-// its tenant brings one back, only from a decline, and only once.
+// its tenant brings one back, only from a decline, and only once. Until then its seeker can withdraw
+// it.
 pub spec fn revives_only_by_undo(before: State, after: State, user_id: Str, time: Moment) -> Bool {
   every id: Text {
     if before.offers.row(id) is some(was) and was.status is :declined | :withdrawn | :canceled {
       after.saved_terms(id) == before.saved_terms(id)
-        and (after.offers.row(id) == was or was_undone(before, after, user_id, time, id, was))
+        and (after.offers.row(id) == was
+          or was_undone(before, after, user_id, time, id, was)
+          or (was.seeker_id == user_id
+            and before.can_come_back_until(id, time) is not none
+            and after.offers.row(id) == Offer { ..was, status: :withdrawn }))
     }
   }
     and every id: Text {

@@ -164,6 +164,14 @@ pub fn State.has_had_undo(self, offer_id: Str) -> Bool {
   @declines.get(offer_id)?.is_undone == true
 }
 
+// When the time to undo an offer's decline runs out, for as long as there's any left. An undo may
+// still be refused, for a reason that can go away in that time.
+pub fn State.undo_until(self, offer_id: Str, now: Moment) -> Moment? {
+  if @offers.get(offer_id)?.status != some(:declined) { return none }
+  declined = try @declines.get(offer_id)
+  if declined.is_undone or now >= declined.undo_ends() { none } else { declined.undo_ends() }
+}
+
 pub fn State.calendar_of(self, room_id: Str, room: Room, now: Moment) -> Calendar {
   claim result.empty == room.empty and result.cleaning_days == room.cleaning_days
   claim result.today == span.today(now)
@@ -195,6 +203,13 @@ pub spec fn State.is_free(self, room_id: Str, stay: Span, today: Int) -> Bool {
       stay.is_apart_from(other.stay, room.cleaning_days)
     }
   }
+}
+
+// This is kept apart from `undo_until`, which it checks. The 24 hours are from NOTES.md.
+pub spec fn State.can_come_back_until(self, offer_id: Str, now: Moment) -> Moment? {
+  (offer, first) = (try @offers.row(offer_id), try @declines.row(offer_id))
+  ends = first.at + 24h
+  if offer.status is :declined and not first.is_undone and now < ends { ends } else { none }
 }
 
 // An offer's price and note, for claims to speak of. Code has to ask `access.terms`.
@@ -275,6 +290,7 @@ pub State is saved_state.Stored {
       rules.may_change_offer(after, tx.user_id, is_disabling, was, offer)
         or rules.takes_counter(before, after, tx.user_id, id)
         or rules.undoes_decline(before, after, tx.user_id, tx.now, id)
+        or rules.withdraws_declined(before, after, tx.user_id, tx.now, id)
     })
 
     kept_offers = tx.keeps_rule(

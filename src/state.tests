@@ -185,7 +185,7 @@ test "an offer can't be saved without its terms, or lose them" {
   expect not is_allowed("cy", db => db.terms.remove("cy"))
 }
 
-test "an offer that has ended stays that way, apart from an undo" {
+test "an offer that has ended stays that way, apart from an undo or a withdrawal in its place" {
   (ended, status) = (each(Status.declined, :withdrawn, :canceled), each(Status.all))
   var db = State {}
   db.rooms.insert("attic", room_of("ann"))
@@ -365,4 +365,12 @@ test "a decline is recorded only as it happens, and that can't be renewed or rem
   id = each("cy", "declined", "twice", "long ago")
   expect rule_against("ann", 0, later.at, db => db.declines.put(id, later)) == rule
   expect rule_against("ann", db => db.declines.remove("twice")) == rule
+}
+
+test "only its seeker withdraws a declined offer, and only while it can come back" {
+  (user, role) = (each("ann", "flo", "clerk"), each(Role.all).rank())
+  (id, age) = (each("declined", "twice", "long ago"), each(24h - 1ms, 24h))
+  broken =
+    rule_against(user, role, Moment.epoch() + age, db => force_status(edit db, id, :withdrawn))
+  expect (broken is none) == (user == "flo" and id == "declined" and age < 24h)
 }

@@ -128,7 +128,8 @@ fn consequences(offer: PlannedOffer, plan: Plan) -> Text {
 }
 
 pub view WithdrawButton(deal: Deal) {
-  live decision = calls.deciding_on(deal)
+  // A decline or its undo is no reason to stop a withdrawal.
+  live decision = calls.deciding_on(Deal { ..deal, status: :waiting })
   live subject = "offer for {dates(deal.stay)}"
 
   <button

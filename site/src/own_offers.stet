@@ -1,5 +1,6 @@
 // A seeker's own offers, as a screen and as a list for a room's screen.
 import editing { Draft }
+import locale
 import widgets/dialog
 import ../../src/offers { OwnOffer, PriceAndNote }
 import ./contact_details { TenantContact }
@@ -38,6 +39,10 @@ pub view OfferList(heading: Str, list: List<OwnOffer>) {
   </section>
 }
 
+fn may_be_booked(offer: OwnOffer) -> Bool {
+  offer.deal.status is :waiting or offer.undo_until is not none
+}
+
 view OfferCard(offer: OwnOffer) {
   live deal = offer.deal
   var is_editing = false
@@ -74,8 +79,15 @@ view OfferCard(offer: OwnOffer) {
           <CounterAnswerButtons counter={counter} tenant_name={offer.tenant_name}/>
         </CounterNotice>
       }
+    }
+    if offer.undo_until is some(until) {
+      <p class="alert warning">
+        "{offer.tenant_name} can undo this until {locale.date_time(until)}, your time, so your offer can come back and be accepted. Withdraw it if you no longer want it."
+      </p>
+    }
+    if may_be_booked(offer) {
       <div class="answers">
-        if offer.obstacle is none {
+        if @deal.status is :waiting and offer.obstacle is none {
           <button
             class="small"
             aria-label="Change offer for {dates(@deal.stay)}"
