@@ -35,6 +35,30 @@ test "the board shows the soonest rooms first, and narrows them by words and dat
   })
 }
 
+test "punctuation in a search separates words, and by itself is no search"
+    with scenarios, test_tabs {
+  play(() => {
+    (ann, tab) = (joined("ann"), joined("bo").open_tab("/"))
+    _ = ann.send(Server.rooms.post(RoomDetails { ..attic(), description: "It has a balcony." }))
+    titles = css(".room-card h2")
+    for words in ["Oakland, balcony", "Oakland,balcony", "Oakland,", "balcony!", ","] {
+      tab.type("Where or what", words)
+      expect tab.texts(titles) == ["Sunny attic"]
+    }
+
+    tab.type("Where or what", "Oakland, garden")
+    expect tab.texts(titles).is_empty() and tab.has_text(css("main"), "No room matches.")
+  })
+}
+
+test "an empty board says so to a search for punctuation alone" with scenarios, test_tabs {
+  play(() => {
+    tab = joined("bo").open_tab("/")
+    tab.type("Where or what", ", ")
+    expect tab.has_text(css("main"), "There are no rooms on the board yet.")
+  })
+}
+
 test "each room is on just one page" with scenarios {
   play(() => {
     ann = joined("ann")
