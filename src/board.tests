@@ -1,5 +1,6 @@
 import test_tabs { css, open_tab }
 import server/scenarios { anonymous, wait }
+import ../share/span { dates }
 import ./account { join_by_form, joined, signed_in }
 import ./main { play }
 import ./rooms { attic, attic_between, RoomDetails }
@@ -130,4 +131,32 @@ test "staff find each taken-down room by its title, until they lift it" with sce
     expect ann.send(Server.board.taken_down(1)) fails e and e.kind is :forbidden
     expect not ann.open_tab("/account").is_visible("Taken-down rooms")
   })
+}
+
+type Word = oakland | attic | balcony | garden | jose | cat
+type Mark = Int where 0 <= it < 48
+
+const marks = "!\"#$%&'()*+,-./:;<=>?@[\\]^_`\{|}~ \t\u{a0}…–—‘’“”«»¿、。،"
+
+table Word.typed(self) -> Str {
+  :jose => "JOSÉ"
+  :cat  => "🐈"
+  else  => @name
+}
+
+test "a search finds a room just if it has every word, whatever punctuation is around them" (
+  pieces: [(Mark, Word?); 4],
+) {
+  room = Room {
+    tenant_id: "ann",
+    title: "Jose's attic",
+    area: "Oakland",
+    description: "It has a balcony.",
+    empty: dates("06-01", "09-01"),
+    monthly_rent: 900,
+    cleaning_days: 2,
+  }
+
+  typed = pieces.map(((mark, word)) => "{marks.chars.list()[mark]}{word?.typed() else ""}").join("")
+  expect has_words(room, typed) == not pieces.any(((_, word)) => word is some(:garden | :cat))
 }
