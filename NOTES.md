@@ -65,5 +65,6 @@ Anyone who has signed in can be the *tenant* of their own rooms and a *seeker* o
 - Disabling an account, in the same change, takes down all its rooms, ends its counters and withdraws all its waiting offers, counting those that are ruled out. Staff are told so first. Accepted stays are untouched, and so are other people's offers for those rooms. Enabling it brings nothing back. A refused attempt changes nothing, and an account that's already disabled is left as it is.
 - While one side of an accepted stay is disabled, the other sees a warning beside that stay, even if it's over. A guest's tells them to hold any payment, in place of telling them to settle it. The address still shows.
 - Disabling an account emails the other side once for each accepted stay that isn't over, with the room and the dates, and tells a guest to hold any payment. That mail is dropped if the account is enabled or the stay canceled before it goes, even if the account is then disabled again, which sends its own. None goes to someone who's disabled too, or for an account that was disabled before there were warnings.
+- A search finds the rooms that have each of its words in their title, area or description, whatever the case or accents. Punctuation separates words as a space does, so by itself it's an empty search. That includes every mark on a US keyboard, such as $ and +, but no other symbol or emoji.
 - A room also leaves the board while it has no night left to offer.
 - A tenant is emailed about each new offer, a seeker about each answer, and either about a stay that the other cancels. A seeker is also emailed about each counter, and the tenant about each answer to one, with the counter's dates. A seeker is emailed when an undo makes their offer wait again. No email has a price or a note in it. A change of price, a withdrawal or taking a counter back sends none. One that's been held up is dropped if its offer or its counter has moved on since, even if an undo has brought the offer back.

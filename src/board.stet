@@ -4,6 +4,7 @@ import time { Date, DayNumber }
 import server/backend { Now, Staff, User }
 import ../share/calendar { Calendar }
 import ../share/money { Price }
+import ../share/search { words_in }
 import ../share/span { Span }
 import ./access
 import ./account
@@ -89,10 +90,11 @@ fn page_of<T>(matching: [T], page: Int, to_listing: fn(T) -> Listing) -> Found {
   Found { listings: shown.map(to_listing), total: matching.size, page: shown_page, page_count }
 }
 
-fn has_words(room: Room, words: Str) -> Bool {
-  if words.is_blank() { return true }
+fn has_words(room: Room, typed: Str) -> Bool {
+  words = words_in(typed)
+  if words.is_empty() { return true }
   text = text_search.fold("{room.title} {room.area} {room.description}")
-  text_search.fold(words.first_bytes(200)).words().list().all(word => text.contains(word))
+  words.all(word => text.contains(text_search.fold(word)))
 }
 
 // With only one of the dates, any stay that begins or ends on it will do.

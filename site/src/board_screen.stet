@@ -2,6 +2,7 @@
 import router
 import time { Date }
 import extra/data_table/pagination { Pagination }
+import ../../share/search
 import ../../src/board { Wanted }
 import ./layout { Field, WidePage }
 import ./room_card { RoomCard }
@@ -16,7 +17,7 @@ view Board(
     Wanted { words: @words, check_in: @check_in, check_out: @check_out },
     @page,
   )
-  live is_searching = not @words.is_blank() or @check_in is not none or @check_out is not none
+  live is_searching = not search.words_in(@words).is_empty() or @check_in is not none or @check_out is not none
 
   <title>"Find a room"</title>
   <div class="sunrise stack">
