@@ -67,6 +67,29 @@ test "a tenant is warned that a second decline is final, and then gets no button
   })
 }
 
+test "a tenant whose old screen promised an undo is asked again before a final decline" {
+  play(() => {
+    (summer, is_offline) = (busy_summer(), each(false, true))
+    tab = open_plan(summer)
+    tab.click(decline_ed)
+    if is_offline { tab.set_network(:offline) } else { tab.hide() }
+    other = summer.ann.open_tab("/my-rooms/{summer.room}", browser: "phone")
+    other.click(decline_ed)
+    other.click(css("dialog button", text: "Decline"))
+    wait(1s)
+    other.click(undo_ed)
+
+    if is_offline { tab.set_network(:ok) } else { tab.show() }
+    wait(10s)
+    expect tab.has_text(css("dialog"), "You'll have 24 hours to undo this.")
+    tab.click(css("dialog button", text: "Decline"))
+    expect standings(tab).has("Ed: Suggested") and summer.totals().suggested == 2_450
+    expect tab.has_text(css("dialog"), "This can't be undone")
+    tab.click(css("dialog button", text: "Decline"))
+    expect standings(tab).has("Ed: Declined") and figures(tab)[3] == "$2,100"
+  })
+}
+
 test "a refused undo says why, and the button works once the cause has gone" {
   play(() => {
     summer = busy_summer()
