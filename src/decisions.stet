@@ -33,10 +33,18 @@ export mutation accept(user: User, edit db: State, edit tx: Tx, seen: Seen<Deal>
   offer_mail.tell(db, edit tx, offer.seeker_id, :accepted, id)
 }
 
-export mutation decline(user: User, edit db: State, edit tx: Tx, seen: Seen<Deal>) {
+pub type Promise = one_undo | no_undo
+
+// `promised` is what the tenant was last told of undoing this decline.
+export mutation decline(user: User, edit db: State, edit tx: Tx, seen: Seen<Deal>, promised: Promise) {
   claim succeeds
     == (is_tenant_in(old db, user, seen.value) and is_still(:waiting, old db, seen.value))
   claim if succeeds { only_declines(old db, db, seen.value.id, old tx.now) }
+
+  // A tenant who was promised an undo has one, for the whole 24 hours.
+  claim if succeeds and promised is :one_undo {
+    db.can_come_back_until(seen.value.id, old tx.now) == old tx.now + 24h
+  }
 
   id = seen.value.id
   (offer, room) = access.offer(db, user, id, :tenant)

@@ -10,8 +10,11 @@ import ./rooms { attic_between }
 with scenarios
 
 pub fn accepting(deal: Deal) -> ExportCall<()> { Server.decisions.accept(Seen.of(deal)) }
-pub fn declining(deal: Deal) -> ExportCall<()> { Server.decisions.decline(Seen.of(deal)) }
 pub fn withdrawing(deal: Deal) -> ExportCall<()> { Server.decisions.withdraw(Seen.of(deal)) }
+
+pub fn declining(deal: Deal, promised: Promise = :no_undo) -> ExportCall<()> {
+  Server.decisions.decline(Seen.of(deal), promised)
+}
 
 pub fn undoing(deal: Deal) -> ExportCall<()> {
   Server.decisions.undo_decline(Seen.of(Deal { ..deal, status: :declined }))

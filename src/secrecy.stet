@@ -196,12 +196,12 @@ pub fn revising_hides_prices(
   proof_only(identical(answer, answer_after))
 }
 
-pub type Decision = accept | decline | withdraw | cancel
+pub type Decision = accept | decline(decisions.Promise) | withdraw | cancel
 
 fn decide(user: User, edit db: State, edit tx: Tx, decision: Decision, seen: Seen<Deal>) {
   match decision {
     :accept => decisions.accept(user, edit db, edit tx, seen)
-    :decline => decisions.decline(user, edit db, edit tx, seen)
+    :decline(promised) => decisions.decline(user, edit db, edit tx, seen, promised)
     :withdraw => decisions.withdraw(user, edit db, edit tx, seen)
     :cancel => decisions.cancel(user, edit db, edit tx, seen)
   }

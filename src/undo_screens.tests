@@ -90,6 +90,46 @@ test "a tenant whose old screen promised an undo is asked again before a final d
   })
 }
 
+type Lag = up_to_date | hidden | offline | not_following | late_request
+
+test "however old their screen is, a tenant has an undo just if they were last told so" {
+  play(() => {
+    summer = busy_summer()
+    (lag, is_spent_first, agrees) = (each(Lag.all), each(false, true), each(false, true))
+    spending = [declining(summer.deals[3]), undoing(summer.deals[3])]
+    tab = open_plan(summer)
+    if lag is :not_following | :late_request { tab.set_network(:hold_streams) }
+    if lag is :offline { tab.set_network(:offline) }
+    if not is_spent_first { tab.click(decline_ed) }
+    if lag is :hidden { tab.hide() }
+    if lag is not :late_request {
+      for call in spending { summer.ann.send(call) }
+    }
+
+    if lag is :hidden { tab.show() }
+    wait(5s)
+    if tab.count(css("dialog")) == 0 { tab.click(decline_ed) }
+    tab.set_network(if lag is :late_request { :late_request(2s) } else { :ok })
+
+    // She'll always decline what she can undo, and a final decline only if she agrees.
+    var told = ""
+    while tab.count(css("dialog")) > 0 {
+      told = copy tab.texts(css("dialog"))[0]
+      answer = if agrees or told.contains("24 hours") { "Decline" } else { "Cancel" }
+      tab.click(css("dialog button", text: answer))
+      if lag is :late_request and told.contains("24 hours") {
+        for call in spending { summer.ann.send(call) }
+      }
+
+      wait(5s)
+    }
+
+    offer = summer.ann.send(Server.plans.for_room(summer.room)).offers[3]
+    expect told.contains("24 hours to undo") == (offer.undo_until is not none)
+    expect offer.deal.status == if agrees { :declined } else { :waiting }
+  })
+}
+
 test "a refused undo says why, and the button works once the cause has gone" {
   play(() => {
     summer = busy_summer()

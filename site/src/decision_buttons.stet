@@ -4,7 +4,7 @@ import calls
 import locale
 import widgets/dialog
 import widgets/toasts
-import ../../src/decisions
+import ../../src/decisions { Promise }
 import ../../src/offers { Deal }
 import ../../src/plans { Plan, PlannedOffer }
 import ./wording { dates, dollars }
@@ -60,13 +60,14 @@ pub view AnswerButtons(offer: PlannedOffer, plan: Plan) {
       class="small ghost"
       aria-label="Decline {@subject}"
       on.click={
+        promised: Promise = if offer.has_had_undo { :no_undo } else { :one_undo }
         if await dialog.confirm(
           "Decline {@subject}?",
-          detail: undo_terms(offer),
+          detail: undo_terms(promised),
           accept: "Decline",
           is_destructive: true,
         ) {
-          await Server.decisions.decline(@decision.seen)
+          await Server.decisions.decline(@decision.seen, promised)
         }
       }
     >
@@ -79,12 +80,9 @@ fn subject_of(offer: PlannedOffer) -> Text {
   "{offer.seeker_name}'s {dollars(offer.deal.price)} for {dates(offer.deal.stay)}"
 }
 
-fn undo_terms(offer: PlannedOffer) -> Str {
-  if offer.has_had_undo {
-    return "This can't be undone, since the offer has had its one undo."
-  }
-
-  "You'll have 24 hours to undo this. An offer gets only one undo."
+table undo_terms(promised: Promise) -> Str {
+  :one_undo => "You'll have 24 hours to undo this. An offer gets only one undo."
+  :no_undo  => "This can't be undone, since the offer has had its one undo."
 }
 
 pub view UndoButton(offer: PlannedOffer, until: Moment) {

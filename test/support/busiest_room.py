@@ -76,7 +76,7 @@ def is_undone(tenant, deal):
 def undo_at_the_limits(server, tenant, room, deals):
     """The first 200 offers are ruled out if the tenant leaves on day 122, and 400 on day 244."""
     set_leaving(tenant, room, 244)
-    tenant.call("decisions/decline", seen=deals[0])
+    tenant.call("decisions/decline", seen=deals[0], promised="one_undo")
     latecomer = Person(server, "latecomer")
     latecomer.call("offers/make", room_id=room, offer=dict(check_in=date(300), check_out=date(301), price=1))
     assert not is_undone(tenant, deals[0])  # 500 are waiting.
@@ -87,7 +87,7 @@ def undo_at_the_limits(server, tenant, room, deals):
 
     set_leaving(tenant, room, 122)
     for deal in [deals[1], *deals[399:]]:
-        tenant.call("decisions/decline", seen=deal)
+        tenant.call("decisions/decline", seen=deal, promised="one_undo")
     assert is_undone(tenant, deals[399])  # It's the 200th that could be accepted.
     assert not is_undone(tenant, deals[400]) and not is_undone(tenant, deals[1])
 
