@@ -20,6 +20,7 @@ Anyone who has signed in can be the *tenant* of their own rooms and a *seeker* o
 - An undo never books a stay, and never changes an offer's dates, price or note.
 - Once a seeker's withdrawal has gone through, that offer is never booked.
 - A tenant never accepts a price or a note other than the one that they saw, and neither changes once it's accepted.
+- A tenant who was last told that they could undo a decline never finds that it had no undo left.
 - Once the day before check-in has passed, nothing that a guest does ends their stay.
 - Nothing that its tenant does puts a taken-down room back on the board. So a tenant who is staff can't lift their own take-down.
 - While a room has an accepted stay that isn't over, its title and area don't change. An edit that changes either is refused whole.
@@ -57,7 +58,7 @@ Anyone who has signed in can be the *tenant* of their own rooms and a *seeker* o
 - A withdrawal goes through even if the offer has been declined or brought back since the seeker saw it, unless that decline is final.
 - An undo makes the offer wait again, in its old place in ties, even if it's now ruled out or its room is off the board or taken down. The counters that it has had still count toward its five.
 - An undo is refused, with the reason, if the offer has had one, if the room's area isn't what it was at the decline, if the seeker is disabled or has a waiting offer for the same dates in that room, or if the room is at its limit of 200 or 500, even for an offer that would come back ruled out. A seeker's limit of 10 doesn't apply, since the offer already counts. A refusal doesn't use up the undo, so it works once the cause has gone, as when the seeker is enabled again.
-- A declined offer has an Undo button, and the time when that runs out, for as long as its 24 hours last. One that's declined a second time has no button, and says why. The tenant is told which it will be before they decline.
+- A declined offer has an Undo button, and the time when that runs out, for as long as its 24 hours last. One that's declined a second time has no button, and says why. The tenant is told which it will be before they decline. If their screen was too old to know that it's final, the offer keeps waiting, and they're told so and asked again.
 - One seeker can make 10 offers for one room, counting those that have ended. A room takes no more while 200 could be accepted now, or while 500 are waiting whose check-in hasn't passed, counting those that are ruled out.
 - A tenant and a seeker see each other's email address only while they have an accepted stay.
 - A room that's taken off the board gets no new offers, but its tenant can still accept those that it has. Only they, its seekers and staff can open it.

@@ -38,7 +38,8 @@ pub type Promise = one_undo | no_undo
 // `promised` is what the tenant was last told of undoing this decline.
 export mutation decline(user: User, edit db: State, edit tx: Tx, seen: Seen<Deal>, promised: Promise) {
   claim succeeds
-    == (is_tenant_in(old db, user, seen.value) and is_still(:waiting, old db, seen.value))
+    == (is_tenant_in(old db, user, seen.value) and is_still(:waiting, old db, seen.value)
+      and (promised is :no_undo or (old db).declines.row(seen.value.id) is none))
   claim if succeeds { only_declines(old db, db, seen.value.id, old tx.now) }
 
   // A tenant who was promised an undo has one, for the whole 24 hours.
@@ -49,10 +50,14 @@ export mutation decline(user: User, edit db: State, edit tx: Tx, seen: Seen<Deal
   id = seen.value.id
   (offer, room) = access.offer(db, user, id, :tenant)
   check_still(:waiting, seen, Deal(id, offer, access.terms(db, user, id)))
-  db.offers.put(id, Offer { ..offer, status: :declined })
-  if not db.declines.has(id) {
-    db.declines.insert(id, Decline { at: tx.now, area: room.area })
+  is_first = not db.declines.has(id)
+  if promised is :one_undo and not is_first {
+    fail calls.invalid("That offer has had its one undo, so this decline would be final.")
+      .with_code("no_undo_left")
   }
+
+  db.offers.put(id, Offer { ..offer, status: :declined })
+  if is_first { db.declines.insert(id, Decline { at: tx.now, area: room.area }) }
 
   offer_mail.tell(db, edit tx, offer.seeker_id, :declined, id)
 }

@@ -1,7 +1,7 @@
 // Undoing a decline. The offers are those of `busy_summer`.
 import calls { Edit }
 import tasks
-import server/scenarios { kill, start }
+import server/scenarios { checkpoint, kill, start, wait }
 import ./account { joined, signed_in }
 import ./counters { agreeing, counter_to, countered_flo }
 import ./decisions { accepting, canceling, declining, undoing, withdrawing }
@@ -189,6 +189,18 @@ test "an undo doesn't bring back a counter, which still counts toward the five" 
     expect counter_to(flo) is none
     expect flo.send(agreeing(proposal)) fails e and e.message == "That counter-offer has ended."
     expect countered_flo(summer).number == 2
+  })
+}
+
+test "a decline that was promised an undo is refused once that's spent, and mails nobody" {
+  play(() => {
+    Summer { ann, seekers, deals, .. } = busy_summer()
+    for call in [declining(deals[3], :one_undo), undoing(deals[3])] { ann.send(call) }
+    wait(15s)
+    since = checkpoint()
+    expect ann.send(declining(deals[3], :one_undo)) fails e and e.code == "no_undo_left"
+    wait(15s)
+    expect newest_deal(seekers[3]) == deals[3] and since.outgoing_calls("MAIL").is_empty()
   })
 }
 

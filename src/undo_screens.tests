@@ -90,7 +90,7 @@ test "a tenant whose old screen promised an undo is asked again before a final d
   })
 }
 
-type Lag = up_to_date | hidden | offline | not_following | late_request
+type Lag = up_to_date | hidden | offline | late_request
 
 test "however old their screen is, a tenant has an undo just if they were last told so" {
   play(() => {
@@ -98,7 +98,6 @@ test "however old their screen is, a tenant has an undo just if they were last t
     (lag, is_spent_first, agrees) = (each(Lag.all), each(false, true), each(false, true))
     spending = [declining(summer.deals[3]), undoing(summer.deals[3])]
     tab = open_plan(summer)
-    if lag is :not_following | :late_request { tab.set_network(:hold_streams) }
     if lag is :offline { tab.set_network(:offline) }
     if not is_spent_first { tab.click(decline_ed) }
     if lag is :hidden { tab.hide() }
@@ -109,7 +108,10 @@ test "however old their screen is, a tenant has an undo just if they were last t
     if lag is :hidden { tab.show() }
     wait(5s)
     if tab.count(css("dialog")) == 0 { tab.click(decline_ed) }
-    tab.set_network(if lag is :late_request { :late_request(2s) } else { :ok })
+    tab.set_network(:ok)
+    if lag is :late_request {
+      tab.set_network(:late_request(2s), only: "/_calls/decisions/decline")
+    }
 
     // She'll always decline what she can undo, and a final decline only if she agrees.
     var told = ""

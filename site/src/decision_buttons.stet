@@ -40,6 +40,18 @@ pub view AnswerButtons(offer: PlannedOffer, plan: Plan) {
     )
   }
 
+  // This screen may have missed a decline and its undo, which leave the offer looking as it did.
+  fn decline() {
+    promised: Promise = if offer.has_had_undo { :no_undo } else { :one_undo }
+    if not await agrees_to_decline("Decline {@subject}?", promised) { return }
+    await Server.decisions.decline(@decision.seen, promised) catch refusal {
+      if refusal.code != "no_undo_left" { fail refusal }
+      if await agrees_to_decline("There's no undo left. Still decline {@subject}?", :no_undo) {
+        await Server.decisions.decline(@decision.seen, :no_undo)
+      }
+    }
+  }
+
   <div class="answers">
     if is_open(offer) {
       <button
@@ -59,17 +71,7 @@ pub view AnswerButtons(offer: PlannedOffer, plan: Plan) {
     <button
       class="small ghost"
       aria-label="Decline {@subject}"
-      on.click={
-        promised: Promise = if offer.has_had_undo { :no_undo } else { :one_undo }
-        if await dialog.confirm(
-          "Decline {@subject}?",
-          detail: undo_terms(promised),
-          accept: "Decline",
-          is_destructive: true,
-        ) {
-          await Server.decisions.decline(@decision.seen, promised)
-        }
-      }
+      on.click={await decline()}
     >
       "Decline"
     </button>
@@ -78,6 +80,10 @@ pub view AnswerButtons(offer: PlannedOffer, plan: Plan) {
 
 fn subject_of(offer: PlannedOffer) -> Text {
   "{offer.seeker_name}'s {dollars(offer.deal.price)} for {dates(offer.deal.stay)}"
+}
+
+fn agrees_to_decline(question: Str, promised: Promise) -> Bool {
+  await dialog.confirm(question, detail: undo_terms(promised), accept: "Decline", is_destructive: true)
 }
 
 table undo_terms(promised: Promise) -> Str {
