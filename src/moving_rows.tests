@@ -5,10 +5,12 @@ import server/scenarios { wait }
 import ../share/money { Price }
 import ../share/span { day }
 import ./account { joined }
+import ./counters { countering }
+import ./decisions { accepting, declining, undoing }
 import ./main { play }
 import ./offers { NewOffer, ann_and_attic, newest_deal, offered, repricing }
 import ./plan_screen { figures, open_plan }
-import ./plans { Summer }
+import ./plans { Summer, busy_summer }
 
 with scenarios, test_tabs
 
@@ -49,5 +51,58 @@ test "a tenant is asked once more if another seeker's price moves the offer to t
     set_bos_price(summer, 900)
     tab.click(css("dialog button", text: "Accept"))
     expect figures(tab)[1] == "$920" and tab.is_visible("Ed's stay is booked.")
+  })
+}
+
+type Stage = waiting | countered | undone | accepted
+
+// Ed's offer is then the last on the first page, by price, and Bo's is the first on the next.
+fn open_at(stage: Stage, summer: Summer) -> BrowserTab {
+  (ann, deal) = (summer.ann, summer.deals[0])
+  if stage is :countered { ann.send(countering(deal, "08-10", "09-01", 930)) }
+  if stage is :undone {
+    for call in [declining(deal), undoing(deal)] { ann.send(call) }
+  }
+
+  if stage is :accepted { ann.send(accepting(deal)) }
+  set_bos_price(summer, 921)
+  tab = open_plan(summer)
+  tab.fire_event(css("th button", text: "Price"), "click")
+  tab
+}
+
+// This finds the buttons by itself, so it covers any that's added later.
+test "whatever a row's button asks, the question stays open off the page, and its answer counts" {
+  set_time_limit(10m)
+  play(() => {
+    (summer, stage, index) = (crowded_summer(), each(Stage.all), each(0..5))
+    tab = open_at(stage, summer)
+    labels = tab.texts(css("tbody tr:last-child button"))
+    expect shows_ed(tab) and 1 <= labels.size <= 5
+    label = labels.get(index) else return
+    tab.click(css("tbody tr:last-child button", text: label))
+    (question, as_it_was) =
+      (tab.texts(css("dialog h2")), summer.seekers[0].send(Server.offers.mine()))
+    expect question.size == 1
+    if tab.count(css("dialog form input")) > 0 { tab.type("Total price ($)", "940") }
+
+    set_bos_price(summer, 919)
+    expect not shows_ed(tab) and tab.texts(css("dialog h2")) == question
+    while tab.count(css("dialog")) > 0 { tab.click(css("dialog button:last-child")) }
+    expect summer.seekers[0].send(Server.offers.mine()) != as_it_was
+  })
+}
+
+test "a seeker's question stays open whatever a decline or its undo does to their list" {
+  play(() => {
+    (Summer { ann, room, seekers, deals }, was_declined) = (busy_summer(), each(true, false))
+    if was_declined { ann.send(declining(deals[0])) }
+    tab = seekers[0].open_tab(each("/my-offers", "/rooms/{room}"))
+    tab.click("Withdraw offer for Jun 1 – Sep 1")
+    ann.send(if was_declined { undoing(deals[0]) } else { declining(deals[0]) })
+    wait(15s)
+    expect tab.texts(css("dialog h2")) == ["Withdraw your offer for Jun 1 – Sep 1?"]
+    tab.click(css("dialog button", text: "Withdraw"))
+    expect newest_deal(seekers[0]).status is :withdrawn
   })
 }
