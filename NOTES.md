@@ -42,6 +42,8 @@ Anyone who has signed in can be the *tenant* of their own rooms and a *seeker* o
 - A date has passed once it's over everywhere on Earth, so nobody is refused a stay that begins today where they live. An offer whose check-in has passed can't be accepted, and isn't suggested.
 - An offer that an accepted stay rules out isn't declined. It comes back if that stay is canceled.
 - If what an acceptance would do to the plan changes while the tenant is being asked, they're asked once more, with the new figures.
+- While the tenant is being asked about an offer, the table's rows keep their places, and a new offer's row waits. So no question closes because a row has moved. One still closes if its own offer or counter ends, or an offer that's being accepted is ruled out.
+- A declined offer that can still come back is listed with its seeker's waiting ones, under "Not final yet".
 - Of two offers with the same dates and price, the earlier is suggested.
 - A seeker isn't told whether their offer is in the suggestion, since that would give away the other prices.
 - A seeker can change a waiting offer's price and note. For other dates, they make another offer. A save that changes neither leaves its counter open.

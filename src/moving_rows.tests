@@ -2,53 +2,49 @@
 import test_tabs { BrowserTab, css }
 import time { Date }
 import server/scenarios { wait }
-import ../share/money { Price }
 import ../share/span { day }
 import ./account { joined }
 import ./counters { countering }
-import ./decisions { accepting, declining, undoing }
+import ./decisions { accepting, declining, undoing, withdrawing }
 import ./main { play }
 import ./offers { NewOffer, ann_and_attic, newest_deal, offered, repricing }
-import ./plan_screen { figures, open_plan }
+import ./plan_screen { figures, open_plan, standings }
 import ./plans { Summer, busy_summer }
 
 with scenarios, test_tabs
 
-// Ann's attic, with one more offer than a page of her table holds. Ed's is $920 and Bo's $900, and
-// the other 24 are $300.
-fn crowded_summer() -> Summer {
+// Ann's attic, with 24 offers of $300 whose check-ins are `days_apart`, from June 1.
+fn crowded_summer(days_apart: Int, nights: Int) -> Summer {
   ((ann, room), crowd) = (ann_and_attic(), ["Gus", "Hal", "Ida"].map(name => joined(name)))
-  for i in 0..24 {
-    start = day("06-01").day_number() + i
-    (check_in, check_out) = (Date.from_day_number(start), Date.from_day_number(start + 30))
+  deals = List.filled_by(24, i => {
+    start = day("06-01").day_number() + i * days_apart
+    (check_in, check_out) = (Date.from_day_number(start), Date.from_day_number(start + nights))
     _ = crowd[i / 8].send(Server.offers.make(room, NewOffer { check_in, check_out, price: 300 }))
-  }
+    newest_deal(crowd[i / 8])
+  })
 
-  (ed, bo) = (joined("Ed"), joined("Bo"))
-  deals = [offered(ed, room, "08-09", "09-01", 920), offered(bo, room, "08-05", "09-01", 900)]
-  Summer { ann, room, seekers: [ed, bo], deals }
-}
-
-fn set_bos_price(summer: Summer, price: Price) {
-  _ = summer.seekers[1].send(repricing(newest_deal(summer.seekers[1]), price))
-  wait(15s)
+  Summer { ann, room, seekers: crowd, deals }
 }
 
 fn shows_ed(tab: BrowserTab) -> Bool { tab.texts(css("td .guest")).has("Ed") }
 
 test "a tenant is asked once more if another seeker's price moves the offer to the next page" {
   play(() => {
-    summer = crowded_summer()
+    (summer, bo) = (crowded_summer(days_apart: 1, nights: 30), joined("Bo"))
+    _ = offered(joined("Ed"), summer.room, "08-09", "09-01", 920)
+    _ = offered(bo, summer.room, "08-05", "09-01", 900)
     tab = open_plan(summer)
     expect figures(tab)[3] == "$1,220"
     tab.click("Accept Ed's $920 for Aug 9 – Sep 1")
-    set_bos_price(summer, 950)
-    expect not shows_ed(tab) and tab.count(css("dialog")) == 1
+    _ = bo.send(repricing(newest_deal(bo), 950))
+    wait(15s)
+    expect not shows_ed(open_plan(summer)) and tab.count(css("dialog")) == 1
 
     tab.click(css("dialog button", text: "Accept"))
     expect tab.has_text(css("dialog"), "Your plan has just changed.")
     expect tab.has_text(css("dialog"), "would fall from $1,250 to $1,220.")
-    set_bos_price(summer, 900)
+    _ = bo.send(repricing(newest_deal(bo), 900))
+    wait(15s)
     tab.click(css("dialog button", text: "Accept"))
     expect figures(tab)[1] == "$920" and tab.is_visible("Ed's stay is booked.")
   })
@@ -56,40 +52,54 @@ test "a tenant is asked once more if another seeker's price moves the offer to t
 
 type Stage = waiting | countered | undone | accepted
 
-// Ed's offer is then the last on the first page, by price, and Bo's is the first on the next.
-fn open_at(stage: Stage, summer: Summer) -> BrowserTab {
-  (ann, deal) = (summer.ann, summer.deals[0])
-  if stage is :countered { ann.send(countering(deal, "08-10", "09-01", 930)) }
-  if stage is :undone {
-    for call in [declining(deal), undoing(deal)] { ann.send(call) }
-  }
-
-  if stage is :accepted { ann.send(accepting(deal)) }
-  set_bos_price(summer, 921)
-  tab = open_plan(summer)
-  tab.fire_event(css("th button", text: "Price"), "click")
-  tab
-}
-
-// This finds the buttons by itself, so it covers any that's added later.
-test "whatever a row's button asks, the question stays open off the page, and its answer counts" {
+// This finds the buttons by itself, so it covers any that's added later. No offers clash, so
+// they're in the order of their dates, and Ed's is the last on the first page until Bo's comes.
+test "whatever a row's button asks, the question stays open as the row moves, and its answer counts" {
   set_time_limit(10m)
   play(() => {
-    (summer, stage, index) = (crowded_summer(), each(Stage.all), each(0..5))
-    tab = open_at(stage, summer)
-    labels = tab.texts(css("tbody tr:last-child button"))
-    expect shows_ed(tab) and 1 <= labels.size <= 5
-    label = labels.get(index) else return
-    tab.click(css("tbody tr:last-child button", text: label))
-    (question, as_it_was) =
-      (tab.texts(css("dialog h2")), summer.seekers[0].send(Server.offers.mine()))
-    expect question.size == 1
-    if tab.count(css("dialog form input")) > 0 { tab.type("Total price ($)", "940") }
+    (summer, stage, index) = (crowded_summer(days_apart: 3, nights: 1), each(Stage.all), each(0..4))
+    (ann, ed) = (summer.ann, joined("Ed"))
+    deal = offered(ed, summer.room, "08-20", "09-01", 480)
+    match stage {
+      :waiting => {}
+      :countered => ann.send(countering(deal, "08-21", "09-01", 480))
+      :undone => for call in [declining(deal), undoing(deal)] { ann.send(call) }
+      :accepted => for it in summer.deals + [deal] { ann.send(accepting(it)) }
+    }
 
-    set_bos_price(summer, 919)
-    expect not shows_ed(tab) and tab.texts(css("dialog h2")) == question
+    (tab, as_it_was) = (open_plan(summer), ed.send(Server.offers.mine()))
+    labels = tab.texts(css("tbody tr:last-child button"))
+    expect tab.texts(css("td .guest")).last() == "Ed" and 1 <= labels.size <= 4
+    tab.click(css("tbody tr:last-child button", text: labels.get(index) else return))
+    question = tab.texts(css("dialog h2"))
+    if tab.count(css("dialog input")) > 0 { tab.type("Total price ($)", "500") }
+
+    earlier = offered(joined("Bo"), summer.room, "08-15", "08-16", 40)
+    if stage is :accepted { ann.send(accepting(earlier)) }
+    wait(15s)
+    expect not shows_ed(open_plan(summer))
+    expect question.size == 1 and tab.texts(css("dialog h2")) == question
     while tab.count(css("dialog")) > 0 { tab.click(css("dialog button:last-child")) }
-    expect summer.seekers[0].send(Server.offers.mine()) != as_it_was
+    expect ed.send(Server.offers.mine()) != as_it_was
+    expect standings(tab) == standings(open_plan(summer))
+  })
+}
+
+type Ending = left | withdrawn | refused
+
+test "a question that ends unanswered or refused books nothing, and the rows then move again" {
+  play(() => {
+    (summer, ending) = (busy_summer(), each(Ending.all))
+    tab = open_plan(summer)
+    tab.click("Accept Cy's $690 for Jun 1 – Jun 24")
+    _ = offered(joined("Gus"), summer.room, "06-01", "09-01", 5_000)
+    if ending is :withdrawn { summer.seekers[1].send(withdrawing(summer.deals[1])) }
+    if ending is :refused { _ = summer.seekers[1].send(repricing(summer.deals[1], 5)) }
+    wait(15s)
+    if ending is :left { tab.press("escape") }
+    if ending is :refused { tab.click(css("dialog button", text: "Accept")) }
+    expect tab.count(css("dialog")) == 0 and figures(tab)[1] == "$0"
+    expect standings(tab)[0] == "Gus: Suggested"
   })
 }
 
@@ -104,5 +114,21 @@ test "a seeker's question stays open whatever a decline or its undo does to thei
     expect tab.texts(css("dialog h2")) == ["Withdraw your offer for Jun 1 – Sep 1?"]
     tab.click(css("dialog button", text: "Withdraw"))
     expect newest_deal(seekers[0]).status is :withdrawn
+  })
+}
+
+test "an offer that can come back isn't listed as ended, or as not answered" {
+  play(() => {
+    Summer { ann, seekers, deals, .. } = busy_summer()
+    tab = seekers[0].open_tab("/my-offers")
+    for (call, heading) in [
+      (declining(deals[0]), "Not final yet"),
+      (undoing(deals[0]), "Not answered yet"),
+      (declining(deals[0]), "Ended"),
+    ] {
+      ann.send(call)
+      wait(15s)
+      expect tab.texts(css("main h2")) == [heading]
+    }
   })
 }

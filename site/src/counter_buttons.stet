@@ -5,6 +5,7 @@ import widgets/dialog
 import widgets/toasts
 import ../../share/span { Span }
 import ../../src/counters { OpenCounter, Proposal }
+import ./row_hold { hold_rows }
 import ./wording
 
 pub view CounterAnswerButtons(counter: OpenCounter, tenant_name: Str) {
@@ -67,6 +68,7 @@ pub view TakeBackButton(proposal: Proposal, seeker_name: Str) {
     class="small"
     aria-label="Take back {@subject}"
     on.click={
+      _hold = hold_rows()
       if await dialog.confirm(
         "Take back your {@subject}?",
         detail: "Their own offer keeps waiting.",

@@ -7,6 +7,7 @@ import widgets/toasts
 import ../../src/decisions { Promise }
 import ../../src/offers { Deal }
 import ../../src/plans { Plan, PlannedOffer }
+import ./row_hold { hold_rows }
 import ./wording { dates, dollars }
 
 pub view AnswerButtons(offer: PlannedOffer, plan: Plan) {
@@ -42,6 +43,7 @@ pub view AnswerButtons(offer: PlannedOffer, plan: Plan) {
 
   // This screen may have missed a decline and its undo, which leave the offer looking as it did.
   fn decline() {
+    _hold = hold_rows()
     promised: Promise = if offer.has_had_undo { :no_undo } else { :one_undo }
     if not await agrees_to_decline("Decline {@subject}?", promised) { return }
     await Server.decisions.decline(@decision.seen, promised) catch refusal {
@@ -59,6 +61,7 @@ pub view AnswerButtons(offer: PlannedOffer, plan: Plan) {
         class.primary={offer.standing is :suggested}
         aria-label="Accept {@subject}"
         on.click={
+          _hold = hold_rows()
           if await agrees_to_accept() {
             await Server.decisions.accept(@decision.seen)
             toasts.show("{offer.seeker_name}'s stay is booked.", kind: :success)
@@ -68,11 +71,7 @@ pub view AnswerButtons(offer: PlannedOffer, plan: Plan) {
         "Accept"
       </button>
     }
-    <button
-      class="small ghost"
-      aria-label="Decline {@subject}"
-      on.click={await decline()}
-    >
+    <button class="small ghost" aria-label="Decline {@subject}" on.click={await decline()}>
       "Decline"
     </button>
   </div>
@@ -83,7 +82,12 @@ fn subject_of(offer: PlannedOffer) -> Text {
 }
 
 fn agrees_to_decline(question: Str, promised: Promise) -> Bool {
-  await dialog.confirm(question, detail: undo_terms(promised), accept: "Decline", is_destructive: true)
+  await dialog.confirm(
+    question,
+    detail: undo_terms(promised),
+    accept: "Decline",
+    is_destructive: true,
+  )
 }
 
 table undo_terms(promised: Promise) -> Str {
@@ -163,6 +167,7 @@ pub view CancelButton(deal: Deal, other_name: Str) {
     class="small ghost"
     aria-label="Cancel {@subject}"
     on.click={
+      _hold = hold_rows()
       detail = "{other_name} is counting on it, and this can't be undone."
       if await dialog.confirm(
         "Cancel the {@subject}?",

@@ -10,6 +10,7 @@ import ./counter_buttons { TakeBackButton }
 import ./counter_form { CounterDraft, CounterForm }
 import ./counter_notice { CounterNotice }
 import ./decision_buttons { AnswerButtons, CancelButton, UndoButton }
+import ./row_hold
 import ./wording { dollars }
 
 // The other fields are what the columns sort by.
@@ -39,7 +40,10 @@ pub view OfferTable(plan: Plan) {
     column("answer", "Answer", has_data: false),
     column("tip_gain", "Counter-offer", cell_class: "countering"),
   ]
-  live rows = plan.offers.map(offer => Row(offer))
+
+  // While a question is open, the rows keep their places, and only their cells follow the plan.
+  var held = plan.offers
+  live rows = (if row_hold.is_held { @held } else { plan.offers }).map(offer => Row(offer))
   live table = data_table.table(
     @rows,
     row => row.offer.deal.id,
@@ -47,9 +51,16 @@ pub view OfferTable(plan: Plan) {
     default_sort: "offer.standing,check_in",
   )
 
+  task follow_plan {
+    run while not row_hold.is_held
+    restart on plan.offers
+
+    @held = plan.offers
+  }
+
   <data_table.Table table={@table} label="Offers" class="offers in-pane">
     view cell(row, field) {
-      <Cell row={row} field={field} plan={plan} on.counter={@countering = value}/>
+      <Cell id={row.offer.deal.id} field={field} plan={plan} on.counter={@countering = value}/>
     }
   </data_table.Table>
   if @rows.size > 25 { <data_table.Footer table={@table}/> }
@@ -59,14 +70,17 @@ pub view OfferTable(plan: Plan) {
   }
 }
 
-view Cell(row: Row, field: Str, plan: Plan, on.counter: CounterDraft) {
-  live offer = row.offer
-  live deal = row.offer.deal
+view Cell(id: Str, field: Str, plan: Plan, on.counter: CounterDraft) {
+  live offer =
+    plan.offers.first_where(it => it.deal.id == id) else panic("offers are never removed")
+  live deal = @offer.deal
 
   match field {
     "offer.seeker_name" => <div>
       <strong class="guest">{@offer.seeker_name}</strong>
-      if @deal.status is :accepted { <GuestContact offer_id={@deal.id} name={@offer.seeker_name}/> }
+      if @deal.status is :accepted {
+        <GuestContact offer_id={@deal.id} name={@offer.seeker_name}/>
+      }
       if not @deal.note.is_blank() { <small class="note">{@deal.note}</small> }
     </div>
     "check_in" => <div>
@@ -74,7 +88,9 @@ view Cell(row: Row, field: Str, plan: Plan, on.counter: CounterDraft) {
       <small>{wording.nights(@deal.stay.nights())}</small>
     </div>
     "offer.deal.price" => <strong class="price">{dollars(@deal.price)}</strong>
-    "per_night" => <span class="per-night">{wording.dollars_and_cents(row.per_night)}</span>
+    "per_night" => <span class="per-night">
+      {wording.dollars_and_cents(money.per_night(@deal.price, @deal.stay))}
+    </span>
     "offer.standing" => <StandingBadge offer={@offer}/>
     "tip_gain" => if @deal.status is :waiting {
       <Countering offer={@offer} on.counter={on.counter(value)}/>

@@ -13,6 +13,9 @@ import ./wording { dates, dollars }
 view MyOffers() at "/my-offers" in WidePage {
   live mine = await Server.offers.mine()
 
+  // These share a list, so that a decline or its undo moves no card from under an open question.
+  live open = @mine.filter(may_be_booked)
+
   <title>"My offers"</title>
   <h1>"My offers"</h1>
   if @mine.is_empty() {
@@ -22,10 +25,15 @@ view MyOffers() at "/my-offers" in WidePage {
     </div>
   }
   <OfferList heading="Your stays" list={@mine.filter(it => it.deal.status is :accepted)}/>
-  <OfferList heading="Not answered yet" list={@mine.filter(it => it.deal.status is :waiting)}/>
+  <OfferList
+    heading={
+      if @open.all(it => it.deal.status is :waiting) { "Not answered yet" } else { "Not final yet" }
+    }
+    list={@open}
+  />
   <OfferList
     heading="Ended"
-    list={@mine.filter(it => it.deal.status is :declined | :withdrawn | :canceled)}
+    list={@mine.filter(it => it.deal.status is not :accepted and not may_be_booked(it))}
   />
 }
 
