@@ -36,9 +36,16 @@ export mutation accept(user: User, edit db: State, edit tx: Tx, seen: Seen<Deal>
 pub type Promise = one_undo | no_undo
 
 // `promised` is what the tenant was last told of undoing this decline.
-export mutation decline(user: User, edit db: State, edit tx: Tx, seen: Seen<Deal>, promised: Promise) {
+export mutation decline(
+  user: User,
+  edit db: State,
+  edit tx: Tx,
+  seen: Seen<Deal>,
+  promised: Promise,
+) {
   claim succeeds
-    == (is_tenant_in(old db, user, seen.value) and is_still(:waiting, old db, seen.value)
+    == (is_tenant_in(old db, user, seen.value)
+      and is_still(:waiting, old db, seen.value)
       and (promised is :no_undo or (old db).declines.row(seen.value.id) is none))
   claim if succeeds { only_declines(old db, db, seen.value.id, old tx.now) }
 
@@ -57,7 +64,9 @@ export mutation decline(user: User, edit db: State, edit tx: Tx, seen: Seen<Deal
   }
 
   db.offers.put(id, Offer { ..offer, status: :declined })
-  if is_first { db.declines.insert(id, Decline { at: tx.now, area: room.area }) }
+  if is_first {
+    db.declines.insert(id, Decline { at: tx.now, area: room.area })
+  }
 
   offer_mail.tell(db, edit tx, offer.seeker_id, :declined, id)
 }

@@ -76,9 +76,7 @@ export query mine(user: User, db: State, now: Now) -> List<OwnOffer> {
     it.counter?.proposal == counters.saved_proposal(db, it.deal.id)
   }
 
-  claim succeeds and every it in result {
-    it.undo_until == db.can_come_back_until(it.deal.id, now)
-  }
+  claim succeeds and every it in result { it.undo_until == db.can_come_back_until(it.deal.id, now) }
 
   access.own_offers(db, user).map(
     ((id, offer, room, terms, proposal)) => own_offer(db, now, id, offer, room, terms, proposal)

@@ -85,8 +85,8 @@ export mutation set_role(staff: Staff, edit _db: State, edit tx: Tx, id: Text, r
 }
 
 // A disabled member is signed out and can't sign in. Their rooms are taken down, their counters
-// ended and their waiting offers withdrawn, and enabling them brings none of those back. Their stays
-// are kept, and the other side of each is warned.
+// ended and their waiting offers withdrawn, and enabling them brings none of those back. Their
+// stays are kept, and the other side of each is warned.
 export mutation set_disabled(
   staff: Staff,
   edit db: State,

@@ -265,13 +265,15 @@ pub spec fn reopens_no_counter(before: State, after: State) -> Bool {
 // Once it's withdrawn, an offer never changes again, and so is never booked.
 pub spec fn keeps_withdrawals(before: State, after: State) -> Bool {
   every id: Text {
-    if before.offers.row(id) is some(was) and was.status is :withdrawn { after.offers.row(id) == was }
+    if before.offers.row(id) is some(was) and was.status is :withdrawn {
+      after.offers.row(id) == was
+    }
   }
 }
 
 // An offer that has ended keeps its dates, price and note, and is never booked in that change. Only
-// its tenant brings one back, only from a decline, and only once. Until then its seeker can withdraw
-// it.
+// its tenant brings one back, only from a decline, and only once. Until then its seeker can
+// withdraw it.
 pub spec fn revives_only_by_undo(before: State, after: State, user_id: Str, time: Moment) -> Bool {
   every id: Text {
     if before.offers.row(id) is some(was) and was.status is :declined | :withdrawn | :canceled {

@@ -17,7 +17,8 @@ view Board(
     Wanted { words: @words, check_in: @check_in, check_out: @check_out },
     @page,
   )
-  live is_searching = not search.words_in(@words).is_empty() or @check_in is not none or @check_out is not none
+  live is_searching =
+    not search.words_in(@words).is_empty() or @check_in is not none or @check_out is not none
 
   <title>"Find a room"</title>
   <div class="sunrise stack">

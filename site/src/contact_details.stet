@@ -26,4 +26,4 @@ pub view GuestContact(offer_id: Text, name: Str) {
 
 fn disabled(name: Str) -> Text { "Staff have disabled {name}'s account." }
 
-view MailLink(address: Text) {<a class="contact" href="mailto:{address}">{address}</a>}
+view MailLink(address: Text) { <a class="contact" href="mailto:{address}">{address}</a> }
