@@ -39,6 +39,10 @@ fn offer_at_each_stage(
   _ = bo.send(offering(room, "08-01", "08-08", price, note: note))
   bo.send(withdrawing(newest_deal(bo)))
 
+  _ = bo.send(offering(room, "08-03", "08-08", price, note: note))
+  ann.send(declining(newest_deal(bo)))
+  bo.send(withdrawing(newest_deal(bo)))
+
   _ = bo.send(offering(room, "08-01", "08-07", price, note: note))
   ann.send(countering(newest_deal(bo), "06-20", "06-25", price, note: note))
   bo.send(agreeing(proposal_to(bo)))
