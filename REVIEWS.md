@@ -1,4 +1,5 @@
 # Reviews
+Each is as it was written. README.md's known limits are the findings that still stand.
 
 ## 2027-01-08, of 9a22e6c
 Two bugs, both small. Neither books a wrong stay, gives a wrong total or shows anyone's price. The examples use the ticket's room: Oakland, June 1 to September 1, 2027, with 2 cleaning days.
