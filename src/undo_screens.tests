@@ -3,7 +3,7 @@ import test_tabs { BrowserTab, css }
 import server/scenarios { becomes_true, wait }
 import ./decisions { declining, undoing, withdrawing }
 import ./main { play, skip_to }
-import ./offers { offered }
+import ./offers { offered, repricing }
 import ./plan_screen { figures, open_plan, standings }
 import ./plans { busy_summer }
 
@@ -87,6 +87,25 @@ test "a tenant whose old screen promised an undo is asked again before a final d
     expect tab.has_text(css("dialog"), "This can't be undone")
     tab.click(css("dialog button", text: "Decline"))
     expect standings(tab).has("Ed: Declined") and figures(tab)[3] == "$2,100"
+  })
+}
+
+test "a double click doesn't agree to a final decline, and nor does a yes to an older price" {
+  play(() => {
+    summer = busy_summer()
+    tab = open_plan(summer)
+    tab.click(decline_ed)
+    tab.hide()
+    for call in [declining(summer.deals[3]), undoing(summer.deals[3])] { summer.ann.send(call) }
+    tab.show()
+    tab.double_click(css("dialog button", text: "Decline"))
+    wait(1s)
+    expect tab.has_text(css("dialog"), "There's no undo left. Still decline Ed's $920")
+
+    _ = summer.seekers[3].send(repricing(summer.deals[3], 2_000))
+    wait(each(0s, 15s))
+    tab.click(css("dialog button", text: "Decline"))
+    expect tab.has_text(css("body"), "changed since") and standings(tab).has("Ed: Suggested")
   })
 }
 
