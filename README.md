@@ -1,6 +1,6 @@
 # Fill My Empty Summer
 
-A sublet board. A tenant posts the dates when their room will be empty, its rent and the cleaning days between guests. Seekers pick nights on its calendar and offer a total price. The tenant sees the best-paying set of offers charted against their rent, and what choosing any other offer would cost them. They accept offers one at a time, and the suggestion rebuilds around those. They can also counter an offer with other dates or another price, which its seeker accepts or turns down, and a tip shows where trimming a few days would raise the total. If they decline an offer by mistake, they have 24 hours to undo that, unless its seeker withdraws it first. A tenant and their guest get each other's email address, and settle the payment themselves. NOTES.md has the rules and the open questions, and REVIEWS.md has what reviews have found.
+A sublet board. A tenant posts the dates when their room will be empty, its rent and the cleaning days between guests. Seekers pick nights on its calendar and offer a total price. The tenant sees the best-paying set of offers charted against their rent, and what choosing any other offer would cost them. They accept offers one at a time, and the suggestion rebuilds around those. They can also counter an offer with other dates or another price, which its seeker accepts or turns down, and a tip shows where trimming a few days would raise the total. If they decline an offer by mistake, they have 24 hours to undo that, unless its seeker withdraws it first. A tenant and their guest get each other's email address, and settle the payment themselves. NOTES.md has the rules and the open questions.
 
     stet run --watch                  # serves it at http://127.0.0.1:8081, and prints any mail
     stet prove --thorough             # proves the claims
