@@ -6,6 +6,7 @@ import ./counters { agreeing, counter_to, countered, proposal_to }
 import ./decisions { accepting }
 import ./main { play }
 import ./offers { repricing }
+import ./plan_screen { figures }
 import ./plans { Summer, busy_summer }
 import ./board
 
@@ -14,12 +15,6 @@ with scenarios, test_tabs
 fn open_plan(summer: Summer) -> BrowserTab { summer.ann.open_tab("/my-rooms/{summer.room}") }
 
 fn previewed(tab: BrowserTab) -> List<Text> { tab.texts(css("dialog .quote strong")) }
-
-// What's accepted, and the best possible total.
-fn totals(tab: BrowserTab) -> List<Text> {
-  figures = tab.texts(css(".stats dd"))
-  [figures[1], figures[3]]
-}
 
 test "a tenant is shown what a counter would bring in without its offer's own dates" {
   play(() => {
@@ -35,10 +30,12 @@ test "a tenant is shown what a counter would bring in without its offer's own da
     expect tab.has_text(css("dialog"), "Ed can book this without asking you again.")
     tab.click("Send counter-offer")
     expect tab.texts(css(".counter strong")) == ["$1,000 for Jun 1 – Jun 24"]
-    expect tab.is_visible("How about June?") and totals(tab) == ["$0", "$2,450"]
+    expect tab.is_visible("How about June?")
+    expect figures(tab).accepted == "$0" and figures(tab).best_total == "$2,450"
 
     summer.seekers[3].send(agreeing(proposal_to(summer.seekers[3])))
-    expect becomes_true(15s, () => totals(tab) == ["$1,000", "$1,840"])
+    expect becomes_true(15s, () => figures(tab).accepted == "$1,000")
+    expect figures(tab).best_total == "$1,840"
     expect tab.count(css(".counter")) == 0
   })
 }
@@ -137,13 +134,15 @@ test "a tenant sends a tip, which no other seeker notices until it's accepted" {
     tab.click("Use tip to ask Flo $1,053 for Jun 26 – Aug 4")
     expect previewed(tab) == ["$2,663"]
     tab.click("Send counter-offer")
-    expect totals(tab) == ["$0", "$2,450"] and tab.count(css(".tip")) == 1
+    expect figures(tab).accepted == "$0" and figures(tab).best_total == "$2,450"
+    expect tab.count(css(".tip")) == 1
     expect di.open_tab("/rooms/{summer.room}").screen() == seen_by_di
 
     flo = summer.seekers[4].open_tab("/my-offers")
     flo.click("Accept counter-offer of $1,053 for Jun 26 – Aug 4")
     flo.click("Accept and book")
-    expect becomes_true(15s, () => totals(tab) == ["$1,053", "$2,663"])
+    expect becomes_true(15s, () => figures(tab).accepted == "$1,053")
+    expect figures(tab).best_total == "$2,663"
     expect summer.standings()
       == [:ruled_out(:taken), :suggested, :ruled_out(:taken), :suggested, :accepted]
     expect tab.count(css(".tip")) == 0

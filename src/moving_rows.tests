@@ -34,7 +34,7 @@ test "a tenant is asked once more if another seeker's price moves the offer to t
     _ = offered(joined("Ed"), summer.room, "08-09", "09-01", 920)
     _ = offered(bo, summer.room, "08-05", "09-01", 900)
     tab = open_plan(summer)
-    expect figures(tab)[3] == "$1,220"
+    expect figures(tab).best_total == "$1,220"
     tab.click("Accept Ed's $920 for Aug 9 – Sep 1")
     _ = bo.send(repricing(newest_deal(bo), 950))
     wait(15s)
@@ -46,7 +46,7 @@ test "a tenant is asked once more if another seeker's price moves the offer to t
     _ = bo.send(repricing(newest_deal(bo), 900))
     wait(15s)
     tab.click(css("dialog button", text: "Accept"))
-    expect figures(tab)[1] == "$920" and tab.is_visible("Ed's stay is booked.")
+    expect figures(tab).accepted == "$920" and tab.is_visible("Ed's stay is booked.")
   })
 }
 
@@ -98,7 +98,7 @@ test "a question that ends unanswered or refused books nothing, and the rows the
     wait(15s)
     if ending is :left { tab.press("escape") }
     if ending is :refused { tab.click(css("dialog button", text: "Accept")) }
-    expect tab.count(css("dialog")) == 0 and figures(tab)[1] == "$0"
+    expect tab.count(css("dialog")) == 0 and figures(tab).accepted == "$0"
     expect standings(tab)[0] == "Gus: Suggested"
   })
 }

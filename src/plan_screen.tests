@@ -14,8 +14,28 @@ with scenarios, test_tabs
 
 pub fn open_plan(summer: Summer) -> BrowserTab { summer.ann.open_tab("/my-rooms/{summer.room}") }
 
-// The rent, then what's accepted and what that leaves, then the best total and what that would.
-pub fn figures(tab: BrowserTab) -> List<Text> { tab.texts(css(".stats dd")) }
+// `uncovered` is what the accepted stays leave of the rent, and `at_best` what the best plan would.
+pub data Figures { rent: Text, accepted: Text, uncovered: Text, best_total: Text, at_best: Balance }
+pub type Balance = uncovered(Text) | left_over(Text)
+
+pub fn figures(tab: BrowserTab) -> Figures {
+  labels = tab.texts(css(".stats dt"))
+  [rent, accepted, uncovered, best_total, balance] =
+    tab.texts(css(".stats dd")) else panic("a plan has five figures")
+  expect labels[..4] == [
+    "Rent while you're away",
+    "Accepted so far",
+    "Uncovered by accepted stays",
+    "Best possible total",
+  ]
+  at_best: Balance = match labels[4] {
+    "Uncovered with the best plan" => :uncovered(balance)
+    "Left over with the best plan" => :left_over(balance)
+    else => panic("the last figure has another label")
+  }
+
+  Figures { rent, accepted, uncovered, best_total, at_best }
+}
 
 pub fn standings(tab: BrowserTab) -> List<Text> {
   (guests, badges) = (tab.texts(css("td .guest")), tab.texts(css("td .badge")))
@@ -28,14 +48,27 @@ test "a room with no offers has all of its rent uncovered" {
     tab = ann.open_tab("/my-rooms")
     tab.click("Sunny attic")
     expect tab.address() == "/my-rooms/{room}" and tab.has_text(css("main"), "No offers yet.")
-    expect figures(tab) == ["$2,700", "$0", "$2,700", "$0", "$2,700"]
+    expect figures(tab) == Figures {
+      rent: "$2,700",
+      accepted: "$0",
+      uncovered: "$2,700",
+      best_total: "$0",
+      at_best: :uncovered("$2,700"),
+    }
   })
 }
 
 test "the offers are listed with the suggested ones first" {
   play(() => {
     tab = open_plan(busy_summer())
-    expect figures(tab) == ["$2,700", "$0", "$2,700", "$2,450", "$250"]
+    expect figures(tab) == Figures {
+      rent: "$2,700",
+      accepted: "$0",
+      uncovered: "$2,700",
+      best_total: "$2,450",
+      at_best: :uncovered("$250"),
+    }
+
     expect standings(tab) == [
       "Cy: Suggested",
       "Di: Suggested",
@@ -57,7 +90,14 @@ test "a tenant is told what an offer will cost them, and the suggestion rebuilds
       "Your best possible total would fall from $2,450 to $2,000. This rules out 3 other offers."
     )
     tab.click(css("dialog button", text: "Accept"))
-    expect figures(tab) == ["$2,700", "$1,080", "$1,620", "$2,000", "$700"]
+    expect figures(tab) == Figures {
+      rent: "$2,700",
+      accepted: "$1,080",
+      uncovered: "$1,620",
+      best_total: "$2,000",
+      at_best: :uncovered("$700"),
+    }
+
     expect standings(tab) == [
       "Flo: Accepted",
       "Ed: Suggested",
@@ -71,7 +111,13 @@ test "a tenant is told what an offer will cost them, and the suggestion rebuilds
     tab.click("Cancel the stay")
     tab.click("Decline Di's $840 for Jun 26 – Aug 7")
     tab.click(css("dialog button", text: "Decline"))
-    expect figures(tab) == ["$2,700", "$0", "$2,700", "$2,100", "$600"]
+    expect figures(tab) == Figures {
+      rent: "$2,700",
+      accepted: "$0",
+      uncovered: "$2,700",
+      best_total: "$2,100",
+      at_best: :uncovered("$600"),
+    }
   })
 }
 
@@ -83,7 +129,13 @@ test "new offers show by themselves, and can tie or more than pay the rent" {
     expect becomes_true(15s, () => standings(tab).has("Bo: Just as good"))
     _ = offered(summer.seekers[0], summer.room, "08-10", "09-01", 1_200.50)
     expect becomes_true(15s, () => tab.is_visible("Left over with the best plan"))
-    expect figures(tab) == ["$2,700", "$0", "$2,700", "$2,730.50", "$30.50"]
+    expect figures(tab) == Figures {
+      rent: "$2,700",
+      accepted: "$0",
+      uncovered: "$2,700",
+      best_total: "$2,730.50",
+      at_best: :left_over("$30.50"),
+    }
   })
 }
 
@@ -99,7 +151,7 @@ test "an old screen can't accept an offer that clashes with one accepted since" 
       15s,
       () => tab.has_text(css("body"), "That offer wasn't accepted. Some of those nights"),
     )
-    expect becomes_true(15s, () => figures(tab)[1] == "$690")
+    expect becomes_true(15s, () => figures(tab).accepted == "$690")
   })
 }
 
@@ -111,7 +163,14 @@ test "an offer is accepted without a fuss, whatever the network does" {
     tab.set_network(each(:lost_request(1), :lost_reply(1), :repeat(5s)))
     tab.click(css("dialog button", text: "Accept"))
     wait(45s)
-    expect figures(tab) == ["$2,700", "$690", "$2,010", "$2,450", "$250"]
+    expect figures(tab) == Figures {
+      rent: "$2,700",
+      accepted: "$690",
+      uncovered: "$2,010",
+      best_total: "$2,450",
+      at_best: :uncovered("$250"),
+    }
+
     expect not tab.has_text(css("body"), "already been accepted")
   })
 }
@@ -124,10 +183,16 @@ test "a tenant is asked again if a better offer comes while they're deciding" {
     _ = summer.seekers[0].send(repricing(summer.deals[0], 5_000))
     wait(15s)
     tab.click(css("dialog button", text: "Accept"))
-    expect figures(tab)[1] == "$0"
+    expect figures(tab).accepted == "$0"
     expect tab.has_text(css("dialog"), "would fall from $5,000 to $2,450.")
     tab.click(css("dialog button", text: "Cancel"))
-    expect figures(tab) == ["$2,700", "$0", "$2,700", "$5,000", "$2,300"]
+    expect figures(tab) == Figures {
+      rent: "$2,700",
+      accepted: "$0",
+      uncovered: "$2,700",
+      best_total: "$5,000",
+      at_best: :left_over("$2,300"),
+    }
   })
 }
 
@@ -157,7 +222,7 @@ test "whatever happens while a tenant decides, they get the total that they last
       tab.click(css("dialog button", text: "Accept"))
     }
 
-    expect standings(tab).has("Ed: Accepted") and agreed.contains(" {figures(tab)[3]}.")
+    expect standings(tab).has("Ed: Accepted") and agreed.contains(" {figures(tab).best_total}.")
   })
 }
 
@@ -188,44 +253,37 @@ test "an offer for a whole year doesn't read as one night" {
   })
 }
 
-// The figure that has this label, or none if it isn't shown.
-fn figure(tab: BrowserTab, label: Str) -> Text? {
-  copy figures(tab)[try tab.texts(css(".stats dt")).find(label)]
-}
-
 test "an offer that's only suggested doesn't count as paying the rent" {
   play(() => {
     summer = quiet_summer()
     tab = open_plan(summer)
-    expect figure(tab, "Uncovered by accepted stays") == "$2,700"
-    expect figure(tab, "Left over with the best plan") == "$2,300"
+    expect figures(tab).uncovered == "$2,700"
+    expect figures(tab).at_best == :left_over("$2,300")
 
     summer.ann.send(accepting(summer.deals[1]))
     _ = offered(joined("cy"), summer.room, "07-02", "08-01", 1_000)
     tab.reload()
-    expect figure(tab, "Uncovered by accepted stays") == "$1,900"
-    expect figure(tab, "Uncovered with the best plan") == "$900"
+    expect figures(tab).uncovered == "$1,900"
+    expect figures(tab).at_best == :uncovered("$900")
   })
 }
 
 test "each figure is right, whichever side of the rent the two totals fall" {
-  // The accepted and the waiting price, and then the three figures that can follow from them.
-  rows: List<(Price, Price, Text, Text?, Text?)> = [
-    (1_000, 1_699.99, "$1,700", "$0.01", none),
-    (1_000, 1_700, "$1,700", "$0", none),
-    (1_000, 1_700.01, "$1,700", none, "$0.01"),
-    (2_699.99, 1, "$0.01", none, "$0.99"),
-    (2_700, 1, "$0", none, "$1"),
-    (2_700.01, 1, "$0", none, "$1.01"),
+  // The accepted and the waiting price, and then the two figures that follow from them.
+  rows: List<(Price, Price, Text, Balance)> = [
+    (1_000, 1_699.99, "$1,700", :uncovered("$0.01")),
+    (1_000, 1_700, "$1,700", :uncovered("$0")),
+    (1_000, 1_700.01, "$1,700", :left_over("$0.01")),
+    (2_699.99, 1, "$0.01", :left_over("$0.99")),
+    (2_700, 1, "$0", :left_over("$1")),
+    (2_700.01, 1, "$0", :left_over("$1.01")),
   ]
-  (accepted, waiting, uncovered_now, uncovered_at_best, left_over) = each(rows)
+  (accepted, waiting, uncovered, at_best) = each(rows)
   play(() => {
     ((ann, room), bo) = (ann_and_attic(), joined("bo"))
     ann.send(accepting(offered(bo, room, "06-01", "07-01", accepted)))
     _ = offered(bo, room, "08-01", "09-01", waiting)
     tab = ann.open_tab("/my-rooms/{room}")
-    expect figure(tab, "Uncovered by accepted stays") == uncovered_now
-    expect figure(tab, "Uncovered with the best plan") == uncovered_at_best
-    expect figure(tab, "Left over with the best plan") == left_over
+    expect figures(tab).uncovered == uncovered and figures(tab).at_best == at_best
   })
 }

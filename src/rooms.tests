@@ -7,6 +7,7 @@ import ./decisions { accepting, declining }
 import ./main { play, skip_to }
 import ./offers { ann_and_attic, offering }
 import ./people { invited }
+import ./plan_screen { Figures, figures }
 import ./plans { Summer, busy_summer, quiet_summer }
 import ./roles
 
@@ -94,7 +95,14 @@ test "an edit changes the suggestion, but can't squeeze the accepted stays"
     tab.type("Back on", "2027-08-07")
     tab.type("Monthly rent ($)", "930")
     tab.click("Save")
-    expect tab.texts(css(".stats dd")) == ["$2,040", "$1,530", "$510", "$1,530", "$510"]
+    expect figures(tab) == Figures {
+      rent: "$2,040",
+      accepted: "$1,530",
+      uncovered: "$510",
+      best_total: "$1,530",
+      at_best: :uncovered("$510"),
+    }
+
     expect summer.ann.send(accepting(summer.deals[3])) fails e and e.message.contains("isn't empty")
   })
 }

@@ -4,7 +4,7 @@ import server/scenarios { becomes_true, wait }
 import ./decisions { declining, undoing, withdrawing }
 import ./main { play, skip_to }
 import ./offers { offered, repricing }
-import ./plan_screen { figures, open_plan, standings }
+import ./plan_screen { Figures, figures, open_plan, standings }
 import ./plans { busy_summer }
 
 with scenarios, test_tabs
@@ -23,18 +23,32 @@ test "a tenant declines an offer, undoes that and accepts it, and its seeker see
     tab.click(decline_ed)
     expect tab.has_text(css("dialog"), "You'll have 24 hours to undo this.")
     tab.click(css("dialog button", text: "Decline"))
-    expect figures(tab) == ["$2,700", "$0", "$2,700", "$2,100", "$600"]
+    expect figures(tab) == Figures {
+      rent: "$2,700",
+      accepted: "$0",
+      uncovered: "$2,700",
+      best_total: "$2,100",
+      at_best: :uncovered("$600"),
+    }
+
     expect tab.texts(css(".undo small")) == ["Until Mar 2, 2027, 10:00 AM"]
 
     tab.click(undo_ed)
-    expect figures(tab) == ["$2,700", "$0", "$2,700", "$2,450", "$250"]
+    expect figures(tab) == Figures {
+      rent: "$2,700",
+      accepted: "$0",
+      uncovered: "$2,700",
+      best_total: "$2,450",
+      at_best: :uncovered("$250"),
+    }
+
     expect standings(tab).has("Ed: Suggested") and undo_count(tab) == 0
     eds = summer.seekers[3].open_tab("/my-offers")
     expect eds.texts(css(".offer-card :is(.price, .badge)")) == ["$920", "Waiting"]
 
     tab.click("Accept Ed's $920 for Aug 9 – Sep 1")
     tab.click(css("dialog button", text: "Accept"))
-    expect figures(tab)[1] == "$920"
+    expect figures(tab).accepted == "$920"
   })
 }
 
@@ -86,7 +100,7 @@ test "a tenant whose old screen promised an undo is asked again before a final d
     expect standings(tab).has("Ed: Suggested") and summer.totals().suggested == 2_450
     expect tab.has_text(css("dialog"), "This can't be undone")
     tab.click(css("dialog button", text: "Decline"))
-    expect standings(tab).has("Ed: Declined") and figures(tab)[3] == "$2,100"
+    expect standings(tab).has("Ed: Declined") and figures(tab).best_total == "$2,100"
   })
 }
 
@@ -163,7 +177,7 @@ test "a refused undo says why, and the button works once the cause has gone" {
     summer.seekers[3].send(withdrawing(higher))
     expect becomes_true(15s, () => standings(tab).has("Ed: Withdrawn"))
     tab.click(undo_ed)
-    expect figures(tab)[3] == "$2,450"
+    expect figures(tab).best_total == "$2,450"
   })
 }
 
@@ -175,6 +189,6 @@ test "a decline is undone without a fuss, whatever the network does" {
     tab.set_network(each(:lost_request(1), :lost_reply(1), :repeat(5s)))
     tab.click(undo_ed)
     wait(45s)
-    expect figures(tab)[3] == "$2,450" and not tab.has_text(css("body"), "already waiting")
+    expect figures(tab).best_total == "$2,450" and not tab.has_text(css("body"), "already waiting")
   })
 }

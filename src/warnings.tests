@@ -68,7 +68,7 @@ test "a tenant is warned once of a disabled guest, and not of one who had cancel
     expect tab.texts(css("td .warning")) == ["Staff have disabled Cy's account."]
     expect tab.texts(css("tr:has(.warning) :is(.guest, .contact, .badge)"))
       == ["Cy", "Cy@example.com", "Accepted"]
-    expect figures(tab)[1] == "$690"
+    expect figures(tab).accepted == "$690"
   })
 }
 
