@@ -5,7 +5,8 @@ import ./decisions { accepting, canceling }
 import ./disabling { set_disabled }
 import ./main { play }
 import ./offers { ann_and_attic, offered }
-import ./plans { Summer, busy_summer }
+import ./plan_screen { open_plan }
+import ./summers { BusySummer, busy_summer }
 
 test "a tenant and a seeker see each other's address only while they have a stay"
     with scenarios, test_tabs {
@@ -16,7 +17,7 @@ test "a tenant and a seeker see each other's address only while they have a stay
     expect ann.send(asking) is none and bo.send(asking) is none
 
     ann.send(accepting(deal))
-    expect ann.open_tab("/my-rooms/{room}").texts(css(".contact")) == ["bo@example.com"]
+    expect open_plan(ann, room).texts(css(".contact")) == ["bo@example.com"]
     expect bo.open_tab("/my-offers").attribute(css(".contact"), "href") == "mailto:ann@example.com"
     expect joined("cy").send(asking) fails e and e.kind is :not_found
 
@@ -27,13 +28,13 @@ test "a tenant and a seeker see each other's address only while they have a stay
 
 test "nobody but the other side of a stay can ask whether someone is disabled" with scenarios {
   play(() => {
-    Summer { ann, seekers, deals, .. } = busy_summer()
-    ann.send(accepting(deals[1]))
+    BusySummer { ann, cy, ed, cy_offer, ed_offer, .. } = busy_summer()
+    ann.send(accepting(cy_offer))
     set_disabled("ann", true)
-    asking = Server.contact.partner(deals[1].id)
-    expect seekers[1].send(asking) == Partner { email: "ann@example.com", is_disabled: true }
-    expect seekers[3].send(Server.contact.partner(deals[3].id)) is none
-    for outsider in [copy seekers[3], signed_in("admin")] {
+    asking = Server.contact.partner(cy_offer.id)
+    expect cy.send(asking) == Partner { email: "ann@example.com", is_disabled: true }
+    expect ed.send(Server.contact.partner(ed_offer.id)) is none
+    for outsider in [copy ed, signed_in("admin")] {
       expect outsider.send(asking) fails e and e.kind is :not_found
     }
   })

@@ -33,12 +33,12 @@ test "a tenant is asked once more if another seeker's price moves the offer to t
     (summer, bo) = (crowded_summer(days_apart: 1, nights: 30), joined("Bo"))
     _ = offered(joined("Ed"), summer.room, "08-09", "09-01", 920)
     _ = offered(bo, summer.room, "08-05", "09-01", 900)
-    tab = open_plan(summer)
+    tab = open_plan(summer.ann, summer.room)
     expect figures(tab).best_total == "$1,220"
     tab.click("Accept Ed's $920 for Aug 9 – Sep 1")
     _ = bo.send(repricing(newest_deal(bo), 950))
     wait(15s)
-    expect not shows_ed(open_plan(summer)) and tab.count(css("dialog")) == 1
+    expect not shows_ed(open_plan(summer.ann, summer.room)) and tab.count(css("dialog")) == 1
 
     tab.click(css("dialog button", text: "Accept"))
     expect tab.has_text(css("dialog"), "Your plan has just changed.")
@@ -67,7 +67,7 @@ test "whatever a row's button asks, the question stays open as the row moves, an
       :accepted => for it in summer.deals + [deal] { ann.send(accepting(it)) }
     }
 
-    (tab, as_it_was) = (open_plan(summer), ed.send(Server.offers.mine()))
+    (tab, as_it_was) = (open_plan(summer.ann, summer.room), ed.send(Server.offers.mine()))
     labels = tab.texts(css("tbody tr:last-child button"))
     expect tab.texts(css("td .guest")).last() == "Ed" and 1 <= labels.size <= 4
     tab.click(css("tbody tr:last-child button", text: labels.get(index) else return))
@@ -77,11 +77,11 @@ test "whatever a row's button asks, the question stays open as the row moves, an
     earlier = offered(joined("Bo"), summer.room, "08-15", "08-16", 40)
     if stage is :accepted { ann.send(accepting(earlier)) }
     wait(15s)
-    expect not shows_ed(open_plan(summer))
+    expect not shows_ed(open_plan(summer.ann, summer.room))
     expect question.size == 1 and tab.texts(css("dialog h2")) == question
     while tab.count(css("dialog")) > 0 { tab.click(css("dialog button:last-child")) }
     expect ed.send(Server.offers.mine()) != as_it_was
-    expect standings(tab) == standings(open_plan(summer))
+    expect standings(tab) == standings(open_plan(summer.ann, summer.room))
   })
 }
 
@@ -90,7 +90,7 @@ type Ending = left | withdrawn | refused
 test "a question that ends unanswered or refused books nothing, and the rows then move again" {
   play(() => {
     (summer, ending) = (busy_summer(), each(Ending.all))
-    tab = open_plan(summer)
+    tab = open_plan(summer.ann, summer.room)
     tab.click("Accept Cy's $690 for Jun 1 – Jun 24")
     _ = offered(joined("Gus"), summer.room, "06-01", "09-01", 5_000)
     if ending is :withdrawn { summer.seekers[1].send(withdrawing(summer.deals[1])) }

@@ -5,18 +5,19 @@ import ./account { joined, signed_in }
 import ./decisions { accepting, canceling }
 import ./main { play, skip_to }
 import ./offers { newest_deal, offered, repricing }
-import ./plans { Summer, busy_summer, quiet_summer }
+import ./plan_screen { open_plan }
+import ./plans { plan_of }
 import ./rooms { attic, attic_between }
+import ./summers { BusySummer, QuietSummer, busy_summer, quiet_summer }
 
 with scenarios, test_tabs
 
 test "a seeker sees how each of their offers stands, and cancels a stay" {
   play(() => {
-    summer = busy_summer()
-    cy = summer.seekers[1]
-    _ = offered(cy, summer.room, "06-20", "06-30", 280)
-    _ = offered(cy, summer.room, "08-30", "08-31", 45.50)
-    summer.ann.send(accepting(summer.deals[1]))
+    BusySummer { ann, room, cy, cy_offer, .. } = busy_summer()
+    _ = offered(cy, room, "06-20", "06-30", 280)
+    _ = offered(cy, room, "08-30", "08-31", 45.50)
+    ann.send(accepting(cy_offer))
     tab = cy.open_tab("/my-offers")
     expect tab.texts(css(".offer-card .price")) == ["$690", "$45.50", "$280"]
     expect tab.texts(css(".offer-card .badge")) == ["Accepted", "Waiting", "Dates taken"]
@@ -25,60 +26,59 @@ test "a seeker sees how each of their offers stands, and cancels a stay" {
     tab.click("Cancel stay with ann, Jun 1 – Jun 24")
     tab.click("Cancel the stay")
     expect tab.texts(css(".offer-card .badge")) == ["Waiting", "Waiting", "Canceled"]
-    expect summer.ann.open_tab("/my-offers").is_visible("You haven't made an offer yet.")
+    expect ann.open_tab("/my-offers").is_visible("You haven't made an offer yet.")
   })
 }
 
 test "a seeker raises their price on the room's screen, and then withdraws" {
   play(() => {
-    summer = busy_summer()
-    bo = summer.seekers[0]
-    _ = offered(bo, summer.ann.send(Server.rooms.post(attic())), "06-01", "06-05", 99)
-    tab = bo.open_tab("/rooms/{summer.room}")
+    BusySummer { ann, room, bo, .. } = busy_summer()
+    _ = offered(bo, ann.send(Server.rooms.post(attic())), "06-01", "06-05", 99)
+    tab = bo.open_tab("/rooms/{room}")
     tab.click("Change offer for Jun 1 – Sep 1")
     tab.type("New total price ($)", "2500")
     tab.click("Save")
     expect tab.texts(css(".offer-card .price")) == ["$2,500"]
-    expect summer.ann.send(Server.plans.for_room(summer.room)).totals.suggested == 2_500
+    expect plan_of(ann, room).totals.suggested == 2_500
 
     tab.click("Withdraw offer for Jun 1 – Sep 1")
     tab.click(css("dialog button", text: "Withdraw"))
     expect tab.texts(css(".offer-card .badge")) == ["Withdrawn"]
-    expect summer.ann.send(Server.plans.for_room(summer.room)).totals.suggested == 2_450
+    expect plan_of(ann, room).totals.suggested == 2_450
   })
 }
 
 test "a price that drops while the tenant is deciding isn't accepted" {
   play(() => {
-    summer = busy_summer()
-    tab = summer.ann.open_tab("/my-rooms/{summer.room}")
+    BusySummer { ann, room, cy, cy_offer, .. } = busy_summer()
+    tab = open_plan(ann, room)
     tab.click("Accept Cy's $690 for Jun 1 – Jun 24")
-    _ = summer.seekers[1].send(repricing(summer.deals[1], 5))
+    _ = cy.send(repricing(cy_offer, 5))
 
     // The page may or may not have heard of the change by the time that she confirms.
     wait(each(0s, 15s))
     tab.click(css("dialog button", text: "Accept"))
     expect tab.has_text(css("body"), "changed since")
-    expect newest_deal(summer.seekers[1]).status is :waiting
+    expect newest_deal(cy).status is :waiting
   })
 }
 
 test "a note that changes while the tenant is deciding isn't accepted unread" {
   play(() => {
-    summer = busy_summer()
-    tab = summer.ann.open_tab("/my-rooms/{summer.room}")
+    BusySummer { ann, room, cy, cy_offer, .. } = busy_summer()
+    tab = open_plan(ann, room)
     tab.click("Accept Cy's $690 for Jun 1 – Jun 24")
-    _ = summer.seekers[1].send(repricing(summer.deals[1], 690, note: "Six of us, and a dog."))
+    _ = cy.send(repricing(cy_offer, 690, note: "Six of us, and a dog."))
     wait(each(0s, 15s))
     tab.click(css("dialog button", text: "Accept"))
-    expect newest_deal(summer.seekers[1]).status is :waiting
+    expect newest_deal(cy).status is :waiting
     expect tab.has_text(css("body"), "changed since")
 
     wait(15s)
     expect tab.is_visible("Six of us, and a dog.")
     tab.click("Accept Cy's $690 for Jun 1 – Jun 24")
     tab.click(css("dialog button", text: "Accept"))
-    expect newest_deal(summer.seekers[1]).status is :accepted
+    expect newest_deal(cy).status is :accepted
   })
 }
 
@@ -88,7 +88,7 @@ test "a stay that's over still counts, and neither side is offered a way to canc
     room = ann.send(Server.rooms.post(attic_between("02-28", "04-01")))
     ann.send(accepting(offered(bo, room, "02-28", "03-01", 30)))
     wait(3h)
-    (plan, stays) = (ann.open_tab("/my-rooms/{room}"), bo.open_tab("/my-offers"))
+    (plan, stays) = (open_plan(ann, room), bo.open_tab("/my-offers"))
     expect plan.is_visible("$30 accepted") and not plan.has_text(css("main"), "Cancel stay")
     expect stays.is_visible("Accepted") and not stays.has_text(css("main"), "Cancel stay")
   })
@@ -96,8 +96,8 @@ test "a stay that's over still counts, and neither side is offered a way to canc
 
 test "a guest can cancel until the day before check-in has passed" {
   play(() => {
-    Summer { ann, deals, .. } = quiet_summer()
-    ann.send(accepting(deals[1]))
+    QuietSummer { ann, bo_offer, .. } = quiet_summer()
+    ann.send(accepting(bo_offer))
     skip_to("06-01", 11h + 59m)
     tab = signed_in("bo").open_tab("/my-offers")
     tab.click("Cancel stay with ann, Jun 1 – Jul 1")
@@ -108,15 +108,15 @@ test "a guest can cancel until the day before check-in has passed" {
 
 test "once a guest could have moved in, only the tenant can cancel" {
   play(() => {
-    Summer { ann, room, deals, .. } = quiet_summer()
-    ann.send(accepting(deals[1]))
+    QuietSummer { ann, room, bo_offer, .. } = quiet_summer()
+    ann.send(accepting(bo_offer))
     skip_to(each("06-01", "06-30"), 12h)
     bo = signed_in("bo")
-    expect bo.send(canceling(deals[1])) fails e and e.message.contains("Contact the tenant")
+    expect bo.send(canceling(bo_offer)) fails e and e.message.contains("Contact the tenant")
     stays = bo.open_tab("/my-offers")
     expect stays.is_visible("Accepted") and not stays.has_text(css("main"), "Cancel stay")
 
-    plan = signed_in("ann").open_tab("/my-rooms/{room}")
+    plan = open_plan(signed_in("ann"), room)
     expect plan.is_visible("$800 accepted") and plan.texts(css(".contact")) == ["bo@example.com"]
     plan.click("Cancel stay with bo, Jun 1 – Jul 1")
     plan.click("Cancel the stay")

@@ -4,7 +4,8 @@ import server/scenarios
 import ./decisions { accepting }
 import ./main { play }
 import ./offers { offered }
-import ./plans { busy_summer }
+import ./plan_screen { open_plan }
+import ./summers { BusySummer, busy_summer }
 
 with scenarios, test_tabs
 
@@ -22,16 +23,16 @@ fn rent_bar(tab: BrowserTab) -> List<Text> {
 
 test "the bar splits the rent into accepted, suggested and uncovered" {
   play(() => {
-    summer = busy_summer()
-    summer.ann.send(accepting(summer.deals[1]))
-    tab = summer.ann.open_tab("/my-rooms/{summer.room}")
+    BusySummer { ann, room, bo, cy_offer, .. } = busy_summer()
+    ann.send(accepting(cy_offer))
+    tab = open_plan(ann, room)
     expect tab.is_visible("The best plan covers 90% of your rent")
     expect tab.texts(css(".legend li"))
       == ["$690 accepted", "$1,760 suggested", "$250 uncovered with the best plan"]
     expect rent_bar(tab) == ["width: 25.56%;", "width: 65.19%;", "width: 9.26%;"]
 
     // This takes the best total to $3,000.
-    _ = offered(summer.seekers[0], summer.room, "08-09", "09-01", 1_470)
+    _ = offered(bo, room, "08-09", "09-01", 1_470)
     tab.reload()
     expect tab.is_visible("The best plan covers 111% of your rent")
     expect rent_bar(tab) == ["width: 23%;", "width: 77%;", "width: 0%;"]
@@ -41,8 +42,8 @@ test "the bar splits the rent into accepted, suggested and uncovered" {
 
 test "each stay is drawn at its dates and its nightly price, against the rent" {
   play(() => {
-    summer = busy_summer()
-    tab = summer.ann.open_tab("/my-rooms/{summer.room}")
+    BusySummer { ann, room, flo_offer, .. } = busy_summer()
+    tab = open_plan(ann, room)
     expect drawn(tab, ".nightly .suggested") == "Cy Di Ed"
     expect drawn(tab, ".lane div") == "Bo Flo" and tab.count(css(".lane")) == 2
 
@@ -51,7 +52,7 @@ test "each stay is drawn at its dates and its nightly price, against the rent" {
     expect style(tab, `[aria-label^="Di,"]`) == "height: 50%; left: 27.17%; width: 45.65%;"
     expect style(tab, ".rent-line:nth-child(2)") == "height: 75%; left: 0%; width: 32.61%;"
 
-    summer.ann.send(accepting(summer.deals[4]))
+    ann.send(accepting(flo_offer))
     tab.reload()
     expect tab.name_of(css(".nightly .accepted")) == "Flo, Jun 25 – Aug 4, $1,080"
     expect drawn(tab, ".nightly .suggested") == "Ed" and tab.count(css(".lane")) == 0

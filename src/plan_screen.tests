@@ -1,18 +1,20 @@
 // A tenant's screen for a room. The offers are those of `busy_summer`.
 import calls { Edit }
 import test_tabs { BrowserTab, css }
-import server/scenarios { becomes_true, wait }
+import server/scenarios { TestClient, becomes_true, wait }
 import ../share/money { Price }
 import ./account { joined }
 import ./decisions { accepting, withdrawing }
 import ./main { play }
 import ./offers { ann_and_attic, newest_deal, offered, repricing }
-import ./plans { Summer, busy_summer, quiet_summer }
 import ./rooms { attic, attic_between, RoomDetails }
+import ./summers { BusySummer, QuietSummer, busy_summer, quiet_summer }
 
 with scenarios, test_tabs
 
-pub fn open_plan(summer: Summer) -> BrowserTab { summer.ann.open_tab("/my-rooms/{summer.room}") }
+pub fn open_plan(tenant: TestClient, room_id: Str) -> BrowserTab {
+  tenant.open_tab("/my-rooms/{room_id}")
+}
 
 // `uncovered` is what the accepted stays leave of the rent, and `at_best` what the best plan would.
 pub data Figures { rent: Text, accepted: Text, uncovered: Text, best_total: Text, at_best: Balance }
@@ -60,7 +62,8 @@ test "a room with no offers has all of its rent uncovered" {
 
 test "the offers are listed with the suggested ones first" {
   play(() => {
-    tab = open_plan(busy_summer())
+    BusySummer { ann, room, .. } = busy_summer()
+    tab = open_plan(ann, room)
     expect figures(tab) == Figures {
       rent: "$2,700",
       accepted: "$0",
@@ -84,7 +87,8 @@ test "the offers are listed with the suggested ones first" {
 
 test "a tenant is told what an offer will cost them, and the suggestion rebuilds around it" {
   play(() => {
-    tab = open_plan(busy_summer())
+    BusySummer { ann, room, .. } = busy_summer()
+    tab = open_plan(ann, room)
     tab.click("Accept Flo's $1,080 for Jun 25 – Aug 4")
     expect tab.is_visible(
       "Your best possible total would fall from $2,450 to $2,000. This rules out 3 other offers."
@@ -123,11 +127,11 @@ test "a tenant is told what an offer will cost them, and the suggestion rebuilds
 
 test "new offers show by themselves, and can tie or more than pay the rent" {
   play(() => {
-    summer = busy_summer()
-    tab = open_plan(summer)
-    _ = offered(summer.seekers[0], summer.room, "08-09", "09-01", 920)
+    BusySummer { ann, room, bo, .. } = busy_summer()
+    tab = open_plan(ann, room)
+    _ = offered(bo, room, "08-09", "09-01", 920)
     expect becomes_true(15s, () => standings(tab).has("Bo: Just as good"))
-    _ = offered(summer.seekers[0], summer.room, "08-10", "09-01", 1_200.50)
+    _ = offered(bo, room, "08-10", "09-01", 1_200.50)
     expect becomes_true(15s, () => tab.is_visible("Left over with the best plan"))
     expect figures(tab) == Figures {
       rent: "$2,700",
@@ -141,12 +145,12 @@ test "new offers show by themselves, and can tie or more than pay the rent" {
 
 test "an old screen can't accept an offer that clashes with one accepted since" {
   play(() => {
-    summer = busy_summer()
-    tab = open_plan(summer)
+    BusySummer { ann, room, cy_offer, .. } = busy_summer()
+    tab = open_plan(ann, room)
     tab.click("Accept Bo's $2,100 for Jun 1 – Sep 1")
     tab.set_network(:late_request(2s))
     tab.click(css("dialog button", text: "Accept"))
-    summer.ann.send(accepting(summer.deals[1]))
+    ann.send(accepting(cy_offer))
     expect becomes_true(
       15s,
       () => tab.has_text(css("body"), "That offer wasn't accepted. Some of those nights"),
@@ -157,7 +161,8 @@ test "an old screen can't accept an offer that clashes with one accepted since" 
 
 test "an offer is accepted without a fuss, whatever the network does" {
   play(() => {
-    tab = open_plan(busy_summer())
+    BusySummer { ann, room, .. } = busy_summer()
+    tab = open_plan(ann, room)
     tab.click("Accept Cy's $690 for Jun 1 – Jun 24")
     expect tab.has_text(css("dialog"), "stays at $2,450. This rules out 2 other offers.")
     tab.set_network(each(:lost_request(1), :lost_reply(1), :repeat(5s)))
@@ -177,10 +182,10 @@ test "an offer is accepted without a fuss, whatever the network does" {
 
 test "a tenant is asked again if a better offer comes while they're deciding" {
   play(() => {
-    summer = busy_summer()
-    tab = open_plan(summer)
+    BusySummer { ann, room, bo, bo_offer, .. } = busy_summer()
+    tab = open_plan(ann, room)
     tab.click("Accept Cy's $690 for Jun 1 – Jun 24")
-    _ = summer.seekers[0].send(repricing(summer.deals[0], 5_000))
+    _ = bo.send(repricing(bo_offer, 5_000))
     wait(15s)
     tab.click(css("dialog button", text: "Accept"))
     expect figures(tab).accepted == "$0"
@@ -200,15 +205,14 @@ type Meanwhile = raised | offered | withdrawn | accepted | edited
 
 test "whatever happens while a tenant decides, they get the total that they last agreed to" {
   play(() => {
-    summer = busy_summer()
-    Summer { ann, room, seekers, deals } = summer
-    tab = open_plan(summer)
+    BusySummer { ann, room, bo, cy, di, cy_offer, di_offer, flo_offer, .. } = busy_summer()
+    tab = open_plan(ann, room)
     tab.click("Accept Ed's $920 for Aug 9 – Sep 1")
     match each(Meanwhile.all) {
-      :raised => _ = seekers[1].send(repricing(deals[1], 700))
-      :offered => _ = offered(seekers[0], room, "06-01", "08-01", 2_000)
-      :withdrawn => seekers[2].send(withdrawing(deals[2]))
-      :accepted => ann.send(accepting(deals[4]))
+      :raised => _ = cy.send(repricing(cy_offer, 700))
+      :offered => _ = offered(bo, room, "06-01", "08-01", 2_000)
+      :withdrawn => di.send(withdrawing(di_offer))
+      :accepted => ann.send(accepting(flo_offer))
       :edited => {
         slower = RoomDetails { ..attic(), cleaning_days: 3 }
         _ = ann.send(Server.rooms.update(room, Edit.of(attic(), slower)))
@@ -228,8 +232,8 @@ test "whatever happens while a tenant decides, they get the total that they last
 
 test "a seeker who keeps changing their price can't stop the tenant from accepting another" {
   play(() => {
-    summer = busy_summer()
-    (tab, bo) = (open_plan(summer), summer.seekers[0])
+    BusySummer { ann, room, bo, .. } = busy_summer()
+    tab = open_plan(ann, room)
     tab.click("Accept Cy's $690 for Jun 1 – Jun 24")
     prices: List<Price> = [5_000, 5_001]
     for price in prices {
@@ -247,7 +251,7 @@ test "an offer for a whole year doesn't read as one night" {
     (ann, bo) = (joined("ann"), joined("Bo"))
     room = ann.send(Server.rooms.post(attic_between("2028-06-01", "2029-06-02")))
     _ = offered(bo, room, "2028-06-01", "2029-06-02", 60)
-    tab = ann.open_tab("/my-rooms/{room}")
+    tab = open_plan(ann, room)
     tab.click(css("td button", text: "Accept"))
     expect tab.has_text(css("dialog"), "Accept Bo's $60 for Jun 1, 2028 – Jun 2, 2029?")
   })
@@ -255,13 +259,13 @@ test "an offer for a whole year doesn't read as one night" {
 
 test "an offer that's only suggested doesn't count as paying the rent" {
   play(() => {
-    summer = quiet_summer()
-    tab = open_plan(summer)
+    QuietSummer { ann, room, bo_offer, .. } = quiet_summer()
+    tab = open_plan(ann, room)
     expect figures(tab).uncovered == "$2,700"
     expect figures(tab).at_best == :left_over("$2,300")
 
-    summer.ann.send(accepting(summer.deals[1]))
-    _ = offered(joined("cy"), summer.room, "07-02", "08-01", 1_000)
+    ann.send(accepting(bo_offer))
+    _ = offered(joined("cy"), room, "07-02", "08-01", 1_000)
     tab.reload()
     expect figures(tab).uncovered == "$1,900"
     expect figures(tab).at_best == :uncovered("$900")
@@ -283,7 +287,7 @@ test "each figure is right, whichever side of the rent the two totals fall" {
     ((ann, room), bo) = (ann_and_attic(), joined("bo"))
     ann.send(accepting(offered(bo, room, "06-01", "07-01", accepted)))
     _ = offered(bo, room, "08-01", "09-01", waiting)
-    tab = ann.open_tab("/my-rooms/{room}")
+    tab = open_plan(ann, room)
     expect figures(tab).uncovered == uncovered and figures(tab).at_best == at_best
   })
 }

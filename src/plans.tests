@@ -35,6 +35,21 @@ pub fn quiet_summer() -> Summer {
   Summer { ann, room, seekers, deals }
 }
 
+pub fn plan_of(tenant: TestClient, room_id: Str) -> Plan {
+  tenant.send(Server.plans.for_room(room_id))
+}
+
+// What its room's plan says of an offer.
+pub fn planned(tenant: TestClient, room_id: Str, deal: Deal) -> PlannedOffer {
+  listed = plan_of(tenant, room_id).offers
+  copy (listed.first_where(it => it.deal.id == deal.id) else panic("that isn't in this plan"))
+}
+
+// Who made each offer, and how it stands, in the order that they were made.
+pub fn standings_in(tenant: TestClient, room_id: Str) -> List<(Text, Standing)> {
+  plan_of(tenant, room_id).offers.map(it => (it.seeker_name, it.standing))
+}
+
 pub fn Summer.standings(self) -> List<Standing> {
   @ann.send(Server.plans.for_room(@room)).offers.map(it => it.standing)
 }

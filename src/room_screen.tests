@@ -6,14 +6,14 @@ import ./account { joined }
 import ./decisions { accepting }
 import ./main { play }
 import ./offers { ann_and_attic, newest_deal }
-import ./plans { busy_summer }
+import ./summers { BusySummer, busy_summer }
 
 with scenarios, test_tabs
 
 test "a seeker sees the taken nights, but is sent nobody's price or name" {
   play(() => {
-    summer = busy_summer()
-    summer.ann.send(accepting(summer.deals[4]))
+    BusySummer { ann, flo_offer, .. } = busy_summer()
+    ann.send(accepting(flo_offer))
     tab = joined("Gus").open_tab("/")
     expect tab.is_visible("48 nights free")
     expect tab.attribute(css(".free-nights > :last-child"), "style")
@@ -37,9 +37,10 @@ test "a seeker sees the taken nights, but is sent nobody's price or name" {
 
 test "a seeker picks dates on the calendar, right up to the cleaning days" {
   play(() => {
-    (summer, gus) = (busy_summer(), joined("Gus"))
-    summer.ann.send(accepting(summer.deals[4]))
-    tab = gus.open_tab("/rooms/{summer.room}")
+    BusySummer { ann, room, flo_offer, .. } = busy_summer()
+    gus = joined("Gus")
+    ann.send(accepting(flo_offer))
+    tab = gus.open_tab("/rooms/{room}")
     tab.click("June 2, 2027, free")
     tab.click("August 9, 2027, free")
     expect tab.value("Check-in") == "2027-08-09" and tab.value("Check-out") == ""
@@ -73,12 +74,13 @@ test "the dates of a search are filled in, and the offer is made once if its rep
 
 test "a seeker is told if their nights are taken while the offer is on its way" {
   play(() => {
-    (summer, gus) = (busy_summer(), joined("Gus"))
-    tab = gus.open_tab("/rooms/{summer.room}?check_in=2027-07-01&check_out=2027-07-05")
+    BusySummer { ann, room, flo_offer, .. } = busy_summer()
+    gus = joined("Gus")
+    tab = gus.open_tab("/rooms/{room}?check_in=2027-07-01&check_out=2027-07-05")
     tab.type("Total price ($)", "150")
     tab.set_network(:late_request(2s))
     tab.click("Send offer")
-    summer.ann.send(accepting(summer.deals[4]))
+    ann.send(accepting(flo_offer))
     expect becomes_true(15s, () => tab.count(css(".form-error")) == 1)
     expect tab.has_text(css(".form-error"), "already taken")
     expect gus.send(Server.offers.mine()).is_empty()

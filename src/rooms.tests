@@ -7,9 +7,9 @@ import ./decisions { accepting, declining }
 import ./main { play, skip_to }
 import ./offers { ann_and_attic, offering }
 import ./people { invited }
-import ./plan_screen { Figures, figures }
-import ./plans { Summer, busy_summer, quiet_summer }
+import ./plan_screen { Figures, figures, open_plan }
 import ./roles
+import ./summers { BusySummer, QuietSummer, busy_summer, quiet_summer }
 
 // The room that most scenes use. Its rent for the summer is $2,700.
 pub fn attic() -> RoomDetails {
@@ -80,9 +80,9 @@ test "a room is posted once, even if it's sent again after the server is killed"
 test "an edit changes the suggestion, but can't squeeze the accepted stays"
     with scenarios, test_tabs {
   play(() => {
-    summer = busy_summer()
-    for i in [1, 2] { summer.ann.send(accepting(summer.deals[i])) }
-    tab = summer.ann.open_tab("/my-rooms/{summer.room}")
+    BusySummer { ann, room, cy_offer, di_offer, ed_offer, .. } = busy_summer()
+    for deal in [cy_offer, di_offer] { ann.send(accepting(deal)) }
+    tab = open_plan(ann, room)
     tab.click("Edit")
     tab.type("Cleaning days", "3")
     tab.click("Save")
@@ -103,18 +103,18 @@ test "an edit changes the suggestion, but can't squeeze the accepted stays"
       at_best: :uncovered("$510"),
     }
 
-    expect summer.ann.send(accepting(summer.deals[3])) fails e and e.message.contains("isn't empty")
+    expect ann.send(accepting(ed_offer)) fails e and e.message.contains("isn't empty")
   })
 }
 
 test "a booked room keeps its title and area until the stay is over" with scenarios, test_tabs {
   play(() => {
-    Summer { ann, room, deals, .. } = quiet_summer()
+    QuietSummer { ann, room, al_offer, bo_offer, .. } = quiet_summer()
     (posted, tab) = (ann.send(Server.rooms.details(room)), ann.open_tab("/my-rooms/{room}/edit"))
     why = "those can't change until every accepted stay is over"
     expect not tab.has_text(css("form"), why)
-    ann.send(accepting(deals[1]))
-    ann.send(declining(deals[0]))
+    ann.send(accepting(bo_offer))
+    ann.send(declining(al_offer))
     wait(each(0s, 15s))  // The form may or may not have heard of that.
     tab.type("Neighborhood and city", "Fresno")
     tab.type("Monthly rent ($)", "950")
@@ -141,7 +141,8 @@ test "a booked room keeps its title and area until the stay is over" with scenar
 test "a room keeps its area, but not its title, until no offer is waiting"
     with scenarios, test_tabs {
   play(() => {
-    Summer { ann, room, deals, .. } = busy_summer()
+    summer = busy_summer()
+    BusySummer { ann, room, .. } = summer
     tab = ann.open_tab("/my-rooms/{room}/edit")
     tab.type("Neighborhood and city", "Fresno")
     tab.type("Monthly rent ($)", "950")
@@ -152,7 +153,7 @@ test "a room keeps its area, but not its title, until no offer is waiting"
     loft = RoomDetails { ..attic(), title: "Loft" }
     expect ann.send(Server.rooms.update(room, Edit.of(attic(), loft))) == loft
     moving = Server.rooms.update(room, Edit.of(loft, RoomDetails { ..loft, area: "Fresno" }))
-    for deal in deals {
+    for deal in summer.offers() {
       expect ann.send(moving) fails e and e.message.contains("an offer waiting")
       ann.send(declining(deal))
     }
@@ -185,9 +186,9 @@ test "a tenant can edit after they've left, but not over a newer edit" with scen
 
 test "a room that's off the board keeps its offers, but gets no more" with scenarios, test_tabs {
   play(() => {
-    (summer, gus) = (busy_summer(), joined("Gus"))
-    (room, bo) = (summer.room, summer.seekers[0])
-    tab = summer.ann.open_tab("/my-rooms/{room}")
+    BusySummer { ann, room, bo, cy_offer, .. } = busy_summer()
+    gus = joined("Gus")
+    tab = open_plan(ann, room)
     tab.click("Take off the board")
     expect not gus.open_tab("/").is_visible("Sunny attic")
     expect gus.open_tab("/rooms/{room}").is_visible("That room isn't on the board.")
@@ -196,8 +197,8 @@ test "a room that's off the board keeps its offers, but gets no more" with scena
     expect bo.send(Server.rooms.set_listed(room, true)) fails e and e.kind is :not_found
 
     // Cy's stay rules out Bo's and Flo's.
-    summer.ann.send(accepting(summer.deals[1]))
-    expect summer.ann.open_tab("/my-rooms").texts(css(".badge"))
+    ann.send(accepting(cy_offer))
+    expect ann.open_tab("/my-rooms").texts(css(".badge"))
       == ["67 nights free", "2 open offers", "Off the board"]
     tab.click("Put back on the board")
     expect gus.open_tab("/").is_visible("Sunny attic")
@@ -236,7 +237,7 @@ test "a tenant can't put back a room that staff took down, even after editing it
 test "a take-down shows on the plan and on waiting offers, and ends when staff lift it"
     with scenarios, test_tabs {
   play(() => {
-    Summer { ann, room, seekers, deals } = quiet_summer()
+    QuietSummer { ann, room, al, bo, bo_offer, .. } = quiet_summer()
     if each(false, true) { ann.send(Server.rooms.set_listed(room, false)) }
     (admin, search) = (signed_in("admin"), Server.board.search(Wanted {}, 1))
     office = admin.open_tab("/rooms/{room}")
@@ -245,12 +246,12 @@ test "a take-down shows on the plan and on waiting offers, and ends when staff l
     office.click("Take it down")
     expect not office.is_visible("Take down")
 
-    ann.send(accepting(deals[1]))  // This rules out Al's offer, which is still waiting.
-    (plan, waiting) = (ann.open_tab("/my-rooms/{room}"), seekers[0].open_tab("/rooms/{room}"))
+    ann.send(accepting(bo_offer))  // This rules out Al's offer, which is still waiting.
+    (plan, waiting) = (open_plan(ann, room), al.open_tab("/rooms/{room}"))
     notice = "Staff took this room down"
     expect plan.has_text(css("main"), notice) and not plan.is_visible("Put back on the board")
     expect waiting.has_text(css(".offer-card"), notice) and not waiting.is_visible("Lift take-down")
-    expect not seekers[1].open_tab("/my-offers").has_text(css(".offer-card"), notice)
+    expect not bo.open_tab("/my-offers").has_text(css(".offer-card"), notice)
     expect ann.open_tab("/my-rooms").is_visible("Taken down by staff")
     expect joined("cy").send(Server.board.listing(room)) fails e and e.kind is :not_found
 

@@ -18,7 +18,7 @@ test "a tenant declines an offer, undoes that and accepts it, and its seeker see
   play(() => {
     summer = busy_summer()
     skip_to("03-01", 10h)
-    tab = open_plan(summer)
+    tab = open_plan(summer.ann, summer.room)
     expect undo_count(tab) == 0
     tab.click(decline_ed)
     expect tab.has_text(css("dialog"), "You'll have 24 hours to undo this.")
@@ -59,7 +59,7 @@ test "the button leaves an open screen when its time runs out, and a withdrawal 
     summer.ann.send(declining(summer.deals[3]))
     summer.seekers[1].send(withdrawing(summer.deals[1]))
     skip_to("03-02", 9h + 59m)
-    tab = open_plan(summer)
+    tab = open_plan(summer.ann, summer.room)
     expect tab.is_visible(undo_ed) and undo_count(tab) == 1
     wait(65s)
     expect standings(tab).has("Ed: Declined") and undo_count(tab) == 0
@@ -70,7 +70,7 @@ test "a tenant is warned that a second decline is final, and then gets no button
   play(() => {
     summer = busy_summer()
     for call in [declining(summer.deals[3]), undoing(summer.deals[3])] { summer.ann.send(call) }
-    tab = open_plan(summer)
+    tab = open_plan(summer.ann, summer.room)
     tab.click(decline_ed)
     expect tab.has_text(
       css("dialog"),
@@ -84,7 +84,7 @@ test "a tenant is warned that a second decline is final, and then gets no button
 test "a tenant whose old screen promised an undo is asked again before a final decline" {
   play(() => {
     (summer, is_offline) = (busy_summer(), each(false, true))
-    tab = open_plan(summer)
+    tab = open_plan(summer.ann, summer.room)
     tab.click(decline_ed)
     if is_offline { tab.set_network(:offline) } else { tab.hide() }
     other = summer.ann.open_tab("/my-rooms/{summer.room}", browser: "phone")
@@ -107,7 +107,7 @@ test "a tenant whose old screen promised an undo is asked again before a final d
 test "a double click doesn't agree to a final decline, and nor does a yes to an older price" {
   play(() => {
     summer = busy_summer()
-    tab = open_plan(summer)
+    tab = open_plan(summer.ann, summer.room)
     tab.click(decline_ed)
     tab.hide()
     for call in [declining(summer.deals[3]), undoing(summer.deals[3])] { summer.ann.send(call) }
@@ -130,7 +130,7 @@ test "however old their screen is, a tenant has an undo just if they were last t
     summer = busy_summer()
     (lag, is_spent_first, agrees) = (each(Lag.all), each(false, true), each(false, true))
     spending = [declining(summer.deals[3]), undoing(summer.deals[3])]
-    tab = open_plan(summer)
+    tab = open_plan(summer.ann, summer.room)
     if lag is :offline { tab.set_network(:offline) }
     if not is_spent_first { tab.click(decline_ed) }
     if lag is :hidden { tab.hide() }
@@ -170,7 +170,7 @@ test "a refused undo says why, and the button works once the cause has gone" {
     summer = busy_summer()
     summer.ann.send(declining(summer.deals[3]))
     higher = offered(summer.seekers[3], summer.room, "08-09", "09-01", 950)
-    tab = open_plan(summer)
+    tab = open_plan(summer.ann, summer.room)
     tab.click(undo_ed)
     expect tab.has_text(css("body"), "That seeker has another offer waiting for the same dates.")
 
@@ -185,7 +185,7 @@ test "a decline is undone without a fuss, whatever the network does" {
   play(() => {
     summer = busy_summer()
     summer.ann.send(declining(summer.deals[3]))
-    tab = open_plan(summer)
+    tab = open_plan(summer.ann, summer.room)
     tab.set_network(each(:lost_request(1), :lost_reply(1), :repeat(5s)))
     tab.click(undo_ed)
     wait(45s)

@@ -64,7 +64,7 @@ test "a tenant is warned once of a disabled guest, and not of one who had cancel
       "Your guest's account was disabled. | Sunny attic | June 1, 2027 to June 24, 2027 | https://app.example/my-rooms/{room}",
     ]
     expect since.outgoing_calls("MAIL").size == 1
-    tab = open_plan(summer)
+    tab = open_plan(summer.ann, summer.room)
     expect tab.texts(css("td .warning")) == ["Staff have disabled Cy's account."]
     expect tab.texts(css("tr:has(.warning) :is(.guest, .contact, .badge)"))
       == ["Cy", "Cy@example.com", "Accepted"]
