@@ -6,20 +6,19 @@ import ./counters { agreeing, counter_to, countered, proposal_to }
 import ./decisions { accepting }
 import ./main { play }
 import ./offers { repricing }
-import ./plan_screen { figures }
-import ./plans { Summer, busy_summer }
+import ./plan_screen { figures, open_plan }
 import ./board
+import ./plans { standings_in }
+import ./summers { BusySummer, busy_summer }
 
 with scenarios, test_tabs
-
-fn open_plan(summer: Summer) -> BrowserTab { summer.ann.open_tab("/my-rooms/{summer.room}") }
 
 fn previewed(tab: BrowserTab) -> List<Text> { tab.texts(css("dialog .quote strong")) }
 
 test "a tenant is shown what a counter would bring in without its offer's own dates" {
   play(() => {
-    summer = busy_summer()
-    tab = open_plan(summer)
+    BusySummer { ann, room, ed, .. } = busy_summer()
+    tab = open_plan(ann, room)
     tab.click("Counter Ed's $920 for Aug 9 – Sep 1")
     expect previewed(tab) == ["$2,450"]
     tab.type("Check-in", "2027-06-01")
@@ -33,7 +32,7 @@ test "a tenant is shown what a counter would bring in without its offer's own da
     expect tab.is_visible("How about June?")
     expect figures(tab).accepted == "$0" and figures(tab).best_total == "$2,450"
 
-    summer.seekers[3].send(agreeing(proposal_to(summer.seekers[3])))
+    ed.send(agreeing(proposal_to(ed)))
     expect becomes_true(15s, () => figures(tab).accepted == "$1,000")
     expect figures(tab).best_total == "$1,840"
     expect tab.count(css(".counter")) == 0
@@ -42,22 +41,23 @@ test "a tenant is shown what a counter would bring in without its offer's own da
 
 test "the form's total counts accepted stays, and follows the other offers" {
   play(() => {
-    summer = busy_summer()
-    summer.ann.send(accepting(summer.deals[1]))
-    tab = open_plan(summer)
+    BusySummer { ann, room, ed, cy_offer, ed_offer, .. } = busy_summer()
+    ann.send(accepting(cy_offer))
+    tab = open_plan(ann, room)
     tab.click("Counter Bo's $2,100 for Jun 1 – Sep 1")
     expect tab.has_text(css("dialog .quote"), "already taken")
     tab.type("Check-in", "2027-06-26")
     tab.type("Check-out", "2027-08-07")
     expect becomes_true(5s, () => previewed(tab) == ["$3,710"])
-    _ = summer.seekers[3].send(repricing(summer.deals[3], 1_000))
+    _ = ed.send(repricing(ed_offer, 1_000))
     expect becomes_true(15s, () => previewed(tab) == ["$3,790"])
   })
 }
 
 test "a counter can't be sent before its total is shown" {
   play(() => {
-    tab = open_plan(busy_summer())
+    BusySummer { ann, room, .. } = busy_summer()
+    tab = open_plan(ann, room)
     tab.click("Counter Ed's $920 for Aug 9 – Sep 1")
     tab.set_network(:offline)
     tab.type("Check-in", "2027-06-01")
@@ -69,8 +69,8 @@ test "a counter can't be sent before its total is shown" {
 
 test "a tenant is told of their mistakes in a counter" {
   play(() => {
-    summer = busy_summer()
-    tab = open_plan(summer)
+    BusySummer { ann, room, cy, .. } = busy_summer()
+    tab = open_plan(ann, room)
     tab.click("Counter Cy's $690 for Jun 1 – Jun 24")
     tab.click("Send counter-offer")
     expect tab.has_text(css("dialog"), "That's just what was offered.")
@@ -82,7 +82,7 @@ test "a tenant is told of their mistakes in a counter" {
       tab.type(field, wrong)
       wait(1s)
       tab.click("Send counter-offer")
-      expect tab.has_text(css("dialog"), reason) and counter_to(summer.seekers[1]) is none
+      expect tab.has_text(css("dialog"), reason) and counter_to(cy) is none
       tab.type(field, right)
     }
   })
@@ -90,11 +90,11 @@ test "a tenant is told of their mistakes in a counter" {
 
 test "a counter isn't sent on a note that changed while the form was open, until that's shown" {
   play(() => {
-    summer = busy_summer()
-    (tab, bo) = (open_plan(summer), summer.seekers[0])
+    BusySummer { ann, room, bo, bo_offer, .. } = busy_summer()
+    tab = open_plan(ann, room)
     tab.click("Counter Bo's $2,100 for Jun 1 – Sep 1")
     tab.type("Total price ($)", "2700")
-    _ = bo.send(repricing(summer.deals[0], 2_100, note: "With my parrot."))
+    _ = bo.send(repricing(bo_offer, 2_100, note: "With my parrot."))
     wait(each(0s, 15s))
     tab.click("Send counter-offer")
     expect counter_to(bo) is none
@@ -106,9 +106,10 @@ test "a counter isn't sent on a note that changed while the form was open, until
 
 test "a tenant replaces a counter with their last, and takes that back" {
   play(() => {
-    summer = busy_summer()
-    for _ in 0..4 { _ = countered(summer, 0, "06-01", "09-01", 2_700) }
-    (tab, replace) = (open_plan(summer), "Replace counter-offer to Bo's $2,100 for Jun 1 – Sep 1")
+    BusySummer { ann, room, bo, .. } = busy_summer()
+    for _ in 0..4 { _ = countered(ann, bo, "06-01", "09-01", 2_700) }
+    (tab, replace) =
+      (open_plan(ann, room), "Replace counter-offer to Bo's $2,100 for Jun 1 – Sep 1")
     tab.click(replace)
     expect tab.has_text(css("dialog"), "You can counter this offer 1 more time.")
     tab.type("Total price ($)", "2600")
@@ -118,45 +119,48 @@ test "a tenant replaces a counter with their last, and takes that back" {
 
     tab.click("Take back counter-offer to Bo of $2,600 for Jun 1 – Sep 1")
     tab.click("Take it back")
-    expect tab.is_visible("No counter-offers left") and counter_to(summer.seekers[0]) is none
+    expect tab.is_visible("No counter-offers left") and counter_to(bo) is none
   })
 }
 
 test "a tenant sends a tip, which no other seeker notices until it's accepted" {
   play(() => {
-    summer = busy_summer()
-    (tab, di) = (open_plan(summer), summer.seekers[2])
+    BusySummer { ann, room, di, flo, .. } = busy_summer()
+    tab = open_plan(ann, room)
     expect tab.texts(css(".tip strong")) == ["$660 for Jun 1 – Jun 23", "$1,053 for Jun 26 – Aug 4"]
     expect tab.texts(css(".tip p"))
       == ["Would add $210 to your best total", "Would add $213 to your best total"]
 
-    seen_by_di = di.open_tab("/rooms/{summer.room}").screen()
+    seen_by_di = di.open_tab("/rooms/{room}").screen()
     tab.click("Use tip to ask Flo $1,053 for Jun 26 – Aug 4")
     expect previewed(tab) == ["$2,663"]
     tab.click("Send counter-offer")
     expect figures(tab).accepted == "$0" and figures(tab).best_total == "$2,450"
     expect tab.count(css(".tip")) == 1
-    expect di.open_tab("/rooms/{summer.room}").screen() == seen_by_di
+    expect di.open_tab("/rooms/{room}").screen() == seen_by_di
 
-    flo = summer.seekers[4].open_tab("/my-offers")
-    flo.click("Accept counter-offer of $1,053 for Jun 26 – Aug 4")
-    flo.click("Accept and book")
+    flo_tab = flo.open_tab("/my-offers")
+    flo_tab.click("Accept counter-offer of $1,053 for Jun 26 – Aug 4")
+    flo_tab.click("Accept and book")
     expect becomes_true(15s, () => figures(tab).accepted == "$1,053")
     expect figures(tab).best_total == "$2,663"
-    expect summer.standings()
-      == [:ruled_out(:taken), :suggested, :ruled_out(:taken), :suggested, :accepted]
+    expect standings_in(ann, room) == [
+      ("Bo", :ruled_out(:taken)), ("Cy", :suggested), ("Di", :ruled_out(:taken)),
+      ("Ed", :suggested), ("Flo", :accepted),
+    ]
     expect tab.count(css(".tip")) == 0
     expect becomes_true(
       15s,
-      () => tab.is_visible("Flo@example.com") and flo.is_visible("ann@example.com"),
+      () => tab.is_visible("Flo@example.com") and flo_tab.is_visible("ann@example.com"),
     )
-    expect di.send(Server.board.listing(summer.room)).calendar.taken == [dates("06-26", "08-04")]
+    expect di.send(Server.board.listing(room)).calendar.taken == [dates("06-26", "08-04")]
   })
 }
 
 test "a tip fills in the form, whatever was typed there and left before" {
   play(() => {
-    tab = open_plan(busy_summer())
+    BusySummer { ann, room, .. } = busy_summer()
+    tab = open_plan(ann, room)
     tab.click(
       each("Counter Flo's $1,080 for Jun 25 – Aug 4", "Counter Bo's $2,100 for Jun 1 – Sep 1")
     )

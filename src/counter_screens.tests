@@ -6,16 +6,16 @@ import ./account { joined }
 import ./counters { countered, countered_flo, countering, taking_back }
 import ./main { play }
 import ./offers { newest_deal, offered }
-import ./plans { busy_summer }
 import ./rooms { attic, attic_between }
+import ./summers { BusySummer, busy_summer }
 
 with scenarios, test_tabs
 
 test "a seeker sees a counter beside their offer, is told until when they can cancel, and accepts" {
   play(() => {
-    summer = busy_summer()
-    tab = summer.seekers[3].open_tab(each("/my-offers", "/rooms/{summer.room}"))
-    summer.ann.send(countering(summer.deals[3], "06-01", "06-24", 1_000, note: "How about June?"))
+    BusySummer { ann, room, ed, ed_offer, .. } = busy_summer()
+    tab = ed.open_tab(each("/my-offers", "/rooms/{room}"))
+    ann.send(countering(ed_offer, "06-01", "06-24", 1_000, note: "How about June?"))
     expect becomes_true(15s, () => tab.is_visible("Counter-offer from ann"))
     expect tab.texts(css(".offer-card strong")) == ["$920", "$1,000 for Jun 1 – Jun 24"]
     expect tab.is_visible("How about June?")
@@ -35,21 +35,20 @@ test "a seeker sees a counter beside their offer, is told until when they can ca
 
 test "a counter lists just how it differs from its offer" {
   play(() => {
-    summer = busy_summer()
+    BusySummer { ann, flo, flo_offer, .. } = busy_summer()
     for (call, differences) in [
       (
-        countering(summer.deals[4], "06-26", "08-04", 1_053),
+        countering(flo_offer, "06-26", "08-04", 1_053),
         "Check-in 1 day later; 39 nights instead of 40; $27 less",
       ),
-      (countering(summer.deals[4], "06-25", "08-04", 1_080.50), "Same dates; $0.50 more"),
+      (countering(flo_offer, "06-25", "08-04", 1_080.50), "Same dates; $0.50 more"),
       (
-        countering(summer.deals[4], "06-23", "08-02", 1_080),
+        countering(flo_offer, "06-23", "08-02", 1_080),
         "Check-in 2 days earlier; Check-out 2 days earlier; Same price",
       ),
     ] {
-      summer.ann.send(call)
-      expect summer.seekers[4].open_tab("/my-offers").texts(css(".counter li")).join("; ")
-        == differences
+      ann.send(call)
+      expect flo.open_tab("/my-offers").texts(css(".counter li")).join("; ") == differences
     }
   })
 }
@@ -68,9 +67,9 @@ test "a seeker is warned if a counter begins too soon for them to cancel" {
 
 test "a seeker turns a counter down, or is warned that a change ends it, and their offer waits" {
   play(() => {
-    summer = busy_summer()
-    _ = countered(summer, 0, "06-01", "09-01", 2_600)
-    tab = summer.seekers[0].open_tab("/my-offers")
+    BusySummer { ann, bo, .. } = busy_summer()
+    _ = countered(ann, bo, "06-01", "09-01", 2_600)
+    tab = bo.open_tab("/my-offers")
     if each(true, false) {
       tab.click("Turn down counter-offer of $2,600 for Jun 1 – Sep 1")
       tab.click("Turn it down")
@@ -88,13 +87,14 @@ test "a seeker turns a counter down, or is warned that a change ends it, and the
 
 test "a counter that's replaced or taken back while the seeker is deciding isn't accepted" {
   play(() => {
-    (summer, is_replaced) = (busy_summer(), each(true, false))
-    proposal = countered(summer, 0, "06-01", "09-01", 2_700)
-    tab = summer.seekers[0].open_tab("/my-offers")
+    BusySummer { ann, bo, bo_offer, .. } = busy_summer()
+    is_replaced = each(true, false)
+    proposal = countered(ann, bo, "06-01", "09-01", 2_700)
+    tab = bo.open_tab("/my-offers")
     tab.click("Accept counter-offer of $2,700 for Jun 1 – Sep 1")
-    summer.ann.send(
+    ann.send(
       if is_replaced {
-        countering(summer.deals[0], "06-01", "09-01", 9_000)
+        countering(bo_offer, "06-01", "09-01", 9_000)
       } else {
         taking_back(proposal)
       }
@@ -110,20 +110,21 @@ test "a counter that's replaced or taken back while the seeker is deciding isn't
     }
 
     expect tab.has_text(css("body"), why)
-    expect newest_deal(summer.seekers[0]) == summer.deals[0]
+    expect newest_deal(bo) == bo_offer
   })
 }
 
 test "a counter says why it doesn't fit, and can be accepted only once it does" {
   play(() => {
-    (summer, shorter) = (busy_summer(), attic_between("06-01", "08-01"))
-    _ = countered_flo(summer)
-    _ = summer.ann.send(Server.rooms.update(summer.room, Edit.of(attic(), shorter)))
-    tab = summer.seekers[4].open_tab("/my-offers")
+    BusySummer { ann, room, flo, .. } = busy_summer()
+    shorter = attic_between("06-01", "08-01")
+    _ = countered_flo(ann, flo)
+    _ = ann.send(Server.rooms.update(room, Edit.of(attic(), shorter)))
+    tab = flo.open_tab("/my-offers")
     why = "This doesn't fit now. The room isn't empty for all of those dates."
     accept = "Accept counter-offer of $1,053 for Jun 26 – Aug 4"
     expect tab.is_visible(why) and not tab.is_visible(accept)
-    _ = summer.ann.send(Server.rooms.update(summer.room, Edit.of(shorter, attic())))
+    _ = ann.send(Server.rooms.update(room, Edit.of(shorter, attic())))
     expect becomes_true(15s, () => tab.is_visible(accept) and not tab.is_visible(why))
   })
 }

@@ -7,8 +7,9 @@ import ./decisions { accepting, canceling, declining, withdrawing }
 import ./main { play }
 import ./offers { newest_deal, repricing }
 import ./people { id_of }
-import ./plans { Summer, busy_summer }
+import ./plans { plan_of, planned, standings_in }
 import ./rooms
+import ./summers { BusySummer, busy_summer }
 
 with scenarios
 
@@ -42,58 +43,65 @@ pub fn proposal_to(seeker: TestClient) -> Proposal {
   counter_to(seeker)?.proposal else panic("their offer has no open counter")
 }
 
-// Counters one of the offers, and returns the counter as both sides then see it.
-pub fn countered(summer: Summer, i: Int, check_in: Str, check_out: Str, price: Price) -> Proposal {
-  summer.ann.send(countering(summer.deals[i], check_in, check_out, price))
-  proposal_to(summer.seekers[i])
+// Counters the seeker's newest offer, and returns the counter as both sides then see it.
+pub fn countered(
+  tenant: TestClient,
+  seeker: TestClient,
+  check_in: Str,
+  check_out: Str,
+  price: Price,
+) -> Proposal {
+  tenant.send(countering(newest_deal(seeker), check_in, check_out, price))
+  proposal_to(seeker)
 }
 
 // Asks Flo to come a day later, which leaves time to clean after Cy.
-pub fn countered_flo(summer: Summer) -> Proposal { countered(summer, 4, "06-26", "08-04", 1_053) }
+pub fn countered_flo(ann: TestClient, flo: TestClient) -> Proposal {
+  countered(ann, flo, "06-26", "08-04", 1_053)
+}
 
 test "both sides see a counter until it's taken back, and it changes nothing else" {
   play(() => {
-    summer = busy_summer()
-    Summer { ann, room, seekers, deals } = summer
-    (standings, totals) = (summer.standings(), summer.totals())
-    ann.send(countering(deals[4], "06-26", "08-04", 1_053, note: "A day later?"))
+    BusySummer { ann, room, flo, flo_offer, .. } = busy_summer()
+    (standings, totals) = (standings_in(ann, room), plan_of(ann, room).totals)
+    ann.send(countering(flo_offer, "06-26", "08-04", 1_053, note: "A day later?"))
     proposal = Proposal {
-      offer_id: deals[4].id,
+      offer_id: flo_offer.id,
       number: 1,
       stay: dates("06-26", "08-04"),
       price: 1_053,
       note: "A day later?",
     }
 
-    expect counter_to(seekers[4]) == OpenCounter { proposal, obstacle: none }
-    expect ann.send(Server.plans.for_room(room)).offers[4].counter == counter_to(seekers[4])
-    expect summer.standings() == standings and summer.totals() == totals
+    expect counter_to(flo) == OpenCounter { proposal, obstacle: none }
+    expect planned(ann, room, flo_offer).counter == counter_to(flo)
+    expect standings_in(ann, room) == standings and plan_of(ann, room).totals == totals
 
     ann.send(taking_back(proposal))
-    expect counter_to(seekers[4]) is none and newest_deal(seekers[4]) == deals[4]
+    expect counter_to(flo) is none and newest_deal(flo) == flo_offer
     expect ann.send(taking_back(proposal)) fails e and e.message == "That counter-offer has ended."
   })
 }
 
 test "a new counter replaces the last, and an offer gets five however they end" {
   play(() => {
-    summer = busy_summer()
-    first = countered(summer, 0, "06-01", "09-01", 2_700)
-    expect countered(summer, 0, "06-01", "09-01", 2_700) == Proposal { ..first, number: 2 }
-    expect summer.ann.send(taking_back(first)) fails e and e.message.contains("replaced")
+    BusySummer { ann, bo, flo, .. } = busy_summer()
+    first = countered(ann, bo, "06-01", "09-01", 2_700)
+    expect countered(ann, bo, "06-01", "09-01", 2_700) == Proposal { ..first, number: 2 }
+    expect ann.send(taking_back(first)) fails e and e.message.contains("replaced")
     for _ in 0..3 {
-      summer.ann.send(taking_back(countered(summer, 0, "06-01", "09-01", 2_600)))
+      ann.send(taking_back(countered(ann, bo, "06-01", "09-01", 2_600)))
     }
 
-    expect countered(summer, 0, "06-01", "09-01", 2_500) fails e and e.message.contains("5 times")
-    expect countered_flo(summer).number == 1
+    expect countered(ann, bo, "06-01", "09-01", 2_500) fails e and e.message.contains("5 times")
+    expect countered_flo(ann, flo).number == 1
   })
 }
 
 test "a counter that makes no sense is refused, with the reason, and isn't counted" {
   play(() => {
-    summer = busy_summer()
-    summer.ann.send(accepting(summer.deals[2]))
+    BusySummer { ann, cy, di_offer, .. } = busy_summer()
+    ann.send(accepting(di_offer))
     for (check_in, check_out, reason) in [
       ("06-01", "06-24", "just what was offered"),
       ("06-10", "06-10", "after the check-in"),
@@ -101,40 +109,42 @@ test "a counter that makes no sense is refused, with the reason, and isn't count
       ("06-01", "06-25", "time for cleaning"),
       ("06-01", "06-27", "already taken"),
     ] {
-      expect countered(summer, 1, check_in, check_out, 690) fails e and e.message.contains(reason)
+      expect countered(ann, cy, check_in, check_out, 690) fails e and e.message.contains(reason)
     }
 
-    expect countered(summer, 1, "06-01", "06-24", 690.01).number == 1
+    expect countered(ann, cy, "06-01", "06-24", 690.01).number == 1
   })
 }
 
 test "an offer can be countered while it's ruled out, and while its room is off the board" {
   play(() => {
-    summer = busy_summer()
-    summer.ann.send(accepting(summer.deals[1]))
-    summer.ann.send(Server.rooms.set_listed(summer.room, false))
-    expect summer.standings()[4] == :ruled_out(:cleaning) and countered_flo(summer).number == 1
-    signed_in("admin").send(Server.rooms.take_down(summer.room))
-    expect countered_flo(summer).number == 2
+    BusySummer { ann, room, flo, cy_offer, flo_offer, .. } = busy_summer()
+    ann.send(accepting(cy_offer))
+    ann.send(Server.rooms.set_listed(room, false))
+    expect planned(ann, room, flo_offer).standing == :ruled_out(:cleaning)
+      and countered_flo(ann, flo).number == 1
+    signed_in("admin").send(Server.rooms.take_down(room))
+    expect countered_flo(ann, flo).number == 2
   })
 }
 
 test "an old screen can't counter an offer that has changed or ended" {
   play(() => {
-    summer = busy_summer()
-    _ = summer.seekers[4].send(repricing(summer.deals[4], 1_080, note: "With my parrot."))
-    expect countered_flo(summer) fails e and e.code == "changed_elsewhere"
-    summer.ann.send(declining(newest_deal(summer.seekers[4])))
-    expect countered_flo(summer) fails e and e.message == "That offer has been declined."
+    BusySummer { ann, flo, flo_offer, .. } = busy_summer()
+    stale = countering(flo_offer, "06-26", "08-04", 1_053)
+    _ = flo.send(repricing(flo_offer, 1_080, note: "With my parrot."))
+    expect ann.send(stale) fails e and e.code == "changed_elsewhere"
+    ann.send(declining(newest_deal(flo)))
+    expect ann.send(stale) fails e and e.message == "That offer has been declined."
   })
 }
 
 test "only the tenant sends a counter or takes it back" {
   play(() => {
-    summer = busy_summer()
-    proposal = countered_flo(summer)
-    for other in [copy summer.seekers[4], copy summer.seekers[2], signed_in("admin")] {
-      for call in [countering(summer.deals[4], "06-25", "08-04", 1), taking_back(proposal)] {
+    BusySummer { ann, di, flo, flo_offer, .. } = busy_summer()
+    proposal = countered_flo(ann, flo)
+    for other in [copy flo, copy di, signed_in("admin")] {
+      for call in [countering(flo_offer, "06-25", "08-04", 1), taking_back(proposal)] {
         expect other.send(call) fails e and e.kind is :not_found
       }
     }
@@ -160,8 +170,8 @@ pub type Ending =
   | seeker_disabled
 
 // Ends the counter to Flo's offer without her answering it.
-pub fn end_counter(summer: Summer, ending: Ending) {
-  (ann, flo, deal) = (summer.ann, summer.seekers[4], summer.deals[4])
+pub fn end_counter(ann: TestClient, flo: TestClient, ending: Ending) {
+  deal = newest_deal(flo)
   match ending {
     :taken_back => ann.send(taking_back(proposal_to(flo)))
     :accepted => ann.send(accepting(deal))
@@ -186,20 +196,21 @@ pub fn end_counter(summer: Summer, ending: Ending) {
 
 test "a counter ends with its offer, with a change to that, or with either account" {
   play(() => {
-    (summer, ending) = (busy_summer(), each(Ending.all))
-    (to_bo, _) = (countered(summer, 0, "06-01", "09-01", 2_700), countered_flo(summer))
-    end_counter(summer, ending)
+    BusySummer { ann, room, bo, flo, flo_offer, .. } = busy_summer()
+    ending = each(Ending.all)
+    (to_bo, _) = (countered(ann, bo, "06-01", "09-01", 2_700), countered_flo(ann, flo))
+    end_counter(ann, flo, ending)
     expect counter_to(signed_in("Flo")) is none
-    expect signed_in("ann").send(Server.plans.for_room(summer.room)).offers[4].counter is none
-    expect (counter_to(summer.seekers[0])?.proposal == to_bo) == (ending is not :tenant_disabled)
+    expect planned(signed_in("ann"), room, flo_offer).counter is none
+    expect (counter_to(bo)?.proposal == to_bo) == (ending is not :tenant_disabled)
   })
 }
 
 test "saving an offer just as it was leaves its counter open" {
   play(() => {
-    summer = busy_summer()
-    proposal = countered_flo(summer)
-    _ = summer.seekers[4].send(repricing(summer.deals[4], 1_080))
-    expect proposal_to(summer.seekers[4]) == proposal
+    BusySummer { ann, flo, flo_offer, .. } = busy_summer()
+    proposal = countered_flo(ann, flo)
+    _ = flo.send(repricing(flo_offer, 1_080))
+    expect proposal_to(flo) == proposal
   })
 }

@@ -9,8 +9,9 @@ import ./decisions { accepting, canceling }
 import ./main { play }
 import ./offers { newest_deal, offered, offering }
 import ./people { id_of, invited }
-import ./plans { Summer, Totals, quiet_summer }
+import ./plans { Totals, plan_of, planned, standings_in }
 import ./rooms { attic }
+import ./summers { QuietSummer, quiet_summer }
 
 with scenarios, test_tabs
 
@@ -21,36 +22,34 @@ pub fn set_disabled(name: Str, is_disabled: Bool) {
 
 test "a disabled seeker's offer is withdrawn, and enabling them doesn't bring it back" {
   play(() => {
-    summer = quiet_summer()
+    QuietSummer { ann, room, al_offer, .. } = quiet_summer()
     set_disabled("al", true)
-    expect summer.standings() == [:ended, :suggested]
-    expect summer.totals() == Totals { rent: 2_700, accepted: 0, suggested: 800 }
-    expect summer.ann.send(accepting(summer.deals[0])) fails e
-      and e.message == "That offer has been withdrawn."
+    expect standings_in(ann, room) == [("al", :ended), ("bo", :suggested)]
+    expect plan_of(ann, room).totals == Totals { rent: 2_700, accepted: 0, suggested: 800 }
+    expect ann.send(accepting(al_offer)) fails e and e.message == "That offer has been withdrawn."
 
     set_disabled("al", false)
     al = signed_in("al")
     expect newest_deal(al).status is :withdrawn
-    expect offered(al, summer.room, "06-01", "09-01", 5_000).status is :waiting
+    expect offered(al, room, "06-01", "09-01", 5_000).status is :waiting
   })
 }
 
 test "disabling keeps an accepted stay, and withdraws an offer that it had ruled out" {
   play(() => {
-    summer = quiet_summer()
-    summer.ann.send(accepting(summer.deals[1]))
+    QuietSummer { ann, room, bo_offer, .. } = quiet_summer()
+    ann.send(accepting(bo_offer))
     for name in ["al", "bo"] { set_disabled(name, true) }
-    expect summer.standings() == [:ended, :accepted]
-    summer.ann.send(canceling(summer.deals[1]))
-    expect summer.standings() == [:ended, :ended]
-    expect summer.totals() == Totals { rent: 2_700, accepted: 0, suggested: 0 }
+    expect standings_in(ann, room) == [("al", :ended), ("bo", :accepted)]
+    ann.send(canceling(bo_offer))
+    expect standings_in(ann, room) == [("al", :ended), ("bo", :ended)]
+    expect plan_of(ann, room).totals == Totals { rent: 2_700, accepted: 0, suggested: 0 }
   })
 }
 
 test "a disabled tenant's room is taken down, and other people's offers for it still wait" {
   play(() => {
-    Summer { room, seekers, .. } = quiet_summer()
-    bo = seekers[1]
+    QuietSummer { room, bo, .. } = quiet_summer()
     set_disabled("ann", true)
     expect bo.send(Server.board.search(Wanted {}, 1)).total == 0
     expect bo.send(offering(room, "07-05", "07-09", 99)) fails e and e.message.contains("no longer")
@@ -70,10 +69,8 @@ test "a disabled tenant's room is taken down, and other people's offers for it s
 
 test "staff are told what disabling does before they confirm, and are sent no price or note" {
   play(() => {
-    summer = quiet_summer()
-    _ = summer.seekers[0].send(
-      offering(summer.room, "07-05", "07-09", 99, note: "I have a parrot.")
-    )
+    QuietSummer { room, al, .. } = quiet_summer()
+    _ = al.send(offering(room, "07-05", "07-09", 99, note: "I have a parrot."))
     office = signed_in("admin").open_tab("/people")
     office.click("Disable al@example.com")
     expect office.has_text(
@@ -81,7 +78,7 @@ test "staff are told what disabling does before they confirm, and are sent no pr
       "takes down all their rooms and withdraws all their waiting offers",
     )
     office.click("Cancel")
-    expect newest_deal(summer.seekers[0]).status is :waiting
+    expect newest_deal(al).status is :waiting
 
     office.click("Disable al@example.com")
     office.click("Disable the account")
@@ -94,15 +91,16 @@ test "staff are told what disabling does before they confirm, and are sent no pr
 
 test "a refused attempt to disable changes nothing" {
   play(() => {
-    (summer, (clerk, clerk_id)) = (quiet_summer(), invited("clerk", :staff))
-    room = clerk.send(Server.rooms.post(attic()))
-    deal = offered(clerk, summer.room, "07-05", "07-09", 99)
-    for caller in [copy summer.ann, copy clerk, invited("equal", :staff).0] {
+    QuietSummer { ann, room, .. } = quiet_summer()
+    (clerk, clerk_id) = invited("clerk", :staff)
+    own_room = clerk.send(Server.rooms.post(attic()))
+    deal = offered(clerk, room, "07-05", "07-09", 99)
+    for caller in [copy ann, copy clerk, invited("equal", :staff).0] {
       expect caller.send(Server.people.set_disabled(clerk_id, true)) fails e
         and e.kind is :forbidden
     }
 
-    expect newest_deal(clerk) == deal and clerk.send(Server.board.listing(room)).is_listed
+    expect newest_deal(clerk) == deal and clerk.send(Server.board.listing(own_room)).is_listed
   })
 }
 
@@ -118,23 +116,24 @@ test "an account that's already disabled is left as it is" {
 
 test "nothing that's sent just as its account is disabled is left trading" {
   play(() => {
-    (summer, admin) = (quiet_summer(), signed_in("admin"))
+    QuietSummer { ann, room, al, al_offer, .. } = quiet_summer()
+    admin = signed_in("admin")
     al_id = id_of(admin, "al")
 
     // A slow body comes long after its sender was found to be signed in.
-    al = each(copy summer.seekers[0], summer.seekers[0].with_slow_body(3s))
+    sender = each(copy al, al.with_slow_body(3s))
     racing = [
       admin.new_call(Server.people.set_disabled(al_id, true)),
-      al.new_call(offering(summer.room, "07-05", "07-09", 99)),
-      al.new_call(Server.rooms.post(attic())),
-      summer.ann.new_call(accepting(summer.deals[0])),
+      sender.new_call(offering(room, "07-05", "07-09", 99)),
+      sender.new_call(Server.rooms.post(attic())),
+      ann.new_call(accepting(al_offer)),
     ]
     simulate(only: [], () => {
       has_worked = tasks.map_index(racing.size, i => racing[i].send().status() == 200)
-      plan = summer.ann.send(Server.plans.for_room(summer.room))
+      plan = plan_of(ann, room)
       statuses = plan.offers.filter(it => it.seeker_name == "al").map(it => it.deal.status)
       expect has_worked[0] and not statuses.has(:waiting)
-      expect has_worked[3] == (statuses[0] is :accepted)
+      expect has_worked[3] == (planned(ann, room, al_offer).deal.status is :accepted)
       expect admin.send(Server.board.search(Wanted { words: "sunny" }, 1)).total == 0
     })
   })
@@ -142,17 +141,18 @@ test "nothing that's sent just as its account is disabled is left trading" {
 
 test "no counter that's sent or accepted just as its tenant is disabled is left open" {
   play(() => {
-    (summer, admin) = (quiet_summer(), signed_in("admin"))
-    ann = each(copy summer.ann, summer.ann.with_slow_body(3s))
+    QuietSummer { ann, al, bo, al_offer, .. } = quiet_summer()
+    admin = signed_in("admin")
+    sender = each(copy ann, ann.with_slow_body(3s))
     racing = [
       admin.new_call(Server.people.set_disabled(id_of(admin, "ann"), true)),
-      ann.new_call(countering(summer.deals[0], "07-05", "09-01", 3_000)),
-      summer.seekers[1].new_call(agreeing(countered(summer, 1, "06-01", "07-01", 900))),
+      sender.new_call(countering(al_offer, "07-05", "09-01", 3_000)),
+      bo.new_call(agreeing(countered(ann, bo, "06-01", "07-01", 900))),
     ]
     simulate(only: [], () => {
       has_worked = tasks.map_index(racing.size, i => racing[i].send().status() == 200)
-      expect has_worked[0] and summer.seekers.all(seeker => counter_to(seeker) is none)
-      expect has_worked[2] == (newest_deal(summer.seekers[1]).status is :accepted)
+      expect has_worked[0] and counter_to(al) is none and counter_to(bo) is none
+      expect has_worked[2] == (newest_deal(bo).status is :accepted)
     })
   })
 }

@@ -141,8 +141,7 @@ test "a booked room keeps its title and area until the stay is over" with scenar
 test "a room keeps its area, but not its title, until no offer is waiting"
     with scenarios, test_tabs {
   play(() => {
-    summer = busy_summer()
-    BusySummer { ann, room, .. } = summer
+    BusySummer { ann, room, all_offers, .. } = busy_summer()
     tab = ann.open_tab("/my-rooms/{room}/edit")
     tab.type("Neighborhood and city", "Fresno")
     tab.type("Monthly rent ($)", "950")
@@ -153,7 +152,7 @@ test "a room keeps its area, but not its title, until no offer is waiting"
     loft = RoomDetails { ..attic(), title: "Loft" }
     expect ann.send(Server.rooms.update(room, Edit.of(attic(), loft))) == loft
     moving = Server.rooms.update(room, Edit.of(loft, RoomDetails { ..loft, area: "Fresno" }))
-    for deal in summer.offers() {
+    for deal in all_offers {
       expect ann.send(moving) fails e and e.message.contains("an offer waiting")
       ann.send(declining(deal))
     }

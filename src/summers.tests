@@ -17,6 +17,7 @@ pub data BusySummer {
   di_offer: Deal,
   ed_offer: Deal,
   flo_offer: Deal,
+  all_offers: List<Deal>,
 }
 
 // Ann's attic, with five offers. Bo's is the highest, but Cy, Di and Ed together pay $2,450. Flo
@@ -29,11 +30,22 @@ pub fn busy_summer() -> BusySummer {
   di_offer = offered(di, room, "06-26", "08-07", 840)
   ed_offer = offered(ed, room, "08-09", "09-01", 920)
   flo_offer = offered(flo, room, "06-25", "08-04", 1_080)
-  BusySummer { ann, room, bo, cy, di, ed, flo, bo_offer, cy_offer, di_offer, ed_offer, flo_offer }
-}
-
-pub fn BusySummer.offers(self) -> List<Deal> {
-  [@bo_offer, @cy_offer, @di_offer, @ed_offer, @flo_offer]
+  all_offers: List<Deal> = [bo_offer, cy_offer, di_offer, ed_offer, flo_offer]
+  BusySummer {
+    ann,
+    room,
+    bo,
+    cy,
+    di,
+    ed,
+    flo,
+    bo_offer,
+    cy_offer,
+    di_offer,
+    ed_offer,
+    flo_offer,
+    all_offers,
+  }
 }
 
 pub data QuietSummer {

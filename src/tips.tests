@@ -1,4 +1,4 @@
-import server/scenarios { wait }
+import server/scenarios { TestClient, wait }
 import ../share/calendar { CleaningDays }
 import ../share/span { dates }
 import ./account { joined }
@@ -7,68 +7,70 @@ import ./decisions { accepting, declining }
 import ./main { play }
 import ./offers { offered }
 import ./planner { Bid }
-import ./plans { Summer, busy_summer }
+import ./plans { plan_of, planned }
 import ./rooms { RoomDetails, attic, attic_between }
+import ./summers { BusySummer, QuietSummer, busy_summer }
 
-fn tips_in(summer: Summer) -> List<Tip?> {
-  summer.ann.send(Server.plans.for_room(summer.room)).offers.map(it => it.tip)
+// Each tip in a room's plan, and whose offer it's for.
+fn tips_in(tenant: TestClient, room_id: Str) -> List<(Text, Tip)> {
+  plan_of(tenant, room_id).offers.filter_map(it => (it.seeker_name, try it.tip))
 }
 
-fn tip_of(check_in: Str, check_out: Str, price: Price, gain: Dollars) -> Tip? {
+fn tip_of(check_in: Str, check_out: Str, price: Price, gain: Dollars) -> Tip {
   Tip { stay: dates(check_in, check_out), price, gain }
 }
 
 // Al offers for June and Bo for July, which leaves no time to clean.
-fn back_to_back(cleaning_days: CleaningDays, june: Price, july: Price) -> Summer {
-  (ann, seekers) = (joined("ann"), ["al", "bo"].map(name => joined(name)))
+fn back_to_back(cleaning_days: CleaningDays, june: Price, july: Price) -> QuietSummer {
+  (ann, al, bo) = (joined("ann"), joined("al"), joined("bo"))
   room = ann.send(Server.rooms.post(RoomDetails { ..attic(), cleaning_days }))
-  deals: List<Deal> = [
-    offered(seekers[0], room, "06-01", "07-01", june),
-    offered(seekers[1], room, "07-01", "08-01", july),
-  ]
-
-  Summer { ann, room, seekers, deals }
+  al_offer = offered(al, room, "06-01", "07-01", june)
+  bo_offer = offered(bo, room, "07-01", "08-01", july)
+  QuietSummer { ann, room, al, bo, al_offer, bo_offer }
 }
 
 test "an offer has a tip only while it has no open counter, and has one left" with scenarios {
   play(() => {
-    summer = busy_summer()
+    BusySummer { ann, room, flo, .. } = busy_summer()
     (for_cy, for_flo) = (tip_of("06-01", "06-23", 660, 210), tip_of("06-26", "08-04", 1_053, 213))
     for _ in 0..5 {
-      expect tips_in(summer) == [none, for_cy, none, none, for_flo]
-      proposal = countered_flo(summer)
-      expect tips_in(summer) == [none, for_cy, none, none, none]
-      summer.ann.send(taking_back(proposal))
+      expect tips_in(ann, room) == [("Cy", for_cy), ("Flo", for_flo)]
+      proposal = countered_flo(ann, flo)
+      expect tips_in(ann, room) == [("Cy", for_cy)]
+      ann.send(taking_back(proposal))
     }
 
-    expect tips_in(summer) == [none, for_cy, none, none, none]
+    expect tips_in(ann, room) == [("Cy", for_cy)]
   })
 }
 
 test "a tip rescues an offer that's ruled out, and then adds all of its price" with scenarios {
   play(() => {
-    summer = back_to_back(2, 900, 1_000)
-    expect tips_in(summer)
-      == [tip_of("06-01", "06-29", 840, 840), tip_of("07-03", "08-01", 935.48, 835.48)]
-    summer.ann.send(accepting(summer.deals[0]))
-    expect summer.standings()[1] == :ruled_out(:cleaning)
-    expect tips_in(summer) == [none, tip_of("07-03", "08-01", 935.48, 935.48)]
-    summer.ann.send(declining(summer.deals[1]))
-    expect tips_in(summer) == [none, none]
+    QuietSummer { ann, room, al_offer, bo_offer, .. } = back_to_back(2, 900, 1_000)
+    expect tips_in(ann, room) == [
+      ("al", tip_of("06-01", "06-29", 840, 840)),
+      ("bo", tip_of("07-03", "08-01", 935.48, 835.48)),
+    ]
+    ann.send(accepting(al_offer))
+    expect planned(ann, room, bo_offer).standing == :ruled_out(:cleaning)
+    expect tips_in(ann, room) == [("bo", tip_of("07-03", "08-01", 935.48, 935.48))]
+    ann.send(declining(bo_offer))
+    expect tips_in(ann, room).is_empty()
   })
 }
 
 test "a tip trims three days from an end, but not four" with scenarios {
   cleaning_days: CleaningDays = each(3, 4)
   play(() => {
-    found = tips_in(back_to_back(cleaning_days, 900, 1_000))
-    expect found.count(it => it is not none) == if cleaning_days == 3 { 2 } else { 0 }
+    QuietSummer { ann, room, .. } = back_to_back(cleaning_days, 900, 1_000)
+    expect tips_in(ann, room).size == if cleaning_days == 3 { 2 } else { 0 }
   })
 }
 
 test "there's no tip whose price would be under a dollar" with scenarios {
   play(() => {
-    expect tips_in(back_to_back(2, 1.06, 1.07)) == [none, tip_of("07-03", "08-01", 1, 0.99)]
+    QuietSummer { ann, room, .. } = back_to_back(2, 1.06, 1.07)
+    expect tips_in(ann, room) == [("bo", tip_of("07-03", "08-01", 1, 0.99))]
   })
 }
 
@@ -77,10 +79,10 @@ test "a tip rescues an offer whose check-in has just passed, and half a cent rou
   play(() => {
     (ann, bo) = (joined("ann"), joined("bo"))
     room = ann.send(Server.rooms.post(attic_between("02-28", "04-01")))
-    summer = Summer { ann, room, seekers: [], deals: [offered(bo, room, "02-28", "03-02", 100.01)] }
-    expect tips_in(summer) == [none]
+    deal = offered(bo, room, "02-28", "03-02", 100.01)
+    expect planned(ann, room, deal).tip is none
     wait(3h)
-    expect tips_in(summer) == [tip_of("03-01", "03-02", 50.01, 50.01)]
+    expect planned(ann, room, deal).tip == tip_of("03-01", "03-02", 50.01, 50.01)
   })
 }
 

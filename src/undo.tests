@@ -8,39 +8,40 @@ import ./decisions { accepting, canceling, declining, undoing, withdrawing }
 import ./main { play, skip_to }
 import ./offers { Deal, ann_and_attic, newest_deal, offered, offering }
 import ./people { id_of, invited }
-import ./plans { Summer, Totals, busy_summer }
+import ./plans { Totals, plan_of, planned, standings_in }
 import ./rooms { attic, attic_between, RoomDetails }
+import ./summers { BusySummer, busy_summer }
 
 with scenarios
 
 test "an undone offer waits as it was, counts in the best total, and can be accepted" {
   play(() => {
-    summer = busy_summer()
-    Summer { ann, seekers, deals, .. } = summer
-    standings = summer.standings()
-    ann.send(declining(deals[3]))
-    expect summer.standings()[0] is :suggested and summer.totals().suggested == 2_100
+    BusySummer { ann, room, ed, bo_offer, ed_offer, .. } = busy_summer()
+    standings = standings_in(ann, room)
+    ann.send(declining(ed_offer))
+    expect planned(ann, room, bo_offer).standing is :suggested
+      and plan_of(ann, room).totals.suggested == 2_100
 
-    ann.send(undoing(deals[3]))
-    expect summer.standings() == standings and newest_deal(seekers[3]) == deals[3]
-    expect summer.totals() == Totals { rent: 2_700, accepted: 0, suggested: 2_450 }
-    expect ann.send(undoing(deals[3])) fails e and e.message == "That offer is already waiting."
-    ann.send(accepting(deals[3]))
-    expect summer.totals().accepted == 920
+    ann.send(undoing(ed_offer))
+    expect standings_in(ann, room) == standings and newest_deal(ed) == ed_offer
+    expect plan_of(ann, room).totals == Totals { rent: 2_700, accepted: 0, suggested: 2_450 }
+    expect ann.send(undoing(ed_offer)) fails e and e.message == "That offer is already waiting."
+    ann.send(accepting(ed_offer))
+    expect plan_of(ann, room).totals.accepted == 920
   })
 }
 
 test "an offer that no longer fits comes back ruled out" {
   play(() => {
-    summer = busy_summer()
-    Summer { ann, seekers, deals, .. } = summer
-    for call in [declining(deals[4]), accepting(deals[2]), undoing(deals[4])] { ann.send(call) }
-    expect newest_deal(seekers[4]) == deals[4] and summer.standings()[4] == :ruled_out(:taken)
-    expect summer.totals() == Totals { rent: 2_700, accepted: 840, suggested: 1_610 }
+    BusySummer { ann, room, di, flo, di_offer, flo_offer, .. } = busy_summer()
+    for call in [declining(flo_offer), accepting(di_offer), undoing(flo_offer)] { ann.send(call) }
+    expect newest_deal(flo) == flo_offer
+      and planned(ann, room, flo_offer).standing == :ruled_out(:taken)
+    expect plan_of(ann, room).totals == Totals { rent: 2_700, accepted: 840, suggested: 1_610 }
 
-    seekers[2].send(canceling(deals[2]))
-    expect summer.totals() == Totals { rent: 2_700, accepted: 0, suggested: 2_100 }
-    ann.send(accepting(deals[4]))
+    di.send(canceling(di_offer))
+    expect plan_of(ann, room).totals == Totals { rent: 2_700, accepted: 0, suggested: 2_100 }
+    ann.send(accepting(flo_offer))
   })
 }
 
@@ -60,147 +61,141 @@ test "an offer whose check-in has passed comes back ruled out, with its note" {
 
 test "an undo lasts for 24 hours, through a restart, and an offer gets just one" {
   play(() => {
-    Summer { ann, deals, .. } = busy_summer()
+    BusySummer { ann, cy_offer, ed_offer, .. } = busy_summer()
 
     // Ed's is first, so that it's saved at 10:00 to the millisecond.
     skip_to("03-01", 10h)
-    for i in [3, 1] { ann.send(declining(deals[i])) }
+    for deal in [ed_offer, cy_offer] { ann.send(declining(deal)) }
     kill()
     start([])
     skip_to("03-02", 9h + 59m)
-    ann.send(undoing(deals[1]))
+    ann.send(undoing(cy_offer))
     skip_to("03-02", 10h)
-    expect ann.send(undoing(deals[3])) fails e
+    expect ann.send(undoing(ed_offer)) fails e
       and e.message == "It's too late to undo that decline."
-    ann.send(declining(deals[1]))
-    expect ann.send(undoing(deals[1])) fails e and e.message.contains("already had its one undo")
+    ann.send(declining(cy_offer))
+    expect ann.send(undoing(cy_offer)) fails e and e.message.contains("already had its one undo")
   })
 }
 
 test "only the tenant undoes a decline, and nobody undoes a withdrawal or a cancellation" {
   play(() => {
-    Summer { ann, seekers, deals, .. } = busy_summer()
-    ann.send(declining(deals[3]))
-    for other in [
-      copy seekers[3],
-      copy seekers[2],
-      invited("clerk", :staff).0,
-      signed_in("admin"),
-    ] {
-      expect other.send(undoing(deals[3])) fails e and e.kind is :not_found
+    BusySummer { ann, cy, di, ed, cy_offer, di_offer, ed_offer, .. } = busy_summer()
+    ann.send(declining(ed_offer))
+    for other in [copy ed, copy di, invited("clerk", :staff).0, signed_in("admin")] {
+      expect other.send(undoing(ed_offer)) fails e and e.kind is :not_found
     }
 
     // An earlier decline of the same offer makes no difference.
     if each(false, true) {
-      for i in [1, 2] {
-        for call in [declining(deals[i]), undoing(deals[i])] { ann.send(call) }
+      for deal in [cy_offer, di_offer] {
+        for call in [declining(deal), undoing(deal)] { ann.send(call) }
       }
     }
 
-    seekers[1].send(withdrawing(deals[1]))
-    ann.send(accepting(deals[2]))
-    seekers[2].send(canceling(deals[2]))
-    expect ann.send(undoing(deals[1])) fails e and e.message == "That offer has been withdrawn."
-    expect ann.send(undoing(deals[2])) fails e and e.message == "That stay has been canceled."
-    expect ann.send(undoing(Deal { ..deals[3], price: 2_000 })) fails e
+    cy.send(withdrawing(cy_offer))
+    ann.send(accepting(di_offer))
+    di.send(canceling(di_offer))
+    expect ann.send(undoing(cy_offer)) fails e and e.message == "That offer has been withdrawn."
+    expect ann.send(undoing(di_offer)) fails e and e.message == "That stay has been canceled."
+    expect ann.send(undoing(Deal { ..ed_offer, price: 2_000 })) fails e
       and e.code == "changed_elsewhere"
   })
 }
 
 test "an undo is refused while its seeker has another offer waiting for the same dates" {
   play(() => {
-    Summer { ann, room, seekers, deals } = busy_summer()
-    ann.send(declining(deals[3]))
-    higher = offered(seekers[3], room, "08-09", "09-01", 950)
-    expect ann.send(undoing(deals[3])) fails e and e.message.contains("same dates")
-    seekers[3].send(withdrawing(higher))
+    BusySummer { ann, room, ed, ed_offer, .. } = busy_summer()
+    ann.send(declining(ed_offer))
+    higher = offered(ed, room, "08-09", "09-01", 950)
+    expect ann.send(undoing(ed_offer)) fails e and e.message.contains("same dates")
+    ed.send(withdrawing(higher))
 
     // Other dates don't stop it, and nor do the same dates in another room.
-    _ = offered(seekers[3], room, "08-10", "09-01", 950)
-    _ = offered(seekers[3], ann.send(Server.rooms.post(attic())), "08-09", "09-01", 950)
-    ann.send(undoing(deals[3]))
-    expect seekers[3].send(Server.offers.mine()).last()?.deal == deals[3]
+    _ = offered(ed, room, "08-10", "09-01", 950)
+    _ = offered(ed, ann.send(Server.rooms.post(attic())), "08-09", "09-01", 950)
+    ann.send(undoing(ed_offer))
+    expect ed.send(Server.offers.mine()).last()?.deal == ed_offer
   })
 }
 
 test "an undo is refused while the area is different, but works off the board or taken down" {
   play(() => {
-    summer = busy_summer()
-    Summer { ann, room, deals, .. } = summer
-    for deal in deals { ann.send(declining(deal)) }
+    BusySummer { ann, room, cy_offer, ed_offer, all_offers, .. } = busy_summer()
+    for deal in all_offers { ann.send(declining(deal)) }
     moved = RoomDetails { ..attic(), area: "Fresno" }
     _ = ann.send(Server.rooms.update(room, Edit.of(attic(), moved)))
-    expect ann.send(undoing(deals[3])) fails e and e.message.contains("“{attic().area}”")
+    expect ann.send(undoing(ed_offer)) fails e and e.message.contains("“{attic().area}”")
 
     _ = ann.send(Server.rooms.update(room, Edit.of(moved, attic())))
     ann.send(Server.rooms.set_listed(room, false))
-    ann.send(undoing(deals[3]))
-    expect summer.totals().suggested == 920
+    ann.send(undoing(ed_offer))
+    expect plan_of(ann, room).totals.suggested == 920
     signed_in("admin").send(Server.rooms.take_down(room))
-    ann.send(undoing(deals[1]))
-    expect summer.totals().suggested == 1_610
+    ann.send(undoing(cy_offer))
+    expect plan_of(ann, room).totals.suggested == 1_610
   })
 }
 
 test "an undo is refused while its seeker is disabled" {
   play(() => {
-    (summer, admin) = (busy_summer(), signed_in("admin"))
-    Summer { ann, deals, .. } = summer
-    for i in [1, 3] { ann.send(declining(deals[i])) }
+    BusySummer { ann, room, cy_offer, ed_offer, .. } = busy_summer()
+    admin = signed_in("admin")
+    for deal in [cy_offer, ed_offer] { ann.send(declining(deal)) }
     admin.send(Server.people.set_disabled(id_of(admin, "Ed"), true))
-    expect ann.send(undoing(deals[3])) fails e and e.message.contains("account is disabled")
-    ann.send(undoing(deals[1]))
-    expect summer.totals().suggested == 2_100
+    expect ann.send(undoing(ed_offer)) fails e and e.message.contains("account is disabled")
+    ann.send(undoing(cy_offer))
+    expect plan_of(ann, room).totals.suggested == 2_100
 
     admin.send(Server.people.set_disabled(id_of(admin, "Ed"), false))
-    expect summer.standings()[3] is :ended
-    ann.send(undoing(deals[3]))
-    expect summer.totals().suggested == 2_450
+    expect planned(ann, room, ed_offer).standing is :ended
+    ann.send(undoing(ed_offer))
+    expect plan_of(ann, room).totals.suggested == 2_450
   })
 }
 
 test "an undone offer keeps its place in ties" {
   play(() => {
-    summer = busy_summer()
-    _ = offered(joined("Gus"), summer.room, "08-09", "09-01", 920)
-    summer.ann.send(declining(summer.deals[3]))
-    expect summer.standings()[5] is :suggested
-    summer.ann.send(undoing(summer.deals[3]))
-    expect summer.standings()[3] is :suggested and summer.standings()[5] == :passed_over(0)
+    BusySummer { ann, room, ed_offer, .. } = busy_summer()
+    gus_offer = offered(joined("Gus"), room, "08-09", "09-01", 920)
+    ann.send(declining(ed_offer))
+    expect planned(ann, room, gus_offer).standing is :suggested
+    ann.send(undoing(ed_offer))
+    expect planned(ann, room, ed_offer).standing is :suggested
+    expect planned(ann, room, gus_offer).standing == :passed_over(0)
   })
 }
 
 test "a seeker's tenth offer can be undone, since it already counts" {
   play(() => {
-    Summer { ann, room, seekers, deals } = busy_summer()
-    ann.send(declining(deals[3]))
-    for day in 11..20 { _ = offered(seekers[3], room, "08-{day}", "09-01", 500) }
-    expect offered(seekers[3], room, "08-20", "09-01", 500) fails e
-      and e.message.contains("most allowed")
-    ann.send(undoing(deals[3]))
+    BusySummer { ann, room, ed, ed_offer, .. } = busy_summer()
+    ann.send(declining(ed_offer))
+    for day in 11..20 { _ = offered(ed, room, "08-{day}", "09-01", 500) }
+    expect offered(ed, room, "08-20", "09-01", 500) fails e and e.message.contains("most allowed")
+    ann.send(undoing(ed_offer))
   })
 }
 
 test "an undo doesn't bring back a counter, which still counts toward the five" {
   play(() => {
-    summer = busy_summer()
-    (proposal, flo) = (countered_flo(summer), summer.seekers[4])
-    for call in [declining(summer.deals[4]), undoing(summer.deals[4])] { summer.ann.send(call) }
+    BusySummer { ann, flo, flo_offer, .. } = busy_summer()
+    proposal = countered_flo(ann, flo)
+    for call in [declining(flo_offer), undoing(flo_offer)] { ann.send(call) }
     expect counter_to(flo) is none
     expect flo.send(agreeing(proposal)) fails e and e.message == "That counter-offer has ended."
-    expect countered_flo(summer).number == 2
+    expect countered_flo(ann, flo).number == 2
   })
 }
 
 test "a decline that was promised an undo is refused once that's spent, and mails nobody" {
   play(() => {
-    Summer { ann, seekers, deals, .. } = busy_summer()
-    for call in [declining(deals[3], :one_undo), undoing(deals[3])] { ann.send(call) }
+    BusySummer { ann, ed, ed_offer, .. } = busy_summer()
+    for call in [declining(ed_offer, :one_undo), undoing(ed_offer)] { ann.send(call) }
     wait(15s)
     since = checkpoint()
-    expect ann.send(declining(deals[3], :one_undo)) fails e and e.code == "no_undo_left"
+    expect ann.send(declining(ed_offer, :one_undo)) fails e and e.code == "no_undo_left"
     wait(15s)
-    expect newest_deal(seekers[3]) == deals[3] and since.outgoing_calls("MAIL").is_empty()
+    expect newest_deal(ed) == ed_offer and since.outgoing_calls("MAIL").is_empty()
   })
 }
 
@@ -222,7 +217,7 @@ test "if an undo races with something that would stop it, no offer is left waiti
     racing = [ann.new_call(undoing(deal)), other_call]
     simulate(only: [], () => {
       has_worked = tasks.map_index(2, i => racing[i].send().status() == 200)
-      plan = ann.send(Server.plans.for_room(room))
+      plan = plan_of(ann, room)
       waiting = plan.offers.count(it => it.deal.status is :waiting)
       expect if rival is :disabling { has_worked[1] } else { has_worked[0] != has_worked[1] }
       expect waiting == if rival is :disabling or plan.listing.area == "Fresno" { 0 } else { 1 }
