@@ -7,8 +7,8 @@ import ./account { joined, signed_in }
 import ./decisions { accepting, declining, undoing, withdrawing }
 import ./main { play, skip_to }
 import ./offers { ann_and_attic, newest_deal, offered }
-import ./plan_screen { standings }
-import ./plans { Summer, busy_summer }
+import ./plan_screen { open_plan, standings }
+import ./summers { BusySummer, busy_summer }
 import ./warnings { mail_since }
 
 with scenarios, test_tabs
@@ -22,7 +22,7 @@ fn comeback_until(time: Str) -> Text {
 
 test "a declined seeker is told that their offer can come back, and withdraws it for good" {
   play(() => {
-    Summer { room, deals, .. } = busy_summer()
+    BusySummer { room, bo_offer, .. } = busy_summer()
     wait(15s)
     skip_to("05-31", 19h)
     signed_in("Bo").open_tab("/").close()
@@ -30,7 +30,7 @@ test "a declined seeker is told that their offer can come back, and withdraws it
     tab.set_time_zone("America/Los_Angeles")
     skip_to("05-31", 20h)
     since = checkpoint()
-    ann.send(declining(deals[0]))
+    ann.send(declining(bo_offer))
     tab.visit("/my-offers")
     expect card(tab) == ["Declined", comeback_until("Jun 1, 2027, 1:00 PM"), "Withdraw"]
 
@@ -44,9 +44,9 @@ test "a declined seeker is told that their offer can come back, and withdraws it
     ]
 
     skip_to("06-01", 13h)
-    plan = ann.open_tab("/my-rooms/{room}")
+    plan = open_plan(ann, room)
     expect standings(plan).has("Bo: Withdrawn") and plan.count(css("button", text: "Undo")) == 0
-    for call in [undoing(deals[0]), accepting(deals[0])] {
+    for call in [undoing(bo_offer), accepting(bo_offer)] {
       expect ann.send(call) fails e and e.message == "That offer has been withdrawn."
     }
   })
@@ -54,22 +54,21 @@ test "a declined seeker is told that their offer can come back, and withdraws it
 
 test "a declined offer can be withdrawn for 24 hours, through a restart" {
   play(() => {
-    Summer { ann, seekers, deals, .. } = busy_summer()
+    BusySummer { ann, cy, ed, cy_offer, ed_offer, .. } = busy_summer()
 
     // Ed's is first, so that it's saved at 10:00 to the millisecond.
     skip_to("03-01", 10h)
-    for i in [3, 1] { ann.send(declining(deals[i])) }
+    for deal in [ed_offer, cy_offer] { ann.send(declining(deal)) }
     kill()
     start([])
     skip_to("03-02", 9h + 59m)
-    seekers[1].send(withdrawing(newest_deal(seekers[1])))
-    expect newest_deal(seekers[1]).status is :withdrawn
-    (tab, declined) = (seekers[3].open_tab("/my-offers"), newest_deal(seekers[3]))
+    cy.send(withdrawing(newest_deal(cy)))
+    expect newest_deal(cy).status is :withdrawn
+    (tab, declined) = (ed.open_tab("/my-offers"), newest_deal(ed))
     expect card(tab) == ["Declined", comeback_until("Mar 2, 2027, 10:00 AM"), "Withdraw"]
 
     skip_to("03-02", 10h)
-    expect seekers[3].send(withdrawing(declined)) fails e
-      and e.message == "That offer has been declined."
+    expect ed.send(withdrawing(declined)) fails e and e.message == "That offer has been declined."
     wait(5s)
     expect card(tab) == ["Declined"]
   })
@@ -77,25 +76,26 @@ test "a declined offer can be withdrawn for 24 hours, through a restart" {
 
 test "a second decline says nothing of coming back, and can't be withdrawn" {
   play(() => {
-    Summer { ann, seekers, deals, .. } = busy_summer()
+    BusySummer { ann, di, di_offer, .. } = busy_summer()
     since = checkpoint()
-    for call in [declining(deals[2]), undoing(deals[2]), declining(deals[2])] { ann.send(call) }
+    for call in [declining(di_offer), undoing(di_offer), declining(di_offer)] { ann.send(call) }
     wait(15s)
-    expect card(seekers[2].open_tab("/my-offers")) == ["Declined"]
+    expect card(di.open_tab("/my-offers")) == ["Declined"]
     expect mail_since(since, "Di").last()
       == "Your offer was declined. | Sunny attic | June 26, 2027 to August 7, 2027 | https://app.example/my-offers"
-    expect seekers[2].send(withdrawing(newest_deal(seekers[2]))) fails e
+    expect di.send(withdrawing(newest_deal(di))) fails e
       and e.message == "That offer has been declined."
   })
 }
 
 test "a withdrawal goes through from a screen that has missed a decline or its undo" {
   play(() => {
-    (Summer { ann, room, seekers, deals }, was_declined) = (busy_summer(), each(true, false))
-    if was_declined { ann.send(declining(deals[0])) }
-    tab = seekers[0].open_tab("/rooms/{room}")
+    BusySummer { ann, room, bo, bo_offer, .. } = busy_summer()
+    was_declined = each(true, false)
+    if was_declined { ann.send(declining(bo_offer)) }
+    tab = bo.open_tab("/rooms/{room}")
     tab.click("Withdraw offer for Jun 1 – Sep 1")
-    ann.send(if was_declined { undoing(deals[0]) } else { declining(deals[0]) })
+    ann.send(if was_declined { undoing(bo_offer) } else { declining(bo_offer) })
     wait(each(0s, 15s))
     tab.click(css("dialog button", text: "Withdraw"))
     expect card(tab) == ["Withdrawn"]
@@ -122,9 +122,9 @@ test "if a withdrawal races with an undo and an acceptance, just one side gets i
 
 test "the mail about a decline that's held up until it's final says nothing of coming back" {
   play(() => {
-    Summer { ann, deals, .. } = busy_summer()
+    BusySummer { ann, cy_offer, .. } = busy_summer()
     set_peer("smtp", :down)
-    ann.send(declining(deals[1]))
+    ann.send(declining(cy_offer))
     wait(1m)
     move_clock(24h)
     since = checkpoint()

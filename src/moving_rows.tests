@@ -7,38 +7,38 @@ import ./account { joined }
 import ./counters { countering }
 import ./decisions { accepting, declining, undoing, withdrawing }
 import ./main { play }
-import ./offers { NewOffer, ann_and_attic, newest_deal, offered, repricing }
+import ./offers { Deal, NewOffer, ann_and_attic, newest_deal, offered, repricing }
 import ./plan_screen { figures, open_plan, standings }
-import ./plans { Summer, busy_summer }
+import ./summers { BusySummer, busy_summer }
 
 with scenarios, test_tabs
 
-// Ann's attic, with 24 offers of $300 whose check-ins are `days_apart`, from June 1.
-fn crowded_summer(days_apart: Int, nights: Int) -> Summer {
-  ((ann, room), crowd) = (ann_and_attic(), ["Gus", "Hal", "Ida"].map(name => joined(name)))
-  deals = List.filled_by(24, i => {
+// Makes 24 offers of $300, whose check-ins are `days_apart`, from June 1.
+fn crowd_of_offers(room: Str, days_apart: Int, nights: Int) -> List<Deal> {
+  crowd = ["Gus", "Hal", "Ida"].map(name => joined(name))
+  List.filled_by(24, i => {
     start = day("06-01").day_number() + i * days_apart
     (check_in, check_out) = (Date.from_day_number(start), Date.from_day_number(start + nights))
-    _ = crowd[i / 8].send(Server.offers.make(room, NewOffer { check_in, check_out, price: 300 }))
-    newest_deal(crowd[i / 8])
+    seeker = crowd[i / 8]
+    _ = seeker.send(Server.offers.make(room, NewOffer { check_in, check_out, price: 300 }))
+    newest_deal(seeker)
   })
-
-  Summer { ann, room, seekers: crowd, deals }
 }
 
 fn shows_ed(tab: BrowserTab) -> Bool { tab.texts(css("td .guest")).has("Ed") }
 
 test "a tenant is asked once more if another seeker's price moves the offer to the next page" {
   play(() => {
-    (summer, bo) = (crowded_summer(days_apart: 1, nights: 30), joined("Bo"))
-    _ = offered(joined("Ed"), summer.room, "08-09", "09-01", 920)
-    _ = offered(bo, summer.room, "08-05", "09-01", 900)
-    tab = open_plan(summer.ann, summer.room)
+    ((ann, room), bo) = (ann_and_attic(), joined("Bo"))
+    _ = crowd_of_offers(room, days_apart: 1, nights: 30)
+    _ = offered(joined("Ed"), room, "08-09", "09-01", 920)
+    _ = offered(bo, room, "08-05", "09-01", 900)
+    tab = open_plan(ann, room)
     expect figures(tab).best_total == "$1,220"
     tab.click("Accept Ed's $920 for Aug 9 – Sep 1")
     _ = bo.send(repricing(newest_deal(bo), 950))
     wait(15s)
-    expect not shows_ed(open_plan(summer.ann, summer.room)) and tab.count(css("dialog")) == 1
+    expect not shows_ed(open_plan(ann, room)) and tab.count(css("dialog")) == 1
 
     tab.click(css("dialog button", text: "Accept"))
     expect tab.has_text(css("dialog"), "Your plan has just changed.")
@@ -57,31 +57,32 @@ type Stage = waiting | countered | undone | accepted
 test "whatever a row's button asks, the question stays open as the row moves, and its answer counts" {
   set_time_limit(10m)
   play(() => {
-    (summer, stage, index) = (crowded_summer(days_apart: 3, nights: 1), each(Stage.all), each(0..4))
-    (ann, ed) = (summer.ann, joined("Ed"))
-    deal = offered(ed, summer.room, "08-20", "09-01", 480)
+    ((ann, room), ed) = (ann_and_attic(), joined("Ed"))
+    crowd = crowd_of_offers(room, days_apart: 3, nights: 1)
+    (stage, index) = (each(Stage.all), each(0..4))
+    deal = offered(ed, room, "08-20", "09-01", 480)
     match stage {
       :waiting => {}
       :countered => ann.send(countering(deal, "08-21", "09-01", 480))
       :undone => for call in [declining(deal), undoing(deal)] { ann.send(call) }
-      :accepted => for it in summer.deals + [deal] { ann.send(accepting(it)) }
+      :accepted => for it in crowd + [deal] { ann.send(accepting(it)) }
     }
 
-    (tab, as_it_was) = (open_plan(summer.ann, summer.room), ed.send(Server.offers.mine()))
+    (tab, as_it_was) = (open_plan(ann, room), ed.send(Server.offers.mine()))
     labels = tab.texts(css("tbody tr:last-child button"))
     expect tab.texts(css("td .guest")).last() == "Ed" and 1 <= labels.size <= 4
     tab.click(css("tbody tr:last-child button", text: labels.get(index) else return))
     question = tab.texts(css("dialog h2"))
     if tab.count(css("dialog input")) > 0 { tab.type("Total price ($)", "500") }
 
-    earlier = offered(joined("Bo"), summer.room, "08-15", "08-16", 40)
+    earlier = offered(joined("Bo"), room, "08-15", "08-16", 40)
     if stage is :accepted { ann.send(accepting(earlier)) }
     wait(15s)
-    expect not shows_ed(open_plan(summer.ann, summer.room))
+    expect not shows_ed(open_plan(ann, room))
     expect question.size == 1 and tab.texts(css("dialog h2")) == question
     while tab.count(css("dialog")) > 0 { tab.click(css("dialog button:last-child")) }
     expect ed.send(Server.offers.mine()) != as_it_was
-    expect standings(tab) == standings(open_plan(summer.ann, summer.room))
+    expect standings(tab) == standings(open_plan(ann, room))
   })
 }
 
@@ -89,12 +90,13 @@ type Ending = left | withdrawn | refused
 
 test "a question that ends unanswered or refused books nothing, and the rows then move again" {
   play(() => {
-    (summer, ending) = (busy_summer(), each(Ending.all))
-    tab = open_plan(summer.ann, summer.room)
+    BusySummer { ann, room, cy, cy_offer, .. } = busy_summer()
+    ending = each(Ending.all)
+    tab = open_plan(ann, room)
     tab.click("Accept Cy's $690 for Jun 1 – Jun 24")
-    _ = offered(joined("Gus"), summer.room, "06-01", "09-01", 5_000)
-    if ending is :withdrawn { summer.seekers[1].send(withdrawing(summer.deals[1])) }
-    if ending is :refused { _ = summer.seekers[1].send(repricing(summer.deals[1], 5)) }
+    _ = offered(joined("Gus"), room, "06-01", "09-01", 5_000)
+    if ending is :withdrawn { cy.send(withdrawing(cy_offer)) }
+    if ending is :refused { _ = cy.send(repricing(cy_offer, 5)) }
     wait(15s)
     if ending is :left { tab.press("escape") }
     if ending is :refused { tab.click(css("dialog button", text: "Accept")) }
@@ -105,26 +107,27 @@ test "a question that ends unanswered or refused books nothing, and the rows the
 
 test "a seeker's question stays open whatever a decline or its undo does to their list" {
   play(() => {
-    (Summer { ann, room, seekers, deals }, was_declined) = (busy_summer(), each(true, false))
-    if was_declined { ann.send(declining(deals[0])) }
-    tab = seekers[0].open_tab(each("/my-offers", "/rooms/{room}"))
+    BusySummer { ann, room, bo, bo_offer, .. } = busy_summer()
+    was_declined = each(true, false)
+    if was_declined { ann.send(declining(bo_offer)) }
+    tab = bo.open_tab(each("/my-offers", "/rooms/{room}"))
     tab.click("Withdraw offer for Jun 1 – Sep 1")
-    ann.send(if was_declined { undoing(deals[0]) } else { declining(deals[0]) })
+    ann.send(if was_declined { undoing(bo_offer) } else { declining(bo_offer) })
     wait(15s)
     expect tab.texts(css("dialog h2")) == ["Withdraw your offer for Jun 1 – Sep 1?"]
     tab.click(css("dialog button", text: "Withdraw"))
-    expect newest_deal(seekers[0]).status is :withdrawn
+    expect newest_deal(bo).status is :withdrawn
   })
 }
 
 test "an offer that can come back isn't listed as ended, or as not answered" {
   play(() => {
-    Summer { ann, seekers, deals, .. } = busy_summer()
-    tab = seekers[0].open_tab("/my-offers")
+    BusySummer { ann, bo, bo_offer, .. } = busy_summer()
+    tab = bo.open_tab("/my-offers")
     for (call, heading) in [
-      (declining(deals[0]), "Not final yet"),
-      (undoing(deals[0]), "Not answered yet"),
-      (declining(deals[0]), "Ended"),
+      (declining(bo_offer), "Not final yet"),
+      (undoing(bo_offer), "Not answered yet"),
+      (declining(bo_offer), "Ended"),
     ] {
       ann.send(call)
       wait(15s)

@@ -12,8 +12,8 @@ import ./summers { BusySummer, QuietSummer, busy_summer, quiet_summer }
 
 with scenarios, test_tabs
 
-pub fn open_plan(tenant: TestClient, room_id: Str) -> BrowserTab {
-  tenant.open_tab("/my-rooms/{room_id}")
+pub fn open_plan(tenant: TestClient, room_id: Str, browser: Str = "") -> BrowserTab {
+  tenant.open_tab("/my-rooms/{room_id}", browser: browser)
 }
 
 // `uncovered` is what the accepted stays leave of the rent, and `at_best` what the best plan would.

@@ -3,37 +3,8 @@ import ./account { joined, signed_in }
 import ./decisions { accepting, canceling, declining }
 import ./main { play }
 import ./offers { ann_and_attic, offered }
-import ./rooms { attic, attic_between, RoomDetails }
-
-pub data Summer { ann: TestClient, room: Text, seekers: List<TestClient>, deals: List<Deal> }
-
-// Ann's attic, with five offers. Bo's is the highest, but Cy, Di and Ed together pay $2,450. Flo
-// pays more than Di, and comes a day too soon after Cy, so the best with her is $2,000.
-pub fn busy_summer() -> Summer {
-  (ann, room) = ann_and_attic()
-  seekers = ["Bo", "Cy", "Di", "Ed", "Flo"].map(name => joined(name))
-  deals: List<Deal> = [
-    offered(seekers[0], room, "06-01", "09-01", 2_100),
-    offered(seekers[1], room, "06-01", "06-24", 690),
-    offered(seekers[2], room, "06-26", "08-07", 840),
-    offered(seekers[3], room, "08-09", "09-01", 920),
-    offered(seekers[4], room, "06-25", "08-04", 1_080),
-  ]
-
-  Summer { ann, room, seekers, deals }
-}
-
-// Ann's attic, with one cleaning day. Al offers $5,000 for all of it, and Bo $800 for June.
-pub fn quiet_summer() -> Summer {
-  (ann, seekers) = (joined("ann"), ["al", "bo"].map(name => joined(name)))
-  room = ann.send(Server.rooms.post(RoomDetails { ..attic(), title: "Attic", cleaning_days: 1 }))
-  deals: List<Deal> = [
-    offered(seekers[0], room, "06-01", "09-01", 5_000),
-    offered(seekers[1], room, "06-01", "07-01", 800),
-  ]
-
-  Summer { ann, room, seekers, deals }
-}
+import ./rooms { attic_between }
+import ./summers { BusySummer, busy_summer }
 
 pub fn plan_of(tenant: TestClient, room_id: Str) -> Plan {
   tenant.send(Server.plans.for_room(room_id))
@@ -50,30 +21,31 @@ pub fn standings_in(tenant: TestClient, room_id: Str) -> List<(Text, Standing)> 
   plan_of(tenant, room_id).offers.map(it => (it.seeker_name, it.standing))
 }
 
-pub fn Summer.standings(self) -> List<Standing> {
-  @ann.send(Server.plans.for_room(@room)).offers.map(it => it.standing)
-}
-
-pub fn Summer.totals(self) -> Totals { @ann.send(Server.plans.for_room(@room)).totals }
-
 test "the suggestion rebuilds around each answer, and lasts through a restart" with scenarios {
   play(() => {
-    summer = busy_summer()
-    expect summer.standings()
-      == [:passed_over(350), :suggested, :suggested, :suggested, :passed_over(450)]
-    expect summer.totals() == Totals { rent: 2_700, accepted: 0, suggested: 2_450 }
+    BusySummer { ann, room, di_offer, flo_offer, .. } = busy_summer()
+    expect standings_in(ann, room) == [
+      ("Bo", :passed_over(350)), ("Cy", :suggested), ("Di", :suggested), ("Ed", :suggested),
+      ("Flo", :passed_over(450)),
+    ]
+    expect plan_of(ann, room).totals == Totals { rent: 2_700, accepted: 0, suggested: 2_450 }
 
-    summer.ann.send(accepting(summer.deals[4]))
+    ann.send(accepting(flo_offer))
     kill()
     start([])
-    expect summer.standings()
-      == [:ruled_out(:taken), :ruled_out(:cleaning), :ruled_out(:taken), :suggested, :accepted]
-    expect summer.totals() == Totals { rent: 2_700, accepted: 1_080, suggested: 920 }
+    expect standings_in(ann, room) == [
+      ("Bo", :ruled_out(:taken)), ("Cy", :ruled_out(:cleaning)), ("Di", :ruled_out(:taken)),
+      ("Ed", :suggested), ("Flo", :accepted),
+    ]
+    expect plan_of(ann, room).totals == Totals { rent: 2_700, accepted: 1_080, suggested: 920 }
 
-    summer.ann.send(canceling(summer.deals[4]))
-    summer.ann.send(declining(summer.deals[2]))
-    expect summer.standings() == [:suggested, :passed_over(490), :ended, :passed_over(490), :ended]
-    expect summer.totals() == Totals { rent: 2_700, accepted: 0, suggested: 2_100 }
+    ann.send(canceling(flo_offer))
+    ann.send(declining(di_offer))
+    expect standings_in(ann, room) == [
+      ("Bo", :suggested), ("Cy", :passed_over(490)), ("Di", :ended), ("Ed", :passed_over(490)),
+      ("Flo", :ended),
+    ]
+    expect plan_of(ann, room).totals == Totals { rent: 2_700, accepted: 0, suggested: 2_100 }
   })
 }
 
@@ -81,32 +53,32 @@ test "an offer drops out of the suggestion when its check-in passes" with scenar
   play(() => {
     (ann, bo) = (joined("ann"), joined("bo"))
     room = ann.send(Server.rooms.post(attic_between("02-28", "04-01")))
-    deals: List<Deal> = [
-      offered(bo, room, "02-28", "03-20", 500),
-      offered(bo, room, "03-01", "03-20", 400),
-    ]
-    summer = Summer { ann, room, seekers: [bo], deals }
-    expect summer.standings() == [:suggested, :passed_over(100)]
+    from_today = offered(bo, room, "02-28", "03-20", 500)
+    from_tomorrow = offered(bo, room, "03-01", "03-20", 400)
+    expect planned(ann, room, from_today).standing is :suggested
+    expect planned(ann, room, from_tomorrow).standing == :passed_over(100)
     wait(3h)
-    expect summer.standings() == [:ruled_out(:passed), :suggested]
+    expect planned(ann, room, from_today).standing == :ruled_out(:passed)
+    expect planned(ann, room, from_tomorrow).standing is :suggested
   })
 }
 
 test "of two offers that are alike, the earlier is suggested, and the other costs nothing"
     with scenarios {
   play(() => {
-    ((ann, room), seekers) = (ann_and_attic(), ["cy", "bo"].map(name => joined(name)))
-    deals = seekers.map(seeker => offered(seeker, room, "06-01", "06-10", 300))
-    expect ann.send(Server.plans.for_room(room)).offers.map(it => (it.deal, it.standing))
-      == [(deals[0], Standing.suggested), (deals[1], :passed_over(0))]
+    ((ann, room), cy, bo) = (ann_and_attic(), joined("cy"), joined("bo"))
+    earlier = offered(cy, room, "06-01", "06-10", 300)
+    later = offered(bo, room, "06-01", "06-10", 300)
+    expect plan_of(ann, room).offers.map(it => (it.deal, it.standing))
+      == [(earlier, Standing.suggested), (later, :passed_over(0))]
   })
 }
 
 test "only its tenant sees a room's plan" with scenarios {
   play(() => {
-    summer = busy_summer()
-    for outsider in [copy summer.seekers[0], signed_in("admin")] {
-      expect outsider.send(Server.plans.for_room(summer.room)) fails e and e.kind is :not_found
+    BusySummer { room, bo, .. } = busy_summer()
+    for outsider in [copy bo, signed_in("admin")] {
+      expect plan_of(outsider, room) fails e and e.kind is :not_found
     }
   })
 }

@@ -5,7 +5,8 @@ import ./decisions { declining, undoing, withdrawing }
 import ./main { play, skip_to }
 import ./offers { offered, repricing }
 import ./plan_screen { Figures, figures, open_plan, standings }
-import ./plans { busy_summer }
+import ./plans { plan_of, planned }
+import ./summers { BusySummer, busy_summer }
 
 with scenarios, test_tabs
 
@@ -16,9 +17,9 @@ fn undo_count(tab: BrowserTab) -> Int { tab.count(css("td button", text: "Undo")
 
 test "a tenant declines an offer, undoes that and accepts it, and its seeker sees it waiting" {
   play(() => {
-    summer = busy_summer()
+    BusySummer { ann, room, ed, .. } = busy_summer()
     skip_to("03-01", 10h)
-    tab = open_plan(summer.ann, summer.room)
+    tab = open_plan(ann, room)
     expect undo_count(tab) == 0
     tab.click(decline_ed)
     expect tab.has_text(css("dialog"), "You'll have 24 hours to undo this.")
@@ -43,7 +44,7 @@ test "a tenant declines an offer, undoes that and accepts it, and its seeker see
     }
 
     expect standings(tab).has("Ed: Suggested") and undo_count(tab) == 0
-    eds = summer.seekers[3].open_tab("/my-offers")
+    eds = ed.open_tab("/my-offers")
     expect eds.texts(css(".offer-card :is(.price, .badge)")) == ["$920", "Waiting"]
 
     tab.click("Accept Ed's $920 for Aug 9 – Sep 1")
@@ -54,12 +55,12 @@ test "a tenant declines an offer, undoes that and accepts it, and its seeker see
 
 test "the button leaves an open screen when its time runs out, and a withdrawal has none" {
   play(() => {
-    summer = busy_summer()
+    BusySummer { ann, room, cy, cy_offer, ed_offer, .. } = busy_summer()
     skip_to("03-01", 10h)
-    summer.ann.send(declining(summer.deals[3]))
-    summer.seekers[1].send(withdrawing(summer.deals[1]))
+    ann.send(declining(ed_offer))
+    cy.send(withdrawing(cy_offer))
     skip_to("03-02", 9h + 59m)
-    tab = open_plan(summer.ann, summer.room)
+    tab = open_plan(ann, room)
     expect tab.is_visible(undo_ed) and undo_count(tab) == 1
     wait(65s)
     expect standings(tab).has("Ed: Declined") and undo_count(tab) == 0
@@ -68,9 +69,9 @@ test "the button leaves an open screen when its time runs out, and a withdrawal 
 
 test "a tenant is warned that a second decline is final, and then gets no button" {
   play(() => {
-    summer = busy_summer()
-    for call in [declining(summer.deals[3]), undoing(summer.deals[3])] { summer.ann.send(call) }
-    tab = open_plan(summer.ann, summer.room)
+    BusySummer { ann, room, ed_offer, .. } = busy_summer()
+    for call in [declining(ed_offer), undoing(ed_offer)] { ann.send(call) }
+    tab = open_plan(ann, room)
     tab.click(decline_ed)
     expect tab.has_text(
       css("dialog"),
@@ -83,11 +84,12 @@ test "a tenant is warned that a second decline is final, and then gets no button
 
 test "a tenant whose old screen promised an undo is asked again before a final decline" {
   play(() => {
-    (summer, is_offline) = (busy_summer(), each(false, true))
-    tab = open_plan(summer.ann, summer.room)
+    BusySummer { ann, room, .. } = busy_summer()
+    is_offline = each(false, true)
+    tab = open_plan(ann, room)
     tab.click(decline_ed)
     if is_offline { tab.set_network(:offline) } else { tab.hide() }
-    other = summer.ann.open_tab("/my-rooms/{summer.room}", browser: "phone")
+    other = open_plan(ann, room, browser: "phone")
     other.click(decline_ed)
     other.click(css("dialog button", text: "Decline"))
     wait(1s)
@@ -97,7 +99,7 @@ test "a tenant whose old screen promised an undo is asked again before a final d
     wait(10s)
     expect tab.has_text(css("dialog"), "You'll have 24 hours to undo this.")
     tab.click(css("dialog button", text: "Decline"))
-    expect standings(tab).has("Ed: Suggested") and summer.totals().suggested == 2_450
+    expect standings(tab).has("Ed: Suggested") and plan_of(ann, room).totals.suggested == 2_450
     expect tab.has_text(css("dialog"), "This can't be undone")
     tab.click(css("dialog button", text: "Decline"))
     expect standings(tab).has("Ed: Declined") and figures(tab).best_total == "$2,100"
@@ -106,17 +108,17 @@ test "a tenant whose old screen promised an undo is asked again before a final d
 
 test "a double click doesn't agree to a final decline, and nor does a yes to an older price" {
   play(() => {
-    summer = busy_summer()
-    tab = open_plan(summer.ann, summer.room)
+    BusySummer { ann, room, ed, ed_offer, .. } = busy_summer()
+    tab = open_plan(ann, room)
     tab.click(decline_ed)
     tab.hide()
-    for call in [declining(summer.deals[3]), undoing(summer.deals[3])] { summer.ann.send(call) }
+    for call in [declining(ed_offer), undoing(ed_offer)] { ann.send(call) }
     tab.show()
     tab.double_click(css("dialog button", text: "Decline"))
     wait(1s)
     expect tab.has_text(css("dialog"), "There's no undo left. Still decline Ed's $920")
 
-    _ = summer.seekers[3].send(repricing(summer.deals[3], 2_000))
+    _ = ed.send(repricing(ed_offer, 2_000))
     wait(each(0s, 15s))
     tab.click(css("dialog button", text: "Decline"))
     expect tab.has_text(css("body"), "changed since") and standings(tab).has("Ed: Suggested")
@@ -127,15 +129,15 @@ type Lag = up_to_date | hidden | offline | late_request
 
 test "however old their screen is, a tenant has an undo just if they were last told so" {
   play(() => {
-    summer = busy_summer()
+    BusySummer { ann, room, ed_offer, .. } = busy_summer()
     (lag, is_spent_first, agrees) = (each(Lag.all), each(false, true), each(false, true))
-    spending = [declining(summer.deals[3]), undoing(summer.deals[3])]
-    tab = open_plan(summer.ann, summer.room)
+    spending = [declining(ed_offer), undoing(ed_offer)]
+    tab = open_plan(ann, room)
     if lag is :offline { tab.set_network(:offline) }
     if not is_spent_first { tab.click(decline_ed) }
     if lag is :hidden { tab.hide() }
     if lag is not :late_request {
-      for call in spending { summer.ann.send(call) }
+      for call in spending { ann.send(call) }
     }
 
     if lag is :hidden { tab.show() }
@@ -153,13 +155,13 @@ test "however old their screen is, a tenant has an undo just if they were last t
       answer = if agrees or told.contains("24 hours") { "Decline" } else { "Cancel" }
       tab.click(css("dialog button", text: answer))
       if lag is :late_request and told.contains("24 hours") {
-        for call in spending { summer.ann.send(call) }
+        for call in spending { ann.send(call) }
       }
 
       wait(5s)
     }
 
-    offer = summer.ann.send(Server.plans.for_room(summer.room)).offers[3]
+    offer = planned(ann, room, ed_offer)
     expect told.contains("24 hours to undo") == (offer.undo_until is not none)
     expect offer.deal.status == if agrees { :declined } else { :waiting }
   })
@@ -167,14 +169,14 @@ test "however old their screen is, a tenant has an undo just if they were last t
 
 test "a refused undo says why, and the button works once the cause has gone" {
   play(() => {
-    summer = busy_summer()
-    summer.ann.send(declining(summer.deals[3]))
-    higher = offered(summer.seekers[3], summer.room, "08-09", "09-01", 950)
-    tab = open_plan(summer.ann, summer.room)
+    BusySummer { ann, room, ed, ed_offer, .. } = busy_summer()
+    ann.send(declining(ed_offer))
+    higher = offered(ed, room, "08-09", "09-01", 950)
+    tab = open_plan(ann, room)
     tab.click(undo_ed)
     expect tab.has_text(css("body"), "That seeker has another offer waiting for the same dates.")
 
-    summer.seekers[3].send(withdrawing(higher))
+    ed.send(withdrawing(higher))
     expect becomes_true(15s, () => standings(tab).has("Ed: Withdrawn"))
     tab.click(undo_ed)
     expect figures(tab).best_total == "$2,450"
@@ -183,9 +185,9 @@ test "a refused undo says why, and the button works once the cause has gone" {
 
 test "a decline is undone without a fuss, whatever the network does" {
   play(() => {
-    summer = busy_summer()
-    summer.ann.send(declining(summer.deals[3]))
-    tab = open_plan(summer.ann, summer.room)
+    BusySummer { ann, room, ed_offer, .. } = busy_summer()
+    ann.send(declining(ed_offer))
+    tab = open_plan(ann, room)
     tab.set_network(each(:lost_request(1), :lost_reply(1), :repeat(5s)))
     tab.click(undo_ed)
     wait(45s)

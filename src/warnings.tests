@@ -9,8 +9,8 @@ import ./disabling { set_disabled }
 import ./main { play, skip_to }
 import ./offers { Deal, newest_deal, offering }
 import ./plan_screen { figures, open_plan }
-import ./plans { Summer, busy_summer }
 import ./rooms { attic_between }
+import ./summers { BusySummer, busy_summer }
 
 with scenarios, test_tabs
 
@@ -25,9 +25,9 @@ pub fn mail_since(since: Checkpoint, name: Str) -> List<Text> {
 
 test "a guest is told to hold their payment for as long as their tenant is disabled" {
   play(() => {
-    Summer { ann, room, seekers, deals } = busy_summer()
-    ann.send(accepting(deals[1]))
-    tab = seekers[1].open_tab(each("/my-offers", "/rooms/{room}"))
+    BusySummer { ann, room, cy, cy_offer, .. } = busy_summer()
+    ann.send(accepting(cy_offer))
+    tab = cy.open_tab(each("/my-offers", "/rooms/{room}"))
     wait(15s)
     (as_it_was, since) = (tab.texts(css(".offer-card")), checkpoint())
     expect as_it_was[0].contains("Settle the keys and the payment with ann: ann@example.com")
@@ -49,10 +49,9 @@ test "a guest is told to hold their payment for as long as their tenant is disab
 
 test "a tenant is warned once of a disabled guest, and not of one who had canceled" {
   play(() => {
-    summer = busy_summer()
-    Summer { ann, room, seekers, deals } = summer
-    for i in [1, 3] { ann.send(accepting(deals[i])) }
-    seekers[3].send(canceling(deals[3]))
+    BusySummer { ann, room, ed, cy_offer, ed_offer, .. } = busy_summer()
+    for deal in [cy_offer, ed_offer] { ann.send(accepting(deal)) }
+    ed.send(canceling(ed_offer))
     wait(15s)
     since = checkpoint()
     for name in ["Cy", "Ed", "Cy"] {
@@ -64,7 +63,7 @@ test "a tenant is warned once of a disabled guest, and not of one who had cancel
       "Your guest's account was disabled. | Sunny attic | June 1, 2027 to June 24, 2027 | https://app.example/my-rooms/{room}",
     ]
     expect since.outgoing_calls("MAIL").size == 1
-    tab = open_plan(summer.ann, summer.room)
+    tab = open_plan(ann, room)
     expect tab.texts(css("td .warning")) == ["Staff have disabled Cy's account."]
     expect tab.texts(css("tr:has(.warning) :is(.guest, .contact, .badge)"))
       == ["Cy", "Cy@example.com", "Accepted"]
@@ -92,16 +91,18 @@ fn Stay.other_than(self, person: Person) -> Person? {
 
 type Step = disable(Person) | enable(Person) | cancel(Stay) | mail_comes_back | restart
 
-// Gives each stay a room of its own, and returns that room's id and the offer.
-fn book_each_stay() -> List<(Text, Deal)> {
-  people = Person.all.map(person => joined(person.name))
-  booked = Stay.all.map(stay => {
-    (tenant, guest) = (people[Int(stay.tenant)], people[Int(stay.guest)])
+data Booking { room: Text, deal: Deal }
+
+// Gives each stay a room of its own.
+fn book_each_stay() -> Map<Stay, Booking> {
+  people = Map.of(Person.all, person => (person, joined(person.name)))
+  booked = Map.of(Stay.all, stay => {
+    (tenant, guest) = (people[stay.tenant], people[stay.guest])
     room = tenant.send(Server.rooms.post(attic_between("03-01", "09-01")))
     _ = guest.send(offering(room, stay.from, stay.to, 777, note: "With my parrot."))
     deal = newest_deal(guest)
     if stay is not :unbooked { tenant.send(accepting(deal)) }
-    (room, deal)
+    (stay, Booking { room, deal })
   })
 
   wait(15s)
@@ -156,7 +157,7 @@ fn play_steps(steps: [Step]) {
         }
         :cancel(stay) => {
           if stay is :over or not accepted.has(stay) or disabled.has(stay.tenant) { continue }
-          signed_in(stay.tenant.name).send(canceling(booked[Int(stay)].1))
+          signed_in(stay.tenant.name).send(canceling(booked[stay].deal))
           accepted.retain(it => it != stay)
           due.retain(it => it.1 != stay)
         }
@@ -176,7 +177,7 @@ fn play_steps(steps: [Step]) {
       tab = signed_in(person.name).open_tab("/my-offers")
       for stay in Stay.all {
         other = stay.other_than(person) else continue
-        room = booked[Int(stay)].0
+        room = booked[stay].room
         tab.visit(if person == stay.guest { "/rooms/{room}" } else { "/my-rooms/{room}" })
         is_warned = accepted.has(stay) and disabled.has(other)
         expect tab.has_text(css("main"), "Staff have disabled {other.name}'s account.") == is_warned
