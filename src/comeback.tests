@@ -1,11 +1,10 @@
 // A declined offer that can still come back, as its seeker sees it. The offers are those of
 // `busy_summer`.
-import tasks
 import test_tabs { BrowserTab, css, open_blank_tab }
 import server/scenarios { checkpoint, kill, move_clock, set_peer, start, wait }
 import ./account { joined, signed_in }
 import ./decisions { accepting, declining, undoing, withdrawing }
-import ./main { play, skip_to }
+import ./main { play, race, skip_to }
 import ./offers { ann_and_attic, newest_deal, offered }
 import ./plan_screen { open_plan, standings }
 import ./summers { BusySummer, busy_summer }
@@ -113,9 +112,9 @@ test "if a withdrawal races with an undo and an acceptance, just one side gets i
       bo.new_call(withdrawing(newest_deal(bo))),
     ]
     simulate(only: [], () => {
-      has_worked = tasks.map_index(racing.size, i => racing[i].send().status() == 200)
-      expect has_worked[1] != has_worked[2]
-      expect newest_deal(bo).status == if has_worked[2] { :withdrawn } else { :accepted }
+      [_, is_accepted, is_withdrawn] = race(racing) else never
+      expect is_accepted != is_withdrawn
+      expect newest_deal(bo).status == if is_withdrawn { :withdrawn } else { :accepted }
     })
   })
 }

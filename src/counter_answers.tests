@@ -1,6 +1,5 @@
 // A seeker's answer to a counter. The offers are those of `busy_summer`.
 import calls { Edit }
-import tasks
 import server/scenarios { kill, start }
 import ../share/span { dates }
 import ./account { signed_in }
@@ -9,7 +8,7 @@ import ./counters {
   proposal_to, taking_back, turning_down,
 }
 import ./decisions { accepting, canceling }
-import ./main { play, skip_to }
+import ./main { play, race, skip_to }
 import ./offers { Deal, newest_deal, repricing }
 import ./plans { Totals, plan_of, standings_in }
 import ./rooms { attic, attic_between }
@@ -139,10 +138,7 @@ test "if two seekers and the tenant accept clashing stays at once, just one is b
       flo.new_call(agreeing(countered_flo(ann, flo))),
       ann.new_call(accepting(di_offer)),
     ]
-    simulate(only: [], () => {
-      replies = tasks.map_index(racing.size, i => racing[i].send())
-      expect replies.count(reply => reply.status() == 200) == 1
-    })
+    simulate(only: [], () => { expect race(racing).count(has_worked => has_worked) == 1 })
 
     expect plan_of(ann, room).offers.count(it => it.standing is :accepted) == 1
   })
@@ -159,11 +155,11 @@ test "if a seeker accepts just as the tenant changes their mind, whoever is seco
     )
     racing = [flo.new_call(agreeing(proposal)), ann.new_call(instead)]
     simulate(only: [], () => {
-      has_worked = tasks.map_index(2, i => racing[i].send().status() == 200)
-      expect has_worked[0] != has_worked[1]
+      [is_agreed, has_changed_mind] = race(racing) else never
+      expect is_agreed != has_changed_mind
       saved = newest_deal(flo)
       expect (saved.stay, saved.price)
-        == if has_worked[0] {
+        == if is_agreed {
           (proposal.stay, proposal.price)
         } else {
           (flo_offer.stay, flo_offer.price)

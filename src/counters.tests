@@ -4,9 +4,9 @@ import server/scenarios { TestClient }
 import ../share/span { dates, day }
 import ./account { signed_in }
 import ./decisions { accepting, canceling, declining, withdrawing }
+import ./disabling { set_disabled }
 import ./main { play }
 import ./offers { newest_deal, repricing }
-import ./people { id_of }
 import ./plans { plan_of, planned, standings_in }
 import ./rooms
 import ./summers { BusySummer, busy_summer }
@@ -151,13 +151,6 @@ test "only the tenant sends a counter or takes it back" {
   })
 }
 
-fn disable_and_enable(name: Str) {
-  admin = signed_in("admin")
-  for is_disabled in [true, false] {
-    admin.send(Server.people.set_disabled(id_of(admin, name), is_disabled))
-  }
-}
-
 pub type Ending =
   | taken_back
   | accepted
@@ -189,8 +182,8 @@ pub fn end_counter(ann: TestClient, flo: TestClient, ending: Ending) {
         note: "",
       })))
     }
-    :tenant_disabled => disable_and_enable("ann")
-    :seeker_disabled => disable_and_enable("Flo")
+    :tenant_disabled => for is_disabled in [true, false] { set_disabled("ann", is_disabled) }
+    :seeker_disabled => for is_disabled in [true, false] { set_disabled("Flo", is_disabled) }
   }
 }
 

@@ -1,9 +1,8 @@
 import calls { ExportCall }
-import tasks
 import server/scenarios { wait }
 import ../share/span { dates }
 import ./account { joined, signed_in }
-import ./main { play }
+import ./main { play, race }
 import ./offers { ann_and_attic, newest_deal, offered, offering, repricing }
 import ./rooms { attic_between }
 
@@ -55,10 +54,8 @@ test "of four clashing offers that are accepted at once, just one gets the room"
   play(() => {
     ((ann, room), bo) = (ann_and_attic(), joined("bo"))
     deals = ["06-10", "06-11", "06-12", "06-13"].map(to => offered(bo, room, "06-01", to, 300))
-    simulate(only: [], () => {
-      replies = tasks.map_index(deals.size, i => ann.post_call(accepting(deals[i])))
-      expect replies.count(reply => reply.status() == 200) == 1
-    })
+    racing = deals.map(deal => ann.new_call(accepting(deal)))
+    simulate(only: [], () => { expect race(racing).count(has_worked => has_worked) == 1 })
 
     expect bo.send(Server.offers.mine()).count(it => it.deal.status is :accepted) == 1
   })
@@ -68,19 +65,11 @@ test "if an offer is accepted and withdrawn at once, whoever is second is refuse
   play(() => {
     ((ann, room), bo) = (ann_and_attic(), joined("bo"))
     deal = offered(bo, room, "06-01", "06-10", 300)
+    racing = [ann.new_call(accepting(deal)), bo.new_call(withdrawing(deal))]
     simulate(only: [], () => {
-      has_worked = tasks.map_index(2, i => {
-        reply = if i == 0 {
-          ann.post_call(accepting(deal))
-        } else {
-          bo.post_call(withdrawing(deal))
-        }
-
-        reply.status() == 200
-      })
-
-      status = newest_deal(bo).status
-      expect has_worked == [status is :accepted, status is :withdrawn] and status is not :waiting
+      [is_accepted, is_withdrawn] = race(racing) else never
+      expect is_accepted != is_withdrawn
+      expect newest_deal(bo).status == if is_accepted { :accepted } else { :withdrawn }
     })
   })
 }
@@ -89,24 +78,12 @@ test "if an offer is accepted and repriced at once, the tenant never gets the ne
   play(() => {
     ((ann, room), bo) = (ann_and_attic(), joined("bo"))
     deal = offered(bo, room, "06-01", "06-10", 300)
+    racing = [ann.new_call(accepting(deal)), bo.new_call(repricing(deal, 5))]
     simulate(only: [], () => {
-      has_worked = tasks.map_index(2, i => {
-        reply = if i == 0 {
-          ann.post_call(accepting(deal))
-        } else {
-          bo.post_call(repricing(deal, 5))
-        }
-
-        reply.status() == 200
-      })
-
-      expect has_worked[0] != has_worked[1]
+      [is_accepted, is_repriced] = race(racing) else never
+      expect is_accepted != is_repriced
       expect newest_deal(bo)
-        == if has_worked[0] {
-          Deal { ..deal, status: :accepted }
-        } else {
-          Deal { ..deal, price: 5 }
-        }
+        == if is_accepted { Deal { ..deal, status: :accepted } } else { Deal { ..deal, price: 5 } }
     })
   })
 }

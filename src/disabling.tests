@@ -1,12 +1,11 @@
 // What disabling an account does to its rooms and offers. The offers are those of `quiet_summer`.
-import tasks
 import test_tabs { css }
 import server/scenarios
 import ./account { joined, signed_in }
 import ./board { Wanted }
 import ./counters { agreeing, counter_to, countered, countering }
 import ./decisions { accepting, canceling }
-import ./main { play }
+import ./main { play, race }
 import ./offers { newest_deal, offered, offering }
 import ./people { id_of, invited }
 import ./plans { Totals, plan_of, planned, standings_in }
@@ -129,11 +128,11 @@ test "nothing that's sent just as its account is disabled is left trading" {
       ann.new_call(accepting(al_offer)),
     ]
     simulate(only: [], () => {
-      has_worked = tasks.map_index(racing.size, i => racing[i].send().status() == 200)
+      [is_disabled, _, _, is_accepted] = race(racing) else never
       plan = plan_of(ann, room)
       statuses = plan.offers.filter(it => it.seeker_name == "al").map(it => it.deal.status)
-      expect has_worked[0] and not statuses.has(:waiting)
-      expect has_worked[3] == (planned(ann, room, al_offer).deal.status is :accepted)
+      expect is_disabled and not statuses.has(:waiting)
+      expect is_accepted == (planned(ann, room, al_offer).deal.status is :accepted)
       expect admin.send(Server.board.search(Wanted { words: "sunny" }, 1)).total == 0
     })
   })
@@ -150,9 +149,9 @@ test "no counter that's sent or accepted just as its tenant is disabled is left 
       bo.new_call(agreeing(countered(ann, bo, "06-01", "07-01", 900))),
     ]
     simulate(only: [], () => {
-      has_worked = tasks.map_index(racing.size, i => racing[i].send().status() == 200)
-      expect has_worked[0] and counter_to(al) is none and counter_to(bo) is none
-      expect has_worked[2] == (newest_deal(bo).status is :accepted)
+      [is_disabled, _, is_accepted] = race(racing) else never
+      expect is_disabled and counter_to(al) is none and counter_to(bo) is none
+      expect is_accepted == (newest_deal(bo).status is :accepted)
     })
   })
 }

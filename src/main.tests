@@ -1,5 +1,6 @@
 // Scenes run the real main on a simulated network, disk and clock.
-import server/scenarios
+import tasks
+import server/scenarios { Call }
 import ../share/span { day }
 import ./account { joined }  // so that stet eval has it
 
@@ -22,4 +23,10 @@ pub fn skip_to(date: Str, time: Duration) {
   scenarios.move_clock(
     Duration.from_ms((day(date).start_of_day() + time).ms() - scenarios.checkpoint().at)
   )
+}
+
+// Sends the calls at the same time, and returns whether each one worked. Inside `simulate`, they're
+// tried in many orders.
+pub fn race(calls: [Call]) -> List<Bool> {
+  tasks.map_index(calls.size, i => calls[i].send().status() == 200)
 }

@@ -60,7 +60,7 @@ test "an admin can disable another, even the first, but not themselves" with sce
   })
 }
 
-// Rooms, offers and `contact.email` take it for granted that an account which has been used is
+// Rooms, offers and `contact.partner` take it for granted that an account which has been used is
 // kept.
 test "an invitation can be withdrawn only until it's accepted" with scenarios {
   play(() => {

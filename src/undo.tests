@@ -1,11 +1,11 @@
 // Undoing a decline. The offers are those of `busy_summer`.
 import calls { Edit }
-import tasks
 import server/scenarios { checkpoint, kill, start, wait }
 import ./account { joined, signed_in }
 import ./counters { agreeing, counter_to, countered_flo }
 import ./decisions { accepting, canceling, declining, undoing, withdrawing }
-import ./main { play, skip_to }
+import ./disabling { set_disabled }
+import ./main { play, race, skip_to }
 import ./offers { Deal, ann_and_attic, newest_deal, offered, offering }
 import ./people { id_of, invited }
 import ./plans { Totals, plan_of, planned, standings_in }
@@ -140,14 +140,13 @@ test "an undo is refused while the area is different, but works off the board or
 test "an undo is refused while its seeker is disabled" {
   play(() => {
     BusySummer { ann, room, cy_offer, ed_offer, .. } = busy_summer()
-    admin = signed_in("admin")
     for deal in [cy_offer, ed_offer] { ann.send(declining(deal)) }
-    admin.send(Server.people.set_disabled(id_of(admin, "Ed"), true))
+    set_disabled("Ed", true)
     expect ann.send(undoing(ed_offer)) fails e and e.message.contains("account is disabled")
     ann.send(undoing(cy_offer))
     expect plan_of(ann, room).totals.suggested == 2_100
 
-    admin.send(Server.people.set_disabled(id_of(admin, "Ed"), false))
+    set_disabled("Ed", false)
     expect planned(ann, room, ed_offer).standing is :ended
     ann.send(undoing(ed_offer))
     expect plan_of(ann, room).totals.suggested == 2_450
@@ -216,10 +215,10 @@ test "if an undo races with something that would stop it, no offer is left waiti
 
     racing = [ann.new_call(undoing(deal)), other_call]
     simulate(only: [], () => {
-      has_worked = tasks.map_index(2, i => racing[i].send().status() == 200)
+      [is_undone, has_rival_worked] = race(racing) else never
       plan = plan_of(ann, room)
       waiting = plan.offers.count(it => it.deal.status is :waiting)
-      expect if rival is :disabling { has_worked[1] } else { has_worked[0] != has_worked[1] }
+      expect if rival is :disabling { has_rival_worked } else { is_undone != has_rival_worked }
       expect waiting == if rival is :disabling or plan.listing.area == "Fresno" { 0 } else { 1 }
     })
   })
