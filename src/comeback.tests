@@ -77,7 +77,10 @@ test "a second decline says nothing of coming back, and can't be withdrawn" {
   play(() => {
     BusySummer { ann, di, di_offer, .. } = busy_summer()
     since = checkpoint()
-    for call in [declining(di_offer), undoing(di_offer), declining(di_offer)] { ann.send(call) }
+    for call in [declining(di_offer), undoing(di_offer), declining(di_offer, :no_undo)] {
+      ann.send(call)
+    }
+
     wait(15s)
     expect card(di.open_tab("/my-offers")) == ["Declined"]
     expect mail_since(since, "Di").last()
@@ -148,7 +151,7 @@ test "a seeker's screen and mail say that an offer can come back just when it ca
     ann.send(declining(deal))
     for step in steps {
       match step {
-        :decline => _ = ann.post_call(declining(deal))
+        :decline => _ = ann.post_call(declining(deal, :no_undo))
         :undo => _ = ann.post_call(undoing(deal))
         :half_a_day => move_clock(12h)
       }

@@ -11,7 +11,8 @@ with scenarios
 pub fn accepting(deal: Deal) -> ExportCall<()> { Server.decisions.accept(Seen.of(deal)) }
 pub fn withdrawing(deal: Deal) -> ExportCall<()> { Server.decisions.withdraw(Seen.of(deal)) }
 
-pub fn declining(deal: Deal, promised: Promise = :no_undo) -> ExportCall<()> {
+// The page promises an undo for an offer's first decline, and none for its second.
+pub fn declining(deal: Deal, promised: Promise = :one_undo) -> ExportCall<()> {
   Server.decisions.decline(Seen.of(deal), promised)
 }
 

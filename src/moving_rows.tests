@@ -127,7 +127,7 @@ test "an offer that can come back isn't listed as ended, or as not answered" {
     for (call, heading) in [
       (declining(bo_offer), "Not final yet"),
       (undoing(bo_offer), "Not answered yet"),
-      (declining(bo_offer), "Ended"),
+      (declining(bo_offer, :no_undo), "Ended"),
     ] {
       ann.send(call)
       wait(15s)

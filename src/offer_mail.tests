@@ -54,7 +54,7 @@ test "the mail about an answer has the room and the dates, and nothing else" {
     // A decline that can still be undone says so too, as comeback.tests shows.
     for call in [declining(refused), undoing(refused)] { ann.send(call) }
     for (call, opening, dates) in [
-      (declining(refused), "Your offer was declined.", "June 2, 2027 to June 10, 2027"),
+      (declining(refused, :no_undo), "Your offer was declined.", "June 2, 2027 to June 10, 2027"),
       (accepting(kept), "Your offer was accepted.", "June 1, 2027 to June 10, 2027"),
       (canceling(kept), "A stay was canceled.", "June 1, 2027 to June 10, 2027"),
     ] {
@@ -199,7 +199,7 @@ test "mail that's held up from before an undo is dropped, even if the offer stan
     // Retries are far apart by now, so none comes while the offer is declined.
     wait(10m)
     for call in [declining(deal), undoing(deal)] { ann.send(call) }
-    if outcome is :declined { ann.send(declining(deal)) }
+    if outcome is :declined { ann.send(declining(deal, :no_undo)) }
     if outcome is :accepted { ann.send(accepting(deal)) }
     if outcome is :withdrawn { bo.send(withdrawing(deal)) }
     if outcome is :countered { ann.send(counter) }

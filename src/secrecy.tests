@@ -76,7 +76,8 @@ test "no stage of an offer gives away its price or its note, even to a right gue
         _ = outsider.post_call(repricing(guess, 1))
         for call in [
           accepting(guess),
-          declining(guess),
+          declining(guess, :one_undo),
+          declining(guess, :no_undo),
           undoing(guess),
           withdrawing(guess),
           canceling(guess),

@@ -73,7 +73,7 @@ test "an undo lasts for 24 hours, through a restart, and an offer gets just one"
     skip_to("03-02", 10h)
     expect ann.send(undoing(ed_offer)) fails e
       and e.message == "It's too late to undo that decline."
-    ann.send(declining(cy_offer))
+    ann.send(declining(cy_offer, :no_undo))
     expect ann.send(undoing(cy_offer)) fails e and e.message.contains("already had its one undo")
   })
 }
@@ -189,12 +189,20 @@ test "an undo doesn't bring back a counter, which still counts toward the five" 
 test "a decline that was promised an undo is refused once that's spent, and mails nobody" {
   play(() => {
     BusySummer { ann, ed, ed_offer, .. } = busy_summer()
-    for call in [declining(ed_offer, :one_undo), undoing(ed_offer)] { ann.send(call) }
+    for call in [declining(ed_offer), undoing(ed_offer)] { ann.send(call) }
     wait(15s)
     since = checkpoint()
     expect ann.send(declining(ed_offer, :one_undo)) fails e and e.code == "no_undo_left"
     wait(15s)
     expect newest_deal(ed) == ed_offer and since.outgoing_calls("MAIL").is_empty()
+  })
+}
+
+test "a first decline has its undo even if none was promised" {
+  play(() => {
+    BusySummer { ann, ed, ed_offer, .. } = busy_summer()
+    for call in [declining(ed_offer, :no_undo), undoing(ed_offer)] { ann.send(call) }
+    expect newest_deal(ed) == ed_offer
   })
 }
 
@@ -234,7 +242,7 @@ test "an undo is saved whole and once, even if the server crashes or its disk fa
     _ = simulate(() => same_call.post_call(undoing(deal)))
     same_call.send(undoing(deal))
     expect newest_deal(bo) == deal
-    ann.send(declining(deal))
+    ann.send(declining(deal, :no_undo))
     expect ann.send(undoing(deal)) fails e and e.message.contains("already had its one undo")
   })
 }
