@@ -4,11 +4,11 @@ import test_tabs { BrowserTab, css, open_blank_tab }
 import server/scenarios { checkpoint, kill, move_clock, set_peer, start, wait }
 import ./account { joined, signed_in }
 import ./decisions { accepting, declining, undoing, withdrawing }
+import ./mailbox { held_up_mail, mail_since, only_mail_to }
 import ./main { play, race, skip_to }
 import ./offers { ann_and_attic, newest_deal, offered }
 import ./plan_screen { open_plan, standings }
 import ./summers { BusySummer, busy_summer }
-import ./warnings { mail_since }
 
 with scenarios, test_tabs
 
@@ -37,9 +37,13 @@ test "a declined seeker is told that their offer can come back, and withdraws it
     tab.click("Withdraw offer for Jun 1 – Sep 1")
     tab.click(css("dialog button", text: "Withdraw"))
     wait(15s)
-    expect card(tab) == ["Withdrawn"] and since.outgoing_calls("MAIL").size == 1
-    expect mail_since(since, "Bo") == [
-      "Your offer was declined. | Sunny attic | June 1, 2027 to September 1, 2027 | The tenant can undo this until 20:00 UTC on June 1, 2027, so your offer can come back and be accepted. Withdraw it if you no longer want it. | https://app.example/my-offers",
+    expect card(tab) == ["Withdrawn"]
+    expect only_mail_to("Bo", mail_since(since)) == [
+      "Your offer was declined.",
+      "Sunny attic",
+      "June 1, 2027 to September 1, 2027",
+      "The tenant can undo this until 20:00 UTC on June 1, 2027, so your offer can come back and be accepted. Withdraw it if you no longer want it.",
+      "https://app.example/my-offers",
     ]
 
     skip_to("06-01", 13h)
@@ -83,8 +87,12 @@ test "a second decline says nothing of coming back, and can't be withdrawn" {
 
     wait(15s)
     expect card(di.open_tab("/my-offers")) == ["Declined"]
-    expect mail_since(since, "Di").last()
-      == "Your offer was declined. | Sunny attic | June 26, 2027 to August 7, 2027 | https://app.example/my-offers"
+    expect mail_since(since).last_where(mail => mail.to == "Di")?.lines == [
+      "Your offer was declined.",
+      "Sunny attic",
+      "June 26, 2027 to August 7, 2027",
+      "https://app.example/my-offers",
+    ]
     expect di.send(withdrawing(newest_deal(di))) fails e
       and e.message == "That offer has been declined."
   })
@@ -129,11 +137,12 @@ test "the mail about a decline that's held up until it's final says nothing of c
     ann.send(declining(cy_offer))
     wait(1m)
     move_clock(24h)
-    since = checkpoint()
-    set_peer("smtp", :ok)
-    wait(15m)
-    expect mail_since(since, "Cy") == [
-      "Your offer was declined. | Sunny attic | June 1, 2027 to June 24, 2027 | https://app.example/my-offers",
+    to_cy = held_up_mail(within: 15m).filter(mail => mail.to == "Cy")
+    expect only_mail_to("Cy", to_cy) == [
+      "Your offer was declined.",
+      "Sunny attic",
+      "June 1, 2027 to June 24, 2027",
+      "https://app.example/my-offers",
     ]
   })
 }
@@ -157,10 +166,8 @@ test "a seeker's screen and mail say that an offer can come back just when it ca
       }
     }
 
-    since = checkpoint()
-    set_peer("smtp", :ok)
-    wait(15m)
-    (shown, mail) = (card(bo.open_tab("/my-offers")), mail_since(since, "bo"))
+    declines = held_up_mail(within: 15m).filter(mail => mail.to == "bo" and mail.says("declined"))
+    shown = card(bo.open_tab("/my-offers"))
     is_declined = newest_deal(bo).status is :declined
 
     // The tenant does all that they can to book it.
@@ -168,7 +175,7 @@ test "a seeker's screen and mail say that an offer can come back just when it ca
     can_be_booked = ann.post_call(accepting(deal)).status() == 200
     expect shown.has("Withdraw") == can_be_booked
     expect shown.any(text => text.contains("can come back")) == can_come_back
-    expect mail.filter(text => text.contains("declined")).map(text => text.contains("come back"))
+    expect declines.map(mail => mail.says("come back"))
       == if is_declined { [can_come_back] } else { [] }
   })
 }

@@ -1,36 +1,26 @@
-import server/scenarios { checkpoint, last_as_reply, set_peer, wait }
+import server/scenarios { checkpoint, set_peer, wait }
 import ./account { joined }
 import ./counters { agreeing, countering, proposal_to, taking_back, turning_down }
 import ./decisions { accepting, canceling, declining, undoing, withdrawing }
+import ./mailbox { held_up_mail, mail_from, mail_since, only_mail_to }
 import ./main { play }
 import ./offers { ann_and_attic, newest_deal, offered, offering }
 import ./state
 
 with scenarios
 
-// Takes the step, and returns the text of its one email, which has to go to `name`.
-fn mail_to(name: Str, step: fn()) -> Text {
-  wait(10s)
-  since = checkpoint()
-  step()
-  wait(10s)
-  expect since.outgoing_calls("MAIL ann@example.com").size
-      + since.outgoing_calls("MAIL bo@example.com").size
-    == 1
-  copy last_as_reply(since.outgoing_calls("MAIL {name}@example.com")).body
-}
-
 test "a tenant is mailed an offer's dates but not its price, and the seeker the answer" {
   play(() => {
     ((ann, room), bo) = (ann_and_attic(), joined("bo"))
-    text = mail_to("ann", () => { _ = offered(bo, room, "06-01", "06-10", 300) })
-    expect text.lines().filter(line => not line.is_empty()) == [
+    sent = mail_from(() => { _ = offered(bo, room, "06-01", "06-10", 300) })
+    expect only_mail_to("ann", sent) == [
       "You have a new offer.",
       "Sunny attic",
       "June 1, 2027 to June 10, 2027",
       "https://app.example/my-rooms/{room}",
     ]
-    expect mail_to("bo", () => ann.send(declining(newest_deal(bo)))).contains("was declined")
+    answer = mail_from(() => ann.send(declining(newest_deal(bo))))
+    expect only_mail_to("bo", answer).has("Your offer was declined.")
   })
 }
 
@@ -39,8 +29,10 @@ test "whoever cancels a stay, the other is mailed" {
     ((ann, room), bo) = (ann_and_attic(), joined("bo"))
     for (canceler, other) in [(copy ann, "bo"), (copy bo, "ann")] {
       deal = offered(bo, room, "06-01", "06-10", 300)
-      expect mail_to("bo", () => ann.send(accepting(deal))).contains("was accepted")
-      expect mail_to(other, () => canceler.send(canceling(deal))).contains("was canceled")
+      on_accepting = mail_from(() => ann.send(accepting(deal)))
+      expect only_mail_to("bo", on_accepting).has("Your offer was accepted.")
+      on_canceling = mail_from(() => canceler.send(canceling(deal)))
+      expect only_mail_to(other, on_canceling).has("A stay was canceled.")
     }
   })
 }
@@ -58,7 +50,7 @@ test "the mail about an answer has the room and the dates, and nothing else" {
       (accepting(kept), "Your offer was accepted.", "June 1, 2027 to June 10, 2027"),
       (canceling(kept), "A stay was canceled.", "June 1, 2027 to June 10, 2027"),
     ] {
-      expect mail_to("bo", () => ann.send(call)).lines().filter(line => not line.is_empty())
+      expect only_mail_to("bo", mail_from(() => ann.send(call)))
         == [opening, "Sunny attic", dates, "https://app.example/my-offers"]
     }
   })
@@ -77,8 +69,7 @@ test "a guest isn't told of an acceptance after they've been told that it's canc
     set_peer("smtp", :ok)
     ann.send(canceling(deal))
     wait(30m)
-    expect last_as_reply(since.outgoing_calls("MAIL bo@example.com")).header("subject")
-      == "A stay was canceled"
+    expect mail_since(since).last_where(mail => mail.to == "bo")?.subject == "A stay was canceled"
   })
 }
 
@@ -93,11 +84,8 @@ test "however far an offer gets while mail is down, only how it now stands is se
     if status is :withdrawn { bo.send(withdrawing(deal)) }
     wait(1m)
 
-    since = checkpoint()
-    set_peer("smtp", :ok)
-    wait(15m)
-    sent = since.outgoing_calls("MAIL").map(call => Text(last_as_reply([call]).header("subject")))
-    expect sent.join(", ") == match status {
+    subjects = held_up_mail(within: 15m).map(mail => mail.subject)
+    expect subjects.join(", ") == match status {
       :waiting => "You have a new offer"
       :accepted => "Your offer was accepted"
       :declined => "Your offer was declined"
@@ -113,13 +101,13 @@ test "the mail about a counter or its answer has the counter's dates, and no pri
     deal = offered(bo, room, "06-01", "06-10", 300)
     dates = "June 3, 2027 to June 12, 2027"
     for answer in ["turned down", "accepted"] {
-      to_bo = mail_to("bo", () => ann.send(countering(deal, "06-03", "06-12", 450, note: "Later?")))
-      expect to_bo.lines().filter(line => not line.is_empty())
+      sent = mail_from(() => ann.send(countering(deal, "06-03", "06-12", 450, note: "Later?")))
+      expect only_mail_to("bo", sent)
         == ["You have a counter-offer.", "Sunny attic", dates, "https://app.example/my-offers"]
 
       proposal = proposal_to(bo)
       call = if answer == "accepted" { agreeing(proposal) } else { turning_down(proposal) }
-      expect mail_to("ann", () => bo.send(call)).lines().filter(line => not line.is_empty()) == [
+      expect only_mail_to("ann", mail_from(() => bo.send(call))) == [
         "Your counter-offer was {answer}.",
         "Sunny attic",
         dates,
@@ -155,11 +143,8 @@ test "however far a counter gets while mail is down, only how it now stands is s
     if outcome is :canceled { bo.send(canceling(newest_deal(bo))) }
     wait(1m)
 
-    since = checkpoint()
-    set_peer("smtp", :ok)
-    wait(15m)
-    sent = since.outgoing_calls("MAIL").map(call => Text(last_as_reply([call]).header("subject")))
-    expect sent.join(", ") == outcome.subjects
+    subjects = held_up_mail(within: 15m).map(mail => mail.subject)
+    expect subjects.join(", ") == outcome.subjects
   })
 }
 
@@ -169,13 +154,12 @@ test "the mail about an undo has the room and the dates, and no price or note" {
     _ = bo.send(offering(room, "08-09", "09-01", 920, note: "With my parrot."))
     deal = newest_deal(bo)
     ann.send(declining(deal))
-    expect mail_to("bo", () => ann.send(undoing(deal))).lines().filter(line => not line.is_empty())
-      == [
-        "Your offer is waiting again.",
-        "Sunny attic",
-        "August 9, 2027 to September 1, 2027",
-        "https://app.example/my-offers",
-      ]
+    expect only_mail_to("bo", mail_from(() => ann.send(undoing(deal)))) == [
+      "Your offer is waiting again.",
+      "Sunny attic",
+      "August 9, 2027 to September 1, 2027",
+      "https://app.example/my-offers",
+    ]
   })
 }
 
@@ -205,10 +189,7 @@ test "mail that's held up from before an undo is dropped, even if the offer stan
     if outcome is :countered { ann.send(counter) }
     wait(1m)
 
-    since = checkpoint()
-    set_peer("smtp", :ok)
-    wait(30m)
-    sent = since.outgoing_calls("MAIL").map(call => Text(last_as_reply([call]).header("subject")))
-    expect sent.sorted().join(", ") == outcome.subjects
+    subjects = held_up_mail(within: 30m).map(mail => mail.subject)
+    expect subjects.sorted().join(", ") == outcome.subjects
   })
 }

@@ -5,6 +5,7 @@ import ./account { joined, signed_in }
 import ./counters { agreeing, counter_to, countered_flo }
 import ./decisions { accepting, canceling, declining, undoing, withdrawing }
 import ./disabling { set_disabled }
+import ./mailbox { mail_since }
 import ./main { play, race, skip_to }
 import ./offers { Deal, ann_and_attic, newest_deal, offered, offering }
 import ./people { id_of, invited }
@@ -194,7 +195,7 @@ test "a decline that was promised an undo is refused once that's spent, and mail
     since = checkpoint()
     expect ann.send(declining(ed_offer, :one_undo)) fails e and e.code == "no_undo_left"
     wait(15s)
-    expect newest_deal(ed) == ed_offer and since.outgoing_calls("MAIL").is_empty()
+    expect newest_deal(ed) == ed_offer and mail_since(since).is_empty()
   })
 }
 

@@ -1,11 +1,10 @@
 // What one side of a stay is told when staff disable the other.
 import test_tabs { css }
-import server/scenarios {
-  Checkpoint, becomes_true, checkpoint, kill, last_as_reply, set_peer, start, wait,
-}
+import server/scenarios { becomes_true, checkpoint, kill, set_peer, start, wait }
 import ./account { joined, signed_in }
 import ./decisions { accepting, canceling }
 import ./disabling { set_disabled }
+import ./mailbox { Mail, held_up_mail, mail_since, only_mail_to }
 import ./main { play, skip_to }
 import ./offers { Deal, newest_deal, offering }
 import ./plan_screen { figures, open_plan }
@@ -15,13 +14,6 @@ import ./summers { BusySummer, busy_summer }
 with scenarios, test_tabs
 
 const hold_payment = "Staff have disabled ann's account. Hold any payment for this stay."
-
-// The text of each mail that `name` has been sent, with its lines joined.
-pub fn mail_since(since: Checkpoint, name: Str) -> List<Text> {
-  since.outgoing_calls("MAIL {name}@example.com").map(call => {
-    last_as_reply([call]).body.lines().filter(line => not line.is_empty()).join(" | ")
-  })
-}
 
 test "a guest is told to hold their payment for as long as their tenant is disabled" {
   play(() => {
@@ -37,10 +29,13 @@ test "a guest is told to hold their payment for as long as their tenant is disab
     expect not tab.has_text(css("main"), "Settle")
     expect tab.texts(css(".offer-card :is(.badge, .warning, .contact)"))
       == ["Accepted", hold_payment, "ann@example.com"]
-    expect mail_since(since, "Cy") == [
-      "Your tenant's account was disabled. | Sunny attic | June 1, 2027 to June 24, 2027 | Hold any payment for this stay. | https://app.example/my-offers",
+    expect only_mail_to("Cy", mail_since(since)) == [
+      "Your tenant's account was disabled.",
+      "Sunny attic",
+      "June 1, 2027 to June 24, 2027",
+      "Hold any payment for this stay.",
+      "https://app.example/my-offers",
     ]
-    expect since.outgoing_calls("MAIL").size == 1
 
     set_disabled("ann", false)
     expect becomes_true(15s, () => tab.texts(css(".offer-card")) == as_it_was)
@@ -59,10 +54,12 @@ test "a tenant is warned once of a disabled guest, and not of one who had cancel
       wait(15s)
     }
 
-    expect mail_since(since, "ann") == [
-      "Your guest's account was disabled. | Sunny attic | June 1, 2027 to June 24, 2027 | https://app.example/my-rooms/{room}",
+    expect only_mail_to("ann", mail_since(since)) == [
+      "Your guest's account was disabled.",
+      "Sunny attic",
+      "June 1, 2027 to June 24, 2027",
+      "https://app.example/my-rooms/{room}",
     ]
-    expect since.outgoing_calls("MAIL").size == 1
     tab = open_plan(ann, room)
     expect tab.texts(css("td .warning")) == ["Staff have disabled Cy's account."]
     expect tab.texts(css("tr:has(.warning) :is(.guest, .contact, .badge)"))
@@ -110,20 +107,21 @@ fn book_each_stay() -> Map<Stay, Booking> {
   booked
 }
 
+fn dates_in(mail: Mail) -> Text {
+  [_news, _room, dates, ..] = mail.lines else panic("that isn't about a stay")
+  copy dates
+}
+
 // Lets the mail through, which has to be just the warnings that are due to those who can sign in.
 fn expect_mail(due: [(Person, Stay)], disabled: [Person]) {
-  since = checkpoint()
-  set_peer("smtp", :ok)
-  wait(15m)
+  sent = held_up_mail(within: 15m)
   set_peer("smtp", :down, optional: true)
+  expect not sent.any(mail => mail.says("$") or mail.says("parrot"))
   for person in Person.all {
-    mail = mail_since(since, person.name)
-    expect not mail.any(text => text.contains("$") or text.contains("parrot"))
-    warnings = mail.filter(text => text.contains("disabled"))
+    warnings = sent.filter(mail => mail.to == person.name and mail.says("disabled"))
     expected = due.filter(((to, _)) => to == person and not disabled.has(to))
-    expect warnings.map(text => Text(text.split_text(" | ").list()[2])).sorted()
-      == expected.map(((_, stay)) => Text(stay.dates)).sorted()
-    expect warnings.count(text => text.contains("Hold any payment"))
+    expect warnings.map(dates_in).sorted() == expected.map(((_, stay)) => Text(stay.dates)).sorted()
+    expect warnings.count(mail => mail.says("Hold any payment"))
       == expected.count(((to, stay)) => to == stay.guest)
   }
 }
