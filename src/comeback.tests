@@ -98,17 +98,34 @@ test "a second decline says nothing of coming back, and can't be withdrawn" {
   })
 }
 
-test "a withdrawal goes through from a screen that has missed a decline or its undo" {
+test "an offer that can come back isn't listed as ended, or as not answered" {
+  play(() => {
+    BusySummer { ann, bo, bo_offer, .. } = busy_summer()
+    tab = bo.open_tab("/my-offers")
+    for (call, heading) in [
+      (declining(bo_offer), "Not final yet"),
+      (undoing(bo_offer), "Not answered yet"),
+      (declining(bo_offer, :no_undo), "Ended"),
+    ] {
+      ann.send(call)
+      wait(15s)
+      expect tab.texts(css("main h2")) == [heading]
+    }
+  })
+}
+
+test "a seeker's question stays open through a decline or its undo, and their withdrawal counts" {
   play(() => {
     BusySummer { ann, room, bo, bo_offer, .. } = busy_summer()
     was_declined = each(true, false)
     if was_declined { ann.send(declining(bo_offer)) }
-    tab = bo.open_tab("/rooms/{room}")
+    tab = bo.open_tab(each("/my-offers", "/rooms/{room}"))
     tab.click("Withdraw offer for Jun 1 – Sep 1")
     ann.send(if was_declined { undoing(bo_offer) } else { declining(bo_offer) })
-    wait(each(0s, 15s))
+    wait(each(0s, 15s))  // The screen may or may not have heard of that.
+    expect tab.texts(css("dialog h2")) == ["Withdraw your offer for Jun 1 – Sep 1?"]
     tab.click(css("dialog button", text: "Withdraw"))
-    expect card(tab) == ["Withdrawn"]
+    expect card(tab) == ["Withdrawn"] and newest_deal(bo).status is :withdrawn
   })
 }
 

@@ -1,4 +1,4 @@
-// Questions about an offer whose row moves while they're open.
+// A tenant's questions about an offer whose row moves while they're open.
 import test_tabs { BrowserTab, css }
 import time { Date }
 import server/scenarios { wait }
@@ -102,36 +102,5 @@ test "a question that ends unanswered or refused books nothing, and the rows the
     if ending is :refused { tab.click(css("dialog button", text: "Accept")) }
     expect tab.count(css("dialog")) == 0 and figures(tab).accepted == "$0"
     expect standings(tab)[0] == "Gus: Suggested"
-  })
-}
-
-test "a seeker's question stays open whatever a decline or its undo does to their list" {
-  play(() => {
-    BusySummer { ann, room, bo, bo_offer, .. } = busy_summer()
-    was_declined = each(true, false)
-    if was_declined { ann.send(declining(bo_offer)) }
-    tab = bo.open_tab(each("/my-offers", "/rooms/{room}"))
-    tab.click("Withdraw offer for Jun 1 – Sep 1")
-    ann.send(if was_declined { undoing(bo_offer) } else { declining(bo_offer) })
-    wait(15s)
-    expect tab.texts(css("dialog h2")) == ["Withdraw your offer for Jun 1 – Sep 1?"]
-    tab.click(css("dialog button", text: "Withdraw"))
-    expect newest_deal(bo).status is :withdrawn
-  })
-}
-
-test "an offer that can come back isn't listed as ended, or as not answered" {
-  play(() => {
-    BusySummer { ann, bo, bo_offer, .. } = busy_summer()
-    tab = bo.open_tab("/my-offers")
-    for (call, heading) in [
-      (declining(bo_offer), "Not final yet"),
-      (undoing(bo_offer), "Not answered yet"),
-      (declining(bo_offer, :no_undo), "Ended"),
-    ] {
-      ann.send(call)
-      wait(15s)
-      expect tab.texts(css("main h2")) == [heading]
-    }
   })
 }

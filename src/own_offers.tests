@@ -1,10 +1,10 @@
-// A seeker's list of their own offers.
+// A seeker's list of their own offers, and canceling a stay from either side.
 import test_tabs { css }
 import server/scenarios { wait }
 import ./account { joined, signed_in }
 import ./decisions { accepting, canceling }
 import ./main { play, skip_to }
-import ./offers { newest_deal, offered, repricing }
+import ./offers { newest_deal, offered }
 import ./plan_screen { open_plan }
 import ./plans { plan_of }
 import ./rooms { attic, attic_between }
@@ -45,40 +45,6 @@ test "a seeker raises their price on the room's screen, and then withdraws" {
     tab.click(css("dialog button", text: "Withdraw"))
     expect tab.texts(css(".offer-card .badge")) == ["Withdrawn"]
     expect plan_of(ann, room).totals.suggested == 2_450
-  })
-}
-
-test "a price that drops while the tenant is deciding isn't accepted" {
-  play(() => {
-    BusySummer { ann, room, cy, cy_offer, .. } = busy_summer()
-    tab = open_plan(ann, room)
-    tab.click("Accept Cy's $690 for Jun 1 – Jun 24")
-    _ = cy.send(repricing(cy_offer, 5))
-
-    // The page may or may not have heard of the change by the time that she confirms.
-    wait(each(0s, 15s))
-    tab.click(css("dialog button", text: "Accept"))
-    expect tab.has_text(css("body"), "changed since")
-    expect newest_deal(cy).status is :waiting
-  })
-}
-
-test "a note that changes while the tenant is deciding isn't accepted unread" {
-  play(() => {
-    BusySummer { ann, room, cy, cy_offer, .. } = busy_summer()
-    tab = open_plan(ann, room)
-    tab.click("Accept Cy's $690 for Jun 1 – Jun 24")
-    _ = cy.send(repricing(cy_offer, 690, note: "Six of us, and a dog."))
-    wait(each(0s, 15s))
-    tab.click(css("dialog button", text: "Accept"))
-    expect newest_deal(cy).status is :waiting
-    expect tab.has_text(css("body"), "changed since")
-
-    wait(15s)
-    expect tab.is_visible("Six of us, and a dog.")
-    tab.click("Accept Cy's $690 for Jun 1 – Jun 24")
-    tab.click(css("dialog button", text: "Accept"))
-    expect newest_deal(cy).status is :accepted
   })
 }
 

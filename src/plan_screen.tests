@@ -180,6 +180,40 @@ test "an offer is accepted without a fuss, whatever the network does" {
   })
 }
 
+test "a price that drops while the tenant is deciding isn't accepted" {
+  play(() => {
+    BusySummer { ann, room, cy, cy_offer, .. } = busy_summer()
+    tab = open_plan(ann, room)
+    tab.click("Accept Cy's $690 for Jun 1 – Jun 24")
+    _ = cy.send(repricing(cy_offer, 5))
+
+    // The page may or may not have heard of the change by the time that she confirms.
+    wait(each(0s, 15s))
+    tab.click(css("dialog button", text: "Accept"))
+    expect tab.has_text(css("body"), "changed since")
+    expect newest_deal(cy).status is :waiting
+  })
+}
+
+test "a note that changes while the tenant is deciding isn't accepted unread" {
+  play(() => {
+    BusySummer { ann, room, cy, cy_offer, .. } = busy_summer()
+    tab = open_plan(ann, room)
+    tab.click("Accept Cy's $690 for Jun 1 – Jun 24")
+    _ = cy.send(repricing(cy_offer, 690, note: "Six of us, and a dog."))
+    wait(each(0s, 15s))
+    tab.click(css("dialog button", text: "Accept"))
+    expect newest_deal(cy).status is :waiting
+    expect tab.has_text(css("body"), "changed since")
+
+    wait(15s)
+    expect tab.is_visible("Six of us, and a dog.")
+    tab.click("Accept Cy's $690 for Jun 1 – Jun 24")
+    tab.click(css("dialog button", text: "Accept"))
+    expect newest_deal(cy).status is :accepted
+  })
+}
+
 test "a tenant is asked again if a better offer comes while they're deciding" {
   play(() => {
     BusySummer { ann, room, bo, bo_offer, .. } = busy_summer()
