@@ -52,6 +52,27 @@ test "punctuation in a search separates words, and by itself is no search"
   })
 }
 
+test "an emoji is searched for, but a hyphen or a keyboard's mark only separates words"
+    with scenarios {
+  play(() => {
+    (ann, bo) = (joined("ann"), joined("bo"))
+    with_cat =
+      ann.send(Server.rooms.post(RoomDetails { ..attic(), description: "Comes with a 🐈." }))
+    with_wifi = ann.send(Server.rooms.post(RoomDetails { ..attic(), description: "Has Wi-Fi." }))
+    searches: List<(Text, List<Text>)> = [
+      ("🐈", [with_cat]),
+      ("oakland+🐈", [with_cat]),
+      ("wi-fi", [with_wifi]),
+      ("fi/wi", [with_wifi]),
+      ("wifi", []),
+      ("$", [with_cat, with_wifi]),
+    ]
+    for (words, found) in searches {
+      expect bo.send(Server.board.search(Wanted { words }, 1)).listings.map(it => it.id) == found
+    }
+  })
+}
+
 test "an empty board says so to a search for punctuation alone" with scenarios, test_tabs {
   play(() => {
     tab = joined("bo").open_tab("/")

@@ -4,10 +4,11 @@ import test_tabs { BrowserTab, css, open_blank_tab }
 import server/scenarios { checkpoint, kill, move_clock, set_peer, start, wait }
 import ./account { joined, signed_in }
 import ./decisions { accepting, declining, undoing, withdrawing }
+import ./disabling { set_disabled }
 import ./mailbox { held_up_mail, mail_since, only_mail_to }
 import ./main { play, race, skip_to }
 import ./offers { ann_and_attic, newest_deal, offered }
-import ./plan_screen { open_plan, standings }
+import ./plan_screen { figures, open_plan, standings }
 import ./summers { BusySummer, busy_summer }
 
 with scenarios, test_tabs
@@ -111,6 +112,21 @@ test "an offer that can come back isn't listed as ended, or as not answered" {
       wait(15s)
       expect tab.texts(css("main h2")) == [heading]
     }
+  })
+}
+
+test "a declined offer can still be withdrawn once its seeker is disabled and enabled again" {
+  play(() => {
+    BusySummer { ann, room, ed_offer, .. } = busy_summer()
+    ann.send(declining(ed_offer))
+    for is_disabled in [true, false] { set_disabled("Ed", is_disabled) }
+    tab = signed_in("Ed").open_tab("/my-offers")
+    expect tab.texts(css("main h2")) == ["Not final yet"]
+    tab.click("Withdraw offer for Aug 9 – Sep 1")
+    tab.click(css("dialog button", text: "Withdraw"))
+    expect tab.texts(css("main h2")) == ["Ended"]
+    expect ann.send(undoing(ed_offer)) fails e and e.message == "That offer has been withdrawn."
+    expect figures(open_plan(ann, room)).best_total == "$2,100"
   })
 }
 

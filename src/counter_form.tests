@@ -8,7 +8,7 @@ import ./main { play }
 import ./offers { repricing }
 import ./plan_screen { figures, open_plan }
 import ./board
-import ./plans { standings_in }
+import ./plans { planned, standings_in }
 import ./summers { BusySummer, busy_summer }
 
 with scenarios, test_tabs
@@ -85,6 +85,21 @@ test "a tenant is told of their mistakes in a counter" {
       expect tab.has_text(css("dialog"), reason) and counter_to(cy) is none
       tab.type(field, right)
     }
+  })
+}
+
+test "a counter with no nights has no total, is refused, and isn't counted" {
+  play(() => {
+    BusySummer { ann, room, ed, ed_offer, .. } = busy_summer()
+    tab = open_plan(ann, room)
+    tab.click("Counter Ed's $920 for Aug 9 – Sep 1")
+    tab.type("Check-out", "2027-08-09")
+    expect tab.texts(css("dialog .quote"))
+      == ["Enter the dates and a price, to see what your best possible total would be."]
+    tab.click("Send counter-offer")
+    expect tab.has_text(css("dialog"), "Choose a day after the check-in.")
+    expect counter_to(ed) is none and planned(ann, room, ed_offer).counters_left == 5
+    expect tab.has_text(css("dialog"), "You can counter this offer 5 more times.")
   })
 }
 

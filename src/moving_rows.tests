@@ -25,7 +25,7 @@ fn crowd_of_offers(room: Str, days_apart: Int, nights: Int) -> List<Deal> {
   })
 }
 
-fn shows_ed(tab: BrowserTab) -> Bool { tab.texts(css("td .guest")).has("Ed") }
+fn guests(tab: BrowserTab) -> List<Text> { tab.texts(css("td .guest")) }
 
 test "a tenant is asked once more if another seeker's price moves the offer to the next page" {
   play(() => {
@@ -38,7 +38,7 @@ test "a tenant is asked once more if another seeker's price moves the offer to t
     tab.click("Accept Ed's $920 for Aug 9 – Sep 1")
     _ = bo.send(repricing(newest_deal(bo), 950))
     wait(15s)
-    expect not shows_ed(open_plan(ann, room)) and tab.count(css("dialog")) == 1
+    expect not guests(open_plan(ann, room)).has("Ed") and tab.count(css("dialog")) == 1
 
     tab.click(css("dialog button", text: "Accept"))
     expect tab.has_text(css("dialog"), "Your plan has just changed.")
@@ -70,7 +70,7 @@ test "whatever a row's button asks, the question stays open as the row moves, an
 
     (tab, as_it_was) = (open_plan(ann, room), ed.send(Server.offers.mine()))
     labels = tab.texts(css("tbody tr:last-child button"))
-    expect tab.texts(css("td .guest")).last() == "Ed" and 1 <= labels.size <= 4
+    expect guests(tab).last() == "Ed" and 1 <= labels.size <= 4
     tab.click(css("tbody tr:last-child button", text: labels.get(index) else return))
     question = tab.texts(css("dialog h2"))
     if tab.count(css("dialog input")) > 0 { tab.type("Total price ($)", "500") }
@@ -78,7 +78,7 @@ test "whatever a row's button asks, the question stays open as the row moves, an
     earlier = offered(joined("Bo"), room, "08-15", "08-16", 40)
     if stage is :accepted { ann.send(accepting(earlier)) }
     wait(15s)
-    expect not shows_ed(open_plan(ann, room))
+    expect not guests(open_plan(ann, room)).has("Ed")
     expect question.size == 1 and tab.texts(css("dialog h2")) == question
     while tab.count(css("dialog")) > 0 { tab.click(css("dialog button:last-child")) }
     expect ed.send(Server.offers.mine()) != as_it_was
@@ -102,5 +102,22 @@ test "a question that ends unanswered or refused books nothing, and the rows the
     if ending is :refused { tab.click(css("dialog button", text: "Accept")) }
     expect tab.count(css("dialog")) == 0 and figures(tab).accepted == "$0"
     expect standings(tab)[0] == "Gus: Suggested"
+  })
+}
+
+test "rows that the tenant has sorted hold still too, while their cells follow the plan" {
+  play(() => {
+    BusySummer { ann, room, di, di_offer, .. } = busy_summer()
+    tab = open_plan(ann, room)
+    tab.click(css("th button", text: "Per night"))
+    expect guests(tab) == ["Di", "Bo", "Flo", "Cy", "Ed"]
+    tab.click("Decline Flo's $1,080 for Jun 25 – Aug 4")
+    _ = di.send(repricing(di_offer, 2_100))
+    wait(15s)
+    expect guests(tab) == ["Di", "Bo", "Flo", "Cy", "Ed"]
+    expect tab.texts(css("tbody tr:first-child .per-night")) == ["$50.00"]
+
+    tab.click(css("dialog button", text: "Cancel"))
+    expect guests(tab) == ["Bo", "Flo", "Cy", "Ed", "Di"] and figures(tab).best_total == "$3,710"
   })
 }

@@ -1,10 +1,11 @@
 // The drawings on a tenant's screen. The summer has 92 nights, and its rent is $2,700.
 import test_tabs { BrowserTab, css }
 import server/scenarios
+import ./account { joined }
 import ./decisions { accepting }
 import ./main { play }
 import ./offers { offered }
-import ./plan_screen { open_plan }
+import ./plan_screen { figures, open_plan }
 import ./summers { BusySummer, busy_summer }
 
 with scenarios, test_tabs
@@ -56,5 +57,20 @@ test "each stay is drawn at its dates and its nightly price, against the rent" {
     tab.reload()
     expect tab.name_of(css(".nightly .accepted")) == "Flo, Jun 25 – Aug 4, $1,080"
     expect drawn(tab, ".nightly .suggested") == "Ed" and tab.count(css(".lane")) == 0
+  })
+}
+
+test "the offers that are left out get six lanes at most, and the table has the rest" {
+  play(() => {
+    BusySummer { ann, room, .. } = busy_summer()
+    gus = joined("Gus")
+    for day in 1..=4 { _ = offered(gus, room, "07-0{day}", "07-20", 100) }
+    (tab, more) = (open_plan(ann, room), "(the table has more)")
+    expect tab.count(css(".lane")) == 6 and not tab.has_text(css(".lanes"), more)
+
+    _ = offered(gus, room, "07-05", "07-20", 100)
+    tab.reload()
+    expect tab.count(css(".lane")) == 6 and tab.has_text(css(".lanes"), more)
+    expect tab.count(css("td .guest")) == 10 and figures(tab).best_total == "$2,450"
   })
 }

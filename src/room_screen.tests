@@ -3,7 +3,7 @@ import test_tabs { css }
 import server/scenarios { becomes_true, wait }
 import ../share/span { dates }
 import ./account { joined }
-import ./decisions { accepting }
+import ./decisions { accepting, canceling }
 import ./main { play }
 import ./offers { ann_and_attic, newest_deal }
 import ./summers { BusySummer, busy_summer }
@@ -94,5 +94,23 @@ test "a seeker can check out on the day that the tenant is back, even in a new m
     tab.click("August 1, 2027, free")
     tab.click("September 1, 2027, check-out only")
     expect tab.is_visible("The rent for 31 nights is $900.")
+  })
+}
+
+test "a full room leaves the board and takes no offers, until a stay is canceled" {
+  play(() => {
+    BusySummer { ann, room, di, cy_offer, di_offer, ed_offer, .. } = busy_summer()
+    for deal in [cy_offer, di_offer, ed_offer] { ann.send(accepting(deal)) }
+    tab = joined("Gus").open_tab("/")
+    expect tab.count(css(".room-card")) == 0
+    tab.visit("/rooms/{room}")
+    expect tab.texts(css(".free-dates")) == ["None left"]
+    expect tab.is_visible("This room has no nights left.") and tab.count(css("form")) == 0
+
+    di.send(canceling(di_offer))
+    tab.visit("/")
+    expect tab.texts(css(".room-card .badge")) == ["42 nights free"]
+    tab.click("Sunny attic")
+    expect tab.texts(css(".free-dates")) == ["Jun 26 – Aug 7"]
   })
 }

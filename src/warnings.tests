@@ -2,9 +2,10 @@
 import test_tabs { css }
 import server/scenarios { becomes_true, checkpoint, kill, set_peer, start, wait }
 import ./account { joined, signed_in }
-import ./decisions { accepting, canceling }
+import ./counters { agreeing, countered_flo }
+import ./decisions { accepting, canceling, declining, undoing }
 import ./disabling { set_disabled }
-import ./mailbox { Mail, held_up_mail, mail_since, only_mail_to }
+import ./mailbox { Mail, held_up_mail, mail_from, mail_since, only_mail_to }
 import ./main { play, skip_to }
 import ./offers { Deal, newest_deal, offering }
 import ./plan_screen { figures, open_plan }
@@ -65,6 +66,23 @@ test "a tenant is warned once of a disabled guest, and not of one who had cancel
     expect tab.texts(css("tr:has(.warning) :is(.guest, .contact, .badge)"))
       == ["Cy", "Cy@example.com", "Accepted"]
     expect figures(tab).accepted == "$690"
+  })
+}
+
+test "a stay that came from an undo and then a counter is warned of like any other" {
+  play(() => {
+    BusySummer { ann, flo, flo_offer, .. } = busy_summer()
+    for call in [declining(flo_offer), undoing(flo_offer)] { ann.send(call) }
+    flo.send(agreeing(countered_flo(ann, flo)))
+    expect only_mail_to("Flo", mail_from(() => set_disabled("ann", true))) == [
+      "Your tenant's account was disabled.",
+      "Sunny attic",
+      "June 26, 2027 to August 4, 2027",
+      "Hold any payment for this stay.",
+      "https://app.example/my-offers",
+    ]
+    expect flo.open_tab("/my-offers").texts(css(".offer-card :is(.price, .warning)"))
+      == ["$1,053", hold_payment]
   })
 }
 
