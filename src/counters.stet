@@ -67,7 +67,7 @@ export mutation send(user: User, edit db: State, edit tx: Tx, seen: Seen<Deal>, 
     tenant_note: Private(offer.seeker_id, counter.note),
   })
 
-  offer_mail.tell(db, edit tx, offer.seeker_id, :countered, id, counter_number: sent + 1)
+  offer_mail.tell(db, edit tx, offer.seeker_id, :countered, id)
 }
 
 export mutation take_back(user: User, edit db: State, seen: Seen<Proposal>) {
@@ -126,14 +126,7 @@ export mutation turn_down(user: User, edit db: State, edit tx: Tx, seen: Seen<Pr
   id = seen.value.offer_id
   (offer, room) = access.countered_offer(db, user, id)
   db.counters.put(id, Counter { ..still_open(db, user, offer, seen), status: :turned_down })
-  offer_mail.tell(
-    db,
-    edit tx,
-    room.tenant_id,
-    :counter_turned_down,
-    id,
-    counter_number: seen.value.number,
-  )
+  offer_mail.tell(db, edit tx, room.tenant_id, :counter_turned_down, id)
 }
 
 // Ends an offer's open counter, if it has one.

@@ -40,7 +40,9 @@ table News.counter_status(self) -> CounterStatus? {
   else                 => none
 }
 
-// An undo lets an offer have the same status twice, and `is_after_undo` tells the two apart.
+// An offer can have the same status more than once, so a notice also has how far it had got then:
+// its latest counter, if any, and whether it had had its undo. Notices wait in the store, so the
+// defaults are for those that an earlier release queued.
 data Notice {
   news: News,
   offer_id: Text,
@@ -51,6 +53,16 @@ data Notice {
 
 Notice is Json { is_saved = true }
 
+fn Notice.new(db: State, news: News, offer_id: Str, recipient_id: Str) -> Notice {
+  Notice {
+    news,
+    offer_id,
+    recipient_id,
+    counter_number: db.counters.get(offer_id)?.number,
+    is_after_undo: db.has_had_undo(offer_id),
+  }
+}
+
 data Notices {}
 
 Notices is jobs.Queue {
@@ -59,48 +71,29 @@ Notices is jobs.Queue {
 }
 
 // Call this once `db` has the change. The email goes only if that's saved.
-pub fn tell(
-  db: State,
-  edit tx: Tx,
-  recipient_id: Str,
-  news: News,
-  offer_id: Str,
-  counter_number: Int? = none,
-) {
-  is_after_undo = db.has_had_undo(offer_id)
-  Notices {}.add(edit tx, recipient_id, Notice {
-    news,
-    offer_id,
-    recipient_id,
-    counter_number,
-    is_after_undo,
-  })
+pub fn tell(db: State, edit tx: Tx, recipient_id: Str, news: News, offer_id: Str) {
+  notice = Notice(db, news, offer_id, recipient_id)
+  Notices {}.add(edit tx, notice.owner(db), notice)
 }
 
-// Tells one side of a stay that the other has just been disabled.
-pub fn warn(db: State, edit tx: Tx, recipient_id: Str, disabled_id: Str, offer_id: Str) {
-  news: News = if db.tenant_of(offer_id) == disabled_id {
-    :tenant_disabled
-  } else {
-    :guest_disabled
+// Each job in the queue has an owner. A warning's is the account that it warns of, so that enabling
+// that can drop them all.
+fn Notice.owner(self, db: State) -> Text {
+  warned_of = match @news {
+    :tenant_disabled => db.tenant_of(@offer_id)
+    :guest_disabled => db.offers.get(@offer_id)?.seeker_id
+    else => return @recipient_id
   }
 
-  is_after_undo = db.has_had_undo(offer_id)
-  Notices {}.add(edit tx, warnings_of(disabled_id), Notice {
-    news,
-    offer_id,
-    recipient_id,
-    is_after_undo,
-  })
+  warnings_of(warned_of else panic("offers and rooms are never removed"))
 }
 
-// Checking the account as each one is sent wouldn't do, since it may have been disabled again.
+fn warnings_of(account_id: Str) -> Text { "warnings of {account_id}" }
+
+// Checking the account as each warning is sent wouldn't do, since it may have been disabled again.
 pub fn drop_warnings(edit tx: Tx, enabled_id: Str) {
   Notices {}.remove_for(edit tx, warnings_of(enabled_id))
 }
-
-// The owner of those jobs. Any other's is its recipient.
-fn warnings_of(account_id: Str) -> Text { "warnings of {account_id}" }
 
 // Runs until the server stops. Without the settings for mail, the notices are dropped, and
 // account_mail.stet logs why.

@@ -124,7 +124,13 @@ export mutation set_disabled(
     members.disable(edit tx, id, members.as_staff(staff), database)
     if was_disabled { return }
     for (offer_id, partner_id) in partners_of(db, id, span.today(tx.now)) {
-      offer_mail.warn(db, edit tx, partner_id, id, offer_id)
+      news: offer_mail.News = if db.tenant_of(offer_id) == id {
+        :tenant_disabled
+      } else {
+        :guest_disabled
+      }
+
+      offer_mail.tell(db, edit tx, partner_id, news, offer_id)
     }
 
     // The rule on withdrawing rests on this, and a proof can't see what `disable` does.
