@@ -3,7 +3,8 @@
 import calls
 import server/backend { Staff, User }
 import server/private_rows
-import ./counters { Countered, Proposal }
+import ./counters { Proposal }
+import ./offers { Deal }
 import ./roles { Role }
 import ./rules
 import ./state { Offer, Room, State, Terms }
@@ -95,55 +96,71 @@ pub fn room_to_offer_for(db: State, user: User, id: Str) -> Room {
 // Which side of an offer the user has to be on.
 pub type Side = seeker | tenant | either
 
-// The offers that the user has made, newest first, each with its id, room, terms and counter.
-pub fn own_offers(db: State, user: User) -> List<(Text, Offer, Room, Terms, Proposal?)> {
+// An offer, with all else that its seeker may know of it. `counter` is its open one.
+pub data MadeOffer { deal: Deal, room_id: Text, room: Room, counter: Proposal? }
+
+// The same for the room's tenant. `counters_sent` includes those that have ended.
+pub data ReceivedOffer { deal: Deal, seeker_id: Text, counter: Proposal?, counters_sent: Int }
+
+// The offers that the user has made, newest first.
+pub fn own_offers(db: State, user: User) -> List<MadeOffer> {
   spec rows = db.offers.all_with_key(it => it.seeker, user.id).reversed().to_list()
   claim succeeds
-  claim succeeds and result.size == rows.size and every i, (id, found, room, _, _) in result {
-    rows[i] == (id, found) and db.rooms.row(found.room_id) == room
+  claim succeeds and result.size == rows.size and every i, (id, row) in rows {
+    result[i].deal.id == id
+      and result[i].room_id == row.room_id
+      and db.rooms.row(row.room_id) == result[i].room
   }
 
-  claim succeeds and every (id, _, _, saved, open) in result {
-    db.saved_terms(id) == saved and counters.saved_proposal(db, id) == open
+  claim succeeds and every it in result {
+    offers.saved_deal(db, it.deal.id) == it.deal
+      and counters.saved_proposal(db, it.deal.id) == it.counter
   }
 
   made = db.offers.all_with_key(it => it.seeker, user.id).reversed().to_list()
   made.map(((id, found)) => {
     room = db.rooms.get(found.room_id) else panic("rooms are never removed")
-    (id, found, room, terms(db, user, id), proposal(db, user, id))
+    deal = Deal(id, found, terms(db, user, id))
+    MadeOffer { deal, room_id: found.room_id, room, counter: proposal(db, user, id) }
   })
 }
 
-// The offers for one of the user's own rooms, oldest first, each with its id, terms and counters.
-pub fn offers_for(db: State, user: User, room_id: Str) -> List<(Text, Offer, Terms, Countered)> {
+// The offers for one of the user's own rooms, oldest first.
+pub fn offers_for(db: State, user: User, room_id: Str) -> List<ReceivedOffer> {
   claim succeeds == (db.rooms.row(room_id)?.tenant_id == user.id)
   claim if succeeds {
-    every (id, found, saved, _) in result {
-      found.room_id == room_id and db.offers.row(id) == found and db.saved_terms(id) == saved
+    every it in result {
+      db.offers.row(it.deal.id) is some(row)
+        and row.room_id == room_id
+        and row.seeker_id == it.seeker_id
+        and offers.saved_deal(db, it.deal.id) == it.deal
     }
   }
 
   claim if succeeds {
     every id: Text {
       if db.offers.row(id)?.room_id == room_id {
-        any it in result { it.0 == id }
+        any it in result { it.deal.id == id }
       }
     }
   }
 
   claim if succeeds {
-    every (id, _, _, countered) in result {
-      countered.open == counters.saved_proposal(db, id) and countered.times == db.counters_sent(id)
+    every it in result {
+      it.counter == counters.saved_proposal(db, it.deal.id)
+        and it.counters_sent == db.counters_sent(it.deal.id)
     }
   }
 
-  claim if succeeds { result.all_distinct(it => it.0) }
+  claim if succeeds { result.all_distinct(it => it.deal.id) }
 
   _ = own_room(db, user, room_id)
   received = db.offers.all_with_key(it => it.room, room_id).to_list()
-  received.map(((id, found)) => {
-    countered = Countered { open: proposal(db, user, id), times: db.counters_sent(id) }
-    (id, found, terms(db, user, id), countered)
+  received.map(((id, found)) => ReceivedOffer {
+    deal: Deal(id, found, terms(db, user, id)),
+    seeker_id: found.seeker_id,
+    counter: proposal(db, user, id),
+    counters_sent: db.counters_sent(id),
   })
 }
 

@@ -18,9 +18,6 @@ pub data Proposal { offer_id: Text, number: Int, stay: Span, price: Price, note:
 // `obstacle` is what would stop it from being accepted now.
 pub data OpenCounter { proposal: Proposal, obstacle: Obstacle? }
 
-// An offer's open counter, and how many it has had in all.
-pub data Countered { open: Proposal?, times: Int }
-
 pub fn OpenCounter.new(proposal: Proposal, calendar: Calendar) -> OpenCounter {
   OpenCounter { proposal, obstacle: calendar.obstacle_to(proposal.stay) }
 }

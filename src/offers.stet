@@ -7,11 +7,11 @@ import server/private_rows { Private }
 import ../share/calendar { Calendar, Obstacle }
 import ../share/money { Price }
 import ../share/span { Span }
-import ./access
+import ./access { MadeOffer }
 import ./account
-import ./counters { OpenCounter, Proposal }
+import ./counters { OpenCounter }
 import ./offer_mail
-import ./state { Counter, Note, Offer, Room, State, Status, Terms }
+import ./state { Counter, Note, Offer, State, Status, Terms }
 
 const max_offers_per_seeker = 10
 const max_open_offers = 200
@@ -78,31 +78,22 @@ export query mine(user: User, db: State, now: Now) -> List<OwnOffer> {
 
   claim succeeds and every it in result { it.undo_until == db.can_come_back_until(it.deal.id, now) }
 
-  access.own_offers(db, user).map(
-    ((id, offer, room, terms, proposal)) => own_offer(db, now, id, offer, room, terms, proposal)
-  )
+  access.own_offers(db, user).map(made => own_offer(db, now, made))
 }
 
-fn own_offer(
-  db: State,
-  now: Moment,
-  id: Str,
-  offer: Offer,
-  room: Room,
-  terms: Terms,
-  proposal: Proposal?,
-) -> OwnOffer {
-  calendar = db.calendar_of(offer.room_id, room, now)
+fn own_offer(db: State, now: Moment, made: MadeOffer) -> OwnOffer {
+  MadeOffer { deal, room_id, room, counter } = made
+  calendar = db.calendar_of(room_id, room, now)
   OwnOffer {
-    deal: Deal(id, offer, terms),
-    room_id: offer.room_id,
+    deal,
+    room_id,
     room_title: room.title,
     is_room_taken_down: room.is_taken_down,
     tenant_name: account.name_of(db, room.tenant_id),
-    obstacle: if offer.status is :waiting { calendar.obstacle_to(offer.stay) } else { none },
-    may_cancel: offer.status is :accepted and not offer.stay.has_begun(calendar.today),
-    counter: proposal.map(it => OpenCounter(it, calendar)),
-    undo_until: db.undo_until(id, now),
+    obstacle: if deal.status is :waiting { calendar.obstacle_to(deal.stay) } else { none },
+    may_cancel: deal.status is :accepted and not deal.stay.has_begun(calendar.today),
+    counter: counter.map(proposal => OpenCounter(proposal, calendar)),
+    undo_until: db.undo_until(deal.id, now),
   }
 }
 

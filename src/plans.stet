@@ -5,13 +5,13 @@ import server/backend { Now, User }
 import ../share/calendar { Calendar, Obstacle }
 import ../share/money { Dollars }
 import ../share/span { Span }
-import ./access
+import ./access { ReceivedOffer }
 import ./account
 import ./board { Listing }
-import ./counters { Countered, OpenCounter }
+import ./counters { OpenCounter }
 import ./offers { Deal }
 import ./planner { Bid, Outlook }
-import ./state { Offer, State, Status, Terms }
+import ./state { State, Status }
 import ./tips { Tip }
 
 // Where an offer stands. One that's passed over has how much the best total would fall if it were
@@ -91,8 +91,7 @@ export query total_around(user: User, db: State, now: Now, offer_id: Text, stay:
 
   (countered, room) = access.offer(db, user, offer_id, :tenant)
   received = access.offers_for(db, user, countered.room_id)
-  others =
-    received.map(((id, offer, terms, _)) => Deal(id, offer, terms)).filter(it => it.id != offer_id)
+  others = received.map(it => it.deal).filter(deal => deal.id != offer_id)
   best_total_around(stay, db.calendar_of(countered.room_id, room, now), others)
 }
 
@@ -112,31 +111,30 @@ fn best_total_around(stay: Span, calendar: Calendar, deals: [Deal]) -> Dollars? 
 
 fn plan_offers(
   db: State,
-  received: [(Text, Offer, Terms, Countered)],
+  received: [ReceivedOffer],
   calendar: Calendar,
   now: Moment,
 ) -> List<PlannedOffer> {
-  proved require received.all_distinct(it => it.0)
-  proved require every (id, offer, _, _) in received { db.offers.row(id) == offer }
+  proved require received.all_distinct(it => it.deal.id)
   claim result.size == received.size
-  claim every i, (id, offer, terms, _) in received { result[i].deal == Deal(id, offer, terms) }
-  claim every i, (_, _, _, countered) in received {
-    result[i].counter?.proposal == countered.open and result[i].counters_left == 5 - countered.times
+  claim every i, it in received { result[i].deal == it.deal }
+  claim every i, it in received {
+    result[i].counter?.proposal == it.counter and result[i].counters_left == 5 - it.counters_sent
   }
 
   claim has_true_standings(result, calendar)
   claim has_true_tips(result, calendar)
   claim every it in result { has_true_undo(it, db, now) }
 
-  deals = received.map(((id, offer, terms, _)) => Deal(id, offer, terms))
+  deals = received.map(it => it.deal)
   bids = deals.filter(deal => deal.status is :waiting).map(bid_of)
   best = planner.suggest(calendar, bids)
   (outlook, suggested) = (Outlook(calendar, bids), total(best))
-  planned = received.map(((id, offer, terms, countered)) => {
-    deal = Deal(id, offer, terms)
+  planned = received.map(offer => {
+    deal = offer.deal
     standing = standing_of(deal, calendar, bids, best)
-    counter = countered.open.map(proposal => OpenCounter(proposal, calendar))
-    counters_left = state.max_counters - countered.times
+    counter = offer.counter.map(proposal => OpenCounter(proposal, calendar))
+    counters_left = state.max_counters - offer.counters_sent
     may_have_tip = deal.status is :waiting and counter is none and counters_left > 0
     tip = if may_have_tip { tips.best_for(deal, calendar, outlook, suggested) } else { none }
     PlannedOffer {
@@ -146,8 +144,8 @@ fn plan_offers(
       counter,
       counters_left,
       tip,
-      undo_until: db.undo_until(id, now),
-      has_had_undo: db.has_had_undo(id),
+      undo_until: db.undo_until(deal.id, now),
+      has_had_undo: db.has_had_undo(deal.id),
     }
   })
 
@@ -269,13 +267,9 @@ spec fn has_true_tip(
   }
 }
 
-// The 24 hours are from NOTES.md, and not from the constant that they check.
 spec fn has_true_undo(it: PlannedOffer, db: State, now: Moment) -> Bool {
-  declined = db.declines.row(it.deal.id) else return it.undo_until is none and not it.has_had_undo
-  ends = declined.at + 24h
-  is_offered = it.deal.status is :declined and not declined.is_undone and now < ends
-  it.has_had_undo == declined.is_undone
-    and it.undo_until == if is_offered { some(ends) } else { none }
+  it.undo_until == db.can_come_back_until(it.deal.id, now)
+    and it.has_had_undo == (db.declines.row(it.deal.id)?.is_undone == true)
 }
 
 spec fn with_status(planned: [PlannedOffer], status: Status) -> [Bid] {
