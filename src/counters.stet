@@ -37,9 +37,8 @@ export mutation send(user: User, edit db: State, edit tx: Tx, seen: Seen<Deal>, 
   claim if succeeds { only_changes_counter(old db, db, seen.value.id) }
 
   id = seen.value.id
-  (offer, room) = access.offer(db, user, id, :tenant)
+  (offer, room) = decisions.offer_as_seen(db, user, :tenant, seen, needs: :waiting)
   offered = access.terms(db, user, id)
-  decisions.check_still(:waiting, seen, Deal(id, offer, offered))
   sent = db.counters_sent(id)
   if sent >= max_counters {
     fail calls.invalid(
@@ -136,7 +135,7 @@ pub fn call_off(edit db: State, offer_id: Str) {
 // Returns the saved counter, if it's open and is the one that was seen.
 fn still_open(db: State, user: User, offer: Offer, seen: Seen<Proposal>) -> Counter {
   id = seen.value.offer_id
-  Deal(id, offer, access.terms(db, user, id)).check_status(:waiting)
+  offers.check_status(offer, :waiting)
   proposal = access.proposal(db, user, id) else fail calls.invalid("That counter-offer has ended.")
   seen.check_unchanged(
     proposal,

@@ -3,11 +3,11 @@
 import calls { Seen }
 import server/backend { Tx, User }
 import ../share/span
-import ./access
+import ./access { Side }
 import ./counters
 import ./offer_mail
 import ./offers { Deal }
-import ./state { Counter, Decline, Offer, State, Status, Terms }
+import ./state { Counter, Decline, Offer, Room, State, Status, Terms }
 
 export mutation accept(user: User, edit db: State, edit tx: Tx, seen: Seen<Deal>) {
   // An offer is accepted just when it's as its tenant saw it, and fits.
@@ -23,8 +23,7 @@ export mutation accept(user: User, edit db: State, edit tx: Tx, seen: Seen<Deal>
   }
 
   id = seen.value.id
-  (offer, room) = access.offer(db, user, id, :tenant)
-  check_still(:waiting, seen, Deal(id, offer, access.terms(db, user, id)))
+  (offer, room) = offer_as_seen(db, user, :tenant, seen, needs: :waiting)
   if db.calendar_of(offer.room_id, room, tx.now).obstacle_to(offer.stay) is some(obstacle) {
     fail calls.invalid("That offer wasn't accepted. {obstacle.explanation}")
   }
@@ -55,8 +54,7 @@ export mutation decline(
   }
 
   id = seen.value.id
-  (offer, room) = access.offer(db, user, id, :tenant)
-  check_still(:waiting, seen, Deal(id, offer, access.terms(db, user, id)))
+  (offer, room) = offer_as_seen(db, user, :tenant, seen, needs: :waiting)
   is_first = not db.declines.has(id)
   if promised is :one_undo and not is_first {
     fail calls.invalid("That offer has had its one undo, so this decline would be final.")
@@ -85,8 +83,7 @@ export mutation undo_decline(user: User, edit db: State, edit tx: Tx, seen: Seen
   }
 
   id = seen.value.id
-  (offer, room) = access.offer(db, user, id, :tenant)
-  check_still(:declined, seen, Deal(id, offer, access.terms(db, user, id)))
+  (offer, room) = offer_as_seen(db, user, :tenant, seen, needs: :declined)
   declined = db.declines.get(id) else fail calls.invalid(too_late)
   if declined.is_undone {
     fail calls.invalid("That offer has already had its one undo.")
@@ -141,7 +138,7 @@ export mutation withdraw(user: User, edit db: State, edit tx: Tx, seen: Seen<Dea
   id = seen.value.id
   (offer, _) = access.offer(db, user, id, :seeker)
   deal = Deal(id, offer, access.terms(db, user, id))
-  if db.undo_until(id, tx.now) is none { deal.check_status(:waiting) }
+  if db.undo_until(id, tx.now) is none { offers.check_status(offer, :waiting) }
   seen.check_unchanged(Deal { ..deal, status: seen.value.status }, message: has_changed)
   db.offers.put(id, Offer { ..offer, status: :withdrawn })
 }
@@ -155,8 +152,7 @@ export mutation cancel(user: User, edit db: State, edit tx: Tx, seen: Seen<Deal>
   claim if succeeds { only_sets_status(old db, db, seen.value.id, :canceled) }
 
   id = seen.value.id
-  (offer, room) = access.offer(db, user, id, :either)
-  check_still(:accepted, seen, Deal(id, offer, access.terms(db, user, id)))
+  (offer, room) = offer_as_seen(db, user, :either, seen, needs: :accepted)
   today = span.today(tx.now)
   if offer.stay.has_begun(today) and not access.is_tenant(user, room) {
     fail calls.invalid("It's too late for you to cancel that stay. Contact the tenant.")
@@ -170,9 +166,20 @@ export mutation cancel(user: User, edit db: State, edit tx: Tx, seen: Seen<Deal>
   offer_mail.tell(db, edit tx, access.other_side(user, offer, room), :canceled, id)
 }
 
-pub fn check_still(needed: Status, seen: Seen<Deal>, saved: Deal) {
-  saved.check_status(needed)
-  seen.check_unchanged(saved, message: has_changed)
+// Returns the offer and its room, if the user is on that side of it, it has the status that the
+// step needs, and it's still just as they saw it.
+pub fn offer_as_seen(
+  db: State,
+  user: User,
+  side: Side,
+  seen: Seen<Deal>,
+  needs: Status,
+) -> (Offer, Room) {
+  id = seen.value.id
+  (offer, room) = access.offer(db, user, id, side)
+  offers.check_status(offer, needs)
+  seen.check_unchanged(Deal(id, offer, access.terms(db, user, id)), message: has_changed)
+  (offer, room)
 }
 
 const has_changed = "That offer has changed since you saw it. Take another look."

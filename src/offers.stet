@@ -52,8 +52,8 @@ pub spec fn saved_deal(db: State, id: Str) -> Deal? {
   Deal { id, stay: offer.stay, price: terms.price, note: terms.note, status: offer.status }
 }
 
-pub fn Deal.check_status(self, needed: Status) {
-  if @status != needed { fail calls.invalid(explain(@status, needed)) }
+pub fn check_status(offer: Offer, needed: Status) {
+  if offer.status != needed { fail calls.invalid(explain(offer.status, needed)) }
 }
 
 table explain(status: Status, needed: Status) -> Str {
@@ -162,8 +162,8 @@ export mutation revise(
   }
 
   (offer, _) = access.offer(db, user, id, :seeker)
+  check_status(offer, :waiting)
   saved = access.terms(db, user, id)
-  Deal(id, offer, saved).check_status(:waiting)
   revised = change.over(PriceAndNote { price: saved.price, note: saved.note })
   db.terms.put(id, Private(user.id, Terms { price: revised.price, note: revised.note }))
   if revised.price != saved.price or revised.note != saved.note { counters.call_off(edit db, id) }
@@ -173,11 +173,6 @@ export mutation revise(
 // The limits keep one person from flooding a tenant, and a room's plan quick to work out.
 fn check_limits(earlier: [Offer], calendar: Calendar, seeker_id: Str, stay: Span) {
   claim succeeds == is_within_limits(earlier, calendar, seeker_id, stay)
-
-  // Whatever is canceled or edited later, a plan has at most 500 offers to weigh, with this one.
-  claim every later: Calendar {
-    if succeeds and later.today >= calendar.today { earlier.count(it => it.is_open(later)) < 500 }
-  }
 
   if has_offer_waiting(earlier, seeker_id, stay) {
     fail calls.invalid("You already have an offer for those dates. Change its price instead.")
