@@ -1,18 +1,20 @@
 // Accepting, declining, undoing a decline, withdrawing and canceling. Each takes the offer as the
 // person saw it, since their screen may be out of date.
 import calls { Seen }
+import json { Json }
 import server/backend { Tx, User }
-import ../share/span
+import ../share/money { Price }
+import ../share/span { Span }
 import ./access { Side }
 import ./counters
 import ./offer_mail
 import ./offers { Deal }
-import ./state { Counter, Decline, Offer, Room, State, Status, Terms }
+import ./state { Counter, Decline, Note, Offer, Room, State, Status, Terms }
 
 export mutation accept(user: User, edit db: State, edit tx: Tx, seen: Seen<Deal>) {
   // An offer is accepted just when it's as its tenant saw it, and fits.
   claim succeeds
-    == (is_tenant_in(old db, user, seen.value)
+    == (is_tenant_in(old db, user, seen.value.id)
       and is_still(:waiting, old db, seen.value)
       and fits(old db, seen.value, span.today(old tx.now)))
   claim if succeeds { only_sets_status(old db, db, seen.value.id, :accepted) }
@@ -43,7 +45,7 @@ export mutation decline(
   promised: Promise,
 ) {
   claim succeeds
-    == (is_tenant_in(old db, user, seen.value)
+    == (is_tenant_in(old db, user, seen.value.id)
       and is_still(:waiting, old db, seen.value)
       and (promised is :no_undo or (old db).declines.row(seen.value.id) is none))
   claim if succeeds { only_declines(old db, db, seen.value.id, old tx.now) }
@@ -72,7 +74,7 @@ export mutation decline(
 // The offer needn't fit, since one that doesn't is just ruled out.
 export mutation undo_decline(user: User, edit db: State, edit tx: Tx, seen: Seen<Deal>) {
   claim succeeds
-    == (is_tenant_in(old db, user, seen.value)
+    == (is_tenant_in(old db, user, seen.value.id)
       and is_still(:declined, old db, seen.value)
       and may_wait_again(old db, old tx, seen.value.id))
   claim if succeeds { only_undoes(old db, db, seen.value.id) }
@@ -116,30 +118,33 @@ export mutation undo_decline(user: User, edit db: State, edit tx: Tx, seen: Seen
 
 const too_late = "It's too late to undo that decline."
 
-// The status that the seeker saw doesn't count, so neither a decline nor its undo gets in their
-// way.
-export mutation withdraw(user: User, edit db: State, edit tx: Tx, seen: Seen<Deal>) {
+// All that a withdrawal rests on. Unlike a Deal it has no status, so neither a decline nor its undo
+// gets in the seeker's way.
+pub data Withdrawal { key id: Text, stay: Span, price: Price, note: Note }
+
+// A page from an earlier release sends the whole Deal.
+pub Withdrawal is Json { removed = ["status"] }
+
+export mutation withdraw(user: User, edit db: State, edit tx: Tx, seen: Seen<Withdrawal>) {
   claim succeeds
-    == (is_seeker_in(old db, user, seen.value)
-      and offers.saved_deal(old db, seen.value.id) is some(saved)
-      and seen.value == Deal { ..saved, status: seen.value.status }
-      and (saved.status is :waiting
-        or (old db).can_come_back_until(seen.value.id, old tx.now) is not none))
+    == (is_seeker_in(old db, user, seen.value.id)
+      and (is_to_withdraw(:waiting, old db, seen.value)
+        or (is_to_withdraw(:declined, old db, seen.value)
+          and (old db).can_come_back_until(seen.value.id, old tx.now) is not none)))
   claim if succeeds { only_sets_status(old db, db, seen.value.id, :withdrawn) }
 
-  // A seeker can get out of any offer that its tenant could still book, whether their screen has it
-  // as waiting or as declined.
-  claim if is_seeker_in(old db, user, seen.value) {
-    is_waiting = is_still(:waiting, old db, Deal { ..seen.value, status: :waiting })
-    is_declined = is_still(:declined, old db, Deal { ..seen.value, status: :declined })
+  // A seeker can get out of any offer that its tenant could still book.
+  claim if is_seeker_in(old db, user, seen.value.id) {
+    is_waiting = is_to_withdraw(:waiting, old db, seen.value)
+    is_declined = is_to_withdraw(:declined, old db, seen.value)
     if is_waiting or (is_declined and may_wait_again(old db, old tx, seen.value.id)) { succeeds }
   }
 
   id = seen.value.id
   (offer, _) = access.offer(db, user, id, :seeker)
-  deal = Deal(id, offer, access.terms(db, user, id))
   if db.undo_until(id, tx.now) is none { offers.check_status(offer, :waiting) }
-  seen.check_unchanged(Deal { ..deal, status: seen.value.status }, message: has_changed)
+  Terms { price, note } = access.terms(db, user, id)
+  seen.check_unchanged(Withdrawal { id, stay: offer.stay, price, note }, message: has_changed)
   db.offers.put(id, Offer { ..offer, status: :withdrawn })
 }
 
@@ -147,8 +152,8 @@ export mutation cancel(user: User, edit db: State, edit tx: Tx, seen: Seen<Deal>
   spec day = span.today(old tx.now)
   claim succeeds
     == (is_still(:accepted, old db, seen.value)
-      and ((is_tenant_in(old db, user, seen.value) and day < seen.value.stay.end)
-        or (is_seeker_in(old db, user, seen.value) and day < seen.value.stay.start)))
+      and ((is_tenant_in(old db, user, seen.value.id) and day < seen.value.stay.end)
+        or (is_seeker_in(old db, user, seen.value.id) and day < seen.value.stay.start)))
   claim if succeeds { only_sets_status(old db, db, seen.value.id, :canceled) }
 
   id = seen.value.id
@@ -187,18 +192,23 @@ const has_changed = "That offer has changed since you saw it. Take another look.
 // ## What the claims mean
 // These read the saved rows themselves, so that a slip in access.stet or a calendar can't hide.
 
-spec fn is_tenant_in(db: State, user: User, deal: Deal) -> Bool {
-  db.offers.row(deal.id) is some(offer) and db.rooms.row(offer.room_id)?.tenant_id == user.id
+spec fn is_tenant_in(db: State, user: User, id: Str) -> Bool {
+  db.offers.row(id) is some(offer) and db.rooms.row(offer.room_id)?.tenant_id == user.id
 }
 
-spec fn is_seeker_in(db: State, user: User, deal: Deal) -> Bool {
-  db.offers.row(deal.id) is some(offer)
+spec fn is_seeker_in(db: State, user: User, id: Str) -> Bool {
+  db.offers.row(id) is some(offer)
     and offer.seeker_id == user.id
     and db.rooms.row(offer.room_id) is not none
 }
 
 pub spec fn is_still(status: Status, db: State, deal: Deal) -> Bool {
   offers.saved_deal(db, deal.id) == deal and deal.status == status
+}
+
+spec fn is_to_withdraw(status: Status, db: State, seen: Withdrawal) -> Bool {
+  Withdrawal { id, stay, price, note } = seen
+  offers.saved_deal(db, id) == Deal { id, stay, price, note, status }
 }
 
 spec fn fits(db: State, deal: Deal, today: Int) -> Bool {

@@ -9,7 +9,11 @@ import ./rooms { attic_between }
 with scenarios
 
 pub fn accepting(deal: Deal) -> ExportCall<()> { Server.decisions.accept(Seen.of(deal)) }
-pub fn withdrawing(deal: Deal) -> ExportCall<()> { Server.decisions.withdraw(Seen.of(deal)) }
+
+pub fn withdrawing(deal: Deal) -> ExportCall<()> {
+  Deal { id, stay, price, note, .. } = deal
+  Server.decisions.withdraw(Seen.of(Withdrawal { id, stay, price, note }))
+}
 
 // The page promises an undo for an offer's first decline, and none for its second.
 pub fn declining(deal: Deal, promised: Promise = :one_undo) -> ExportCall<()> {
@@ -118,6 +122,21 @@ test "a decision from an old screen is told what has happened since" {
     ann.send(accepting(accepted))
     expect bo.send(withdrawing(accepted)) fails e and e.message.contains("already been accepted")
     expect ann.send(declining(accepted)) fails e and e.message.contains("already been accepted")
+  })
+}
+
+test "a withdrawal is refused if the price has changed, and may still come with a status" {
+  play(() => {
+    ((_, room), bo) = (ann_and_attic(), joined("bo"))
+    deal = offered(bo, room, "06-01", "06-10", 300)
+    expect bo.send(withdrawing(Deal { ..deal, price: 301 })) fails e
+      and e.code == "changed_elsewhere"
+
+    // This is how the page used to send it.
+    whole_deal = bo.post_call(Server.offers.mine()).json_at("0.deal")
+    expect whole_deal.contains(`"status":"waiting"`)
+    expect bo.post("/_calls/decisions/withdraw", "\{\"seen\":{whole_deal}}").status() == 200
+    expect newest_deal(bo).status is :withdrawn
   })
 }
 

@@ -7,7 +7,7 @@ import ../share/span { Span }
 import ./access
 import ./board { Wanted }
 import ./counters { Proposal }
-import ./decisions
+import ./decisions { Promise, Withdrawal }
 import ./offers { Deal, NewOffer, PriceAndNote }
 import ./plans
 import ./rooms
@@ -196,13 +196,13 @@ pub fn revising_hides_prices(
   proof_only(identical(answer, answer_after))
 }
 
-pub type Decision = accept | decline(decisions.Promise) | withdraw | cancel
+pub type Decision = accept | decline(Promise) | withdraw(Seen<Withdrawal>) | cancel
 
 fn decide(user: User, edit db: State, edit tx: Tx, decision: Decision, seen: Seen<Deal>) {
   match decision {
     :accept => decisions.accept(user, edit db, edit tx, seen)
     :decline(promised) => decisions.decline(user, edit db, edit tx, seen, promised)
-    :withdraw => decisions.withdraw(user, edit db, edit tx, seen)
+    :withdraw(withdrawal) => decisions.withdraw(user, edit db, edit tx, withdrawal)
     :cancel => decisions.cancel(user, edit db, edit tx, seen)
   }
 }

@@ -4,7 +4,7 @@ import calls
 import locale
 import widgets/dialog
 import widgets/toasts
-import ../../src/decisions { Promise }
+import ../../src/decisions { Promise, Withdrawal }
 import ../../src/offers { Deal }
 import ../../src/plans { Plan, PlannedOffer }
 import ./row_hold { hold_rows }
@@ -136,8 +136,13 @@ fn consequences(offer: PlannedOffer, plan: Plan) -> Text {
 }
 
 pub view WithdrawButton(deal: Deal) {
-  // A decline or its undo is no reason to stop a withdrawal.
-  live decision = calls.deciding_on(Deal { ..deal, status: :waiting })
+  live decision = calls.deciding_on(Withdrawal {
+    id: deal.id,
+    stay: deal.stay,
+    price: deal.price,
+    note: deal.note,
+  })
+
   live subject = "offer for {dates(deal.stay)}"
 
   <button
