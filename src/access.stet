@@ -3,7 +3,7 @@
 import calls
 import server/backend { Staff, User }
 import server/private_rows
-import ./counters { Proposal }
+import ./counters { CounterProposal }
 import ./offers { Deal }
 import ./roles { Role }
 import ./rules
@@ -97,10 +97,15 @@ pub fn room_to_offer_for(db: State, user: User, id: Str) -> Room {
 pub type Side = seeker | tenant | either
 
 // An offer, with all else that its seeker may know of it. `counter` is its open one.
-pub data MadeOffer { deal: Deal, room_id: Text, room: Room, counter: Proposal? }
+pub data MadeOffer { deal: Deal, room_id: Text, room: Room, counter: CounterProposal? }
 
 // The same for the room's tenant. `counters_sent` includes those that have ended.
-pub data ReceivedOffer { deal: Deal, seeker_id: Text, counter: Proposal?, counters_sent: Int }
+pub data ReceivedOffer {
+  deal: Deal,
+  seeker_id: Text,
+  counter: CounterProposal?,
+  counters_sent: Int,
+}
 
 // The offers that the user has made, newest first.
 pub fn own_offers(db: State, user: User) -> List<MadeOffer> {
@@ -219,7 +224,7 @@ pub fn reading_terms_is_safe(db: State, user: User, offer_id: Str) {
 // ## Counters
 
 // An offer's open counter. To anyone but its seeker and the room's tenant, there never is one.
-pub fn proposal(db: State, user: User, offer_id: Str) -> Proposal? {
+pub fn proposal(db: State, user: User, offer_id: Str) -> CounterProposal? {
   spec is_party = db.offers.row(offer_id) is some(it)
     and db.rooms.row(it.room_id) is some(room)
     and (it.seeker_id == user.id or room.tenant_id == user.id)
@@ -230,7 +235,7 @@ pub fn proposal(db: State, user: User, offer_id: Str) -> Proposal? {
   reader = private_rows.read_as(found.seeker_id)
   (some(asked), some(note)) = (counter.terms.read(reader), counter.tenant_note.read(reader))
     else panic("a counter belongs to its offer's seeker")
-  Proposal { offer_id, number: counter.number, stay: counter.stay, price: asked.price, note }
+  CounterProposal { offer_id, number: counter.number, stay: counter.stay, price: asked.price, note }
 }
 
 // That panic isn't reached, since every mutation keeps `has_readable_counters` true.

@@ -4,7 +4,7 @@ import server/scenarios { kill, start }
 import ../share/span { dates }
 import ./account { signed_in }
 import ./counters {
-  Ending, Proposal, agreeing, counter_to, countered, countered_flo, countering, end_counter,
+  CounterProposal, Ending, agreeing, counter_to, countered, countered_flo, countering, end_counter,
   proposal_to, taking_back, turning_down,
 }
 import ./decisions { accepting, canceling }
@@ -122,8 +122,8 @@ test "only its seeker answers a counter, and not on dates or a price that they'v
     }
 
     for forged in [
-      Proposal { ..proposal, price: 1 },
-      Proposal { ..proposal, stay: dates("06-01", "09-01") },
+      CounterProposal { ..proposal, price: 1 },
+      CounterProposal { ..proposal, stay: dates("06-01", "09-01") },
     ] {
       expect flo.send(agreeing(forged)) fails e and e.code == "changed_elsewhere"
     }

@@ -1,6 +1,7 @@
 // Counter-offers. A tenant proposes other dates or another price for a waiting offer, and its
 // seeker answers. Each step takes what the person saw, since their screen may be out of date.
 import calls { Seen }
+import time { Date }
 import server/backend { Tx, User }
 import server/private_rows { Private }
 import ../share/calendar { Calendar, Obstacle }
@@ -9,21 +10,32 @@ import ../share/span { Span }
 import ./access
 import ./decisions
 import ./offer_mail
-import ./offers { Deal, NewOffer }
-import ./state { Counter, CounterStatus, Note, Offer, State, Terms, max_counters }
+import ./offers { Deal }
+import ./state { CounterStatus, Note, Offer, SavedCounter, State, Terms, max_counters }
 
-// All that an answer to a counter rests on. `number` tells it from an earlier one that was alike.
-pub data Proposal { offer_id: Text, number: Int, stay: Span, price: Price, note: Note }
+// What the tenant fills in. It's stored as a SavedCounter, which keeps its price and note private.
+pub data NewCounter { check_in: Date, check_out: Date, price: Price, note: Note = "" }
 
-// `obstacle` is what would stop it from being accepted now.
-pub data OpenCounter { proposal: Proposal, obstacle: Obstacle? }
+// What an open counter proposes, as both sides read it. It's to a counter what a Deal is to an
+// offer: all that an answer rests on. `number` tells it from an earlier one that was alike.
+pub data CounterProposal { offer_id: Text, number: Int, stay: Span, price: Price, note: Note }
 
-pub fn OpenCounter.new(proposal: Proposal, calendar: Calendar) -> OpenCounter {
-  OpenCounter { proposal, obstacle: calendar.obstacle_to(proposal.stay) }
+// What a screen is sent. `obstacle` is what would stop the proposal from being accepted now, which
+// can come and go while the proposal stays the same.
+pub data CounterWithFit { proposal: CounterProposal, obstacle: Obstacle? }
+
+pub fn CounterWithFit.new(proposal: CounterProposal, calendar: Calendar) -> CounterWithFit {
+  CounterWithFit { proposal, obstacle: calendar.obstacle_to(proposal.stay) }
 }
 
 // This replaces any counter that the offer has.
-export mutation send(user: User, edit db: State, edit tx: Tx, seen: Seen<Deal>, counter: NewOffer) {
+export mutation send(
+  user: User,
+  edit db: State,
+  edit tx: Tx,
+  seen: Seen<Deal>,
+  counter: NewCounter,
+) {
   claim succeeds == may_counter(old db, user, old tx.now, seen.value, counter)
   claim if succeeds {
     saved_proposal(db, seen.value.id) is some(it)
@@ -46,8 +58,7 @@ export mutation send(user: User, edit db: State, edit tx: Tx, seen: Seen<Deal>, 
     )
   }
 
-  stay = Span.between(counter.check_in, counter.check_out)
-    else fail calls.invalid("Choose a day after the check-in.", field: "check_out")
+  stay = offers.stay_between(counter.check_in, counter.check_out)
   if db.calendar_of(offer.room_id, room, tx.now).obstacle_to(stay) is some(obstacle) {
     fail calls.invalid(obstacle.explanation)
   }
@@ -56,7 +67,7 @@ export mutation send(user: User, edit db: State, edit tx: Tx, seen: Seen<Deal>, 
     fail calls.invalid("That's just what was offered. Change the dates or the price, or accept it.")
   }
 
-  db.counters.put(id, Counter {
+  db.counters.put(id, SavedCounter {
     number: sent + 1,
     stay,
     terms: Private(offer.seeker_id, Terms { price: counter.price, note: offered.note }),
@@ -66,7 +77,7 @@ export mutation send(user: User, edit db: State, edit tx: Tx, seen: Seen<Deal>, 
   offer_mail.tell(db, edit tx, offer.seeker_id, :countered, id)
 }
 
-export mutation take_back(user: User, edit db: State, seen: Seen<Proposal>) {
+export mutation take_back(user: User, edit db: State, seen: Seen<CounterProposal>) {
   claim succeeds
     == (tenant_of(old db, seen.value.offer_id) == user.id and is_open(old db, seen.value))
   claim if succeeds {
@@ -75,10 +86,10 @@ export mutation take_back(user: User, edit db: State, seen: Seen<Proposal>) {
 
   id = seen.value.offer_id
   (offer, _) = access.offer(db, user, id, :tenant)
-  db.counters.put(id, Counter { ..still_open(db, user, offer, seen), status: :called_off })
+  db.counters.put(id, SavedCounter { ..still_open(db, user, offer, seen), status: :called_off })
 }
 
-export mutation accept(user: User, edit db: State, edit tx: Tx, seen: Seen<Proposal>) {
+export mutation accept(user: User, edit db: State, edit tx: Tx, seen: Seen<CounterProposal>) {
   // A counter is accepted just when it's open, is as its seeker saw it, and fits.
   claim succeeds
     == (may_answer(old db, user, seen.value)
@@ -113,7 +124,7 @@ export mutation accept(user: User, edit db: State, edit tx: Tx, seen: Seen<Propo
 }
 
 // This leaves the offer waiting.
-export mutation turn_down(user: User, edit db: State, edit tx: Tx, seen: Seen<Proposal>) {
+export mutation turn_down(user: User, edit db: State, edit tx: Tx, seen: Seen<CounterProposal>) {
   claim succeeds == may_answer(old db, user, seen.value)
   claim if succeeds {
     only_ends_counter(old db, db, seen.value.offer_id, :turned_down)
@@ -121,19 +132,19 @@ export mutation turn_down(user: User, edit db: State, edit tx: Tx, seen: Seen<Pr
 
   id = seen.value.offer_id
   (offer, room) = access.countered_offer(db, user, id)
-  db.counters.put(id, Counter { ..still_open(db, user, offer, seen), status: :turned_down })
+  db.counters.put(id, SavedCounter { ..still_open(db, user, offer, seen), status: :turned_down })
   offer_mail.tell(db, edit tx, room.tenant_id, :counter_turned_down, id)
 }
 
 // Ends an offer's open counter, if it has one.
 pub fn call_off(edit db: State, offer_id: Str) {
   if db.open_counter(offer_id) is some(counter) {
-    db.counters.put(offer_id, Counter { ..counter, status: :called_off })
+    db.counters.put(offer_id, SavedCounter { ..counter, status: :called_off })
   }
 }
 
 // Returns the saved counter, if it's open and is the one that was seen.
-fn still_open(db: State, user: User, offer: Offer, seen: Seen<Proposal>) -> Counter {
+fn still_open(db: State, user: User, offer: Offer, seen: Seen<CounterProposal>) -> SavedCounter {
   id = seen.value.offer_id
   offers.check_status(offer, :waiting)
   proposal = access.proposal(db, user, id) else fail calls.invalid("That counter-offer has ended.")
@@ -147,15 +158,15 @@ fn still_open(db: State, user: User, offer: Offer, seen: Seen<Proposal>) -> Coun
 // ## What the claims mean
 
 // An offer's open counter, in terms of the saved rows alone.
-pub spec fn saved_proposal(db: State, offer_id: Str) -> Proposal? {
+pub spec fn saved_proposal(db: State, offer_id: Str) -> CounterProposal? {
   (offer, counter) = (try db.offers.row(offer_id), try db.counters.row(offer_id))
   if offer.status is not :waiting or counter.status is not :sent { return none }
   terms = try counter.terms.read(private_rows.read_as(counter.terms.owner))
   note = try counter.tenant_note.read(private_rows.read_as(counter.tenant_note.owner))
-  Proposal { offer_id, number: counter.number, stay: counter.stay, price: terms.price, note }
+  CounterProposal { offer_id, number: counter.number, stay: counter.stay, price: terms.price, note }
 }
 
-spec fn is_open(db: State, proposal: Proposal) -> Bool {
+spec fn is_open(db: State, proposal: CounterProposal) -> Bool {
   saved_proposal(db, proposal.offer_id) == proposal
 }
 
@@ -164,7 +175,7 @@ pub spec fn tenant_of(db: State, offer_id: Str) -> Text? {
   db.rooms.row(offer.room_id)?.tenant_id
 }
 
-spec fn may_answer(db: State, user: User, proposal: Proposal) -> Bool {
+spec fn may_answer(db: State, user: User, proposal: CounterProposal) -> Bool {
   db.offers.row(proposal.offer_id)?.seeker_id == user.id
     and tenant_of(db, proposal.offer_id) is some(tenant_id)
     and tenant_id != user.id
@@ -172,7 +183,7 @@ spec fn may_answer(db: State, user: User, proposal: Proposal) -> Bool {
 }
 
 // The five is from NOTES.md, and not from the constant that it checks.
-spec fn may_counter(db: State, user: User, now: Moment, deal: Deal, counter: NewOffer) -> Bool {
+spec fn may_counter(db: State, user: User, now: Moment, deal: Deal, counter: NewCounter) -> Bool {
   offer = db.offers.row(deal.id) else return false
   stay = Span.between(counter.check_in, counter.check_out) else return false
   tenant_of(db, deal.id) == user.id
@@ -189,6 +200,6 @@ spec fn only_changes_counter(before: State, after: State, id: Str) -> Bool {
 
 spec fn only_ends_counter(before: State, after: State, id: Str, status: CounterStatus) -> Bool {
   counter = before.counters.row(id) else return false
-  after.counters.row(id) == Counter { ..counter, status }
+  after.counters.row(id) == SavedCounter { ..counter, status }
     and only_changes_counter(before, after, id)
 }

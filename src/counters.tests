@@ -20,26 +20,28 @@ pub fn countering(
   price: Price,
   note: Str = "",
 ) -> ExportCall<()> {
-  counter = NewOffer { check_in: day(check_in), check_out: day(check_out), price, note }
+  counter = NewCounter { check_in: day(check_in), check_out: day(check_out), price, note }
   Server.counters.send(Seen.of(deal), counter)
 }
 
-pub fn taking_back(proposal: Proposal) -> ExportCall<()> {
+pub fn taking_back(proposal: CounterProposal) -> ExportCall<()> {
   Server.counters.take_back(Seen.of(proposal))
 }
 
-pub fn agreeing(proposal: Proposal) -> ExportCall<()> { Server.counters.accept(Seen.of(proposal)) }
+pub fn agreeing(proposal: CounterProposal) -> ExportCall<()> {
+  Server.counters.accept(Seen.of(proposal))
+}
 
-pub fn turning_down(proposal: Proposal) -> ExportCall<()> {
+pub fn turning_down(proposal: CounterProposal) -> ExportCall<()> {
   Server.counters.turn_down(Seen.of(proposal))
 }
 
 // The counter to the seeker's newest offer.
-pub fn counter_to(seeker: TestClient) -> OpenCounter? {
+pub fn counter_to(seeker: TestClient) -> CounterWithFit? {
   copy seeker.send(Server.offers.mine())[0].counter
 }
 
-pub fn proposal_to(seeker: TestClient) -> Proposal {
+pub fn proposal_to(seeker: TestClient) -> CounterProposal {
   counter_to(seeker)?.proposal else panic("their offer has no open counter")
 }
 
@@ -50,13 +52,13 @@ pub fn countered(
   check_in: Str,
   check_out: Str,
   price: Price,
-) -> Proposal {
+) -> CounterProposal {
   tenant.send(countering(newest_deal(seeker), check_in, check_out, price))
   proposal_to(seeker)
 }
 
 // Asks Flo to come a day later, which leaves time to clean after Cy.
-pub fn countered_flo(ann: TestClient, flo: TestClient) -> Proposal {
+pub fn countered_flo(ann: TestClient, flo: TestClient) -> CounterProposal {
   countered(ann, flo, "06-26", "08-04", 1_053)
 }
 
@@ -65,7 +67,7 @@ test "both sides see a counter until it's taken back, and it changes nothing els
     BusySummer { ann, room, flo, flo_offer, .. } = busy_summer()
     (standings, totals) = (standings_in(ann, room), plan_of(ann, room).totals)
     ann.send(countering(flo_offer, "06-26", "08-04", 1_053, note: "A day later?"))
-    proposal = Proposal {
+    proposal = CounterProposal {
       offer_id: flo_offer.id,
       number: 1,
       stay: dates("06-26", "08-04"),
@@ -73,7 +75,7 @@ test "both sides see a counter until it's taken back, and it changes nothing els
       note: "A day later?",
     }
 
-    expect counter_to(flo) == OpenCounter { proposal, obstacle: none }
+    expect counter_to(flo) == CounterWithFit { proposal, obstacle: none }
     expect planned(ann, room, flo_offer).counter == counter_to(flo)
     expect standings_in(ann, room) == standings and plan_of(ann, room).totals == totals
 
@@ -87,7 +89,7 @@ test "a new counter replaces the last, and an offer gets five however they end" 
   play(() => {
     BusySummer { ann, bo, flo, .. } = busy_summer()
     first = countered(ann, bo, "06-01", "09-01", 2_700)
-    expect countered(ann, bo, "06-01", "09-01", 2_700) == Proposal { ..first, number: 2 }
+    expect countered(ann, bo, "06-01", "09-01", 2_700) == CounterProposal { ..first, number: 2 }
     expect ann.send(taking_back(first)) fails e and e.message.contains("replaced")
     for _ in 0..3 {
       ann.send(taking_back(countered(ann, bo, "06-01", "09-01", 2_600)))

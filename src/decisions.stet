@@ -9,7 +9,7 @@ import ./access { Side }
 import ./counters
 import ./offer_mail
 import ./offers { Deal }
-import ./state { Counter, Decline, Note, Offer, Room, State, Status, Terms }
+import ./state { Decline, Note, Offer, Room, SavedCounter, State, Status, Terms }
 
 export mutation accept(user: User, edit db: State, edit tx: Tx, seen: Seen<Deal>) {
   // An offer is accepted just when it's as its tenant saw it, and fits.
@@ -251,7 +251,7 @@ spec fn may_wait_again(db: State, tx: Tx, id: Str) -> Bool {
 spec fn only_undoes(before: State, after: State, id: Str) -> Bool {
   declined = before.declines.row(id) else return false
   is_counter_over = if before.counters.row(id) is some(was) and was.status is :sent {
-    after.counters.row(id) == Counter { ..was, status: :called_off }
+    after.counters.row(id) == SavedCounter { ..was, status: :called_off }
   } else {
     after.counters.row(id) == before.counters.row(id)
   }

@@ -5,7 +5,7 @@ import server/backend { Tx }
 import ../share/span
 import ./counters
 import ./offer_mail { News }
-import ./state { Counter, Offer, Room, State }
+import ./state { Offer, Room, SavedCounter, State }
 
 // ## Rooms, offers and counters
 
@@ -27,7 +27,7 @@ fn call_off_counters(edit db: State, tenant_id: Str) {
   for done, id in ids {
     invariant every key: Text {
       if ids[..done].has(key) and (old db).open_counter(key) is some(was) {
-        db.counters.row(key) == Counter { ..was, status: :called_off }
+        db.counters.row(key) == SavedCounter { ..was, status: :called_off }
       } else {
         db.counters.row(key) == (old db).counters.row(key)
       }
@@ -150,7 +150,7 @@ pub spec fn has_no_counter_left(id: Str, db: State) -> Bool {
 spec fn calls_off_just(tenant_id: Str, before: State, after: State) -> Bool {
   every id: Text {
     if counters.tenant_of(before, id) == tenant_id and before.open_counter(id) is some(was) {
-      after.counters.row(id) == Counter { ..was, status: :called_off }
+      after.counters.row(id) == SavedCounter { ..was, status: :called_off }
     } else {
       after.counters.row(id) == before.counters.row(id)
     }

@@ -9,9 +9,9 @@ import ../share/money { Price }
 import ../share/span { Span }
 import ./access { MadeOffer }
 import ./account
-import ./counters { OpenCounter }
+import ./counters { CounterWithFit }
 import ./offer_mail
-import ./state { Counter, Note, Offer, State, Status, Terms }
+import ./state { Note, Offer, SavedCounter, State, Status, Terms }
 
 const max_offers_per_seeker = 10
 const max_open_offers = 200
@@ -30,7 +30,7 @@ pub data OwnOffer {
   tenant_name: Text,
   obstacle: Obstacle?,
   may_cancel: Bool,
-  counter: OpenCounter?,
+  counter: CounterWithFit?,
   undo_until: Moment?,
 }
 
@@ -92,7 +92,7 @@ fn own_offer(db: State, now: Moment, made: MadeOffer) -> OwnOffer {
     tenant_name: account.name_of(db, room.tenant_id),
     obstacle: if deal.status is :waiting { calendar.obstacle_to(deal.stay) } else { none },
     may_cancel: deal.status is :accepted and not deal.stay.has_begun(calendar.today),
-    counter: counter.map(proposal => OpenCounter(proposal, calendar)),
+    counter: counter.map(proposal => CounterWithFit(proposal, calendar)),
     undo_until: db.undo_until(deal.id, now),
   }
 }
@@ -121,8 +121,7 @@ export mutation make(
   }
 
   room = access.room_to_offer_for(db, user, room_id)
-  stay = Span.between(offer.check_in, offer.check_out)
-    else fail calls.invalid("Choose a day after the check-in.", field: "check_out")
+  stay = stay_between(offer.check_in, offer.check_out)
   calendar = db.calendar_of(room_id, room, tx.now)
   if calendar.obstacle_to(stay) is some(obstacle) { fail calls.invalid(obstacle.explanation) }
   check_limits(db.offers_in(room_id), calendar, user.id, stay)
@@ -155,7 +154,7 @@ export mutation revise(
   // Its counter ends just if something changed.
   claim if succeeds {
     if db.saved_terms(id) != (old db).saved_terms(id) and (old db).open_counter(id) is some(was) {
-      db.counters.row(id) == Counter { ..was, status: :called_off }
+      db.counters.row(id) == SavedCounter { ..was, status: :called_off }
     } else {
       db.counters.row(id) == (old db).counters.row(id)
     }
@@ -168,6 +167,11 @@ export mutation revise(
   db.terms.put(id, Private(user.id, Terms { price: revised.price, note: revised.note }))
   if revised.price != saved.price or revised.note != saved.note { counters.call_off(edit db, id) }
   revised
+}
+
+pub fn stay_between(check_in: Date, check_out: Date) -> Span {
+  Span.between(check_in, check_out)
+    else fail calls.invalid("Choose a day after the check-in.", field: "check_out")
 }
 
 // The limits keep one person from flooding a tenant, and a room's plan quick to work out.

@@ -8,7 +8,7 @@ import ../share/span { Span }
 import ./access { ReceivedOffer }
 import ./account
 import ./board { Listing }
-import ./counters { OpenCounter }
+import ./counters { CounterWithFit }
 import ./offers { Deal }
 import ./planner { Bid, Outlook }
 import ./state { State, Status }
@@ -23,7 +23,7 @@ pub data PlannedOffer {
   deal: Deal,
   seeker_name: Text,
   standing: Standing,
-  counter: OpenCounter?,
+  counter: CounterWithFit?,
   counters_left: Int,
   tip: Tip?,
   undo_until: Moment?,
@@ -133,7 +133,7 @@ fn plan_offers(
   planned = received.map(offer => {
     deal = offer.deal
     standing = standing_of(deal, calendar, bids, best)
-    counter = offer.counter.map(proposal => OpenCounter(proposal, calendar))
+    counter = offer.counter.map(proposal => CounterWithFit(proposal, calendar))
     counters_left = state.max_counters - offer.counters_sent
     may_have_tip = deal.status is :waiting and counter is none and counters_left > 0
     tip = if may_have_tip { tips.best_for(deal, calendar, outlook, suggested) } else { none }

@@ -1,7 +1,7 @@
 // The tests that `State.rules` and `State.invariants` put every change through.
 import ../share/span
 import ./counters
-import ./state { Counter, Decline, Offer, Room, State, Status }
+import ./state { Decline, Offer, Room, SavedCounter, State, Status }
 
 // Whether the user may turn the room `was` into `now`. Either is none if the row isn't there. All
 // that staff can do to someone else's room is take it down, or lift that.
@@ -141,13 +141,13 @@ pub fn may_change_counter(
   user_id: Str,
   is_disabling: Bool,
   offer_id: Str,
-  now: Counter?,
+  now: SavedCounter?,
 ) -> Bool {
   counter = now else return false
   offer = before.offers.get(offer_id) else return false
   is_seeker = offer.seeker_id == user_id
   is_tenant = before.tenant_of(offer_id) == user_id
-  was_sent = before.counters.get(offer_id) == (Counter { ..counter, status: :sent })
+  was_sent = before.counters.get(offer_id) == (SavedCounter { ..counter, status: :sent })
   was_open = was_sent and offer.status is :waiting
   match counter.status {
     :sent => is_tenant

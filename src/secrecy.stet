@@ -6,12 +6,12 @@ import server/private_rows { Private }
 import ../share/span { Span }
 import ./access
 import ./board { Wanted }
-import ./counters { Proposal }
+import ./counters { CounterProposal, NewCounter }
 import ./decisions { Promise, Withdrawal }
 import ./offers { Deal, NewOffer, PriceAndNote }
 import ./plans
 import ./rooms
-import ./state { Counter, State, Terms }
+import ./state { SavedCounter, State, Terms }
 
 // A refusal could give a price away too, so those are compared as well.
 type Answer<T, E> = replied(T) | refused(E)
@@ -21,7 +21,7 @@ fn answer_of<T, E>(ask: fn() -> T fails E) -> Answer<T, E> {
 }
 
 // Other terms that an offer might have had, and another counter or none.
-pub data Secret { offer_id: Text, other: Private<Terms>, counter: Counter? }
+pub data Secret { offer_id: Text, other: Private<Terms>, counter: SavedCounter? }
 
 fn Secret.put_in(self, edit db: State) {
   db.terms.put(@offer_id, @other)
@@ -251,7 +251,7 @@ pub fn countering_hides_prices(
   edit tx: Tx,
   user: User,
   seen: Seen<Deal>,
-  counter: NewOffer,
+  counter: NewCounter,
   secret: Secret,
 ) -> ProofOnly<Bool> fails nothing {
   claim result
@@ -268,7 +268,7 @@ pub fn countering_hides_prices(
 
 pub type Settlement = take_back | accept | turn_down
 
-fn settle(user: User, edit db: State, edit tx: Tx, how: Settlement, seen: Seen<Proposal>) {
+fn settle(user: User, edit db: State, edit tx: Tx, how: Settlement, seen: Seen<CounterProposal>) {
   match how {
     :take_back => counters.take_back(user, edit db, seen)
     :accept => counters.accept(user, edit db, edit tx, seen)
@@ -281,7 +281,7 @@ pub fn settling_hides_prices(
   edit tx: Tx,
   user: User,
   how: Settlement,
-  seen: Seen<Proposal>,
+  seen: Seen<CounterProposal>,
   secret: Secret,
 ) -> ProofOnly<Bool> fails nothing {
   claim result

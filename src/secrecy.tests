@@ -124,7 +124,7 @@ test "nobody else can tell that an offer has been countered, even by a right gue
     )
 
     stay = dates("07-01", "07-10")
-    guess = counters.Proposal {
+    guess = counters.CounterProposal {
       offer_id: deal.id,
       number: 3,
       stay,

@@ -88,7 +88,7 @@ pub type CounterStatus = sent | turned_down | called_off
 
 // What a tenant would take in place of an offer. `terms` are those that the stay would have, so
 // their note is the seeker's. That lets a rule compare them with the stay's without reading either.
-pub data Counter {
+pub data SavedCounter {
   number: CounterNumber,
   stay: Span,
   terms: Private<Terms>,
@@ -114,7 +114,7 @@ pub type State {
   pub terms: store.Table<Text, Private<Terms>> = store.Table(),
 
   // Each offer's latest counter, by offer id. Its private parts belong to the seeker too.
-  pub counters: store.Table<Text, Counter> = store.Table(),
+  pub counters: store.Table<Text, SavedCounter> = store.Table(),
 
   // By offer id. An offer that was declined before there were undos has none.
   pub declines: store.Table<Text, Decline> = store.Table(),
@@ -152,7 +152,7 @@ pub fn State.tenant_of(self, offer_id: Str) -> Text? {
 }
 
 // The counter that an offer's seeker could answer now, whether or not it fits.
-pub fn State.open_counter(self, offer_id: Str) -> Counter? {
+pub fn State.open_counter(self, offer_id: Str) -> SavedCounter? {
   counter = try @counters.get(offer_id)
   if counter.status is not :sent or @offers.get(offer_id)?.status != some(:waiting) { return none }
   counter

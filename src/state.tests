@@ -31,7 +31,7 @@ fn rule_against(
   }
 
   before.counters.insert("overlaps", counter_to("di", 1))
-  before.counters.insert("too close", Counter { ..counter_to("di", 1), status: :called_off })
+  before.counters.insert("too close", SavedCounter { ..counter_to("di", 1), status: :called_off })
   before.counters.insert("declined", counter_to("flo", 1))
   var after = copy before, tx = saved_state.fake_tx(user_id, now, role)
   make_edit(edit after)
@@ -67,8 +67,8 @@ fn terms_of(seeker_id: Str, price: Price) -> Private<Terms> {
   Private(seeker_id, Terms { price, note: "" })
 }
 
-fn counter_to(seeker_id: Str, number: CounterNumber) -> Counter {
-  Counter {
+fn counter_to(seeker_id: Str, number: CounterNumber) -> SavedCounter {
+  SavedCounter {
     number,
     stay: dates("07-01", "07-10"),
     terms: terms_of(seeker_id, 400),
@@ -275,14 +275,14 @@ test "only the tenant sends a counter, to a waiting offer, and with the next num
 
 test "a counter that has been sent can't be edited or removed" {
   (user, status) = (each("ann", "di"), each(CounterStatus.all))
-  cheaper = Counter { ..counter_to("di", 1), terms: terms_of("di", 1), status }
+  cheaper = SavedCounter { ..counter_to("di", 1), terms: terms_of("di", 1), status }
   expect not is_allowed(user, db => db.counters.put("overlaps", cheaper))
   expect not is_allowed(user, db => db.counters.remove("overlaps"))
 }
 
 test "either side can call a counter off, but staff can't while its tenant is enabled" {
   (user, role) = (each("ann", "di", "clerk"), each(Role.all).rank())
-  called_off = Counter { ..counter_to("di", 1), status: :called_off }
+  called_off = SavedCounter { ..counter_to("di", 1), status: :called_off }
   expect is_allowed(user, role, db => db.counters.put("overlaps", called_off)) == (user != "clerk")
 }
 
@@ -300,7 +300,7 @@ test "only its seeker answers a counter, and only while it's open" {
   (user, role, id) =
     (each("ann", "di", "clerk"), each(Role.all).rank(), each("overlaps", "too close"))
   may_answer = user == "di" and id == "overlaps"
-  turned_down = Counter { ..counter_to("di", 1), status: :turned_down }
+  turned_down = SavedCounter { ..counter_to("di", 1), status: :turned_down }
   expect is_allowed(user, role, db => db.counters.put(id, turned_down)) == may_answer
   expect is_allowed(user, role, db => book(edit db, id)) == may_answer
 }

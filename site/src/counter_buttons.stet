@@ -4,11 +4,11 @@ import locale
 import widgets/dialog
 import widgets/toasts
 import ../../share/span { Span }
-import ../../src/counters { OpenCounter, Proposal }
+import ../../src/counters { CounterProposal, CounterWithFit }
 import ./row_hold { hold_rows }
 import ./wording
 
-pub view CounterAnswerButtons(counter: OpenCounter, tenant_name: Str) {
+pub view CounterAnswerButtons(counter: CounterWithFit, tenant_name: Str) {
   live decision = calls.deciding_on(counter.proposal)
   live subject =
     "counter-offer of {wording.price_and_dates(counter.proposal.price, counter.proposal.stay)}"
@@ -59,7 +59,7 @@ fn cancel_terms(stay: Span, tenant_name: Str, now: Moment) -> Text {
   }
 }
 
-pub view TakeBackButton(proposal: Proposal, seeker_name: Str) {
+pub view TakeBackButton(proposal: CounterProposal, seeker_name: Str) {
   live decision = calls.deciding_on(proposal)
   live subject =
     "counter-offer to {seeker_name} of {wording.price_and_dates(proposal.price, proposal.stay)}"

@@ -1,10 +1,10 @@
 // An open counter, as both sides see it beside its offer.
-import ../../src/counters { OpenCounter, Proposal }
+import ../../src/counters { CounterProposal, CounterWithFit }
 import ../../src/offers { Deal }
 import ./wording { dollars }
 
 // The children are the buttons.
-pub view CounterNotice(heading: Str, counter: OpenCounter, deal: Deal, children: view()) {
+pub view CounterNotice(heading: Str, counter: CounterWithFit, deal: Deal, children: view()) {
   live proposal = counter.proposal
 
   <div class="counter">
@@ -21,7 +21,7 @@ pub view CounterNotice(heading: Str, counter: OpenCounter, deal: Deal, children:
   </div>
 }
 
-fn differences(deal: Deal, proposal: Proposal) -> List<Text> {
+fn differences(deal: Deal, proposal: CounterProposal) -> List<Text> {
   (was, now) = (deal.stay, proposal.stay)
   var lines = List<Text>()
   if now == was { lines.push("Same dates") }
