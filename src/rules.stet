@@ -1,7 +1,7 @@
 // The tests that `State.rules` and `State.invariants` put every change through.
 import ../share/span
 import ./counters
-import ./state { Decline, Offer, Room, SavedCounter, State, Status }
+import ./state { Decline, Offer, Room, SavedCounter, State }
 
 // Whether the user may turn the room `was` into `now`. Either is none if the row isn't there. All
 // that staff can do to someone else's room is take it down, or lift that.
@@ -31,108 +31,6 @@ pub fn keeps_room_limit(after: State, time: Moment, was: Room?, now: Room?) -> B
   not is_added or after.current_room_count(room.tenant_id, time) <= max_current_rooms
 }
 
-// Like `may_change_room`, for an offer's status. `takes_counter`, `undoes_decline` and
-// `withdraws_declined` are the only other changes. `is_disabling` says that the user is staff, and
-// that the seeker's account is now disabled.
-pub fn may_change_offer(
-  db: State,
-  user_id: Str,
-  is_disabling: Bool,
-  was: Offer?,
-  now: Offer?,
-) -> Bool {
-  // Whatever the table below says, nobody but the tenant accepts an offer, and a stay that has been
-  // accepted can't go back to waiting, where its price could change.
-  claim if result and now is some(after) and after.status is :accepted {
-    was?.status == some(:waiting) and db.rooms.row(after.room_id)?.tenant_id == user_id
-  }
-
-  claim if result and was is not none { now?.status != some(:waiting) }
-
-  // Being staff never lets anyone make, accept, decline or cancel an offer.
-  claim if result and now is some(after) and after.status is not :withdrawn {
-    after.seeker_id == user_id or db.rooms.row(after.room_id)?.tenant_id == user_id
-  }
-
-  offer = now else return false
-  if was is some(earlier) and offer != (Offer { ..earlier, status: offer.status }) { return false }
-  if is_disabling and was?.status == some(:waiting) and offer.status is :withdrawn { return true }
-  room = db.rooms.get(offer.room_id) else return false
-  may_step(
-    was?.status,
-    offer.status,
-    is_seeker: offer.seeker_id == user_id,
-    is_tenant: room.tenant_id == user_id,
-  )
-}
-
-table may_step(from: Status?, to: Status, is_seeker: Bool, is_tenant: Bool) -> Bool {
-  none            | :waiting               | true | false => true
-  some(:waiting)  | :withdrawn             | true | _     => true
-  some(:waiting)  | :accepted or :declined | _    | true  => true
-  some(:accepted) | :canceled              | true | _     => true
-  some(:accepted) | :canceled              | _    | true  => true
-  _               | _                      | _    | _     => false
-}
-
-// Whether the user is an offer's seeker, and has made it a stay with just the dates and terms of
-// its open counter.
-pub fn takes_counter(before: State, after: State, user_id: Str, offer_id: Str) -> Bool {
-  counter = before.open_counter(offer_id) else return false
-  was = before.offers.get(offer_id) else return false
-  was.seeker_id == user_id
-    and before.tenant_of(offer_id) != user_id
-    and after.offers.get(offer_id) == (Offer { ..was, stay: counter.stay, status: :accepted })
-    and after.terms.get(offer_id) == counter.terms
-}
-
-// Whether an offer has just been declined for the first time, and that's saved with the true time
-// and area.
-pub fn records_decline(before: State, after: State, time: Moment, offer_id: Str) -> Bool {
-  was = before.offers.get(offer_id) else return false
-  room = before.rooms.get(was.room_id) else return false
-  was.status is :waiting
-    and after.offers.get(offer_id)?.status == some(:declined)
-    and not before.declines.has(offer_id)
-    and after.declines.get(offer_id) == (Decline { at: time, area: room.area })
-}
-
-// Whether the user is the tenant, and has used a declined offer's one undo, in time and in the same
-// area, to have it wait again just as it was.
-pub fn undoes_decline(
-  before: State,
-  after: State,
-  user_id: Str,
-  time: Moment,
-  offer_id: Str,
-) -> Bool {
-  was = before.offers.get(offer_id) else return false
-  decline = before.declines.get(offer_id) else return false
-  was.status is :declined
-    and before.tenant_of(offer_id) == user_id
-    and not decline.is_undone
-    and time < decline.undo_ends()
-    and after.rooms.get(was.room_id)?.area == decline.area
-    and after.offers.get(offer_id) == (Offer { ..was, status: :waiting })
-    and after.terms.get(offer_id) == before.terms.get(offer_id)
-    and after.declines.get(offer_id) == (Decline { ..decline, is_undone: true })
-    and after.open_counter(offer_id) is none
-}
-
-// Whether the user is the seeker, and has withdrawn a declined offer that could still come back.
-pub fn withdraws_declined(
-  before: State,
-  after: State,
-  user_id: Str,
-  time: Moment,
-  offer_id: Str,
-) -> Bool {
-  was = before.offers.get(offer_id) else return false
-  was.seeker_id == user_id
-    and before.undo_until(offer_id, time) is not none
-    and after.offers.get(offer_id) == (Offer { ..was, status: :withdrawn })
-}
-
 // Whether the user may make `now` an offer's latest counter. One that has been sent can only end,
 // and the next has to have the next number, so a number always stands for the same proposal.
 // `is_disabling` says that the user is staff, and that the tenant's account is now disabled.
@@ -159,13 +57,6 @@ pub fn may_change_counter(
     :called_off => (was_open and (is_tenant or is_seeker or is_disabling))
       or (was_sent and offer.status is :declined and is_tenant)  // so that an undo can't reopen it
   }
-}
-
-// Whether the user may still touch this offer at all. Once its guest could have moved in, a stay is
-// in the tenant's hands.
-pub fn is_in_time(db: State, user_id: Str, time: Moment, offer: Offer) -> Bool {
-  has_begun = offer.status is :accepted and offer.stay.start <= span.today(time)
-  not has_begun or db.rooms.get(offer.room_id)?.tenant_id == user_id
 }
 
 // An accepted offer has to be within its room's dates, and apart from the other accepted ones.

@@ -7,6 +7,7 @@ import server/store
 import ../share/calendar { Calendar, CleaningDays }
 import ../share/money { Price }
 import ../share/span { Span }
+import ./offer_life
 import ./roles { Role }
 import ./rules
 
@@ -283,14 +284,11 @@ pub State is saved_state.Stored {
 
     tx.guard_rule("no tenant goes over the limit on current rooms", few_rooms)
 
-    only_own_steps = offers.all_changes(before.offers, (id, was, offer) => {
-      is_disabling = tx.role >= Role.staff.rank()
+    only_own_steps = offers.all_changes(before.offers, (id, _, offer) => {
+      is_disabling_seeker = tx.role >= Role.staff.rank()
         and offer is some(it)
         and tx.members.get(it.seeker_id)?.disabled == true
-      rules.may_change_offer(after, tx.user_id, is_disabling, was, offer)
-        or rules.takes_counter(before, after, tx.user_id, id)
-        or rules.undoes_decline(before, after, tx.user_id, tx.now, id)
-        or rules.withdraws_declined(before, after, tx.user_id, tx.now, id)
+      offer_life.allows(before, after, tx.user_id, tx.now, is_disabling_seeker, id)
     })
 
     kept_offers = tx.keeps_rule(
@@ -300,8 +298,8 @@ pub State is saved_state.Stored {
     proved require kept_offers
 
     true_declines = declines.all_changes(before.declines, (id, _, _) => {
-      rules.records_decline(before, after, tx.now, id)
-        or rules.undoes_decline(before, after, tx.user_id, tx.now, id)
+      offer_life.records_decline(before, after, tx.now, id)
+        or offer_life.undoes_decline(before, after, tx.user_id, tx.now, id)
     })
 
     kept_declines =
@@ -309,14 +307,14 @@ pub State is saved_state.Stored {
     proved require kept_declines
 
     in_time = offers.all_old_rows(before.offers, was => {
-      rules.is_in_time(before, tx.user_id, tx.now, was)
+      offer_life.is_in_time(before, tx.user_id, tx.now, was)
     })
 
     kept_stays = tx.keeps_rule("only the tenant ends a stay that has begun", in_time)
     proved require kept_stays
 
     only_own_terms = terms.all_changes(before.terms, (id, _, saved) => {
-      if rules.takes_counter(before, after, tx.user_id, id) { return true }
+      if offer_life.takes_counter(before, after, tx.user_id, id) { return true }
       saved?.owner == tx.user_id
         and offers.get(id) is some(offer)
         and offer.seeker_id == tx.user_id

@@ -185,17 +185,19 @@ test "an offer can't be saved without its terms, or lose them" {
   expect not is_allowed("cy", db => db.terms.remove("cy"))
 }
 
+// Whether the user may change just the status of an offer of Cy's, which has no counter or undo.
+fn may_step(user_id: Str, is_disabling_cy: Bool, from: Status, to: Status) -> Bool {
+  var before = State {}
+  before.rooms.insert("attic", room_of("ann"))
+  before.offers.insert("cy", offer_by("cy", from))
+  var after = copy before
+  force_status(edit after, "cy", to)
+  offer_life.allows(before, after, user_id, Moment.epoch(), is_disabling_cy, "cy")
+}
+
 test "an offer that has ended stays that way, apart from an undo or a withdrawal in its place" {
   (ended, status) = (each(Status.declined, :withdrawn, :canceled), each(Status.all))
-  var db = State {}
-  db.rooms.insert("attic", room_of("ann"))
-  expect not rules.may_change_offer(
-    db,
-    each("ann", "cy"),
-    each(true, false),
-    offer_by("cy", ended),
-    offer_by("cy", status),
-  )
+  expect not may_step(each("ann", "cy"), is_disabling_cy: each(true, false), ended, status)
 }
 
 test "only the tenant answers an offer, and only its seeker withdraws it" {
@@ -215,9 +217,7 @@ test "staff can't touch an offer or its price while its seeker's account is enab
 
 test "all that disabling may do to an offer is withdraw it while it's waiting" {
   (from, to) = (each(Status.all), each(Status.all))
-  var db = State {}
-  db.rooms.insert("attic", room_of("ann"))
-  expect rules.may_change_offer(db, "clerk", true, offer_by("cy", from), offer_by("cy", to))
+  expect may_step("clerk", is_disabling_cy: true, from, to)
     == (from is :waiting and to is :withdrawn)
 }
 
@@ -333,7 +333,7 @@ test "a decline can be undone for less than 24 hours, and not in another area" {
   before.declines.insert("declined", first_decline())
   var after = copy before
   undo(edit after)
-  expect rules.undoes_decline(before, after, "ann", Moment.epoch(), "declined")
+  expect offer_life.undoes_decline(before, after, "ann", Moment.epoch(), "declined")
     == (area == "Oakland")
 }
 
