@@ -1,50 +1,169 @@
-// The tests that `State.rules` and `State.invariants` put every change through.
+// What `State.rules` and `State.invariants` put every change through. In each rule, `was` is a row
+// before the change, and is none if it's new.
+import server/saved_state { Tx }
 import ../share/span
 import ./counters
+import ./offer_life
+import ./roles { Role }
 import ./state { Decline, Offer, Room, SavedCounter, State }
 
-// Whether the user may turn the room `was` into `now`. Either is none if the row isn't there. All
-// that staff can do to someone else's room is take it down, or lift that.
-pub fn may_change_room(user_id: Str, is_staff: Bool, was: Room?, now: Room?) -> Bool {
-  room = now else return false
-  earlier = was else return room.tenant_id == user_id
-  (earlier.tenant_id == user_id and room.tenant_id == user_id)
-    or (is_staff and room == (Room { ..earlier, is_listed: false, is_taken_down: true }))
-    or (is_staff and room == (Room { ..earlier, is_taken_down: false }))
+fn is_staff(tx: Tx) -> Bool { tx.role >= Role.staff.rank() }
+
+// Whether the user is staff, and that account is disabled once their change is made.
+fn is_disabling(tx: Tx, account_id: Text?) -> Bool {
+  is_staff(tx) and account_id is some(id) and tx.members.get(id)?.disabled == true
+}
+
+// ## Names
+
+pub fn check_names(before: State, after: State, edit tx: Tx) {
+  only_own_name = after.names.all_changes(before.names, (id, _, _) => id == tx.user_id)
+  tx.guard_rule("only staff can set someone else's name", only_own_name or is_staff(tx))
+}
+
+// ## Rooms
+
+pub fn check_rooms(before: State, after: State, edit tx: Tx) {
+  only_own = after.rooms.all_changes(before.rooms, (_, was, room) => may_change_room(tx, was, room))
+  kept_own = tx.keeps_rule("only its tenant can post or edit a room", only_own)
+  proved require kept_own
+
+  still_down =
+    after.rooms.all_changes(before.rooms, (_, was, room) => keeps_take_down(tx, was, room))
+  kept_down = tx.keeps_rule("only staff lift a take-down, and never on their own room", still_down)
+  proved require kept_down
+
+  as_booked = after.rooms.all_changes(before.rooms, (id, was, room) => {
+    keeps_booked_room(after, tx.now, id, was, room)
+  })
+
+  kept_booked = tx.keeps_rule("a booked room keeps its title and area", as_booked)
+  proved require kept_booked
+
+  as_offered = after.rooms.all_changes(before.rooms, (id, was, room) => {
+    keeps_offered_area(after, id, was, room)
+  })
+
+  kept_area = tx.keeps_rule("a room with a waiting offer keeps its area", as_offered)
+  proved require kept_area
+
+  few_rooms = after.rooms.all_changes(before.rooms, (_, was, room) => {
+    keeps_room_limit(after, tx.now, was, room)
+  })
+
+  tx.guard_rule("no tenant goes over the limit on current rooms", few_rooms)
+}
+
+// All that staff can do to someone else's room is take it down, or lift that.
+fn may_change_room(tx: Tx, was: Room?, saved: Room?) -> Bool {
+  room = saved else return false
+  earlier = was else return room.tenant_id == tx.user_id
+  (earlier.tenant_id == tx.user_id and room.tenant_id == tx.user_id)
+    or (is_staff(tx) and room == (Room { ..earlier, is_listed: false, is_taken_down: true }))
+    or (is_staff(tx) and room == (Room { ..earlier, is_taken_down: false }))
+}
+
+fn keeps_take_down(tx: Tx, was: Room?, saved: Room?) -> Bool {
+  is_lifted = was?.is_taken_down == true and saved?.is_taken_down != true
+  not is_lifted or (is_staff(tx) and was?.tenant_id != tx.user_id)
 }
 
 // A guest gets the room that they booked: its title and area change only once every stay is over.
-pub fn keeps_booked_room(db: State, time: Moment, id: Str, was: Room?, now: Room?) -> Bool {
-  is_same = was?.title == now?.title and was?.area == now?.area
+fn keeps_booked_room(after: State, now: Moment, id: Str, was: Room?, saved: Room?) -> Bool {
+  is_same = was?.title == saved?.title and was?.area == saved?.area
   if was is none or is_same { return true }
-  accepted = db.offers.all_with_key(it => it.accepted_in, id).values()
-  accepted.all(offer => offer.stay.end <= span.today(time))
+  accepted = after.offers.all_with_key(it => it.accepted_in, id).values()
+  accepted.all(offer => offer.stay.end <= span.today(now))
+}
+
+fn keeps_offered_area(after: State, id: Str, was: Room?, saved: Room?) -> Bool {
+  was is none or was?.area == saved?.area or not after.has_waiting_offer(id)
 }
 
 // Every search reads all the rooms on the board, so one account mustn't be able to add many.
 pub const max_current_rooms = 20
 
 // A tenant who was over the limit before it was set can still edit the rooms that they have.
-pub fn keeps_room_limit(after: State, time: Moment, was: Room?, now: Room?) -> Bool {
-  room = now else return true
-  is_added = room.is_current(time) and was?.is_current(time) != true
-  not is_added or after.current_room_count(room.tenant_id, time) <= max_current_rooms
+pub fn keeps_room_limit(after: State, now: Moment, was: Room?, saved: Room?) -> Bool {
+  room = saved else return true
+  is_added = room.is_current(now) and was?.is_current(now) != true
+  not is_added or after.current_room_count(room.tenant_id, now) <= max_current_rooms
 }
 
-// Whether the user may make `now` an offer's latest counter. One that has been sent can only end,
+// ## Offers and declines
+// offer_life.stet has the steps that an offer can take.
+
+pub fn check_offers_and_declines(before: State, after: State, edit tx: Tx) {
+  only_steps = after.offers.all_changes(before.offers, (id, _, offer) => {
+    is_disabling_seeker = is_disabling(tx, offer?.seeker_id)
+    offer_life.allows(before, after, tx.user_id, tx.now, is_disabling_seeker, id)
+  })
+
+  kept_steps = tx.keeps_rule(
+    "only a seeker makes an offer, and each side accepts only what the other proposed",
+    only_steps,
+  )
+  proved require kept_steps
+
+  true_declines = after.declines.all_changes(before.declines, (id, _, _) => {
+    offer_life.records_decline(before, after, tx.now, id)
+      or offer_life.undoes_decline(before, after, tx.user_id, tx.now, id)
+  })
+
+  kept_declines =
+    tx.keeps_rule("a decline is saved as it happens, and only its undo changes it", true_declines)
+  proved require kept_declines
+
+  in_time = after.offers.all_old_rows(before.offers, was => {
+    offer_life.is_in_time(before, tx.user_id, tx.now, was)
+  })
+
+  kept_stays = tx.keeps_rule("only the tenant ends a stay that has begun", in_time)
+  proved require kept_stays
+}
+
+// ## Terms and counters
+
+pub fn check_terms_and_counters(before: State, after: State, edit tx: Tx) {
+  only_own_terms = after.terms.all_changes(before.terms, (id, _, _) => {
+    may_change_terms(before, after, tx.user_id, id)
+  })
+
+  kept_terms =
+    tx.keeps_rule("only its seeker changes a price, and only while it's waiting", only_own_terms)
+  proved require kept_terms
+
+  only_own_counters = after.counters.all_changes(before.counters, (id, _, counter) => {
+    may_change_counter(before, tx, id, counter)
+  })
+
+  kept_counters =
+    tx.keeps_rule("only the tenant counters, and only the seeker answers", only_own_counters)
+  proved require kept_counters
+
+  none_stale = after.terms.all_changes(before.terms, (id, was, _) => {
+    was is none or after.open_counter(id) is none
+  })
+
+  kept_fresh = tx.keeps_rule("a counter ends when its offer's price or note changes", none_stale)
+  proved require kept_fresh
+}
+
+fn may_change_terms(before: State, after: State, user_id: Str, offer_id: Str) -> Bool {
+  if offer_life.takes_counter(before, after, user_id, offer_id) { return true }
+  after.terms.get(offer_id)?.owner == user_id
+    and after.offers.get(offer_id) is some(offer)
+    and offer.seeker_id == user_id
+    and offer.status is :waiting
+}
+
+// Whether the user may make `saved` an offer's latest counter. One that has been sent can only end,
 // and the next has to have the next number, so a number always stands for the same proposal.
-// `is_disabling` says that the user is staff, and that the tenant's account is now disabled.
-pub fn may_change_counter(
-  before: State,
-  user_id: Str,
-  is_disabling: Bool,
-  offer_id: Str,
-  now: SavedCounter?,
-) -> Bool {
-  counter = now else return false
+fn may_change_counter(before: State, tx: Tx, offer_id: Str, saved: SavedCounter?) -> Bool {
+  counter = saved else return false
   offer = before.offers.get(offer_id) else return false
-  is_seeker = offer.seeker_id == user_id
-  is_tenant = before.tenant_of(offer_id) == user_id
+  tenant_id = before.tenant_of(offer_id)
+  (is_seeker, is_tenant) = (offer.seeker_id == tx.user_id, tenant_id == tx.user_id)
   was_sent = before.counters.get(offer_id) == (SavedCounter { ..counter, status: :sent })
   was_open = was_sent and offer.status is :waiting
   match counter.status {
@@ -54,10 +173,12 @@ pub fn may_change_counter(
       and counter.terms.owner == offer.seeker_id
       and counter.tenant_note.owner == offer.seeker_id
     :turned_down => was_open and is_seeker
-    :called_off => (was_open and (is_tenant or is_seeker or is_disabling))
+    :called_off => (was_open and (is_tenant or is_seeker or is_disabling(tx, tenant_id)))
       or (was_sent and offer.status is :declined and is_tenant)  // so that an undo can't reopen it
   }
 }
+
+// ## How the rows agree
 
 // An accepted offer has to be within its room's dates, and apart from the other accepted ones.
 pub fn stay_fits(db: State, offer_id: Str) -> Bool {
@@ -125,6 +246,8 @@ pub spec fn has_readable_counters(db: State) -> Bool {
 
 pub proof fn a_new_server_has_readable_counters() { claim has_readable_counters(State {}) }
 
+// ## What the rules add up to
+
 // A stay is either the seeker's offer as it stood, which the tenant took, or the tenant's open
 // counter, which the seeker took. From then on its dates and terms are fixed.
 pub spec fn books_only_what_was_agreed(before: State, after: State, user_id: Str) -> Bool {
@@ -162,26 +285,17 @@ pub spec fn keeps_withdrawals(before: State, after: State) -> Bool {
   }
 }
 
-// An offer that has ended keeps its dates, price and note, and is never booked in that change. Only
-// its tenant brings one back, only from a decline, and only once. Until then its seeker can
-// withdraw it.
-pub spec fn revives_only_by_undo(before: State, after: State, user_id: Str, time: Moment) -> Bool {
+// An offer that has ended keeps its dates, price and note, and is never booked in that change. It
+// stays as it is, unless its tenant undoes its decline or its seeker withdraws it first.
+pub spec fn keeps_ended_offers(before: State, after: State, user_id: Str, now: Moment) -> Bool {
   every id: Text {
     if before.offers.row(id) is some(was) and was.status is :declined | :withdrawn | :canceled {
       after.saved_terms(id) == before.saved_terms(id)
         and (after.offers.row(id) == was
-          or was_undone(before, after, user_id, time, id, was)
-          or (was.seeker_id == user_id
-            and before.can_come_back_until(id, time) is not none
-            and after.offers.row(id) == Offer { ..was, status: :withdrawn }))
+          or was_undone(before, after, user_id, now, id, was)
+          or was_withdrawn_in_time(before, after, user_id, now, id, was))
     }
   }
-    and every id: Text {
-      if before.declines.row(id) is some(first) {
-        after.declines.row(id) == first
-          or after.declines.row(id) == Decline { ..first, is_undone: true }
-      }
-    }
 }
 
 // The 24 hours are from NOTES.md, and not from the constant that they check.
@@ -189,7 +303,7 @@ spec fn was_undone(
   before: State,
   after: State,
   user_id: Str,
-  time: Moment,
+  now: Moment,
   id: Str,
   was: Offer,
 ) -> Bool {
@@ -197,8 +311,31 @@ spec fn was_undone(
   was.status is :declined
     and counters.tenant_of(before, id) == user_id
     and after.offers.row(id) == Offer { ..was, status: :waiting }
-    and time < first.at + 24h
+    and now < first.at + 24h
     and after.rooms.row(was.room_id)?.area == first.area
     and not first.is_undone
     and after.declines.row(id)?.is_undone == true
+}
+
+spec fn was_withdrawn_in_time(
+  before: State,
+  after: State,
+  user_id: Str,
+  now: Moment,
+  id: Str,
+  was: Offer,
+) -> Bool {
+  was.seeker_id == user_id
+    and before.can_come_back_until(id, now) is not none
+    and after.offers.row(id) == Offer { ..was, status: :withdrawn }
+}
+
+// The record of a first decline is never renewed or removed, so no offer gets a second undo.
+pub spec fn keeps_first_declines(before: State, after: State) -> Bool {
+  every id: Text {
+    if before.declines.row(id) is some(first) {
+      after.declines.row(id) == first
+        or after.declines.row(id) == Decline { ..first, is_undone: true }
+    }
+  }
 }

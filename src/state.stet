@@ -7,7 +7,6 @@ import server/store
 import ../share/calendar { Calendar, CleaningDays }
 import ../share/money { Price }
 import ../share/span { Span }
-import ./offer_life
 import ./roles { Role }
 import ./rules
 
@@ -240,108 +239,12 @@ pub State is saved_state.Stored {
   // This runs after every change, whichever mutation, job or sign-up made it. If a rule is broken,
   // nothing is saved.
   fn rules(before: State, after: State, edit tx: saved_state.Tx) {
-    State { names, rooms, offers, terms, counters, declines } = after
-
-    only_own_name = names.all_changes(before.names, (member_id, _, _) => member_id == tx.user_id)
-    tx.guard_rule(
-      "only staff can set someone else's name",
-      only_own_name or tx.role >= Role.staff.rank(),
-    )
-
-    only_own_rooms = rooms.all_changes(before.rooms, (_, was, room) => {
-      rules.may_change_room(tx.user_id, is_staff: tx.role >= Role.staff.rank(), was, room)
-    })
-
-    kept_rooms = tx.keeps_rule("only its tenant can post or edit a room", only_own_rooms)
-    proved require kept_rooms
-
-    stays_down = rooms.all_changes(before.rooms, (_, was, room) => {
-      is_lifted = was?.is_taken_down == true and room?.is_taken_down != true
-      not is_lifted or (tx.role >= Role.staff.rank() and was?.tenant_id != tx.user_id)
-    })
-
-    kept_down =
-      tx.keeps_rule("only staff lift a take-down, and never on their own room", stays_down)
-    proved require kept_down
-
-    as_booked = rooms.all_changes(before.rooms, (id, was, room) => {
-      rules.keeps_booked_room(after, tx.now, id, was, room)
-    })
-
-    kept_booked = tx.keeps_rule("a booked room keeps its title and area", as_booked)
-    proved require kept_booked
-
-    as_offered = rooms.all_changes(before.rooms, (id, was, room) => {
-      was is none or was?.area == room?.area or not after.has_waiting_offer(id)
-    })
-
-    kept_area = tx.keeps_rule("a room with a waiting offer keeps its area", as_offered)
-    proved require kept_area
-
-    few_rooms = rooms.all_changes(before.rooms, (_, was, room) => {
-      rules.keeps_room_limit(after, tx.now, was, room)
-    })
-
-    tx.guard_rule("no tenant goes over the limit on current rooms", few_rooms)
-
-    only_own_steps = offers.all_changes(before.offers, (id, _, offer) => {
-      is_disabling_seeker = tx.role >= Role.staff.rank()
-        and offer is some(it)
-        and tx.members.get(it.seeker_id)?.disabled == true
-      offer_life.allows(before, after, tx.user_id, tx.now, is_disabling_seeker, id)
-    })
-
-    kept_offers = tx.keeps_rule(
-      "only a seeker makes an offer, and each side accepts only what the other proposed",
-      only_own_steps,
-    )
-    proved require kept_offers
-
-    true_declines = declines.all_changes(before.declines, (id, _, _) => {
-      offer_life.records_decline(before, after, tx.now, id)
-        or offer_life.undoes_decline(before, after, tx.user_id, tx.now, id)
-    })
-
-    kept_declines =
-      tx.keeps_rule("a decline is saved as it happens, and only its undo changes it", true_declines)
-    proved require kept_declines
-
-    in_time = offers.all_old_rows(before.offers, was => {
-      offer_life.is_in_time(before, tx.user_id, tx.now, was)
-    })
-
-    kept_stays = tx.keeps_rule("only the tenant ends a stay that has begun", in_time)
-    proved require kept_stays
-
-    only_own_terms = terms.all_changes(before.terms, (id, _, saved) => {
-      if offer_life.takes_counter(before, after, tx.user_id, id) { return true }
-      saved?.owner == tx.user_id
-        and offers.get(id) is some(offer)
-        and offer.seeker_id == tx.user_id
-        and offer.status is :waiting
-    })
-
-    kept_terms =
-      tx.keeps_rule("only its seeker changes a price, and only while it's waiting", only_own_terms)
-    proved require kept_terms
-
-    only_own_counters = counters.all_changes(before.counters, (id, _, counter) => {
-      is_disabling = tx.role >= Role.staff.rank()
-        and before.tenant_of(id) is some(tenant_id)
-        and tx.members.get(tenant_id)?.disabled == true
-      rules.may_change_counter(before, tx.user_id, is_disabling, id, counter)
-    })
-
-    kept_counters =
-      tx.keeps_rule("only the tenant counters, and only the seeker answers", only_own_counters)
-    proved require kept_counters
-
-    none_stale = terms.all_changes(before.terms, (id, was, _) => {
-      was is none or after.open_counter(id) is none
-    })
-
-    kept_fresh = tx.keeps_rule("a counter ends when its offer's price or note changes", none_stale)
-    proved require kept_fresh
+    // A new table won't compile until it's listed here, so that it isn't left without rules.
+    State { names: _, rooms: _, offers: _, declines: _, terms: _, counters: _ } = after
+    rules.check_names(before, after, edit tx)
+    rules.check_rooms(before, after, edit tx)
+    rules.check_offers_and_declines(before, after, edit tx)
+    rules.check_terms_and_counters(before, after, edit tx)
 
     // No mutation makes stays clash or leaves out a price, even without the guards in `invariants`.
     if not tx.skips_proof {
@@ -355,7 +258,8 @@ pub State is saved_state.Stored {
       proved require rules.books_only_what_was_agreed(before, after, tx.user_id)
       proved require rules.keeps_withdrawals(before, after)
       proved require rules.reopens_no_counter(before, after)
-      proved require rules.revives_only_by_undo(before, after, tx.user_id, tx.now)
+      proved require rules.keeps_ended_offers(before, after, tx.user_id, tx.now)
+      proved require rules.keeps_first_declines(before, after)
     }
   }
 

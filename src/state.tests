@@ -1,6 +1,7 @@
 // These tests break each rule in `State.rules` on purpose. The mutations never do, so nothing else
 // would notice if a rule were weakened or removed.
 import ../share/span { dates, day }
+import ./offer_life
 
 // Returns the rule that stops `user_id` from making this edit, starting from a State in which Ann
 // has one room. She has accepted Bo's offer for it, Cy's would fit, and none of Di's would.
