@@ -2,6 +2,7 @@
 import calls { Edit }
 import server/scenarios { kill, start }
 import ../share/span { dates }
+import ../share/totals { Totals }
 import ./account { signed_in }
 import ./counters {
   CounterProposal, Ending, agreeing, counter_to, countered, countered_flo, countering, end_counter,
@@ -10,7 +11,7 @@ import ./counters {
 import ./decisions { accepting, canceling }
 import ./main { play, race, skip_to }
 import ./offers { Deal, newest_deal, repricing }
-import ./plans { Totals, plan_of, standings_in }
+import ./plans { plan_of, standings_in }
 import ./rooms { attic, attic_between }
 import ./board
 import ./summers { BusySummer, busy_summer }

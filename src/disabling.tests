@@ -1,6 +1,7 @@
 // What disabling an account does to its rooms and offers. The offers are those of `quiet_summer`.
 import test_tabs { css }
 import server/scenarios
+import ../share/totals { Totals }
 import ./account { joined, signed_in }
 import ./board { Wanted }
 import ./counters { agreeing, counter_to, countered, countering }
@@ -8,7 +9,7 @@ import ./decisions { accepting, canceling }
 import ./main { play, race }
 import ./offers { newest_deal, offered, offering }
 import ./people { id_of, invited }
-import ./plans { Totals, plan_of, planned, standings_in }
+import ./plans { plan_of, planned, standings_in }
 import ./rooms { attic }
 import ./summers { QuietSummer, quiet_summer }
 

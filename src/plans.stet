@@ -5,6 +5,7 @@ import server/backend { Now, User }
 import ../share/calendar { Calendar, Obstacle }
 import ../share/money { Dollars }
 import ../share/span { Span }
+import ../share/totals { Totals }
 import ./access { ReceivedOffer }
 import ./account
 import ./board { Listing }
@@ -29,9 +30,6 @@ pub data PlannedOffer {
   undo_until: Moment?,
   has_had_undo: Bool,
 }
-
-// `rent` is for all of the empty dates. `accepted` and `suggested` are what those offers bring in.
-pub data Totals { rent: Dollars, accepted: Dollars, suggested: Dollars }
 
 // The offers are in the order that they were made.
 pub data Plan { listing: Listing, offers: List<PlannedOffer>, totals: Totals }

@@ -1,6 +1,7 @@
 // Undoing a decline. The offers are those of `busy_summer`.
 import calls { Edit }
 import server/scenarios { checkpoint, kill, start, wait }
+import ../share/totals { Totals }
 import ./account { joined, signed_in }
 import ./counters { agreeing, counter_to, countered_flo }
 import ./decisions { accepting, canceling, declining, undoing, withdrawing }
@@ -9,7 +10,7 @@ import ./mailbox { mail_since }
 import ./main { play, race, skip_to }
 import ./offers { Deal, ann_and_attic, newest_deal, offered, offering }
 import ./people { id_of, invited }
-import ./plans { Totals, plan_of, planned, standings_in }
+import ./plans { plan_of, planned, standings_in }
 import ./rooms { attic, attic_between, RoomDetails }
 import ./summers { BusySummer, busy_summer }
 

@@ -7,7 +7,7 @@ import ../../share/money { Dollars, Price }
 import ../../share/span { Span }
 import ../../src/counters
 import ../../src/plans { Plan, PlannedOffer }
-import ./layout { Field }
+import ./stay_fields { StayFields, typed_stay }
 import ./wording { dollars }
 
 // Which offer the form is for, and what it's filled in with.
@@ -18,11 +18,7 @@ pub view CounterForm(offer: PlannedOffer, plan: Plan, draft: CounterDraft, on.cl
   var check_out: Date? = draft.stay.check_out()
   var price: Price? = draft.price
   live decision = calls.deciding_on(offer.deal)
-  live stay = if @check_in is some(from) and @check_out is some(to) {
-    Span.between(from, to)
-  } else {
-    none
-  }
+  live stay = typed_stay(@check_in, @check_out)
 
   // This is none until the server has answered for these dates. While they aren't a stay, it's
   // unused, and pressing Send says what's wrong with them.
@@ -41,11 +37,7 @@ pub view CounterForm(offer: PlannedOffer, plan: Plan, draft: CounterDraft, on.cl
         <p>"They offer {wording.price_and_dates(offer.deal.price, offer.deal.stay)}."</p>
         if not offer.deal.note.is_blank() { <p class="note">{offer.deal.note}</p> }
       </hgroup>
-      <div class="pair">
-        <Field label="Check-in" name="check_in" type="date" value={edit @check_in} required/>
-        <Field label="Check-out" name="check_out" type="date" value={edit @check_out} required/>
-      </div>
-      <Field label="Total price ($)" name="price" inputmode="decimal" value={edit @price} required/>
+      <StayFields check_in={edit @check_in} check_out={edit @check_out} price={edit @price}/>
       <div><label>"Note (optional)" <textarea name="note" rows="2"></textarea></label></div>
       <div role="status" class="quote">
         <Preview plan={plan} stay={@stay} price={@price} others={@others else none}/>
@@ -75,7 +67,7 @@ view Preview(plan: Plan, stay: Span?, price: Price?, others: Dollars?) {
     <p>
       "If it's accepted, your best possible total would be "
       <strong>{dollars(rest + asked)}</strong>
-      ". It's now {dollars(plan.totals.accepted + plan.totals.suggested)}."
+      ". It's now {dollars(plan.totals.best())}."
     </p>
   } else {
     <p>"Working out your best possible total…"</p>

@@ -12,7 +12,7 @@ import ./wording { dates, dollars }
 
 pub view AnswerButtons(offer: PlannedOffer, plan: Plan) {
   live decision = calls.deciding_on(offer.deal)
-  live subject = subject_of(offer)
+  live subject = wording.whose_offer(offer)
   live outcome = consequences(offer, plan)
 
   // A handler keeps the parameters that it began with, so only a var can tell it of a newer plan.
@@ -77,10 +77,6 @@ pub view AnswerButtons(offer: PlannedOffer, plan: Plan) {
   </div>
 }
 
-fn subject_of(offer: PlannedOffer) -> Text {
-  "{offer.seeker_name}'s {dollars(offer.deal.price)} for {dates(offer.deal.stay)}"
-}
-
 fn agrees_to_decline(question: Str, promised: Promise) -> Bool {
   await dialog.confirm(
     question,
@@ -101,7 +97,7 @@ pub view UndoButton(offer: PlannedOffer, until: Moment) {
   <div class="undo">
     <button
       class="small"
-      aria-label="Undo declining {subject_of(offer)}"
+      aria-label="Undo declining {wording.whose_offer(offer)}"
       on.click={
         await Server.decisions.undo_decline(@decision.seen)
         toasts.show("{offer.seeker_name}'s offer is waiting again.", kind: :success)
@@ -117,7 +113,7 @@ fn is_open(offer: PlannedOffer) -> Bool { offer.standing is :suggested | :passed
 
 // Says what accepting the offer would do to the plan.
 fn consequences(offer: PlannedOffer, plan: Plan) -> Text {
-  best = plan.totals.accepted + plan.totals.suggested
+  best = plan.totals.best()
   effect = if offer.standing is :passed_over(cost) and cost > 0 {
     "Your best possible total would fall from {dollars(best)} to {dollars(best - cost)}."
   } else {

@@ -5,16 +5,12 @@ import ../../share/money { Price, per_night, rent_for }
 import ../../share/span { Span }
 import ../../src/board { Listing }
 import ../../src/offers
-import ./layout { Field }
+import ./stay_fields { StayFields, typed_stay }
 import ./wording { dollars }
 
 pub view OfferForm(listing: Listing, edit check_in: Date?, edit check_out: Date?) {
   var price: Price? = none
-  live stay = if @check_in is some(from) and @check_out is some(to) {
-    Span.between(from, to)
-  } else {
-    none
-  }
+  live stay = typed_stay(@check_in, @check_out)
 
   <form
     class="card"
@@ -26,11 +22,7 @@ pub view OfferForm(listing: Listing, edit check_in: Date?, edit check_out: Date?
     }
   >
     <h2>"Make an offer"</h2>
-    <div class="pair">
-      <Field label="Check-in" name="check_in" type="date" value={edit @check_in} required/>
-      <Field label="Check-out" name="check_out" type="date" value={edit @check_out} required/>
-    </div>
-    <Field label="Total price ($)" name="price" inputmode="decimal" value={edit @price} required/>
+    <StayFields check_in={edit @check_in} check_out={edit @check_out} price={edit @price}/>
     <div role="status" class="quote">
       if @stay is some(stay) {
         <Quote listing={listing} stay={stay} price={@price}/>

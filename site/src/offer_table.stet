@@ -112,7 +112,7 @@ view Cell(id: Str, field: Str, plan: Plan, on.counter: CounterDraft) {
 
 view Countering(offer: PlannedOffer, on.counter: CounterDraft) {
   live deal = offer.deal
-  live subject = "{offer.seeker_name}'s {wording.price_and_dates(@deal.price, @deal.stay)}"
+  live subject = wording.whose_offer(offer)
 
   fn open_form(stay: Span, price: Price) {
     on.counter(CounterDraft { offer_id: @deal.id, stay, price })

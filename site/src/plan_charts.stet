@@ -1,13 +1,14 @@
 // The drawings of a tenant's plan.
 import ../../share/money { Dollars, per_night, rent_for }
 import ../../share/span { Span }
-import ../../src/plans { Plan, PlannedOffer, Totals }
+import ../../share/totals { Totals }
+import ../../src/plans { Plan, PlannedOffer }
 import ./timeline { MonthAxis, Stretch, percent }
 import ./wording { dates, dollars }
 
 // One bar that sets what the stays bring in against the rent.
 pub view RentBar(totals: Totals) {
-  live best = totals.accepted + totals.suggested
+  live best = totals.best()
   live whole = max(totals.rent, @best)
 
   <figure class="stack">

@@ -1,7 +1,8 @@
 // A tenant's screen for one room: the suggestion, how far it pays the rent, and the offers.
 import icons { Icon }
 import ../../share/money { Dollars }
-import ../../src/plans { Totals }
+import ../../share/totals { Totals }
+import ../../src/plans
 import ../../src/rooms
 import ./layout { WidePage }
 import ./offer_table { OfferTable }
@@ -53,7 +54,7 @@ view PlanScreen(id: Text) at "/my-rooms/{id}" in WidePage {
 }
 
 view Figures(totals: Totals) {
-  live best = totals.accepted + totals.suggested
+  live best = totals.best()
 
   <dl class="stats">
     <div><dt>"Rent while you're away"</dt><dd>{dollars(totals.rent)}</dd></div>

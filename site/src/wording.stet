@@ -3,6 +3,7 @@ import locale
 import ../../share/calendar { Calendar }
 import ../../share/money { Dollars }
 import ../../share/span { Span }
+import ../../src/plans { PlannedOffer }
 import ../../src/state { Status }
 
 // Whole amounts go without their cents.
@@ -24,6 +25,11 @@ pub fn dates_with_year(span: Span) -> Text {
 }
 
 pub fn price_and_dates(price: Dollars, stay: Span) -> Text { "{dollars(price)} for {dates(stay)}" }
+
+// Names an offer to its tenant, as in "Ed's $920 for Aug 9 – Sep 1".
+pub fn whose_offer(offer: PlannedOffer) -> Text {
+  "{offer.seeker_name}'s {price_and_dates(offer.deal.price, offer.deal.stay)}"
+}
 
 pub fn free_dates(calendar: Calendar) -> Text {
   stretches = calendar.free_stretches()
