@@ -5,7 +5,7 @@ import widgets/dialog
 import widgets/toasts
 import ../../share/span { Span }
 import ../../src/counters { CounterProposal, CounterWithFit }
-import ./row_hold { hold_rows }
+import ./row_hold { AskingButton }
 import ./wording
 
 pub view CounterAnswerButtons(counter: CounterWithFit, tenant_name: Str) {
@@ -64,11 +64,10 @@ pub view TakeBackButton(proposal: CounterProposal, seeker_name: Str) {
   live subject =
     "counter-offer to {seeker_name} of {wording.price_and_dates(proposal.price, proposal.stay)}"
 
-  <button
+  <AskingButton
     class="small"
     aria-label="Take back {@subject}"
-    on.click={
-      _hold = hold_rows()
+    on.ask={
       if await dialog.confirm(
         "Take back your {@subject}?",
         detail: "Their own offer keeps waiting.",
@@ -80,5 +79,5 @@ pub view TakeBackButton(proposal: CounterProposal, seeker_name: Str) {
     }
   >
     "Take back"
-  </button>
+  </AskingButton>
 }

@@ -7,7 +7,7 @@ import widgets/toasts
 import ../../src/decisions { Promise, Withdrawal }
 import ../../src/offers { Deal }
 import ../../src/plans { Plan, PlannedOffer }
-import ./row_hold { hold_rows }
+import ./row_hold { AskingButton }
 import ./wording { dates, dollars }
 
 pub view AnswerButtons(offer: PlannedOffer, plan: Plan) {
@@ -43,7 +43,6 @@ pub view AnswerButtons(offer: PlannedOffer, plan: Plan) {
 
   // This screen may have missed a decline and its undo, which leave the offer looking as it did.
   fn decline() {
-    _hold = hold_rows()
     promised: Promise = if offer.has_had_undo { :no_undo } else { :one_undo }
     if not await agrees_to_decline("Decline {@subject}?", promised) { return }
     await Server.decisions.decline(@decision.seen, promised) catch refusal {
@@ -56,12 +55,11 @@ pub view AnswerButtons(offer: PlannedOffer, plan: Plan) {
 
   <div class="answers">
     if is_open(offer) {
-      <button
+      <AskingButton
         class="small"
         class.primary={offer.standing is :suggested}
         aria-label="Accept {@subject}"
-        on.click={
-          _hold = hold_rows()
+        on.ask={
           if await agrees_to_accept() {
             await Server.decisions.accept(@decision.seen)
             toasts.show("{offer.seeker_name}'s stay is booked.", kind: :success)
@@ -69,11 +67,11 @@ pub view AnswerButtons(offer: PlannedOffer, plan: Plan) {
         }
       >
         "Accept"
-      </button>
+      </AskingButton>
     }
-    <button class="small ghost" aria-label="Decline {@subject}" on.click={await decline()}>
+    <AskingButton class="small ghost" aria-label="Decline {@subject}" on.ask={await decline()}>
       "Decline"
-    </button>
+    </AskingButton>
   </div>
 }
 
@@ -164,11 +162,10 @@ pub view CancelButton(deal: Deal, other_name: Str) {
   live decision = calls.deciding_on(deal)
   live subject = "stay with {other_name}, {dates(deal.stay)}"
 
-  <button
+  <AskingButton
     class="small ghost"
     aria-label="Cancel {@subject}"
-    on.click={
-      _hold = hold_rows()
+    on.ask={
       detail = "{other_name} is counting on it, and this can't be undone."
       if await dialog.confirm(
         "Cancel the {@subject}?",
@@ -182,5 +179,5 @@ pub view CancelButton(deal: Deal, other_name: Str) {
     }
   >
     "Cancel stay"
-  </button>
+  </AskingButton>
 }

@@ -4,27 +4,40 @@ import time { Date }
 import extra/data_table { column }
 import ../../share/money { Dollars, Price }
 import ../../share/span { Span }
-import ../../src/plans { Plan, PlannedOffer }
+import ../../src/offers { Deal }
+import ../../src/plans { Plan, PlannedOffer, Standing }
 import ./contact_details { GuestContact }
 import ./counter_buttons { TakeBackButton }
 import ./counter_form { CounterDraft, CounterForm }
 import ./counter_notice { CounterNotice }
 import ./decision_buttons { AnswerButtons, CancelButton, UndoButton }
-import ./row_hold
+import ./row_hold { Placement, held_rows }
 import ./wording { dollars }
 
-// The other fields are what the columns sort by.
-data Row { offer: PlannedOffer, check_in: Date, per_night: Dollars, tip_gain: Dollars }
+// The cells show `offer`, and the columns sort by the other fields.
+data Row {
+  offer: PlannedOffer,
+  guest: Text,
+  check_in: Date,
+  price: Price,
+  per_night: Dollars,
+  standing: Standing,
+  tip_gain: Dollars,
+}
 
 Row is fields.Fields
 
-fn Row.new(offer: PlannedOffer) -> Row {
-  deal = offer.deal
+fn Row.new(placement: Placement) -> Row {
+  Placement { offer, placed_as } = placement
+  Deal { stay, price, .. } = placed_as.deal
   Row {
     offer,
-    check_in: deal.stay.check_in(),
-    per_night: money.per_night(deal.price, deal.stay),
-    tip_gain: offer.tip?.gain else 0,
+    guest: placed_as.seeker_name,
+    check_in: stay.check_in(),
+    price,
+    per_night: money.per_night(price, stay),
+    standing: placed_as.standing,
+    tip_gain: placed_as.tip?.gain else 0,
   }
 }
 
@@ -32,35 +45,23 @@ pub view OfferTable(plan: Plan) {
   // The form is drawn outside the table, so that it stays if its row moves to another page.
   var countering: CounterDraft? = none
   live columns = [
-    column("offer.seeker_name", "Guest", cell_class: "wrap"),
+    column("guest", "Guest", cell_class: "wrap"),
     column("check_in", "Dates"),
-    column("offer.deal.price", "Price"),
+    column("price", "Price"),
     column("per_night", "Per night"),
-    column("offer.standing", "Standing"),
+    column("standing", "Standing"),
     column("answer", "Answer", has_data: false),
     column("tip_gain", "Counter-offer", cell_class: "countering"),
   ]
 
-  // While a question is open, the rows keep their places, and only their cells follow the plan.
-  var held = plan.offers
-  live rows = (if row_hold.is_held { @held } else { plan.offers }).map(offer => Row(offer))
-  live table = data_table.table(
-    @rows,
-    row => row.offer.deal.id,
-    @columns,
-    default_sort: "offer.standing,check_in",
-  )
-
-  task follow_plan {
-    run while not row_hold.is_held
-    restart on plan.offers
-
-    @held = plan.offers
-  }
+  live held = held_rows(plan.offers)
+  live rows = @held.placements.map(placement => Row(placement))
+  live table =
+    data_table.table(@rows, row => row.offer.deal.id, @columns, default_sort: "standing,check_in")
 
   <data_table.Table table={@table} label="Offers" class="offers in-pane">
     view cell(row, field) {
-      <Cell id={row.offer.deal.id} field={field} plan={plan} on.counter={@countering = value}/>
+      <Cell offer={row.offer} field={field} plan={plan} on.counter={@countering = value}/>
     }
   </data_table.Table>
   if @rows.size > 25 { <data_table.Footer table={@table}/> }
@@ -70,16 +71,14 @@ pub view OfferTable(plan: Plan) {
   }
 }
 
-view Cell(id: Str, field: Str, plan: Plan, on.counter: CounterDraft) {
-  live offer =
-    plan.offers.first_where(it => it.deal.id == id) else panic("offers are never removed")
-  live deal = @offer.deal
+view Cell(offer: PlannedOffer, field: Str, plan: Plan, on.counter: CounterDraft) {
+  live deal = offer.deal
 
   match field {
-    "offer.seeker_name" => <div>
-      <strong class="guest">{@offer.seeker_name}</strong>
+    "guest" => <div>
+      <strong class="guest">{offer.seeker_name}</strong>
       if @deal.status is :accepted {
-        <GuestContact offer_id={@deal.id} name={@offer.seeker_name}/>
+        <GuestContact offer_id={@deal.id} name={offer.seeker_name}/>
       }
       if not @deal.note.is_blank() { <small class="note">{@deal.note}</small> }
     </div>
@@ -87,24 +86,24 @@ view Cell(id: Str, field: Str, plan: Plan, on.counter: CounterDraft) {
       <span class="dates">{wording.dates(@deal.stay)}</span>
       <small>{wording.nights(@deal.stay.nights())}</small>
     </div>
-    "offer.deal.price" => <strong class="price">{dollars(@deal.price)}</strong>
+    "price" => <strong class="price">{dollars(@deal.price)}</strong>
     "per_night" => <span class="per-night">
       {wording.dollars_and_cents(money.per_night(@deal.price, @deal.stay))}
     </span>
-    "offer.standing" => <StandingBadge offer={@offer}/>
+    "standing" => <StandingBadge offer={offer}/>
     "tip_gain" => if @deal.status is :waiting {
-      <Countering offer={@offer} on.counter={on.counter(value)}/>
+      <Countering offer={offer} on.counter={on.counter(value)}/>
     } else {
       <span class="muted">"–"</span>
     }
     else => match @deal.status {
-      :waiting => <AnswerButtons offer={@offer} plan={plan}/>
+      :waiting => <AnswerButtons offer={offer} plan={plan}/>
       :accepted if not @deal.stay.is_over(plan.listing.calendar.today) => <CancelButton
         deal={@deal}
-        other_name={@offer.seeker_name}
+        other_name={offer.seeker_name}
       />
-      :declined if @offer.undo_until is some(until) => <UndoButton offer={@offer} until={until}/>
-      :declined if @offer.has_had_undo => <small>"No undo left"</small>
+      :declined if offer.undo_until is some(until) => <UndoButton offer={offer} until={until}/>
+      :declined if offer.has_had_undo => <small>"No undo left"</small>
       else => <span class="muted">"–"</span>
     }
   }
