@@ -6,11 +6,12 @@ import ../../share/money { Dollars, Price }
 import ../../share/span { Span }
 import ../../src/offers { Deal }
 import ../../src/plans { Plan, PlannedOffer, Standing }
+import ./answer_buttons { AnswerButtons }
 import ./contact_details { GuestContact }
 import ./counter_buttons { TakeBackButton }
 import ./counter_form { CounterDraft, CounterForm }
 import ./counter_notice { CounterNotice }
-import ./decision_buttons { AnswerButtons, CancelButton, UndoButton }
+import ./decision_buttons { CancelButton, UndoButton }
 import ./row_hold { Placement, held_rows }
 import ./wording { dollars }
 
