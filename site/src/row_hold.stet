@@ -27,7 +27,11 @@ pub data Placement { offer: PlannedOffer, placed_as: PlannedOffer }
 // An offer that's made during a hold gets its row afterward.
 pub helper held_rows(offers: List<PlannedOffer>) {
   live before_hold = tracked(offers, is_paused: @holds > 0)
-  pub live placements = placed(offers, if @holds > 0 { @before_hold.latest } else { offers })
+  pub live placements = if @holds > 0 {
+    placed(offers, @before_hold.latest)
+  } else {
+    offers.map(offer => Placement { offer, placed_as: offer })
+  }
 }
 
 fn placed(offers: [PlannedOffer], as_they_were: [PlannedOffer]) -> List<Placement> {
