@@ -36,7 +36,7 @@ Anyone who has signed in can be the *tenant* of their own rooms and a *seeker* o
 ### Rooms and the board
 - A room is empty for up to 366 nights, starting within two years, and needs 0 to 14 cleaning days. A rent or a price is from $1 to $1,000,000. A tenant can't go past 20 rooms whose dates aren't over, counting those that are off the board.
 - A room that's taken off the board gets no new offers, and only its tenant, its seekers and staff can open it. The offers that it has can still be accepted, countered and brought back. A room also leaves the board while it has no night left to offer.
-- A search finds the rooms that have each of its words in their title, area or description, whatever the case or accents. Punctuation separates words as a space does. That includes every mark on a US keyboard, such as $ and +, but no other symbol or emoji.
+- A search finds the rooms that have each of its words in their title, area or description, whatever the case or accents. Punctuation separates words as a space does, so by itself it's an empty search. That includes every mark on a US keyboard, such as $ and +, but no other symbol or emoji.
 
 ### Offers and stays
 - One seeker can make 10 offers for one room, counting those that have ended, but not two that wait for the same dates. A room takes no more while 200 could be accepted now, or while 500 are waiting whose check-in hasn't passed, counting those that are ruled out.
@@ -48,7 +48,7 @@ Anyone who has signed in can be the *tenant* of their own rooms and a *seeker* o
 - A guest can cancel until the day before check-in has passed, and a tenant until the stay is over. A canceled stay counts for nothing toward the rent.
 
 ### Undoing a decline
-- A tenant can undo an offer's first decline for 24 hours, and its row says until when. Before they decline, they're told whether it will be final. If their screen was too old to know that it is, the offer keeps waiting and they're asked again.
+- A tenant can undo an offer's first decline for 24 hours, and its row says until when, or that there's no undo left. Before they decline, they're told whether it will be final. If their screen was too old to know that it is, the offer keeps waiting and they're asked again.
 - An undo makes the offer wait again, even if it's now ruled out. It's refused, with the reason, while the room's area isn't what it was at the decline, the seeker is disabled or has a waiting offer for the same dates in that room, or the room is at its limit of 200 or 500. A refusal doesn't use up the undo.
 - Until a decline is final, its seeker has it under "Not final yet", can withdraw it, and is told until when it can come back: on screen in their own time, and by mail in UTC. That's so even while an undo would be refused. A final decline says nothing of this, and nor does mail that's held up until then.
 
